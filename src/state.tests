@@ -1,0 +1,40 @@
+// These tests break each rule in `State.rules` on purpose. The routes never do, so nothing else
+// would notice if a rule were weakened or removed.
+
+// Ann edits the project "film".
+fn with_film() -> State {
+  var state = State {}
+  add_project(edit state, "film", "ann")
+  state
+}
+
+fn add_project(edit state: State, id: Str, editor: Str) {
+  state.projects.put(id, Project { name: "Film", editor })
+}
+
+fn is_allowed(user_id: Str, make_edit: fn(edit State)) -> Bool {
+  before = with_film()
+  var after = copy before, tx = saved_state.fake_tx(user_id, Moment.epoch())
+  make_edit(edit after)
+  saved_state.run_rules(before, after, edit tx)
+  tx.broken_rule is none
+}
+
+test "only its editor changes a project" {
+  expect is_allowed("ann", state => state.projects.remove("film"))
+  expect not is_allowed("bo", state => state.projects.remove("film"))
+  expect not is_allowed("bo", state => add_project(edit state, "film", "bo"))
+  expect not is_allowed("bo", state => add_project(edit state, "other", "ann"))
+}
+
+test "a member edits at most 20 projects" {
+  expect is_allowed("ann", state => for i in 1..20 { add_project(edit state, "{i}", "ann") })
+  expect not is_allowed("ann", state => for i in 1..21 { add_project(edit state, "{i}", "ann") })
+}
+
+test "a removed member's projects are deleted, and nobody else's are" {
+  var state = with_film(), tx = saved_state.fake_tx("ann", Moment.epoch())
+  add_project(edit state, "other", "cy")
+  state.remove_member(edit tx, "ann")
+  expect state.projects.all().keys() == ["other"]
+}
