@@ -1,4 +1,5 @@
 // These tests run the real server on a simulated network, disk and clock.
+import json
 import server/access_test { Customer }
 import server/request_search
 import server/scenarios { TestClient, anonymous, as_user, day, wait }
@@ -9,11 +10,51 @@ fn sign_up(name: Str) -> TestClient {
   as_user(name).with_login(anonymous().post("/join", "name={name}&password={name}+password", :form))
 }
 
+// Returns the new project's path.
+fn new_project(editor: TestClient) -> Text {
+  reply = editor.post("/projects", json.object().put("name", "{editor.name}'s film").finish())
+  "/projects/{reply.text_at("id")}"
+}
+
+fn member_id(client: TestClient) -> Text { client.get("/me").text_at("id") }
+
+fn as_assistant(client: TestClient) -> Text {
+  json.object().put("member", member_id(client)).finish()
+}
+
+// Returns the path that dismisses them.
+fn hire(editor: TestClient, project: Str, assistant: TestClient) -> Text {
+  expect editor.post("{project}/assistants", as_assistant(assistant)).status() == 201
+  "{project}/assistants/{member_id(assistant)}"
+}
+
 test "a project needs a name" with scenarios {
   with_server(() => {
     ann = sign_up("ann")
     expect ann.post("/projects", `{"name":"Film"}`).text_at("name") == "Film"
     expect ann.post("/projects", `{"name":""}`).status() == 400
+  })
+}
+
+test "an assistant sees a project until they leave or are dismissed, and can't manage it"
+    with scenarios {
+  with_server(() => {
+    (ann, bo) = (sign_up("ann"), sign_up("bo"))
+    project = new_project(ann)
+    for remover in [ann, bo] {
+      seat = hire(ann, project, bo)
+      expect bo.get("/projects").text_at("projects.0.name") == "ann's film"
+      expect ann.post("{project}/assistants", as_assistant(bo)).status() == 409
+      expect bo.post("{project}/assistants", as_assistant(bo)).status() == 403
+      expect bo.delete(project).status() == 403
+      expect remover.delete(seat).status() == 204
+      expect bo.get("/projects").int_at("projects.size") == 0
+      expect bo.delete(project).status() == 404
+    }
+
+    expect ann.post("{project}/assistants", `{"member":"bo"}`).status() == 400
+    expect ann.delete(project).status() == 204
+    expect ann.get("/projects").int_at("projects.size") == 0
   })
 }
 
@@ -27,11 +68,24 @@ test "an old session needs the password to delete the account" with scenarios {
 }
 
 // The tests below find each route by themselves, starting from what this makes.
-fn set_up_customer(name: Str) -> Customer { Customer { people: [sign_up(name)] } }
+fn set_up_customer(name: Str) -> Customer {
+  (editor, assistant, spare) = (sign_up(name), sign_up("{name}-assistant"), sign_up("{name}-spare"))
+  project = new_project(editor)
+  _ = hire(editor, project, assistant)
+  seat = hire(editor, project, spare)
+  Customer {
+    people: [editor, assistant],
+    leavers: [(spare, editor.new_request("DELETE", seat, ""))],
+  }
+}
 
 test "each route keeps customers apart" with scenarios {
   set_time_limit(5m)
-  access_test.run(with_server, set_up_customer)
+
+  // An assistant may work for any editor to whom they give their id.
+  access_test.run(with_server, set_up_customer, [
+    :shared_input("POST /projects/:project/assistants", "member"),
+  ])
 }
 
 test "no sequence of requests breaks a rule" (seed: request_search.Seed) with scenarios {

@@ -3,16 +3,31 @@ import server/saved_state { Tx }
 import server/store
 
 pub const max_projects = 20
+pub const max_assistants = 50
 
 pub type ProjectName = Text where 1 <= it.size <= 200
 
-// `editor` is a member's id.
-pub data Project { name: ProjectName, editor: Text }
+pub type Role = editor | assistant
 
-pub data ProjectIndexes { editor: store.Index<Text> }
+// The crew are given by their members' ids.
+pub data Project { name: ProjectName, editor: Text, assistants: List<Text> = [] }
+
+pub fn Project.role(self, member: Str) -> Role? {
+  if member == @editor { :editor } else if @assistants.has(member) { :assistant } else { none }
+}
+
+fn Project.without_assistant(self, member: Str) -> Project {
+  Project { ..self, assistants: @assistants.filter(id => id != member) }
+}
+
+pub data ProjectIndexes { editor: store.Index<Text>, crew: store.Index<Text> }
 
 pub ProjectIndexes is store.Indexes<Text, Project> {
-  fn add_keys(edit self, _id: Text, project: Project) { @editor.add(project.editor) }
+  fn add_keys(edit self, _id: Text, project: Project) {
+    @editor.add(project.editor)
+    @crew.add(project.editor)
+    for assistant in project.assistants { @crew.add(assistant) }
+  }
 }
 
 pub type State {
@@ -23,9 +38,29 @@ pub State is store.Tables
 
 pub const database = saved_state.Database<State>.new()
 
-// Deletes a removed member's projects. The library calls it as that member.
+pub fn State.role(self, project_id: Str, member: Str) -> Role? {
+  (try @projects.get(project_id)).role(member)
+}
+
+pub fn State.remove_project(edit self, id: Str) {
+  State { projects: _ } = self  // A new table won't compile until it's listed here.
+  @projects.remove(id)
+}
+
+pub fn State.remove_assistant(edit self, project_id: Str, member: Str) {
+  _ = @projects.update(project_id, project => { project = project.without_assistant(member) })
+}
+
+// Deletes a removed member's projects, and takes them off the others. The library calls it as that
+// member.
 pub fn State.remove_member(edit self, edit tx: Tx, _member_id: Str) {
-  for id in @projects.all_with_key(it => it.editor, tx.user_id).keys() { @projects.remove(id) }
+  for id in @projects.all_with_key(it => it.crew, tx.user_id).keys() {
+    if @role(id, tx.user_id) == :editor {
+      @remove_project(id)
+    } else {
+      @remove_assistant(id, tx.user_id)
+    }
+  }
 }
 
 pub State is saved_state.Stored {
@@ -34,13 +69,13 @@ pub State is saved_state.Stored {
   fn rules(before: State, after: State, edit tx: Tx) {
     State { projects } = after  // A new table won't compile until it's listed here.
 
-    by_editor = projects.all_old_rows(before.projects, project => project.editor == tx.user_id)
-      and projects.all_new_values(
-        before.projects,
-        project => project.editor,
-        id => id == tx.user_id,
-      )
-    tx.guard_rule("only its editor changes a project", by_editor)
+    by_editor = projects.all_changes(before.projects, (_, was, now) => match was {
+      none => now?.editor == tx.user_id
+      some(project) if project.editor == tx.user_id => now is none or now?.editor == tx.user_id
+      some(project) => now == project.without_assistant(tx.user_id)
+    })
+
+    tx.guard_rule("only its editor changes a project, though an assistant may leave", by_editor)
 
     tx.guard_rule(
       "a member edits a limited number of projects",

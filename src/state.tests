@@ -1,7 +1,7 @@
 // These tests break each rule in `State.rules` on purpose. The routes never do, so nothing else
 // would notice if a rule were weakened or removed.
 
-// Ann edits the project "film".
+// Ann edits the project "film", and Bo assists her.
 fn with_film() -> State {
   var state = State {}
   add_project(edit state, "film", "ann")
@@ -9,7 +9,7 @@ fn with_film() -> State {
 }
 
 fn add_project(edit state: State, id: Str, editor: Str) {
-  state.projects.put(id, Project { name: "Film", editor })
+  state.projects.put(id, Project { name: "Film", editor, assistants: ["bo"] })
 }
 
 fn is_allowed(user_id: Str, make_edit: fn(edit State)) -> Bool {
@@ -27,6 +27,11 @@ test "only its editor changes a project" {
   expect not is_allowed("bo", state => add_project(edit state, "other", "ann"))
 }
 
+test "an assistant may leave, but can't be dismissed by a stranger" {
+  expect is_allowed(each("ann", "bo"), state => state.remove_assistant("film", "bo"))
+  expect not is_allowed("cy", state => state.remove_assistant("film", "bo"))
+}
+
 test "a member edits at most 20 projects" {
   expect is_allowed("ann", state => for i in 1..20 { add_project(edit state, "{i}", "ann") })
   expect not is_allowed("ann", state => for i in 1..21 { add_project(edit state, "{i}", "ann") })
@@ -37,4 +42,10 @@ test "a removed member's projects are deleted, and nobody else's are" {
   add_project(edit state, "other", "cy")
   state.remove_member(edit tx, "ann")
   expect state.projects.all().keys() == ["other"]
+}
+
+test "a removed assistant is taken off the crew" {
+  var state = with_film(), tx = saved_state.fake_tx("bo", Moment.epoch())
+  state.remove_member(edit tx, "bo")
+  expect state.projects.get("film") == Project { name: "Film", editor: "ann" }
 }
