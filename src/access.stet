@@ -2,21 +2,23 @@
 // themselves.
 import error
 import server/http
+import server/private_rows { Private, Reader }
 import server/saved_state { Tx }
+import ./footage { Clip, Media }
 import ./state { Project, Role, State }
 
-pub type Action = look | leave | manage
+pub type Action = look | submit | leave | manage
 
 table may(role: Role, action: Action) -> Bool {
-  :editor    | _               => true
-  :assistant | :look or :leave => true
-  :assistant | :manage         => false
+  :editor    | _                          => true
+  :assistant | :look or :submit or :leave => true
+  :assistant | :manage                    => false
 }
 
 // Someone on a project's crew.
-pub check Viewer { id: Text, pub readonly project: Project }
+pub check Viewer { reader: Reader, pub readonly project: Project }
 
-pub fn Viewer.project_id(self) -> Str { @id }
+pub fn Viewer.project_id(self) -> Str { @reader.owner }
 
 pub fn viewer_for(state: State, caller: http.SignedIn<Text>, project_id: Str) -> Viewer {
   claim if succeeds { state.role(result.project_id(), caller.id) is not none }
@@ -39,5 +41,18 @@ fn admit(state: State, member: Str, project_id: Str, action: Action) -> Viewer {
     fail error.forbidden("only the editor may do that", code: "editor_only")
   }
 
-  Viewer { id: project_id, project }
+  Viewer { reader: private_rows.read_as(project_id), project }
+}
+
+fn Viewer.open<T: Copy>(self, stored: Private<T>) -> T {
+  stored.read(@reader) else panic("a row belongs to the project that it's stored under")
+}
+
+// A list is empty until it's first submitted.
+pub fn Viewer.clips(self, state: State) -> List<Clip> {
+  @open(state.clips.get(@project_id()) else return []).clips
+}
+
+pub fn Viewer.files(self, state: State) -> List<Media> {
+  @open(state.files.get(@project_id()) else return []).files
 }

@@ -1,6 +1,8 @@
 // The stored data, and the rules that every change to it has to pass.
+import server/private_rows { Private }
 import server/saved_state { Tx }
 import server/store
+import ./footage { Clip, Media }
 
 pub const max_projects = 20
 pub const max_assistants = 50
@@ -30,8 +32,14 @@ pub ProjectIndexes is store.Indexes<Text, Project> {
   }
 }
 
+// A list is always replaced and read whole, so it's one row, under its project's id.
+pub data ClipList { clips: List<Clip> }
+pub data FileList { files: List<Media> }
+
 pub type State {
   pub projects: store.Table<Text, Project, store.InMemory, ProjectIndexes> = store.Table(),
+  pub clips: store.Table<Text, Private<ClipList>> = store.Table(),
+  pub files: store.Table<Text, Private<FileList>> = store.Table(),
 }
 
 pub State is store.Tables
@@ -43,8 +51,11 @@ pub fn State.role(self, project_id: Str, member: Str) -> Role? {
 }
 
 pub fn State.remove_project(edit self, id: Str) {
-  State { projects: _ } = self  // A new table won't compile until it's listed here.
+  // A new table won't compile until it's listed here.
+  State { projects: _, clips: _, files: _ } = self
   @projects.remove(id)
+  @clips.remove(id)
+  @files.remove(id)
 }
 
 pub fn State.remove_assistant(edit self, project_id: Str, member: Str) {
@@ -67,7 +78,7 @@ pub State is saved_state.Stored {
   keeps_members = true
 
   fn rules(before: State, after: State, edit tx: Tx) {
-    State { projects } = after  // A new table won't compile until it's listed here.
+    State { projects, clips, files } = after  // A new table won't compile until it's listed here.
 
     by_editor = projects.all_changes(before.projects, (_, was, now) => match was {
       none => now?.editor == tx.user_id
@@ -76,6 +87,10 @@ pub State is saved_state.Stored {
     })
 
     tx.guard_rule("only its editor changes a project, though an assistant may leave", by_editor)
+
+    by_crew = clips.all_changes(before.clips, (id, _, _) => before.role(id, tx.user_id) is not none)
+      and files.all_changes(before.files, (id, _, _) => before.role(id, tx.user_id) is not none)
+    tx.guard_rule("only its crew change a project's lists", by_crew)
 
     tx.guard_rule(
       "a member edits a limited number of projects",

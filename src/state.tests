@@ -32,6 +32,15 @@ test "an assistant may leave, but can't be dismissed by a stranger" {
   expect not is_allowed("cy", state => state.remove_assistant("film", "bo"))
 }
 
+test "only its crew change a project's lists" {
+  (clips, files) =
+    (Private("film", ClipList { clips: [] }), Private("film", FileList { files: [] }))
+  for (member, is_crew) in [("ann", true), ("bo", true), ("cy", false)] {
+    expect is_allowed(member, state => state.clips.put("film", clips)) == is_crew
+    expect is_allowed(member, state => state.files.put("film", files)) == is_crew
+  }
+}
+
 test "a member edits at most 20 projects" {
   expect is_allowed("ann", state => for i in 1..20 { add_project(edit state, "{i}", "ann") })
   expect not is_allowed("ann", state => for i in 1..21 { add_project(edit state, "{i}", "ann") })
@@ -40,7 +49,10 @@ test "a member edits at most 20 projects" {
 test "a removed member's projects are deleted, and nobody else's are" {
   var state = with_film(), tx = saved_state.fake_tx("ann", Moment.epoch())
   add_project(edit state, "other", "cy")
+  state.clips.put("film", Private("film", ClipList { clips: [] }))
+  state.files.put("film", Private("film", FileList { files: [] }))
   state.remove_member(edit tx, "ann")
+  expect state.clips.size() == 0 and state.files.size() == 0
   expect state.projects.all().keys() == ["other"]
 }
 

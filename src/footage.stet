@@ -1,0 +1,65 @@
+// The clips that an edit expects, the files that were found, and which file may stand for which
+// clip.
+import json { Json }
+
+pub type Label = Text where 1 <= it.size <= 200
+pub type MediaPath = Text where 1 <= it.size <= 1_024
+
+// This is centuries of footage, and any JSON reader holds it exactly.
+const max_frame = 1_000_000_000_000
+
+pub type Frame = Int where 0 <= it <= max_frame
+pub type Length = Int where 1 <= it <= max_frame
+
+// A file, either as it was found or as the edit remembers it. `card` is its camera card, if known.
+pub data Media { path: MediaPath, card: Label? = none, start_frame: Frame, length: Length }
+
+// A stretch of a clip that a scene shows. Its frames are numbered as the clip's are.
+pub data Use { scene: Label, start_frame: Frame, length: Length }
+
+// A path can't identify a clip, since every card may have been mounted at the same place.
+pub data Clip { id: Label, media: Media, uses: List<Use> }
+
+pub Media is Json
+pub Clip is Json
+
+pub spec fn has_every_used_frame(file: Media, clip: Clip) -> Bool {
+  every use in clip.uses {
+    every frame in use.start_frame..use.start_frame + use.length {
+      0 <= frame - file.start_frame < file.length
+    }
+  }
+}
+
+fn Media.end(self) -> Int { @start_frame + @length }
+
+fn Media.holds(self, start_frame: Frame, length: Length) -> Bool {
+  @start_frame <= start_frame and start_frame + length <= @end()
+}
+
+// The editor may yet cut in any part of a clip that no scene uses, so that needs all of its frames.
+pub fn Media.covers(self, clip: Clip) -> Bool {
+  claim if result { has_every_used_frame(self, clip) }
+
+  if clip.uses.is_empty() { return @holds(clip.media.start_frame, clip.media.length) }
+  clip.uses.all(use => @holds(use.start_frame, use.length))
+}
+
+pub fn Media.has_same_frames(self, other: Media) -> Bool {
+  @start_frame == other.start_frame and @length == other.length
+}
+
+pub fn Media.is_from_another_card(self, other: Media) -> Bool {
+  @card is some(mine) and other.card is some(theirs) and not mine.equals_no_case_ascii(theirs)
+}
+
+// Why a file can't be a clip's, whoever says that it is.
+pub type Mismatch = missing_frames | other_card
+
+pub fn mismatch(clip: Clip, file: Media) -> Mismatch? {
+  claim if result is none { has_every_used_frame(file, clip) }
+
+  if not file.covers(clip) { return :missing_frames }
+  if file.is_from_another_card(clip.media) { return :other_card }
+  none
+}

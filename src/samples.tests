@@ -1,0 +1,14 @@
+// Short ways to write footage in tests.
+import ./footage { Clip, Frame, Length, Media, Use }
+
+pub fn file(path: Str, start_frame: Frame = 0, length: Length = 100) -> Media {
+  Media { path, start_frame, length }
+}
+
+pub fn on_card(card: Str, media: Media) -> Media { Media { ..media, card } }
+
+// The edit uses all but ten frames at each end, in a scene that's named after the clip.
+pub fn clip(id: Str, media: Media) -> Clip {
+  use = Use { scene: id, start_frame: media.start_frame + 10, length: media.length - 20 }
+  Clip { id, media, uses: [use] }
+}
