@@ -1,0 +1,15 @@
+fn name_of(path: Str) -> Str { name_span(path).text(path) }
+
+expect normalize(`D:\Café\C1.MOV`) == normalize("d:/cafe\u{301}/c1.mov")
+
+expect name_of("/a.b/take.2.mov") == "take.2"
+expect name_of("/a.b/take") == "take"
+expect name_of(".hidden") == ".hidden"
+expect name_of("a/") == ""
+
+test "tokens are the runs of letters and of digits before the extension" {
+  path = "/day01/été 2.mp4"
+  expect tokens(path).map(token => token.span.text(path)) == ["day", "01", "été", "2"]
+  expect tokens(path).filter_map(token => token.number) == [1, 2]
+  expect tokens(path).count(token => token.is_in_name) == 2
+}

@@ -1,0 +1,103 @@
+// A rule that says where a clip's file is now, given where it was. It works on normalized paths.
+import ./paths { Span }
+
+// Something that varies from one path to the next. `subfolders` is all the folders that are left.
+pub type Slot = word | number | folder | subfolders | name | extension
+
+pub type Part = text(Text) | slot(Slot)
+
+// `width` is how many digits a number is padded to.
+pub data Renumbering { offset: Int, width: Size }
+
+// A slot is given by its position among the slots of `from`.
+pub type Piece = text(Text) | kept(Size) | renumbered(Size, Renumbering)
+
+pub data Pattern { from: List<Part>, to: List<Piece> }
+
+fn Slot.end(self, path: Str, start: Size) -> Size? {
+  end = match self {
+    :word => paths.letters_end(path, start)
+    :number => paths.digits_end(path, start)
+    :folder => start + try path[start..].find('/')
+    :name => paths.name_span(path).end
+    :subfolders => return paths.name_span(path).start
+    :extension => return path.size
+  }
+
+  if end > start { end } else { none }
+}
+
+// Returns what fills each slot, or none if the path has another shape.
+fn Pattern.fill_slots(self, path: Str) -> List<Span>? {
+  var filled = List<Span>(), start = 0
+  for part in @from {
+    match part {
+      :text(text) => {
+        if not path[start..].starts_with(text) { return none }
+        start += text.size
+      }
+      :slot(slot) => {
+        end = try slot.end(path, start)
+        filled.push(Span { start, end })
+        start = end
+      }
+    }
+  }
+
+  if start == path.size { filled } else { none }
+}
+
+pub fn Pattern.apply(self, path: Str) -> Text? {
+  filled = try @fill_slots(path)
+  var moved = ""
+  for piece in @to {
+    match piece {
+      :text(text) => moved.add(text)
+      :kept(slot) => moved.add(filled[slot].text(path))
+      :renumbered(slot, Renumbering { offset, width }) => {
+        was = try filled[slot].text(path).to_int()
+        number = try was.checked_add(offset)
+        if number < 0 { return none }
+        moved.add(number.zero_pad(width))
+      }
+    }
+  }
+
+  moved
+}
+
+pub fn Pattern.shifts_a_number(self) -> Bool {
+  @to.any(piece => piece is :renumbered(_, change) and change.offset != 0)
+}
+
+// The pattern as it's shown to the editor.
+pub fn Pattern.describe(self) -> Text {
+  var shown = "", labels = List<Text>()
+  for part in @from {
+    match part {
+      :text(text) => shown.add(text)
+      :slot(slot) => {
+        can_repeat = slot is :word | :number | :folder
+        label: Text = if can_repeat { "{slot.name}{labels.size + 1}" } else { slot.name }
+        shown.add("\{{label}}")
+        labels.push(label)
+      }
+    }
+  }
+
+  shown.add(" -> ")
+  for piece in @to {
+    match piece {
+      :text(text) => shown.add(text)
+      :kept(slot) => shown.add("\{{labels[slot]}}")
+      :renumbered(slot, change) => shown.add("\{{labels[slot]}{change.describe()}}")
+    }
+  }
+
+  shown
+}
+
+fn Renumbering.describe(self) -> Text {
+  shift = if @offset > 0 { "+{@offset}" } else if @offset < 0 { "{@offset}" } else { "" }
+  "{shift}:{"0".repeat(@width)}"
+}
