@@ -7,6 +7,7 @@ pub fn normalize(path: Str) -> Text { unicode.name_key(path).replace("\\", "/") 
 // A range of a path's bytes.
 pub data Span { start: Size, end: Size }
 
+pub fn Span.has(self, at: Size) -> Bool { @start <= at < @end }
 pub fn Span.text(self, path: Str) -> Str { path[@start..@end] }
 
 // Where the file's name is, without its folders or its extension.

@@ -1,0 +1,63 @@
+fn after(was: Str, now: Str, other: Str) -> Text? { learn(was, now).apply(other) }
+
+test "a move to another drive covers every subfolder, name and extension" {
+  pattern = learn("/volumes/raid/day 1/a001/c0001.mp4", "e:/disk1/day 1/a001/c0001.mp4")
+  expect pattern.apply("/volumes/raid/sound/room tone.wav") == "e:/disk1/sound/room tone.wav"
+  expect pattern.apply("/volumes/other/day 1/a001/c0002.mp4") is none
+}
+
+test "a card's folder goes into the name, or comes out of it" {
+  expect after("/old/a001/clip/c0001.mp4", "/new/a001_c0001.mov", "/old/b007/clip/c0042.mp4")
+    == "/new/b007_c0042.mov"
+  expect after("/old/a001/c0001.mp4", "/new/a001/a001_c0001.mp4", "/old/b007/c0042.mp4")
+    == "/new/b007/b007_c0042.mp4"
+  expect after("/old/a001_c003.r3d", "/new/a001/c003.r3d", "/old/b007_c042.r3d")
+    == "/new/b007/c042.r3d"
+  expect after("/old/a001_c003.r3d", "/new/a001/a001_c003.r3d", "/old/b007_c042.r3d")
+    == "/new/b007/b007_c042.r3d"
+}
+
+test "numbers are padded differently, or shifted" {
+  expect after("/old/day01/c0001.mov", "/new/day 1/c0001.mov", "/old/day12/c0005.mov")
+    == "/new/day 12/c0005.mov"
+  expect after("/old/c0007.mov", "/new/shot_107.mov", "/old/c0020.mov") == "/new/shot_120.mov"
+  expect learn("c0007", "shot_107").shifts_a_number() and not learn("c0007", "c7").shifts_a_number()
+}
+
+test "a suffix is added or dropped, and words change places" {
+  expect after("a/c1.mov", "a/c1_graded.mov", "a/wide shot.mov") == "a/wide shot_graded.mov"
+  expect after("a/c1_proxy.mov", "a/c1.mxf", "a/d22_proxy.mov") == "a/d22.mxf"
+  expect after("beach wide.mov", "wide-beach.mov", "forest close.mov") == "close-forest.mov"
+  expect after("/old/take (2).mov", "/new/take (2).mov", "/old/c1.mov") == "/new/c1.mov"
+}
+
+test "a name that was typed by hand says nothing about other names" {
+  expect after("/old/c0001.mov", "/new/sunset.mov", "/old/c0002.mov") is none
+}
+
+test "a dropped folder says nothing about other cards" {
+  expect after("/old/a001/c0001.mov", "/new/c0001.mov", "/old/b001/c0002.mov") is none
+}
+
+test "a pattern explains its own example" (was: Text, now: Text) {
+  expect after(was, now, was) == now
+}
+
+const scraps: List<Text> = [
+  "/", "/", ".", "_", "a", "day", "é", "0", "1", "01", "99999999999999999999",
+]
+
+type Scrap = Int where 0 <= it < 11
+
+test "a pattern explains its own example when the paths have much in common" (
+  first: List<Scrap>,
+  common: List<Scrap>,
+  second: List<Scrap>,
+) {
+  (a, both, b) = (joined(first), joined(common), joined(second))
+  for (was, now) in [(a + both, b + both), (both + a, both + b), (a + both, both + b + both)] {
+    expect after(was, now, was) == now
+  }
+}
+
+fn joined(chosen: [Scrap]) -> Text { chosen.map(scrap => scraps[scrap]).join("") }
