@@ -49,6 +49,10 @@ pub fn Media.has_same_frames(self, other: Media) -> Bool {
   @start_frame == other.start_frame and @length == other.length
 }
 
+pub fn Media.overlaps(self, other: Media) -> Bool {
+  @start_frame < other.end() and other.start_frame < @end()
+}
+
 pub fn Media.is_from_another_card(self, other: Media) -> Bool {
   @card is some(mine) and other.card is some(theirs) and not mine.equals_no_case_ascii(theirs)
 }

@@ -1,0 +1,77 @@
+// What a file says, apart from its name, about which of two clips it is.
+import ./footage { Media }
+import ./paths
+
+// A clip's or a file's media, with its path normalized and taken apart.
+pub data Source { media: Media, path: Text, name: Text, folders: List<Text>, card: Text? }
+
+pub fn Source.new(media: Media) -> Source {
+  claim result.media == media
+
+  path = paths.normalize(media.path)
+  Source {
+    media,
+    name: paths.name_span(path).text(path),
+    folders: paths.folder_spans(path).map(span => copy span.text(path)),
+    card: media.card.map(card => paths.normalize(card)),
+    path,
+  }
+}
+
+// Whether two clips have the same name, and may be from different cards. They're only known not to
+// be if they lay side by side, as a picture and its sound do.
+pub fn are_namesakes(a: Source, b: Source) -> Bool {
+  claim if a.name == b.name and (a.card != b.card or a.folders != b.folders) { result }
+
+  a.name == b.name and not (a.folders == b.folders and a.card == b.card and a.path != b.path)
+}
+
+// Whether the file's frames, card or folder point to `clip`, and none of them points to `rival`.
+pub fn tells_apart(file: Source, clip: Source, rival: Source) -> Bool {
+  (clip_fit, rival_fit) = (frame_fit(file, clip), frame_fit(file, rival))
+  if clip_fit < rival_fit { return false }
+  (clip_fit > rival_fit or names_origin(file, clip, rival)) and not names_origin(file, rival, clip)
+}
+
+pub proof fn no_file_points_both_ways(file: Source, a: Source, b: Source) {
+  claim not (tells_apart(file, a, b) and tells_apart(file, b, a))
+}
+
+// Two cards were poured into one folder, and their clips have the same frames.
+pub proof fn a_bare_name_tells_nothing(file: Source, clip: Source, rival: Source) {
+  require clip.media.start_frame == rival.media.start_frame, clip.media.length == rival.media.length
+  require clip.card is none, every folder in clip.folders { not file.mentions(folder) }
+
+  claim not tells_apart(file, clip, rival)
+}
+
+fn frame_fit(file: Source, clip: Source) -> Int {
+  if file.media.has_same_frames(clip.media) {
+    2
+  } else if file.media.overlaps(clip.media) {
+    1
+  } else {
+    0
+  }
+}
+
+// Of the folders that only `clip` was in, just the innermost counts. An outer one, such as
+// /Volumes, says nothing about a card.
+fn names_origin(file: Source, clip: Source, rival: Source) -> Bool {
+  if clip.card != rival.card and clip.card is some(card) and file.mentions(card) { return true }
+  clip.folders.last_where(folder => not rival.folders.has(folder)) is some(own)
+    and file.mentions(own)
+}
+
+// Whether the file has the clip's card, or the folder that the clip was directly in.
+pub fn shares_origin(file: Source, clip: Source) -> Bool {
+  (clip.card is some(card) and file.mentions(card))
+    or (clip.folders.last() is some(folder) and file.mentions(folder))
+}
+
+// Whether that's its card, one of its folders, or what its name begins with, as in "a001_c0002".
+pub fn Source.mentions(self, origin: Str) -> Bool {
+  if origin.is_empty() { return false }
+  if @card == origin or @folders.has(origin) { return true }
+  @name.starts_with(origin) and @name.get(origin.size) is some('_' | '-' | ' ' | '.')
+}
