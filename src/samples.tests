@@ -1,5 +1,7 @@
 // Short ways to write footage in tests.
+import ./catalog { Catalog, Match }
 import ./footage { Clip, Frame, Length, Media, Use }
+import ./linking { Job }
 
 pub fn file(path: Str, start_frame: Frame = 0, length: Length = 100) -> Media {
   Media { path, start_frame, length }
@@ -11,4 +13,12 @@ pub fn on_card(card: Str, media: Media) -> Media { Media { ..media, card } }
 pub fn clip(id: Str, media: Media) -> Clip {
   use = Use { scene: id, start_frame: media.start_frame + 10, length: media.length - 20 }
   Clip { id, media, uses: [use] }
+}
+
+// The clips' ids are their positions.
+pub fn job_of(clips: [Media], files: [Media], confirmed: [(Size, Size)] = []) -> Job {
+  Job {
+    catalog: Catalog(List.filled_by(clips.size, at => clip("{at}", clips[at])), files),
+    confirmed: confirmed.map(pair => Match { clip: pair.0, file: pair.1 }),
+  }
 }

@@ -1,0 +1,58 @@
+// A project's two lists, prepared for matching.
+import ./evidence { Source }
+import ./footage { Clip, Media }
+
+// A clip and a file, by their positions in the lists.
+pub data Match { clip: Size, file: Size }
+
+pub type Catalog {
+  pub readonly clips: List<Clip>,
+  pub readonly expected: List<Source>,  // one for each clip
+  pub readonly found: List<Source>,
+  clips_by_name: Map<Text, List<Size>>,
+  clips_by_start: Map<Int, Int>,
+  files_by_path: Map<Text, List<Size>>,
+}
+
+pub fn Catalog.new(take clips: List<Clip>, files: [Media]) -> Catalog {
+  expected = clips.map(clip => Source(clip.media))
+  found = files.map(file => Source(file))
+
+  var clips_by_name = Map<Text, List<Size>>(), clips_by_start = Map<Int, Int>()
+  for at, source in expected {
+    clips_by_name.get_or_insert(source.name, []).push(at)
+    clips_by_start.increment(source.media.start_frame)
+  }
+
+  var files_by_path = Map<Text, List<Size>>()
+  for at, source in found { files_by_path.get_or_insert(source.path, []).push(at) }
+  Catalog { clips, expected, found, clips_by_name, clips_by_start, files_by_path }
+}
+
+// There can be several, whose paths differ only until they're normalized.
+pub fn Catalog.files_at(self, path: Str) -> [Size] { @files_by_path.get(path) else return [] }
+
+// Whether the editor could confirm this match.
+pub fn Catalog.is_possible(self, pair: Match) -> Bool {
+  footage.mismatch(@clips[pair.clip], @found[pair.file].media) is none
+}
+
+// Whether something other than a name ties the file to this clip, and not to another card's.
+pub fn Catalog.has_more_than_a_name(self, pair: Match) -> Bool {
+  (clip, file) = (@expected[pair.clip], @found[pair.file])
+  not @may_be_from_unlisted_card(file, clip) and @clips_by_name[clip.name].all(other => {
+    rival = @expected[other]
+    other == pair.clip
+      or not evidence.are_namesakes(clip, rival)
+      or evidence.tells_apart(file, clip, rival)
+  })
+}
+
+// Some cameras start every clip at the same frame. A file of another length then looks like a
+// trimmed copy, but may as well be from a card that the edit doesn't use.
+fn Catalog.may_be_from_unlisted_card(self, file: Source, clip: Source) -> Bool {
+  file.media.start_frame == clip.media.start_frame
+    and file.media.length != clip.media.length
+    and @clips_by_start[clip.media.start_frame] > 1
+    and not evidence.shares_origin(file, clip)
+}

@@ -1,0 +1,99 @@
+// Works out the links from the lists and the editor's answers. Links are never stored, so none can
+// outlive the confirmation that it came from.
+import ./catalog { Catalog, Match }
+import ./learning
+import ./pattern { Pattern }
+
+// The lists, and the answers that apply to them. `confirmed` goes from the oldest.
+pub data Job { catalog: Catalog, confirmed: List<Match> = [], rejected: Set<Match> = Set() }
+
+// What a confirmation teaches. Only a trimmed or a longer copy teaches that frames may differ.
+pub data Lesson { pattern: Pattern, frames_may_differ: Bool }
+
+// `taught_by` is the confirmed match that this one follows from, or itself if it's confirmed.
+pub data Link { pair: Match, taught_by: Match }
+
+pub fn lesson_of(catalog: Catalog, pair: Match) -> Lesson {
+  (clip, file) = (catalog.expected[pair.clip], catalog.found[pair.file])
+  pattern = learning.learn(clip.path, file.path)
+
+  // One gap in a renumbering puts every later clip on its neighbor, which only the frames would
+  // show.
+  frames_may_differ = not file.media.has_same_frames(clip.media) and not pattern.shifts_a_number()
+  Lesson { pattern, frames_may_differ }
+}
+
+// The matches that a lesson leads to for these clips, leaving out any that aren't safe on their
+// own.
+pub fn Job.matches_by(self, lesson: Lesson, clips: [Size]) -> List<Match> {
+  var matches = List<Match>()
+  for clip in clips {
+    expected = @catalog.expected[clip]
+    path = lesson.pattern.apply(expected.path) else continue
+    for file in @catalog.files_at(path) {
+      pair = Match { clip, file }
+      frames_fit =
+        lesson.frames_may_differ or @catalog.found[file].media.has_same_frames(expected.media)
+      if frames_fit and @allows(pair) and @catalog.has_more_than_a_name(pair) { matches.push(pair) }
+    }
+  }
+
+  matches
+}
+
+pub fn Job.allows(self, pair: Match) -> Bool {
+  @catalog.is_possible(pair) and not @rejected.has(pair)
+}
+
+// All that the confirmations suggest for the other clips and files, from the oldest confirmation.
+pub fn Job.proposals(self) -> List<Link> {
+  taken_clips = Set.of(@confirmed.map(pair => pair.clip))
+  taken_files = Set.of(@confirmed.map(pair => pair.file))
+  others = @clips_outside(taken_clips)
+
+  var proposals = List<Link>(), learned = Set<Lesson>()
+  for taught_by in @confirmed {
+    lesson = lesson_of(@catalog, taught_by)
+    if not learned.add(lesson) { continue }
+    for pair in @matches_by(lesson, others) {
+      if not taken_files.has(pair.file) { proposals.push(Link { pair, taught_by }) }
+    }
+  }
+
+  proposals
+}
+
+pub fn Job.clips_outside(self, left_out: Set<Size>) -> List<Size> {
+  var clips = List<Size>()
+  for clip in 0..@catalog.clips.size {
+    if not left_out.has(clip) { clips.push(clip) }
+  }
+
+  clips
+}
+
+// The files that are proposed for more than one clip. Only the editor can say whose they are.
+fn contested_files(proposals: [Link]) -> Set<Size> {
+  var claimants = Map<Size, Size>(), contested = Set<Size>()
+  for Link { pair, .. } in proposals {
+    if claimants.get_or_insert(pair.file, pair.clip) != pair.clip { _ = contested.add(pair.file) }
+  }
+
+  contested
+}
+
+// Each linked clip's link. A clip with several copies gets the one that was learned of first.
+pub fn Job.links(self) -> Map<Size, Link> {
+  var links = Map<Size, Link>()
+  for pair in @confirmed { links[pair.clip] = Link { pair, taught_by: pair } }
+
+  proposals = @proposals()
+  contested = contested_files(proposals)
+  for link in proposals {
+    if not contested.has(link.pair.file) and not links.has(link.pair.clip) {
+      links[link.pair.clip] = link
+    }
+  }
+
+  links
+}

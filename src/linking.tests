@@ -1,0 +1,73 @@
+import ./samples { file, job_of }
+
+// Each clip's file, or "" if it has none.
+fn linked_paths(job: Job) -> List<Text> {
+  var found = List.filled(job.catalog.clips.size, Text())
+  for clip, link in job.links() { found[clip] = job.catalog.found[link.pair.file].media.path }
+  found
+}
+
+test "nothing is linked until a match is confirmed, and then the rest follow" {
+  (clips, files) = ([file("/old/A.mp4"), file("/old/B.mp4")], [file(`E:\a.mov`), file(`E:\b.mov`)])
+  expect linked_paths(job_of(clips, files)) == ["", ""]
+  expect linked_paths(job_of(clips, files, [(0, 0)])) == [`E:\a.mov`, `E:\b.mov`]
+}
+
+test "only a trimmed example links trimmed copies, and never one that lacks a used frame" {
+  clips = List.filled_by(4, at => file("/old/c{at}", at * 1000))
+  files = [
+    file("/new/c0"),
+    file("/new/c1", 1005, 90),
+    file("/new/c2", 2010, 80),
+    file("/new/c3", 3011, 89),
+  ]
+  expect linked_paths(job_of(clips, files, [(0, 0)])) == ["/new/c0", "", "", ""]
+  expect linked_paths(job_of(clips, files, [(1, 1)])) == ["/new/c0", "/new/c1", "/new/c2", ""]
+}
+
+test "a renumbering with a gap doesn't put a clip on its neighbor" {
+  clips = [file("/a/c1"), file("/a/c2", 0, 200), file("/a/c3", 0, 300)]
+  files = [file("/a/shot11", 0, 95), file("/a/shot12", 0, 300)]
+  expect linked_paths(job_of(clips, files, [(0, 0)])) == ["/a/shot11", "", ""]
+}
+
+test "when two cards are poured into one folder, only frames can say whose file survived" {
+  files = [file("/new/c1"), file("/new/c2")]
+  for (a_length, b_length, linked) in [(100, 100, ""), (90, 100, ""), (100, 90, "/new/c2")] {
+    clips = [file("/a/c1"), file("/a/c2", 0, a_length), file("/b/c2", 0, b_length)]
+    expect linked_paths(job_of(clips, files, [(0, 0)])) == ["/new/c1", linked, ""]
+  }
+}
+
+test "a namesake from a card that the edit doesn't list isn't taken for a trimmed copy" {
+  clips = [file("/card/c1"), file("/card/c2")]
+  poured = [file("/new/c1", 0, 95), file("/new/c2", 0, 97)]
+  expect linked_paths(job_of(clips, poured, [(0, 0)])) == ["/new/c1", ""]
+  kept_apart = [file("/new/card/c1", 0, 95), file("/new/card/c2", 0, 97)]
+  expect linked_paths(job_of(clips, kept_apart, [(0, 0)])) == ["/new/card/c1", "/new/card/c2"]
+}
+
+test "a file that two patterns give to different clips goes to neither" {
+  clips = [file("/a/x1"), file("/b/y2"), file("/a/x3"), file("/b/y3")]
+  files = [file("/new/1"), file("/new/2"), file("/new/3")]
+  expect linked_paths(job_of(clips, files, [(0, 0), (1, 1)])) == ["/new/1", "/new/2", "", ""]
+}
+
+test "a link that two confirmations support outlasts either, but not both" {
+  clips = [file("/old/a"), file("/old/b"), file("/old/c")]
+  files = [file("/new/a"), file("/new/b"), file("/new/c")]
+  var job = job_of(clips, files, [(0, 0), (1, 1)])
+  _ = job.confirmed.remove(each(0, 1))
+  expect job.links()[2] == Link { pair: Match { clip: 2, file: 2 }, taught_by: job.confirmed[0] }
+  job.confirmed.clear()
+  expect job.links().is_empty()
+}
+
+test "a clip with two copies gets the first that was learned of, unless that's rejected" {
+  clips = [file("/old/a"), file("/old/b"), file("/old/c")]
+  files = [file("/two/b"), file("/two/c"), file("/one/a"), file("/one/c")]
+  var job = job_of(clips, files, [(0, 2), (1, 0)])
+  expect linked_paths(job)[2] == "/one/c"
+  _ = job.rejected.add(Match { clip: 2, file: 3 })
+  expect linked_paths(job)[2] == "/two/c"
+}
