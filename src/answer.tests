@@ -1,0 +1,38 @@
+import ./samples { clip, file, on_card }
+
+fn wanted() -> Clip { clip("1", file("/old/c1")) }
+fn trimmed() -> Media { on_card("A", file("/new/c1", 5, 90)) }
+
+fn given(verdict: Verdict) -> Answer {
+  Lists([wanted()], [trimmed()]).new_answer(verdict, "1", "/new/c1")
+}
+
+test "an impossible match can be rejected, but not confirmed" {
+  lists = Lists([wanted()], [file("short", 0, 50)])
+  expect lists.new_answer(:confirm, "1", "short") fails :impossible(:missing_frames)
+  expect lists.new_answer(:reject, "1", "short").verdict == :reject
+  expect lists.new_answer(:reject, "2", "short") fails :unknown_clip
+  expect lists.new_answer(:reject, "1", "Short") fails :unknown_file
+}
+
+test "a confirmation follows its clip and its file to new places in the lists" {
+  lists = Lists([clip("0", file("x")), wanted()], [file("x"), file("y"), trimmed()])
+  expect lists.job([given(:confirm)]).confirmed == [Match { clip: 1, file: 2 }]
+}
+
+test "a confirmation lapses when a recut uses a frame that the file lacks" {
+  var recut = wanted()
+  recut.uses[0].start_frame = 4
+  expect Lists([recut], [trimmed()]).in_force(given(:confirm)) is none
+}
+
+test "a confirmation lapses when other footage takes its id or its path, and a rejection doesn't" {
+  for lists in [
+    Lists([clip("1", file("/other/c1"))], [trimmed()]),
+    Lists([wanted()], [file("/new/c1")]),
+    Lists([wanted()], [on_card("B", trimmed())]),
+  ] {
+    expect lists.in_force(given(:confirm)) is none
+    expect lists.in_force(given(:reject)) is not none
+  }
+}
