@@ -4,15 +4,16 @@ import error
 import server/http
 import server/private_rows { Private, Reader }
 import server/saved_state { Tx }
+import ./answer { Answer, Lists }
 import ./footage { Clip, Media }
 import ./state { Project, Role, State }
 
-pub type Action = look | submit | leave | manage
+pub type Action = look | submit | leave | answer | manage
 
 table may(role: Role, action: Action) -> Bool {
   :editor    | _                          => true
   :assistant | :look or :submit or :leave => true
-  :assistant | :manage                    => false
+  :assistant | :answer or :manage         => false
 }
 
 // Someone on a project's crew.
@@ -55,4 +56,16 @@ pub fn Viewer.clips(self, state: State) -> List<Clip> {
 
 pub fn Viewer.files(self, state: State) -> List<Media> {
   @open(state.files.get(@project_id()) else return []).files
+}
+
+pub fn Viewer.lists(self, state: State) -> Lists { Lists(@clips(state), @files(state)) }
+
+// Each answer with its id, from the oldest.
+pub fn Viewer.answers(self, state: State) -> List<(Text, Answer)> {
+  var answers = List<(Text, Answer)>()
+  for row in state.answers.all().under(@project_id()) {
+    answers.push((row.key().1, @open(row.value())))
+  }
+
+  answers
 }

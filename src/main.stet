@@ -11,6 +11,7 @@ import server/private_rows
 import server/saved_state
 import ./access
 import ./accounts
+import ./answering
 import ./lists
 import ./projects
 import ./state { database }
@@ -23,6 +24,7 @@ fn add_routes(edit router: http.Router<Text>) {
   accounts.add_routes(edit router)
   projects.add_routes(edit router)
   lists.add_routes(edit router)
+  answering.add_routes(edit router)
   router.health("/healthz", () => true)
 }
 

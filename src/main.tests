@@ -1,8 +1,9 @@
 // These tests run the real server on a simulated network, disk and clock.
 import json
+import tasks
 import server/access_test { Customer }
 import server/request_search
-import server/scenarios { TestClient, anonymous, as_user, day, kill, start, wait }
+import server/scenarios { Reply, TestClient, anonymous, as_user, day, kill, start, wait }
 import ./footage { Clip, Media }
 import ./samples { clip, file }
 
@@ -35,7 +36,7 @@ fn file_list(files: List<Media>) -> Text { json.object().put("files", files).fin
 
 // Four clips were moved and renamed. The third's copy was cut short, and the fourth's is lost.
 fn submit_lists(client: TestClient, project: Str) {
-  clips = List.filled_by(4, at => clip("{at + 1}", file("/old/C{at + 1}.mp4", at * 1000)))
+  clips = List.filled_by(4, at => clip("{at + 1}", file("/{client.name}/C{at + 1}.mp4", at * 1000)))
   files: List<Media> = [
     file("/new/C1.mov"),
     file("/new/C2.mov", 1000),
@@ -43,6 +44,27 @@ fn submit_lists(client: TestClient, project: Str) {
   ]
   expect client.put("{project}/clips", clip_list(clips)).status() == 204
   expect client.put("{project}/files", file_list(files)).status() == 204
+}
+
+fn answer(
+  client: TestClient,
+  project: Str,
+  clip_id: Str,
+  path: Str,
+  verdict: Str = "confirm",
+) -> Reply {
+  body = json.object().put("clip", clip_id).put("file", path).put("verdict", verdict).finish()
+  client.post("{project}/answers", body)
+}
+
+// Runs a scene with an editor, and the path of her project, whose lists have been submitted.
+fn with_project(scenario: fn(TestClient, Str)) {
+  with_server(() => {
+    ann = sign_up("ann")
+    project = new_project(ann)
+    submit_lists(ann, project)
+    scenario(ann, project)
+  })
 }
 
 test "a project needs a name" with scenarios {
@@ -85,7 +107,7 @@ test "an assistant's lists survive a crash" with scenarios {
 
     kill()
     start([])
-    expect ann.get("{project}/clips").text_at("clips.3.media.path") == "/old/C4.mp4"
+    expect ann.get("{project}/clips").text_at("clips.3.media.path") == "/bo/C4.mp4"
     expect ann.get("{project}/files").int_at("files.size") == 3
   })
 }
@@ -105,6 +127,68 @@ test "a list that contradicts itself is refused, and the reply says where" with 
   })
 }
 
+test "only the editor answers, or withdraws an answer" with scenarios {
+  with_project((ann, project) => {
+    bo = sign_up("bo")
+    _ = hire(ann, project, bo)
+    expect answer(bo, project, "1", "/new/C1.mov").status() == 403
+    given = "{project}/answers/{answer(ann, project, "1", "/new/C1.mov").text_at("id")}"
+    expect bo.delete(given).status() == 403
+    expect ann.delete(given).status() == 204
+    expect ann.delete(given).status() == 404
+  })
+}
+
+test "an impossible or contradictory answer is refused" with scenarios {
+  with_project((ann, project) => {
+    expect answer(ann, project, "3", "/new/C3.mov").text_at("error") == "missing_frames"
+    expect answer(ann, project, "4", "/new/C4.mov").text_at("error") == "unknown_file"
+    expect answer(ann, project, "1", "/new/C1.mov", "reject").status() == 201
+    expect answer(ann, project, "1", "/new/C1.mov").text_at("error") == "already_answered"
+  })
+}
+
+test "when a file moves again its confirmation lapses, and a new one replaces it" with scenarios {
+  with_project((ann, project) => {
+    expect answer(ann, project, "1", "/new/C1.mov").json_at("lapsed") == "false"
+    expect ann.put("{project}/files", file_list([file("/newer/C1.mov")])).status() == 204
+    expect ann.get("{project}/answers").json_at("answers.0.lapsed") == "true"
+    expect answer(ann, project, "1", "/newer/C1.mov").status() == 201
+    expect ann.get("{project}/answers").int_at("answers.size") == 1
+  })
+}
+
+test "when one file is confirmed for two clips at once, only one gets it" with scenarios {
+  with_project((ann, project) => {
+    twins = clip_list([clip("0", file("/A/C1.mp4")), clip("1", file("/B/C1.mp4"))])
+    expect ann.put("{project}/clips", twins).status() == 204
+    statuses = simulate(
+      only: [],
+      () => tasks.map_index(2, at => answer(ann, project, "{at}", "/new/C1.mov").status()),
+    )
+    expect statuses.sorted() == [201, 409]
+  })
+}
+
+fn confirm_once(editor: TestClient, project: Str, number: Int) -> Reply {
+  keyed = editor.with_header("idempotency-key", "key-{number}")
+  answer(keyed, project, "{number}", "/new/C{number}.mov")
+}
+
+test "whatever fails, an acknowledged answer is kept and a retry doesn't save it twice"
+    with scenarios {
+  with_project((ann, project) => {
+    replies = simulate(() => tasks.map_index(2, at => confirm_once(ann, project, at + 1)))
+    saved = ann.get("{project}/answers")
+    for reply in replies {
+      if reply.end is :status(201) { expect saved.contains(reply.text_at("id")) }
+    }
+
+    for number in [1, 2] { expect confirm_once(ann, project, number).status() == 201 }
+    expect ann.get("{project}/answers").int_at("answers.size") == 2
+  })
+}
+
 test "an old session needs the password to delete the account" with scenarios {
   with_server(() => {
     ann = sign_up("ann")
@@ -121,6 +205,8 @@ fn set_up_customer(name: Str) -> Customer {
   _ = hire(editor, project, assistant)
   seat = hire(editor, project, spare)
   submit_lists(assistant, project)
+  expect answer(editor, project, "1", "/new/C1.mov").status() == 201
+  expect answer(editor, project, "3", "/new/C3.mov", "reject").status() == 201
   Customer {
     people: [editor, assistant],
     leavers: [(spare, editor.new_request("DELETE", seat, ""))],

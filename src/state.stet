@@ -2,10 +2,12 @@
 import server/private_rows { Private }
 import server/saved_state { Tx }
 import server/store
+import ./answer { Answer }
 import ./footage { Clip, Media }
 
-pub const max_projects = 20
+const max_projects = 20
 pub const max_assistants = 50
+const max_answers = 10_000
 
 pub type ProjectName = Text where 1 <= it.size <= 200
 
@@ -36,10 +38,31 @@ pub ProjectIndexes is store.Indexes<Text, Project> {
 pub data ClipList { clips: List<Clip> }
 pub data FileList { files: List<Media> }
 
+// A project's id, and something that's unique within it.
+pub type InProject = (Text, Text)
+
+// These keep any route from confirming a clip or a file twice.
+pub data AnswerIndexes {
+  confirmed_clip: store.Index<InProject>,
+  confirmed_file: store.Index<InProject>,
+}
+
+pub AnswerIndexes is store.Indexes<InProject, Private<Answer>> {
+  fn add_keys(edit self, key: InProject, stored: Private<Answer>) {
+    Answer { verdict, clip_id, file, .. } = stored.read_for_index(@confirmed_clip)
+    if verdict is :confirm {
+      @confirmed_clip.add_unique((key.0, clip_id))
+      @confirmed_file.add_unique((key.0, file.path))
+    }
+  }
+}
+
 pub type State {
   pub projects: store.Table<Text, Project, store.InMemory, ProjectIndexes> = store.Table(),
   pub clips: store.Table<Text, Private<ClipList>> = store.Table(),
   pub files: store.Table<Text, Private<FileList>> = store.Table(),
+  pub answers: store.Table<InProject, Private<Answer>, store.InMemory, AnswerIndexes> =
+    store.Table(),
 }
 
 pub State is store.Tables
@@ -52,10 +75,11 @@ pub fn State.role(self, project_id: Str, member: Str) -> Role? {
 
 pub fn State.remove_project(edit self, id: Str) {
   // A new table won't compile until it's listed here.
-  State { projects: _, clips: _, files: _ } = self
+  State { projects: _, clips: _, files: _, answers: _ } = self
   @projects.remove(id)
   @clips.remove(id)
   @files.remove(id)
+  _ = @answers.remove_range(:under(id))
 }
 
 pub fn State.remove_assistant(edit self, project_id: Str, member: Str) {
@@ -78,7 +102,8 @@ pub State is saved_state.Stored {
   keeps_members = true
 
   fn rules(before: State, after: State, edit tx: Tx) {
-    State { projects, clips, files } = after  // A new table won't compile until it's listed here.
+    // A new table won't compile until it's listed here.
+    State { projects, clips, files, answers } = after
 
     by_editor = projects.all_changes(before.projects, (_, was, now) => match was {
       none => now?.editor == tx.user_id
@@ -91,6 +116,19 @@ pub State is saved_state.Stored {
     by_crew = clips.all_changes(before.clips, (id, _, _) => before.role(id, tx.user_id) is not none)
       and files.all_changes(before.files, (id, _, _) => before.role(id, tx.user_id) is not none)
     tx.guard_rule("only its crew change a project's lists", by_crew)
+
+    editor_answers =
+      answers.all_changes(before.answers, ((id, _), _, _) => before.role(id, tx.user_id) == :editor)
+    tx.guard_rule("only its editor changes a project's answers", editor_answers)
+
+    tx.guard_rule(
+      "a project has a limited number of answers",
+      answers.all_changes(
+        before.answers,
+        ((id, _), _, now) => now is none or answers.count_under(id) <= max_answers,
+      ),
+      message: "This project has too many answers.",
+    )
 
     tx.guard_rule(
       "a member edits a limited number of projects",

@@ -1,5 +1,6 @@
 // These tests break each rule in `State.rules` on purpose. The routes never do, so nothing else
 // would notice if a rule were weakened or removed.
+import ./samples { file }
 
 // Ann edits the project "film", and Bo assists her.
 fn with_film() -> State {
@@ -10,6 +11,11 @@ fn with_film() -> State {
 
 fn add_project(edit state: State, id: Str, editor: Str) {
   state.projects.put(id, Project { name: "Film", editor, assistants: ["bo"] })
+}
+
+fn add_answer(edit state: State, number: Int) {
+  given = Answer { verdict: :reject, clip_id: "{number}", clip: file("a"), file: file("b") }
+  state.answers.put(("film", "{number}"), Private("film", given))
 }
 
 fn is_allowed(user_id: Str, make_edit: fn(edit State)) -> Bool {
@@ -41,6 +47,16 @@ test "only its crew change a project's lists" {
   }
 }
 
+test "only its editor changes a project's answers" {
+  expect is_allowed("ann", state => add_answer(edit state, 0))
+  expect not is_allowed(each("bo", "cy"), state => add_answer(edit state, 0))
+}
+
+test "a project has at most 10,000 answers" {
+  expect is_allowed("ann", state => for i in 0..10_000 { add_answer(edit state, i) })
+  expect not is_allowed("ann", state => for i in 0..10_001 { add_answer(edit state, i) })
+}
+
 test "a member edits at most 20 projects" {
   expect is_allowed("ann", state => for i in 1..20 { add_project(edit state, "{i}", "ann") })
   expect not is_allowed("ann", state => for i in 1..21 { add_project(edit state, "{i}", "ann") })
@@ -51,8 +67,9 @@ test "a removed member's projects are deleted, and nobody else's are" {
   add_project(edit state, "other", "cy")
   state.clips.put("film", Private("film", ClipList { clips: [] }))
   state.files.put("film", Private("film", FileList { files: [] }))
+  add_answer(edit state, 0)
   state.remove_member(edit tx, "ann")
-  expect state.clips.size() == 0 and state.files.size() == 0
+  expect state.clips.size() == 0 and state.files.size() == 0 and state.answers.size() == 0
   expect state.projects.all().keys() == ["other"]
 }
 
