@@ -6,6 +6,7 @@ import server/private_rows { Private, Reader }
 import server/saved_state { Tx }
 import ./answer { Answer, Lists }
 import ./footage { Clip, Media }
+import ./linking { Job }
 import ./state { Project, Role, State }
 
 pub type Action = look | submit | leave | answer | manage
@@ -68,4 +69,8 @@ pub fn Viewer.answers(self, state: State) -> List<(Text, Answer)> {
   }
 
   answers
+}
+
+pub fn Viewer.job(self, state: State) -> Job {
+  @lists(state).job(@answers(state).map(((_, given)) => given))
 }

@@ -14,6 +14,7 @@ import ./accounts
 import ./answering
 import ./lists
 import ./projects
+import ./results
 import ./state { database }
 
 // A project's footage can only be read for its crew. That takes this claim and those in
@@ -25,6 +26,7 @@ fn add_routes(edit router: http.Router<Text>) {
   projects.add_routes(edit router)
   lists.add_routes(edit router)
   answering.add_routes(edit router)
+  results.add_routes(edit router)
   router.health("/healthz", () => true)
 }
 

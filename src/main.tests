@@ -1,4 +1,5 @@
 // These tests run the real server on a simulated network, disk and clock.
+import csv
 import json
 import tasks
 import server/access_test { Customer }
@@ -167,6 +168,54 @@ test "when one file is confirmed for two clips at once, only one gets it" with s
       () => tasks.map_index(2, at => answer(ann, project, "{at}", "/new/C1.mov").status()),
     )
     expect statuses.sorted() == [201, 409]
+  })
+}
+
+test "a confirmation fills the table and shortens the missing scenes, until it's withdrawn"
+    with scenarios {
+  with_project((ann, project) => {
+    (table_before, scenes_before) =
+      (ann.get("{project}/links"), ann.get("{project}/missing-scenes"))
+    expect table_before.int_at("unlinked") == 4 and scenes_before.int_at("scenes.size") == 4
+
+    id = answer(ann, project, "1", "/new/C1.mov").text_at("id")
+    links = ann.get("{project}/links")
+    expect List.filled_by(4, at => links.text_at("clips.{at}.status"))
+      == ["confirmed", "inferred", "unlinked", "unlinked"]
+    expect links.text_at("clips.1.new_path") == "/new/C2.mov"
+    expect links.text_at("clips.1.confirmation") == id
+    scenes = ann.get("{project}/missing-scenes")
+    expect scenes.int_at("scenes.size") == 2
+    expect scenes.json_at("scenes.0")
+      == `{"scene":"3","gaps":[{"clip":"3","start_frame":2010,"length":80}]}`
+
+    expect ann.delete("{project}/answers/{id}").status() == 204
+    expect ann.get("{project}/links").body == table_before.body
+    expect ann.get("{project}/missing-scenes").body == scenes_before.body
+  })
+}
+
+test "the table downloads as CSV, with how far a trimmed copy has shifted" with scenarios {
+  with_project((ann, project) => {
+    expect ann.put("{project}/files", file_list([file("/a,b/C1.mp4", 5, 90)])).status() == 204
+    id = answer(ann, project, "1", "/a,b/C1.mp4").text_at("id")
+    rows = csv.rows(ann.get("{project}/links.csv").body, ',')
+    pattern = `/ann/{subfolders}{name}{extension} -> /a,b/{subfolders}{name}{extension}`
+    expect rows[0].join(" ") == "clip old_path status new_path frame_offset confirmation pattern"
+    expect rows[1] == ["1", "/ann/C1.mp4", "confirmed", "/a,b/C1.mp4", "-5", id, pattern]
+    expect rows[2] == ["2", "/ann/C2.mp4", "unlinked", "", "", "", ""]
+  })
+}
+
+test "a file that's found later is linked by what was learned, and can be rejected" with scenarios {
+  with_project((ann, project) => {
+    expect answer(ann, project, "1", "/new/C1.mov").status() == 201
+    expect ann.put("{project}/files", file_list([file("/new/C4.mov", 3000), file("/new/C1.mov")]))
+        .status()
+      == 204
+    expect ann.get("{project}/links").text_at("clips.3.status") == "inferred"
+    expect answer(ann, project, "4", "/new/C4.mov", "reject").status() == 201
+    expect ann.get("{project}/links").text_at("clips.3.status") == "unlinked"
   })
 }
 

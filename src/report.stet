@@ -1,0 +1,59 @@
+// What the editor takes away: the relinking table, and the scenes that are still missing pictures.
+import csv { Csv }
+import ./catalog { Catalog, Match }
+import ./footage { Clip }
+import ./linking { Link }
+
+pub type Status = confirmed | inferred | unlinked
+
+// `frame_offset` turns a position in the old file into the same picture's position in the new one.
+// `confirmation` is the id of the answer that the link follows from.
+pub data Row is Csv {
+  clip: Text,
+  old_path: Text,
+  status: Status = :unlinked,
+  new_path: Text? = none,
+  frame_offset: Int? = none,
+  confirmation: Text? = none,
+  pattern: Text? = none,
+}
+
+// A row for each clip, in the order that they were listed.
+pub fn relinking_table(
+  catalog: Catalog,
+  links: Map<Size, Link>,
+  answer_ids: Map<Match, Text>,
+) -> List<Row> {
+  var rows = List<Row>()
+  for at, clip in catalog.clips {
+    var row = Row { clip: clip.id, old_path: clip.media.path }
+    if links.get(at) is some(link) {
+      file = catalog.found[link.pair.file].media
+      row.status = if link.taught_by == link.pair { :confirmed } else { :inferred }
+      row.new_path = file.path
+      row.frame_offset = clip.media.start_frame - file.start_frame
+      row.confirmation = answer_ids[link.taught_by]
+      row.pattern = linking.lesson_of(catalog, link.taught_by).pattern.describe()
+    }
+
+    rows.push(row)
+  }
+
+  rows
+}
+
+// Frames that a scene shows, and that have no file.
+pub data Gap { clip: Text, start_frame: Int, length: Int }
+
+pub fn gaps_by_scene(clips: [Clip], links: Map<Size, Link>) -> Map<Text, List<Gap>> {
+  var scenes = Map<Text, List<Gap>>()
+  for at, clip in clips {
+    if links.has(at) { continue }
+    for use in clip.uses {
+      gap = Gap { clip: clip.id, start_frame: use.start_frame, length: use.length }
+      scenes.get_or_insert(use.scene, []).push(gap)
+    }
+  }
+
+  scenes
+}

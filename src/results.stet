@@ -1,0 +1,62 @@
+// The routes that show what follows from a project's lists and answers.
+import csv
+import json { Json }
+import server/http { Request, Response, SignedIn }
+import server/sheets
+import server/verbs { Verbs }
+import ./access
+import ./catalog { Match }
+import ./report { Gap, Row }
+import ./state { database, State }
+
+pub fn add_routes(edit router: http.Router<Text>) {
+  router.read("GET /projects/:project/links", show_table)
+  router.read("GET /projects/:project/links.csv", download_table)
+  router.read("GET /projects/:project/missing-scenes", show_missing_scenes)
+}
+
+fn table_rows(state: State, caller: SignedIn<Text>, project: Str) -> List<Row> {
+  viewer = access.viewer_for(state, caller, project)
+  (lists, answers) = (viewer.lists(state), viewer.answers(state))
+  var answer_ids = Map<Match, Text>()
+  for (id, given) in answers {
+    if lists.in_force(given) is some(pair) { answer_ids[pair] = id }
+  }
+
+  job = lists.job(answers.map(((_, given)) => given))
+  report.relinking_table(job.catalog, job.links(), answer_ids)
+}
+
+data Table is Json { linked: Int, unlinked: Int, clips: List<Row> }
+
+fn show_table(caller: SignedIn<Text>, request: Request, project: Str) -> Table {
+  rows = database.read(request, state => table_rows(state, caller, project))
+  unlinked = rows.count(row => row.status is :unlinked)
+  Table { linked: rows.size - unlinked, unlinked, clips: rows }
+}
+
+fn download_table(caller: SignedIn<Text>, request: Request, project: Str) -> Response {
+  database.read(request, state => {
+    var sheet = csv.Writer.for_people(
+      ',',
+      List.filled(csv.column_names<Row>().size, csv.ColumnFormat.general),
+    )
+    sheet.write_header<Row>()
+    for row in table_rows(state, caller, project) {
+      sheet.write_record(row) catch _ { panic("every field of a Row fits in a cell") }
+    }
+
+    sheets.download("links.csv", sheet)
+  })
+}
+
+data MissingScene { scene: Text, gaps: List<Gap> }
+data MissingScenes is Json { scenes: List<MissingScene> }
+
+fn show_missing_scenes(caller: SignedIn<Text>, request: Request, project: Str) -> MissingScenes {
+  database.read(request, state => {
+    job = access.viewer_for(state, caller, project).job(state)
+    by_scene = report.gaps_by_scene(job.catalog.clips, job.links())
+    MissingScenes { scenes: by_scene.map((scene, gaps) => MissingScene { scene, gaps }) }
+  })
+}
