@@ -53,6 +53,11 @@ pub fn Media.overlaps(self, other: Media) -> Bool {
   @start_frame < other.end() and other.start_frame < @end()
 }
 
+// Whether it could be a copy of `original` with its head trimmed, and perhaps its tail.
+pub fn Media.is_cut_from(self, original: Media) -> Bool {
+  @start_frame > original.start_frame and @end() <= original.end()
+}
+
 pub fn Media.is_from_another_card(self, other: Media) -> Bool {
   @card is some(mine) and other.card is some(theirs) and not mine.equals_no_case_ascii(theirs)
 }

@@ -42,6 +42,18 @@ fn run_end(path: Str, start: Size, belongs: fn(u8) -> Bool) -> Size {
 pub fn letters_end(path: Str, start: Size) -> Size { run_end(path, start, is_letter) }
 pub fn digits_end(path: Str, start: Size) -> Size { run_end(path, start, byte => byte.is_digit()) }
 
+// The runs of letters and digits together, so "day01/c2" has day01 and c2.
+pub fn words(text: Str) -> List<Str> {
+  var found = List<Str>(), start = 0
+  while start < text.size {
+    end = run_end(text, start, byte => is_letter(byte) or byte.is_digit())
+    if end > start { found.push(text[start..end]) }
+    start = end + 1
+  }
+
+  found
+}
+
 // A run of letters or of digits. `segment` is the folder or the name that it's in.
 pub data Token { span: Span, segment: Span, is_in_name: Bool, is_digits: Bool, number: Int? }
 

@@ -7,6 +7,8 @@ expect name_of("/a.b/take") == "take"
 expect name_of(".hidden") == ".hidden"
 expect name_of("a/") == ""
 
+expect words("/day01/été_2") == ["day01", "été", "2"]
+
 test "tokens are the runs of letters and of digits before the extension" {
   path = "/day01/été 2.mp4"
   expect tokens(path).map(token => token.span.text(path)) == ["day", "01", "été", "2"]

@@ -1,0 +1,94 @@
+// Finds the doubtful matches: for each clip that has no link, the free files that look most like
+// it.
+import ./catalog { Match }
+import ./evidence { Source }
+import ./footage { Media }
+import ./linking { Job, Link }
+import ./paths
+
+const files_per_clip = 3
+
+// Every clip is compared with every file, so only this many words at the end of a path count.
+const words_compared = 16
+
+// `clues` counts one for the same frames, and one for a name that's part of the other.
+pub data Likeness { clues: Int, shared_words: Int, has_same_frames: Bool }
+pub Likeness is Ordered
+
+pub data Doubt { pair: Match, likeness: Likeness }
+
+// The words of a name and of its whole path, each as a sorted list of numbers from one vocabulary.
+data Words { name: List<Int>, path: List<Int> }
+
+fn words_of(source: Source, edit vocabulary: Map<Text, Int>) -> Words {
+  stem = source.path[..paths.name_span(source.path).end]
+  Words { name: numbered(source.name, edit vocabulary), path: numbered(stem, edit vocabulary) }
+}
+
+fn numbered(text: Str, edit vocabulary: Map<Text, Int>) -> List<Int> {
+  var numbers = List<Int>()
+  for word in paths.words(text).last_items(words_compared) {
+    numbers.push(vocabulary.get_or_insert(word, vocabulary.size))
+  }
+
+  numbers.sort()
+  numbers.dedup()
+  numbers
+}
+
+fn count_shared(a: [Int], b: [Int]) -> Int {
+  var count = 0, in_b = 0
+  for word in a {
+    while in_b < b.size and b[in_b] < word { in_b += 1 }
+    if in_b < b.size and b[in_b] == word { count += 1 }
+  }
+
+  count
+}
+
+// Returns none if nothing suggests that the file is this clip's.
+fn likeness_of(clip: Media, clip_words: Words, file: Media, file_words: Words) -> Likeness? {
+  has_same_frames = file.has_same_frames(clip)
+  in_both_names = count_shared(clip_words.name, file_words.name)
+  has_name = in_both_names > 0 and in_both_names == min(clip_words.name.size, file_words.name.size)
+  if not (has_same_frames or has_name or file.is_cut_from(clip)) { return none }
+
+  clues = [has_same_frames, has_name].count(is_there => is_there)
+  Likeness { clues, shared_words: count_shared(clip_words.path, file_words.path), has_same_frames }
+}
+
+// They come in the order of their clips, and each clip's go from the likeliest.
+pub fn doubtful_matches(job: Job, links: Map<Size, Link>) -> List<Doubt> {
+  var vocabulary = Map<Text, Int>(), free_files = List<(Size, Words)>()
+  linked_files = Set.of(links.map((_, link) => link.pair.file))
+  for file, source in job.catalog.found {
+    if not linked_files.has(file) { free_files.push((file, words_of(source, edit vocabulary))) }
+  }
+
+  var doubts = List<Doubt>()
+  for clip, source in job.catalog.expected {
+    if not links.has(clip) {
+      doubts.append(likeliest(job, clip, words_of(source, edit vocabulary), free_files))
+    }
+  }
+
+  doubts
+}
+
+fn likeliest(job: Job, clip: Size, words: Words, free_files: [(Size, Words)]) -> List<Doubt> {
+  wanted = job.catalog.clips[clip].media
+  var best = List<Doubt>()
+  for (file, file_words) in free_files {
+    media = job.catalog.found[file].media
+    if not media.overlaps(wanted) { continue }
+    likeness = likeness_of(wanted, words, media, file_words) else continue
+    rank = best.count(doubt => doubt.likeness >= likeness)
+    pair = Match { clip, file }
+    if rank < files_per_clip and job.allows(pair) {
+      best.insert(rank, Doubt { pair, likeness })
+      best.truncate(files_per_clip)
+    }
+  }
+
+  best
+}

@@ -1,0 +1,30 @@
+import ./samples { file, job_of, on_card }
+
+fn suggested(job: Job) -> List<Text> {
+  doubtful_matches(job, job.links())
+    .map(doubt => copy job.catalog.found[doubt.pair.file].media.path)
+}
+
+test "a file is suggested for its frames, its name, or being cut from the clip" {
+  for found in [file("/x/y", 1000), file("/x/c1_graded", 900, 500), file("/x/y", 1005, 90)] {
+    expect suggested(job_of([file("/a/c1", 1000)], [found])) == [found.path]
+  }
+}
+
+test "a file isn't suggested if it's unrelated, too short or from another card" {
+  files = [file("/x/y", 0, 500), file("/x/c1", 0, 50), on_card("B", file("/y/c1"))]
+  expect suggested(job_of([on_card("A", file("/a/c1"))], files)) == []
+}
+
+test "a clip gets its three likeliest files, and a rejection makes room for the next" {
+  files = [file("/b/c1", 0, 200), file("/b/other"), file("/c/c1"), file("/new/a_c1")]
+  var job = job_of([file("/a/c1")], files)
+  expect suggested(job) == ["/new/a_c1", "/c/c1", "/b/c1"]
+  _ = job.rejected.add(Match { clip: 0, file: 3 })
+  expect suggested(job) == ["/c/c1", "/b/c1", "/b/other"]
+}
+
+test "a linked clip or file is no longer in doubt" {
+  job = job_of([file("/a/c1"), file("/b/c1")], [file("/x/c1"), file("/y/c1")], [(0, 0)])
+  expect suggested(job) == ["/y/c1"]
+}
