@@ -23,18 +23,33 @@ pub fn lesson_of(catalog: Catalog, pair: Match) -> Lesson {
   Lesson { pattern, frames_may_differ }
 }
 
-// The matches that a lesson leads to for these clips, leaving out any that aren't safe on their
-// own.
-pub fn Job.matches_by(self, lesson: Lesson, clips: [Size]) -> List<Match> {
+// What's left for inference: these clips, and every file but those.
+pub data Unconfirmed { clips: List<Size>, taken_files: Set<Size> }
+
+pub fn Job.unconfirmed(self) -> Unconfirmed {
+  taken_clips = Set.of(@confirmed.map(pair => pair.clip))
+  var clips = List<Size>()
+  for clip in 0..@catalog.clips.size {
+    if not taken_clips.has(clip) { clips.push(clip) }
+  }
+
+  Unconfirmed { clips, taken_files: Set.of(@confirmed.map(pair => pair.file)) }
+}
+
+// The matches that a lesson leads to, leaving out any that isn't safe on its own.
+pub fn Job.matches_by(self, lesson: Lesson, among: Unconfirmed) -> List<Match> {
   var matches = List<Match>()
-  for clip in clips {
+  for clip in among.clips {
     expected = @catalog.expected[clip]
     path = lesson.pattern.apply(expected.path) else continue
     for file in @catalog.files_at(path) {
+      has_same_frames = @catalog.found[file].media.has_same_frames(expected.media)
+      if among.taken_files.has(file) or not (has_same_frames or lesson.frames_may_differ) {
+        continue
+      }
+
       pair = Match { clip, file }
-      frames_fit =
-        lesson.frames_may_differ or @catalog.found[file].media.has_same_frames(expected.media)
-      if frames_fit and @allows(pair) and @catalog.has_more_than_a_name(pair) { matches.push(pair) }
+      if @allows(pair) and @catalog.has_more_than_a_name(pair) { matches.push(pair) }
     }
   }
 
@@ -47,29 +62,15 @@ pub fn Job.allows(self, pair: Match) -> Bool {
 
 // All that the confirmations suggest for the other clips and files, from the oldest confirmation.
 pub fn Job.proposals(self) -> List<Link> {
-  taken_clips = Set.of(@confirmed.map(pair => pair.clip))
-  taken_files = Set.of(@confirmed.map(pair => pair.file))
-  others = @clips_outside(taken_clips)
-
+  unconfirmed = @unconfirmed()
   var proposals = List<Link>(), learned = Set<Lesson>()
   for taught_by in @confirmed {
     lesson = lesson_of(@catalog, taught_by)
     if not learned.add(lesson) { continue }
-    for pair in @matches_by(lesson, others) {
-      if not taken_files.has(pair.file) { proposals.push(Link { pair, taught_by }) }
-    }
+    for pair in @matches_by(lesson, unconfirmed) { proposals.push(Link { pair, taught_by }) }
   }
 
   proposals
-}
-
-pub fn Job.clips_outside(self, left_out: Set<Size>) -> List<Size> {
-  var clips = List<Size>()
-  for clip in 0..@catalog.clips.size {
-    if not left_out.has(clip) { clips.push(clip) }
-  }
-
-  clips
 }
 
 // The files that are proposed for more than one clip. Only the editor can say whose they are.

@@ -219,6 +219,16 @@ test "a file that's found later is linked by what was learned, and can be reject
   })
 }
 
+test "the editor is asked until nothing is left in doubt" with scenarios {
+  with_project((ann, project) => {
+    asked = ann.get("{project}/question")
+    expect asked.text_at("question.clip.id") == "1" and asked.int_at("question.settles") == 1
+    expect ann.get("{project}/question?skip=1").text_at("question.clip.id") == "2"
+    expect answer(ann, project, "1", asked.text_at("question.file.path")).status() == 201
+    expect ann.get("{project}/question").body == `{"linked":2,"unlinked":2,"question":null}`
+  })
+}
+
 fn confirm_once(editor: TestClient, project: Str, number: Int) -> Reply {
   keyed = editor.with_header("idempotency-key", "key-{number}")
   answer(keyed, project, "{number}", "/new/C{number}.mov")

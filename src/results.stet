@@ -6,13 +6,36 @@ import server/sheets
 import server/verbs { Verbs }
 import ./access
 import ./catalog { Match }
+import ./footage { Clip, Media }
+import ./question
 import ./report { Gap, Row }
 import ./state { database, State }
 
 pub fn add_routes(edit router: http.Router<Text>) {
+  router.read("GET /projects/:project/question", ask)
   router.read("GET /projects/:project/links", show_table)
   router.read("GET /projects/:project/links.csv", download_table)
   router.read("GET /projects/:project/missing-scenes", show_missing_scenes)
+}
+
+data Skipped is http.Query { skip: List<Text> = [] }
+data QuestionView { clip: Clip, file: Media, pattern: Text, settles: Int }
+data Progress { linked: Int, unlinked: Int, question: QuestionView? }
+Progress is Json { writes_null = true }
+
+fn ask(caller: SignedIn<Text>, request: Request, project: Str, skipped: Skipped) -> Progress {
+  database.read(request, state => {
+    job = access.viewer_for(state, caller, project).job(state)
+    links = job.links()
+    view = question.next_question(job, links, Set.of(skipped.skip)).map(next => QuestionView {
+      clip: job.catalog.clips[next.doubt.pair.clip],
+      file: job.catalog.found[next.doubt.pair.file].media,
+      pattern: next.pattern.describe(),
+      settles: next.settles,
+    })
+
+    Progress { linked: links.size, unlinked: job.catalog.clips.size - links.size, question: view }
+  })
 }
 
 fn table_rows(state: State, caller: SignedIn<Text>, project: Str) -> List<Row> {

@@ -1,0 +1,71 @@
+// Chooses the doubtful match whose confirmation would link the most other clips.
+import ./catalog { Match }
+import ./doubts { Doubt }
+import ./linking { Job, Lesson, Link }
+import ./pattern { Pattern }
+
+// `settles` is how many other unlinked clips would be linked if the editor said yes.
+pub data Question { doubt: Doubt, pattern: Pattern, settles: Size }
+
+// Of the matches that would settle as many, it returns the likeliest. It doesn't ask about the
+// clips whose ids are in `skipped`.
+pub fn next_question(job: Job, links: Map<Size, Link>, skipped: Set<Text> = Set()) -> Question? {
+  // Many matches teach the same lesson, which only has to be tried once.
+  var teachers = Map<Lesson, List<Doubt>>()
+  for doubt in doubts.doubtful_matches(job, links) {
+    if skipped.has(job.catalog.clips[doubt.pair.clip].id) { continue }
+    teachers.get_or_insert(linking.lesson_of(job.catalog, doubt.pair), []).push(doubt)
+  }
+
+  unconfirmed = job.unconfirmed()
+  current = Bids(job.proposals().map(link => link.pair))
+  var best: Question? = none
+  for lesson, candidates in teachers {
+    added = Bids(job.matches_by(lesson, unconfirmed))
+    for doubt in candidates {
+      settles = count_settled(doubt.pair, current, added, links)
+      if best is some(rival)
+          and (rival.settles, rival.doubt.likeness) >= (settles, doubt.likeness) {
+        continue
+      }
+
+      best = Question { doubt, pattern: lesson.pattern, settles }
+    }
+  }
+
+  best
+}
+
+// Proposed matches, to look up from either side.
+type Bids {
+  clips_by_file: Map<Size, List<Size>> = Map(),
+  files_by_clip: Map<Size, List<Size>> = Map(),
+}
+
+fn Bids.new(matches: [Match]) -> Bids {
+  var bids = Bids {}
+  for Match { clip, file } in matches {
+    bids.clips_by_file.get_or_insert(file, []).push(clip)
+    bids.files_by_clip.get_or_insert(clip, []).push(file)
+  }
+
+  bids
+}
+
+fn Bids.clips_for(self, file: Size) -> [Size] { @clips_by_file.get(file) else return [] }
+fn Bids.files_for(self, clip: Size) -> [Size] { @files_by_clip.get(clip) else return [] }
+
+// Foresees what `Job.links` would add. A yes can only decide a file that its lesson bids for, or
+// one that its clip stops contesting.
+fn count_settled(confirmed: Match, current: Bids, added: Bids, links: Map<Size, Link>) -> Size {
+  var settled = Set<Size>()
+  for file in added.clips_by_file.keys() + current.files_for(confirmed.clip) {
+    if file == confirmed.file { continue }
+    bidders =
+      (current.clips_for(file) + added.clips_for(file)).filter(clip => clip != confirmed.clip)
+    winner = bidders.first() else continue
+    if bidders.all(clip => clip == winner) and not links.has(winner) { _ = settled.add(winner) }
+  }
+
+  settled.size
+}

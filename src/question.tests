@@ -1,0 +1,72 @@
+import ./footage { Media }
+import ./samples { file, job_of }
+
+fn ask(job: Job) -> Question {
+  next_question(job, job.links()) else panic("there's no question")
+}
+
+test "the largest group is asked about first, and then the next" {
+  clips = [file("/a/x"), file("/b/y", 200), file("/b/z", 400)]
+  var job = job_of(clips, [file("/one/x"), file("/two/y", 200), file("/two/z", 400)])
+  for (clip, settles) in [(1, 1), (0, 0)] {
+    question = ask(job)
+    expect question.doubt.pair.clip == clip and question.settles == settles
+    job.confirmed.push(question.doubt.pair)
+  }
+
+  expect next_question(job, job.links()) is none
+}
+
+test "of two examples, it asks about the one that teaches more" {
+  clips = [file("/day12/x"), file("/day03/y", 200), file("/day04/z", 400)]
+  question = ask(job_of(clips, [file("/day 12/x"), file("/day 3/y", 200), file("/day 4/z", 400)]))
+  expect question.doubt.pair.clip == 1 and question.settles == 2
+}
+
+test "a skipped clip isn't asked about, but can still be settled" {
+  job = job_of([file("/a/x"), file("/a/y", 200)], [file("/b/x"), file("/b/y", 200)])
+  question = next_question(job, job.links(), Set.of(["0"]))
+  expect question?.doubt.pair.clip == 1 and question?.settles == 1
+}
+
+test "a yes that ends a contest settles the other clip" {
+  clips = [file("/a/x1"), file("/b/y2"), file("/a/x3"), file("/b/y3")]
+  files = [file("/new/1"), file("/new/2"), file("/new/3"), file("/stray/sunset")]
+  question = ask(job_of(clips, files, [(0, 0), (1, 1)]))
+  expect question.doubt.pair.file == 3 and question.settles == 1
+}
+
+// There are few choices of each kind, so that names, frames and patterns often collide.
+type Choice = Int where 0 <= it < 3
+data Drawn { folder: Choice, prefix: Choice, number: Choice, frames: Choice }
+
+fn Drawn.media(self) -> Media {
+  path = "/{["aa", "bb", "cc/aa"][@folder]}/{["c", "c", "aa_c"][@prefix]}{@number}.mov"
+  file(path, [0, 0, 5][@frames], [100, 120, 90][@frames])
+}
+
+// Confirms the match for real, and counts.
+fn settled_by_trying(job: Job, pair: Match) -> Size {
+  var tried = copy job
+  tried.confirmed.push(pair)
+  before = job.links()
+  tried.links().count((clip, _) => clip != pair.clip and not before.has(clip))
+}
+
+test "each question settles what it says, and no other doubt would settle more" (
+  clips: [Drawn; 7],
+  files: [Drawn; 9],
+  says_yes: [Bool; 6],
+) {
+  var job = job_of(clips.map(drawn => drawn.media()), files.map(drawn => drawn.media()))
+  for is_yes in says_yes {
+    most = doubts.doubtful_matches(job, job.links())
+      .map(doubt => settled_by_trying(job, doubt.pair))
+      .max()
+    question = next_question(job, job.links())
+    expect question?.settles == most
+    pair = question?.doubt.pair else return
+    expect settled_by_trying(job, pair) == most
+    if is_yes { job.confirmed.push(pair) } else { _ = job.rejected.add(pair) }
+  }
+}
