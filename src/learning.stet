@@ -1,5 +1,5 @@
 // Infers a pattern from one example. Whatever the new path repeats from the old one is taken to
-// vary from clip to clip, and whatever it drops or adds is taken to be fixed.
+// vary from clip to clip, and most of what it drops or adds is taken to be fixed.
 import ./paths { Span, Token }
 import ./pattern { Part, Pattern, Piece, Renumbering, Slot }
 
@@ -39,7 +39,7 @@ pub fn learn(was: Str, now: Str) -> Pattern {
     })
   }
 
-  pattern_of(was, now, carried)
+  pattern_of(was, now, carried, example.ignored_numbers(carried))
 }
 
 // Explains a stretch of the new path by the longest runs that are outside `ignored` in the old one.
@@ -189,15 +189,27 @@ fn Example.as_token(self, was: Size, now: Size) -> Carried {
   carried
 }
 
-// Whatever lies between the carried things is fixed text.
-fn pattern_of(was: Str, now: Str, carried: [Carried]) -> Pattern {
+// The numbers in dropped folders outside one that's kept. If "day02/a003" became "a003", the other
+// days probably lost their folders too.
+fn Example.ignored_numbers(self, carried: [Carried]) -> List<Span> {
+  name = paths.name_span(@was.path)
+  in_folders = carried.map(item => item.was).filter(span => span.start < span.end <= name.start)
+  innermost = in_folders.map(span => span.start).max() else return []
+  outer = @was.tokens.filter(token => token.is_digits and token.segment.end < innermost)
+  outer.map(token => token.span).filter(span => not in_folders.any(kept => kept.has(span.start)))
+}
+
+// Whatever lies between the slots is fixed text.
+fn pattern_of(was: Str, now: Str, carried: [Carried], ignored_numbers: [Span]) -> Pattern {
+  varying =
+    carried.map(item => (item.was, item.slot)) + ignored_numbers.map(span => (span, Slot.number))
   var from = List<Part>(), slots = Map<(Span, Slot), Size>(), done = 0
-  for item in carried.sorted_by(item => (item.was.start, item.was.end)) {
-    if slots.has((item.was, item.slot)) { continue }
-    if done < item.was.start { from.push(:text(was[done..item.was.start])) }
-    from.push(:slot(item.slot))
-    slots[(item.was, item.slot)] = slots.size
-    done = item.was.end
+  for (span, slot) in varying.sorted_by(item => (item.0.start, item.0.end)) {
+    if slots.has((span, slot)) { continue }
+    if done < span.start { from.push(:text(was[done..span.start])) }
+    from.push(:slot(slot))
+    slots[(span, slot)] = slots.size
+    done = span.end
   }
 
   if done < was.size { from.push(:text(was[done..])) }

@@ -39,6 +39,12 @@ test "a dropped folder says nothing about other cards" {
   expect after("/old/a001/c0001.mov", "/new/c0001.mov", "/old/b001/c0002.mov") is none
 }
 
+test "when a card keeps its folder and loses its day's, so do the other days' cards" {
+  pattern = learn("/old/day02/a003/c1.mov", "/new/a003/c1.mov")
+  expect pattern.apply("/old/day11/b020/c2.mov") == "/new/b020/c2.mov"
+  expect pattern.apply("/old/tests/b020/c2.mov") is none
+}
+
 test "a pattern explains its own example" (was: Text, now: Text) {
   expect after(was, now, was) == now
 }
