@@ -11,18 +11,24 @@ const files_per_clip = 3
 // Every clip is compared with every file, so only this many words at the end of a path count.
 const words_compared = 16
 
-// `clues` counts one for the same frames, and one for a name that's part of the other.
-pub data Likeness { clues: Int, shared_words: Int, has_same_frames: Bool }
+// `clues` counts one each for the same frames, a name that's part of the other, and the clip's card
+// in the file's path.
+pub data Likeness { clues: Int, has_origin: Bool, shared_words: Int, has_same_frames: Bool }
 pub Likeness is Ordered
 
 pub data Doubt { pair: Match, likeness: Likeness }
 
-// The words of a name and of its whole path, each as a sorted list of numbers from one vocabulary.
-data Words { name: List<Int>, path: List<Int> }
+// The words of a name, of its card and of its whole path, each as a sorted list of numbers from one
+// vocabulary.
+data Words { name: List<Int>, origin: List<Int>, path: List<Int> }
 
 fn words_of(source: Source, edit vocabulary: Map<Text, Int>) -> Words {
   stem = source.path[..paths.name_span(source.path).end]
-  Words { name: numbered(source.name, edit vocabulary), path: numbered(stem, edit vocabulary) }
+  Words {
+    name: numbered(source.name, edit vocabulary),
+    origin: numbered(source.origin() else "", edit vocabulary),
+    path: numbered(stem, edit vocabulary),
+  }
 }
 
 fn numbered(text: Str, edit vocabulary: Map<Text, Int>) -> List<Int> {
@@ -46,15 +52,26 @@ fn count_shared(a: [Int], b: [Int]) -> Int {
   count
 }
 
+fn is_part_of(part: [Int], whole: [Int]) -> Bool {
+  not part.is_empty() and count_shared(part, whole) == part.size
+}
+
 // Returns none if nothing suggests that the file is this clip's.
 fn likeness_of(clip: Media, clip_words: Words, file: Media, file_words: Words) -> Likeness? {
   has_same_frames = file.has_same_frames(clip)
-  in_both_names = count_shared(clip_words.name, file_words.name)
-  has_name = in_both_names > 0 and in_both_names == min(clip_words.name.size, file_words.name.size)
+  has_name =
+    is_part_of(clip_words.name, file_words.name) or is_part_of(file_words.name, clip_words.name)
   if not (has_same_frames or has_name or file.is_cut_from(clip)) { return none }
 
-  clues = [has_same_frames, has_name].count(is_there => is_there)
-  Likeness { clues, shared_words: count_shared(clip_words.path, file_words.path), has_same_frames }
+  has_origin = is_part_of(clip_words.origin, file_words.path)
+    or is_part_of(clip_words.origin, file_words.origin)
+  clues = [has_same_frames, has_name, has_origin].count(is_there => is_there)
+  Likeness {
+    clues,
+    has_origin,
+    shared_words: count_shared(clip_words.path, file_words.path),
+    has_same_frames,
+  }
 }
 
 // They come in the order of their clips, and each clip's go from the likeliest.

@@ -24,6 +24,11 @@ test "a clip gets its three likeliest files, and a rejection makes room for the 
   expect suggested(job) == ["/c/c1", "/b/c1", "/b/other"]
 }
 
+test "a copy from the clip's own card comes before a namesake whose path looks more alike" {
+  files = [file("/x/day1/b001/clip/c1"), file("/x/a001/c1_trim", 0, 95)]
+  expect suggested(job_of([file("/day1/a001/clip/c1")], files))[0] == "/x/a001/c1_trim"
+}
+
 test "a linked clip or file is no longer in doubt" {
   job = job_of([file("/a/c1"), file("/b/c1")], [file("/x/c1"), file("/y/c1")], [(0, 0)])
   expect suggested(job) == ["/y/c1"]

@@ -59,14 +59,38 @@ fn frame_fit(file: Source, clip: Source) -> Int {
 // /Volumes, says nothing about a card.
 fn names_origin(file: Source, clip: Source, rival: Source) -> Bool {
   if clip.card != rival.card and clip.card is some(card) and file.mentions(card) { return true }
-  clip.folders.last_where(folder => not rival.folders.has(folder)) is some(own)
-    and file.mentions(own)
+  own_folder(clip.folders, rival.folders) is some(own) and file.mentions(clip.folders[own])
 }
 
-// Whether the file has the clip's card, or the folder that the clip was directly in.
+fn own_folder(mine: [Text], theirs: [Text]) -> Size? {
+  // Cards from one camera have the same folders inside, which needn't each be searched for.
+  var my_end = mine.size, their_end = theirs.size
+  while my_end > 0 and their_end > 0 and mine[my_end - 1] == theirs[their_end - 1] {
+    my_end -= 1
+    their_end -= 1
+  }
+
+  mine[..my_end].find_last_where(folder => not theirs.has(folder))
+}
+
+// Folders that cameras make on every card, and which so don't say which card it was.
+const camera_folders: List<Text> = [
+  "avchd", "bdmv", "bpav", "clip", "clpr", "contents", "m4root", "private", "stream", "video",
+  "xdroot",
+]
+
+// What the clip's card is called. Unless that was stated, it's the innermost folder that someone
+// chose.
+pub fn Source.origin(self) -> Str? {
+  if @card is some(card) { return card }
+
+  // All that's inside DCIM is the camera's too.
+  outer = @folders[..@folders.find_where(folder => folder == "dcim") else @folders.size]
+  outer[try outer.find_last_where(folder => folder != @name and not camera_folders.has(folder))]
+}
+
 pub fn shares_origin(file: Source, clip: Source) -> Bool {
-  (clip.card is some(card) and file.mentions(card))
-    or (clip.folders.last() is some(folder) and file.mentions(folder))
+  clip.origin() is some(origin) and file.mentions(origin)
 }
 
 // Whether that's its card, one of its folders, or what its name begins with, as in "a001_c0002".

@@ -40,3 +40,11 @@ test "clues that disagree settle nothing" {
   (a, b, found) = (file("/A/C1.mp4"), file("/B/C1.mp4", 0, 200), file("/new/B/C1.mp4"))
   expect not picks(found, a, b) and not picks(found, b, a)
 }
+
+test "a card is known by its own folder, and not by those that its camera made" {
+  clip = Source(file("/Day01/A001/PRIVATE/M4ROOT/CLIP/C1.mp4"))
+  expect shares_origin(Source(file("/new/A001/C1.mp4")), clip)
+  expect not shares_origin(Source(file("/new/Day01/CLIP/C1.mp4")), clip)
+}
+
+expect Source(file("/A001/DCIM/100GOPRO/GX01.mp4")).origin() == "a001"

@@ -12,10 +12,13 @@ import ./report { Gap, Row }
 import ./state { database, State }
 
 pub fn add_routes(edit router: http.Router<Text>) {
-  router.read("GET /projects/:project/question", ask)
-  router.read("GET /projects/:project/links", show_table)
-  router.read("GET /projects/:project/links.csv", download_table)
-  router.read("GET /projects/:project/missing-scenes", show_missing_scenes)
+  // A large project whose clips all look alike can take seconds.
+  router.with(http.Options { slow: :cut }, group => {
+    group.read("GET /projects/:project/question", ask)
+    group.read("GET /projects/:project/links", show_table)
+    group.read("GET /projects/:project/links.csv", download_table)
+    group.read("GET /projects/:project/missing-scenes", show_missing_scenes)
+  })
 }
 
 data Skipped is http.Query { skip: List<Text> = [] }

@@ -1,13 +1,56 @@
-// Tries the built server, with real sockets and files.
+// Relinks a shoot of the largest size that's allowed, through the built server. It plays an editor
+// who knows where every clip went, and kills the server partway.
 import exec
 import json { Json }
 import settings
 import unix
 import web
 
-data Login is Json { name: Text, password: Text }
+data Media is Json { path: Text, start_frame: Int, length: Int }
+data Use { scene: Text, start_frame: Int, length: Int }
+data Clip is Json { id: Text, media: Media, uses: List<Use> }
+data Question { clip: Clip, file: Media, settles: Int }
+data Progress is Json { linked: Int, question: Question? }
+data Answer is Json { clip: Text, file: Text, verdict: Text }
+data Row { clip: Text, new_path: Text? }
+data Table is Json { clips: List<Row> }
+data Scene { scene: Text }
+data Scenes is Json { scenes: List<Scene> }
+data Made is Json { id: Text }
 data Joined is Json { token: Text }
-data Project is Json { id: Text, name: Text }
+
+// `truth` has the file of each clip that can be relinked.
+data Shoot { clips: List<Clip> = [], files: List<Media> = [], truth: Map<Text, Text> = Map() }
+
+// Every card has the same fifty names and starts each clip at frame 0. The four units were copied
+// in four ways, and the edit uses a quarter of the takes.
+fn make_shoot() -> Shoot {
+  var shoot = Shoot {}
+  for at in 0..10_000 {
+    (roll, number, length) = (at / 50, at % 50 + 1, 100 + at * 37 % 900)
+    (unit, day) = (roll % 4, roll / 8 + 1)
+    (card, name) = ("A{(roll + 1).zero_pad(3)}", "C{number.zero_pad(4)}")
+    path: Text = match unit {
+      0 => "E:\\Backup1\\Day{day.zero_pad(2)}\\{card}\\CLIP\\{name}.MP4"
+      1 => "/shuttle/Day {day}/{card}_{name}.mov"
+      2 => "/trimmed/{card}/{name}_trim.mov"
+      else => "/vfx/{card}/shot_{number + 100}.mov"
+    }
+
+    is_cut_short = at % 97 == 0
+    copied = if is_cut_short { 59 } else if unit == 2 { 70 } else { length }
+    shoot.files.push(Media { path, start_frame: 0, length: copied })
+    if at % 4 != 0 { continue }
+
+    old_path = "/raid/Unit{unit}/Day{day.zero_pad(2)}/{card}/CLIP/{name}.MP4"
+    media = Media { path: old_path, start_frame: 0, length }
+    use = Use { scene: "{at}", start_frame: 20, length: 40 }
+    shoot.clips.push(Clip { id: "{at}", media, uses: [use] })
+    if not is_cut_short { shoot.truth["{at}"] = path }
+  }
+
+  shoot
+}
 
 // Starts the server, and waits until it says that it's ready.
 fn start() -> exec.Child {
@@ -18,15 +61,51 @@ fn start() -> exec.Child {
   server
 }
 
+fn submit(api: web.Client, project: Str, shoot: Shoot) {
+  clips = json.object().put("clips", shoot.clips).finish()
+  _ = api.request("/projects/{project}/clips", web.Request { method: "PUT", body: :json(clips) })
+  files = json.object().put("files", shoot.files).finish()
+  _ = api.request("/projects/{project}/files", web.Request { method: "PUT", body: :json(files) })
+}
+
+fn confirm_next(api: web.Client, project: Str, shoot: Shoot) {
+  before = api.get_json<Progress>("/projects/{project}/question")
+  Question { clip, file, settles } = before.question else panic("the questions ran out")
+  if shoot.truth.get(clip.id) != file.path {
+    panic("{file.path} was suggested for {clip.media.path}, to settle {settles}")
+  }
+
+  answer = Answer { clip: clip.id, file: file.path, verdict: "confirm" }
+  _ = api.post_json<Made>("/projects/{project}/answers", json.encode(answer))
+  after = api.get_json<Progress>("/projects/{project}/question")
+  if after.linked != before.linked + 1 + settles {
+    panic("the answer didn't settle what was promised")
+  }
+}
+
+fn check_results(api: web.Client, project: Str, shoot: Shoot) {
+  rows = shoot.clips.map(clip => Row { clip: clip.id, new_path: shoot.truth.get(clip.id) })
+  if api.get_json<Table>("/projects/{project}/links").clips != rows { panic("the table is wrong") }
+
+  missing = rows.filter(row => row.new_path is none).map(row => Scene { scene: row.clip })
+  listed = api.get_json<Scenes>("/projects/{project}/missing-scenes").scenes
+  if listed != missing { panic("the missing scenes are wrong") }
+}
+
 fn main() {
   url = settings.url("URL") else panic("URL isn't set")
-  var api = web.Client { site: web.site(url) }
-  server = start()
-  login = Login { name: "ann", password: "a long password" }
-  token = api.post_json<Joined>("/join", json.encode(login)).token
+  var api = web.Client { site: web.site(url) }, server = start()
+  token = api.post_json<Joined>("/join", `{"name":"ann","password":"a long password"}`).token
   api.auth = web.bearer_from_secret(copy token, url)
-  project = api.post_json<Project>("/projects", `{"name":"Film"}`)
-  if project.name != "Film" { panic("the project has the wrong name") }
+
+  project = api.post_json<Made>("/projects", `{"name":"Film"}`).id
+  shoot = make_shoot()
+  submit(api, project, shoot)
+  for _ in 0..4 { confirm_next(api, project, shoot) }
+
+  _ = exec.stop(server, :kill, 0s)
+  server = start()
+  check_results(api, project, shoot)
 
   // On Windows, :term is a kill.
   stopped = exec.stop(server, :term, 10s)
