@@ -56,30 +56,40 @@ fn is_part_of(part: [Int], whole: [Int]) -> Bool {
   not part.is_empty() and count_shared(part, whole) == part.size
 }
 
-// Returns none if nothing suggests that the file is this clip's.
-fn likeness_of(clip: Media, clip_words: Words, file: Media, file_words: Words) -> Likeness? {
-  has_same_frames = file.has_same_frames(clip)
-  has_name =
-    is_part_of(clip_words.name, file_words.name) or is_part_of(file_words.name, clip_words.name)
-  if not (has_same_frames or has_name or file.is_cut_from(clip)) { return none }
+// A file that has no link. `names_a_card` is whether it lies under the card of any listed clip.
+data FreeFile { at: Size, words: Words, names_a_card: Bool }
 
-  has_origin = is_part_of(clip_words.origin, file_words.path)
-    or is_part_of(clip_words.origin, file_words.origin)
-  clues = [has_same_frames, has_name, has_origin].count(is_there => is_there)
+// Returns none if nothing suggests that the file is this clip's.
+fn likeness_of(clip: Media, words: Words, media: Media, file: FreeFile) -> Likeness? {
+  has_same_frames = media.has_same_frames(clip)
+  frames_suggest_it = has_same_frames or media.is_cut_from(clip)
+  has_name = is_part_of(words.name, file.words.name) or is_part_of(file.words.name, words.name)
+  if not (frames_suggest_it or has_name) { return none }
+
+  // Otherwise the editor would be asked about every other card's namesake of a clip that's lost.
+  has_origin =
+    is_part_of(words.origin, file.words.path) or is_part_of(words.origin, file.words.origin)
+  if file.names_a_card and not has_origin and not frames_suggest_it { return none }
+
   Likeness {
-    clues,
+    clues: [has_same_frames, has_name, has_origin].count(is_there => is_there),
     has_origin,
-    shared_words: count_shared(clip_words.path, file_words.path),
+    shared_words: count_shared(words.path, file.words.path),
     has_same_frames,
   }
 }
 
 // They come in the order of their clips, and each clip's go from the likeliest.
 pub fn doubtful_matches(job: Job, links: Map<Size, Link>) -> List<Doubt> {
-  var vocabulary = Map<Text, Int>(), free_files = List<(Size, Words)>()
   linked_files = Set.of(links.map((_, link) => link.pair.file))
-  for file, source in job.catalog.found {
-    if not linked_files.has(file) { free_files.push((file, words_of(source, edit vocabulary))) }
+  cards = Set.of(job.catalog.expected.filter_map(source => source.origin().map(card => copy card)))
+  var vocabulary = Map<Text, Int>(), free_files = List<FreeFile>()
+  for at, source in job.catalog.found {
+    if linked_files.has(at) { continue }
+    names_a_card = [source.origin(), paths.words(source.name).first()].any(
+      name => name is some(card) and cards.has(card)
+    )
+    free_files.push(FreeFile { at, words: words_of(source, edit vocabulary), names_a_card })
   }
 
   var doubts = List<Doubt>()
@@ -92,15 +102,15 @@ pub fn doubtful_matches(job: Job, links: Map<Size, Link>) -> List<Doubt> {
   doubts
 }
 
-fn likeliest(job: Job, clip: Size, words: Words, free_files: [(Size, Words)]) -> List<Doubt> {
+fn likeliest(job: Job, clip: Size, words: Words, free_files: [FreeFile]) -> List<Doubt> {
   wanted = job.catalog.clips[clip].media
   var best = List<Doubt>()
-  for (file, file_words) in free_files {
-    media = job.catalog.found[file].media
+  for file in free_files {
+    media = job.catalog.found[file.at].media
     if not media.overlaps(wanted) { continue }
-    likeness = likeness_of(wanted, words, media, file_words) else continue
+    likeness = likeness_of(wanted, words, media, file) else continue
     rank = best.count(doubt => doubt.likeness >= likeness)
-    pair = Match { clip, file }
+    pair = Match { clip, file: file.at }
     if rank < files_per_clip and job.allows(pair) {
       best.insert(rank, Doubt { pair, likeness })
       best.truncate(files_per_clip)

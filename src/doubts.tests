@@ -29,6 +29,11 @@ test "a copy from the clip's own card comes before a namesake whose path looks m
   expect suggested(job_of([file("/day1/a001/clip/c1")], files))[0] == "/x/a001/c1_trim"
 }
 
+test "another listed card's file isn't suggested for its name alone" {
+  namesake = file(each("/new/b001/c1", "/new/b001_c1"), 0, 200)
+  expect suggested(job_of([file("/a001/c1"), file("/b001/c2")], [namesake])) == []
+}
+
 test "a linked clip or file is no longer in doubt" {
   job = job_of([file("/a/c1"), file("/b/c1")], [file("/x/c1"), file("/y/c1")], [(0, 0)])
   expect suggested(job) == ["/y/c1"]
