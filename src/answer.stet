@@ -43,10 +43,18 @@ pub fn Lists.new_answer(self, verdict: Verdict, clip_id: Str, path: Str) -> Answ
   Answer { verdict, clip_id: clip.id, clip: clip.media, file }
 }
 
+spec fn Lists.is_covered(self, pair: Match) -> Bool {
+  pair.clip < @clips.size
+    and pair.file < @files.size
+    and footage.has_every_used_frame(@files[pair.file], @clips[pair.clip])
+}
+
 // Returns the match that an answer is about, or none if the answer has lapsed. A confirmation is
 // only good for the footage that the editor saw, and not for other footage under the same id or
 // path.
 pub fn Lists.in_force(self, answer: Answer) -> Match? {
+  claim if answer.verdict is :confirm and result is some(found) { @is_covered(found) }
+
   pair = Match {
     clip: try @clips_by_id.get(answer.clip_id),
     file: try @files_by_path.get(answer.file.path),
@@ -67,8 +75,15 @@ fn is_same_footage(seen: Media, listed: Media) -> Bool {
 
 // `answers` goes from the oldest.
 pub fn Lists.job(self, answers: [Answer]) -> Job {
+  claim result.catalog.clips == @clips
+  claim result.catalog.found.size == @files.size
+    and every at, file in @files { result.catalog.found[at].media == file }
+  claim every pair in result.confirmed { result.catalog.is_covered(pair) }
+
   var confirmed = List<Match>(), rejected = Set<Match>()
   for answer in answers {
+    invariant every earlier in confirmed { @is_covered(earlier) }
+
     pair = @in_force(answer) else continue
     match answer.verdict {
       :confirm => confirmed.push(pair)
@@ -77,4 +92,10 @@ pub fn Lists.job(self, answers: [Answer]) -> Job {
   }
 
   Job { catalog: Catalog(@clips, @files), confirmed, rejected }
+}
+
+pub proof fn every_link_covers_its_clip(lists: Lists, answers: [Answer]) {
+  claim if lists.job(answers).links() returns links {
+    every clip, link in links { link.pair.clip == clip and lists.is_covered(link.pair) }
+  }
 }

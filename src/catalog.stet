@@ -13,8 +13,21 @@ pub type Catalog {
   clips_by_start: Map<Int, Int>,
   files_by_path: Map<Text, List<Size>>,
 }
+  claim is_indexed_by_name(@expected, @clips_by_name)
+
+spec fn is_indexed_by_name(clips: [Source], by_name: Map<Text, List<Size>>) -> Bool {
+  every at, clip in clips {
+    by_name.get(clip.name) is some(group) and any member in group { member == at }
+  }
+}
 
 pub fn Catalog.new(take clips: List<Clip>, files: [Media]) -> Catalog {
+  claim result.clips == clips
+  claim result.expected.size == clips.size
+    and every at, clip in clips { result.expected[at].media == clip.media }
+  claim result.found.size == files.size
+    and every at, file in files { result.found[at].media == file }
+
   expected = clips.map(clip => Source(clip.media))
   found = files.map(file => Source(file))
 
@@ -32,13 +45,31 @@ pub fn Catalog.new(take clips: List<Clip>, files: [Media]) -> Catalog {
 // There can be several, whose paths differ only until they're normalized.
 pub fn Catalog.files_at(self, path: Str) -> [Size] { @files_by_path.get(path) else return [] }
 
+pub spec fn Catalog.is_covered(self, pair: Match) -> Bool {
+  pair.clip < @clips.size
+    and pair.file < @found.size
+    and footage.has_every_used_frame(@found[pair.file].media, @clips[pair.clip])
+}
+
 // Whether the editor could confirm this match.
 pub fn Catalog.is_possible(self, pair: Match) -> Bool {
+  claim if result { @is_covered(pair) }
+
   footage.mismatch(@clips[pair.clip], @found[pair.file].media) is none
+}
+
+pub spec fn Catalog.is_told_from_namesakes(self, pair: Match) -> Bool {
+  pair.clip < @expected.size and pair.file < @found.size and every other, rival in @expected {
+    if other != pair.clip and evidence.are_namesakes(@expected[pair.clip], rival) {
+      evidence.tells_apart(@found[pair.file], @expected[pair.clip], rival)
+    }
+  }
 }
 
 // Whether something other than a name ties the file to this clip, and not to another card's.
 pub fn Catalog.has_more_than_a_name(self, pair: Match) -> Bool {
+  claim if result { @is_told_from_namesakes(pair) }
+
   (clip, file) = (@expected[pair.clip], @found[pair.file])
   not @may_be_from_unlisted_card(file, clip) and @clips_by_name[clip.name].all(other => {
     rival = @expected[other]

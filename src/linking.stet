@@ -27,6 +27,8 @@ pub fn lesson_of(catalog: Catalog, pair: Match) -> Lesson {
 pub data Unconfirmed { clips: List<Size>, taken_files: Set<Size> }
 
 pub fn Job.unconfirmed(self) -> Unconfirmed {
+  claim every pair in @confirmed { result.taken_files.has(pair.file) }
+
   taken_clips = Set.of(@confirmed.map(pair => pair.clip))
   var clips = List<Size>()
   for clip in 0..@catalog.clips.size {
@@ -36,8 +38,16 @@ pub fn Job.unconfirmed(self) -> Unconfirmed {
   Unconfirmed { clips, taken_files: Set.of(@confirmed.map(pair => pair.file)) }
 }
 
+pub spec fn Job.is_safe_to_infer(self, pair: Match) -> Bool {
+  @catalog.is_covered(pair) and @catalog.is_told_from_namesakes(pair) and not @rejected.has(pair)
+}
+
 // The matches that a lesson leads to, leaving out any that isn't safe on its own.
 pub fn Job.matches_by(self, lesson: Lesson, among: Unconfirmed) -> List<Match> {
+  claim every pair in result {
+    @is_safe_to_infer(pair) and not among.taken_files.has(pair.file)
+  }
+
   var matches = List<Match>()
   for clip in among.clips {
     expected = @catalog.expected[clip]
@@ -62,6 +72,14 @@ pub fn Job.allows(self, pair: Match) -> Bool {
 
 // All that the confirmations suggest for the other clips and files, from the oldest confirmation.
 pub fn Job.proposals(self) -> List<Link> {
+  claim every link in result {
+    @is_safe_to_infer(link.pair) and @confirmed.has(link.taught_by)
+  }
+
+  claim every link in result {
+    every pair in @confirmed { link.pair.file != pair.file }
+  }
+
   unconfirmed = @unconfirmed()
   var proposals = List<Link>(), learned = Set<Lesson>()
   for taught_by in @confirmed {
@@ -75,8 +93,18 @@ pub fn Job.proposals(self) -> List<Link> {
 
 // The files that are proposed for more than one clip. Only the editor can say whose they are.
 fn contested_files(proposals: [Link]) -> Set<Size> {
+  claim every a in proposals {
+    every b in proposals {
+      if a.pair.file == b.pair.file and a.pair.clip != b.pair.clip { result.has(a.pair.file) }
+    }
+  }
+
   var claimants = Map<Size, Size>(), contested = Set<Size>()
-  for Link { pair, .. } in proposals {
+  for at, Link { pair, .. } in proposals {
+    invariant every seen in proposals[..at] {
+      contested.has(seen.pair.file) or claimants.get(seen.pair.file) == seen.pair.clip
+    }
+
     if claimants.get_or_insert(pair.file, pair.clip) != pair.clip { _ = contested.add(pair.file) }
   }
 
@@ -85,12 +113,31 @@ fn contested_files(proposals: [Link]) -> Set<Size> {
 
 // Each linked clip's link. A clip with several copies gets the one that was learned of first.
 pub fn Job.links(self) -> Map<Size, Link> {
+  claim every clip, link in result { link.pair.clip == clip and @confirmed.has(link.taught_by) }
+  claim every _, link in result { @confirmed.has(link.pair) or @is_safe_to_infer(link.pair) }
+  claim every pair in @confirmed {
+    result.get(pair.clip) is some(link) and @confirmed.has(link.pair)
+  }
+
+  // Inference never puts two clips on one file, whatever they're called.
+  claim every a, first in result {
+    every b, second in result {
+      if a != b and first.pair.file == second.pair.file { @confirmed.has(first.pair) }
+    }
+  }
+
   var links = Map<Size, Link>()
   for pair in @confirmed { links[pair.clip] = Link { pair, taught_by: pair } }
 
   proposals = @proposals()
   contested = contested_files(proposals)
   for link in proposals {
+    invariant every clip, made in links {
+      made.pair.clip == clip
+        and (@confirmed.has(made.pair)
+          or (proposals.has(made) and not contested.has(made.pair.file)))
+    }
+
     if not contested.has(link.pair.file) and not links.has(link.pair.clip) {
       links[link.pair.clip] = link
     }

@@ -18,12 +18,23 @@ pub data Row is Csv {
   pattern: Text? = none,
 }
 
+spec fn shows(row: Row, catalog: Catalog, clip: Int, link: Link?) -> Bool {
+  row.clip == catalog.clips.get(clip)?.id and match link {
+    some(made) =>
+      row.new_path is some(path) and catalog.found.get(made.pair.file)?.media.path == path
+    none => row.new_path is none
+  }
+}
+
 // A row for each clip, in the order that they were listed.
 pub fn relinking_table(
   catalog: Catalog,
   links: Map<Size, Link>,
   answer_ids: Map<Match, Text>,
 ) -> List<Row> {
+  claim result.size == catalog.clips.size
+  claim every at, row in result { shows(row, catalog, at, links.get(at)) }
+
   var rows = List<Row>()
   for at, clip in catalog.clips {
     var row = Row { clip: clip.id, old_path: clip.media.path }
@@ -46,6 +57,12 @@ pub fn relinking_table(
 pub data Gap { clip: Text, start_frame: Int, length: Int }
 
 pub fn gaps_by_scene(clips: [Clip], links: Map<Size, Link>) -> Map<Text, List<Gap>> {
+  claim every scene: Text {
+    result.has(scene) == any at in 0..clips.size {
+      not links.has(at) and clips[at].uses.any(use => use.scene == scene)
+    }
+  }
+
   var scenes = Map<Text, List<Gap>>()
   for at, clip in clips {
     if links.has(at) { continue }
