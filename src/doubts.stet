@@ -62,14 +62,16 @@ data FreeFile { at: Size, words: Words, names_a_card: Bool }
 // Returns none if nothing suggests that the file is this clip's.
 fn likeness_of(clip: Media, words: Words, media: Media, file: FreeFile) -> Likeness? {
   has_same_frames = media.has_same_frames(clip)
-  frames_suggest_it = has_same_frames or media.is_cut_from(clip)
+  is_trimmed = media.is_cut_from(clip)
   has_name = is_part_of(words.name, file.words.name) or is_part_of(file.words.name, words.name)
-  if not (frames_suggest_it or has_name) { return none }
+  if not (has_same_frames or is_trimmed or has_name) { return none }
 
-  // Otherwise the editor would be asked about every other card's namesake of a clip that's lost.
+  // Another card's file needs a strong likeness, or a lost clip would lead to endless questions.
   has_origin =
     is_part_of(words.origin, file.words.path) or is_part_of(words.origin, file.words.origin)
-  if file.names_a_card and not has_origin and not frames_suggest_it { return none }
+  if file.names_a_card and not has_origin and not (has_same_frames or (is_trimmed and has_name)) {
+    return none
+  }
 
   Likeness {
     clues: [has_same_frames, has_name, has_origin].count(is_there => is_there),

@@ -34,6 +34,11 @@ test "another listed card's file isn't suggested for its name alone" {
   expect suggested(job_of([file("/a001/c1"), file("/b001/c2")], [namesake])) == []
 }
 
+test "another listed card's trimmed file is only suggested if it has the clip's name" {
+  files = [file("/new/b001/c7", 5, 90), file("/new/b001/c1", 5, 90)]
+  expect suggested(job_of([file("/a001/c1"), file("/b001/c2", 900)], files)) == ["/new/b001/c1"]
+}
+
 test "a linked clip or file is no longer in doubt" {
   job = job_of([file("/a/c1"), file("/b/c1")], [file("/x/c1"), file("/y/c1")], [(0, 0)])
   expect suggested(job) == ["/y/c1"]
