@@ -1,4 +1,5 @@
-import ./samples { file, job_of }
+import sim
+import ./samples { Drawn, file, job_of }
 
 // Each clip's file, or "" if it has none.
 fn linked_paths(job: Job) -> List<Text> {
@@ -70,4 +71,44 @@ test "a clip with two copies gets the first that was learned of, unless that's r
   expect linked_paths(job)[2] == "/one/c"
   _ = job.rejected.add(Match { clip: 2, file: 3 })
   expect linked_paths(job)[2] == "/two/c"
+}
+
+// Each clip was copied to one of two drives, or poured into one folder over any file of its name.
+// Also returns the true matches.
+fn copied(originals: [Drawn]) -> (Job, List<Match>) {
+  clips = Map.of(originals, drawn => (drawn.media().path, drawn.media())).values()
+  var owners = Map<Text, Size>()
+  for at, clip in clips {
+    name = clip.path.cut_last('/').1 else panic("every drawn path has a folder")
+    owners[if name.starts_with("c") { "/poured/{name}" } else { "/drive{at % 2}{clip.path}" }] = at
+  }
+
+  files = owners.map((path, at) => file(path, clips[at].start_frame, clips[at].length))
+  truth = List.filled_by(files.size, at => Match { clip: owners[files[at].path], file: at })
+  (job_of(clips, files), truth)
+}
+
+test "true confirmations never lead to a false link" (originals: [Drawn; 12], chosen: [Bool; 12]) {
+  (fresh, truth) = copied(originals)
+  var job = copy fresh
+  for at, pair in truth {
+    if chosen[at] { job.confirmed.push(pair) }
+    expect job.links().all((_, link) => truth.has(link.pair))
+  }
+}
+
+test "after each withdrawal, every link follows from one remaining confirmation on its own" (
+  originals: [Drawn; 12],
+) {
+  (fresh, truth) = copied(originals)
+  var job = Job { ..fresh, confirmed: truth }
+  while not job.confirmed.is_empty() {
+    _ = job.confirmed.remove(Sim.below(job.confirmed.size))
+    for clip, link in job.links() {
+      expect job.confirmed.has(link.taught_by)
+      pattern = lesson_of(job.catalog, link.taught_by).pattern
+      expect pattern.apply(job.catalog.expected[clip].path)
+        == job.catalog.found[link.pair.file].path
+    }
+  }
 }

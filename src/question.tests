@@ -1,5 +1,4 @@
-import ./footage { Media }
-import ./samples { file, job_of }
+import ./samples { Drawn, file, job_of }
 
 fn ask(job: Job) -> Question {
   next_question(job, job.links()) else panic("there's no question")
@@ -34,15 +33,6 @@ test "a yes that ends a contest settles the other clip" {
   files = [file("/new/1"), file("/new/2"), file("/new/3"), file("/stray/sunset")]
   question = ask(job_of(clips, files, [(0, 0), (1, 1)]))
   expect question.doubt.pair.file == 3 and question.settles == 1
-}
-
-// There are few choices of each kind, so that names, frames and patterns often collide.
-type Choice = Int where 0 <= it < 3
-data Drawn { folder: Choice, prefix: Choice, number: Choice, frames: Choice }
-
-fn Drawn.media(self) -> Media {
-  path = "/{["aa", "bb", "cc/aa"][@folder]}/{["c", "c", "aa_c"][@prefix]}{@number}.mov"
-  file(path, [0, 0, 5][@frames], [100, 120, 90][@frames])
 }
 
 // Confirms the match for real, and counts.

@@ -22,3 +22,12 @@ pub fn job_of(clips: [Media], files: [Media], confirmed: [(Size, Size)] = []) ->
     confirmed: confirmed.map(pair => Match { clip: pair.0, file: pair.1 }),
   }
 }
+
+// There are few choices of each kind, so that names, frames and patterns often collide.
+pub type Choice = Int where 0 <= it < 3
+pub data Drawn { folder: Choice, prefix: Choice, number: Choice, frames: Choice }
+
+pub fn Drawn.media(self) -> Media {
+  path = "/{["aa", "bb", "cc/aa"][@folder]}/{["c", "c", "aa_c"][@prefix]}{@number}.mov"
+  file(path, [0, 0, 5][@frames], [100, 120, 90][@frames])
+}
