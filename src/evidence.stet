@@ -40,7 +40,8 @@ pub proof fn no_file_points_both_ways(file: Source, a: Source, b: Source) {
 // Two cards were poured into one folder, and their clips have the same frames.
 pub proof fn a_bare_name_tells_nothing(file: Source, clip: Source, rival: Source) {
   require clip.media.start_frame == rival.media.start_frame, clip.media.length == rival.media.length
-  require clip.card is none, every folder in clip.folders { not file.mentions(folder) }
+  require if clip.card is some(card) { not file.mentions(card) }
+  require every folder in clip.folders { not file.mentions(folder) }
 
   claim not tells_apart(file, clip, rival)
 }

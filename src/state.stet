@@ -89,13 +89,10 @@ pub fn State.remove_assistant(edit self, project_id: Str, member: Str) {
 // Deletes a removed member's projects, and takes them off the others. The library calls it as that
 // member.
 pub fn State.remove_member(edit self, edit tx: Tx, _member_id: Str) {
-  for id in @projects.all_with_key(it => it.crew, tx.user_id).keys() {
-    if @role(id, tx.user_id) == :editor {
-      @remove_project(id)
-    } else {
-      @remove_assistant(id, tx.user_id)
-    }
-  }
+  joined = @projects.all_with_key(it => it.crew, tx.user_id).keys()
+  edited = joined.filter(id => @role(id, tx.user_id) == :editor)
+  for id in edited { @remove_project(id) }
+  for id in joined { @remove_assistant(id, tx.user_id) }
 }
 
 pub State is saved_state.Stored {
@@ -111,15 +108,20 @@ pub State is saved_state.Stored {
       some(project) => now == project.without_assistant(tx.user_id)
     })
 
-    tx.guard_rule("only its editor changes a project, though an assistant may leave", by_editor)
+    kept_by_editor =
+      tx.keeps_rule("only its editor changes a project, though an assistant may leave", by_editor)
+    proved require kept_by_editor
 
     by_crew = clips.all_changes(before.clips, (id, _, _) => before.role(id, tx.user_id) is not none)
       and files.all_changes(before.files, (id, _, _) => before.role(id, tx.user_id) is not none)
-    tx.guard_rule("only its crew change a project's lists", by_crew)
+    kept_by_crew = tx.keeps_rule("only its crew change a project's lists", by_crew)
+    proved require kept_by_crew
 
     editor_answers =
       answers.all_changes(before.answers, ((id, _), _, _) => before.role(id, tx.user_id) == :editor)
-    tx.guard_rule("only its editor changes a project's answers", editor_answers)
+    kept_editor_answers =
+      tx.keeps_rule("only its editor changes a project's answers", editor_answers)
+    proved require kept_editor_answers
 
     tx.guard_rule(
       "a project has a limited number of answers",
