@@ -79,11 +79,10 @@ pub fn Catalog.has_more_than_a_name(self, pair: Match) -> Bool {
   })
 }
 
-// Some cameras start every clip at the same frame. A file of another length then looks like a
-// trimmed copy, but may as well be from a card that the edit doesn't use.
+// Some cameras start every clip at the same frame, so all their clips overlap. What looks like a
+// trimmed copy may then as well be a namesake from a card that the edit doesn't use.
 fn Catalog.may_be_from_unlisted_card(self, file: Source, clip: Source) -> Bool {
-  file.media.start_frame == clip.media.start_frame
-    and file.media.length != clip.media.length
+  not file.media.has_same_frames(clip.media)
     and @clips_by_start[clip.media.start_frame] > 1
     and not evidence.shares_origin(file, clip)
 }

@@ -42,7 +42,7 @@ test "when two cards are poured into one folder, only frames can say whose file 
 
 test "a namesake from a card that the edit doesn't list isn't taken for a trimmed copy" {
   clips = [file("/card/c1"), file("/card/c2")]
-  poured = [file("/new/c1", 0, 95), file("/new/c2", 0, 97)]
+  poured = [file("/new/c1", 0, 95), file("/new/c2", each(0, 3), 97)]
   expect linked_paths(job_of(clips, poured, [(0, 0)])) == ["/new/c1", ""]
   kept_apart = [file("/new/card/c1", 0, 95), file("/new/card/c2", 0, 97)]
   expect linked_paths(job_of(clips, kept_apart, [(0, 0)])) == ["/new/card/c1", "/new/card/c2"]
