@@ -8,6 +8,8 @@
   hasn't moved. One answer settles all of those.
 - **May two clips share a file?** We say no, since that's how two cards get merged. List a subclip as
   a use of its master clip.
+- **How is a camera card known?** By the optional `card`, or else by the clip's folders. A namesake
+  that's in neither list under its own card, and has exactly a listed clip's frames, can't be noticed.
 - **Who may answer?** Only the editor, who is whoever made the project. Assistants submit and read.
 
 ## Rules that must always hold
@@ -18,3 +20,25 @@
 5. I'm asked about the doubtful match that would settle the most others.
 6. A scene is listed as missing pictures exactly when it uses a clip that has no link.
 7. Nobody outside my project sees or changes it, and only I answer its questions.
+
+## Other rules
+- Patterns ignore case, the direction of slashes and how accents are encoded. Answers and the table
+  use a path exactly as it was listed.
+- A list is refused whole if it repeats a clip's id or a file's path, or a use lies outside its clip.
+- A clip that no scene uses needs a file with all of its frames.
+- A file and a clip whose stated cards differ can't be linked, even by the editor.
+- Namesakes are told apart only if frames, card or folder point to one, and none points to the other.
+- A file whose frames differ from its clip's is inferred only from a confirmation of such a file, and
+  never by a shifted number. If other clips start at the same frame, it also has to name the clip's card.
+- A file that's inferred for two clips goes to neither. A clip with two good copies gets the one that
+  the oldest confirmation leads to. A confirmation takes a file from any clip that it was inferred for.
+- A link that another confirmation also leads to survives a withdrawal.
+- The doubtful matches are each unlinked clip's three likeliest free files that cover it. A file
+  qualifies by equal frames, a name that contains or is contained in the clip's, or lying inside the
+  clip with a later start. One under another listed card needs the first, or both of the others.
+- A rejection is about one match, and teaches nothing.
+- An answer that contradicts or repeats one in force gets 409, until that one is withdrawn.
+- An answer lapses while its clip or file isn't listed. A confirmation also lapses while either has
+  another path, frames or card, or the file no longer covers the edit. A lapsed answer links and
+  teaches nothing, and a new answer that clashes with it replaces it.
+- An assistant may leave. Deleting an account deletes the projects that it edits.
