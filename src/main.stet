@@ -46,7 +46,7 @@ fn main() {
   http_config.validate(host)
   with saved_state.Store = database.open() {
     // Up to four cores serve requests. They share what's provided above, and each has its own
-    // copy of anything that's created inside this call (`stet doc SERVICE.cores`).
+    // copy of anything that's created inside this call.
     cores.each(config.core_count(port), _ => {
       http.serve(
         host,
