@@ -36,3 +36,9 @@ test "a confirmation lapses when other footage takes its id or its path, and a r
     expect lists.in_force(given(:reject)) is not none
   }
 }
+
+test "a confirmation is accepted, and stays in force, however its card's label is spelled" {
+  (clips, found) = ([clip("1", on_card("Été", file("/old/c1")))], file("/new/c1"))
+  confirmation = Lists(clips, [on_card("été", found)]).new_answer(:confirm, "1", "/new/c1")
+  expect Lists(clips, [on_card("ÉTÉ", found)]).in_force(confirmation) is not none
+}

@@ -13,6 +13,8 @@ pub type Catalog {
   clips_by_start: Map<Int, Int>,
   files_by_path: Map<Text, List<Size>>,
 }
+  claim @expected.size == @clips.size
+    and every at, clip in @clips { @expected[at].media == clip.media }
   claim is_indexed_by_name(@expected, @clips_by_name)
 
 spec fn is_indexed_by_name(clips: [Source], by_name: Map<Text, List<Size>>) -> Bool {
@@ -23,8 +25,6 @@ spec fn is_indexed_by_name(clips: [Source], by_name: Map<Text, List<Size>>) -> B
 
 pub fn Catalog.new(take clips: List<Clip>, files: [Media]) -> Catalog {
   claim result.clips == clips
-  claim result.expected.size == clips.size
-    and every at, clip in clips { result.expected[at].media == clip.media }
   claim result.found.size == files.size
     and every at, file in files { result.found[at].media == file }
 
@@ -51,11 +51,15 @@ pub spec fn Catalog.is_covered(self, pair: Match) -> Bool {
     and footage.has_every_used_frame(@found[pair.file].media, @clips[pair.clip])
 }
 
-// Whether the editor could confirm this match.
+// Whether the editor could confirm this match. Every clip may be tried with every file, so this
+// uses the card keys that were worked out beforehand.
 pub fn Catalog.is_possible(self, pair: Match) -> Bool {
   claim if result { @is_covered(pair) }
+  claim result == (footage.mismatch(@clips[pair.clip], @found[pair.file].media) is none)
 
-  footage.mismatch(@clips[pair.clip], @found[pair.file].media) is none
+  file = @found[pair.file]
+  file.media.covers(@clips[pair.clip])
+    and not footage.cards_differ(file.card, @expected[pair.clip].card)
 }
 
 pub spec fn Catalog.is_told_from_namesakes(self, pair: Match) -> Bool {

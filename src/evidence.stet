@@ -3,7 +3,14 @@ import ./footage { Media }
 import ./paths
 
 // A clip's or a file's media, with its path normalized and taken apart.
-pub data Source { media: Media, path: Text, name: Text, folders: List<Text>, card: Text? }
+pub type Source {
+  pub readonly media: Media,
+  pub readonly path: Text,
+  pub readonly name: Text,
+  pub readonly folders: List<Text>,
+  pub readonly card: Text?,
+}
+  claim @card == @media.card_key()
 
 pub fn Source.new(media: Media) -> Source {
   claim result.media == media
@@ -13,7 +20,7 @@ pub fn Source.new(media: Media) -> Source {
     media,
     name: paths.name_span(path).text(path),
     folders: paths.folder_spans(path).map(span => copy span.text(path)),
-    card: media.card.map(card => paths.normalize(card)),
+    card: media.card_key(),
     path,
   }
 }

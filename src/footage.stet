@@ -1,6 +1,7 @@
 // The clips that an edit expects, the files that were found, and which file may stand for which
 // clip.
 import json { Json }
+import ./paths
 
 pub type Label = Text where 1 <= it.size <= 200
 pub type MediaPath = Text where 1 <= it.size <= 1_024
@@ -58,8 +59,14 @@ pub fn Media.is_cut_from(self, original: Media) -> Bool {
   @start_frame > original.start_frame and @end() <= original.end()
 }
 
+// Cards are only ever compared in this form, which is also that of a folder that's named after one.
+pub fn Media.card_key(self) -> Text? { paths.normalize(try @card) }
+
+// Takes two card keys. A card that isn't stated differs from none.
+pub fn cards_differ(a: Text?, b: Text?) -> Bool { a is not none and b is not none and a != b }
+
 pub fn Media.is_from_another_card(self, other: Media) -> Bool {
-  @card is some(mine) and other.card is some(theirs) and not mine.equals_no_case_ascii(theirs)
+  cards_differ(@card_key(), other.card_key())
 }
 
 // Why a file can't be a clip's, whoever says that it is.

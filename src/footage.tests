@@ -24,3 +24,9 @@ test "cards differ only when both are known" {
   expect mismatch(wanted, on_card("a001", file("a"))) is none
   expect mismatch(wanted, file("a")) is none
 }
+
+test "a card's label is compared as a path is" {
+  wanted = clip("1", on_card("Été", file("a")))
+  expect mismatch(wanted, on_card(each("été", "E\u{301}TE\u{301}", " Été "), file("a"))) is none
+  expect mismatch(wanted, on_card("Ete", file("a"))) == :other_card
+}
