@@ -9,7 +9,10 @@
 - **May two clips share a file?** We say no, since that's how two cards get merged. List a subclip as
   a use of its master clip.
 - **How is a camera card known?** By the optional `card`, or else by the clip's folders. A namesake
-  that's in neither list under its own card, and has exactly a listed clip's frames, can't be noticed.
+  with exactly a listed clip's frames is only noticed if it states its card, or its path mentions a
+  card that the edit lists.
+- **May the editor link a clip in A001's folder to a file that says it's from B001?** We say yes, since
+  a folder is only a guess at a card. Inference never does so before the editor has.
 - **Who may answer?** Only the editor, who is whoever made the project. Assistants submit and read.
 
 ## Rules that must always hold
@@ -27,6 +30,10 @@
 - A list is refused whole if it repeats a clip's id or a file's path, or a use lies outside its clip.
 - A clip that no scene uses needs a file with all of its frames.
 - A file and a clip whose stated cards differ can't be linked, even by the editor.
+- A file seems to be from another card if it states one that its clip doesn't mention, or states none
+  and its path mentions another listed card and not the clip's. It's inferred only from a confirmation
+  between the same two cards. A stated card that's no listed clip's card or folder is let pass if the
+  file's path has the clip's card, or it has the clip's frames and no other clip starts at that frame.
 - Namesakes are told apart only if frames, card or folder point to one, and none points to the other.
 - A file whose frames differ from its clip's is inferred only from a confirmation of such a file, and
   never by a shifted number. If other clips start at the same frame, it also has to name the clip's card.

@@ -9,6 +9,8 @@ pub type Catalog {
   pub readonly clips: List<Clip>,
   pub readonly expected: List<Source>,  // one for each clip
   pub readonly found: List<Source>,
+  pub readonly cards: Set<Text>,  // each clip's origin
+  folders: Set<Text>,             // all that any clip was in
   clips_by_name: Map<Text, List<Size>>,
   clips_by_start: Map<Int, Int>,
   files_by_path: Map<Text, List<Size>>,
@@ -37,9 +39,15 @@ pub fn Catalog.new(take clips: List<Clip>, files: [Media]) -> Catalog {
     clips_by_start.increment(source.media.start_frame)
   }
 
+  var cards = Set<Text>(), folders = Set<Text>()
+  for source in expected {
+    if source.origin() is some(card) { _ = cards.add(card) }
+    folders.extend(source.folders)
+  }
+
   var files_by_path = Map<Text, List<Size>>()
   for at, source in found { files_by_path.get_or_insert(source.path, []).push(at) }
-  Catalog { clips, expected, found, clips_by_name, clips_by_start, files_by_path }
+  Catalog { clips, expected, found, cards, folders, clips_by_name, clips_by_start, files_by_path }
 }
 
 // There can be several, whose paths differ only until they're normalized.
@@ -87,6 +95,34 @@ pub fn Catalog.has_more_than_a_name(self, pair: Match) -> Bool {
 // trimmed copy may then as well be a namesake from a card that the edit doesn't use.
 fn Catalog.may_be_from_unlisted_card(self, file: Source, clip: Source) -> Bool {
   not file.media.has_same_frames(clip.media)
-    and @clips_by_start[clip.media.start_frame] > 1
+    and @starts_like_another(clip)
     and not evidence.shares_origin(file, clip)
+}
+
+fn Catalog.starts_like_another(self, clip: Source) -> Bool {
+  @clips_by_start[clip.media.start_frame] > 1
+}
+
+// A match between a clip from one card, or folder, and a file that seems to be from another. They
+// may be two names for one card, but only the editor can say so.
+pub data CardChange { from: Text?, to: Text }
+
+pub fn Catalog.card_change(self, pair: Match) -> CardChange? {
+  (clip, file) = (@expected[pair.clip], @found[pair.file])
+  to = try @foreign_card(file, clip)
+  CardChange { from: clip.origin().map(origin => copy origin), to }
+}
+
+fn Catalog.foreign_card(self, file: Source, clip: Source) -> Str? {
+  card = file.card else {
+    if evidence.shares_origin(file, clip) { return none }
+    return evidence.foreign_card_in_path(file, clip, @cards)
+  }
+
+  if clip.card == card or clip.mentions(card) { return none }
+  if @cards.has(card) or @folders.has(card) { return card }
+
+  // The edit has no such card, so the files may just be labeled in another way than the clips.
+  has_timecode = file.media.has_same_frames(clip.media) and not @starts_like_another(clip)
+  if has_timecode or evidence.shares_origin(file, clip) { none } else { card }
 }

@@ -84,12 +84,11 @@ fn likeness_of(clip: Media, words: Words, media: Media, file: FreeFile) -> Liken
 // They come in the order of their clips, and each clip's go from the likeliest.
 pub fn doubtful_matches(job: Job, links: Map<Size, Link>) -> List<Doubt> {
   linked_files = Set.of(links.map((_, link) => link.pair.file))
-  cards = Set.of(job.catalog.expected.filter_map(source => source.origin().map(card => copy card)))
   var vocabulary = Map<Text, Int>(), free_files = List<FreeFile>()
   for at, source in job.catalog.found {
     if linked_files.has(at) { continue }
     names_a_card = [source.origin(), paths.words(source.name).first()].any(
-      name => name is some(card) and cards.has(card)
+      name => name is some(card) and job.catalog.cards.has(card)
     )
     free_files.push(FreeFile { at, words: words_of(source, edit vocabulary), names_a_card })
   }

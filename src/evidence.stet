@@ -105,5 +105,20 @@ pub fn shares_origin(file: Source, clip: Source) -> Bool {
 pub fn Source.mentions(self, origin: Str) -> Bool {
   if origin.is_empty() { return false }
   if @card == origin or @folders.has(origin) { return true }
-  @name.starts_with(origin) and @name.get(origin.size) is some('_' | '-' | ' ' | '.')
+  @name.starts_with(origin) and @name.get(origin.size) is some(next) and is_separator(next)
+}
+
+fn is_separator(byte: u8) -> Bool { byte is '_' | '-' | ' ' | '.' }
+
+// The innermost of `cards` that the file's path mentions, and that the clip doesn't.
+pub fn foreign_card_in_path(file: Source, clip: Source, cards: Set<Text>) -> Str? {
+  for end, byte in file.name.bytes {
+    if is_separator(byte) and is_foreign(file.name[..end], clip, cards) { return file.name[..end] }
+  }
+
+  file.folders[try file.folders.find_last_where(folder => is_foreign(folder, clip, cards))]
+}
+
+fn is_foreign(label: Str, clip: Source, cards: Set<Text>) -> Bool {
+  not label.is_empty() and cards.has(label) and not clip.mentions(label)
 }

@@ -1,14 +1,15 @@
 // Works out the links from the lists and the editor's answers. Links are never stored, so none can
 // outlive the confirmation that it came from.
-import ./catalog { Catalog, Match }
+import ./catalog { CardChange, Catalog, Match }
 import ./learning
 import ./pattern { Pattern }
 
 // The lists, and the answers that apply to them. `confirmed` goes from the oldest.
 pub data Job { catalog: Catalog, confirmed: List<Match> = [], rejected: Set<Match> = Set() }
 
-// What a confirmation teaches. Only a trimmed or a longer copy teaches that frames may differ.
-pub data Lesson { pattern: Pattern, frames_may_differ: Bool }
+// What a confirmation teaches. Only a trimmed or a longer copy teaches that frames may differ, and
+// only a file that seems to be from another card teaches that it's the same card after all.
+pub data Lesson { pattern: Pattern, frames_may_differ: Bool, card_change: CardChange? }
 
 // `taught_by` is the confirmed match that this one follows from, or itself if it's confirmed.
 pub data Link { pair: Match, taught_by: Match }
@@ -20,7 +21,7 @@ pub fn lesson_of(catalog: Catalog, pair: Match) -> Lesson {
   // One gap in a renumbering puts every later clip on its neighbor, which only the frames would
   // show.
   frames_may_differ = not file.media.has_same_frames(clip.media) and not pattern.shifts_a_number()
-  Lesson { pattern, frames_may_differ }
+  Lesson { pattern, frames_may_differ, card_change: catalog.card_change(pair) }
 }
 
 // What's left for inference: these clips, and every file but those.
@@ -50,20 +51,22 @@ pub fn Job.matches_by(self, lesson: Lesson, among: Unconfirmed) -> List<Match> {
 
   var matches = List<Match>()
   for clip in among.clips {
-    expected = @catalog.expected[clip]
-    path = lesson.pattern.apply(expected.path) else continue
+    path = lesson.pattern.apply(@catalog.expected[clip].path) else continue
     for file in @catalog.files_at(path) {
-      has_same_frames = @catalog.found[file].media.has_same_frames(expected.media)
-      if among.taken_files.has(file) or not (has_same_frames or lesson.frames_may_differ) {
-        continue
-      }
-
       pair = Match { clip, file }
-      if @allows(pair) and @catalog.has_more_than_a_name(pair) { matches.push(pair) }
+      if not among.taken_files.has(file) and @may_infer(pair, lesson) { matches.push(pair) }
     }
   }
 
   matches
+}
+
+// Whether a file that's where the lesson's pattern puts a clip can be taken for it.
+fn Job.may_infer(self, pair: Match, lesson: Lesson) -> Bool {
+  (clip, file) = (@catalog.expected[pair.clip], @catalog.found[pair.file])
+  if not (lesson.frames_may_differ or file.media.has_same_frames(clip.media)) { return false }
+  if @catalog.card_change(pair) is some(change) and change != lesson.card_change { return false }
+  @allows(pair) and @catalog.has_more_than_a_name(pair)
 }
 
 pub fn Job.allows(self, pair: Match) -> Bool {

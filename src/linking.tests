@@ -1,5 +1,5 @@
 import sim
-import ./samples { Drawn, file, job_of }
+import ./samples { Drawn, file, job_of, on_card }
 
 // Each clip's file, or "" if it has none.
 fn linked_paths(job: Job) -> List<Text> {
@@ -46,6 +46,53 @@ test "a namesake from a card that the edit doesn't list isn't taken for a trimme
   expect linked_paths(job_of(clips, poured, [(0, 0)])) == ["/new/c1", ""]
   kept_apart = [file("/new/card/c1", 0, 95), file("/new/card/c2", 0, 97)]
   expect linked_paths(job_of(clips, kept_apart, [(0, 0)])) == ["/new/card/c1", "/new/card/c2"]
+}
+
+test "a file that states another card isn't inferred, though the editor may confirm it" {
+  clips = [
+    file("/o/A001/C0001.MP4", 0, 90),
+    file("/o/A001/C0002.MP4"),
+    file("/o/B001/C0003.MP4", 0, 70),
+  ]
+  for (card, linked) in [("B001", ""), ("Z009", ""), ("a001", "/n/C0002.MP4")] {
+    files = [file("/n/C0001.MP4", 0, 90), on_card(card, file("/n/C0002.MP4"))]
+    job = job_of(clips, files, [(0, 0)])
+    expect linked_paths(job) == ["/n/C0001.MP4", linked, ""]
+    expect job.allows(Match { clip: 1, file: 1 })
+  }
+}
+
+test "a file in another listed card's folder, or named after that card, isn't inferred" {
+  clips = [on_card("B001", file("/Untitled/c1")), on_card("A001", file("/Untitled/c2"))]
+  place = each("/n/B001/", "/n/B001/proxies/", "/n/B001_")
+  files = [file("{place}c1"), file("{place}c2")]
+  expect linked_paths(job_of(clips, files, [(0, 0)])) == ["{place}c1", ""]
+}
+
+test "a confirmation teaches what one folder's card is called, and nothing about other cards" {
+  clips = List.filled_by(3, at => file("/o/first/c{at}"))
+  files = List.filled_by(3, at => on_card(["A001", "A001", "B001"][at], file("/n/c{at}")))
+  expect linked_paths(job_of(clips, files, [(0, 0)])) == ["/n/c0", "/n/c1", ""]
+
+  clips_on_two = [file("/o/a001/clip/c0"), file("/o/a002/clip/c1")]
+  files_on_one = [on_card("X", file("/n/clip/c0")), on_card("X", file("/n/clip/c1"))]
+  expect linked_paths(job_of(clips_on_two, files_on_one, [(0, 0)])) == ["/n/clip/c0", ""]
+}
+
+test "a kept folder or a timecode outweighs a stated card, unless the edit lists that card" {
+  for (folder, start_frame) in [("/n/media", 0), ("/n", 5000)] {
+    clips = [file("/o/A001/media/c1"), file("/o/A001/media/c2", start_frame), file("/B001/x/c3")]
+    for (card, linked) in [("SD-17", "{folder}/c2"), ("B001", "")] {
+      files = [file("{folder}/c1"), on_card(card, file("{folder}/c2", start_frame))]
+      expect linked_paths(job_of(clips, files, [(0, 0)])) == ["{folder}/c1", linked, ""]
+    }
+  }
+}
+
+test "another camera's shorter take, at the same time of day, isn't taken for a trimmed copy" {
+  clips = [file("/o/A001/c1"), file("/o/A001/c2", 5000)]
+  files = [file("/n/c1", 5, 90), on_card("Z009", file("/n/c2", 5005, 90))]
+  expect linked_paths(job_of(clips, files, [(0, 0)])) == ["/n/c1", ""]
 }
 
 test "a file that two patterns give to different clips goes to neither" {

@@ -1,4 +1,4 @@
-import ./samples { Drawn, file, job_of }
+import ./samples { Drawn, file, Labeled, job_of }
 
 fn ask(job: Job) -> Question {
   next_question(job, job.links()) else panic("there's no question")
@@ -43,12 +43,7 @@ fn settled_by_trying(job: Job, pair: Match) -> Size {
   tried.links().count((clip, _) => clip != pair.clip and not before.has(clip))
 }
 
-test "each question settles what it says, and no other doubt would settle more" (
-  clips: [Drawn; 7],
-  files: [Drawn; 9],
-  says_yes: [Bool; 6],
-) {
-  var job = job_of(clips.map(drawn => drawn.media()), files.map(drawn => drawn.media()))
+fn check_questions(take job: Job, says_yes: [Bool]) {
   for is_yes in says_yes {
     most = doubts.doubtful_matches(job, job.links())
       .map(doubt => settled_by_trying(job, doubt.pair))
@@ -59,4 +54,22 @@ test "each question settles what it says, and no other doubt would settle more" 
     expect settled_by_trying(job, pair) == most
     if is_yes { job.confirmed.push(pair) } else { _ = job.rejected.add(pair) }
   }
+}
+
+test "each question settles what it says, and no other doubt would settle more" (
+  clips: [Drawn; 7],
+  files: [Drawn; 9],
+  says_yes: [Bool; 6],
+) {
+  job = job_of(clips.map(drawn => drawn.media()), files.map(drawn => drawn.media()))
+  check_questions(job, says_yes)
+}
+
+test "a question also settles the most when cards are stated" (
+  clips: [Labeled; 7],
+  files: [Labeled; 9],
+  says_yes: [Bool; 6],
+) {
+  job = job_of(clips.map(drawn => drawn.media()), files.map(drawn => drawn.media()))
+  check_questions(job, says_yes)
 }

@@ -31,3 +31,10 @@ pub fn Drawn.media(self) -> Media {
   path = "/{["aa", "bb", "cc/aa"][@folder]}/{["c", "c", "aa_c"][@prefix]}{@number}.mov"
   file(path, [0, 0, 5][@frames], [100, 120, 90][@frames])
 }
+
+// The same, but it may state a card: one that a folder is named after, or one that none is.
+pub data Labeled { drawn: Drawn, card: Choice? }
+
+pub fn Labeled.media(self) -> Media {
+  on_card(["AA", "bb", "zz"][@card else return @drawn.media()], @drawn.media())
+}
