@@ -43,17 +43,17 @@ pub fn Lists.new_answer(self, verdict: Verdict, clip_id: Str, path: Str) -> Answ
   Answer { verdict, clip_id: clip.id, clip: clip.media, file }
 }
 
-spec fn Lists.is_covered(self, pair: Match) -> Bool {
+spec fn Lists.can_link(self, pair: Match) -> Bool {
   pair.clip < @clips.size
     and pair.file < @files.size
-    and footage.has_every_used_frame(@files[pair.file], @clips[pair.clip])
+    and footage.can_stand_for(@files[pair.file], @clips[pair.clip])
 }
 
 // Returns the match that an answer is about, or none if the answer has lapsed. A confirmation is
 // only good for the footage that the editor saw, and not for other footage under the same id or
 // path.
 pub fn Lists.in_force(self, answer: Answer) -> Match? {
-  claim if answer.verdict is :confirm and result is some(found) { @is_covered(found) }
+  claim if answer.verdict is :confirm and result is some(found) { @can_link(found) }
 
   pair = Match {
     clip: try @clips_by_id.get(answer.clip_id),
@@ -78,11 +78,11 @@ pub fn Lists.job(self, answers: [Answer]) -> Job {
   claim result.catalog.clips == @clips
   claim result.catalog.found.size == @files.size
     and every at, file in @files { result.catalog.found[at].media == file }
-  claim every pair in result.confirmed { result.catalog.is_covered(pair) }
+  claim every pair in result.confirmed { result.catalog.can_link(pair) }
 
   var confirmed = List<Match>(), rejected = Set<Match>()
   for answer in answers {
-    invariant every earlier in confirmed { @is_covered(earlier) }
+    invariant every earlier in confirmed { @can_link(earlier) }
 
     pair = @in_force(answer) else continue
     match answer.verdict {
@@ -94,8 +94,8 @@ pub fn Lists.job(self, answers: [Answer]) -> Job {
   Job { catalog: Catalog(@clips, @files), confirmed, rejected }
 }
 
-pub proof fn every_link_covers_its_clip(lists: Lists, answers: [Answer]) {
+pub proof fn every_link_has_its_frames_and_card(lists: Lists, answers: [Answer]) {
   claim if lists.job(answers).links() returns links {
-    every clip, link in links { link.pair.clip == clip and lists.is_covered(link.pair) }
+    every clip, link in links { link.pair.clip == clip and lists.can_link(link.pair) }
   }
 }

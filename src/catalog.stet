@@ -53,17 +53,17 @@ pub fn Catalog.new(take clips: List<Clip>, files: [Media]) -> Catalog {
 // There can be several, whose paths differ only until they're normalized.
 pub fn Catalog.files_at(self, path: Str) -> [Size] { @files_by_path.get(path) else return [] }
 
-pub spec fn Catalog.is_covered(self, pair: Match) -> Bool {
+pub spec fn Catalog.can_link(self, pair: Match) -> Bool {
+  opaque
   pair.clip < @clips.size
     and pair.file < @found.size
-    and footage.has_every_used_frame(@found[pair.file].media, @clips[pair.clip])
+    and footage.can_stand_for(@found[pair.file].media, @clips[pair.clip])
 }
 
 // Whether the editor could confirm this match. Every clip may be tried with every file, so this
 // uses the card keys that were worked out beforehand.
 pub fn Catalog.is_possible(self, pair: Match) -> Bool {
-  claim if result { @is_covered(pair) }
-  claim result == (footage.mismatch(@clips[pair.clip], @found[pair.file].media) is none)
+  claim result == @can_link(pair)
 
   file = @found[pair.file]
   file.media.covers(@clips[pair.clip])

@@ -24,23 +24,41 @@ pub data Clip { id: Label, media: Media, uses: List<Use> }
 pub Media is Json
 pub Clip is Json
 
-pub spec fn has_every_used_frame(file: Media, clip: Clip) -> Bool {
-  every use in clip.uses {
-    every frame in use.start_frame..use.start_frame + use.length {
-      0 <= frame - file.start_frame < file.length
-    }
-  }
+spec fn has_frame(file: Media, frame: Int) -> Bool { 0 <= frame - file.start_frame < file.length }
+
+spec fn has_frames(file: Media, start_frame: Int, length: Int) -> Bool {
+  every frame in start_frame..start_frame + length { has_frame(file, frame) }
+}
+
+spec fn has_every_needed_frame(file: Media, clip: Clip) -> Bool {
+  (every use in clip.uses { has_frames(file, use.start_frame, use.length) })
+    and (clip.uses.size > 0 or has_frames(file, clip.media.start_frame, clip.media.length))
+}
+
+pub spec fn state_different_cards(a: Media, b: Media) -> Bool {
+  a.card_key() is some(first) and b.card_key() is some(second) and first != second
+}
+
+// What has to be true of every link, whether it's confirmed or inferred.
+pub spec fn can_stand_for(file: Media, clip: Clip) -> Bool {
+  has_every_needed_frame(file, clip) and not state_different_cards(file, clip.media)
 }
 
 fn Media.end(self) -> Int { @start_frame + @length }
 
 fn Media.holds(self, start_frame: Frame, length: Length) -> Bool {
+  claim result == has_frames(self, start_frame, length)
+
+  prove if has_frames(self, start_frame, length) {
+    has_frame(self, start_frame) and has_frame(self, start_frame + length - 1)
+  }
+
   @start_frame <= start_frame and start_frame + length <= @end()
 }
 
 // The editor may yet cut in any part of a clip that no scene uses, so that needs all of its frames.
 pub fn Media.covers(self, clip: Clip) -> Bool {
-  claim if result { has_every_used_frame(self, clip) }
+  claim result == has_every_needed_frame(self, clip)
 
   if clip.uses.is_empty() { return @holds(clip.media.start_frame, clip.media.length) }
   clip.uses.all(use => @holds(use.start_frame, use.length))
@@ -60,12 +78,18 @@ pub fn Media.is_cut_from(self, original: Media) -> Bool {
 }
 
 // Cards are only ever compared in this form, which is also that of a folder that's named after one.
-pub fn Media.card_key(self) -> Text? { paths.normalize(try @card) }
+pub fn Media.card_key(self) -> Text? {
+  claim if @card is some(label) { result == paths.normalize(label) } else { result is none }
+
+  paths.normalize(try @card)
+}
 
 // Takes two card keys. A card that isn't stated differs from none.
 pub fn cards_differ(a: Text?, b: Text?) -> Bool { a is not none and b is not none and a != b }
 
 pub fn Media.is_from_another_card(self, other: Media) -> Bool {
+  claim result == state_different_cards(self, other)
+
   cards_differ(@card_key(), other.card_key())
 }
 
@@ -73,7 +97,7 @@ pub fn Media.is_from_another_card(self, other: Media) -> Bool {
 pub type Mismatch = missing_frames | other_card
 
 pub fn mismatch(clip: Clip, file: Media) -> Mismatch? {
-  claim if result is none { has_every_used_frame(file, clip) }
+  claim (result is none) == can_stand_for(file, clip)
 
   if not file.covers(clip) { return :missing_frames }
   if file.is_from_another_card(clip.media) { return :other_card }

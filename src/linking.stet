@@ -40,7 +40,8 @@ pub fn Job.unconfirmed(self) -> Unconfirmed {
 }
 
 pub spec fn Job.is_safe_to_infer(self, pair: Match) -> Bool {
-  @catalog.is_covered(pair) and @catalog.is_told_from_namesakes(pair) and not @rejected.has(pair)
+  opaque
+  @catalog.can_link(pair) and @catalog.is_told_from_namesakes(pair) and not @rejected.has(pair)
 }
 
 // The matches that a lesson leads to, leaving out any that isn't safe on its own.
@@ -63,6 +64,8 @@ pub fn Job.matches_by(self, lesson: Lesson, among: Unconfirmed) -> List<Match> {
 
 // Whether a file that's where the lesson's pattern puts a clip can be taken for it.
 fn Job.may_infer(self, pair: Match, lesson: Lesson) -> Bool {
+  claim if result { @is_safe_to_infer(pair) }
+
   (clip, file) = (@catalog.expected[pair.clip], @catalog.found[pair.file])
   if not (lesson.frames_may_differ or file.media.has_same_frames(clip.media)) { return false }
   if @catalog.card_change(pair) is some(change) and change != lesson.card_change { return false }
@@ -137,6 +140,7 @@ pub fn Job.links(self) -> Map<Size, Link> {
   for link in proposals {
     invariant every clip, made in links {
       made.pair.clip == clip
+        and @confirmed.has(made.taught_by)
         and (@confirmed.has(made.pair)
           or (proposals.has(made) and not contested.has(made.pair.file)))
     }
