@@ -78,9 +78,24 @@ pub spec fn Catalog.is_told_from_namesakes(self, pair: Match) -> Bool {
   }
 }
 
+// No clip's file is one that could as well be its namesake's, from another folder or card.
+pub spec fn Catalog.has_grounds(self, pair: Match) -> Bool {
+  opaque
+  clip = @expected.get(pair.clip) else return false
+  file = @found.get(pair.file) else return false
+  every other, rival in @expected {
+    may_be_another_card =
+      rival.card != clip.card or rival.folders != clip.folders or rival.path == clip.path
+    if other != pair.clip and rival.name == clip.name and may_be_another_card {
+      evidence.has_grounds(file, clip, rival)
+    }
+  }
+}
+
 // Whether something other than a name ties the file to this clip, and not to another card's.
 pub fn Catalog.has_more_than_a_name(self, pair: Match) -> Bool {
   claim if result { @is_told_from_namesakes(pair) }
+  claim if result { @has_grounds(pair) }
 
   (clip, file) = (@expected[pair.clip], @found[pair.file])
   not @may_be_from_unlisted_card(file, clip) and @clips_by_name[clip.name].all(other => {

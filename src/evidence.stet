@@ -25,6 +25,38 @@ pub fn Source.new(media: Media) -> Source {
   }
 }
 
+// The claims about cards are written with these, so that they share no slip with the code.
+pub spec fn bears(source: Source, label: Str) -> Bool {
+  begins_name = source.name.size > label.size
+    and source.name.starts_with(label)
+    and source.name[label.size] is '_' | '-' | ' ' | '.'
+  source.card == label or (label.size > 0 and (source.folders.has(label) or begins_name))
+}
+
+pub spec fn same_frames(a: Source, b: Source) -> Bool {
+  a.media.start_frame == b.media.start_frame and a.media.length == b.media.length
+}
+
+spec fn share_a_frame(a: Media, b: Media) -> Bool {
+  max(a.start_frame, b.start_frame) < min(a.start_frame + a.length, b.start_frame + b.length)
+}
+
+// The file has the frames or the stated card of `clip`, and `rival` doesn't.
+spec fn plainly_fits(file: Source, clip: Source, rival: Source) -> Bool {
+  (same_frames(file, clip) and not same_frames(file, rival))
+    or (share_a_frame(file.media, clip.media) and not share_a_frame(file.media, rival.media))
+    or (clip.card is some(card) and card.size > 0 and rival.card != card and bears(file, card))
+}
+
+// Choosing `clip` for this file rests on more than a name, and nothing plain speaks against it.
+pub spec fn has_grounds(file: Source, clip: Source, rival: Source) -> Bool {
+  has_own_folder = any folder in clip.folders {
+    not rival.folders.has(folder) and bears(file, folder)
+  }
+
+  (plainly_fits(file, clip, rival) or has_own_folder) and not plainly_fits(file, rival, clip)
+}
+
 // Whether two clips have the same name, and may be from different cards. They're only known not to
 // be if they lay side by side, as a picture and its sound do.
 pub fn are_namesakes(a: Source, b: Source) -> Bool {
@@ -35,6 +67,8 @@ pub fn are_namesakes(a: Source, b: Source) -> Bool {
 
 // Whether the file's frames, card or folder point to `clip`, and none of them points to `rival`.
 pub fn tells_apart(file: Source, clip: Source, rival: Source) -> Bool {
+  claim if result { has_grounds(file, clip, rival) }
+
   (clip_fit, rival_fit) = (frame_fit(file, clip), frame_fit(file, rival))
   if clip_fit < rival_fit { return false }
   (clip_fit > rival_fit or names_origin(file, clip, rival)) and not names_origin(file, rival, clip)
@@ -71,6 +105,8 @@ fn names_origin(file: Source, clip: Source, rival: Source) -> Bool {
 }
 
 fn own_folder(mine: [Text], theirs: [Text]) -> Size? {
+  claim if result is some(own) { own < mine.size and not theirs.has(mine[own]) }
+
   // Cards from one camera have the same folders inside, which needn't each be searched for.
   var my_end = mine.size, their_end = theirs.size
   while my_end > 0 and their_end > 0 and mine[my_end - 1] == theirs[their_end - 1] {
@@ -103,6 +139,8 @@ pub fn shares_origin(file: Source, clip: Source) -> Bool {
 
 // Whether that's its card, one of its folders, or what its name begins with, as in "a001_c0002".
 pub fn Source.mentions(self, origin: Str) -> Bool {
+  claim result == (origin.size > 0 and bears(self, origin))
+
   if origin.is_empty() { return false }
   if @card == origin or @folders.has(origin) { return true }
   @name.starts_with(origin) and @name.get(origin.size) is some(next) and is_separator(next)

@@ -41,7 +41,10 @@ pub fn Job.unconfirmed(self) -> Unconfirmed {
 
 pub spec fn Job.is_safe_to_infer(self, pair: Match) -> Bool {
   opaque
-  @catalog.can_link(pair) and @catalog.is_told_from_namesakes(pair) and not @rejected.has(pair)
+  @catalog.can_link(pair)
+    and @catalog.is_told_from_namesakes(pair)
+    and @catalog.has_grounds(pair)
+    and not @rejected.has(pair)
 }
 
 // The matches that a lesson leads to, leaving out any that isn't safe on its own.
