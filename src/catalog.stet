@@ -18,6 +18,15 @@ pub type Catalog {
   claim @expected.size == @clips.size
     and every at, clip in @clips { @expected[at].media == clip.media }
   claim is_indexed_by_name(@expected, @clips_by_name)
+  claim every clip in @expected {
+    if clip.origin() is some(card) { @cards.has(card) }
+  }
+  claim every clip in @expected {
+    every folder in clip.folders { @folders.has(folder) }
+  }
+  claim every start: Int {
+    (@clips_by_start.get(start) else 0) == @expected.count(clip => clip.media.start_frame == start)
+  }
 
 spec fn is_indexed_by_name(clips: [Source], by_name: Map<Text, List<Size>>) -> Bool {
   every at, clip in clips {
@@ -39,15 +48,34 @@ pub fn Catalog.new(take clips: List<Clip>, files: [Media]) -> Catalog {
     clips_by_start.increment(source.media.start_frame)
   }
 
-  var cards = Set<Text>(), folders = Set<Text>()
-  for source in expected {
-    if source.origin() is some(card) { _ = cards.add(card) }
-    folders.extend(source.folders)
-  }
+  (cards, folders) = (cards_of(expected), folders_of(expected))
 
   var files_by_path = Map<Text, List<Size>>()
   for at, source in found { files_by_path.get_or_insert(source.path, []).push(at) }
   Catalog { clips, expected, found, cards, folders, clips_by_name, clips_by_start, files_by_path }
+}
+
+fn cards_of(clips: [Source]) -> Set<Text> {
+  claim every clip in clips {
+    if clip.origin() is some(card) { result.has(card) }
+  }
+
+  var cards = Set<Text>()
+  for clip in clips {
+    if clip.origin() is some(card) { _ = cards.add(card) }
+  }
+
+  cards
+}
+
+fn folders_of(clips: [Source]) -> Set<Text> {
+  claim every clip in clips {
+    every folder in clip.folders { result.has(folder) }
+  }
+
+  var folders = Set<Text>()
+  for clip in clips { folders.extend(clip.folders) }
+  folders
 }
 
 // There can be several, whose paths differ only until they're normalized.
@@ -118,17 +146,59 @@ fn Catalog.starts_like_another(self, clip: Source) -> Bool {
   @clips_by_start[clip.media.start_frame] > 1
 }
 
+// The file says that it's from a card that the edit lists, and the clip doesn't.
+spec fn Catalog.names_a_listed_card(self, file: Source, clip: Source) -> Bool {
+  any listed in @expected {
+    match file.card {
+      some(card) =>
+        not evidence.bears(clip, card) and (listed.card == card or listed.folders.has(card))
+      none => listed.origin() is some(card)
+        and evidence.bears(file, card)
+        and not evidence.bears(clip, card)
+        and not evidence.bears_origin(file, clip)
+    }
+  }
+}
+
+// The file states a card that the clip doesn't bear, and neither a folder nor a timecode ties them.
+spec fn Catalog.is_a_stranger(self, file: Source, clip: Source) -> Bool {
+  has_timecode = evidence.same_frames(file, clip)
+    and @expected.count(listed => listed.media.start_frame == clip.media.start_frame) <= 1
+  file.card is some(card)
+    and not (evidence.bears(clip, card) or evidence.bears_origin(file, clip) or has_timecode)
+}
+
+pub spec fn Catalog.seems_from_another_card(self, pair: Match) -> Bool {
+  opaque
+  clip = @expected.get(pair.clip) else return false
+  file = @found.get(pair.file) else return false
+  @names_a_listed_card(file, clip) or @is_a_stranger(file, clip)
+}
+
 // A match between a clip from one card, or folder, and a file that seems to be from another. They
 // may be two names for one card, but only the editor can say so.
 pub data CardChange { from: Text?, to: Text }
 
 pub fn Catalog.card_change(self, pair: Match) -> CardChange? {
+  claim if @seems_from_another_card(pair) { result is not none }
+  claim if result is some(change) {
+    change.from == @expected[pair.clip].origin()
+      and evidence.bears(@found[pair.file], change.to)
+      and if @found[pair.file].card is some(card) { change.to == card }
+  }
+
   (clip, file) = (@expected[pair.clip], @found[pair.file])
   to = try @foreign_card(file, clip)
   CardChange { from: clip.origin().map(origin => copy origin), to }
 }
 
 fn Catalog.foreign_card(self, file: Source, clip: Source) -> Str? {
+  claim if result is none { not @names_a_listed_card(file, clip) }
+  claim if result is none { not @is_a_stranger(file, clip) }
+  claim if result is some(card) {
+    evidence.bears(file, card) and (file.card is none or file.card == card)
+  }
+
   card = file.card else {
     if evidence.shares_origin(file, clip) { return none }
     return evidence.foreign_card_in_path(file, clip, @cards)

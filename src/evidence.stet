@@ -126,6 +126,9 @@ const camera_folders: List<Text> = [
 // What the clip's card is called. Unless that was stated, it's the innermost folder that someone
 // chose.
 pub fn Source.origin(self) -> Str? {
+  claim if @card is some(card) { result == card }
+  claim if @card is none and result is some(folder) { @folders.has(folder) }
+
   if @card is some(card) { return card }
 
   // All that's inside DCIM is the camera's too.
@@ -133,7 +136,13 @@ pub fn Source.origin(self) -> Str? {
   outer[try outer.find_last_where(folder => folder != @name and not camera_folders.has(folder))]
 }
 
+pub spec fn bears_origin(file: Source, clip: Source) -> Bool {
+  clip.origin() is some(origin) and bears(file, origin)
+}
+
 pub fn shares_origin(file: Source, clip: Source) -> Bool {
+  claim if result { bears_origin(file, clip) }
+
   clip.origin() is some(origin) and file.mentions(origin)
 }
 
@@ -150,7 +159,20 @@ fn is_separator(byte: u8) -> Bool { byte is '_' | '-' | ' ' | '.' }
 
 // The innermost of `cards` that the file's path mentions, and that the clip doesn't.
 pub fn foreign_card_in_path(file: Source, clip: Source, cards: Set<Text>) -> Str? {
+  claim if result is some(card) { bears(file, card) }
+  claim if result is none {
+    every card in cards {
+      card.size == 0 or file.card == card or bears(clip, card) or not bears(file, card)
+    }
+  }
+
   for end, byte in file.name.bytes {
+    invariant every card in cards {
+      if card.size < end and file.name.starts_with(card) and is_separator(file.name[card.size]) {
+        not is_foreign(card, clip, cards)
+      }
+    }
+
     if is_separator(byte) and is_foreign(file.name[..end], clip, cards) { return file.name[..end] }
   }
 
