@@ -18,6 +18,7 @@ pub type Catalog {
   claim @expected.size == @clips.size
     and every at, clip in @clips { @expected[at].media == clip.media }
   claim is_indexed_by_name(@expected, @clips_by_name)
+  claim is_indexed_by_path(@found, @files_by_path)
   claim every clip in @expected {
     if clip.origin() is some(card) { @cards.has(card) }
   }
@@ -32,6 +33,13 @@ spec fn is_indexed_by_name(clips: [Source], by_name: Map<Text, List<Size>>) -> B
   every at, clip in clips {
     by_name.get(clip.name) is some(group) and any member in group { member == at }
   }
+}
+
+spec fn is_indexed_by_path(files: [Source], by_path: Map<Text, List<Size>>) -> Bool {
+  (every at, file in files { by_path.get(file.path) is some(group) and group.has(at) })
+    and every path, group in by_path {
+      every at in group { at < files.size and files[at].path == path }
+    }
 }
 
 pub fn Catalog.new(take clips: List<Clip>, files: [Media]) -> Catalog {
@@ -50,9 +58,16 @@ pub fn Catalog.new(take clips: List<Clip>, files: [Media]) -> Catalog {
 
   (cards, folders) = (cards_of(expected), folders_of(expected))
 
-  var files_by_path = Map<Text, List<Size>>()
-  for at, source in found { files_by_path.get_or_insert(source.path, []).push(at) }
+  files_by_path = index_by_path(found)
   Catalog { clips, expected, found, cards, folders, clips_by_name, clips_by_start, files_by_path }
+}
+
+fn index_by_path(files: [Source]) -> Map<Text, List<Size>> {
+  claim is_indexed_by_path(files, result)
+
+  var by_path = Map<Text, List<Size>>()
+  for at, file in files { by_path.get_or_insert(file.path, []).push(at) }
+  by_path
 }
 
 fn cards_of(clips: [Source]) -> Set<Text> {
@@ -79,7 +94,14 @@ fn folders_of(clips: [Source]) -> Set<Text> {
 }
 
 // There can be several, whose paths differ only until they're normalized.
-pub fn Catalog.files_at(self, path: Str) -> [Size] { @files_by_path.get(path) else return [] }
+pub fn Catalog.files_at(self, path: Str) -> [Size] {
+  claim every file in result { file < @found.size and @found[file].path == path }
+  claim every file, source in @found {
+    if source.path == path { result.has(file) }
+  }
+
+  @files_by_path.get(path) else return []
+}
 
 pub spec fn Catalog.can_link(self, pair: Match) -> Bool {
   opaque

@@ -1,6 +1,7 @@
 // Works out the links from the lists and the editor's answers. Links are never stored, so none can
 // outlive the confirmation that it came from.
 import ./catalog { CardChange, Catalog, Match }
+import ./evidence
 import ./learning
 import ./pattern { Pattern }
 
@@ -15,6 +16,14 @@ pub data Lesson { pattern: Pattern, frames_may_differ: Bool, card_change: CardCh
 pub data Link { pair: Match, taught_by: Match }
 
 pub fn lesson_of(catalog: Catalog, pair: Match) -> Lesson {
+  claim result.pattern
+    == learning.learn(catalog.expected[pair.clip].path, catalog.found[pair.file].path)
+  claim if result.frames_may_differ {
+    not evidence.same_frames(catalog.found[pair.file], catalog.expected[pair.clip])
+  }
+
+  claim result.card_change == catalog.card_change(pair)
+
   (clip, file) = (catalog.expected[pair.clip], catalog.found[pair.file])
   pattern = learning.learn(clip.path, file.path)
 
@@ -22,6 +31,23 @@ pub fn lesson_of(catalog: Catalog, pair: Match) -> Lesson {
   // show.
   frames_may_differ = not file.media.has_same_frames(clip.media) and not pattern.shifts_a_number()
   Lesson { pattern, frames_may_differ, card_change: catalog.card_change(pair) }
+}
+
+// Whether this lesson, with no help from another, leads to this match.
+pub spec fn leads_to(catalog: Catalog, lesson: Lesson, pair: Match) -> Bool {
+  opaque
+  clip = catalog.expected.get(pair.clip) else return false
+  file = catalog.found.get(pair.file) else return false
+  lesson.pattern.apply(clip.path) == file.path and accounts_for(catalog, lesson, pair)
+}
+
+// Whatever sets the file apart from the clip, in its frames or its card, the editor has seen
+// before.
+spec fn accounts_for(catalog: Catalog, lesson: Lesson, pair: Match) -> Bool {
+  clip = catalog.expected.get(pair.clip) else return false
+  file = catalog.found.get(pair.file) else return false
+  (lesson.frames_may_differ or evidence.same_frames(file, clip))
+    and if catalog.card_change(pair) is some(change) { lesson.card_change == change }
 }
 
 // What's left for inference: these clips, and every file but those.
@@ -53,6 +79,8 @@ pub fn Job.matches_by(self, lesson: Lesson, among: Unconfirmed) -> List<Match> {
     @is_safe_to_infer(pair) and not among.taken_files.has(pair.file)
   }
 
+  claim every pair in result { leads_to(@catalog, lesson, pair) }
+
   var matches = List<Match>()
   for clip in among.clips {
     path = lesson.pattern.apply(@catalog.expected[clip].path) else continue
@@ -68,6 +96,7 @@ pub fn Job.matches_by(self, lesson: Lesson, among: Unconfirmed) -> List<Match> {
 // Whether a file that's where the lesson's pattern puts a clip can be taken for it.
 fn Job.may_infer(self, pair: Match, lesson: Lesson) -> Bool {
   claim if result { @is_safe_to_infer(pair) }
+  claim if result { accounts_for(@catalog, lesson, pair) }
 
   (clip, file) = (@catalog.expected[pair.clip], @catalog.found[pair.file])
   if not (lesson.frames_may_differ or file.media.has_same_frames(clip.media)) { return false }
@@ -87,6 +116,10 @@ pub fn Job.proposals(self) -> List<Link> {
 
   claim every link in result {
     every pair in @confirmed { link.pair.file != pair.file }
+  }
+
+  claim every link in result {
+    leads_to(@catalog, lesson_of(@catalog, link.taught_by), link.pair)
   }
 
   unconfirmed = @unconfirmed()
@@ -128,6 +161,12 @@ pub fn Job.links(self) -> Map<Size, Link> {
     result.get(pair.clip) is some(link) and @confirmed.has(link.pair)
   }
 
+  // A link follows from the very confirmation that it names, so it can't outlive it.
+  claim every _, link in result {
+    link.pair == link.taught_by
+      or leads_to(@catalog, lesson_of(@catalog, link.taught_by), link.pair)
+  }
+
   // Inference never puts two clips on one file, whatever they're called.
   claim every a, first in result {
     every b, second in result {
@@ -144,7 +183,7 @@ pub fn Job.links(self) -> Map<Size, Link> {
     invariant every clip, made in links {
       made.pair.clip == clip
         and @confirmed.has(made.taught_by)
-        and (@confirmed.has(made.pair)
+        and (made.pair == made.taught_by
           or (proposals.has(made) and not contested.has(made.pair.file)))
     }
 
