@@ -201,13 +201,25 @@ pub spec fn Catalog.seems_from_another_card(self, pair: Match) -> Bool {
 // may be two names for one card, but only the editor can say so.
 pub data CardChange { from: Text?, to: Text }
 
+pub spec fn Catalog.is_example_of(self, pair: Match, change: CardChange) -> Bool {
+  opaque
+  clip = @expected.get(pair.clip) else return false
+  file = @found.get(pair.file) else return false
+  clip.origin() == change.from
+    and evidence.bears(file, change.to)
+    and (file.card is none or file.card == change.to)
+}
+
+pub spec fn Catalog.joins_no_new_cards(self, pair: Match, confirmed: Match) -> Bool {
+  opaque
+  not @seems_from_another_card(pair) or any change: CardChange {
+    @is_example_of(pair, change) and @is_example_of(confirmed, change)
+  }
+}
+
 pub fn Catalog.card_change(self, pair: Match) -> CardChange? {
   claim if @seems_from_another_card(pair) { result is not none }
-  claim if result is some(change) {
-    change.from == @expected[pair.clip].origin()
-      and evidence.bears(@found[pair.file], change.to)
-      and if @found[pair.file].card is some(card) { change.to == card }
-  }
+  claim if result is some(change) { @is_example_of(pair, change) }
 
   (clip, file) = (@expected[pair.clip], @found[pair.file])
   to = try @foreign_card(file, clip)

@@ -22,7 +22,7 @@ pub fn lesson_of(catalog: Catalog, pair: Match) -> Lesson {
     not evidence.same_frames(catalog.found[pair.file], catalog.expected[pair.clip])
   }
 
-  claim result.card_change == catalog.card_change(pair)
+  claim if result.card_change is some(change) { catalog.is_example_of(pair, change) }
 
   (clip, file) = (catalog.expected[pair.clip], catalog.found[pair.file])
   pattern = learning.learn(clip.path, file.path)
@@ -47,7 +47,9 @@ spec fn accounts_for(catalog: Catalog, lesson: Lesson, pair: Match) -> Bool {
   clip = catalog.expected.get(pair.clip) else return false
   file = catalog.found.get(pair.file) else return false
   (lesson.frames_may_differ or evidence.same_frames(file, clip))
-    and if catalog.card_change(pair) is some(change) { lesson.card_change == change }
+    and if catalog.seems_from_another_card(pair) {
+      lesson.card_change is some(change) and catalog.is_example_of(pair, change)
+    }
 }
 
 // What's left for inference: these clips, and every file but those.
@@ -122,12 +124,20 @@ pub fn Job.proposals(self) -> List<Link> {
     leads_to(@catalog, lesson_of(@catalog, link.taught_by), link.pair)
   }
 
+  claim every link in result { @catalog.joins_no_new_cards(link.pair, link.taught_by) }
+
   unconfirmed = @unconfirmed()
   var proposals = List<Link>(), learned = Set<Lesson>()
   for taught_by in @confirmed {
     lesson = lesson_of(@catalog, taught_by)
     if not learned.add(lesson) { continue }
-    for pair in @matches_by(lesson, unconfirmed) { proposals.push(Link { pair, taught_by }) }
+    for pair in @matches_by(lesson, unconfirmed) {
+      prove @catalog.joins_no_new_cards(pair, taught_by) by {
+        unfold leads_to(@catalog, lesson, pair)
+      }
+
+      proposals.push(Link { pair, taught_by })
+    }
   }
 
   proposals
@@ -165,6 +175,12 @@ pub fn Job.links(self) -> Map<Size, Link> {
   claim every _, link in result {
     link.pair == link.taught_by
       or leads_to(@catalog, lesson_of(@catalog, link.taught_by), link.pair)
+  }
+
+  // A file that seems to be from another card is inferred only if the editor has joined those
+  // cards.
+  claim every _, link in result {
+    link.pair == link.taught_by or @catalog.joins_no_new_cards(link.pair, link.taught_by)
   }
 
   // Inference never puts two clips on one file, whatever they're called.
