@@ -18,22 +18,47 @@ pub fn Answer.clashes_with(self, other: Answer) -> Bool {
 }
 
 pub type Lists {
-  clips: List<Clip>,
-  files: List<Media>,
+  pub readonly clips: List<Clip>,
+  pub readonly files: List<Media>,
   clips_by_id: Map<Text, Size>,
   files_by_path: Map<Text, Size>,
 }
+  claim every at, clip in @clips { @clips_by_id.get(clip.id) == at }
+  claim every id, at in @clips_by_id { @clips.get(at)?.id == id }
+  claim every at, file in @files { @files_by_path.get(file.path) == at }
+  claim every path, at in @files_by_path { @files.get(at)?.path == path }
 
 pub fn Lists.new(take clips: List<Clip>, take files: List<Media>) -> Lists {
-  var clips_by_id = Map<Text, Size>(), files_by_path = Map<Text, Size>()
-  for at, clip in clips { clips_by_id[clip.id] = at }
-  for at, file in files { files_by_path[file.path] = at }
+  claim result.clips == clips and result.files == files
+
+  clips_by_id = positions(clips.map(clip => copy clip.id))
+  files_by_path = positions(files.map(file => copy file.path))
   Lists { clips, files, clips_by_id, files_by_path }
+}
+
+fn positions(keys: [Text]) -> Map<Text, Size> {
+  claim every at, key in keys { result.get(key) == at }
+  claim every key, at in result { keys.get(at) == key }
+
+  var found = Map<Text, Size>()
+  for at, key in keys {
+    if found.get_or_insert(key, at) != at { panic("a list that repeats a key is never saved") }
+  }
+
+  found
 }
 
 pub type Refusal = unknown_clip | unknown_file | impossible(Mismatch)
 
 pub fn Lists.new_answer(self, verdict: Verdict, clip_id: Str, path: Str) -> Answer {
+  // A listed match can always be rejected, and confirmed unless it's impossible.
+  claim every pair: Match {
+    if @clips.get(pair.clip)?.id == clip_id and @files.get(pair.file)?.path == path {
+      succeeds == (verdict is :reject or @can_link(pair))
+        and if succeeds { result.verdict == verdict and @applies(result, pair) }
+    }
+  }
+
   clip = @clips[@clips_by_id.get(clip_id) else fail Refusal.unknown_clip]
   file = @files[@files_by_path.get(path) else fail Refusal.unknown_file]
   if verdict is :confirm and footage.mismatch(clip, file) is some(why) {
@@ -49,11 +74,37 @@ spec fn Lists.can_link(self, pair: Match) -> Bool {
     and footage.can_stand_for(@files[pair.file], @clips[pair.clip])
 }
 
+spec fn is_as_seen(seen: Media, listed: Media) -> Bool {
+  (seen.path, seen.start_frame, seen.length) == (listed.path, listed.start_frame, listed.length)
+    and not footage.state_different_cards(seen, listed)
+}
+
+// Whether the answer is about this match, and hasn't lapsed.
+pub spec fn Lists.applies(self, answer: Answer, pair: Match) -> Bool {
+  opaque
+  clip = @clips.get(pair.clip) else return false
+  file = @files.get(pair.file) else return false
+  still_holds = is_as_seen(answer.clip, clip.media)
+    and is_as_seen(answer.file, file)
+    and footage.can_stand_for(file, clip)
+  clip.id == answer.clip_id
+    and file.path == answer.file.path
+    and (answer.verdict is :reject or still_holds)
+}
+
+pub spec fn Lists.says(self, answers: [Answer], verdict: Verdict, pair: Match) -> Bool {
+  any answer in answers { answer.verdict == verdict and @applies(answer, pair) }
+}
+
 // Returns the match that an answer is about, or none if the answer has lapsed. A confirmation is
 // only good for the footage that the editor saw, and not for other footage under the same id or
 // path.
 pub fn Lists.in_force(self, answer: Answer) -> Match? {
   claim if answer.verdict is :confirm and result is some(found) { @can_link(found) }
+  claim if result is some(found) { @applies(answer, found) }
+  claim every pair: Match {
+    if @applies(answer, pair) { result == pair }
+  }
 
   pair = Match {
     clip: try @clips_by_id.get(answer.clip_id),
@@ -80,9 +131,17 @@ pub fn Lists.job(self, answers: [Answer]) -> Job {
     and every at, file in @files { result.catalog.found[at].media == file }
   claim every pair in result.confirmed { result.catalog.can_link(pair) }
 
+  // Every answer that's in force gets through, nothing else does, and the order is kept.
+  claim every pair: Match { result.confirmed.has(pair) == @says(answers, :confirm, pair) }
+  claim every pair: Match { result.rejected.has(pair) == @says(answers, :reject, pair) }
+  claim result.confirmed
+    == answers.filter(answer => answer.verdict is :confirm).filter_map(answer => @in_force(answer))
+
   var confirmed = List<Match>(), rejected = Set<Match>()
-  for answer in answers {
+  for at, answer in answers {
     invariant every earlier in confirmed { @can_link(earlier) }
+    invariant every pair: Match { confirmed.has(pair) == @says(answers[..at], :confirm, pair) }
+    invariant every pair: Match { rejected.has(pair) == @says(answers[..at], :reject, pair) }
 
     pair = @in_force(answer) else continue
     match answer.verdict {
