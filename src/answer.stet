@@ -158,3 +158,50 @@ pub proof fn every_link_has_its_frames_and_card(lists: Lists, answers: [Answer])
     every clip, link in links { link.pair.clip == clip and lists.can_link(link.pair) }
   }
 }
+
+// What the store's unique indexes keep true of a project's answers.
+pub spec fn agree(answers: [Answer]) -> Bool {
+  every a in answers {
+    every b in answers {
+      (same_clip, same_file) = (a.clip_id == b.clip_id, a.file.path == b.file.path)
+      (if same_clip and same_file { a.verdict == b.verdict })
+        and if a.verdict is :confirm and b.verdict is :confirm { same_clip == same_file }
+    }
+  }
+}
+
+pub proof fn answers_are_obeyed(lists: Lists, answers: [Answer], pair: Match) {
+  require agree(answers)
+
+  claim if lists.job(answers).links() returns links {
+    (if lists.says(answers, :confirm, pair) { links.get(pair.clip)?.pair == pair })
+      and if lists.says(answers, :reject, pair) { links.get(pair.clip)?.pair != pair }
+  }
+}
+
+pub proof fn no_two_clips_share_a_file(lists: Lists, answers: [Answer], a: Size, b: Size) {
+  require agree(answers), a != b
+
+  claim if lists.job(answers).links() returns links {
+    if links.get(a) is some(first) and links.get(b) is some(second) {
+      first.pair.file != second.pair.file
+    }
+  }
+}
+
+// Withdrawing an answer leaves it out of `answers`, so a link that only it led to can't remain.
+pub proof fn every_link_follows_from_an_answer(lists: Lists, answers: [Answer]) {
+  claim if lists.job(answers) returns job {
+    if job.links() returns links {
+      every _, link in links {
+        lists.says(answers, :confirm, link.taught_by)
+          and (link.pair == link.taught_by
+            or linking.leads_to(
+              job.catalog,
+              linking.lesson_of(job.catalog, link.taught_by),
+              link.pair,
+            ))
+      }
+    }
+  }
+}

@@ -41,8 +41,10 @@ pub data FileList { files: List<Media> }
 // A project's id, and something that's unique within it.
 pub type InProject = (Text, Text)
 
-// These keep any route from confirming a clip or a file twice.
+// These keep any route from confirming a clip or a file twice, or from saving two answers about one
+// match. The proofs that answers are obeyed rely on that.
 pub data AnswerIndexes {
+  answered_match: store.Index<(Text, Text, Text)>,
   confirmed_clip: store.Index<InProject>,
   confirmed_file: store.Index<InProject>,
 }
@@ -50,6 +52,7 @@ pub data AnswerIndexes {
 pub AnswerIndexes is store.Indexes<InProject, Private<Answer>> {
   fn add_keys(edit self, key: InProject, stored: Private<Answer>) {
     Answer { verdict, clip_id, file, .. } = stored.read_for_index(@confirmed_clip)
+    @answered_match.add_unique((key.0, clip_id, file.path))
     if verdict is :confirm {
       @confirmed_clip.add_unique((key.0, clip_id))
       @confirmed_file.add_unique((key.0, file.path))

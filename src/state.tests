@@ -1,5 +1,6 @@
 // These tests break each rule in `State.rules` on purpose. The routes never do, so nothing else
 // would notice if a rule were weakened or removed.
+import ./answer { Verdict }
 import ./samples { file }
 
 // Ann edits the project "film", and Bo assists her.
@@ -50,6 +51,21 @@ test "only its crew change a project's lists" {
 test "only its editor changes a project's answers" {
   expect is_allowed("ann", state => add_answer(edit state, 0))
   expect not is_allowed(each("bo", "cy"), state => add_answer(edit state, 0))
+}
+
+fn stored(project: Str, verdict: Verdict, clip_id: Str, path: Str) -> Private<Answer> {
+  Private(project, Answer { verdict, clip_id, clip: file("old"), file: file(path) })
+}
+
+test "answers that contradict or repeat each other can't both be saved in one project" {
+  (first, second) = (each(Verdict.all), each(Verdict.all))
+  (clip_id, path, project) = (each("1", "2"), each("a", "b"), each("film", "other"))
+  var state = State {}
+  state.answers.put(("film", "0"), stored("film", first, "1", "a"))
+  shared = [clip_id == "1", path == "a"].count(is_same => is_same)
+  clashes = shared == 2 or (shared == 1 and first is :confirm and second is :confirm)
+  expect state.answers.has_conflict((project, "1"), stored(project, second, clip_id, path))
+    == (clashes and project == "film")
 }
 
 test "a project has at most 10,000 answers" {
