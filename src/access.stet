@@ -61,14 +61,24 @@ pub fn Viewer.files(self, state: State) -> List<Media> {
 
 pub fn Viewer.lists(self, state: State) -> Lists { Lists(@clips(state), @files(state)) }
 
+spec fn Viewer.has_answer(self, state: State, id: Text, given: Answer) -> Bool {
+  state.answers.row((@project_id(), id)) is some(stored) and stored.read(@reader) == given
+}
+
 // Each answer with its id, from the oldest.
 pub fn Viewer.answers(self, state: State) -> List<(Text, Answer)> {
-  var answers = List<(Text, Answer)>()
-  for row in state.answers.all().under(@project_id()) {
-    answers.push((row.key().1, @open(row.value())))
+  claim every (id, given) in result { @has_answer(state, id, given) }
+  claim every id: Text {
+    if state.answers.row((@project_id(), id)) is not none {
+      any item in result { item.0 == id }
+    }
   }
 
-  answers
+  // A later answer has a later id.
+  claim every at in 1..result.size { result[at - 1].0 < result[at].0 }
+
+  rows = state.answers.all().under(@project_id()).to_list()
+  rows.map(((key, stored)) => (copy key.1, @open(stored)))
 }
 
 pub fn Viewer.job(self, state: State) -> Job {

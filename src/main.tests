@@ -219,6 +219,28 @@ test "a file that's found later is linked by what was learned, and can be reject
   })
 }
 
+test "of two good copies, a clip gets the one that the oldest confirmation leads to"
+    with scenarios {
+  with_project((ann, project) => {
+    drives = ["one", "two"]
+    files =
+      drives.flat_map(drive => List.filled_by(3, at => file("/{drive}/C{at + 1}.mov", at * 1000)))
+    expect ann.put("{project}/files", file_list(files)).status() == 204
+    oldest = answer(ann, project, "2", "/two/C2.mov").text_at("id")
+    expect answer(ann, project, "1", "/one/C1.mov").status() == 201
+
+    kill()
+    start([])
+    expect ann.get("{project}/answers").text_at("answers.0.id") == oldest
+    expect ann.get("{project}/links").text_at("clips.2.new_path") == "/two/C3.mov"
+
+    // Given again, it's the newest.
+    expect ann.delete("{project}/answers/{oldest}").status() == 204
+    expect answer(ann, project, "2", "/two/C2.mov").status() == 201
+    expect ann.get("{project}/links").text_at("clips.2.new_path") == "/one/C3.mov"
+  })
+}
+
 test "the editor is asked until nothing is left in doubt" with scenarios {
   with_project((ann, project) => {
     asked = ann.get("{project}/question")
