@@ -4,7 +4,8 @@ import error
 import server/http
 import server/private_rows { Private, Reader }
 import server/saved_state { Tx }
-import ./answer { Answer, Lists }
+import ./answer { Answer, Lists, Verdict }
+import ./catalog { Match }
 import ./footage { Clip, Media }
 import ./linking { Job }
 import ./state { Project, Role, State }
@@ -59,7 +60,19 @@ pub fn Viewer.files(self, state: State) -> List<Media> {
   @open(state.files.get(@project_id()) else return []).files
 }
 
-pub fn Viewer.lists(self, state: State) -> Lists { Lists(@clips(state), @files(state)) }
+pub fn Viewer.lists(self, state: State) -> Lists {
+  claim match state.clips.row(@project_id()) {
+    some(stored) => stored.read(@reader)?.clips == result.clips
+    none => result.clips.is_empty()
+  }
+
+  claim match state.files.row(@project_id()) {
+    some(stored) => stored.read(@reader)?.files == result.files
+    none => result.files.is_empty()
+  }
+
+  Lists(@clips(state), @files(state))
+}
 
 spec fn Viewer.has_answer(self, state: State, id: Text, given: Answer) -> Bool {
   state.answers.row((@project_id(), id)) is some(stored) and stored.read(@reader) == given
@@ -81,6 +94,27 @@ pub fn Viewer.answers(self, state: State) -> List<(Text, Answer)> {
   rows.map(((key, stored)) => (copy key.1, @open(stored)))
 }
 
+// Whether the project has a stored answer that's in force, and says this.
+spec fn Viewer.has_said(self, state: State, lists: Lists, verdict: Verdict, pair: Match) -> Bool {
+  any id: Text {
+    state.answers.row((@project_id(), id)) is some(stored)
+      and stored.read(@reader) is some(given)
+      and given.verdict == verdict
+      and lists.applies(given, pair)
+  }
+}
+
 pub fn Viewer.job(self, state: State) -> Job {
+  claim every pair: Match {
+    result.confirmed.has(pair) == @has_said(state, @lists(state), :confirm, pair)
+  }
+
+  claim every pair: Match {
+    result.rejected.has(pair) == @has_said(state, @lists(state), :reject, pair)
+  }
+
+  // The rest, such as their order, is as `Lists.job` claims.
+  claim identical(result, @lists(state).job(@answers(state).map(item => item.1)))
+
   @lists(state).job(@answers(state).map(((_, given)) => given))
 }

@@ -43,13 +43,13 @@ fn ask(caller: SignedIn<Text>, request: Request, project: Str, skipped: Skipped)
 
 fn table_rows(state: State, caller: SignedIn<Text>, project: Str) -> List<Row> {
   viewer = access.viewer_for(state, caller, project)
-  (lists, answers) = (viewer.lists(state), viewer.answers(state))
+  lists = viewer.lists(state)
   var answer_ids = Map<Match, Text>()
-  for (id, given) in answers {
+  for (id, given) in viewer.answers(state) {
     if lists.in_force(given) is some(pair) { answer_ids[pair] = id }
   }
 
-  job = lists.job(answers.map(((_, given)) => given))
+  job = viewer.job(state)
   report.relinking_table(job.catalog, job.links(), answer_ids)
 }
 
