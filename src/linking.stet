@@ -55,12 +55,31 @@ spec fn accounts_for(catalog: Catalog, lesson: Lesson, pair: Match) -> Bool {
 // What's left for inference: these clips, and every file but those.
 pub data Unconfirmed { clips: List<Size>, taken_files: Set<Size> }
 
+// Neither the clip nor the file has been confirmed.
+spec fn Job.is_open(self, pair: Match) -> Bool {
+  opaque
+  pair.clip < @catalog.clips.size
+    and every taken in @confirmed { taken.clip != pair.clip and taken.file != pair.file }
+}
+
 pub fn Job.unconfirmed(self) -> Unconfirmed {
   claim every pair in @confirmed { result.taken_files.has(pair.file) }
+  claim every file in result.taken_files {
+    any pair in @confirmed { pair.file == file }
+  }
+
+  claim every clip: Size {
+    result.clips.has(clip)
+      == (clip < @catalog.clips.size and every pair in @confirmed { pair.clip != clip })
+  }
 
   taken_clips = Set.of(@confirmed.map(pair => pair.clip))
   var clips = List<Size>()
   for clip in 0..@catalog.clips.size {
+    invariant every other: Size {
+      clips.has(other) == (other < clip and not taken_clips.has(other))
+    }
+
     if not taken_clips.has(clip) { clips.push(clip) }
   }
 
@@ -75,6 +94,16 @@ pub spec fn Job.is_safe_to_infer(self, pair: Match) -> Bool {
     and not @rejected.has(pair)
 }
 
+// The lesson's pattern gives this match, and nothing rules it out.
+spec fn Job.suggests(self, lesson: Lesson, pair: Match) -> Bool {
+  opaque
+  clip = @catalog.expected.get(pair.clip) else return false
+  file = @catalog.found.get(pair.file) else return false
+  lesson.pattern.apply(clip.path) == file.path
+    and @may_infer(pair, lesson) returns _
+    and @may_infer(pair, lesson)
+}
+
 // The matches that a lesson leads to, leaving out any that isn't safe on its own.
 pub fn Job.matches_by(self, lesson: Lesson, among: Unconfirmed) -> List<Match> {
   claim every pair in result {
@@ -82,11 +111,32 @@ pub fn Job.matches_by(self, lesson: Lesson, among: Unconfirmed) -> List<Match> {
   }
 
   claim every pair in result { leads_to(@catalog, lesson, pair) }
+  claim every pair in result { among.clips.has(pair.clip) and @suggests(lesson, pair) }
+  claim every pair: Match {
+    if among.clips.has(pair.clip) and @suggests(lesson, pair) {
+      result.has(pair) or among.taken_files.has(pair.file)
+    }
+  }
 
   var matches = List<Match>()
-  for clip in among.clips {
+  for at, clip in among.clips {
+    invariant every pair: Match {
+      if among.clips[..at].has(pair.clip) and @suggests(lesson, pair) {
+        matches.has(pair) or among.taken_files.has(pair.file)
+      }
+    }
+
     path = lesson.pattern.apply(@catalog.expected[clip].path) else continue
-    for file in @catalog.files_at(path) {
+    files = @catalog.files_at(path)
+    spec earlier = matches
+    for done, file in files {
+      invariant every pair in earlier { matches.has(pair) }
+      invariant every pair: Match {
+        if pair.clip == clip and files[..done].has(pair.file) and @suggests(lesson, pair) {
+          matches.has(pair) or among.taken_files.has(pair.file)
+        }
+      }
+
       pair = Match { clip, file }
       if not among.taken_files.has(file) and @may_infer(pair, lesson) { matches.push(pair) }
     }
@@ -110,6 +160,21 @@ pub fn Job.allows(self, pair: Match) -> Bool {
   @catalog.is_possible(pair) and not @rejected.has(pair)
 }
 
+spec fn Job.teaches(self, confirmation: Match, pair: Match) -> Bool {
+  opaque
+  @is_open(pair)
+    and lesson_of(@catalog, confirmation) returns _
+    and @suggests(lesson_of(@catalog, confirmation), pair)
+}
+
+// The match is there, and all that's ahead of it comes from these confirmations too.
+spec fn is_proposed_by(proposals: [Link], pair: Match, confirmations: [Match]) -> Bool {
+  any at in 0..proposals.size {
+    proposals[at].pair == pair
+      and every ahead in 0..=at { confirmations.has(proposals[ahead].taught_by) }
+  }
+}
+
 // All that the confirmations suggest for the other clips and files, from the oldest confirmation.
 pub fn Job.proposals(self) -> List<Link> {
   claim every link in result {
@@ -125,19 +190,46 @@ pub fn Job.proposals(self) -> List<Link> {
   }
 
   claim every link in result { @catalog.joins_no_new_cards(link.pair, link.taught_by) }
+  claim every link in result { @teaches(link.taught_by, link.pair) }
+  claim every age, confirmation in @confirmed {
+    every pair: Match {
+      if @teaches(confirmation, pair) { is_proposed_by(result, pair, @confirmed[..age + 1]) }
+    }
+  }
 
   unconfirmed = @unconfirmed()
   var proposals = List<Link>(), learned = Set<Lesson>()
-  for taught_by in @confirmed {
+  for done, taught_by in @confirmed {
+    invariant every link in proposals { @confirmed[..done].has(link.taught_by) }
+    invariant every known in learned {
+      every pair: Match {
+        if @is_open(pair) and @suggests(known, pair) {
+          any link in proposals { link.pair == pair }
+        }
+      }
+    }
+
+    invariant every age in 0..done {
+      every pair: Match {
+        if @teaches(@confirmed[age], pair) {
+          is_proposed_by(proposals, pair, @confirmed[..age + 1])
+        }
+      }
+    }
+
     lesson = lesson_of(@catalog, taught_by)
     if not learned.add(lesson) { continue }
-    for pair in @matches_by(lesson, unconfirmed) {
-      prove @catalog.joins_no_new_cards(pair, taught_by) by {
-        unfold leads_to(@catalog, lesson, pair)
-      }
-
-      proposals.push(Link { pair, taught_by })
+    matches = @matches_by(lesson, unconfirmed)
+    prove every pair in matches { @catalog.joins_no_new_cards(pair, taught_by) } by {
+      unfold leads_to(@catalog, lesson, pair)
     }
+
+    prove every pair in matches { @is_open(pair) and @teaches(taught_by, pair) }
+    prove every pair: Match {
+      if @is_open(pair) and @suggests(lesson, pair) { matches.has(pair) }
+    }
+
+    proposals.append(matches.map(pair => Link { pair, taught_by }))
   }
 
   proposals
@@ -151,16 +243,36 @@ fn contested_files(proposals: [Link]) -> Set<Size> {
     }
   }
 
+  claim every file in result {
+    any a in proposals {
+      any b in proposals {
+        a.pair.file == file and b.pair.file == file and a.pair.clip != b.pair.clip
+      }
+    }
+  }
+
   var claimants = Map<Size, Size>(), contested = Set<Size>()
   for at, Link { pair, .. } in proposals {
     invariant every seen in proposals[..at] {
       contested.has(seen.pair.file) or claimants.get(seen.pair.file) == seen.pair.clip
     }
 
+    invariant every file, clip in claimants {
+      any seen in proposals { seen.pair.file == file and seen.pair.clip == clip }
+    }
+
     if claimants.get_or_insert(pair.file, pair.clip) != pair.clip { _ = contested.add(pair.file) }
   }
 
   contested
+}
+
+spec fn Job.is_uncontested(self, pair: Match) -> Bool {
+  every confirmation in @confirmed {
+    every other: Match {
+      if other.file == pair.file and @teaches(confirmation, other) { other == pair }
+    }
+  }
 }
 
 // Each linked clip's link. A clip with several copies gets the one that was learned of first.
@@ -190,17 +302,40 @@ pub fn Job.links(self) -> Map<Size, Link> {
     }
   }
 
+  // No uncontested match is passed over, except for a copy that's from a confirmation at least as
+  // old.
+  claim every age, confirmation in @confirmed {
+    every pair: Match {
+      if @teaches(confirmation, pair) and @is_uncontested(pair) {
+        result.get(pair.clip) is some(link) and @confirmed[..age + 1].has(link.taught_by)
+      }
+    }
+  }
+
   var links = Map<Size, Link>()
   for pair in @confirmed { links[pair.clip] = Link { pair, taught_by: pair } }
 
   proposals = @proposals()
   contested = contested_files(proposals)
-  for link in proposals {
+  spec confirmed_links = links
+  prove every link in proposals { @is_open(link.pair) }
+  prove every link in proposals { not confirmed_links.has(link.pair.clip) }
+  prove every link in proposals {
+    if @is_uncontested(link.pair) { not contested.has(link.pair.file) }
+  }
+
+  for done, link in proposals {
     invariant every clip, made in links {
       made.pair.clip == clip
         and @confirmed.has(made.taught_by)
         and (made.pair == made.taught_by
           or (proposals.has(made) and not contested.has(made.pair.file)))
+    }
+
+    invariant every clip, made in links { confirmed_links.has(clip) or proposals[..done].has(made) }
+    invariant every at in 0..done {
+      contested.has(proposals[at].pair.file)
+        or (links.get(proposals[at].pair.clip) is some(made) and proposals[..at + 1].has(made))
     }
 
     if not contested.has(link.pair.file) and not links.has(link.pair.clip) {
