@@ -81,11 +81,24 @@ fn likeness_of(clip: Media, words: Words, media: Media, file: FreeFile) -> Liken
   }
 }
 
+// A yes to it would be accepted, and would take no file from another clip.
+pub spec fn is_worth_asking(job: Job, links: Map<Size, Link>, pair: Match) -> Bool {
+  opaque
+  job.catalog.can_link(pair)
+    and not job.rejected.has(pair)
+    and not links.has(pair.clip)
+    and every _, link in links { link.pair.file != pair.file }
+}
+
 // They come in the order of their clips, and each clip's go from the likeliest.
 pub fn doubtful_matches(job: Job, links: Map<Size, Link>) -> List<Doubt> {
-  linked_files = Set.of(links.map((_, link) => link.pair.file))
+  claim every doubt in result { is_worth_asking(job, links, doubt.pair) }
+
+  linked_files = files_of(links)
   var vocabulary = Map<Text, Int>(), free_files = List<FreeFile>()
   for at, source in job.catalog.found {
+    invariant every file in free_files { not linked_files.has(file.at) }
+
     if linked_files.has(at) { continue }
     names_a_card = [source.origin(), paths.words(source.name).first()].any(
       name => name is some(card) and job.catalog.cards.has(card)
@@ -103,7 +116,22 @@ pub fn doubtful_matches(job: Job, links: Map<Size, Link>) -> List<Doubt> {
   doubts
 }
 
+fn files_of(links: Map<Size, Link>) -> Set<Size> {
+  claim every _, link in links { result.has(link.pair.file) }
+
+  var files = Set<Size>()
+  for _, link in links { _ = files.add(link.pair.file) }
+  files
+}
+
 fn likeliest(job: Job, clip: Size, words: Words, free_files: [FreeFile]) -> List<Doubt> {
+  claim every doubt in result {
+    job.catalog.can_link(doubt.pair)
+      and not job.rejected.has(doubt.pair)
+      and doubt.pair.clip == clip
+      and any file in free_files { file.at == doubt.pair.file }
+  }
+
   wanted = job.catalog.clips[clip].media
   var best = List<Doubt>()
   for file in free_files {

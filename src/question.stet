@@ -10,9 +10,15 @@ pub data Question { doubt: Doubt, pattern: Pattern, settles: Size }
 // Of the matches that would settle as many, it returns the likeliest. It doesn't ask about the
 // clips whose ids are in `skipped`.
 pub fn next_question(job: Job, links: Map<Size, Link>, skipped: Set<Text> = Set()) -> Question? {
+  claim if result is some(question) { doubts.is_worth_asking(job, links, question.doubt.pair) }
+
   // Many matches teach the same lesson, which only has to be tried once.
   var teachers = Map<Lesson, List<Doubt>>()
   for doubt in doubts.doubtful_matches(job, links) {
+    invariant every _, group in teachers {
+      every member in group { doubts.is_worth_asking(job, links, member.pair) }
+    }
+
     if skipped.has(job.catalog.clips[doubt.pair.clip].id) { continue }
     teachers.get_or_insert(linking.lesson_of(job.catalog, doubt.pair), []).push(doubt)
   }

@@ -26,6 +26,19 @@ spec fn shows(row: Row, catalog: Catalog, clip: Int, link: Link?) -> Bool {
   }
 }
 
+// The row says how the link came about, and where the clip's first frame falls in the file.
+spec fn explains(row: Row, catalog: Catalog, link: Link?, answer_ids: Map<Match, Text>) -> Bool {
+  made = link else return row.status is :unlinked and row.confirmation is none
+  clip = catalog.clips.get(made.pair.clip) else return false
+  file = catalog.found.get(made.pair.file) else return false
+  row.status is not :unlinked
+    and (row.status is :confirmed) == (made.pair == made.taught_by)
+    and row.confirmation is some(id)
+    and answer_ids.get(made.taught_by) == id
+    and row.frame_offset is some(offset)
+    and file.media.start_frame + offset == clip.media.start_frame
+}
+
 // A row for each clip, in the order that they were listed.
 pub fn relinking_table(
   catalog: Catalog,
@@ -34,6 +47,11 @@ pub fn relinking_table(
 ) -> List<Row> {
   claim result.size == catalog.clips.size
   claim every at, row in result { shows(row, catalog, at, links.get(at)) }
+  claim every at, row in result {
+    if links.get(at) is none or links.get(at)?.pair.clip == at {
+      explains(row, catalog, links.get(at), answer_ids)
+    }
+  }
 
   var rows = List<Row>()
   for at, clip in catalog.clips {
