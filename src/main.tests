@@ -5,7 +5,9 @@ import tasks
 import server/access_test { Customer }
 import server/request_search
 import server/scenarios { Reply, TestClient, anonymous, as_user, day, kill, start, wait }
+import ./answer { Verdict }
 import ./footage { Clip, Media }
+import ./model { ClipNumber, Condition, Cut, Drive, Model, place_of }
 import ./samples { clip, file }
 
 fn with_server(scenario: fn()) { scenarios.run(main, scenario) }
@@ -248,6 +250,104 @@ test "the editor is asked until nothing is left in doubt" with scenarios {
     expect ann.get("{project}/question?skip=1").text_at("question.clip.id") == "2"
     expect answer(ann, project, "1", asked.text_at("question.file.path")).status() == 201
     expect ann.get("{project}/question").body == `{"linked":2,"unlinked":2,"question":null}`
+  })
+}
+
+type Step =
+  | confirm(ClipNumber, Drive)
+  | reject(ClipNumber, Drive)
+  | answer_question(Verdict)
+  | withdraw(u8)
+  | recut(ClipNumber, Cut)
+  | recopy(ClipNumber, Drive, Condition)
+  | crash
+
+// An editor's project on the server, and the model that it should agree with.
+type Session { editor: TestClient, project: Text, model: Model = Model {} }
+
+fn Session.submit(self) {
+  expect @editor.put("{@project}/clips", clip_list(@model.clips())).status() == 204
+  expect @editor.put("{@project}/files", file_list(@model.files())).status() == 204
+}
+
+fn Session.give(edit self, number: ClipNumber, drive: Drive, verdict: Verdict) -> Int {
+  place = place_of(number, drive)
+  reply = answer(@editor, @project, "{number}", place.path(), verdict.name)
+  id: Text = if reply.status() == 201 { reply.text_at("id") } else { "" }
+  expect reply.status() == @model.give(id, number, place, verdict)
+  reply.status()
+}
+
+fn Session.play(edit self, step: Step) {
+  match step {
+    :confirm(number, drive) => _ = @give(number, drive, :confirm)
+    :reject(number, drive) => _ = @give(number, drive, :reject)
+    :answer_question(verdict) => {
+      asked = @editor.get("{@project}/question")
+      if asked.json_at("question") == "null" { return }
+      number = asked.text_at("question.clip.id").to_int() else panic("ids are numbers")
+      drive: Drive = if asked.text_at("question.file.path").contains("one") { :one } else { :two }
+      expect @give(number, drive, verdict) == 201
+    }
+    :withdraw(choice) => if not @model.answers.is_empty() {
+      given = @model.answers.remove(Int(choice) % @model.answers.size)
+      expect @editor.delete("{@project}/answers/{given.id}").status() == 204
+    }
+    :recut(number, cut) => {
+      @model.cuts[number] = cut
+      @submit()
+    }
+    :recopy(number, drive, condition) => {
+      @model.conditions[place_of(number, drive)] = condition
+      @submit()
+    }
+    :crash => {
+      kill()
+      start([])
+    }
+  }
+}
+
+fn Session.compare(self) {
+  listed = @editor.get("{@project}/answers")
+  expect listed.int_at("answers.size") == @model.answers.size
+  for at, given in @model.answers {
+    expect listed.text_at("answers.{at}.id") == given.id
+    expect listed.json_at("answers.{at}.lapsed") == "{not @model.is_in_force(given)}"
+  }
+
+  links = @editor.get("{@project}/links")
+  var missing = List<Text>()
+  for at, number in @model.listed() {
+    status = links.text_at("clips.{at}.status")
+    if @model.source_of(number) is some(given) {
+      expect status == if given.clip == number { "confirmed" } else { "inferred" }
+      expect links.text_at("clips.{at}.new_path") == place_of(number, given.place.drive).path()
+      expect links.text_at("clips.{at}.confirmation") == given.id
+    } else {
+      expect status == "unlinked"
+      missing.push("{number}")
+    }
+  }
+
+  expect links.int_at("unlinked") == missing.size
+  scenes = @editor.get("{@project}/missing-scenes")
+  expect List.filled_by(scenes.int_at("scenes.size"), at => scenes.text_at("scenes.{at}.scene"))
+    == missing
+}
+
+test "through answers, withdrawals, new lists and crashes, the server agrees with a plain model" (
+  steps: [Step; 24],
+) with scenarios {
+  set_time_limit(5m)
+  with_server(() => {
+    ann = sign_up("ann")
+    var session = Session { editor: ann, project: new_project(ann) }
+    session.submit()
+    for step in steps {
+      session.play(step)
+      session.compare()
+    }
   })
 }
 

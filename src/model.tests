@@ -1,0 +1,108 @@
+// A plain version of NOTES.md's rules, for one small shoot. It calls none of the service's code.
+// Clips 0 to 2 are from card A, and clip 3 is a namesake of clip 0 from card B, with equal frames.
+// Each name may have been copied to two drives.
+import ./answer { Verdict }
+import ./footage { Clip, Media, Use }
+
+pub type ClipNumber = Int where 0 <= it < 4
+pub type Drive = one | two
+pub data Place { drive: Drive, name: Int }
+
+// A wide cut uses frames that a trimmed copy lacks.
+pub type Cut = narrow | wide | unlisted
+pub type Condition = whole | trimmed | from_card_b | lost
+
+pub data Given { id: Text, clip: ClipNumber, place: Place, verdict: Verdict, was_trimmed: Bool }
+
+pub data Model {
+  cuts: [Cut; 4] = [:narrow; 4],
+  conditions: Map<Place, Condition> = Map(),
+  answers: List<Given> = [],
+}
+
+pub fn place_of(clip: ClipNumber, drive: Drive) -> Place { Place { drive, name: clip % 3 } }
+pub fn Place.path(self) -> Text { "/{@drive}/C{@name}.mov" }
+
+fn Model.condition(self, place: Place) -> Condition { @conditions.get(place) else :whole }
+
+pub fn Model.listed(self) -> List<Int> {
+  List.filled_by(4, clip => clip).filter(clip => @cuts[clip] is not :unlisted)
+}
+
+pub fn Model.clips(self) -> List<Clip> {
+  @listed().map(clip => {
+    (card, start_frame) = (if clip == 3 { "B" } else { "A" }, clip % 3 * 1000)
+    head = if @cuts[clip] is :wide { 4 } else { 5 }
+    Clip {
+      id: "{clip}",
+      media: Media { path: "/old{card}/C{clip % 3}.mp4", card, start_frame, length: 100 },
+      uses: [Use { scene: "{clip}", start_frame: start_frame + head, length: 50 }],
+    }
+  })
+}
+
+pub fn Model.files(self) -> List<Media> {
+  var files = List<Media>()
+  for drive in Drive.all {
+    for name in 0..3 {
+      place = Place { drive, name }
+      whole = Media { path: place.path(), start_frame: name * 1000, length: 100 }
+      match @condition(place) {
+        :whole => files.push(whole)
+        :trimmed => files.push(Media { ..whole, start_frame: name * 1000 + 5, length: 95 })
+        :from_card_b => files.push(Media { ..whole, card: "b" })
+        :lost => {}
+      }
+    }
+  }
+
+  files
+}
+
+fn Model.permits(self, clip: ClipNumber, place: Place, verdict: Verdict) -> Bool {
+  match (@cuts[clip], @condition(place)) {
+    (:unlisted, _) | (_, :lost) => false
+    (:wide, :trimmed) => verdict is :reject
+    (_, :from_card_b) => verdict is :reject or clip == 3
+    else => true
+  }
+}
+
+pub fn Model.is_in_force(self, given: Given) -> Bool {
+  is_unchanged = given.was_trimmed == (@condition(given.place) is :trimmed)
+  @permits(given.clip, given.place, given.verdict) and (given.verdict is :reject or is_unchanged)
+}
+
+// Returns the status that the server should reply with. If that's 201, the answer gets this id.
+pub fn Model.give(edit self, id: Str, clip: ClipNumber, place: Place, verdict: Verdict) -> Int {
+  if not @permits(clip, place, verdict) { return 422 }
+  clashing = @answers.filter(earlier => {
+    shared = [earlier.clip == clip, earlier.place == place].count(is_same => is_same)
+    shared == 2 or (shared == 1 and earlier.verdict is :confirm and verdict is :confirm)
+  })
+
+  if clashing.any(earlier => @is_in_force(earlier)) { return 409 }
+  @answers.retain(earlier => not clashing.has(earlier))
+  @answers.push(Given { id, clip, place, verdict, was_trimmed: @condition(place) is :trimmed })
+  201
+}
+
+// The confirmation that links the clip. The clip's file is on that confirmation's drive.
+pub fn Model.source_of(self, clip: ClipNumber) -> Given? {
+  in_force = @answers.filter(given => @is_in_force(given))
+  confirmations = in_force.filter(given => given.verdict is :confirm)
+  if confirmations.first_where(given => given.clip == clip) is some(own) { return own }
+
+  // Only a name could say which of the namesakes a file is.
+  if clip == 3 or (clip == 0 and @cuts[3] is not :unlisted) { return none }
+
+  for teacher in confirmations.filter(given => given.clip != 3) {
+    place = place_of(clip, teacher.place.drive)
+    is_ruled_out = confirmations.any(given => given.place == place)
+      or in_force.any(given => given.clip == clip and given.place == place)
+      or (@condition(place) is :trimmed and not teacher.was_trimmed)
+    if @permits(clip, place, :confirm) and not is_ruled_out { return teacher }
+  }
+
+  none
+}
