@@ -23,8 +23,15 @@ pub check Viewer { reader: Reader, pub readonly project: Project }
 
 pub fn Viewer.project_id(self) -> Str { @reader.owner }
 
+spec fn is_on_crew(state: State, project_id: Str, member: Str) -> Bool {
+  state.projects.row(project_id) is some(project)
+    and (project.editor == member or project.assistants.has(member))
+}
+
 pub fn viewer_for(state: State, caller: http.SignedIn<Text>, project_id: Str) -> Viewer {
   claim if succeeds { state.role(result.project_id(), caller.id) is not none }
+  claim if succeeds { result.project_id() == project_id }
+  claim succeeds == is_on_crew(state, project_id, caller.id)
 
   admit(state, caller.id, project_id, :look)
 }
@@ -32,6 +39,11 @@ pub fn viewer_for(state: State, caller: http.SignedIn<Text>, project_id: Str) ->
 // Use this inside a change, so that a proof of the rules knows who it's for.
 pub fn writer_for(state: State, tx: Tx, project_id: Str, action: Action) -> Viewer {
   claim if succeeds { state.role(result.project_id(), tx.user_id) is not none }
+  claim if succeeds { result.project_id() == project_id }
+  claim succeeds == match action {
+    :answer | :manage => state.projects.row(project_id)?.editor == tx.user_id
+    :look | :submit | :leave => is_on_crew(state, project_id, tx.user_id)
+  }
 
   admit(state, tx.user_id, project_id, action)
 }
@@ -45,6 +57,19 @@ fn admit(state: State, member: Str, project_id: Str, action: Action) -> Viewer {
   }
 
   Viewer { reader: private_rows.read_as(project_id), project }
+}
+
+// An outsider is refused in the same words as if there were no such project.
+pub proof fn outsiders_learn_nothing(a: State, b: State, caller: http.SignedIn<Text>, id: Str) {
+  require not is_on_crew(a, id, caller.id), not is_on_crew(b, id, caller.id)
+
+  claim refusal(a, caller, id) is not none
+    and identical(refusal(a, caller, id), refusal(b, caller, id))
+}
+
+fn refusal(state: State, caller: http.SignedIn<Text>, project_id: Str) -> error.Error? {
+  _ = viewer_for(state, caller, project_id) catch refused { return refused }
+  none
 }
 
 fn Viewer.open<T: Copy>(self, stored: Private<T>) -> T {

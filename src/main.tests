@@ -5,6 +5,7 @@ import tasks
 import server/access_test { Customer }
 import server/request_search
 import server/scenarios { Reply, TestClient, anonymous, as_user, day, kill, start, wait }
+import server/two_worlds
 import ./answer { Verdict }
 import ./footage { Clip, Media }
 import ./model { ClipNumber, Condition, Cut, Drive, Model, place_of }
@@ -405,4 +406,24 @@ test "each route keeps customers apart" with scenarios {
 
 test "no sequence of requests breaks a rule" (seed: request_search.Seed) with scenarios {
   request_search.run(with_server, seed, set_up_customer)
+}
+
+test "neither a stranger nor a former assistant can tell what an editor has done" with scenarios {
+  set_time_limit(5m)
+  two_worlds.run(with_server, worlds => {
+    (ann, bo, cy) = (sign_up("ann"), sign_up("bo"), sign_up("cy"))
+    (project, other) = (new_project(ann), new_project(cy))
+    submit_lists(cy, other)
+    expect ann.delete(hire(ann, project, bo)).status() == 204
+    submit_lists(ann, project)
+    given = "{project}/answers/{answer(ann, project, "2", "/new/C2.mov").text_at("id")}"
+    _ = worlds.secretly(owner: ann, outsiders: [bo, cy, anonymous()], () => {
+      submit_lists(ann, new_project(ann))
+      expect ann.delete(given).status() == 204
+      expect ann.put("{project}/files", file_list([file("/secret/C1.mov")])).status() == 204
+      answer(ann, project, "1", "/secret/C1.mov")
+    })
+
+    for outsider in [bo, cy, anonymous()] { _ = outsider.delete(given) }
+  })
 }
