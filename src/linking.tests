@@ -69,6 +69,16 @@ test "a file in another listed card's folder, or named after that card, isn't in
   expect linked_paths(job_of(clips, files, [(0, 0)])) == ["{place}c1", ""]
 }
 
+test "a loose clip's folder isn't taken for the card of everything that's under it" {
+  moved = [file("/media/A001/c1"), file("/media/B001/c2")]
+  cards = [file("/o/A001/c1"), file("/o/B001/c2"), file("/media/title")]
+  expect linked_paths(job_of(cards, moved, [(0, 0)])) == [moved[0].path, moved[1].path, ""]
+
+  renamed = [file("/media/day 1/c1"), file("/media/day 2/c2")]
+  days = [file("/media/day01/c1"), file("/media/day02/c2"), file("/media/title")]
+  expect linked_paths(job_of(days, renamed, [(0, 0)])) == [renamed[0].path, renamed[1].path, ""]
+}
+
 test "a confirmation teaches what one folder's card is called, and nothing about other cards" {
   clips = List.filled_by(3, at => file("/o/first/c{at}"))
   files = List.filled_by(3, at => on_card(["A001", "A001", "B001"][at], file("/n/c{at}")))
