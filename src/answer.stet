@@ -138,10 +138,8 @@ pub fn Lists.job(self, answers: [Answer]) -> Job {
     == answers.filter(answer => answer.verdict is :confirm).filter_map(answer => @in_force(answer))
 
   var confirmed = List<Match>(), rejected = Set<Match>()
-  for at, answer in answers {
+  for answer in answers {
     invariant every earlier in confirmed { @can_link(earlier) }
-    invariant every pair: Match { confirmed.has(pair) == @says(answers[..at], :confirm, pair) }
-    invariant every pair: Match { rejected.has(pair) == @says(answers[..at], :reject, pair) }
 
     pair = @in_force(answer) else continue
     match answer.verdict {

@@ -167,12 +167,6 @@ pub fn foreign_card_in_path(file: Source, clip: Source, cards: Set<Text>) -> Str
   }
 
   for end, byte in file.name.bytes {
-    invariant every card in cards {
-      if card.size < end and file.name.starts_with(card) and is_separator(file.name[card.size]) {
-        not is_foreign(card, clip, cards)
-      }
-    }
-
     if is_separator(byte) and is_foreign(file.name[..end], clip, cards) { return file.name[..end] }
   }
 

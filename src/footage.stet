@@ -24,10 +24,8 @@ pub data Clip { id: Label, media: Media, uses: List<Use> }
 pub Media is Json
 pub Clip is Json
 
-spec fn has_frame(file: Media, frame: Int) -> Bool { 0 <= frame - file.start_frame < file.length }
-
 spec fn has_frames(file: Media, start_frame: Int, length: Int) -> Bool {
-  every frame in start_frame..start_frame + length { has_frame(file, frame) }
+  every frame in start_frame..start_frame + length { 0 <= frame - file.start_frame < file.length }
 }
 
 spec fn has_every_needed_frame(file: Media, clip: Clip) -> Bool {
@@ -48,10 +46,6 @@ fn Media.end(self) -> Int { @start_frame + @length }
 
 fn Media.holds(self, start_frame: Frame, length: Length) -> Bool {
   claim result == has_frames(self, start_frame, length)
-
-  prove if has_frames(self, start_frame, length) {
-    has_frame(self, start_frame) and has_frame(self, start_frame + length - 1)
-  }
 
   @start_frame <= start_frame and start_frame + length <= @end()
 }

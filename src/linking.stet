@@ -76,10 +76,6 @@ pub fn Job.unconfirmed(self) -> Unconfirmed {
   taken_clips = Set.of(@confirmed.map(pair => pair.clip))
   var clips = List<Size>()
   for clip in 0..@catalog.clips.size {
-    invariant every other: Size {
-      clips.has(other) == (other < clip and not taken_clips.has(other))
-    }
-
     if not taken_clips.has(clip) { clips.push(clip) }
   }
 
@@ -315,11 +311,17 @@ pub fn Job.links(self) -> Map<Size, Link> {
   var links = Map<Size, Link>()
   for pair in @confirmed { links[pair.clip] = Link { pair, taught_by: pair } }
 
+  // This keeps the proof quick.
+  prove every clip, link in links { link.pair.clip == clip and @confirmed.has(link.pair) }
+
   proposals = @proposals()
   contested = contested_files(proposals)
   spec confirmed_links = links
   prove every link in proposals { @is_open(link.pair) }
-  prove every link in proposals { not confirmed_links.has(link.pair.clip) }
+  prove every link in proposals { not confirmed_links.has(link.pair.clip) } by {
+    unfold @is_open(link.pair)
+  }
+
   prove every link in proposals {
     if @is_uncontested(link.pair) { not contested.has(link.pair.file) }
   }
