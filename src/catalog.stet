@@ -22,6 +22,9 @@ pub type Catalog {
   claim every clip in @expected {
     if clip.origin() is some(card) { @cards.has(card) }
   }
+  claim every card in @cards {
+    any clip in @expected { clip.origin() == card }
+  }
   claim every clip in @expected {
     every folder in clip.folders { @folders.has(folder) }
   }
@@ -73,6 +76,10 @@ fn index_by_path(files: [Source]) -> Map<Text, List<Size>> {
 fn cards_of(clips: [Source]) -> Set<Text> {
   claim every clip in clips {
     if clip.origin() is some(card) { result.has(card) }
+  }
+
+  claim every card in result {
+    any clip in clips { clip.origin() == card }
   }
 
   var cards = Set<Text>()
@@ -205,9 +212,14 @@ pub spec fn Catalog.is_example_of(self, pair: Match, change: CardChange) -> Bool
   opaque
   clip = @expected.get(pair.clip) else return false
   file = @found.get(pair.file) else return false
-  clip.origin() == change.from
-    and evidence.bears(file, change.to)
-    and (file.card is none or file.card == change.to)
+  clip.origin() == change.from and @is_foreign(change.to, file, clip)
+}
+
+// The file states this card, or it's a listed one that its path mentions, and the clip doesn't.
+spec fn Catalog.is_foreign(self, card: Str, file: Source, clip: Source) -> Bool {
+  is_listed = any listed in @expected { listed.origin() == card }
+  (file.card == card or (file.card is none and is_listed and evidence.bears(file, card)))
+    and not evidence.bears(clip, card)
 }
 
 pub spec fn Catalog.joins_no_new_cards(self, pair: Match, confirmed: Match) -> Bool {
@@ -229,9 +241,7 @@ pub fn Catalog.card_change(self, pair: Match) -> CardChange? {
 fn Catalog.foreign_card(self, file: Source, clip: Source) -> Str? {
   claim if result is none { not @names_a_listed_card(file, clip) }
   claim if result is none { not @is_a_stranger(file, clip) }
-  claim if result is some(card) {
-    evidence.bears(file, card) and (file.card is none or file.card == card)
-  }
+  claim if result is some(card) { @is_foreign(card, file, clip) }
 
   card = file.card else {
     if evidence.shares_origin(file, clip) { return none }

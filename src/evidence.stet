@@ -159,7 +159,10 @@ fn is_separator(byte: u8) -> Bool { byte is '_' | '-' | ' ' | '.' }
 
 // The innermost of `cards` that the file's path mentions, and that the clip doesn't.
 pub fn foreign_card_in_path(file: Source, clip: Source, cards: Set<Text>) -> Str? {
-  claim if result is some(card) { bears(file, card) }
+  claim if result is some(card) {
+    cards.has(card) and bears(file, card) and not bears(clip, card)
+  }
+
   claim if result is none {
     every card in cards {
       card.size == 0 or file.card == card or bears(clip, card) or not bears(file, card)
