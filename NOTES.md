@@ -12,7 +12,8 @@
   with exactly a listed clip's frames is only noticed if it states its card, or its path mentions a
   card that the edit lists.
 - **May the editor link a clip in A001's folder to a file that says it's from B001?** We say yes, since
-  a folder is only a guess at a card. Inference never does so before the editor has.
+  a folder is only a guess at a card. Inference waits for that answer, as the rules below say, which
+  can cost one answer for each card.
 - **Who may answer?** Only the editor, who is whoever made the project. Assistants submit and read.
 
 ## Rules that must always hold
@@ -30,22 +31,25 @@
 - A list is refused whole if it repeats a clip's id or a file's path, or a use lies outside its clip.
 - A clip that no scene uses needs a file with all of its frames.
 - A file and a clip whose stated cards differ can't be linked, even by the editor.
-- A file seems to be from another card if it states one that its clip doesn't mention, or states none
-  and its path mentions another listed card and not the clip's. It's inferred only from a confirmation
-  between the same two cards. A stated card that's no listed clip's card or folder is let pass if the
-  file's path has the clip's card, or it has the clip's frames and no other clip starts at that frame.
+- A file seems to be from another card if it states one that its clip doesn't mention, or if it
+  states none, and its path has such a listed card and lacks the clip's own. It's inferred only from a
+  confirmation between the same two cards. But a stated card that's no listed clip's card or folder
+  doesn't count if the file's path has the clip's card, or if it has the clip's frames and no other
+  clip starts at that frame.
 - Namesakes are told apart only if frames, card or folder point to one, and none points to the other.
 - A file whose frames differ from its clip's is inferred only from a confirmation of such a file, and
   never by a shifted number. If other clips start at the same frame, it also has to name the clip's card.
 - A file that's inferred for two clips goes to neither. A clip with two good copies gets the one that
   the oldest confirmation leads to. A confirmation takes a file from any clip that it was inferred for.
-- A link that another confirmation also leads to survives a withdrawal.
+- A link that another confirmation also leads to survives a withdrawal, unless the clip that's freed
+  is then inferred for the same file.
 - The doubtful matches are each unlinked clip's three likeliest free files that cover it. A file
   qualifies by equal frames, a name that contains or is contained in the clip's, or lying inside the
   clip with a later start. One under another listed card needs the first, or both of the others.
 - A rejection is about one match, and teaches nothing.
 - An answer that contradicts or repeats one in force gets 409, until that one is withdrawn.
 - An answer lapses while its clip or file isn't listed. A confirmation also lapses while either has
-  another path, frames or card, or the file no longer covers the edit. A lapsed answer links and
-  teaches nothing, and a new answer that clashes with it replaces it.
+  another path, frames or card, or the file no longer covers the edit. Adding or dropping a card's
+  label doesn't count, unless the clip's and the file's then differ. A lapsed answer links and teaches
+  nothing, and a new answer that clashes with it replaces it.
 - An assistant may leave. Deleting an account deletes the projects that it edits.

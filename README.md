@@ -55,24 +55,54 @@ assistants, and a member edits up to 20 projects.
 
 It learns new drives and folders, dropped folders, prefixes, suffixes, extensions, parts that move
 between folder and name, and numbers that are padded differently or shifted. Names that were typed by
-hand, or that each gained their own scene and take, need an answer each.
+hand, or that each gained their own scene and take, need an answer each. Files that state cards which
+their clips' paths don't mention may need an answer for each card.
 
 ## What's proved
-- Every link, confirmed or inferred, is to a file that has every frame that the edit uses, even after
-  a list is replaced. The table's rows give exactly those files.
-- Inference never gives two clips one file. It links a clip only if the file is told apart from every
-  listed clip of that name from another folder or card. With equal frames, a file that mentions
-  neither the clip's card nor any of its folders never is.
-- Every link rests on a confirmation that's in force, so with none there are no links. A confirmed
-  clip is linked, and a rejected match is never inferred.
-- A scene is listed as missing exactly when it uses an unlinked clip.
-- Only its crew read or change a project's lists, and only its editor changes its answers.
+- **Frames.** Every link, confirmed or inferred, is to a file that has every frame that the edit uses,
+  even after a list is replaced. A clip that no scene uses gets a file with all of its frames.
+- **Cards.** No link joins a clip and a file whose stated cards differ. A file that seems to be from
+  another card, as NOTES.md defines that, is inferred only if the editor has confirmed a match between
+  the same two cards.
+- **Namesakes.** If another listed clip has the same name, from another folder or card, a file is
+  inferred only if it has frames, a card or a folder that are this clip's and not the other's. It never
+  is if its frames, or the other's stated card, point to the other.
+- **Withdrawal.** Every link names a confirmation that's in force. Either it's that very match, or the
+  pattern learned from that confirmation alone turns the clip's path into the file's. So a link can't
+  outlast the last confirmation that leads to it.
+- **Answers.** Links are worked out from just the project's stored lists and its stored answers that
+  are in force, oldest first. A confirmed match is linked, a rejected one never is, and no two clips
+  share a file. A confirmation is called impossible only if frames or stated cards rule it out.
+- **Two copies.** If inference accepts a file for just one clip, that clip is linked, by that
+  confirmation or an older one.
+- **What's shown.** The table's rows give exactly the links' files, statuses and frame offsets. A scene
+  is listed as missing exactly when it uses an unlinked clip. A question is about an unlinked clip and
+  a free file that could be its own, and never about a rejected match.
+- **Access.** Only its crew read or change a project's lists, or read its answers, and only its editor
+  changes the answers. The check that admits them refuses an outsider exactly as if there were no
+  such project.
+
+## Where the proofs stop
+- They start from a path's name and folders, a card's label once it's normalized, and the folder
+  that's taken for a clip's card. Working those out is only tested.
+- They don't say that a learned pattern is a good one, or that inference accepts any file at all.
+- They cover the calls that return, and take the store's word for its rows and the order of its ids.
+- They end at the table's rows, the scenes' names and the question. Writing replies is only tested.
+
+## What's checked as it runs
+- Every write is refused if it would confirm a clip or a file twice, or save two answers about one
+  match. The proofs that answers are obeyed, and that no file is shared, rely on that.
+- So is one that would pass the limit on answers or on projects.
+- A list that repeats a clip's id or a file's path is refused, and that's checked again before linking.
 
 ## What's only tested
-- Which answers are in force, and that an inferred link follows its confirmation's pattern.
-- Learning patterns, and reading names, folders and cards from paths.
-- That a question settles as many as it says, and no other doubtful match would settle more.
-- Writing the replies, keeping the list of projects private, and keeping data through crashes.
+- That the routes save and withdraw the right answer, refuse one that contradicts another, and name
+  the right confirmation in the table. The server is compared with a plain model, src/model.tests,
+  through generated answers, withdrawals, new lists and crashes.
+- Learning and applying patterns, and that a shifted number is only trusted with equal frames.
+- That a trimmed namesake from an unlisted card isn't inferred where all clips start alike.
+- Which matches are doubtful, that a question settles as many as it says, and that no other doubtful
+  match would settle more.
+- Signing in, and that no reply to an outsider depends on what an editor has done.
+- Keeping data through crashes.
 - The largest shoot: test/run.stet relinks 2,500 clips among 10,000 files in four answers.
-
-That no clip or file is confirmed twice is checked on every write.

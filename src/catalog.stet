@@ -60,7 +60,6 @@ pub fn Catalog.new(take clips: List<Clip>, files: [Media]) -> Catalog {
   }
 
   (cards, folders) = (cards_of(expected), folders_of(expected))
-
   files_by_path = index_by_path(found)
   Catalog { clips, expected, found, cards, folders, clips_by_name, clips_by_start, files_by_path }
 }
