@@ -137,6 +137,12 @@ pub fn Lists.job(self, answers: [Answer]) -> Job {
   claim result.confirmed
     == answers.filter(answer => answer.verdict is :confirm).filter_map(answer => @in_force(answer))
 
+  claim if agree(answers) {
+    every a in result.confirmed {
+      every b in result.confirmed { (a.clip == b.clip) == (a.file == b.file) }
+    }
+  }
+
   var confirmed = List<Match>(), rejected = Set<Match>()
   for answer in answers {
     invariant every earlier in confirmed { @can_link(earlier) }
