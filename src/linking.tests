@@ -48,6 +48,21 @@ test "a namesake from a card that the edit doesn't list isn't taken for a trimme
   expect linked_paths(job_of(clips, kept_apart, [(0, 0)])) == ["/new/card/c1", "/new/card/c2"]
 }
 
+test "a folder that several cards have doesn't make a namesake into a trimmed copy" {
+  folder = each("CamA", "CONTENTS/CLIPS001")
+  clips = [file("/o/Day01/{folder}/c1"), file("/o/Day02/{folder}/c2")]
+  poured = [file("/n/{folder}/c1", 0, 99), file("/n/{folder}/c2", 0, 777)]
+  expect linked_paths(job_of(clips, poured, [(0, 0)])) == [poured[0].path, ""]
+  apart = [file("/n/Day01/{folder}/c1", 0, 99), file("/n/Day02/{folder}/c2", 0, 99)]
+  expect linked_paths(job_of(clips, apart, [(0, 0)])) == [apart[0].path, apart[1].path]
+}
+
+test "frame 0 isn't a timecode, even if only one listed clip starts there" {
+  clips = [file("/card/c1", 5000), file("/card/c2")]
+  files = [file("/n/c1", 5005, 90), file("/n/c2", 0, 777)]
+  expect linked_paths(job_of(clips, files, [(0, 0)])) == ["/n/c1", ""]
+}
+
 test "a file that states another card isn't inferred, though the editor may confirm it" {
   clips = [
     file("/o/A001/C0001.MP4", 0, 90),
