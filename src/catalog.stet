@@ -148,10 +148,35 @@ pub spec fn Catalog.has_grounds(self, pair: Match) -> Bool {
   }
 }
 
+// Where the clip starts says something about which take it is.
+spec fn Catalog.is_timed(self, clip: Source) -> Bool {
+  clip.media.start_frame != 0
+    and @expected.count(listed => listed.media.start_frame == clip.media.start_frame) <= 1
+}
+
+// The file has a folder of the clip's that sets its card apart from any other that's called alike.
+spec fn Catalog.bears_whole_origin(self, file: Source, clip: Source) -> Bool {
+  evidence.bears_origin(file, clip) and every listed in @expected {
+    (own, other) = (clip.card_path(), listed.card_path())
+    if clip.card is none and own != other and own.last() == other.last() {
+      any folder in own { not other.has(folder) and evidence.bears(file, folder) }
+    }
+  }
+}
+
+// If its frames say nothing, the file names the clip's card, whether or not a namesake is listed.
+pub spec fn Catalog.is_tied_to_its_card(self, pair: Match) -> Bool {
+  opaque
+  clip = @expected.get(pair.clip) else return false
+  file = @found.get(pair.file) else return false
+  evidence.same_frames(file, clip) or @is_timed(clip) or @bears_whole_origin(file, clip)
+}
+
 // Whether something other than a name ties the file to this clip, and not to another card's.
 pub fn Catalog.has_more_than_a_name(self, pair: Match) -> Bool {
   claim if result { @is_told_from_namesakes(pair) }
   claim if result { @has_grounds(pair) }
+  claim if result { @is_tied_to_its_card(pair) }
 
   (clip, file) = (@expected[pair.clip], @found[pair.file])
   not @may_be_from_unlisted_card(file, clip) and @clips_by_name[clip.name].all(other => {

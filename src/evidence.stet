@@ -123,17 +123,23 @@ const camera_folders: List<Text> = [
   "xdroot",
 ]
 
-// What the clip's card is called. Unless that was stated, it's the innermost folder that someone
-// chose.
+// Its folders, as far as the innermost that someone chose. That one is taken for its card's.
+pub fn Source.card_path(self) -> [Text] {
+  claim every folder in result { @folders.has(folder) }
+
+  // All that's inside DCIM is the camera's too.
+  outer = @folders[..@folders.find_where(folder => folder == "dcim") else @folders.size]
+  chosen = outer.find_last_where(folder => folder != @name and not camera_folders.has(folder))
+  outer[..(chosen else return []) + 1]
+}
+
+// What the clip's card is called: its label, or else its folder's name.
 pub fn Source.origin(self) -> Str? {
   claim if @card is some(card) { result == card }
   claim if @card is none and result is some(folder) { @folders.has(folder) }
 
   if @card is some(card) { return card }
-
-  // All that's inside DCIM is the camera's too.
-  outer = @folders[..@folders.find_where(folder => folder == "dcim") else @folders.size]
-  outer[try outer.find_last_where(folder => folder != @name and not camera_folders.has(folder))]
+  try @card_path().last()
 }
 
 pub spec fn bears_origin(file: Source, clip: Source) -> Bool {

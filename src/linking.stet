@@ -87,6 +87,7 @@ pub spec fn Job.is_safe_to_infer(self, pair: Match) -> Bool {
   @catalog.can_link(pair)
     and @catalog.is_told_from_namesakes(pair)
     and @catalog.has_grounds(pair)
+    and @catalog.is_tied_to_its_card(pair)
     and not @rejected.has(pair)
 }
 

@@ -1,5 +1,6 @@
 import sim
 import ./samples { Drawn, file, job_of, on_card }
+import ./shoot { Layout, Move, Take }
 
 // Each clip's file, or "" if it has none.
 fn linked_paths(job: Job) -> List<Text> {
@@ -166,6 +167,20 @@ test "true confirmations never lead to a false link" (originals: [Drawn; 12], ch
   for at, pair in truth {
     if chosen[at] { job.confirmed.push(pair) }
     expect job.links().all((_, link) => truth.has(link.pair))
+  }
+}
+
+test "no clip gets another card's take, whichever takes are listed, lost or trimmed" (
+  takes: [Take; 12],
+) {
+  for layout in Layout.all {
+    for move in Move.all {
+      (fresh, truth) = shoot.copied(layout, move, takes)
+      for pair in truth {
+        links = Job { ..fresh, confirmed: [pair] }.links()
+        expect links.all((_, link) => truth.has(link.pair))
+      }
+    }
   }
 }
 

@@ -1,0 +1,68 @@
+// Generated shoots whose true matches are known. Two cameras fill a card on each of two days, and
+// every card has the same three names. Camera A has timecode, and B starts each take at frame 0.
+import ./catalog { Match }
+import ./footage { Media }
+import ./linking { Job }
+import ./samples { file, job_of, on_card }
+
+// How the edit knew the cards apart, and where their files were copied to.
+pub type Layout = by_roll | by_day_and_camera | by_roll_and_subfolder | by_label
+pub type Move = to_roll_folders | to_innermost_folder | to_one_folder | to_prefixed_names
+
+pub data Take { is_listed: Bool, is_lost: Bool, is_trimmed: Bool }
+
+data Card { day: Int, camera: Text }
+
+fn Card.new(number: Int) -> Card { Card { day: number / 2 + 1, camera: ["A", "B"][number % 2] } }
+fn Card.roll(self) -> Text { "{@camera}00{@day}" }
+
+fn Layout.place(self, card: Card, bare: Media) -> Media {
+  folder: Text = match self {
+    :by_roll => "/raid/Day0{card.day}/{card.roll()}/CLIP"
+    :by_day_and_camera => "/raid/Day0{card.day}/Cam{card.camera}"
+    :by_roll_and_subfolder => "/raid/{card.roll()}/takes"
+    :by_label => "/Untitled"
+  }
+
+  media = Media { ..bare, path: "{folder}/{bare.path}" }
+  if self is :by_label { on_card(card.roll(), media) } else { media }
+}
+
+fn Move.path(self, card: Card, was: Str) -> Text {
+  parts = was.split('/').list()
+  (folder, name) = (parts[parts.size - 2], parts[parts.size - 1])
+  match self {
+    :to_roll_folders => "/new/{card.roll()}/{name}"
+    :to_innermost_folder => "/new/{folder}/{name}"
+    :to_one_folder => "/new/{name}"
+    :to_prefixed_names => "/new/{card.roll()}_{name}"
+  }
+}
+
+// Returns the lists and the true matches. A copy overwrites any earlier one at its path. No two
+// takes have the same length, and the edit lists a slate from every card, since NOTES.md's open
+// questions say that namesakes can't be noticed otherwise.
+pub fn copied(layout: Layout, move: Move, takes: [Take; 12]) -> (Job, List<Match>) {
+  var clips = List.filled_by(4, at => layout.place(Card(at), file("slate.wav", 90_000)))
+  var copies = Map<Text, (Media, Size?)>()
+  for at, shot in takes {
+    card = Card(at / 3)
+    start_frame = if card.camera == "A" { (at + 1) * 1000 } else { 0 }
+    original = layout.place(card, file("C000{at % 3 + 4}.mov", start_frame, 100 + at * 10))
+    owner: Size? = if shot.is_listed { clips.size } else { none }
+    if shot.is_listed { clips.push(original) }
+    if shot.is_lost { continue }
+
+    path = move.path(card, original.path)
+    length = if shot.is_trimmed { original.length - 1 } else { original.length }
+    copies[path] = (file(path, start_frame, length), owner)
+  }
+
+  var files = List<Media>(), truth = List<Match>()
+  for (media, owner) in copies.values() {
+    if owner is some(clip) { truth.push(Match { clip, file: files.size }) }
+    files.push(media)
+  }
+
+  (job_of(clips, files), truth)
+}
