@@ -34,11 +34,13 @@
 - A file seems to be from another card if it states one that its clip doesn't mention, or if it
   states none, and its path has such a listed card and lacks the clip's own. It's inferred only from a
   confirmation between the same two cards. But a stated card that's no listed clip's card or folder
-  doesn't count if the file's path has the clip's card, or if it has the clip's frames and no other
-  clip starts at that frame.
+  doesn't count if the file's path has the clip's card, or if it has the clip's frames and the clip
+  has a timecode.
+- A clip has a timecode if it starts after frame 0, at a frame where no other listed clip starts.
 - Namesakes are told apart only if frames, card or folder point to one, and none points to the other.
 - A file whose frames differ from its clip's is inferred only from a confirmation of such a file, and
-  never by a shifted number. If other clips start at the same frame, it also has to name the clip's card.
+  never by a shifted number. If the clip has no timecode, the file also has to name the clip's card. If
+  several listed cards' folders have one name, as Day1/CamA and Day2/CamA do, that takes Day1 too.
 - A file that's inferred for two clips goes to neither. A clip with two good copies gets the one that
   the oldest confirmation leads to. A confirmation takes a file from any clip that it was inferred for.
 - A link that another confirmation also leads to survives a withdrawal, unless the clip that's freed

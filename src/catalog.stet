@@ -11,6 +11,7 @@ pub type Catalog {
   pub readonly found: List<Source>,
   pub readonly cards: Set<Text>,  // each clip's origin
   folders: Set<Text>,             // all that any clip was in
+  card_paths: Set<List<Text>>,
   clips_by_name: Map<Text, List<Size>>,
   clips_by_start: Map<Int, Int>,
   files_by_path: Map<Text, List<Size>>,
@@ -28,6 +29,7 @@ pub type Catalog {
   claim every clip in @expected {
     every folder in clip.folders { @folders.has(folder) }
   }
+  claim every clip in @expected { @card_paths.has(clip.card_path()) }
   claim every start: Int {
     (@clips_by_start.get(start) else 0) == @expected.count(clip => clip.media.start_frame == start)
   }
@@ -59,9 +61,19 @@ pub fn Catalog.new(take clips: List<Clip>, files: [Media]) -> Catalog {
     clips_by_start.increment(source.media.start_frame)
   }
 
-  (cards, folders) = (cards_of(expected), folders_of(expected))
+  (cards, folders, card_paths) = (cards_of(expected), folders_of(expected), card_paths_of(expected))
   files_by_path = index_by_path(found)
-  Catalog { clips, expected, found, cards, folders, clips_by_name, clips_by_start, files_by_path }
+  Catalog {
+    clips,
+    expected,
+    found,
+    cards,
+    folders,
+    card_paths,
+    clips_by_name,
+    clips_by_start,
+    files_by_path,
+  }
 }
 
 fn index_by_path(files: [Source]) -> Map<Text, List<Size>> {
@@ -97,6 +109,14 @@ fn folders_of(clips: [Source]) -> Set<Text> {
   var folders = Set<Text>()
   for clip in clips { folders.extend(clip.folders) }
   folders
+}
+
+fn card_paths_of(clips: [Source]) -> Set<List<Text>> {
+  claim every clip in clips { result.has(clip.card_path()) }
+
+  var card_paths = Set<List<Text>>()
+  for clip in clips { _ = card_paths.add(clip.card_path()) }
+  card_paths
 }
 
 // There can be several, whose paths differ only until they're normalized.
@@ -190,13 +210,30 @@ pub fn Catalog.has_more_than_a_name(self, pair: Match) -> Bool {
 // Some cameras start every clip at the same frame, so all their clips overlap. What looks like a
 // trimmed copy may then as well be a namesake from a card that the edit doesn't use.
 fn Catalog.may_be_from_unlisted_card(self, file: Source, clip: Source) -> Bool {
-  not file.media.has_same_frames(clip.media)
-    and @starts_like_another(clip)
-    and not evidence.shares_origin(file, clip)
+  not (file.media.has_same_frames(clip.media) or @has_timecode(clip) or @names_card_of(file, clip))
 }
 
-fn Catalog.starts_like_another(self, clip: Source) -> Bool {
-  @clips_by_start[clip.media.start_frame] > 1
+// A camera without one starts its clips at frame 0, or all at some other frame.
+fn Catalog.has_timecode(self, clip: Source) -> Bool {
+  claim result == @is_timed(clip)
+
+  clip.media.start_frame > 0 and @clips_by_start[clip.media.start_frame] <= 1
+}
+
+// "cam a" doesn't name a card if the edit has both day1/cam a and day2/cam a.
+fn Catalog.names_card_of(self, file: Source, clip: Source) -> Bool {
+  claim if result { @bears_whole_origin(file, clip) }
+
+  if not evidence.shares_origin(file, clip) { return false }
+  if clip.card is not none { return true }
+  own = clip.card_path()
+  for other in @card_paths {
+    if own.last() == other.last() and own != other and not file.mentions_own_folder(own, other) {
+      return false
+    }
+  }
+
+  true
 }
 
 // The file says that it's from a card that the edit lists, and the clip doesn't.
@@ -215,8 +252,7 @@ spec fn Catalog.names_a_listed_card(self, file: Source, clip: Source) -> Bool {
 
 // The file states a card that the clip doesn't bear, and neither a folder nor a timecode ties them.
 spec fn Catalog.is_a_stranger(self, file: Source, clip: Source) -> Bool {
-  has_timecode = evidence.same_frames(file, clip)
-    and @expected.count(listed => listed.media.start_frame == clip.media.start_frame) <= 1
+  has_timecode = evidence.same_frames(file, clip) and @is_timed(clip)
   file.card is some(card)
     and not (evidence.bears(clip, card) or evidence.bears_origin(file, clip) or has_timecode)
 }
@@ -276,6 +312,6 @@ fn Catalog.foreign_card(self, file: Source, clip: Source) -> Str? {
   if @cards.has(card) or @folders.has(card) { return card }
 
   // The edit has no such card, so the files may just be labeled in another way than the clips.
-  has_timecode = file.media.has_same_frames(clip.media) and not @starts_like_another(clip)
+  has_timecode = file.media.has_same_frames(clip.media) and @has_timecode(clip)
   if has_timecode or evidence.shares_origin(file, clip) { none } else { card }
 }

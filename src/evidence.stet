@@ -97,11 +97,19 @@ fn frame_fit(file: Source, clip: Source) -> Int {
   }
 }
 
-// Of the folders that only `clip` was in, just the innermost counts. An outer one, such as
-// /Volumes, says nothing about a card.
 fn names_origin(file: Source, clip: Source, rival: Source) -> Bool {
   if clip.card != rival.card and clip.card is some(card) and file.mentions(card) { return true }
-  own_folder(clip.folders, rival.folders) is some(own) and file.mentions(clip.folders[own])
+  file.mentions_own_folder(clip.folders, rival.folders)
+}
+
+// Of the folders that are only in `mine`, just the innermost counts, since an outer one may hold
+// many cards.
+pub fn Source.mentions_own_folder(self, mine: [Text], theirs: [Text]) -> Bool {
+  claim if result {
+    any folder in mine { not theirs.has(folder) and bears(self, folder) }
+  }
+
+  own_folder(mine, theirs) is some(own) and @mentions(mine[own])
 }
 
 fn own_folder(mine: [Text], theirs: [Text]) -> Size? {
