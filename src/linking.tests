@@ -85,6 +85,13 @@ test "a file in another listed card's folder, or named after that card, isn't in
   expect linked_paths(job_of(clips, files, [(0, 0)])) == ["{place}c1", ""]
 }
 
+test "a drive that's called like a clip's card doesn't hide which card's folder a file is in" {
+  clips = [on_card("B", file("/Untitled/c1")), on_card("A", file("/Untitled/c2"))]
+  place = each("/Volumes/A/B/", "/Volumes/A/B_")
+  files = [file("{place}c1", 0, 99), file("{place}c2", 0, each(100, 777))]
+  expect linked_paths(job_of(clips, files, [(0, 0)])) == ["{place}c1", ""]
+}
+
 test "a loose clip's folder isn't taken for the card of everything that's under it" {
   moved = [file("/media/A001/c1"), file("/media/B001/c2")]
   cards = [file("/o/A001/c1"), file("/o/B001/c2"), file("/media/title")]
