@@ -238,23 +238,24 @@ fn Catalog.names_card_of(self, file: Source, clip: Source) -> Bool {
 
 // The file says that it's from a card that the edit lists, and the clip doesn't.
 spec fn Catalog.names_a_listed_card(self, file: Source, clip: Source) -> Bool {
+  card = file.card else return @lies_under_another_card(file, clip)
+  not evidence.bears(clip, card)
+    and any listed in @expected { listed.card == card or listed.folders.has(card) }
+}
+
+spec fn Catalog.lies_under_another_card(self, file: Source, clip: Source) -> Bool {
   any listed in @expected {
-    match file.card {
-      some(card) =>
-        not evidence.bears(clip, card) and (listed.card == card or listed.folders.has(card))
-      none => listed.origin() is some(card)
-        and evidence.bears(file, card)
-        and not evidence.bears(clip, card)
-        and not evidence.bears_origin(file, clip)
-    }
+    listed.origin() is some(card)
+      and evidence.bears_closer(file, card, clip)
+      and not evidence.bears(clip, card)
   }
 }
 
 // The file states a card that the clip doesn't bear, and neither a folder nor a timecode ties them.
 spec fn Catalog.is_a_stranger(self, file: Source, clip: Source) -> Bool {
   has_timecode = evidence.same_frames(file, clip) and @is_timed(clip)
-  file.card is some(card)
-    and not (evidence.bears(clip, card) or evidence.bears_origin(file, clip) or has_timecode)
+  has_folder = evidence.bears_origin(file, clip) and not @lies_under_another_card(file, clip)
+  file.card is some(card) and not (evidence.bears(clip, card) or has_folder or has_timecode)
 }
 
 pub spec fn Catalog.seems_from_another_card(self, pair: Match) -> Bool {

@@ -27,10 +27,25 @@ pub fn Source.new(media: Media) -> Source {
 
 // The claims about cards are written with these, so that they share no slip with the code.
 pub spec fn bears(source: Source, label: Str) -> Bool {
-  begins_name = source.name.size > label.size
+  source.card == label
+    or (label.size > 0 and (source.folders.has(label) or begins_name(source, label)))
+}
+
+spec fn begins_name(source: Source, label: Str) -> Bool {
+  source.name.size > label.size
     and source.name.starts_with(label)
     and source.name[label.size] is '_' | '-' | ' ' | '.'
-  source.card == label or (label.size > 0 and (source.folders.has(label) or begins_name))
+}
+
+// The file's path has this label, and doesn't have the clip's card any further in.
+pub spec fn bears_closer(file: Source, label: Str, clip: Source) -> Bool {
+  origin = clip.origin() else return bears(file, label)
+  is_inner_folder = any at in 0..file.folders.size {
+    file.folders[at] == label
+      and every inner in at..file.folders.size { file.folders[inner] != origin }
+  }
+
+  label.size > 0 and not begins_name(file, origin) and (begins_name(file, label) or is_inner_folder)
 }
 
 pub spec fn same_frames(a: Source, b: Source) -> Bool {

@@ -88,7 +88,8 @@ test "a file in another listed card's folder, or named after that card, isn't in
 test "a drive that's called like a clip's card doesn't hide which card's folder a file is in" {
   clips = [on_card("B", file("/Untitled/c1")), on_card("A", file("/Untitled/c2"))]
   place = each("/Volumes/A/B/", "/Volumes/A/B_")
-  files = [file("{place}c1", 0, 99), file("{place}c2", 0, each(100, 777))]
+  namesake = file("{place}c2", 0, each(100, 777))
+  files = [file("{place}c1", 0, 99), each(namesake, on_card("SD-17", namesake))]
   expect linked_paths(job_of(clips, files, [(0, 0)])) == ["{place}c1", ""]
 }
 

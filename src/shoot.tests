@@ -7,7 +7,13 @@ import ./samples { file, job_of, on_card }
 
 // How the edit knew the cards apart, and where their files were copied to.
 pub type Layout = by_roll | by_day_and_camera | by_roll_and_subfolder | by_label
-pub type Move = to_roll_folders | to_innermost_folder | to_one_folder | to_prefixed_names
+
+pub type Move =
+  | to_roll_folders
+  | to_innermost_folder
+  | to_one_folder
+  | to_prefixed_names
+  | to_drive_named_after_a_roll
 
 pub data Take { is_listed: Bool, is_lost: Bool, is_trimmed: Bool }
 
@@ -34,6 +40,7 @@ fn Move.path(self, card: Card, was: Str) -> Text {
   match self {
     :to_roll_folders => "/new/{card.roll()}/{name}"
     :to_innermost_folder => "/new/{folder}/{name}"
+    :to_drive_named_after_a_roll => "/Volumes/B001/{card.roll()}/{name}"
     :to_one_folder => "/new/{name}"
     :to_prefixed_names => "/new/{card.roll()}_{name}"
   }
