@@ -32,10 +32,10 @@
 - A clip that no scene uses needs a file with all of its frames.
 - A file and a clip whose stated cards differ can't be linked, even by the editor.
 - A file seems to be from another card if it states one that its clip doesn't mention, or if it
-  states none, and its path has such a listed card and lacks the clip's own. It's inferred only from a
-  confirmation between the same two cards. But a stated card that's no listed clip's card or folder
-  doesn't count if the file's path has the clip's card, or if it has the clip's frames and the clip
-  has a timecode.
+  states none, and its path has such a listed card without the clip's own further in. It's inferred
+  only from a confirmation between the same two cards. But a stated card that's no listed clip's card
+  or folder doesn't count if the innermost card in the file's path is the clip's, or if the file has
+  the clip's frames and the clip has a timecode.
 - A clip has a timecode if it starts after frame 0, at a frame where no other listed clip starts.
 - Namesakes are told apart only if frames, card or folder point to one, and none points to the other.
 - A file whose frames differ from its clip's is inferred only from a confirmation of such a file, and

@@ -304,15 +304,12 @@ fn Catalog.foreign_card(self, file: Source, clip: Source) -> Str? {
   claim if result is none { not @is_a_stranger(file, clip) }
   claim if result is some(card) { @is_foreign(card, file, clip) }
 
-  card = file.card else {
-    if evidence.shares_origin(file, clip) { return none }
-    return evidence.foreign_card_in_path(file, clip, @cards)
-  }
-
+  in_path = evidence.foreign_card_in_path(file, clip, @cards)
+  card = file.card else return in_path
   if clip.card == card or clip.mentions(card) { return none }
   if @cards.has(card) or @folders.has(card) { return card }
 
   // The edit has no such card, so the files may just be labeled in another way than the clips.
   has_timecode = file.media.has_same_frames(clip.media) and @has_timecode(clip)
-  if has_timecode or evidence.shares_origin(file, clip) { none } else { card }
+  if has_timecode or (evidence.shares_origin(file, clip) and in_path is none) { none } else { card }
 }

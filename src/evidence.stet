@@ -180,13 +180,19 @@ pub fn Source.mentions(self, origin: Str) -> Bool {
   claim result == (origin.size > 0 and bears(self, origin))
 
   if origin.is_empty() { return false }
-  if @card == origin or @folders.has(origin) { return true }
-  @name.starts_with(origin) and @name.get(origin.size) is some(next) and is_separator(next)
+  @card == origin or @folders.has(origin) or @is_named_after(origin)
+}
+
+fn Source.is_named_after(self, label: Str) -> Bool {
+  claim result == begins_name(self, label)
+
+  @name.starts_with(label) and @name.get(label.size) is some(next) and is_separator(next)
 }
 
 fn is_separator(byte: u8) -> Bool { byte is '_' | '-' | ' ' | '.' }
 
-// The innermost of `cards` that the file's path mentions, and that the clip doesn't.
+// The innermost of `cards` that the file's path mentions, and that the clip doesn't. Whatever
+// lies outside the clip's own card doesn't count.
 pub fn foreign_card_in_path(file: Source, clip: Source, cards: Set<Text>) -> Str? {
   claim if result is some(card) {
     cards.has(card) and bears(file, card) and not bears(clip, card)
@@ -194,15 +200,19 @@ pub fn foreign_card_in_path(file: Source, clip: Source, cards: Set<Text>) -> Str
 
   claim if result is none {
     every card in cards {
-      card.size == 0 or file.card == card or bears(clip, card) or not bears(file, card)
+      card.size == 0 or file.card == card or bears(clip, card) or not bears_closer(file, card, clip)
     }
   }
 
+  origin = clip.origin()
+  if origin is some(own) and file.is_named_after(own) { return none }
   for end, byte in file.name.bytes {
     if is_separator(byte) and is_foreign(file.name[..end], clip, cards) { return file.name[..end] }
   }
 
-  file.folders[try file.folders.find_last_where(folder => is_foreign(folder, clip, cards))]
+  innermost =
+    try file.folders.find_last_where(folder => origin == folder or is_foreign(folder, clip, cards))
+  if origin == file.folders[innermost] { none } else { file.folders[innermost] }
 }
 
 fn is_foreign(label: Str, clip: Source, cards: Set<Text>) -> Bool {
