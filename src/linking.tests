@@ -93,6 +93,13 @@ test "a drive that's called like a clip's card doesn't hide which card's folder 
   expect linked_paths(job_of(clips, files, [(0, 0)])) == ["{place}c1", ""]
 }
 
+test "a file isn't a card's just because its drive is mounted where that card once was" {
+  (here, there) = each(("E:", "F:"), ("/Volumes", "/media"), ("/media", "/mnt"), ("/mnt", "E:"))
+  clips = [file("{here}/Untitled/c1"), file("{here}/Untitled/c2"), file("{there}/Untitled/c2")]
+  files = [file("{here}/Backup/c1"), file("{here}/Backup/c2")]
+  expect linked_paths(job_of(clips, files, [(0, 0)])) == [files[0].path, "", ""]
+}
+
 test "a loose clip's folder isn't taken for the card of everything that's under it" {
   moved = [file("/media/A001/c1"), file("/media/B001/c2")]
   cards = [file("/o/A001/c1"), file("/o/B001/c2"), file("/media/title")]
