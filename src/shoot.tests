@@ -6,7 +6,7 @@ import ./linking { Job }
 import ./samples { file, job_of, on_card }
 
 // How the edit knew the cards apart, and where their files were copied to.
-pub type Layout = by_roll | by_day_and_camera | by_roll_and_subfolder | by_label
+pub type Layout = by_roll | by_day_and_camera | by_roll_and_subfolder | by_label | by_drive_letter
 
 pub type Move =
   | to_roll_folders
@@ -14,12 +14,13 @@ pub type Move =
   | to_one_folder
   | to_prefixed_names
   | to_drive_named_after_a_roll
+  | to_reused_drive_letter
 
 pub data Take { is_listed: Bool, is_lost: Bool, is_trimmed: Bool }
 
-data Card { day: Int, camera: Text }
+data Card { day: Int, camera: Text, drive: Text }
 
-fn Card.new(number: Int) -> Card { Card { day: number / 2 + 1, camera: ["A", "B"][number % 2] } }
+fn Card.new(number: Int) -> Card { Card { day: number / 2 + 1, camera: ["A", "B"][number % 2], drive: ["D", "E", "F", "G"][number] } }
 fn Card.roll(self) -> Text { "{@camera}00{@day}" }
 
 fn Layout.place(self, card: Card, bare: Media) -> Media {
@@ -28,6 +29,7 @@ fn Layout.place(self, card: Card, bare: Media) -> Media {
     :by_day_and_camera => "/raid/Day0{card.day}/Cam{card.camera}"
     :by_roll_and_subfolder => "/raid/{card.roll()}/takes"
     :by_label => "/Untitled"
+    :by_drive_letter => "{card.drive}:/CLIP"
   }
 
   media = Media { ..bare, path: "{folder}/{bare.path}" }
@@ -41,6 +43,7 @@ fn Move.path(self, card: Card, was: Str) -> Text {
     :to_roll_folders => "/new/{card.roll()}/{name}"
     :to_innermost_folder => "/new/{folder}/{name}"
     :to_drive_named_after_a_roll => "/Volumes/B001/{card.roll()}/{name}"
+    :to_reused_drive_letter => "E:/new/{name}"
     :to_one_folder => "/new/{name}"
     :to_prefixed_names => "/new/{card.roll()}_{name}"
   }
