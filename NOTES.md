@@ -36,6 +36,7 @@
   only from a confirmation between the same two cards. But a stated card that's no listed clip's card
   or folder doesn't count if the innermost card in the file's path is the clip's, or if the file has
   the clip's frames and the clip has a timecode.
+- A file's drive letter, or a leading /Volumes, /media or /mnt, says nothing about its card.
 - A clip has a timecode if it starts after frame 0, at a frame where no other listed clip starts.
 - Namesakes are told apart only if frames, card or folder point to one, and none points to the other.
 - A file whose frames differ from its clip's is inferred only from a confirmation of such a file, and

@@ -53,7 +53,7 @@ pub fn Catalog.new(take clips: List<Clip>, files: [Media]) -> Catalog {
     and every at, file in files { result.found[at].media == file }
 
   expected = clips.map(clip => Source(clip.media))
-  found = files.map(file => Source(file))
+  found = files.map(file => Source.of_file(file))
 
   var clips_by_name = Map<Text, List<Size>>(), clips_by_start = Map<Int, Int>()
   for at, source in expected {

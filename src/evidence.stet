@@ -25,6 +25,24 @@ pub fn Source.new(media: Media) -> Source {
   }
 }
 
+// Cards and drives take turns at one mount point, so a file's says nothing about its card, and is
+// left out of its folders.
+pub fn Source.of_file(media: Media) -> Source {
+  claim result.media == media
+
+  var file = Source(media)
+  file.folders.remove_range(0, mount_depth(file.folders))
+  file
+}
+
+fn mount_depth(folders: [Text]) -> Size {
+  match folders {
+    ["", "volumes" | "media" | "mnt", ..] => 2
+    [drive, ..] if drive.size == 2 and drive.ends_with(":") => 1
+    else => 0
+  }
+}
+
 // The claims about cards are written with these, so that they share no slip with the code.
 pub spec fn bears(source: Source, label: Str) -> Bool {
   source.card == label

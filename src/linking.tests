@@ -101,12 +101,12 @@ test "a file isn't a card's just because its drive is mounted where that card on
 }
 
 test "a loose clip's folder isn't taken for the card of everything that's under it" {
-  moved = [file("/media/A001/c1"), file("/media/B001/c2")]
-  cards = [file("/o/A001/c1"), file("/o/B001/c2"), file("/media/title")]
+  moved = [file("/film/A001/c1"), file("/film/B001/c2")]
+  cards = [file("/o/A001/c1"), file("/o/B001/c2"), file("/film/title")]
   expect linked_paths(job_of(cards, moved, [(0, 0)])) == [moved[0].path, moved[1].path, ""]
 
-  renamed = [file("/media/day 1/c1"), file("/media/day 2/c2")]
-  days = [file("/media/day01/c1"), file("/media/day02/c2"), file("/media/title")]
+  renamed = [file("/film/day 1/c1"), file("/film/day 2/c2")]
+  days = [file("/film/day01/c1"), file("/film/day02/c2"), file("/film/title")]
   expect linked_paths(job_of(days, renamed, [(0, 0)])) == [renamed[0].path, renamed[1].path, ""]
 }
 

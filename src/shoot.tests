@@ -20,7 +20,10 @@ pub data Take { is_listed: Bool, is_lost: Bool, is_trimmed: Bool }
 
 data Card { day: Int, camera: Text, drive: Text }
 
-fn Card.new(number: Int) -> Card { Card { day: number / 2 + 1, camera: ["A", "B"][number % 2], drive: ["D", "E", "F", "G"][number] } }
+fn Card.new(number: Int) -> Card {
+  Card { day: number / 2 + 1, camera: ["A", "B"][number % 2], drive: ["D", "E", "F", "G"][number] }
+}
+
 fn Card.roll(self) -> Text { "{@camera}00{@day}" }
 
 fn Layout.place(self, card: Card, bare: Media) -> Media {
