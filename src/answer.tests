@@ -42,3 +42,13 @@ test "a confirmation is accepted, and stays in force, however its card's label i
   confirmation = Lists(clips, [on_card("été", found)]).new_answer(:confirm, "1", "/new/c1")
   expect Lists(clips, [on_card("ÉTÉ", found)]).in_force(confirmation) is not none
 }
+
+test "a card that's stated after a confirmation isn't taken to be one that the editor accepted" {
+  clips = [clip("1", file("/o/A001/c1")), clip("2", file("/o/A001/c2"))]
+  files = [file("/n/c1"), file("/n/c2")]
+  confirmation = Lists(clips, files).new_answer(:confirm, "1", "/n/c1")
+  for (card, linked) in [("B001", 0), ("A001", 2)] {
+    rescanned = Lists(clips, files.map(found => on_card(card, found)))
+    expect rescanned.job([confirmation]).links().size == linked
+  }
+}
