@@ -1,6 +1,7 @@
 // The editor's answers, and which of them still apply once a list has been replaced.
 import json { Json }
 import ./catalog { Catalog, Match }
+import ./evidence { Source }
 import ./footage { Clip, Label, Media, Mismatch }
 import ./linking { Job }
 
@@ -79,6 +80,16 @@ spec fn is_as_seen(seen: Media, listed: Media) -> Bool {
     and not footage.state_different_cards(seen, listed)
 }
 
+// Any card that's stated now was there for the editor to see, as a label or in one of the paths.
+spec fn Answer.saw_card_of(self, listed: Media) -> Bool {
+  card = listed.card_key() else return true
+  showed(@clip, card) or showed(@file, card)
+}
+
+spec fn showed(seen: Media, card: Str) -> Bool {
+  Source(seen) returns _ and evidence.bears(Source(seen), card)
+}
+
 // Whether the answer is about this match, and hasn't lapsed.
 pub spec fn Lists.applies(self, answer: Answer, pair: Match) -> Bool {
   opaque
@@ -87,6 +98,8 @@ pub spec fn Lists.applies(self, answer: Answer, pair: Match) -> Bool {
   still_holds = is_as_seen(answer.clip, clip.media)
     and is_as_seen(answer.file, file)
     and footage.can_stand_for(file, clip)
+    and (clip.media.card_key() == file.card_key()
+      or (answer.saw_card_of(clip.media) and answer.saw_card_of(file)))
   clip.id == answer.clip_id
     and file.path == answer.file.path
     and (answer.verdict is :reject or still_holds)
