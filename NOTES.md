@@ -52,7 +52,7 @@
 - A rejection is about one match, and teaches nothing.
 - An answer that contradicts or repeats one in force gets 409, until that one is withdrawn.
 - An answer lapses while its clip or file isn't listed. A confirmation also lapses while either has
-  another path, frames or card, or the file no longer covers the edit. Adding or dropping a card's
-  label doesn't count, unless the clip's and the file's then differ. A lapsed answer links and teaches
-  nothing, and a new answer that clashes with it replaces it.
+  another path, frames or card, or the file no longer covers the edit. Dropping a card's label doesn't
+  count. Nor does adding one that both then state, or that the editor saw in either's path or label.
+  A lapsed answer links and teaches nothing, and a new answer that clashes with it replaces it.
 - An assistant may leave. Deleting an account deletes the projects that it edits.

@@ -82,12 +82,13 @@ spec fn is_as_seen(seen: Media, listed: Media) -> Bool {
 
 // Any card that's stated now was there for the editor to see, as a label or in one of the paths.
 spec fn Answer.saw_card_of(self, listed: Media) -> Bool {
+  opaque
   card = listed.card_key() else return true
   showed(@clip, card) or showed(@file, card)
 }
 
 spec fn showed(seen: Media, card: Str) -> Bool {
-  Source(seen) returns _ and evidence.bears(Source(seen), card)
+  seen.card_key() == card or (Source(seen) returns _ and evidence.bears(Source(seen), card))
 }
 
 // Whether the answer is about this match, and hasn't lapsed.
@@ -128,7 +129,21 @@ pub fn Lists.in_force(self, answer: Answer) -> Match? {
 
   (clip, file) = (@clips[pair.clip], @files[pair.file])
   is_unchanged = is_same_footage(answer.clip, clip.media) and is_same_footage(answer.file, file)
-  if is_unchanged and footage.mismatch(clip, file) is none { pair } else { none }
+  if not is_unchanged or answer.would_join_new_cards(clip.media, file) { return none }
+  if footage.mismatch(clip, file) is none { pair } else { none }
+}
+
+// A confirmation teaches that its two cards are one, so it can't extend to a label that's news.
+fn Answer.would_join_new_cards(self, clip: Media, file: Media) -> Bool {
+  clip.card_key() != file.card_key() and (@missed_card_of(clip) or @missed_card_of(file))
+}
+
+fn Answer.missed_card_of(self, listed: Media) -> Bool {
+  claim result == (not @saw_card_of(listed))
+
+  card = listed.card_key() else return false
+  if @clip.card_key() == card or @file.card_key() == card { return false }
+  not Source(@clip).mentions(card) and not Source(@file).mentions(card)
 }
 
 fn is_same_footage(seen: Media, listed: Media) -> Bool {
@@ -157,8 +172,11 @@ pub fn Lists.job(self, answers: [Answer]) -> Job {
   }
 
   var confirmed = List<Match>(), rejected = Set<Match>()
-  for answer in answers {
+  for done, answer in answers {
     invariant every earlier in confirmed { @can_link(earlier) }
+    invariant every said: Match {
+      confirmed.has(said) == @says(answers[..done], :confirm, said)
+    }
 
     pair = @in_force(answer) else continue
     match answer.verdict {

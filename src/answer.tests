@@ -52,3 +52,11 @@ test "a card that's stated after a confirmation isn't taken to be one that the e
     expect rescanned.job([confirmation]).links().size == linked
   }
 }
+
+test "a confirmation stays in force if both sides gain one label, or a label is dropped" {
+  labeled = Lists([clip("1", on_card("Z", file("/old/c1")))], [on_card("Z", file("/new/c1"))])
+  bare = Lists([wanted()], [file("/new/c1")])
+  expect labeled.in_force(bare.new_answer(:confirm, "1", "/new/c1")) is not none
+  half = Lists([wanted()], labeled.files)
+  expect each(bare, half).in_force(labeled.new_answer(:confirm, "1", "/new/c1")) is not none
+}
