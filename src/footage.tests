@@ -30,3 +30,8 @@ test "a card's label is compared as a path is" {
   expect mismatch(wanted, on_card(each("été", "E\u{301}TE\u{301}", " Été "), file("a"))) is none
   expect mismatch(wanted, on_card("Ete", file("a"))) == :other_card
 }
+
+test "a label of only spaces states no card" {
+  wanted = clip("1", on_card("A001", file("a")))
+  expect mismatch(wanted, on_card(each(" ", "\t "), file("a"))) is none
+}

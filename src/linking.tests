@@ -100,6 +100,15 @@ test "a file isn't a card's just because its drive is mounted where that card on
   expect linked_paths(job_of(clips, files, [(0, 0)])) == [files[0].path, "", ""]
 }
 
+test "blank labels don't make two cards into one" {
+  clips = [file("/o/A001/clip/c1"), file("/o/A002/clip/c2"), file("/o/B077/c3")]
+  files = [file("/n/clip/B077_c1"), file("/n/clip/B077_c2")]
+  job = job_of(clips.map(media => on_card(" ", media)), files.map(media => on_card(" ", media)), [
+    (0, 0),
+  ])
+  expect linked_paths(job) == [files[0].path, "", ""]
+}
+
 test "a loose clip's folder isn't taken for the card of everything that's under it" {
   moved = [file("/film/A001/c1"), file("/film/B001/c2")]
   cards = [file("/o/A001/c1"), file("/o/B001/c2"), file("/film/title")]
