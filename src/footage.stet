@@ -73,7 +73,12 @@ pub fn Media.is_cut_from(self, original: Media) -> Bool {
 
 // Cards are only ever compared in this form, which is also that of a folder that's named after one.
 pub fn Media.card_key(self) -> Text? {
-  claim if @card is some(label) { result == paths.normalize(label) } else { result is none }
+  claim if result is some(key) { key.size > 0 }
+  claim if @card is some(label) and paths.normalize(label).size > 0 {
+    result == paths.normalize(label)
+  } else {
+    result is none
+  }
 
   paths.normalize(try @card)
 }
