@@ -27,7 +27,8 @@
 
 ## Other rules
 - Patterns and cards' labels ignore case, the direction of slashes, spaces at either end and how
-  accents are encoded. Answers and the table use a path exactly as it was listed.
+  accents are encoded. A blank label states no card. Answers and the table use a path exactly as it
+  was listed.
 - A list is refused whole if it repeats a clip's id or a file's path, or a use lies outside its clip.
 - A clip that no scene uses needs a file with all of its frames.
 - A file and a clip whose stated cards differ can't be linked, even by the editor.

@@ -80,7 +80,8 @@ pub fn Media.card_key(self) -> Text? {
     result is none
   }
 
-  paths.normalize(try @card)
+  key = paths.normalize(try @card)
+  if key.is_empty() { none } else { key }
 }
 
 // Takes two card keys. A card that isn't stated differs from none.
