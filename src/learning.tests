@@ -33,6 +33,7 @@ test "a suffix is added or dropped, and words change places" {
 
 test "a name that was typed by hand says nothing about other names" {
   expect after("/old/c0001.mov", "/new/sunset.mov", "/old/c0002.mov") is none
+  expect after("/old/take1.mov", "/new/sunset.mov", "/old/take12.mov") is none
 }
 
 test "a dropped folder says nothing about other cards" {
