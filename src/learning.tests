@@ -67,4 +67,16 @@ test "a pattern explains its own example when the paths have much in common" (
   }
 }
 
+test "a name that was typed by hand is only ever given to clips with the example's name" (
+  stem: List<Scrap>,
+  tail: List<Scrap>,
+) {
+  for extension in ["", ".mov"] {
+    (was, other) = ("/old/{joined(stem)}{extension}", "/old/{joined(stem + tail)}{extension}")
+    if after(was, "/new/sunset{extension}", other) is not none {
+      expect paths.name_span(other).text(other) == paths.name_span(was).text(was)
+    }
+  }
+}
+
 fn joined(chosen: [Scrap]) -> Text { chosen.map(scrap => scraps[scrap]).join("") }
