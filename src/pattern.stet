@@ -21,7 +21,7 @@ fn Slot.end(self, path: Str, start: Size) -> Size? {
     :folder => start + try path[start..].find('/')
     :name => paths.name_span(path).end
     :subfolders => return paths.name_span(path).start
-    :extension => return path.size
+    :extension => return if start == paths.name_span(path).end { path.size } else { none }
   }
 
   if end > start { end } else { none }
