@@ -22,6 +22,11 @@ test "of two examples, it asks about the one that teaches more" {
   expect question.doubt.pair.clip == 1 and question.settles == 2
 }
 
+test "renumbered copies whose tails were trimmed are asked about" {
+  clips = [file("/o/C0001", 1000), file("/o/C0002", 2000)]
+  expect ask(job_of(clips, [file("/n/C1", 1000, 95), file("/n/C2", 2000, 95)])).settles == 1
+}
+
 test "a skipped clip isn't asked about, but can still be settled" {
   job = job_of([file("/a/x"), file("/a/y", 200)], [file("/b/x"), file("/b/y", 200)])
   question = next_question(job, job.links(), Set.of(["0"]))
