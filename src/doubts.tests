@@ -11,6 +11,17 @@ test "a file is suggested for its frames, its name, or being cut from the clip" 
   }
 }
 
+type Trim = Int where 0 <= it <= 10
+
+test "any usable copy of a clip with a timecode is suggested, however it's named and trimmed" (
+  name: u32,
+  head: Trim,
+  tail: Trim,
+) {
+  found = file("/new/{name}", 1000 + head, 100 - head - tail)
+  expect suggested(job_of([file("/a/c1", 1000)], [found])) == [found.path]
+}
+
 test "a file isn't suggested if it's unrelated, too short or from another card" {
   files = [file("/x/y", 0, 500), file("/x/c1", 0, 50), on_card("B", file("/y/c1"))]
   expect suggested(job_of([on_card("A", file("/a/c1"))], files)) == []
