@@ -48,8 +48,9 @@
 - A link that another confirmation also leads to survives a withdrawal, unless the clip that's freed
   is then inferred for the same file.
 - The doubtful matches are each unlinked clip's three likeliest free files that cover it. A file
-  qualifies by equal frames, a name that contains or is contained in the clip's, or lying inside the
-  clip with a later start. One under another listed card needs the first, or both of the others.
+  qualifies by equal frames, a name that contains or is contained in the clip's, or looking
+  trimmed: it lies inside the clip with a later start, or starts on the clip's timecode. One under
+  another listed card needs the first, or both of the others.
 - A rejection is about one match, and teaches nothing.
 - An answer that contradicts or repeats one in force gets 409, until that one is withdrawn.
 - An answer lapses while its clip or file isn't listed. A confirmation also lapses while either has

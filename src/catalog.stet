@@ -214,7 +214,7 @@ fn Catalog.may_be_from_unlisted_card(self, file: Source, clip: Source) -> Bool {
 }
 
 // A camera without one starts its clips at frame 0, or all at some other frame.
-fn Catalog.has_timecode(self, clip: Source) -> Bool {
+pub fn Catalog.has_timecode(self, clip: Source) -> Bool {
   claim result == @is_timed(clip)
 
   clip.media.start_frame > 0 and @clips_by_start[clip.media.start_frame] <= 1

@@ -60,16 +60,25 @@ fn is_part_of(part: [Int], whole: [Int]) -> Bool {
 data FreeFile { at: Size, words: Words, names_a_card: Bool }
 
 // Returns none if nothing suggests that the file is this clip's.
-fn likeness_of(clip: Media, words: Words, media: Media, file: FreeFile) -> Likeness? {
+fn likeness_of(
+  clip: Media,
+  has_timecode: Bool,
+  words: Words,
+  media: Media,
+  file: FreeFile,
+) -> Likeness? {
   has_same_frames = media.has_same_frames(clip)
-  is_trimmed = media.is_cut_from(clip)
+  looks_trimmed =
+    media.is_cut_from(clip) or (has_timecode and media.start_frame == clip.start_frame)
   has_name = is_part_of(words.name, file.words.name) or is_part_of(file.words.name, words.name)
-  if not (has_same_frames or is_trimmed or has_name) { return none }
+  if not (has_same_frames or looks_trimmed or has_name) { return none }
 
   // Another card's file needs a strong likeness, or a lost clip would lead to endless questions.
   has_origin =
     is_part_of(words.origin, file.words.path) or is_part_of(words.origin, file.words.origin)
-  if file.names_a_card and not has_origin and not (has_same_frames or (is_trimmed and has_name)) {
+  if file.names_a_card
+      and not has_origin
+      and not (has_same_frames or (looks_trimmed and has_name)) {
     return none
   }
 
@@ -133,11 +142,12 @@ fn likeliest(job: Job, clip: Size, words: Words, free_files: [FreeFile]) -> List
   }
 
   wanted = job.catalog.clips[clip].media
+  has_timecode = job.catalog.has_timecode(job.catalog.expected[clip])
   var best = List<Doubt>()
   for file in free_files {
     media = job.catalog.found[file.at].media
     if not media.overlaps(wanted) { continue }
-    likeness = likeness_of(wanted, words, media, file) else continue
+    likeness = likeness_of(wanted, has_timecode, words, media, file) else continue
     rank = best.count(doubt => doubt.likeness >= likeness)
     pair = Match { clip, file: file.at }
     if rank < files_per_clip and job.allows(pair) {
