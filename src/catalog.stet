@@ -35,9 +35,10 @@ pub type Catalog {
   }
 
 spec fn is_indexed_by_name(clips: [Source], by_name: Map<Text, List<Size>>) -> Bool {
-  every at, clip in clips {
-    by_name.get(clip.name) is some(group) and any member in group { member == at }
-  }
+  (every at, clip in clips { by_name.get(clip.name) is some(group) and group.has(at) })
+    and every name, group in by_name {
+      every at in group { at < clips.size and clips[at].name == name }
+    }
 }
 
 spec fn is_indexed_by_path(files: [Source], by_path: Map<Text, List<Size>>) -> Bool {
@@ -192,11 +193,22 @@ pub spec fn Catalog.is_tied_to_its_card(self, pair: Match) -> Bool {
   evidence.same_frames(file, clip) or @is_timed(clip) or @bears_whole_origin(file, clip)
 }
 
+// The file has the clip's very frames and no sign of another card, and no other clip has the name.
+pub spec fn Catalog.is_plain(self, pair: Match) -> Bool {
+  opaque
+  clip = @expected.get(pair.clip) else return false
+  file = @found.get(pair.file) else return false
+  evidence.same_frames(file, clip)
+    and (every change: CardChange { not @is_example_of(pair, change) })
+    and every other, rival in @expected { other == pair.clip or rival.name != clip.name }
+}
+
 // Whether something other than a name ties the file to this clip, and not to another card's.
 pub fn Catalog.has_more_than_a_name(self, pair: Match) -> Bool {
   claim if result { @is_told_from_namesakes(pair) }
   claim if result { @has_grounds(pair) }
   claim if result { @is_tied_to_its_card(pair) }
+  claim if @is_plain(pair) { result }
 
   (clip, file) = (@expected[pair.clip], @found[pair.file])
   not @may_be_from_unlisted_card(file, clip) and @clips_by_name[clip.name].all(other => {

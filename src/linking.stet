@@ -146,6 +146,9 @@ pub fn Job.matches_by(self, lesson: Lesson, among: Unconfirmed) -> List<Match> {
 fn Job.may_infer(self, pair: Match, lesson: Lesson) -> Bool {
   claim if result { @is_safe_to_infer(pair) }
   claim if result { accounts_for(@catalog, lesson, pair) }
+  claim if @catalog.is_plain(pair) and @catalog.can_link(pair) and not @rejected.has(pair) {
+    result
+  }
 
   (clip, file) = (@catalog.expected[pair.clip], @catalog.found[pair.file])
   if not (lesson.frames_may_differ or file.media.has_same_frames(clip.media)) { return false }
