@@ -142,6 +142,8 @@ fn Answer.missed_card_of(self, listed: Media) -> Bool {
   claim result == (not @saw_card_of(listed))
 
   card = listed.card_key() else return false
+
+  // This is the usual case, and saves taking the paths apart.
   if @clip.card_key() == card or @file.card_key() == card { return false }
   not Source(@clip).mentions(card) and not Source(@file).mentions(card)
 }

@@ -225,14 +225,14 @@ fn Catalog.may_be_from_unlisted_card(self, file: Source, clip: Source) -> Bool {
   not (file.media.has_same_frames(clip.media) or @has_timecode(clip) or @names_card_of(file, clip))
 }
 
-// A camera without one starts its clips at frame 0, or all at some other frame.
+// A camera without timecode starts its clips at frame 0, or all at some other frame.
 pub fn Catalog.has_timecode(self, clip: Source) -> Bool {
   claim result == @is_timed(clip)
 
   clip.media.start_frame > 0 and @clips_by_start[clip.media.start_frame] <= 1
 }
 
-// "cam a" doesn't name a card if the edit has both day1/cam a and day2/cam a.
+// CamA alone doesn't name a card if the edit has both Day1/CamA and Day2/CamA.
 fn Catalog.names_card_of(self, file: Source, clip: Source) -> Bool {
   claim if result { @bears_whole_origin(file, clip) }
 

@@ -78,7 +78,7 @@ spec fn share_a_frame(a: Media, b: Media) -> Bool {
 spec fn plainly_fits(file: Source, clip: Source, rival: Source) -> Bool {
   (same_frames(file, clip) and not same_frames(file, rival))
     or (share_a_frame(file.media, clip.media) and not share_a_frame(file.media, rival.media))
-    or (clip.card is some(card) and card.size > 0 and rival.card != card and bears(file, card))
+    or (clip.card is some(card) and rival.card != card and bears(file, card))
 }
 
 // Choosing `clip` for this file rests on more than a name, and nothing plain speaks against it.
