@@ -8,9 +8,24 @@
   hasn't moved. One answer settles all of those.
 - **May two clips share a file?** We say no, since that's how two cards get merged. List a subclip as
   a use of its master clip.
-- **How is a camera card known?** By the optional `card`, or else by the clip's folders. A namesake
-  with exactly a listed clip's frames is only noticed if it states its card, or its path mentions a
-  card that the edit lists.
+- **How is a camera card known?** By the optional `card`, or else by the clip's folders. Any folder
+  that only one of two namesakes was in may tell them apart, even if it's a drive's name.
+- **How much more than a name is enough, if the namesake isn't in the edit?** Unless the file seems to
+  be from another card, we accept each of these, and each can link another card's take. Stating cards
+  in both lists rules that out. The alternative is to ask at least once for every card.
+  - The clip's exact frames. With takes of one fixed length, a yes to Day1/CamA/C1 as D1/CamA/C1 links
+    Day2/CamA/C2 to D1/CamA/C2.
+  - Frames that overlap the clip's timecode, once a trimmed or longer copy is confirmed. Two cameras
+    that rolled together have those, and an exact copy elsewhere doesn't stop the link.
+  - The name of the clip's folder, such as CamA, if the edit lists no other card of that name.
+- **Which matches are doubtful?** Each clip's three likeliest, as the rules below say. So a fourth might
+  settle more, and a renamed, shorter copy of a clip with no timecode is never asked about, though the
+  editor may confirm it. Asking about every file that covers a lost clip would take endless answers.
+- **Is the CSV for a spreadsheet or a program?** We say a spreadsheet, so a ' is put before whatever
+  could run as a formula, as in the path -take.mov. A program needs the JSON, which is exact.
+- **Is everyone who can reach the service trusted not to swamp it?** We assume so. Anyone may sign up,
+  each account may keep 320 MiB of lists in memory, and one that asks many costly questions at once
+  slows other editors' questions. The alternatives are invitations, or quotas.
 - **May the editor link a clip in A001's folder to a file that says it's from B001?** We say yes, since
   a folder is only a guess at a card. Inference waits for that answer, as the rules below say, which
   can cost one answer for each card.
@@ -27,8 +42,8 @@
 
 ## Other rules
 - Patterns and cards' labels ignore case, the direction of slashes, spaces at either end and how
-  accents are encoded. A blank label states no card. Answers and the table use a path exactly as it
-  was listed.
+  accents are encoded. A blank label states no card. Answers and the JSON table use a path exactly as
+  it was listed.
 - A list is refused whole if it repeats a clip's id or a file's path, or a use lies outside its clip.
 - A clip that no scene uses needs a file with all of its frames.
 - A file and a clip whose stated cards differ can't be linked, even by the editor.

@@ -56,23 +56,31 @@ assistants, and a member edits up to 20 projects.
 It learns new drives and folders, dropped folders, prefixes, suffixes, extensions, parts that move
 between folder and name, and numbers that are padded differently or shifted. Names that were typed by
 hand, or that each gained their own scene and take, need an answer each. Files that state cards which
-their clips' paths don't mention may need an answer for each card.
+their clips' paths don't mention may need an answer for each card. Trimmed copies of clips with no
+timecode need an answer each, unless their paths or labels say which card they're from.
 
 ## What's proved
 - **Frames.** Every link, confirmed or inferred, is to a file that has every frame that the edit uses,
   even after a list is replaced. A clip that no scene uses gets a file with all of its frames.
 - **Cards.** No link joins a clip and a file whose stated cards differ. A file that seems to be from
   another card, as NOTES.md defines that, is inferred only if the editor has confirmed a match between
-  the same two cards.
+  the same two cards. A confirmation lapses if its clip or file gains a label that the editor couldn't
+  see, unless both then state it.
 - **Namesakes.** If another listed clip has the same name, from another folder or card, a file is
   inferred only if it has frames, a card or a folder that are this clip's and not the other's. It never
   is if its frames, or the other's stated card, point to the other.
+- **Trimmed copies.** If a clip has no timecode, a file with other frames is inferred only if it names
+  the clip's card. If that card is known by a folder that's called like another listed card's, the file
+  also has to have a folder that sets the two apart.
 - **Withdrawal.** Every link names a confirmation that's in force. Either it's that very match, or the
   pattern learned from that confirmation alone turns the clip's path into the file's. So a link can't
   outlast the last confirmation that leads to it.
 - **Answers.** Links are worked out from just the project's stored lists and its stored answers that
   are in force, oldest first. A confirmed match is linked, a rejected one never is, and no two clips
   share a file. A confirmation is called impossible only if frames or stated cards rule it out.
+- **Plain copies.** Inference accepts a free file that's where a pattern puts a clip, if it has the
+  clip's exact frames, no other clip has that name, nothing points to another card, and the editor
+  hasn't rejected it.
 - **Two copies.** If inference accepts a file for just one clip, that clip is linked, by that
   confirmation or an older one.
 - **What's shown.** The table's rows give exactly the links' files, statuses and frame offsets. A scene
@@ -83,9 +91,10 @@ their clips' paths don't mention may need an answer for each card.
   such project.
 
 ## Where the proofs stop
-- They start from a path's name and folders, a card's label once it's normalized, and the folder
-  that's taken for a clip's card. Working those out is only tested.
-- They don't say that a learned pattern is a good one, or that inference accepts any file at all.
+- They start from a path's name and folders, less a file's mount point, a card's label once it's
+  normalized, and the folder that's taken for a clip's card. Working those out is only tested.
+- They don't say that a learned pattern is a good one, or that inference accepts any but a plain copy.
+- They don't rule out every namesake that the edit doesn't list. NOTES.md says which can get through.
 - They cover the calls that return, and take the store's word for its rows and the order of its ids.
 - They end at the table's rows, the scenes' names and the question. Writing replies is only tested.
 
@@ -100,7 +109,7 @@ their clips' paths don't mention may need an answer for each card.
   the right confirmation in the table. The server is compared with a plain model, src/model.tests,
   through generated answers, withdrawals, new lists and crashes.
 - Learning and applying patterns, and that a shifted number is only trusted with equal frames.
-- That a trimmed namesake from an unlisted card isn't inferred where all clips start alike.
+- That no clip gets another card's take, in the generated shoots of src/shoot.tests.
 - Which matches are doubtful, that a question settles as many as it says, and that no other doubtful
   match would settle more.
 - Signing in, and that no reply to an outsider depends on what an editor has done.
