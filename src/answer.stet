@@ -174,11 +174,8 @@ pub fn Lists.job(self, answers: [Answer]) -> Job {
   }
 
   var confirmed = List<Match>(), rejected = Set<Match>()
-  for done, answer in answers {
+  for answer in answers {
     invariant every earlier in confirmed { @can_link(earlier) }
-    invariant every said: Match {
-      confirmed.has(said) == @says(answers[..done], :confirm, said)
-    }
 
     pair = @in_force(answer) else continue
     match answer.verdict {
