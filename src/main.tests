@@ -7,7 +7,7 @@ import server/request_search
 import server/scenarios { Reply, TestClient, anonymous, as_user, day, kill, start, wait }
 import server/two_worlds
 import ./answer { Verdict }
-import ./footage { Clip, Media }
+import ./footage { Clip, Media, Use }
 import ./model { ClipNumber, Condition, Cut, Drive, Model, place_of }
 import ./samples { clip, file }
 
@@ -254,6 +254,90 @@ test "the editor is asked until nothing is left in doubt" with scenarios {
   })
 }
 
+// Runs a scene with these files, and an edit that takes clips a and c from day 1's card, and b and
+// d from day 2's.
+fn with_two_days(files: List<Media>, scenario: fn(TestClient, Str)) {
+  clips = List.filled_by(4, at => {
+    (id, start_frame) = (["a", "b", "c", "d"][at], 1000 + at * 4000)
+    Clip {
+      id,
+      media: file("/raid/Day{at % 2 + 1}/CamA/C000{at + 1}.MP4", start_frame, 500),
+      uses: [Use { scene: id, start_frame: start_frame + 100, length: 50 }],
+    }
+  })
+
+  with_server(() => {
+    ann = sign_up("ann")
+    project = new_project(ann)
+    expect ann.put("{project}/clips", clip_list(clips)).status() == 204
+    expect ann.put("{project}/files", file_list(files)).status() == 204
+    scenario(ann, project)
+  })
+}
+
+// The first day also has takes with the names of b and d, from the same times of day.
+fn trimmed_days(first: Str, second: Str) -> List<Media> {
+  [
+    file("/new/{first}/CamA/C0001.MP4", 1050, 200),
+    file("/new/{first}/CamA/C0002.MP4", 5040, 300),
+    file("/new/{first}/CamA/C0003.MP4", 9050, 200),
+    file("/new/{first}/CamA/C0004.MP4", 13040, 300),
+    file("/new/{second}/CamA/C0002.MP4", 5050, 200),
+    file("/new/{second}/CamA/C0004.MP4", 13050, 200),
+  ]
+}
+
+// Each row's status, and its file if it has one.
+fn table_of(client: TestClient, project: Str) -> List<Text> {
+  links = client.get("{project}/links")
+  List.filled_by(links.int_at("clips.size"), at => {
+    status = links.text_at("clips.{at}.status")
+    if status == "unlinked" { status } else { "{status} {links.text_at("clips.{at}.new_path")}" }
+  })
+}
+
+fn missing_scenes(client: TestClient, project: Str) -> List<Text> {
+  scenes = client.get("{project}/missing-scenes")
+  List.filled_by(scenes.int_at("scenes.size"), at => scenes.text_at("scenes.{at}.scene"))
+}
+
+test "trimmed copies in renamed day folders wait for a yes to a clip from their own card"
+    with scenarios {
+  with_two_days(trimmed_days("Mon", "Tue"), (ann, project) => {
+    expect answer(ann, project, "a", "/new/Mon/CamA/C0001.MP4").status() == 201
+    (a, c) = ("confirmed /new/Mon/CamA/C0001.MP4", "inferred /new/Mon/CamA/C0003.MP4")
+    expect table_of(ann, project) == [a, "unlinked", c, "unlinked"]
+    expect missing_scenes(ann, project) == ["b", "d"]
+
+    id = answer(ann, project, "b", "/new/Tue/CamA/C0002.MP4").text_at("id")
+    expect table_of(ann, project)
+      == [a, "confirmed /new/Tue/CamA/C0002.MP4", c, "inferred /new/Tue/CamA/C0004.MP4"]
+
+    expect ann.delete("{project}/answers/{id}").status() == 204
+    expect table_of(ann, project) == [a, "unlinked", c, "unlinked"]
+  })
+}
+
+test "one yes links every card's trimmed copies if they name their cards" with scenarios {
+  with_two_days(trimmed_days("Day1", "Day2"), (ann, project) => {
+    expect answer(ann, project, "a", "/new/Day1/CamA/C0001.MP4").status() == 201
+    expect table_of(ann, project) == [
+      "confirmed /new/Day1/CamA/C0001.MP4",
+      "inferred /new/Day2/CamA/C0002.MP4",
+      "inferred /new/Day1/CamA/C0003.MP4",
+      "inferred /new/Day2/CamA/C0004.MP4",
+    ]
+  })
+}
+
+test "one yes links every card's exact copies, though they don't name their cards" with scenarios {
+  files = List.filled_by(4, at => file("/new/CamA/C000{at + 1}.MP4", 1000 + at * 4000, 500))
+  with_two_days(files, (ann, project) => {
+    expect answer(ann, project, "a", files[0].path).status() == 201
+    expect table_of(ann, project)[1..] == files[1..].map(found => "inferred {found.path}")
+  })
+}
+
 type Step =
   | confirm(ClipNumber, Drive)
   | reject(ClipNumber, Drive)
@@ -332,9 +416,7 @@ fn Session.compare(self) {
   }
 
   expect links.int_at("unlinked") == missing.size
-  scenes = @editor.get("{@project}/missing-scenes")
-  expect List.filled_by(scenes.int_at("scenes.size"), at => scenes.text_at("scenes.{at}.scene"))
-    == missing
+  expect missing_scenes(@editor, @project) == missing
 }
 
 test "through answers, withdrawals, new lists and crashes, the server agrees with a plain model" (
