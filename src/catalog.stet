@@ -193,6 +193,20 @@ pub spec fn Catalog.is_tied_to_its_card(self, pair: Match) -> Bool {
   evidence.same_frames(file, clip) or @is_timed(clip) or @bears_whole_origin(file, clip)
 }
 
+// The file shows by itself which card it's from. An overlapping timecode doesn't, since the time of
+// day repeats.
+pub spec fn Catalog.shows_its_card(self, pair: Match) -> Bool {
+  opaque
+  clip = @expected.get(pair.clip) else return false
+  file = @found.get(pair.file) else return false
+  evidence.same_frames(file, clip) or @bears_whole_origin(file, clip)
+}
+
+pub spec fn Catalog.share_a_card(self, a: Size, b: Size) -> Bool {
+  opaque
+  a < @expected.size and b < @expected.size and evidence.from_one_card(@expected[a], @expected[b])
+}
+
 // The file has the clip's very frames and no sign of another card, and no other clip has the name.
 pub spec fn Catalog.is_plain(self, pair: Match) -> Bool {
   opaque

@@ -174,6 +174,11 @@ pub fn Source.card_path(self) -> [Text] {
   outer[..(chosen else return []) + 1]
 }
 
+// Both clips state the same card, or neither states one and their paths agree as far as its folder.
+pub spec fn from_one_card(a: Source, b: Source) -> Bool {
+  a.card == b.card and (a.card is not none or a.card_path() == b.card_path())
+}
+
 // What the clip's card is called: its label, or else its folder's name.
 pub fn Source.origin(self) -> Str? {
   claim if @card is some(card) { result == card }

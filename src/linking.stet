@@ -295,6 +295,13 @@ pub fn Job.links(self) -> Map<Size, Link> {
     link.pair == link.taught_by or @catalog.joins_no_new_cards(link.pair, link.taught_by)
   }
 
+  // A file with other frames names its clip's card, or follows from a yes to a clip from that card.
+  claim every _, link in result {
+    link.pair == link.taught_by
+      or @catalog.shows_its_card(link.pair)
+      or @catalog.share_a_card(link.pair.clip, link.taught_by.clip)
+  }
+
   // Inference never puts two clips on one file, whatever they're called.
   claim every a, first in result {
     every b, second in result {

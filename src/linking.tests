@@ -208,6 +208,26 @@ test "no clip gets another card's take, whichever takes are listed, lost or trim
   }
 }
 
+test "though timecodes repeat, a trimmed yes links its card's copies and no other card's take" (
+  takes: [Take; 12],
+) {
+  (fresh, truth) = shoot.by_time_of_day(takes)
+  var job = copy fresh
+  for yes in truth {
+    job.confirmed.push(yes)
+    links = job.links()
+    expect links.all((_, link) => truth.has(link.pair))
+
+    (clip, found) = (job.catalog.expected[yes.clip], job.catalog.found[yes.file])
+    if found.media.has_same_frames(clip.media) { continue }
+    for pair in truth {
+      other = job.catalog.expected[pair.clip]
+      has_namesake = job.catalog.expected.count(listed => listed.name == other.name) > 1
+      if other.folders == clip.folders and not has_namesake { expect links.has(pair.clip) }
+    }
+  }
+}
+
 test "after each withdrawal, every link follows from one remaining confirmation on its own" (
   originals: [Drawn; 12],
 ) {

@@ -345,6 +345,7 @@ type Step =
   | withdraw(u8)
   | recut(ClipNumber, Cut)
   | recopy(ClipNumber, Drive, Condition)
+  | recopy_all(Condition)
   | crash
 
 // An editor's project on the server, and the model that it should agree with.
@@ -384,6 +385,13 @@ fn Session.play(edit self, step: Step) {
     }
     :recopy(number, drive, condition) => {
       @model.conditions[place_of(number, drive)] = condition
+      @submit()
+    }
+    :recopy_all(condition) => {
+      for drive in Drive.all {
+        for number in @model.listed() { @model.conditions[place_of(number, drive)] = condition }
+      }
+
       @submit()
     }
     :crash => {

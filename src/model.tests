@@ -1,10 +1,13 @@
 // A plain version of NOTES.md's rules, for one small shoot. It calls none of the service's code.
 // Clips 0 to 2 are from card A, and clip 3 is a namesake of clip 0 from card B, with equal frames.
-// Each name may have been copied to two drives.
+// Clip 4 is from card C, which was read where A was. Each name may have been copied to two drives.
 import ./answer { Verdict }
 import ./footage { Clip, Media, Use }
 
-pub type ClipNumber = Int where 0 <= it < 4
+pub type ClipNumber = Int where 0 <= it < 5
+const cards: List<Text> = ["A", "A", "A", "B", "C"]
+const names = [0, 1, 2, 0, 3]
+
 pub type Drive = one | two
 pub data Place { drive: Drive, name: Int }
 
@@ -15,27 +18,28 @@ pub type Condition = whole | trimmed | from_card_b | lost
 pub data Given { id: Text, clip: ClipNumber, place: Place, verdict: Verdict, was_trimmed: Bool }
 
 pub data Model {
-  cuts: [Cut; 4] = [:narrow; 4],
+  cuts: [Cut; 5] = [:narrow; 5],
   conditions: Map<Place, Condition> = Map(),
   answers: List<Given> = [],
 }
 
-pub fn place_of(clip: ClipNumber, drive: Drive) -> Place { Place { drive, name: clip % 3 } }
+pub fn place_of(clip: ClipNumber, drive: Drive) -> Place { Place { drive, name: names[clip] } }
 pub fn Place.path(self) -> Text { "/{@drive}/C{@name}.mov" }
 
 fn Model.condition(self, place: Place) -> Condition { @conditions.get(place) else :whole }
 
 pub fn Model.listed(self) -> List<Int> {
-  List.filled_by(4, clip => clip).filter(clip => @cuts[clip] is not :unlisted)
+  List.filled_by(5, clip => clip).filter(clip => @cuts[clip] is not :unlisted)
 }
 
 pub fn Model.clips(self) -> List<Clip> {
   @listed().map(clip => {
-    (card, start_frame) = (if clip == 3 { "B" } else { "A" }, clip % 3 * 1000)
+    (card, start_frame) = (cards[clip], names[clip] * 1000)
+    path = "/old{if clip == 3 { "B" } else { "A" }}/C{names[clip]}.mp4"
     head = if @cuts[clip] is :wide { 4 } else { 5 }
     Clip {
       id: "{clip}",
-      media: Media { path: "/old{card}/C{clip % 3}.mp4", card, start_frame, length: 100 },
+      media: Media { path, card, start_frame, length: 100 },
       uses: [Use { scene: "{clip}", start_frame: start_frame + head, length: 50 }],
     }
   })
@@ -44,7 +48,7 @@ pub fn Model.clips(self) -> List<Clip> {
 pub fn Model.files(self) -> List<Media> {
   var files = List<Media>()
   for drive in Drive.all {
-    for name in 0..3 {
+    for name in 0..4 {
       place = Place { drive, name }
       whole = Media { path: place.path(), start_frame: name * 1000, length: 100 }
       match @condition(place) {
@@ -101,6 +105,7 @@ pub fn Model.source_of(self, clip: ClipNumber) -> Given? {
     is_ruled_out = confirmations.any(given => given.place == place)
       or in_force.any(given => given.clip == clip and given.place == place)
       or (@condition(place) is :trimmed and not teacher.was_trimmed)
+      or (@condition(place) is :trimmed and cards[teacher.clip] != cards[clip])
     if @permits(clip, place, :confirm) and not is_ruled_out { return teacher }
   }
 

@@ -79,3 +79,30 @@ pub fn copied(layout: Layout, move: Move, takes: [Take; 12]) -> (Job, List<Match
 
   (job_of(clips, files), truth)
 }
+
+// Here both cameras have time-of-day timecode, so all the takes of one name overlap. The day
+// folders were renamed, so no file names its card.
+pub fn by_time_of_day(takes: [Take; 12]) -> (Job, List<Match>) {
+  layout = Layout.by_day_and_camera
+  var clips = List.filled_by(4, at => layout.place(Card(at), file("slate.wav", 90_000)))
+  var files = List<Media>(), truth = List<Match>()
+  for at, shot in takes {
+    (card, name) = (Card(at / 3), "C000{at % 3 + 4}.mov")
+    (start_frame, length) = ((at % 3 + 1) * 1000 + at / 3, 100)
+    if shot.is_listed and not shot.is_lost {
+      truth.push(Match { clip: clips.size, file: files.size })
+    }
+
+    if shot.is_listed {
+      clips.push(layout.place(card, file(name, start_frame, length)))
+    }
+
+    if shot.is_lost { continue }
+
+    path = "/new/{["Mon", "Tue"][card.day - 1]}/Cam{card.camera}/{name}"
+    trim = if shot.is_trimmed { 5 } else { 0 }
+    files.push(file(path, start_frame + trim, length - 2 * trim))
+  }
+
+  (job_of(clips, files), truth)
+}
