@@ -15,8 +15,8 @@
   in both lists rules that out. The alternative is to ask at least once for every card.
   - The clip's exact frames. With takes of one fixed length, a yes to Day1/CamA/C1 as D1/CamA/C1 links
     Day2/CamA/C2 to D1/CamA/C2.
-  - Frames that overlap the clip's timecode, once a trimmed or longer copy is confirmed. Two cameras
-    that rolled together have those, and an exact copy elsewhere doesn't stop the link.
+  - Frames that overlap the clip's timecode, once a trimmed or longer copy from its card is confirmed.
+    Two cameras that rolled together have those, and an exact copy elsewhere doesn't stop the link.
   - The name of the clip's folder, such as CamA, if the edit lists no other card of that name.
 - **Which matches are doubtful?** Each clip's three likeliest, as the rules below say. So a fourth might
   settle more, and a renamed, shorter copy of a clip with no timecode is never asked about, though the
@@ -39,6 +39,8 @@
 5. I'm asked about the doubtful match that would settle the most others.
 6. A scene is listed as missing pictures exactly when it uses a clip that has no link.
 7. Nobody outside my project sees or changes it, and only I answer its questions.
+8. A file with other frames than its clip's is never inferred unless it names that clip's card, or
+   follows from my yes to a clip from that card.
 
 ## Other rules
 - Patterns and cards' labels ignore case, the direction of slashes, spaces at either end and how
@@ -56,8 +58,11 @@
 - A clip has a timecode if it starts after frame 0, at a frame where no other listed clip starts.
 - Namesakes are told apart only if frames, card or folder point to one, and none points to the other.
 - A file whose frames differ from its clip's is inferred only from a confirmation of such a file, and
-  never by a shifted number. If the clip has no timecode, the file also has to name the clip's card. If
-  several listed cards' folders have one name, as Day1/CamA and Day2/CamA do, that takes Day1 too.
+  never by a shifted number. If the clip has no timecode, the file always has to name the clip's card.
+- A file names a card by its label, one of its folders or the start of its name. If several listed
+  cards' folders have one name, as Day1/CamA and Day2/CamA do, that takes Day1 too.
+- Two clips are from the same card if they state the same one, or if neither states one and their
+  paths agree as far as the card's folder.
 - A file that's inferred for two clips goes to neither. A clip with two good copies gets the one that
   the oldest confirmation leads to. A confirmation takes a file from any clip that it was inferred for.
 - A link that another confirmation also leads to survives a withdrawal, unless the clip that's freed

@@ -11,6 +11,7 @@ pub type Catalog {
   pub readonly found: List<Source>,
   pub readonly cards: Set<Text>,  // each clip's origin
   folders: Set<Text>,             // all that any clip was in
+  card_numbers: List<Size>,       // one for each clip
   card_paths: Set<List<Text>>,
   clips_by_name: Map<Text, List<Size>>,
   clips_by_start: Map<Int, Int>,
@@ -30,6 +31,7 @@ pub type Catalog {
     every folder in clip.folders { @folders.has(folder) }
   }
   claim every clip in @expected { @card_paths.has(clip.card_path()) }
+  claim evidence.are_numbered_by_card(@expected, @card_numbers)
   claim every start: Int {
     (@clips_by_start.get(start) else 0) == @expected.count(clip => clip.media.start_frame == start)
   }
@@ -63,6 +65,7 @@ pub fn Catalog.new(take clips: List<Clip>, files: [Media]) -> Catalog {
   }
 
   (cards, folders, card_paths) = (cards_of(expected), folders_of(expected), card_paths_of(expected))
+  card_numbers = evidence.card_numbers(expected)
   files_by_path = index_by_path(found)
   Catalog {
     clips,
@@ -70,6 +73,7 @@ pub fn Catalog.new(take clips: List<Clip>, files: [Media]) -> Catalog {
     found,
     cards,
     folders,
+    card_numbers,
     card_paths,
     clips_by_name,
     clips_by_start,
@@ -237,6 +241,21 @@ pub fn Catalog.has_more_than_a_name(self, pair: Match) -> Bool {
 // trimmed copy may then as well be a namesake from a card that the edit doesn't use.
 fn Catalog.may_be_from_unlisted_card(self, file: Source, clip: Source) -> Bool {
   not (file.media.has_same_frames(clip.media) or @has_timecode(clip) or @names_card_of(file, clip))
+}
+
+// Whether the file could as well be another card's take, from the same time of day.
+pub fn Catalog.leaves_card_in_doubt(self, pair: Match) -> Bool {
+  claim result or @shows_its_card(pair)
+  claim if @is_plain(pair) { not result }
+
+  (clip, file) = (@expected[pair.clip], @found[pair.file])
+  not (file.media.has_same_frames(clip.media) or @names_card_of(file, clip))
+}
+
+pub fn Catalog.are_from_one_card(self, a: Size, b: Size) -> Bool {
+  claim result == @share_a_card(a, b)
+
+  @card_numbers[a] == @card_numbers[b]
 }
 
 // A camera without timecode starts its clips at frame 0, or all at some other frame.

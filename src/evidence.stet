@@ -179,6 +179,29 @@ pub spec fn from_one_card(a: Source, b: Source) -> Bool {
   a.card == b.card and (a.card is not none or a.card_path() == b.card_path())
 }
 
+pub spec fn are_numbered_by_card(clips: [Source], numbers: [Size]) -> Bool {
+  opaque
+  numbers.size == clips.size and every a, first in clips {
+    every b, second in clips { (numbers[a] == numbers[b]) == from_one_card(first, second) }
+  }
+}
+
+// Gives each clip a number for its card, which is quicker to compare than a path.
+pub fn card_numbers(clips: [Source]) -> List<Size> {
+  claim are_numbered_by_card(clips, result)
+
+  cards = clips.map(clip => clip.which_card())
+  var numbers = List<Size>(), first_clips = Map<Card, Size>()
+  for at, card in cards { numbers.push(first_clips.get_or_insert(card, at)) }
+  numbers
+}
+
+type Card = stated(Text) | in_folder(List<Text>)
+
+fn Source.which_card(self) -> Card {
+  if @card is some(label) { :stated(label) } else { :in_folder(@card_path()) }
+}
+
 // What the clip's card is called: its label, or else its folder's name.
 pub fn Source.origin(self) -> Str? {
   claim if @card is some(card) { result == card }

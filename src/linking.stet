@@ -160,6 +160,23 @@ pub fn Job.allows(self, pair: Match) -> Bool {
   @catalog.is_possible(pair) and not @rejected.has(pair)
 }
 
+// A match that a lesson leads to. If its card is in doubt, the lesson has to come from a yes to a
+// clip from that same card. That's no part of a Lesson, so that each is tried once for all cards.
+pub data Lead { pair: Match, is_card_in_doubt: Bool }
+
+pub fn Lead.new(catalog: Catalog, pair: Match) -> Lead {
+  Lead { pair, is_card_in_doubt: catalog.leaves_card_in_doubt(pair) }
+}
+
+// Takes a confirmation that teaches the lead's lesson.
+pub fn Lead.follows_from(self, catalog: Catalog, confirmation: Match) -> Bool {
+  not @is_card_in_doubt or catalog.are_from_one_card(@pair.clip, confirmation.clip)
+}
+
+pub fn Job.leads_by(self, lesson: Lesson, among: Unconfirmed) -> List<Lead> {
+  @matches_by(lesson, among).map(pair => Lead(@catalog, pair))
+}
+
 spec fn Job.teaches(self, confirmation: Match, pair: Match) -> Bool {
   opaque
   @is_open(pair)
@@ -198,10 +215,10 @@ pub fn Job.proposals(self) -> List<Link> {
   }
 
   unconfirmed = @unconfirmed()
-  var proposals = List<Link>(), learned = Set<Lesson>()
+  var proposals = List<Link>(), waiting = Map<Lesson, List<Lead>>()
   for done, taught_by in @confirmed {
     invariant every link in proposals { @confirmed[..done].has(link.taught_by) }
-    invariant every known in learned {
+    invariant every known, _ in waiting {
       every pair: Match {
         if @is_open(pair) and @suggests(known, pair) {
           any link in proposals { link.pair == pair }
@@ -218,8 +235,8 @@ pub fn Job.proposals(self) -> List<Link> {
     }
 
     lesson = lesson_of(@catalog, taught_by)
-    if not learned.add(lesson) { continue }
-    matches = @matches_by(lesson, unconfirmed)
+    if not waiting.has(lesson) { waiting[lesson] = @leads_by(lesson, unconfirmed) }
+    matches = @release(edit waiting[lesson], taught_by)
     prove every pair in matches { @catalog.joins_no_new_cards(pair, taught_by) } by {
       unfold leads_to(@catalog, lesson, pair)
     }
@@ -233,6 +250,13 @@ pub fn Job.proposals(self) -> List<Link> {
   }
 
   proposals
+}
+
+// Takes out the leads that follow from this confirmation, and returns their matches.
+fn Job.release(self, edit leads: List<Lead>, confirmation: Match) -> List<Match> {
+  released = leads.filter(lead => lead.follows_from(@catalog, confirmation))
+  leads.retain(lead => not lead.follows_from(@catalog, confirmation))
+  released.map(lead => lead.pair)
 }
 
 // The files that are proposed for more than one clip. Only the editor can say whose they are.

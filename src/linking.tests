@@ -58,6 +58,23 @@ test "a folder that several cards have doesn't make a namesake into a trimmed co
   expect linked_paths(job_of(clips, apart, [(0, 0)])) == [apart[0].path, apart[1].path]
 }
 
+test "two clips are from one card if they state the same one, or else share its folder" {
+  (first, second) = (file("/day1/cam/clip/c1", 1000), file("/day1/cam/video/c2", 2000))
+  next_day = file("/day2/cam/video/c2", 2000)
+  files = [file("/n/cam/clip/c1", 1005, 90), file("/n/cam/video/c2", 2005, 90)]
+  for (taught, other, linked) in [
+    (first, second, "/n/cam/video/c2"),
+    (first, next_day, ""),
+    (on_card("A", first), on_card(" a", next_day), "/n/cam/video/c2"),
+    (on_card("A", first), on_card("B", second), ""),
+    (on_card("A", first), second, ""),
+    (first, on_card("A", second), ""),
+  ] {
+    job = job_of([taught, other, file("/day3/cam/c3")], files, [(0, 0)])
+    expect linked_paths(job) == [files[0].path, linked, ""]
+  }
+}
+
 test "frame 0 isn't a timecode, even if only one listed clip starts there" {
   clips = [file("/card/c1", 5000), file("/card/c2")]
   files = [file("/n/c1", 5005, 90), file("/n/c2", 0, 777)]

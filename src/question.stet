@@ -1,7 +1,7 @@
 // Chooses the doubtful match whose confirmation would link the most other clips.
-import ./catalog { Match }
+import ./catalog { Catalog, Match }
 import ./doubts { Doubt }
-import ./linking { Job, Lesson, Link }
+import ./linking { Job, Lead, Lesson, Link }
 import ./pattern { Pattern }
 
 // `settles` is how many other unlinked clips would be linked if the editor said yes.
@@ -27,9 +27,9 @@ pub fn next_question(job: Job, links: Map<Size, Link>, skipped: Set<Text> = Set(
   current = Bids(job.proposals().map(link => link.pair))
   var best: Question? = none
   for lesson, candidates in teachers {
-    added = Bids(job.matches_by(lesson, unconfirmed))
+    added = job.leads_by(lesson, unconfirmed).group_by(lead => lead.pair.file)
     for doubt in candidates {
-      settles = count_settled(doubt.pair, current, added, links)
+      settles = count_settled(job.catalog, doubt.pair, current, added, links)
       if best is some(rival)
           and (rival.settles, rival.doubt.likeness) >= (settles, doubt.likeness) {
         continue
@@ -62,13 +62,25 @@ fn Bids.clips_for(self, file: Size) -> [Size] { @clips_by_file.get(file) else re
 fn Bids.files_for(self, clip: Size) -> [Size] { @files_by_clip.get(clip) else return [] }
 
 // Foresees what `Job.links` would add. A yes can only decide a file that its lesson bids for, or
-// one that its clip stops contesting.
-fn count_settled(confirmed: Match, current: Bids, added: Bids, links: Map<Size, Link>) -> Size {
+// one that its clip stops contesting. `added` has the lesson's leads, by their files.
+fn count_settled(
+  catalog: Catalog,
+  confirmed: Match,
+  current: Bids,
+  added: Map<Size, List<Lead>>,
+  links: Map<Size, Link>,
+) -> Size {
   var settled = Set<Size>()
-  for file in added.clips_by_file.keys() + current.files_for(confirmed.clip) {
+  for file in added.keys() + current.files_for(confirmed.clip) {
     if file == confirmed.file { continue }
-    bidders =
-      (current.clips_for(file) + added.clips_for(file)).filter(clip => clip != confirmed.clip)
+    var bidders = copy current.clips_for(file)
+    if added.get(file) is some(leads) {
+      for lead in leads {
+        if lead.follows_from(catalog, confirmed) { bidders.push(lead.pair.clip) }
+      }
+    }
+
+    bidders.retain(clip => clip != confirmed.clip)
     winner = bidders.first() else continue
     if bidders.all(clip => clip == winner) and not links.has(winner) { _ = settled.add(winner) }
   }

@@ -1,4 +1,5 @@
 import ./samples { Drawn, file, Labeled, job_of }
+import ./shoot { Take }
 
 fn ask(job: Job) -> Question {
   next_question(job, job.links()) else panic("there's no question")
@@ -77,4 +78,11 @@ test "a question also settles the most when cards are stated" (
 ) {
   job = job_of(clips.map(drawn => drawn.media()), files.map(drawn => drawn.media()))
   check_questions(job, says_yes)
+}
+
+test "a question also settles the most when trimmed copies wait for a yes to their own card" (
+  takes: [Take; 12],
+  says_yes: [Bool; 6],
+) {
+  check_questions(shoot.by_time_of_day(takes).0, says_yes)
 }
