@@ -338,6 +338,19 @@ test "one yes links every card's exact copies, though they don't name their card
   })
 }
 
+test "a yes to a longer copy links a longer file, and a yes to a trimmed one doesn't"
+    with scenarios {
+  (start_frame, length, c) = each((1050, 200, "unlinked"), (990, 520, "inferred /new/C0003.MP4"))
+  files: List<Media> = [
+    file("/new/C0001.MP4", start_frame, length),
+    file("/new/C0003.MP4", 8990, 520),
+  ]
+  with_two_days(files, (ann, project) => {
+    expect answer(ann, project, "a", "/new/C0001.MP4").status() == 201
+    expect table_of(ann, project) == ["confirmed /new/C0001.MP4", "unlinked", c, "unlinked"]
+  })
+}
+
 type Step =
   | confirm(ClipNumber, Drive)
   | reject(ClipNumber, Drive)
