@@ -211,6 +211,14 @@ pub spec fn Catalog.share_a_card(self, a: Size, b: Size) -> Bool {
   a < @expected.size and b < @expected.size and evidence.from_one_card(@expected[a], @expected[b])
 }
 
+// The clip had every frame that the file has.
+pub spec fn Catalog.adds_no_frame(self, pair: Match) -> Bool {
+  opaque
+  clip = @expected.get(pair.clip) else return false
+  file = @found.get(pair.file) else return false
+  footage.has_frames(clip.media, file.media.start_frame, file.media.length)
+}
+
 // The file has the clip's very frames and no sign of another card, and no other clip has the name.
 pub spec fn Catalog.is_plain(self, pair: Match) -> Bool {
   opaque

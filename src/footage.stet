@@ -24,7 +24,7 @@ pub data Clip { id: Label, media: Media, uses: List<Use> }
 pub Media is Json
 pub Clip is Json
 
-spec fn has_frames(file: Media, start_frame: Int, length: Int) -> Bool {
+pub spec fn has_frames(file: Media, start_frame: Int, length: Int) -> Bool {
   every frame in start_frame..start_frame + length { 0 <= frame - file.start_frame < file.length }
 }
 

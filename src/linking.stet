@@ -326,6 +326,11 @@ pub fn Job.links(self) -> Map<Size, Link> {
       or @catalog.share_a_card(link.pair.clip, link.taught_by.clip)
   }
 
+  // A yes to a trimmed copy never links a file that has a frame its clip never had.
+  claim every _, link in result {
+    if @catalog.adds_no_frame(link.taught_by) { @catalog.adds_no_frame(link.pair) }
+  }
+
   // Inference never puts two clips on one file, whatever they're called.
   claim every a, first in result {
     every b, second in result {

@@ -27,6 +27,21 @@ test "only a trimmed example links trimmed copies, and never one that lacks a us
   expect linked_paths(job_of(clips, files, [(1, 1)])) == ["/new/c0", "/new/c1", "/new/c2", ""]
 }
 
+test "what a yes leads to depends on whether its file adds a frame, at either end" {
+  // Each is how many frames a file has beyond its clip's head and tail.
+  taught = (each(-1, 0, 1), each(-1, 0, 1))
+  other = (each(-1, 0, 1), each(-1, 0, 1))
+  clips = [file("/old/c1", 1000), file("/old/c2", 2000)]
+  files = [
+    file("/new/c1", 1000 - taught.0, 100 + taught.0 + taught.1),
+    file("/new/c2", 2000 - other.0, 100 + other.0 + other.1),
+  ]
+  follows = other == (0, 0)
+    or max(taught.0, taught.1) > 0
+    or (taught != (0, 0) and max(other.0, other.1) <= 0)
+  expect job_of(clips, files, [(0, 0)]).links().has(1) == follows
+}
+
 test "a renumbering with a gap doesn't put a clip on its neighbor" {
   clips = [file("/a/c1"), file("/a/c2", 0, 200), file("/a/c3", 0, 300)]
   files = [file("/a/shot11", 0, 95), file("/a/shot12", 0, 300)]

@@ -13,9 +13,10 @@ pub data Place { drive: Drive, name: Int }
 
 // A wide cut uses frames that a trimmed copy lacks.
 pub type Cut = narrow | wide | unlisted
-pub type Condition = whole | trimmed | from_card_b | lost
+pub type Condition = whole | trimmed | longer | from_card_b | lost
 
-pub data Given { id: Text, clip: ClipNumber, place: Place, verdict: Verdict, was_trimmed: Bool }
+// `length` is the file's, as the editor saw it.
+pub data Given { id: Text, clip: ClipNumber, place: Place, verdict: Verdict, length: Int }
 
 pub data Model {
   cuts: [Cut; 5] = [:narrow; 5],
@@ -27,6 +28,12 @@ pub fn place_of(clip: ClipNumber, drive: Drive) -> Place { Place { drive, name: 
 pub fn Place.path(self) -> Text { "/{@drive}/C{@name}.mov" }
 
 fn Model.condition(self, place: Place) -> Condition { @conditions.get(place) else :whole }
+
+table Condition.length(self) -> Int {
+  :trimmed => 95
+  :longer  => 105
+  else     => 100
+}
 
 pub fn Model.listed(self) -> List<Int> {
   List.filled_by(5, clip => clip).filter(clip => @cuts[clip] is not :unlisted)
@@ -50,11 +57,12 @@ pub fn Model.files(self) -> List<Media> {
   for drive in Drive.all {
     for name in 0..4 {
       place = Place { drive, name }
-      whole = Media { path: place.path(), start_frame: name * 1000, length: 100 }
+      length = @condition(place).length()
+      media = Media { path: place.path(), start_frame: name * 1000, length }
       match @condition(place) {
-        :whole => files.push(whole)
-        :trimmed => files.push(Media { ..whole, start_frame: name * 1000 + 5, length: 95 })
-        :from_card_b => files.push(Media { ..whole, card: "b" })
+        :whole | :longer => files.push(media)
+        :trimmed => files.push(Media { ..media, start_frame: name * 1000 + 5 })
+        :from_card_b => files.push(Media { ..media, card: "b" })
         :lost => {}
       }
     }
@@ -73,7 +81,7 @@ fn Model.permits(self, clip: ClipNumber, place: Place, verdict: Verdict) -> Bool
 }
 
 pub fn Model.is_in_force(self, given: Given) -> Bool {
-  is_unchanged = given.was_trimmed == (@condition(given.place) is :trimmed)
+  is_unchanged = given.length == @condition(given.place).length()
   @permits(given.clip, given.place, given.verdict) and (given.verdict is :reject or is_unchanged)
 }
 
@@ -87,7 +95,7 @@ pub fn Model.give(edit self, id: Str, clip: ClipNumber, place: Place, verdict: V
 
   if clashing.any(earlier => @is_in_force(earlier)) { return 409 }
   @answers.retain(earlier => not clashing.has(earlier))
-  @answers.push(Given { id, clip, place, verdict, was_trimmed: @condition(place) is :trimmed })
+  @answers.push(Given { id, clip, place, verdict, length: @condition(place).length() })
   201
 }
 
@@ -102,10 +110,11 @@ pub fn Model.source_of(self, clip: ClipNumber) -> Given? {
 
   for teacher in confirmations.filter(given => given.clip != 3) {
     place = place_of(clip, teacher.place.drive)
+    length = @condition(place).length()
     is_ruled_out = confirmations.any(given => given.place == place)
       or in_force.any(given => given.clip == clip and given.place == place)
-      or (@condition(place) is :trimmed and not teacher.was_trimmed)
-      or (@condition(place) is :trimmed and cards[teacher.clip] != cards[clip])
+      or (length != 100 and (teacher.length == 100 or cards[teacher.clip] != cards[clip]))
+      or (length > 100 and teacher.length < 100)
     if @permits(clip, place, :confirm) and not is_ruled_out { return teacher }
   }
 
