@@ -41,6 +41,7 @@
 7. Nobody outside my project sees or changes it, and only I answer its questions.
 8. A file with other frames than its clip's is never inferred unless it names that clip's card, or
    follows from my yes to a clip from that card.
+9. A yes to a trimmed copy never links a file that has a frame its clip never had.
 
 ## Other rules
 - Patterns and cards' labels ignore case, the direction of slashes, spaces at either end and how
@@ -59,6 +60,8 @@
 - Namesakes are told apart only if frames, card or folder point to one, and none points to the other.
 - A file whose frames differ from its clip's is inferred only from a confirmation of such a file, and
   never by a shifted number. If the clip has no timecode, the file always has to name the clip's card.
+- Confirming a file that lies within its clip's frames leads only to files that lie within theirs.
+  Confirming one with a frame outside its clip's leads to longer and shorter files alike.
 - A file names a card by its label, one of its folders or the start of its name. If several listed
   cards' folders have one name, as Day1/CamA and Day2/CamA do, that takes Day1 too.
 - Two clips are from the same card if they state the same one, or if neither states one and their

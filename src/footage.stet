@@ -66,6 +66,8 @@ pub fn Media.overlaps(self, other: Media) -> Bool {
   @start_frame < other.end() and other.start_frame < @end()
 }
 
+pub fn Media.lies_within(self, original: Media) -> Bool { original.holds(@start_frame, @length) }
+
 // Whether it could be a copy of `original` with its head trimmed, and perhaps its tail.
 pub fn Media.is_cut_from(self, original: Media) -> Bool {
   @start_frame > original.start_frame and @end() <= original.end()

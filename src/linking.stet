@@ -2,15 +2,27 @@
 // outlive the confirmation that it came from.
 import ./catalog { CardChange, Catalog, Match }
 import ./evidence
+import ./footage { Media }
 import ./learning
 import ./pattern { Pattern }
 
 // The lists, and the answers that apply to them. `confirmed` goes from the oldest.
 pub data Job { catalog: Catalog, confirmed: List<Match> = [], rejected: Set<Match> = Set() }
 
+// How far a file's frames may differ from its clip's.
+pub type Leeway = exact | within_clip | beyond_clip
+
+fn Leeway.admits(self, file: Media, clip: Media) -> Bool {
+  match self {
+    :exact => file.has_same_frames(clip)
+    :within_clip => file.lies_within(clip)
+    :beyond_clip => true
+  }
+}
+
 // What a confirmation teaches. Only a trimmed or a longer copy teaches that frames may differ, and
 // only a file that seems to be from another card teaches that it's the same card after all.
-pub data Lesson { pattern: Pattern, frames_may_differ: Bool, card_change: CardChange? }
+pub data Lesson { pattern: Pattern, leeway: Leeway, card_change: CardChange? }
 
 // `taught_by` is the confirmed match that this one follows from, or itself if it's confirmed.
 pub data Link { pair: Match, taught_by: Match }
@@ -18,10 +30,11 @@ pub data Link { pair: Match, taught_by: Match }
 pub fn lesson_of(catalog: Catalog, pair: Match) -> Lesson {
   claim result.pattern
     == learning.learn(catalog.expected[pair.clip].path, catalog.found[pair.file].path)
-  claim if result.frames_may_differ {
+  claim if result.leeway is not :exact {
     not evidence.same_frames(catalog.found[pair.file], catalog.expected[pair.clip])
   }
 
+  claim if result.leeway is :beyond_clip { not catalog.adds_no_frame(pair) }
   claim if result.card_change is some(change) { catalog.is_example_of(pair, change) }
 
   (clip, file) = (catalog.expected[pair.clip], catalog.found[pair.file])
@@ -29,8 +42,15 @@ pub fn lesson_of(catalog: Catalog, pair: Match) -> Lesson {
 
   // One gap in a renumbering puts every later clip on its neighbor, which only the frames would
   // show.
-  frames_may_differ = not file.media.has_same_frames(clip.media) and not pattern.shifts_a_number()
-  Lesson { pattern, frames_may_differ, card_change: catalog.card_change(pair) }
+  leeway: Leeway = if file.media.has_same_frames(clip.media) or pattern.shifts_a_number() {
+    :exact
+  } else if file.media.lies_within(clip.media) {
+    :within_clip
+  } else {
+    :beyond_clip
+  }
+
+  Lesson { pattern, leeway, card_change: catalog.card_change(pair) }
 }
 
 // Whether this lesson, with no help from another, leads to this match.
@@ -46,7 +66,8 @@ pub spec fn leads_to(catalog: Catalog, lesson: Lesson, pair: Match) -> Bool {
 spec fn accounts_for(catalog: Catalog, lesson: Lesson, pair: Match) -> Bool {
   clip = catalog.expected.get(pair.clip) else return false
   file = catalog.found.get(pair.file) else return false
-  (lesson.frames_may_differ or evidence.same_frames(file, clip))
+  (if lesson.leeway is :exact { evidence.same_frames(file, clip) })
+    and (lesson.leeway is :beyond_clip or catalog.adds_no_frame(pair))
     and if catalog.seems_from_another_card(pair) {
       lesson.card_change is some(change) and catalog.is_example_of(pair, change)
     }
@@ -151,7 +172,7 @@ fn Job.may_infer(self, pair: Match, lesson: Lesson) -> Bool {
   }
 
   (clip, file) = (@catalog.expected[pair.clip], @catalog.found[pair.file])
-  if not (lesson.frames_may_differ or file.media.has_same_frames(clip.media)) { return false }
+  if not lesson.leeway.admits(file.media, clip.media) { return false }
   if @catalog.card_change(pair) is some(change) and change != lesson.card_change { return false }
   @allows(pair) and @catalog.has_more_than_a_name(pair)
 }
