@@ -296,6 +296,10 @@ fn table_of(client: TestClient, project: Str) -> List<Text> {
   })
 }
 
+fn asked_about(reply: Reply) -> Text {
+  "{reply.text_at("question.clip.id")} {reply.text_at("question.file.path")}"
+}
+
 fn missing_scenes(client: TestClient, project: Str) -> List<Text> {
   scenes = client.get("{project}/missing-scenes")
   List.filled_by(scenes.int_at("scenes.size"), at => scenes.text_at("scenes.{at}.scene"))
@@ -348,6 +352,27 @@ test "a yes to a longer copy links a longer file, and a yes to a trimmed one doe
   with_two_days(files, (ann, project) => {
     expect answer(ann, project, "a", "/new/C0001.MP4").status() == 201
     expect table_of(ann, project) == ["confirmed /new/C0001.MP4", "unlinked", c, "unlinked"]
+  })
+}
+
+test "another day's take isn't asked about until the clip's exact copy is rejected" with scenarios {
+  files: List<Media> = [
+    file("/new/Mon/CamA/C0001.MP4", 1000, 500),
+    file("/new/Mon/CamA/C0002.MP4", 5040, 300),
+    file("/new/Mon/CamA/C0003.MP4", 9000, 500),
+    file("/new/Mon/CamA/C0004.MP4", 13040, 300),
+    file("/new/Tue/CamA/C0002.MP4", 5000, 500),
+    file("/new/Tue/CamA/C0004.MP4", 13000, 500),
+  ]
+  with_two_days(files, (ann, project) => {
+    first = ann.get("{project}/question")
+    expect asked_about(first) == "a /new/Mon/CamA/C0001.MP4"
+    expect first.int_at("question.settles") == 1
+
+    only_b = "{project}/question?skip=a&skip=c&skip=d"
+    expect asked_about(ann.get(only_b)) == "b /new/Tue/CamA/C0002.MP4"
+    expect answer(ann, project, "b", "/new/Tue/CamA/C0002.MP4", "reject").status() == 201
+    expect asked_about(ann.get(only_b)) == "b /new/Mon/CamA/C0002.MP4"
   })
 }
 
