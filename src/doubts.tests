@@ -1,4 +1,4 @@
-import ./samples { file, job_of, on_card }
+import ./samples { file, Labeled, job_of, on_card }
 
 fn suggested(job: Job) -> List<Text> {
   doubtful_matches(job, job.links())
@@ -53,4 +53,50 @@ test "another listed card's trimmed file is only suggested if it has the clip's 
 test "a linked clip or file is no longer in doubt" {
   job = job_of([file("/a/c1"), file("/b/c1")], [file("/x/c1"), file("/y/c1")], [(0, 0)])
   expect suggested(job) == ["/y/c1"]
+}
+
+// The free files that the editor could confirm for this clip, and hasn't rejected.
+fn usable_files(job: Job, clip: Size) -> List<Source> {
+  taken = job.links().map((_, link) => link.pair.file)
+  var usable = List<Source>()
+  for at, found in job.catalog.found {
+    if not taken.has(at) and job.allows(Match { clip, file: at }) { usable.push(found) }
+  }
+
+  usable
+}
+
+fn check_exact_copies(job: Job, clip: Size, doubts: [Doubt]) {
+  (wanted, usable) = (job.catalog.expected[clip], usable_files(job, clip))
+  exact = usable.filter(found => found.media.has_same_frames(wanted.media))
+  others = doubts.count(doubt => not exact.has(job.catalog.found[doubt.pair.file]))
+
+  // One drawn name is part of another if they end alike, as c1 and aa_c1 do.
+  ending = wanted.name.last_bytes(2)
+  if exact.any(found => found.name.ends_with(ending)) {
+    expect others == 0 and doubts.size == min(exact.size, 3)
+  } else if usable.any(
+    found => found.name.ends_with(ending) and found.media.is_cut_from(wanted.media)
+  ) {
+    expect others > 0 or doubts.size == 3
+  }
+}
+
+test "files with other frames are passed over just while a usable one has the name and the frames" (
+  clips: [Labeled; 4],
+  files: [Labeled; 12],
+  says_yes: [Bool; 6],
+) {
+  var job = job_of(clips.map(drawn => drawn.media()), files.map(drawn => drawn.media()))
+  for is_yes in says_yes {
+    links = job.links()
+    doubts = doubtful_matches(job, links)
+    for clip in 0..clips.size {
+      if links.has(clip) { continue }
+      check_exact_copies(job, clip, doubts.filter(doubt => doubt.pair.clip == clip))
+    }
+
+    pair = doubts.first()?.pair else return
+    if is_yes { job.confirmed.push(pair) } else { _ = job.rejected.add(pair) }
+  }
 }
