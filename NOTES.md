@@ -74,6 +74,8 @@
   qualifies by equal frames, a name that contains or is contained in the clip's, or looking
   trimmed: it lies inside the clip with a later start, or starts on the clip's timecode. One under
   another listed card needs the first, or both of the others.
+- While a clip has a free file with its exact frames and such a name, which the editor could confirm
+  and hasn't rejected, no file with other frames is doubtful for it. The editor may still confirm one.
 - A rejection is about one match, and teaches nothing.
 - An answer that contradicts or repeats one in force gets 409, until that one is withdrawn.
 - An answer lapses while its clip or file isn't listed. A confirmation also lapses while either has

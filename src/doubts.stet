@@ -56,6 +56,10 @@ fn is_part_of(part: [Int], whole: [Int]) -> Bool {
   not part.is_empty() and count_shared(part, whole) == part.size
 }
 
+fn names_match(a: Words, b: Words) -> Bool {
+  is_part_of(a.name, b.name) or is_part_of(b.name, a.name)
+}
+
 // A file that has no link. `names_a_card` is whether it lies under the card of any listed clip.
 data FreeFile { at: Size, words: Words, names_a_card: Bool }
 
@@ -70,7 +74,7 @@ fn likeness_of(
   has_same_frames = media.has_same_frames(clip)
   looks_trimmed =
     media.is_cut_from(clip) or (has_timecode and media.start_frame == clip.start_frame)
-  has_name = is_part_of(words.name, file.words.name) or is_part_of(file.words.name, words.name)
+  has_name = names_match(words, file.words)
   if not (has_same_frames or looks_trimmed or has_name) { return none }
 
   // Another card's file needs a strong likeness, or a lost clip would lead to endless questions.
@@ -143,10 +147,19 @@ fn likeliest(job: Job, clip: Size, words: Words, free_files: [FreeFile]) -> List
 
   wanted = job.catalog.clips[clip].media
   has_timecode = job.catalog.has_timecode(job.catalog.expected[clip])
+
+  // Another take may promise to settle more than the clip's exact copy, so it mustn't compete.
+  has_exact_copy = free_files.any(
+    file => job.catalog.found[file.at].media.has_same_frames(wanted)
+      and names_match(words, file.words)
+      and job.allows(Match { clip, file: file.at })
+  )
+
   var best = List<Doubt>()
   for file in free_files {
     media = job.catalog.found[file.at].media
     if not media.overlaps(wanted) { continue }
+    if has_exact_copy and not media.has_same_frames(wanted) { continue }
     likeness = likeness_of(wanted, has_timecode, words, media, file) else continue
     rank = best.count(doubt => doubt.likeness >= likeness)
     pair = Match { clip, file: file.at }

@@ -28,16 +28,24 @@ test "a file isn't suggested if it's unrelated, too short or from another card" 
 }
 
 test "a clip gets its three likeliest files, and a rejection makes room for the next" {
-  files = [file("/b/c1", 0, 200), file("/b/other"), file("/c/c1"), file("/new/a_c1")]
+  files = [file("/b/c1", 0, 200), file("/b/other"), file("/c/c1"), file("/new/a_c1"), file("/b/x")]
   var job = job_of([file("/a/c1")], files)
-  expect suggested(job) == ["/new/a_c1", "/c/c1", "/b/c1"]
+  expect suggested(job) == ["/new/a_c1", "/c/c1", "/b/other"]
   _ = job.rejected.add(Match { clip: 0, file: 3 })
-  expect suggested(job) == ["/c/c1", "/b/c1", "/b/other"]
+  expect suggested(job) == ["/c/c1", "/b/other", "/b/x"]
+  _ = job.rejected.add(Match { clip: 0, file: 2 })
+  expect suggested(job) == ["/b/c1", "/b/other", "/b/x"]
 }
 
 test "a copy from the clip's own card comes before a namesake whose path looks more alike" {
-  files = [file("/x/day1/b001/clip/c1"), file("/x/a001/c1_trim", 0, 95)]
-  expect suggested(job_of([file("/day1/a001/clip/c1")], files))[0] == "/x/a001/c1_trim"
+  files = [file("/x/day1/b001/clip/c1"), file("/x/a001/c1_trim", 0, 95), file("/x/a001/sunset")]
+  expect suggested(job_of([file("/day1/a001/clip/c1")], files))
+    == ["/x/a001/sunset", "/x/day1/b001/clip/c1"]
+}
+
+test "an exact copy rules out other frames even if it isn't among the three likeliest itself" {
+  files = [file("/x/c1"), file("/a/c1_trim", 5, 90), file("/a/p"), file("/a/q"), file("/a/r")]
+  expect suggested(job_of([file("/a/c1")], files)) == ["/a/p", "/a/q", "/a/r"]
 }
 
 test "another listed card's file isn't suggested for its name alone" {
