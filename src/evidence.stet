@@ -192,7 +192,13 @@ pub fn card_numbers(clips: [Source]) -> List<Size> {
 
   cards = clips.map(clip => clip.which_card())
   var numbers = List<Size>(), first_clips = Map<Card, Size>()
-  for at, card in cards { numbers.push(first_clips.get_or_insert(card, at)) }
+  for at, card in cards {
+    invariant every seen, first in first_clips { cards.get(first) == seen }
+    invariant every done in 0..at { first_clips.get(cards[done]) == numbers[done] }
+
+    numbers.push(first_clips.get_or_insert(card, at))
+  }
+
   numbers
 }
 

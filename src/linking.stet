@@ -181,6 +181,17 @@ pub fn Job.allows(self, pair: Match) -> Bool {
   @catalog.is_possible(pair) and not @rejected.has(pair)
 }
 
+// The confirmation leaves no doubt about this match's card.
+spec fn vouches_for(catalog: Catalog, confirmation: Match, pair: Match) -> Bool {
+  opaque
+  catalog.share_a_card(pair.clip, confirmation.clip) or is_beyond_doubt(catalog, pair)
+}
+
+spec fn is_beyond_doubt(catalog: Catalog, pair: Match) -> Bool {
+  opaque
+  catalog.leaves_card_in_doubt(pair) returns _ and not catalog.leaves_card_in_doubt(pair)
+}
+
 // A match that a lesson leads to. If its card is in doubt, the lesson has to come from a yes to a
 // clip from that same card. That's no part of a Lesson, so that each is tried once for all cards.
 pub data Lead { pair: Match, is_card_in_doubt: Bool }
@@ -194,13 +205,34 @@ pub fn Lead.follows_from(self, catalog: Catalog, confirmation: Match) -> Bool {
   not @is_card_in_doubt or catalog.are_from_one_card(@pair.clip, confirmation.clip)
 }
 
+spec fn Job.is_lead_of(self, lesson: Lesson, lead: Lead) -> Bool {
+  @is_safe_to_infer(lead.pair)
+    and leads_to(@catalog, lesson, lead.pair)
+    and @suggests(lesson, lead.pair)
+    and lead.is_card_in_doubt != is_beyond_doubt(@catalog, lead.pair)
+    and (lead.is_card_in_doubt or @catalog.shows_its_card(lead.pair))
+}
+
 pub fn Job.leads_by(self, lesson: Lesson, among: Unconfirmed) -> List<Lead> {
+  claim every lead in result {
+    @is_lead_of(lesson, lead)
+      and among.clips.has(lead.pair.clip)
+      and not among.taken_files.has(lead.pair.file)
+  }
+
+  claim every pair: Match {
+    if among.clips.has(pair.clip) and @suggests(lesson, pair) {
+      among.taken_files.has(pair.file) or any lead in result { lead.pair == pair }
+    }
+  }
+
   @matches_by(lesson, among).map(pair => Lead(@catalog, pair))
 }
 
 spec fn Job.teaches(self, confirmation: Match, pair: Match) -> Bool {
   opaque
   @is_open(pair)
+    and vouches_for(@catalog, confirmation, pair)
     and lesson_of(@catalog, confirmation) returns _
     and @suggests(lesson_of(@catalog, confirmation), pair)
 }
@@ -228,6 +260,14 @@ pub fn Job.proposals(self) -> List<Link> {
   }
 
   claim every link in result { @catalog.joins_no_new_cards(link.pair, link.taught_by) }
+  claim every link in result {
+    @catalog.shows_its_card(link.pair) or @catalog.share_a_card(link.pair.clip, link.taught_by.clip)
+  }
+
+  claim every link in result {
+    if @catalog.adds_no_frame(link.taught_by) { @catalog.adds_no_frame(link.pair) }
+  }
+
   claim every link in result { @teaches(link.taught_by, link.pair) }
   claim every age, confirmation in @confirmed {
     every pair: Match {
@@ -239,10 +279,14 @@ pub fn Job.proposals(self) -> List<Link> {
   var proposals = List<Link>(), waiting = Map<Lesson, List<Lead>>()
   for done, taught_by in @confirmed {
     invariant every link in proposals { @confirmed[..done].has(link.taught_by) }
-    invariant every known, _ in waiting {
+    invariant every known, leads in waiting {
+      every lead in leads { @is_lead_of(known, lead) and @is_open(lead.pair) }
+    }
+
+    invariant every known, leads in waiting {
       every pair: Match {
         if @is_open(pair) and @suggests(known, pair) {
-          any link in proposals { link.pair == pair }
+          (any link in proposals { link.pair == pair }) or any lead in leads { lead.pair == pair }
         }
       }
     }
@@ -264,7 +308,9 @@ pub fn Job.proposals(self) -> List<Link> {
 
     prove every pair in matches { @is_open(pair) and @teaches(taught_by, pair) }
     prove every pair: Match {
-      if @is_open(pair) and @suggests(lesson, pair) { matches.has(pair) }
+      if @teaches(taught_by, pair) {
+        matches.has(pair) or any link in proposals { link.pair == pair }
+      }
     }
 
     proposals.append(matches.map(pair => Link { pair, taught_by }))
@@ -275,6 +321,22 @@ pub fn Job.proposals(self) -> List<Link> {
 
 // Takes out the leads that follow from this confirmation, and returns their matches.
 fn Job.release(self, edit leads: List<Lead>, confirmation: Match) -> List<Match> {
+  claim every lead in leads { (old leads).has(lead) }
+  claim every pair in result {
+    any lead in old leads {
+      lead.pair == pair
+        and (not lead.is_card_in_doubt or @catalog.share_a_card(pair.clip, confirmation.clip))
+    }
+  }
+
+  claim every lead in old leads {
+    if not lead.is_card_in_doubt or @catalog.share_a_card(lead.pair.clip, confirmation.clip) {
+      result.has(lead.pair)
+    } else {
+      leads.has(lead)
+    }
+  }
+
   released = leads.filter(lead => lead.follows_from(@catalog, confirmation))
   leads.retain(lead => not lead.follows_from(@catalog, confirmation))
   released.map(lead => lead.pair)
