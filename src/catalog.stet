@@ -197,8 +197,8 @@ pub spec fn Catalog.is_tied_to_its_card(self, pair: Match) -> Bool {
   evidence.same_frames(file, clip) or @is_timed(clip) or @bears_whole_origin(file, clip)
 }
 
-// The file shows by itself which card it's from. An overlapping timecode doesn't, since the time of
-// day repeats.
+// The file has the clip's exact frames, or names its card. An overlapping timecode isn't enough,
+// since the time of day repeats.
 pub spec fn Catalog.shows_its_card(self, pair: Match) -> Bool {
   opaque
   clip = @expected.get(pair.clip) else return false

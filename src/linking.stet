@@ -123,7 +123,7 @@ spec fn Job.suggests(self, lesson: Lesson, pair: Match) -> Bool {
 }
 
 // The matches that a lesson leads to, leaving out any that isn't safe on its own.
-pub fn Job.matches_by(self, lesson: Lesson, among: Unconfirmed) -> List<Match> {
+fn Job.matches_by(self, lesson: Lesson, among: Unconfirmed) -> List<Match> {
   claim every pair in result {
     @is_safe_to_infer(pair) and not among.taken_files.has(pair.file)
   }
@@ -196,7 +196,7 @@ spec fn is_beyond_doubt(catalog: Catalog, pair: Match) -> Bool {
 // clip from that same card. That's no part of a Lesson, so that each is tried once for all cards.
 pub data Lead { pair: Match, is_card_in_doubt: Bool }
 
-pub fn Lead.new(catalog: Catalog, pair: Match) -> Lead {
+fn Lead.new(catalog: Catalog, pair: Match) -> Lead {
   Lead { pair, is_card_in_doubt: catalog.leaves_card_in_doubt(pair) }
 }
 
@@ -276,6 +276,8 @@ pub fn Job.proposals(self) -> List<Link> {
   }
 
   unconfirmed = @unconfirmed()
+
+  // `waiting` has each lesson that's been tried, with those of its leads that no yes has released.
   var proposals = List<Link>(), waiting = Map<Lesson, List<Lead>>()
   for done, taught_by in @confirmed {
     invariant every link in proposals { @confirmed[..done].has(link.taught_by) }
@@ -302,10 +304,7 @@ pub fn Job.proposals(self) -> List<Link> {
     lesson = lesson_of(@catalog, taught_by)
     if not waiting.has(lesson) { waiting[lesson] = @leads_by(lesson, unconfirmed) }
     matches = @release(edit waiting[lesson], taught_by)
-    prove every pair in matches { @catalog.joins_no_new_cards(pair, taught_by) } by {
-      unfold leads_to(@catalog, lesson, pair)
-    }
-
+    prove every pair in matches { @catalog.joins_no_new_cards(pair, taught_by) }
     prove every pair in matches { @is_open(pair) and @teaches(taught_by, pair) }
     prove every pair: Match {
       if @teaches(taught_by, pair) {
