@@ -183,6 +183,20 @@ test "a file that two patterns give to different clips goes to neither" {
   expect linked_paths(job_of(clips, files, [(0, 0), (1, 1)])) == ["/new/1", "/new/2", "", ""]
 }
 
+test "when a trimmed yes ends a contest for a longer file, a longer yes is behind the link" {
+  clips = [file("/a/x1", 1000), file("/a/y2", 2000), file("/a/x3", 3000), file("/a/y3", 3001)]
+  files = [
+    file("/n/1", 990, 120),
+    file("/n/2", 1990, 120),
+    file("/n/3", 2990, 120),
+    file("/n/sunset", 3005, 90),
+  ]
+  var job = job_of(clips, files, [(0, 0), (1, 1)])
+  expect linked_paths(job) == ["/n/1", "/n/2", "", ""]
+  job.confirmed.push(Match { clip: 2, file: 3 })
+  expect job.links()[3] == Link { pair: Match { clip: 3, file: 2 }, taught_by: job.confirmed[1] }
+}
+
 test "a link that two confirmations support outlasts either, but not both" {
   clips = [file("/old/a"), file("/old/b"), file("/old/c")]
   files = [file("/new/a"), file("/new/b"), file("/new/c")]

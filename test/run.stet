@@ -1,5 +1,5 @@
-// Relinks a shoot of the largest size that's allowed, through the built server. It plays an editor
-// who knows where every clip went, and kills the server partway.
+// Relinks two shoots of the largest size that's allowed, through the built server. It plays an
+// editor who knows where every clip went, and kills the server partway.
 import exec
 import json { Json }
 import settings
@@ -52,6 +52,26 @@ fn make_shoot() -> Shoot {
   shoot
 }
 
+// Four days' takes have the same names and times of day, and the edit uses one take of each name.
+// Their copies were trimmed, and the days' folders renamed.
+fn make_shoot_by_time_of_day() -> Shoot {
+  var shoot = Shoot {}
+  for at in 0..10_000 {
+    (number, day) = (at / 4 + 1, at % 4)
+    (name, start_frame) = ("C{number.zero_pad(4)}.MP4", number * 600)
+    path = "/new/{["Mon", "Tue", "Wed", "Thu"][day]}/CamA/{name}"
+    shoot.files.push(Media { path, start_frame: start_frame + 50 + day, length: 200 })
+    if number % 4 != day { continue }
+
+    media = Media { path: "/raid/Day{day + 1}/CamA/{name}", start_frame, length: 500 }
+    use = Use { scene: "{at}", start_frame: start_frame + 100, length: 50 }
+    shoot.clips.push(Clip { id: "{at}", media, uses: [use] })
+    shoot.truth["{at}"] = path
+  }
+
+  shoot
+}
+
 // Starts the server, and waits until it says that it's ready.
 fn start() -> exec.Child {
   program = settings.program("PROGRAM") else panic("PROGRAM isn't set")
@@ -92,6 +112,23 @@ fn check_results(api: web.Client, project: Str, shoot: Shoot) {
   if listed != missing { panic("the missing scenes are wrong") }
 }
 
+fn answer_once_for_each_card(api: web.Client) {
+  project = api.post_json<Made>("/projects", `{"name":"Sequel"}`).id
+  shoot = make_shoot_by_time_of_day()
+  submit(api, project, shoot)
+  for done, clip in shoot.clips[..4] {
+    progress = api.get_json<Progress>("/projects/{project}/question")
+    if progress.linked != done * 625 or progress.question?.settles != 624 {
+      panic("a yes doesn't settle just its own card")
+    }
+
+    answer = Answer { clip: clip.id, file: shoot.truth[clip.id], verdict: "confirm" }
+    _ = api.post_json<Made>("/projects/{project}/answers", json.encode(answer))
+  }
+
+  check_results(api, project, shoot)
+}
+
 fn main() {
   url = settings.url("URL") else panic("URL isn't set")
   var api = web.Client { site: web.site(url) }, server = start()
@@ -106,6 +143,7 @@ fn main() {
   _ = exec.stop(server, :kill, 0s)
   server = start()
   check_results(api, project, shoot)
+  answer_once_for_each_card(api)
 
   // On Windows, :term is a kill.
   stopped = exec.stop(server, :term, 10s)
