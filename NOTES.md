@@ -1,35 +1,10 @@
 # Notes
 
 ## Open questions about the spec
-- **What are frame numbers counted from?** We take them to be the camera's own (timecode as a count
-  of frames), at one rate for a clip and its file. So a copy whose numbering was reset doesn't cover
-  its clip, and not even the editor can link it.
-- **May anything be linked before the editor has confirmed a match?** We say no, even for a file that
-  hasn't moved. One answer settles all of those.
-- **May two clips share a file?** We say no, since that's how two cards get merged. List a subclip as
-  a use of its master clip.
-- **How is a camera card known?** By the optional `card`, or else by the clip's folders. Any folder
-  that only one of two namesakes was in may tell them apart, even if it's a drive's name.
-- **How much more than a name is enough, if the namesake isn't in the edit?** Unless the file seems to
-  be from another card, we accept each of these, and each can link another card's take. Stating cards
-  in both lists rules that out. The alternative is to ask at least once for every card.
-  - The clip's exact frames. With takes of one fixed length, a yes to Day1/CamA/C1 as D1/CamA/C1 links
-    Day2/CamA/C2 to D1/CamA/C2.
-  - Frames that overlap the clip's timecode, once a trimmed or longer copy from its card is confirmed.
-    Two cameras that rolled together have those, and an exact copy elsewhere doesn't stop the link.
-  - The name of the clip's folder, such as CamA, if the edit lists no other card of that name.
-- **Which matches are doubtful?** Each clip's three likeliest, as the rules below say. So a fourth might
-  settle more, and a renamed, shorter copy of a clip with no timecode is never asked about, though the
-  editor may confirm it. Asking about every file that covers a lost clip would take endless answers.
-- **Is the CSV for a spreadsheet or a program?** We say a spreadsheet, so a ' is put before whatever
-  could run as a formula, as in the path -take.mov. A program needs the JSON, which is exact.
-- **Is everyone who can reach the service trusted not to swamp it?** We assume so. Anyone may sign up,
-  each account may keep 320 MiB of lists in memory, and one that asks many costly questions at once
-  slows other editors' questions. The alternatives are invitations, or quotas.
-- **May the editor link a clip in A001's folder to a file that says it's from B001?** We say yes, since
-  a folder is only a guess at a card. Inference waits for that answer, as the rules below say, which
-  can cost one answer for each card.
-- **Who may answer?** Only the editor, who is whoever made the project. Assistants submit and read.
+- **Does a yes "link" a file just by ending a contest for it?** We say no. If two clips are inferred
+  for one file, and the editor confirms one of them elsewhere, the other gets the file by the earlier
+  yes that led to it. Rules 8 and 9 go by that earlier yes, which the table names. So a longer file
+  can be linked just after a trimmed yes, but only if a yes to a longer copy leads to it.
 
 ## Rules that must always hold
 1. A file is never linked unless it covers every frame that my edit uses.
@@ -44,12 +19,19 @@
 9. A yes to a trimmed copy never links a file that has a frame its clip never had.
 
 ## Other rules
+- Frame numbers are the camera's own (timecode as a count of frames), at one rate for a clip and its
+  file. So a copy whose numbering was reset doesn't cover its clip, and not even the editor can link it.
+- Nothing is linked until the editor has confirmed a match, even a file that hasn't moved.
+- No two clips share a file. A subclip is listed as a use of its master clip.
+- A card is known by the optional `card`, or else by the clip's folders. Any folder that only one of
+  two namesakes was in may tell them apart, even if it's a drive's name.
 - Patterns and cards' labels ignore case, the direction of slashes, spaces at either end and how
   accents are encoded. A blank label states no card. Answers and the JSON table use a path exactly as
   it was listed.
 - A list is refused whole if it repeats a clip's id or a file's path, or a use lies outside its clip.
 - A clip that no scene uses needs a file with all of its frames.
-- A file and a clip whose stated cards differ can't be linked, even by the editor.
+- A file and a clip whose stated cards differ can't be linked, even by the editor. But a folder is only
+  a guess at a card, so the editor may link a clip in A001's folder to a file that states B001.
 - A file seems to be from another card if it states one that its clip doesn't mention, or if it
   states none, and its path has such a listed card without the clip's own further in. It's inferred
   only from a confirmation between the same two cards. But a stated card that's no listed clip's card
@@ -66,6 +48,10 @@
   cards' folders have one name, as Day1/CamA and Day2/CamA do, that takes Day1 too.
 - Two clips are from the same card if they state the same one, or if neither states one and their
   paths agree as far as the card's folder.
+- A namesake that the edit doesn't list is inferred like any other file, where these rules allow it.
+  An exact copy elsewhere doesn't stop that link.
+- A match that rule 8 or 9 holds back may still be asked about and confirmed. It doesn't keep another
+  clip from being inferred for that file.
 - A file that's inferred for two clips goes to neither. A clip with two good copies gets the one that
   the oldest confirmation leads to. A confirmation takes a file from any clip that it was inferred for.
 - A link that another confirmation also leads to survives a withdrawal, unless the clip that's freed
@@ -73,7 +59,8 @@
 - The doubtful matches are each unlinked clip's three likeliest free files that cover it. A file
   qualifies by equal frames, a name that contains or is contained in the clip's, or looking
   trimmed: it lies inside the clip with a later start, or starts on the clip's timecode. One under
-  another listed card needs the first, or both of the others.
+  another listed card needs the first, or both of the others. So a renamed, shorter copy that starts
+  where a clip with no timecode does is never asked about, though the editor may confirm it.
 - While a clip has a free file with its exact frames and such a name, which the editor could confirm
   and hasn't rejected, no file with other frames is doubtful for it. The editor may still confirm one.
 - A rejection is about one match, and teaches nothing.
@@ -82,4 +69,7 @@
   another path, frames or card, or the file no longer covers the edit. Dropping a card's label doesn't
   count. Nor does adding one that both then state, or that the editor saw in either's path or label.
   A lapsed answer links and teaches nothing, and a new answer that clashes with it replaces it.
+- The CSV is for a spreadsheet, so a ' is put before whatever could run as a formula.
+- Anyone may sign up, and there are no quotas beyond README.md's limits.
+- Only the editor, who is whoever made the project, answers. Assistants submit and read.
 - An assistant may leave. Deleting an account deletes the projects that it edits.

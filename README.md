@@ -7,7 +7,10 @@ that are still missing pictures.
 
 ## Running it
 `stet run` serves it at 127.0.0.1:8080 and keeps its data in data/. Set HOST, PORT or DATA to change
-those. Then, in another shell:
+those. The service is for a trusted network: anyone who can reach it may sign up, there are no quotas,
+and one account's large lists or costly questions can slow everyone else.
+
+Then, in another shell:
 
 ```sh
 field() { python3 -c "import json, sys; print(json.load(sys.stdin)['$1'])"; }
@@ -47,6 +50,9 @@ api -X DELETE $FILM/answers/$ANSWER  # Both links go.
 | `GET` /missing-scenes | Each scene that uses an unlinked clip, with the frames that it lacks |
 | `POST` /assistants, `DELETE` /assistants/:member | Adds `{"member": ID}`, who gets their id from `GET /me`, or removes them |
 
+The CSV is for a spreadsheet, and puts a ' before whatever could run as a formula, as in the path
+-take.mov. A program should read the JSON from /links, which is exact.
+
 There are also `POST` and `GET /projects`, `DELETE /projects/:project`, `POST /join`, `/login` and
 `/logout`, and `DELETE /me`. A write that repeats an `idempotency-key` header is done once.
 
@@ -57,7 +63,13 @@ It learns new drives and folders, dropped folders, prefixes, suffixes, extension
 between folder and name, and numbers that are padded differently or shifted. Names that were typed by
 hand, or that each gained their own scene and take, need an answer each. Files that state cards which
 their clips' paths don't mention may need an answer for each card. Trimmed copies of clips with no
-timecode need an answer each, unless their paths or labels say which card they're from.
+timecode need an answer each, unless their paths or labels say which card they're from. With a timecode,
+those that don't say need an answer for each card, since the time of day repeats.
+
+**Without stated cards, a namesake that the edit doesn't list can still be linked in a clip's place.**
+That can happen if it has the clip's exact frames. With other frames, it has to meet the rules for
+trimmed copies below: a yes to a clip from the same card leads to it, or its path seems to name the
+clip's card, as Tue/CamA does if the edit lists only one CamA. State cards in both lists to rule that out.
 
 ## What's proved
 - **Frames.** Every link, confirmed or inferred, is to a file that has every frame that the edit uses,
@@ -69,9 +81,11 @@ timecode need an answer each, unless their paths or labels say which card they'r
 - **Namesakes.** If another listed clip has the same name, from another folder or card, a file is
   inferred only if it has frames, a card or a folder that are this clip's and not the other's. It never
   is if its frames, or the other's stated card, point to the other.
-- **Trimmed copies.** If a clip has no timecode, a file with other frames is inferred only if it names
-  the clip's card. If that card is known by a folder that's called like another listed card's, the file
-  also has to have a folder that sets the two apart.
+- **Trimmed copies.** A file with other frames than its clip's is inferred only if it names the clip's
+  card, or if the clip has a timecode and the confirmation behind the link is of a clip from that card.
+  If a card is known by a folder that's called like another listed card's, naming it also takes a
+  folder that sets the two apart. If the confirmation behind a link is of a file that lies within its
+  clip's frames, the linked file lies within its own clip's.
 - **Withdrawal.** Every link names a confirmation that's in force. Either it's that very match, or the
   pattern learned from that confirmation alone turns the clip's path into the file's. So a link can't
   outlast the last confirmation that leads to it.
@@ -109,9 +123,11 @@ timecode need an answer each, unless their paths or labels say which card they'r
   the right confirmation in the table. The server is compared with a plain model, src/model.tests,
   through generated answers, withdrawals, new lists and crashes.
 - Learning and applying patterns, and that a shifted number is only trusted with equal frames.
-- That no clip gets another card's take, in the generated shoots of src/shoot.tests.
-- Which matches are doubtful, that a question settles as many as it says, and that no other doubtful
-  match would settle more.
+- That no clip gets another card's take, in the generated shoots of src/shoot.tests, and that a yes to
+  a trimmed copy does link its card's other copies.
+- Which matches are doubtful, including that no file with other frames is while a clip has a usable
+  copy with its name and exact frames.
+- That a question settles as many as it says, and that no other doubtful match would settle more.
 - Signing in, and that no reply to an outsider depends on what an editor has done.
 - Keeping data through crashes.
-- The largest shoot: test/run.stet relinks 2,500 clips among 10,000 files in four answers.
+- The largest shoots: test/run.stet relinks two, each of 2,500 clips among 10,000 files, in four answers.

@@ -53,8 +53,8 @@ fn Move.path(self, card: Card, was: Str) -> Text {
 }
 
 // Returns the lists and the true matches. A copy overwrites any earlier one at its path. No two
-// takes have the same length, and the edit lists a slate from every card, since NOTES.md's open
-// questions say that namesakes can't be noticed otherwise.
+// takes have the same length, and the edit lists a slate from every card, since README.md says
+// that namesakes can't be noticed otherwise.
 pub fn copied(layout: Layout, move: Move, takes: [Take; 12]) -> (Job, List<Match>) {
   var clips = List.filled_by(4, at => layout.place(Card(at), file("slate.wav", 90_000)))
   var copies = Map<Text, (Media, Size?)>()
