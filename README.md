@@ -108,7 +108,7 @@ clip's card, as Tue/CamA does if the edit lists only one CamA. State cards in bo
 - They start from a path's name and folders, less a file's mount point, a card's label once it's
   normalized, and the folder that's taken for a clip's card. Working those out is only tested.
 - They don't say that a learned pattern is a good one, or that inference accepts any but a plain copy.
-- They don't rule out every namesake that the edit doesn't list. NOTES.md says which can get through.
+- They don't rule out every namesake that the edit doesn't list. The limit above says which can get through.
 - They cover the calls that return, and take the store's word for its rows and the order of its ids.
 - They end at the table's rows, the scenes' names and the question. Writing replies is only tested.
 
