@@ -1,22 +1,22 @@
 # Notes
 
 ## Open questions about the spec
-- **Does a yes "link" a file just by ending a contest for it?** We say no. If two clips are inferred
-  for one file, and the editor confirms one of them elsewhere, the other gets the file by the earlier
-  yes that led to it. Rules 8 and 9 go by that earlier yes, which the table names. So a longer file
-  can be linked just after a trimmed yes, but only if a yes to a longer copy leads to it.
+None.
 
 ## Rules that must always hold
 1. A file is never linked unless it covers every frame that my edit uses.
 2. Clips with the same name from different camera cards are never merged on name alone.
 3. When I withdraw a confirmation, every link inferred only from it goes too.
 4. My answers are obeyed: a match that I confirmed is linked, and one that I rejected never is.
-5. I'm asked about the doubtful match that would settle the most others.
+5. I'm asked about the doubtful match whose plain yes would settle the most others.
 6. A scene is listed as missing pictures exactly when it uses a clip that has no link.
 7. Nobody outside my project sees or changes it, and only I answer its questions.
 8. A file with other frames than its clip's is never inferred unless it names that clip's card, or
    follows from my yes to a clip from that card.
 9. A yes to a trimmed copy never links a file that has a frame its clip never had.
+10. A search never chooses between two candidates for a clip.
+11. A search never links a file that's outside its folder, or that doesn't bear the clip's name.
+12. A search never links a file with other frames than its clip's, unless it names that clip's card.
 
 ## Other rules
 - Frame numbers are the camera's own (timecode as a count of frames), at one rate for a clip and its
@@ -54,6 +54,20 @@
   clip from being inferred for that file.
 - A file that's inferred for two clips goes to neither. A clip with two good copies gets the one that
   the oldest confirmation leads to. A confirmation takes a file from any clip that it was inferred for.
+- A yes doesn't "link" a file just by ending a contest for it. If two clips are inferred for one file,
+  and the editor confirms one of them elsewhere, the other gets the file by the earlier yes that led
+  to it. Rules 8 and 9 go by that earlier yes, which the table names.
+- A confirmation may search a folder that its file is under, if that file bears its clip's name. A file
+  bears a name if its own contains it with no letter or digit, of any script, touching either end. An
+  accent is part of its letter. No file bears an empty name.
+- A clip's candidates are the files under the folder that bear its name, have the confirmed file's
+  extension, and that the editor could confirm and hasn't rejected, even if they're linked to other
+  clips. If any has its exact frames, only those do. The search leads to a clip's only candidate.
+- What a search leads to is inferred as if the confirmation's pattern had led to it, subject to rule 12.
+  A confirmation's pattern goes ahead of its search, and both go ahead of a later confirmation.
+- A search lapses and is withdrawn with its confirmation, and works from the current lists.
+- A question offers the folder whose search would settle the most, and the innermost on a tie. It
+  offers none unless that's more than a plain yes would settle.
 - A link that another confirmation also leads to survives a withdrawal, unless the clip that's freed
   is then inferred for the same file.
 - The doubtful matches are each unlinked clip's three likeliest free files that cover it. A file
