@@ -1,4 +1,4 @@
-// Takes paths apart. Everything but `normalize` expects a path that's been through it.
+// Takes paths apart. Unless it says otherwise, a function expects a path that's been normalized.
 import unicode
 
 // Copying between drives can change a path's case, its slashes and how its accents are encoded.
@@ -15,6 +15,15 @@ pub fn name_span(path: Str) -> Span {
   start = if path.find_last('/') is some(slash) { slash + 1 } else { 0 }
   end = if path.find_last('.') is some(dot) and dot > start { dot } else { path.size }
   Span { start, end }
+}
+
+// With its dot, or empty if there's none.
+pub fn extension(path: Str) -> Str { path[name_span(path).end..] }
+
+// Takes a folder as it was typed. Returns what the path of every file under it begins with.
+pub fn folder_prefix(folder: Str) -> Text {
+  prefix = normalize(folder)
+  if prefix.ends_with("/") { prefix } else { prefix + "/" }
 }
 
 // Where each folder's name is, from the outermost.

@@ -7,6 +7,12 @@ expect name_of("/a.b/take") == "take"
 expect name_of(".hidden") == ".hidden"
 expect name_of("a/") == ""
 
+expect extension("/a.b/take.2.mov") == ".mov"
+expect extension("/a.b/take") == ""
+
+expect folder_prefix(each("/new/Cut", "/new/cut/", ` \NEW\cut\ `)) == "/new/cut/"
+expect folder_prefix("/") == "/"
+
 expect words("/day01/été_2") == ["day01", "été", "2"]
 
 test "tokens are the runs of letters and of digits before the extension" {
