@@ -5,9 +5,16 @@ import ./evidence
 import ./footage { Media }
 import ./learning
 import ./pattern { Pattern }
+import ./search { Search }
 
-// The lists, and the answers that apply to them. `confirmed` goes from the oldest.
-pub data Job { catalog: Catalog, confirmed: List<Match> = [], rejected: Set<Match> = Set() }
+// The lists, and the answers that apply to them. `confirmed` goes from the oldest. `searches` has
+// the folder of each confirmation that carries one, as the editor gave it.
+pub data Job {
+  catalog: Catalog,
+  confirmed: List<Match> = [],
+  rejected: Set<Match> = Set(),
+  searches: Map<Match, Text> = Map(),
+}
 
 // How far a file's frames may differ from its clip's.
 pub type Leeway = exact | within_clip | beyond_clip
@@ -20,22 +27,25 @@ fn Leeway.admits(self, file: Media, clip: Media) -> Bool {
   }
 }
 
-// What a confirmation teaches. Only a trimmed or a longer copy teaches that frames may differ, and
-// only a file that seems to be from another card teaches that it's the same card after all.
-pub data Lesson { pattern: Pattern, leeway: Leeway, card_change: CardChange? }
+// Only a trimmed or a longer copy teaches that frames may differ, and only a file that seems to be
+// from another card teaches that it's the same card after all.
+pub data Tolerance { leeway: Leeway, card_change: CardChange? }
+
+// What a confirmation teaches. If it has a search, that has the same tolerance as its pattern.
+pub data Lesson { pattern: Pattern, tolerance: Tolerance }
 
 // `taught_by` is the confirmed match that this one follows from, or itself if it's confirmed.
-pub data Link { pair: Match, taught_by: Match }
+pub data Link { pair: Match, taught_by: Match, is_by_search: Bool = false }
 
 pub fn lesson_of(catalog: Catalog, pair: Match) -> Lesson {
   claim result.pattern
     == learning.learn(catalog.expected[pair.clip].path, catalog.found[pair.file].path)
-  claim if result.leeway is not :exact {
+  claim if result.tolerance.leeway is not :exact {
     not evidence.same_frames(catalog.found[pair.file], catalog.expected[pair.clip])
   }
 
-  claim if result.leeway is :beyond_clip { not catalog.adds_no_frame(pair) }
-  claim if result.card_change is some(change) { catalog.is_example_of(pair, change) }
+  claim if result.tolerance.leeway is :beyond_clip { not catalog.adds_no_frame(pair) }
+  claim if result.tolerance.card_change is some(change) { catalog.is_example_of(pair, change) }
 
   (clip, file) = (catalog.expected[pair.clip], catalog.found[pair.file])
   pattern = learning.learn(clip.path, file.path)
@@ -50,7 +60,7 @@ pub fn lesson_of(catalog: Catalog, pair: Match) -> Lesson {
     :beyond_clip
   }
 
-  Lesson { pattern, leeway, card_change: catalog.card_change(pair) }
+  Lesson { pattern, tolerance: Tolerance { leeway, card_change: catalog.card_change(pair) } }
 }
 
 // Whether this lesson, with no help from another, leads to this match.
@@ -58,19 +68,23 @@ pub spec fn leads_to(catalog: Catalog, lesson: Lesson, pair: Match) -> Bool {
   opaque
   clip = catalog.expected.get(pair.clip) else return false
   file = catalog.found.get(pair.file) else return false
-  lesson.pattern.apply(clip.path) == file.path and accounts_for(catalog, lesson, pair)
+  lesson.pattern.apply(clip.path) == file.path and accounts_for(catalog, lesson.tolerance, pair)
 }
 
 // Whatever sets the file apart from the clip, in its frames or its card, the editor has seen
 // before.
-spec fn accounts_for(catalog: Catalog, lesson: Lesson, pair: Match) -> Bool {
+spec fn accounts_for(catalog: Catalog, tolerance: Tolerance, pair: Match) -> Bool {
   clip = catalog.expected.get(pair.clip) else return false
   file = catalog.found.get(pair.file) else return false
-  (if lesson.leeway is :exact { evidence.same_frames(file, clip) })
-    and (lesson.leeway is :beyond_clip or catalog.adds_no_frame(pair))
+  (if tolerance.leeway is :exact { evidence.same_frames(file, clip) })
+    and (tolerance.leeway is :beyond_clip or catalog.adds_no_frame(pair))
     and if catalog.seems_from_another_card(pair) {
-      lesson.card_change is some(change) and catalog.is_example_of(pair, change)
+      tolerance.card_change is some(change) and catalog.is_example_of(pair, change)
     }
+}
+
+fn Job.search_of(self, confirmation: Match) -> Search? {
+  Search(try @searches.get(confirmation), @catalog.found[confirmation.file])
 }
 
 // What's left for inference: these clips, and every file but those.
@@ -118,8 +132,8 @@ spec fn Job.suggests(self, lesson: Lesson, pair: Match) -> Bool {
   clip = @catalog.expected.get(pair.clip) else return false
   file = @catalog.found.get(pair.file) else return false
   lesson.pattern.apply(clip.path) == file.path
-    and @may_infer(pair, lesson) returns _
-    and @may_infer(pair, lesson)
+    and @may_infer(pair, lesson.tolerance) returns _
+    and @may_infer(pair, lesson.tolerance)
 }
 
 // The matches that a lesson leads to, leaving out any that isn't safe on its own.
@@ -156,24 +170,41 @@ fn Job.matches_by(self, lesson: Lesson, among: Unconfirmed) -> List<Match> {
       }
 
       pair = Match { clip, file }
-      if not among.taken_files.has(file) and @may_infer(pair, lesson) { matches.push(pair) }
+      if not among.taken_files.has(file) and @may_infer(pair, lesson.tolerance) {
+        matches.push(pair)
+      }
     }
   }
 
   matches
 }
 
-// Whether a file that's where the lesson's pattern puts a clip can be taken for it.
-fn Job.may_infer(self, pair: Match, lesson: Lesson) -> Bool {
+// The matches that a search leads to, leaving out any that isn't safe on its own. A scene's folder
+// mixes cards, so no yes can vouch for a file whose card is in doubt.
+pub fn Job.matches_in(
+  self,
+  search: Search,
+  tolerance: Tolerance,
+  among: Unconfirmed,
+) -> List<Match> {
+  search.matches(@catalog, @rejected, among.clips).filter(
+    pair => not among.taken_files.has(pair.file)
+      and @may_infer(pair, tolerance)
+      and not @catalog.leaves_card_in_doubt(pair)
+  )
+}
+
+// Whether a file that a pattern or a search leads to can be taken for the clip.
+fn Job.may_infer(self, pair: Match, tolerance: Tolerance) -> Bool {
   claim if result { @is_safe_to_infer(pair) }
-  claim if result { accounts_for(@catalog, lesson, pair) }
+  claim if result { accounts_for(@catalog, tolerance, pair) }
   claim if @catalog.is_plain(pair) and @catalog.can_link(pair) and not @rejected.has(pair) {
     result
   }
 
   (clip, file) = (@catalog.expected[pair.clip], @catalog.found[pair.file])
-  if not lesson.leeway.admits(file.media, clip.media) { return false }
-  if @catalog.card_change(pair) is some(change) and change != lesson.card_change { return false }
+  if not tolerance.leeway.admits(file.media, clip.media) { return false }
+  if @catalog.card_change(pair) is some(change) and change != tolerance.card_change { return false }
   @allows(pair) and @catalog.has_more_than_a_name(pair)
 }
 
@@ -246,6 +277,7 @@ spec fn is_proposed_by(proposals: [Link], pair: Match, confirmations: [Match]) -
 }
 
 // All that the confirmations suggest for the other clips and files, from the oldest confirmation.
+// Each one's pattern goes ahead of its search.
 pub fn Job.proposals(self) -> List<Link> {
   claim every link in result {
     @is_safe_to_infer(link.pair) and @confirmed.has(link.taught_by)
@@ -279,6 +311,7 @@ pub fn Job.proposals(self) -> List<Link> {
 
   // `waiting` has each lesson that's been tried, with those of its leads that no yes has released.
   var proposals = List<Link>(), waiting = Map<Lesson, List<Lead>>()
+  var searched = Set<(Search, Tolerance)>()
   for done, taught_by in @confirmed {
     invariant every link in proposals { @confirmed[..done].has(link.taught_by) }
     invariant every known, leads in waiting {
@@ -313,6 +346,12 @@ pub fn Job.proposals(self) -> List<Link> {
     }
 
     proposals.append(matches.map(pair => Link { pair, taught_by }))
+
+    // Many confirmations may carry the same search, which only has to be run once.
+    if @search_of(taught_by) is some(search) and searched.add((search, lesson.tolerance)) {
+      found = @matches_in(search, lesson.tolerance, unconfirmed)
+      proposals.append(found.map(pair => Link { pair, taught_by, is_by_search: true }))
+    }
   }
 
   proposals

@@ -289,3 +289,68 @@ test "after each withdrawal, every link follows from one remaining confirmation 
     }
   }
 }
+
+// The first clip is confirmed as the first file, with a search of /n.
+fn searching(clips: [Media], files: [Media]) -> Job {
+  var job = job_of(clips, files, [(0, 0)])
+  job.searches[job.confirmed[0]] = "/n"
+  job
+}
+
+test "a confirmation's pattern goes ahead of its search, and its search ahead of a later pattern" {
+  clips = List.filled_by(4, at => file("/o/c{at}"))
+  files = [file("/n/x/c0"), file("/n/x/c1"), file("/n/y/c2"), file("/spare/c2"), file("/spare/c3")]
+  var job = searching(clips, files)
+  job.confirmed.push(Match { clip: 3, file: 4 })
+  expect linked_paths(job) == ["/n/x/c0", "/n/x/c1", "/n/y/c2", "/spare/c3"]
+  expect job.links()[2].is_by_search and not job.links()[1].is_by_search
+  job.confirmed.reverse()
+  expect linked_paths(job)[2] == "/spare/c2"
+}
+
+test "a file that's confirmed for another clip is still a candidate, but is never taken" {
+  clips = [file("/o/c0"), file("/o/c1")]
+  files = [file("/n/x/c0 c1"), file("/n/y/c1")]
+  expect linked_paths(searching(clips, files[..each(1, 2)])) == ["/n/x/c0 c1", ""]
+}
+
+test "a search links other frames only if the yes had them, and the file names its card" {
+  clips = [file("/o/a001/c0", 1000), file("/o/a001/c1", 2000)]
+  (taught, other) = (each(-1, 0, 1), each(-1, 0, 1))
+  (path, names_card) = each(("/n/y/c1", false), ("/n/y/a001/c1", true), ("/n/y/a001_c1", true))
+  files = [file("/n/x/c0", 1000, 100 + taught), file(path, 2000, 100 + other)]
+  follows = other == 0 or (names_card and taught != 0 and other <= taught)
+  expect searching(clips, files).links().has(1) == follows
+}
+
+test "a search doesn't link a file that seems to be from another card" {
+  clips = [file("/o/b001/c0"), file("/o/a001/c1")]
+  other = each(file("/n/y/b001/c1"), file("/n/y/b001_c1"), on_card("B001", file("/n/y/c1")))
+  expect linked_paths(searching(clips, [file("/n/x/c0"), other])) == ["/n/x/c0", ""]
+}
+
+test "a file that a search gives to one clip, and a search or a pattern to another, goes to neither" {
+  rival = each(file("/p/c1"), file("/o/c1 c2"))
+  clips = [file("/o/c0"), rival, file("/p/c2")]
+  var job = searching(clips, [file("/n/x/c0"), file("/n/x/c1 c2")])
+  expect linked_paths(job) == ["/n/x/c0", "", ""]
+  _ = job.rejected.add(Match { clip: 1, file: 1 })
+  expect linked_paths(job) == ["/n/x/c0", "", "/n/x/c1 c2"]
+}
+
+test "a second search of one folder finds more if its yes has another extension or other frames" {
+  clips = List.filled_by(3, at => file("/o/a001/c{at}.mov"))
+  (extension, length) = each(("wav", 100), ("mov", 95))
+  files = [
+    file("/n/x/c0.mov"),
+    file("/n/y/c1.{extension}", 0, length),
+    file("/n/z/a001_c2.{extension}", 0, length),
+  ]
+  var job = searching(clips, files)
+  expect job.links().size == 1
+
+  second = Match { clip: 1, file: 1 }
+  job.confirmed.push(second)
+  job.searches[second] = "/N/"
+  expect job.links()[2].taught_by == second
+}
