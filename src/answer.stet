@@ -4,12 +4,15 @@ import ./catalog { Catalog, Match }
 import ./evidence { Source }
 import ./footage { Clip, Label, Media, Mismatch }
 import ./linking { Job }
+import ./paths
+import ./search { Obstacle }
 
 pub type Verdict = confirm | reject
 pub Verdict is Json
 
-// `clip` and `file` are as they were listed when the editor answered.
-pub data Answer { verdict: Verdict, clip_id: Label, clip: Media, file: Media }
+// `clip` and `file` are as they were listed when the editor answered. `search` is the folder in
+// which a confirmation looks for the other clips, as the editor gave it.
+pub data Answer { verdict: Verdict, clip_id: Label, clip: Media, file: Media, search: Text? = none }
 
 // Whether the two can't both be kept.
 pub fn Answer.clashes_with(self, other: Answer) -> Bool {
@@ -49,9 +52,21 @@ fn positions(keys: [Text]) -> Map<Text, Size> {
   found
 }
 
-pub type Refusal = unknown_clip | unknown_file | impossible(Mismatch)
+pub type Refusal =
+  | blank_folder
+  | search_on_rejection
+  | unknown_clip
+  | unknown_file
+  | impossible(Mismatch)
+  | cannot_search(Obstacle)
 
-pub fn Lists.new_answer(self, verdict: Verdict, clip_id: Str, path: Str) -> Answer {
+pub fn Lists.new_answer(
+  self,
+  verdict: Verdict,
+  clip_id: Str,
+  path: Str,
+  folder: Str? = none,
+) -> Answer {
   // A listed match can always be rejected, and confirmed unless it's impossible.
   claim every pair: Match {
     if @clips.get(pair.clip)?.id == clip_id and @files.get(pair.file)?.path == path {
@@ -60,13 +75,23 @@ pub fn Lists.new_answer(self, verdict: Verdict, clip_id: Str, path: Str) -> Answ
     }
   }
 
+  if folder is some(given) {
+    if verdict is :reject { fail Refusal.search_on_rejection }
+    if paths.normalize(given).is_empty() { fail Refusal.blank_folder }
+  }
+
   clip = @clips[@clips_by_id.get(clip_id) else fail Refusal.unknown_clip]
   file = @files[@files_by_path.get(path) else fail Refusal.unknown_file]
   if verdict is :confirm and footage.mismatch(clip, file) is some(why) {
     fail Refusal.impossible(why)
   }
 
-  Answer { verdict, clip_id: clip.id, clip: clip.media, file }
+  if folder is some(given)
+      and search.obstacle(given, Source(clip.media), Source(file)) is some(why) {
+    fail Refusal.cannot_search(why)
+  }
+
+  Answer { verdict, clip_id: clip.id, clip: clip.media, file, search: folder }
 }
 
 spec fn Lists.can_link(self, pair: Match) -> Bool {
@@ -173,18 +198,21 @@ pub fn Lists.job(self, answers: [Answer]) -> Job {
     }
   }
 
-  var confirmed = List<Match>(), rejected = Set<Match>()
+  var confirmed = List<Match>(), rejected = Set<Match>(), searches = Map<Match, Text>()
   for answer in answers {
     invariant every earlier in confirmed { @can_link(earlier) }
 
     pair = @in_force(answer) else continue
     match answer.verdict {
-      :confirm => confirmed.push(pair)
+      :confirm => {
+        confirmed.push(pair)
+        if answer.search is some(folder) { searches[pair] = folder }
+      }
       :reject => _ = rejected.add(pair)
     }
   }
 
-  Job { catalog: Catalog(@clips, @files), confirmed, rejected }
+  Job { catalog: Catalog(@clips, @files), confirmed, rejected, searches }
 }
 
 pub proof fn every_link_has_its_frames_and_card(lists: Lists, answers: [Answer]) {

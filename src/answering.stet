@@ -14,24 +14,47 @@ pub fn add_routes(edit router: http.Router<Text>) {
   router.write("DELETE /projects/:project/answers/:id", withdraw)
 }
 
-// `clip` is a clip's id, and `file` is a file's path.
-data NewAnswer is Json { clip: Text, file: Text, verdict: Verdict }
-data AnswerView is Json { id: Text, clip: Text, file: Text, verdict: Verdict, lapsed: Bool }
+// `clip` is a clip's id, `file` is a file's path, and `search` is a folder.
+data NewAnswer is Json { clip: Text, file: Text, verdict: Verdict, search: Text? }
+
+data AnswerView is Json {
+  id: Text,
+  clip: Text,
+  file: Text,
+  verdict: Verdict,
+  search: Text?,
+  lapsed: Bool,
+}
+
 data AnswerList is Json { answers: List<AnswerView> }
 
 fn view(lists: Lists, id: Str, given: Answer) -> AnswerView {
   lapsed = lists.in_force(given) is none
-  AnswerView { id, clip: given.clip_id, file: given.file.path, verdict: given.verdict, lapsed }
+  AnswerView {
+    id,
+    clip: given.clip_id,
+    file: given.file.path,
+    verdict: given.verdict,
+    search: given.search,
+    lapsed,
+  }
 }
 
 fn error_for(refusal: Refusal) -> error.Error {
   match refusal {
+    :blank_folder => error.with_field(error.bad_request("the folder can't be blank"), "search")
+    :search_on_rejection =>
+      error.with_field(error.bad_request("only a confirmation can search"), "search")
     :unknown_clip => error.new(422, "no listed clip has that id", code: "unknown_clip")
     :unknown_file => error.new(422, "no listed file has that path", code: "unknown_file")
     :impossible(:missing_frames) =>
       error.new(422, "the file lacks frames that the edit uses", code: "missing_frames")
     :impossible(:other_card) =>
       error.new(422, "the file is from another camera card", code: "other_card")
+    :cannot_search(:outside_folder) =>
+      error.new(422, "the file isn't under the folder to search", code: "outside_folder")
+    :cannot_search(:name_not_borne) =>
+      error.new(422, "a search needs a file that bears its clip's name", code: "name_not_borne")
   }
 }
 
@@ -39,7 +62,7 @@ fn give(caller: SignedIn<Text>, request: Request, project: Str, new: NewAnswer) 
   database.write(request, caller, (state, tx) => {
     viewer = access.writer_for(state, tx, project, :answer)
     lists = viewer.lists(state)
-    given = lists.new_answer(new.verdict, new.clip, new.file) catch refusal {
+    given = lists.new_answer(new.verdict, new.clip, new.file, new.search) catch refusal {
       fail error_for(refusal)
     }
 

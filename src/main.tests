@@ -254,18 +254,11 @@ test "the editor is asked until nothing is left in doubt" with scenarios {
   })
 }
 
-// Runs a scene with these files, and an edit that takes clips a and c from day 1's card, and b and
-// d from day 2's.
-fn with_two_days(files: List<Media>, scenario: fn(TestClient, Str)) {
-  clips = List.filled_by(4, at => {
-    (id, start_frame) = (["a", "b", "c", "d"][at], 1000 + at * 4000)
-    Clip {
-      id,
-      media: file("/raid/Day{at % 2 + 1}/CamA/C000{at + 1}.MP4", start_frame, 500),
-      uses: [Use { scene: id, start_frame: start_frame + 100, length: 50 }],
-    }
-  })
+fn used_once(id: Str, media: Media) -> Clip {
+  Clip { id, media, uses: [Use { scene: id, start_frame: media.start_frame + 100, length: 50 }] }
+}
 
+fn with_lists(clips: List<Clip>, files: List<Media>, scenario: fn(TestClient, Str)) {
   with_server(() => {
     ann = sign_up("ann")
     project = new_project(ann)
@@ -273,6 +266,20 @@ fn with_two_days(files: List<Media>, scenario: fn(TestClient, Str)) {
     expect ann.put("{project}/files", file_list(files)).status() == 204
     scenario(ann, project)
   })
+}
+
+// Clips a to d, in these folders.
+fn four_clips(folders: [Str]) -> List<Clip> {
+  List.filled_by(4, at => {
+    media = file("/raid/{folders[at]}/C000{at + 1}.MP4", 1000 + at * 4000, 500)
+    used_once(["a", "b", "c", "d"][at], media)
+  })
+}
+
+// Runs a scene with these files, and an edit that takes clips a and c from day 1's card, and b and
+// d from day 2's.
+fn with_two_days(files: List<Media>, scenario: fn(TestClient, Str)) {
+  with_lists(four_clips(["Day1/CamA", "Day2/CamA", "Day1/CamA", "Day2/CamA"]), files, scenario)
 }
 
 // The first day also has takes with the names of b and d, from the same times of day.
@@ -373,6 +380,185 @@ test "another day's take isn't asked about until the clip's exact copy is reject
     expect asked_about(ann.get(only_b)) == "b /new/Tue/CamA/C0002.MP4"
     expect answer(ann, project, "b", "/new/Tue/CamA/C0002.MP4", "reject").status() == 201
     expect asked_about(ann.get(only_b)) == "b /new/Mon/CamA/C0002.MP4"
+  })
+}
+
+// The exact copies of clips a to d, which were sorted by hand.
+fn sorted_files() -> List<Media> {
+  [
+    file("/new/Cut/Sc7/C0001.MP4", 1000, 500),
+    file("/new/Cut/Sc9/T5_C0002.MP4", 5000, 500),
+    file("/new/Cut/Night/Boat/c0003 good.mp4", 9000, 500),
+    file("/new/Cutaways/C0004.MP4", 13000, 500),
+  ]
+}
+
+// The table once /new/Cut has been searched for those.
+const found_in_cut: List<Text> = [
+  "confirmed /new/Cut/Sc7/C0001.MP4",
+  "inferred /new/Cut/Sc9/T5_C0002.MP4",
+  "inferred /new/Cut/Night/Boat/c0003 good.mp4",
+  "unlinked",
+]
+
+fn with_two_cards(files: List<Media>, scenario: fn(TestClient, Str)) {
+  with_lists(four_clips(["A001", "A001", "B001", "B001"]), files, scenario)
+}
+
+fn search_in(
+  client: TestClient,
+  project: Str,
+  folder: Str,
+  clip_id: Str = "a",
+  path: Str = "/new/Cut/Sc7/C0001.MP4",
+  verdict: Str = "confirm",
+) -> Reply {
+  body = json.object().put("clip", clip_id).put("file", path).put("verdict", verdict)
+  client.post("{project}/answers", body.put("search", folder).finish())
+}
+
+test "a search links the clips that were sorted into its folder, until it's withdrawn"
+    with scenarios {
+  with_two_cards(sorted_files(), (ann, project) => {
+    given = search_in(ann, project, "/new/Cut")
+    id = given.text_at("id")
+    expect given.text_at("search") == "/new/Cut"
+    for _ in 0..2 {
+      expect table_of(ann, project) == found_in_cut
+      expect missing_scenes(ann, project) == ["d"]
+      expect ann.get("{project}/answers").text_at("answers.0.search") == "/new/Cut"
+      (links, rows) =
+        (ann.get("{project}/links"), csv.rows(ann.get("{project}/links.csv").body, ','))
+      expect links.text_at("clips.0.pattern").contains(" -> ")
+      for at in [1, 2] {
+        expect links.text_at("clips.{at}.confirmation") == id
+        expect links.text_at("clips.{at}.pattern") == "search /new/Cut"
+        expect rows[at + 1][2] == "inferred" and rows[at + 1][5..] == [id, "search /new/Cut"]
+      }
+
+      kill()
+      start([])
+    }
+
+    expect search_in(ann, project, "/new").status() == 409
+    expect ann.delete("{project}/answers/{id}").status() == 204
+    expect ann.get("{project}/links").int_at("linked") == 0
+
+    expect not answer(ann, project, "a", "/new/Cut/Sc7/C0001.MP4").body.contains("search")
+    expect missing_scenes(ann, project) == ["b", "c", "d"]
+  })
+}
+
+test "a search needs a yes to a file that's under its folder, and that bears the clip's name"
+    with scenarios {
+  with_two_cards(sorted_files() + [file("/new/Cut/dawn.MP4", 1000, 500)], (ann, project) => {
+    unnamed = search_in(ann, project, "/new/Cut", path: "/new/Cut/dawn.MP4")
+    expect unnamed.status() == 422 and unnamed.text_at("error") == "name_not_borne"
+    for folder in ["/new/Cu", "/new/Cutaways", "Cut", "/new/Cut/Sc7/C0001.MP4"] {
+      outside = search_in(ann, project, folder)
+      expect outside.status() == 422 and outside.text_at("error") == "outside_folder"
+    }
+
+    for blank in ["", " \t", "\u{a0}"] { expect search_in(ann, project, blank).status() == 400 }
+    expect search_in(ann, project, "/new/Cut", verdict: "reject").status() == 400
+    expect ann.get("{project}/answers").int_at("answers.size") == 0
+
+    expect search_in(ann, project, `\NEW\cut\`).status() == 201
+    expect table_of(ann, project) == found_in_cut
+    expect ann.get("{project}/links").text_at("clips.1.pattern") == `search \NEW\cut\`
+  })
+}
+
+test "a search doesn't choose between two candidates, but a rejection does" with scenarios {
+  others: List<Media> = [
+    file("/new/Cut/Sc8/C0002.MP4", 5000, 500),
+    file("/new/Cut/Sc8/C0003.MP4", 9050, 200),
+    file("/new/Cut/Sc8/C0003.mov", 9000, 500),
+    file("/new/Cut/Sc8/C00031.MP4", 9000, 500),
+  ]
+  with_two_cards(sorted_files() + others, (ann, project) => {
+    without_b = [found_in_cut[0], "unlinked", found_in_cut[2], "unlinked"]
+    expect search_in(ann, project, "/new/Cut").status() == 201
+    expect table_of(ann, project) == without_b
+    expect ann.get("{project}/question?skip=d").text_at("question.clip.id") == "b"
+
+    id = answer(ann, project, "b", "/new/Cut/Sc8/C0002.MP4", "reject").text_at("id")
+    expect table_of(ann, project) == found_in_cut
+    expect ann.delete("{project}/answers/{id}").status() == 204
+    expect table_of(ann, project) == without_b
+  })
+}
+
+test "the oldest confirmation wins, whether by its pattern or by its search" with scenarios {
+  others: List<Media> = [
+    file("/new/Cut/Sc7/C0002.MP4", 5000, 500),
+    file("/spare/C0003.MP4", 9000, 500),
+    file("/spare/C0004.MP4", 13000, 500),
+  ]
+  with_two_cards(sorted_files() + others, (ann, project) => {
+    (a, c) = (found_in_cut[0], found_in_cut[2])
+    (b, d) = ("inferred /new/Cut/Sc7/C0002.MP4", "confirmed /spare/C0004.MP4")
+    id = search_in(ann, project, "/new/Cut").text_at("id")
+    expect table_of(ann, project) == [a, b, c, "unlinked"]
+    expect ann.get("{project}/links").text_at("clips.1.pattern").contains(" -> ")
+
+    expect answer(ann, project, "d", "/spare/C0004.MP4").status() == 201
+    expect table_of(ann, project) == [a, b, c, d]
+    expect ann.delete("{project}/answers/{id}").status() == 204
+    expect table_of(ann, project) == ["unlinked", "unlinked", "inferred /spare/C0003.MP4", d]
+  })
+}
+
+test "a search finds a trimmed copy only after a trimmed yes, and if it names its card"
+    with scenarios {
+  (start_frame, length, c) =
+    each((1050, 200, "inferred /new/Cut/Sc8/B001/C0003.MP4"), (1000, 500, "unlinked"))
+  files: List<Media> = [
+    file("/new/Cut/Sc7/C0001.MP4", start_frame, length),
+    file("/new/Cut/Sc9/C0002.MP4", 5050, 200),
+    file("/new/Cut/Sc8/B001/C0003.MP4", 9050, 200),
+    file("/new/Cut/Sc6/B001/C0004.MP4", 12990, 520),
+  ]
+  with_two_cards(files, (ann, project) => {
+    expect search_in(ann, project, "/new/Cut").status() == 201
+    expect table_of(ann, project) == [found_in_cut[0], "unlinked", c, "unlinked"]
+  })
+}
+
+test "a search tells namesakes apart by their frames, or else links neither" with scenarios {
+  clips: List<Clip> = [
+    used_once("p", file("/raid/A001/C0001.MP4", 0, 500)),
+    used_once("q", file("/raid/B001/C0001.MP4", 0, 500)),
+    used_once("r", file("/raid/A001/C0002.MP4", 0, 600)),
+    used_once("s", file("/raid/B001/C0002.MP4", 0, 700)),
+  ]
+  files: List<Media> = [
+    file("/new/Sc7/C0002.MP4", 0, 600),
+    file("/new/Sc8/C0002.MP4", 0, 700),
+    file("/new/Sc9/C0001.MP4", 0, 500),
+  ]
+  with_lists(clips, files, (ann, project) => {
+    expect search_in(ann, project, "/new", "r", "/new/Sc7/C0002.MP4").status() == 201
+    expect table_of(ann, project)
+      == ["unlinked", "unlinked", "confirmed /new/Sc7/C0002.MP4", "inferred /new/Sc8/C0002.MP4"]
+  })
+}
+
+test "a search works from the current lists, and lapses with its confirmation" with scenarios {
+  with_two_cards(sorted_files(), (ann, project) => {
+    expect search_in(ann, project, "/new/Cut").status() == 201
+    var moved = sorted_files()
+    moved[3].path = "/new/Cut/Late/C0004.MP4"
+    all_four = found_in_cut[..3] + ["inferred /new/Cut/Late/C0004.MP4"]
+    expect ann.put("{project}/files", file_list(moved)).status() == 204
+    expect table_of(ann, project) == all_four
+
+    expect ann.put("{project}/files", file_list(copy moved[1..])).status() == 204
+    expect ann.get("{project}/answers").json_at("answers.0.lapsed") == "true"
+    expect ann.get("{project}/links").int_at("linked") == 0
+
+    expect ann.put("{project}/files", file_list(moved)).status() == 204
+    expect table_of(ann, project) == all_four
   })
 }
 
@@ -516,6 +702,7 @@ fn set_up_customer(name: Str) -> Customer {
   seat = hire(editor, project, spare)
   submit_lists(assistant, project)
   expect answer(editor, project, "1", "/new/C1.mov").status() == 201
+  expect search_in(editor, project, "/new", "2", "/new/C2.mov").status() == 201
   expect answer(editor, project, "3", "/new/C3.mov", "reject").status() == 201
   Customer {
     people: [editor, assistant],

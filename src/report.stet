@@ -39,11 +39,13 @@ spec fn explains(row: Row, catalog: Catalog, link: Link?, answer_ids: Map<Match,
     and file.media.start_frame + offset == clip.media.start_frame
 }
 
-// A row for each clip, in the order that they were listed.
+// A row for each clip, in the order that they were listed. `answer_ids` and `searches` give each
+// confirmation's id and folder.
 pub fn relinking_table(
   catalog: Catalog,
   links: Map<Size, Link>,
   answer_ids: Map<Match, Text>,
+  searches: Map<Match, Text>,
 ) -> List<Row> {
   claim result.size == catalog.clips.size
   claim every at, row in result { shows(row, catalog, at, links.get(at)) }
@@ -62,7 +64,11 @@ pub fn relinking_table(
       row.new_path = file.path
       row.frame_offset = clip.media.start_frame - file.start_frame
       row.confirmation = answer_ids[link.taught_by]
-      row.pattern = linking.lesson_of(catalog, link.taught_by).pattern.describe()
+      row.pattern = if link.is_by_search {
+        "search {searches[link.taught_by]}"
+      } else {
+        linking.lesson_of(catalog, link.taught_by).pattern.describe()
+      }
     }
 
     rows.push(row)

@@ -50,7 +50,7 @@ fn table_rows(state: State, caller: SignedIn<Text>, project: Str) -> List<Row> {
   }
 
   job = viewer.job(state)
-  report.relinking_table(job.catalog, job.links(), answer_ids)
+  report.relinking_table(job.catalog, job.links(), answer_ids, job.searches)
 }
 
 data Table is Json { linked: Int, unlinked: Int, clips: List<Row> }

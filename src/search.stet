@@ -4,6 +4,15 @@ import ./evidence { Source }
 import ./names
 import ./paths
 
+// Why a confirmation can't search a folder.
+pub type Obstacle = outside_folder | name_not_borne
+
+pub fn obstacle(folder: Str, clip: Source, file: Source) -> Obstacle? {
+  if not file.path.starts_with(paths.folder_prefix(folder)) { return :outside_folder }
+  if not names.bears(file.name, clip.name) { return :name_not_borne }
+  none
+}
+
 // It looks at the files whose paths have this prefix and extension.
 pub data Search { prefix: Text, extension: Text }
 
