@@ -449,6 +449,21 @@ test "a search links the clips that were sorted into its folder, until it's with
   })
 }
 
+test "a question offers the folder that would settle the most, if a search would help"
+    with scenarios {
+  (listed, offer) = each(
+    (4, `{"folder":"/new/","settles":3}`),
+    (3, `{"folder":"/new/Cut/","settles":2}`),
+    (1, "null"),
+  )
+  with_two_cards(copy sorted_files()[..listed], (ann, project) => {
+    asked = ann.get("{project}/question?skip=b&skip=c&skip=d")
+    expect asked.text_at("question.clip.id") == "a" and asked.int_at("question.settles") == 0
+    expect asked.json_at("question.file") == json.encode(sorted_files()[0])
+    expect asked.json_at("question.search") == offer
+  })
+}
+
 test "a search needs a yes to a file that's under its folder, and that bears the clip's name"
     with scenarios {
   with_two_cards(sorted_files() + [file("/new/Cut/dawn.MP4", 1000, 500)], (ann, project) => {

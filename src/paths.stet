@@ -26,6 +26,17 @@ pub fn folder_prefix(folder: Str) -> Text {
   if prefix.ends_with("/") { prefix } else { prefix + "/" }
 }
 
+// Takes a path as it was listed. Returns the folders that it's under, from the innermost, each
+// spelled as it is there and with its closing slash.
+pub fn enclosing_folders(listed: Str) -> List<Str> {
+  var folders = List<Str>()
+  for at, byte in reverse listed.bytes {
+    if byte is '/' | '\\' { folders.push(listed[..at + 1]) }
+  }
+
+  folders
+}
+
 // Where each folder's name is, from the outermost.
 pub fn folder_spans(path: Str) -> List<Span> {
   var spans = List<Span>(), start = 0

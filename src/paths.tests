@@ -13,6 +13,10 @@ expect extension("/a.b/take") == ""
 expect folder_prefix(each("/new/Cut", "/new/cut/", ` \NEW\cut\ `)) == "/new/cut/"
 expect folder_prefix("/") == "/"
 
+expect enclosing_folders(`E:\Été/Sc7\c1.mov`) == [`E:\Été/Sc7\`, `E:\Été/`, `E:\`]
+expect enclosing_folders("/c1.mov") == ["/"]
+expect enclosing_folders("c1.mov").is_empty()
+
 expect words("/day01/été_2") == ["day01", "été", "2"]
 
 test "tokens are the runs of letters and of digits before the extension" {

@@ -2,10 +2,15 @@
 import ./catalog { Catalog, Match }
 import ./doubts { Doubt }
 import ./linking { Job, Lead, Lesson, Link }
+import ./paths
 import ./pattern { Pattern }
+import ./search { Search }
 
 // `settles` is how many other unlinked clips would be linked if the editor said yes.
-pub data Question { doubt: Doubt, pattern: Pattern, settles: Size }
+pub data Question { doubt: Doubt, pattern: Pattern, settles: Size, search: Offer? = none }
+
+// A folder to search along with a yes. `settles` counts what its pattern would link too.
+pub data Offer { folder: Text, settles: Size }
 
 // Of the matches that would settle as many, it returns the likeliest. It doesn't ask about the
 // clips whose ids are in `skipped`.
@@ -39,6 +44,34 @@ pub fn next_question(job: Job, links: Map<Size, Link>, skipped: Set<Text> = Set(
     }
   }
 
+  question = try best
+  Question { ..question, search: best_offer(job, question, current, links) }
+}
+
+// Returns the innermost of the folders that would settle the most, if that beats a plain yes.
+fn best_offer(job: Job, question: Question, current: Bids, links: Map<Size, Link>) -> Offer? {
+  asked = question.doubt.pair
+  (clip, file) = (job.catalog.expected[asked.clip], job.catalog.found[asked.file])
+  (lesson, unconfirmed) = (linking.lesson_of(job.catalog, asked), job.unconfirmed())
+  by_pattern = job.leads_by(lesson, unconfirmed)
+
+  var best: Offer? = none, files_reached = 0
+  for folder in paths.enclosing_folders(file.media.path) {
+    if search.obstacle(folder, clip, file) is not none { continue }
+    wider = Search(folder, file)
+
+    // A folder that adds no file to the last one would settle the same clips.
+    count = job.catalog.found.count(other => wider.reaches(other))
+    if count == files_reached { continue }
+    files_reached = count
+
+    by_search = job.matches_in(wider, lesson.tolerance, unconfirmed)
+      .map(pair => Lead { pair, is_card_in_doubt: false })
+    added = (by_search + by_pattern).group_by(lead => lead.pair.file)
+    settles = count_settled(job.catalog, asked, current, added, links)
+    if settles > (best?.settles else question.settles) { best = Offer { folder, settles } }
+  }
+
   best
 }
 
@@ -61,8 +94,9 @@ fn Bids.new(matches: [Match]) -> Bids {
 fn Bids.clips_for(self, file: Size) -> [Size] { @clips_by_file.get(file) else return [] }
 fn Bids.files_for(self, clip: Size) -> [Size] { @files_by_clip.get(clip) else return [] }
 
-// Foresees what `Job.links` would add. A yes can only decide a file that its lesson bids for, or
-// one that its clip stops contesting. `added` has the lesson's leads, by their files.
+// Foresees what `Job.links` would add. A yes can only decide a file that it bids for, or
+// one that its clip stops contesting, since it changes no search's candidates. `added` has its
+// leads, by their files.
 fn count_settled(
   catalog: Catalog,
   confirmed: Match,

@@ -1,4 +1,4 @@
-import ./samples { Drawn, file, Labeled, job_of }
+import ./samples { Drawn, file, Labeled, job_of, Sorted, sorted_job }
 import ./shoot { Take }
 
 fn ask(job: Job) -> Question {
@@ -41,16 +41,55 @@ test "a yes that ends a contest settles the other clip" {
   expect question.doubt.pair.file == 3 and question.settles == 1
 }
 
+test "an outer folder isn't offered if its second copies would leave clips in doubt" {
+  clips = [file("/a/x"), file("/a/y", 200), file("/a/z", 400)]
+  files = [
+    file(`E:\Cut\Day\x`),
+    file(`E:\Cut\Night\y`, 200),
+    file(`E:\Cut\Dawn\z`, 400),
+    file(`E:\Backup\z`, 400),
+  ]
+  expect ask(job_of(clips, files)).search == Offer { folder: `E:\Cut\`, settles: 2 }
+}
+
+test "no search is offered with a file that doesn't bear its clip's name" {
+  job = job_of([file("/a/x"), file("/a/y", 200)], [file("/cut/dawn"), file("/cut/sc7/y", 200)])
+  question = next_question(job, job.links(), Set.of(["1"]))
+  expect question?.doubt.pair.clip == 0 and question?.search is none
+}
+
 // Confirms the match for real, and counts.
-fn settled_by_trying(job: Job, pair: Match) -> Size {
+fn settled_by_trying(job: Job, pair: Match, folder: Str? = none) -> Size {
   var tried = copy job
   tried.confirmed.push(pair)
+  if folder is some(given) { tried.searches[pair] = given }
   before = job.links()
   tried.links().count((clip, _) => clip != pair.clip and not before.has(clip))
 }
 
-fn check_questions(take job: Job, says_yes: [Bool]) {
-  for is_yes in says_yes {
+// Searches each folder for real, from the outermost.
+fn offer_by_trying(job: Job, pair: Match) -> Offer? {
+  (clip, found) = (job.catalog.expected[pair.clip], job.catalog.found[pair.file])
+  var best: Offer? = none, to_reach = settled_by_trying(job, pair) + 1
+  for end in 1..found.media.path.size {
+    folder = found.media.path[..end]
+    if folder[end - 1] is not '/' | '\\' or search.obstacle(folder, clip, found) is not none {
+      continue
+    }
+
+    settles = settled_by_trying(job, pair, folder)
+    if settles >= to_reach {
+      best = Offer { folder, settles }
+      to_reach = settles
+    }
+  }
+
+  best
+}
+
+// `takes_offer` says which of the answers carry the search that's offered.
+fn check_questions(take job: Job, says_yes: [Bool; 6], takes_offer: [Bool; 6] = [false; 6]) {
+  for turn, is_yes in says_yes {
     most = doubts.doubtful_matches(job, job.links())
       .map(doubt => settled_by_trying(job, doubt.pair))
       .max()
@@ -58,7 +97,11 @@ fn check_questions(take job: Job, says_yes: [Bool]) {
     expect question?.settles == most
     pair = question?.doubt.pair else return
     expect settled_by_trying(job, pair) == most
+    expect question?.search == offer_by_trying(job, pair)
     if is_yes { job.confirmed.push(pair) } else { _ = job.rejected.add(pair) }
+    if is_yes and takes_offer[turn] and question?.search is some(offer) {
+      job.searches[pair] = offer.folder
+    }
   }
 }
 
@@ -85,4 +128,13 @@ test "a question also settles the most when trimmed copies wait for a yes to the
   says_yes: [Bool; 6],
 ) {
   check_questions(shoot.by_time_of_day(takes).0, says_yes)
+}
+
+test "while searches are in force, a question and its offer settle what they say, and the most" (
+  sorted: [Sorted; 14],
+  says_yes: [Bool; 6],
+  takes_offer: [Bool; 6],
+) {
+  check_questions(sorted_job(sorted), says_yes, takes_offer)
+  check_questions(sorted_job(sorted), [true; 6], [true; 6])
 }

@@ -7,7 +7,7 @@ import server/verbs { Verbs }
 import ./access
 import ./catalog { Match }
 import ./footage { Clip, Media }
-import ./question
+import ./question { Offer }
 import ./report { Gap, Row }
 import ./state { database, State }
 
@@ -22,7 +22,8 @@ pub fn add_routes(edit router: http.Router<Text>) {
 }
 
 data Skipped is http.Query { skip: List<Text> = [] }
-data QuestionView { clip: Clip, file: Media, pattern: Text, settles: Int }
+data QuestionView { clip: Clip, file: Media, pattern: Text, settles: Int, search: Offer? }
+QuestionView is Json { writes_null = true }
 data Progress { linked: Int, unlinked: Int, question: QuestionView? }
 Progress is Json { writes_null = true }
 
@@ -35,6 +36,7 @@ fn ask(caller: SignedIn<Text>, request: Request, project: Str, skipped: Skipped)
       file: job.catalog.found[next.doubt.pair.file].media,
       pattern: next.pattern.describe(),
       settles: next.settles,
+      search: next.search,
     })
 
     Progress { linked: links.size, unlinked: job.catalog.clips.size - links.size, question: view }
