@@ -1,5 +1,5 @@
 import sim
-import ./samples { Drawn, file, job_of, on_card }
+import ./samples { Drawn, file, job_of, on_card, Sorted, sorted_job }
 import ./shoot { Layout, Move, Take }
 
 // Each clip's file, or "" if it has none.
@@ -353,4 +353,85 @@ test "a second search of one folder finds more if its yes has another extension 
   job.confirmed.push(second)
   job.searches[second] = "/N/"
   expect job.links()[2].taught_by == second
+}
+
+// A plain version of NOTES.md's rule for candidates, for the paths that `sorted_job` makes.
+fn plain_candidates(job: Job, yes: Match, clip: Size) -> List<Match> {
+  folder = (job.searches.get(yes) else return []).lower_ascii()
+  extension = job.catalog.found[yes.file].path.last_bytes(4)
+  wanted = job.catalog.expected[clip]
+  var candidates = List<Match>(), exact = List<Match>()
+  for at, found in job.catalog.found {
+    pair = Match { clip, file: at }
+    if found.path.starts_with("{folder}/")
+        and found.name.replace("_", " ").words().has(wanted.name)
+        and found.path.ends_with(extension)
+        and job.allows(pair) {
+      candidates.push(pair)
+      if found.media.has_same_frames(wanted.media) { exact.push(pair) }
+    }
+  }
+
+  if exact.is_empty() { candidates } else { exact }
+}
+
+// Tries each confirmation on every match, by its pattern and then by its search.
+fn plain_links(job: Job) -> Map<Size, Link> {
+  var proposed = List<Link>()
+  for yes in job.confirmed {
+    lesson = lesson_of(job.catalog, yes)
+    for clip, wanted in job.catalog.expected {
+      moved = lesson.pattern.apply(wanted.path)
+      for at, found in job.catalog.found {
+        if moved == found.path {
+          proposed.push(Link { pair: Match { clip, file: at }, taught_by: yes })
+        }
+      }
+
+      if plain_candidates(job, yes, clip) is [pair] {
+        proposed.push(Link { pair, taught_by: yes, is_by_search: true })
+      }
+    }
+  }
+
+  proposed.retain(link => {
+    Link { pair, taught_by, is_by_search } = link
+    is_vouched_for = not is_by_search and job.catalog.are_from_one_card(pair.clip, taught_by.clip)
+    job.confirmed.all(yes => yes.clip != pair.clip and yes.file != pair.file)
+      and job.may_infer(pair, lesson_of(job.catalog, taught_by).tolerance)
+      and (is_vouched_for or not job.catalog.leaves_card_in_doubt(pair))
+  })
+
+  var links = Map.of(job.confirmed, pair => (pair.clip, Link { pair, taught_by: pair }))
+  for link in proposed {
+    if proposed.all(other => other.pair.file != link.pair.file or other.pair == link.pair) {
+      _ = links.get_or_insert(link.pair.clip, link)
+    }
+  }
+
+  links
+}
+
+test "through confirmations, searches and rejections, the links agree with a plain version" (
+  sorted: [Sorted; 16],
+) {
+  var job = sorted_job(sorted)
+  for at, found in job.catalog.found {
+    clip = job.catalog.expected.find_where(listed => found.name.contains(listed.name)) else continue
+    pair = Match { clip, file: at }
+    is_open = job.allows(pair) and job.confirmed.all(yes => yes.clip != clip)
+    match Sim.below(4) {
+      0 if is_open => {
+        job.confirmed.push(pair)
+        folder = ["/n", "/N", "/n/Cut", "/n/cut/Y"][Sim.below(4)]
+        if search.obstacle(folder, job.catalog.expected[clip], found) is none {
+          job.searches[pair] = folder
+        }
+      }
+      1 => _ = job.rejected.add(pair)
+      else => continue
+    }
+
+    expect job.links() == plain_links(job)
+  }
 }
