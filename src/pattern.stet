@@ -9,6 +9,11 @@ pub type Part = text(Text) | slot(Slot)
 // `width` is how many digits a number is padded to.
 pub data Renumbering { offset: Int, width: Size }
 
+pub fn Renumbering.shift(self, number: Int) -> Int? {
+  shifted = try number.checked_add(@offset)
+  if shifted < 0 { none } else { shifted }
+}
+
 // A slot is given by its position among the slots of `from`.
 pub type Piece = text(Text) | kept(Size) | renumbered(Size, Renumbering)
 
@@ -28,9 +33,9 @@ fn Slot.end(self, path: Str, start: Size) -> Size? {
 }
 
 // Returns what fills each slot, or none if the path has another shape.
-fn Pattern.fill_slots(self, path: Str) -> List<Span>? {
+pub fn fill_slots(shape: [Part], path: Str) -> List<Span>? {
   var filled = List<Span>(), start = 0
-  for part in @from {
+  for part in shape {
     match part {
       :text(text) => {
         if not path[start..].starts_with(text) { return none }
@@ -48,17 +53,15 @@ fn Pattern.fill_slots(self, path: Str) -> List<Span>? {
 }
 
 pub fn Pattern.apply(self, path: Str) -> Text? {
-  filled = try @fill_slots(path)
+  filled = try fill_slots(@from, path)
   var moved = ""
   for piece in @to {
     match piece {
       :text(text) => moved.add(text)
       :kept(slot) => moved.add(filled[slot].text(path))
-      :renumbered(slot, Renumbering { offset, width }) => {
-        was = try filled[slot].text(path).to_int()
-        number = try was.checked_add(offset)
-        if number < 0 { return none }
-        moved.add(number.zero_pad(width))
+      :renumbered(slot, change) => {
+        number = try change.shift(try filled[slot].text(path).to_int())
+        moved.add(number.zero_pad(change.width))
       }
     }
   }

@@ -5,6 +5,7 @@ import ./linking { Job, Lead, Lesson, Link }
 import ./paths
 import ./pattern { Pattern }
 import ./search { Search }
+import ./sieve { Sieve }
 
 // `settles` is how many other unlinked clips would be linked if the editor said yes.
 pub data Question { doubt: Doubt, pattern: Pattern, settles: Size, search: Offer? = none }
@@ -30,17 +31,27 @@ pub fn next_question(job: Job, links: Map<Size, Link>, skipped: Set<Text> = Set(
 
   unconfirmed = job.unconfirmed()
   current = Bids(job.proposals().map(link => link.pair))
-  var best: Question? = none
-  for lesson, candidates in teachers {
-    added = job.leads_by(lesson, unconfirmed).group_by(lead => lead.pair.file)
-    for doubt in candidates {
-      settles = count_settled(job.catalog, doubt.pair, current, added, links)
-      if best is some(rival)
-          and (rival.settles, rival.doubt.likeness) >= (settles, doubt.likeness) {
-        continue
-      }
+  (lessons, file_hashes) = (teachers.keys(), sieve.file_hashes(job.catalog))
 
-      best = Question { doubt, pattern: lesson.pattern, settles }
+  // Patterns from one shape share a sieve. A tie still goes to the lesson that came first.
+  by_shape = List.filled_by(lessons.size, at => at).group_by(at => copy lessons[at].pattern.from)
+  var best: Question? = none, best_at = 0, promising = copy unconfirmed
+  for shape, group in by_shape {
+    shared_sieve = Sieve(job.catalog, shape, unconfirmed.clips)
+    for at in group {
+      lesson = lessons[at]
+      promising.clips = shared_sieve.clips_for(lesson.pattern.to, file_hashes)
+      added = job.leads_by(lesson, promising).group_by(lead => lead.pair.file)
+      for doubt in teachers[lesson] {
+        settles = count_settled(job.catalog, doubt.pair, current, added, links)
+        if best is some(rival)
+            and (rival.settles, rival.doubt.likeness, -best_at) >= (settles, doubt.likeness, -at) {
+          continue
+        }
+
+        best = Question { doubt, pattern: lesson.pattern, settles }
+        best_at = at
+      }
     }
   }
 
@@ -67,7 +78,7 @@ fn best_offer(job: Job, question: Question, current: Bids, links: Map<Size, Link
 
     by_search = job.matches_in(wider, lesson.tolerance, unconfirmed)
       .map(pair => Lead { pair, is_card_in_doubt: false })
-    added = (by_search + by_pattern).group_by(lead => lead.pair.file)
+    added = (by_search + copy by_pattern).group_by(lead => lead.pair.file)
     settles = count_settled(job.catalog, asked, current, added, links)
     if settles > (best?.settles else question.settles) { best = Offer { folder, settles } }
   }

@@ -28,6 +28,12 @@ test "renumbered copies whose tails were trimmed are asked about" {
   expect ask(job_of(clips, [file("/n/C1", 1000, 95), file("/n/C2", 2000, 95)])).settles == 1
 }
 
+test "of equally good questions, it asks about the clip that's listed first" {
+  clips = [file("/a/x"), file("/b/y", 200), file("/a/z", 400)]
+  files = [file("/one/dawn"), file("/two/y", 200), file("/three/z", 400), file("/four/x", 5, 90)]
+  expect ask(job_of(clips, files)).doubt.pair.clip == 1
+}
+
 test "a skipped clip isn't asked about, but can still be settled" {
   job = job_of([file("/a/x"), file("/a/y", 200)], [file("/b/x"), file("/b/y", 200)])
   question = next_question(job, job.links(), Set.of(["0"]))
