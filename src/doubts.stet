@@ -18,9 +18,12 @@ pub Likeness is Ordered
 
 pub data Doubt { pair: Match, likeness: Likeness }
 
-// The words of a name, of its card and of its whole path, each as a sorted list of numbers from one
-// vocabulary.
-data Words { name: List<Int>, origin: List<Int>, path: List<Int> }
+// Words, as a sorted list of numbers from one vocabulary. Each also sets one of the `bits`, which
+// is usually enough to show that another set lacks it.
+data WordSet { numbers: List<Int>, bits: u64 }
+
+// The words of a name, of its card and of its whole path.
+data Words { name: WordSet, origin: WordSet, path: WordSet }
 
 fn words_of(source: Source, edit vocabulary: Map<Text, Int>) -> Words {
   stem = source.path[..paths.name_span(source.path).end]
@@ -31,7 +34,7 @@ fn words_of(source: Source, edit vocabulary: Map<Text, Int>) -> Words {
   }
 }
 
-fn numbered(text: Str, edit vocabulary: Map<Text, Int>) -> List<Int> {
+fn numbered(text: Str, edit vocabulary: Map<Text, Int>) -> WordSet {
   var numbers = List<Int>()
   for word in paths.words(text).last_items(words_compared) {
     numbers.push(vocabulary.get_or_insert(word, vocabulary.size))
@@ -39,21 +42,26 @@ fn numbered(text: Str, edit vocabulary: Map<Text, Int>) -> List<Int> {
 
   numbers.sort()
   numbers.dedup()
-  numbers
+  var bits: u64 = 0
+  for number in numbers { bits |= u64(1) << (number % 64) }
+  WordSet { numbers, bits }
 }
 
-fn count_shared(a: [Int], b: [Int]) -> Int {
+fn count_shared(a: WordSet, b: WordSet) -> Int {
+  if (a.bits & b.bits) == 0 { return 0 }
   var count = 0, in_b = 0
-  for word in a {
-    while in_b < b.size and b[in_b] < word { in_b += 1 }
-    if in_b < b.size and b[in_b] == word { count += 1 }
+  for word in a.numbers {
+    while in_b < b.numbers.size and b.numbers[in_b] < word { in_b += 1 }
+    if in_b < b.numbers.size and b.numbers[in_b] == word { count += 1 }
   }
 
   count
 }
 
-fn is_part_of(part: [Int], whole: [Int]) -> Bool {
-  not part.is_empty() and count_shared(part, whole) == part.size
+fn is_part_of(part: WordSet, whole: WordSet) -> Bool {
+  (part.bits & ~whole.bits) == 0
+    and not part.numbers.is_empty()
+    and count_shared(part, whole) == part.numbers.size
 }
 
 fn names_match(a: Words, b: Words) -> Bool {

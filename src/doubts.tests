@@ -108,3 +108,13 @@ test "files with other frames are passed over just while a usable one has the na
     if is_yes { job.confirmed.push(pair) } else { _ = job.rejected.add(pair) }
   }
 }
+
+test "words that share a bit are still told apart" {
+  var vocabulary = Map<Text, Int>()
+  for number in 0..=64 { vocabulary["w{number}"] = number }
+  (first, second) = (numbered("w0", edit vocabulary), numbered("w64", edit vocabulary))
+  both = numbered("w64 w0", edit vocabulary)
+  expect first.bits == second.bits
+  expect count_shared(first, second) == 0 and count_shared(both, both) == 2
+  expect is_part_of(first, both) and not is_part_of(both, first)
+}

@@ -1,4 +1,4 @@
-// Relinks two shoots of the largest size that's allowed, through the built server. It plays an
+// Relinks three shoots of the largest size that's allowed, through the built server. It plays an
 // editor who knows where every clip went, and kills the server partway.
 import exec
 import json { Json }
@@ -9,9 +9,10 @@ import web
 data Media is Json { path: Text, start_frame: Int, length: Int }
 data Use { scene: Text, start_frame: Int, length: Int }
 data Clip is Json { id: Text, media: Media, uses: List<Use> }
-data Question { clip: Clip, file: Media, settles: Int }
+data Offer { folder: Text, settles: Int }
+data Question { clip: Clip, file: Media, settles: Int, search: Offer? }
 data Progress is Json { linked: Int, question: Question? }
-data Answer is Json { clip: Text, file: Text, verdict: Text }
+data Answer is Json { clip: Text, file: Text, verdict: Text, search: Text? = none }
 data Row { clip: Text, new_path: Text? }
 data Table is Json { clips: List<Row> }
 data Scene { scene: Text }
@@ -72,6 +73,38 @@ fn make_shoot_by_time_of_day() -> Shoot {
   shoot
 }
 
+// Every card has the same 200 names. The takes were sorted into scene folders on three drives, and
+// gained a scene and a take in their names. Their proxies lie beside them, and all have backups.
+fn make_sorted_shoot() -> Shoot {
+  var shoot = Shoot {}
+  for at in 0..2_500 {
+    (name, start_frame, scene) = ("C{(at % 200 + 1).zero_pad(4)}", (at + 1) * 600, at * 7 % 331)
+    sorted = "Sc{scene}/Sc{scene}_T{at / 331 + 1}_{name}"
+    drive = "{["E", "F", "G"][scene % 3]}:/Film"
+    for folder in ["Cut", "Spare/Cut"] {
+      for extension in ["MP4", "mov"] {
+        shoot.files.push(Media {
+          path: "{drive}/{folder}/{sorted}.{extension}",
+          start_frame,
+          length: 500,
+        })
+      }
+    }
+
+    media = Media {
+      path: "/raid/A{(at / 200 + 1).zero_pad(3)}/{name}.MP4",
+      start_frame,
+      length: 500,
+    }
+
+    use = Use { scene: "{at}", start_frame: start_frame + 100, length: 50 }
+    shoot.clips.push(Clip { id: "{at}", media, uses: [use] })
+    shoot.truth["{at}"] = "{drive}/Cut/{sorted}.MP4"
+  }
+
+  shoot
+}
+
 // Starts the server, and waits until it says that it's ready.
 fn start() -> exec.Child {
   program = settings.program("PROGRAM") else panic("PROGRAM isn't set")
@@ -90,7 +123,7 @@ fn submit(api: web.Client, project: Str, shoot: Shoot) {
 
 fn confirm_next(api: web.Client, project: Str, shoot: Shoot) {
   before = api.get_json<Progress>("/projects/{project}/question")
-  Question { clip, file, settles } = before.question else panic("the questions ran out")
+  Question { clip, file, settles, .. } = before.question else panic("the questions ran out")
   if shoot.truth.get(clip.id) != file.path {
     panic("{file.path} was suggested for {clip.media.path}, to settle {settles}")
   }
@@ -129,6 +162,25 @@ fn answer_once_for_each_card(api: web.Client) {
   check_results(api, project, shoot)
 }
 
+fn search_once_for_each_drive(api: web.Client) {
+  project = api.post_json<Made>("/projects", `{"name":"Sorted"}`).id
+  shoot = make_sorted_shoot()
+  submit(api, project, shoot)
+  for _ in 0..3 {
+    before = api.get_json<Progress>("/projects/{project}/question")
+    Question { clip, file, search, .. } = before.question else panic("the questions ran out")
+    offer = search else panic("no search was offered")
+    answer = Answer { clip: clip.id, file: file.path, verdict: "confirm", search: offer.folder }
+    _ = api.post_json<Made>("/projects/{project}/answers", json.encode(answer))
+    after = api.get_json<Progress>("/projects/{project}/question")
+    if after.linked != before.linked + 1 + offer.settles {
+      panic("the search didn't settle what was promised")
+    }
+  }
+
+  check_results(api, project, shoot)
+}
+
 fn main() {
   url = settings.url("URL") else panic("URL isn't set")
   var api = web.Client { site: web.site(url) }, server = start()
@@ -144,6 +196,7 @@ fn main() {
   server = start()
   check_results(api, project, shoot)
   answer_once_for_each_card(api)
+  search_once_for_each_drive(api)
 
   // On Windows, :term is a kill.
   stopped = exec.stop(server, :term, 10s)
