@@ -67,11 +67,24 @@ pub fn Lists.new_answer(
   path: Str,
   folder: Str? = none,
 ) -> Answer {
-  // A listed match can always be rejected, and confirmed unless it's impossible.
+  // A listed match can always be rejected, and confirmed unless it's impossible. A search also
+  // needs a yes, a folder that isn't blank, and no obstacle.
   claim every pair: Match {
     if @clips.get(pair.clip)?.id == clip_id and @files.get(pair.file)?.path == path {
-      succeeds == (verdict is :reject or @can_link(pair))
-        and if succeeds { result.verdict == verdict and @applies(result, pair) }
+      succeeds
+          == ((verdict is :reject or @can_link(pair))
+            and if folder is some(given) {
+              verdict is :confirm
+                and paths.normalize(given).size > 0
+                and search.obstacle(
+                  given,
+                  Source(@clips[pair.clip].media),
+                  Source(@files[pair.file]),
+                ) is none
+            })
+        and if succeeds {
+          result.verdict == verdict and result.search == folder and @applies(result, pair)
+        }
     }
   }
 
@@ -192,6 +205,21 @@ pub fn Lists.job(self, answers: [Answer]) -> Job {
   claim result.confirmed
     == answers.filter(answer => answer.verdict is :confirm).filter_map(answer => @in_force(answer))
 
+  // So do their searches.
+  claim every pair, folder in result.searches {
+    any answer in answers {
+      answer.verdict is :confirm and @applies(answer, pair) and answer.search == folder
+    }
+  }
+
+  claim every answer in answers {
+    every pair: Match {
+      if answer.verdict is :confirm and answer.search is not none and @applies(answer, pair) {
+        result.searches.has(pair)
+      }
+    }
+  }
+
   claim if agree(answers) {
     every a in result.confirmed {
       every b in result.confirmed { (a.clip == b.clip) == (a.file == b.file) }
@@ -258,11 +286,7 @@ pub proof fn every_link_follows_from_an_answer(lists: Lists, answers: [Answer]) 
       every _, link in links {
         lists.says(answers, :confirm, link.taught_by)
           and (link.pair == link.taught_by
-            or linking.leads_to(
-              job.catalog,
-              linking.lesson_of(job.catalog, link.taught_by),
-              link.pair,
-            ))
+            or job.follows(linking.lesson_of(job.catalog, link.taught_by), link))
       }
     }
   }

@@ -4,6 +4,8 @@ import ./catalog { CardChange, Catalog, Match }
 import ./evidence
 import ./footage { Media }
 import ./learning
+import ./names
+import ./paths
 import ./pattern { Pattern }
 import ./search { Search }
 
@@ -85,6 +87,25 @@ spec fn accounts_for(catalog: Catalog, tolerance: Tolerance, pair: Match) -> Boo
 
 fn Job.search_of(self, confirmation: Match) -> Search? {
   Search(try @searches.get(confirmation), @catalog.found[confirmation.file])
+}
+
+// The link is to the only candidate of its own confirmation's search, and its card isn't in doubt.
+pub spec fn Job.is_searched_for(self, link: Link) -> Bool {
+  opaque
+  @search_of(link.taught_by) returns _
+    and @search_of(link.taught_by) is some(search)
+    and search.singles_out(@catalog, @rejected, link.pair)
+    and @catalog.shows_its_card(link.pair)
+}
+
+// Whether the link's confirmation, which teaches this lesson, leads to it with no help from
+// another.
+pub spec fn Job.follows(self, lesson: Lesson, link: Link) -> Bool {
+  if link.is_by_search {
+    @is_searched_for(link) and accounts_for(@catalog, lesson.tolerance, link.pair)
+  } else {
+    leads_to(@catalog, lesson, link.pair)
+  }
 }
 
 // What's left for inference: these clips, and every file but those.
@@ -179,6 +200,15 @@ fn Job.matches_by(self, lesson: Lesson, among: Unconfirmed) -> List<Match> {
   matches
 }
 
+// The search gives this match, and nothing rules it out.
+spec fn Job.turns_up(self, search: Search, tolerance: Tolerance, pair: Match) -> Bool {
+  opaque
+  search.singles_out(@catalog, @rejected, pair)
+    and @may_infer(pair, tolerance) returns _
+    and @may_infer(pair, tolerance)
+    and is_beyond_doubt(@catalog, pair)
+}
+
 // The matches that a search leads to, leaving out any that isn't safe on its own. A scene's folder
 // mixes cards, so no yes can vouch for a file whose card is in doubt.
 pub fn Job.matches_in(
@@ -187,6 +217,20 @@ pub fn Job.matches_in(
   tolerance: Tolerance,
   among: Unconfirmed,
 ) -> List<Match> {
+  claim every pair in result {
+    @is_safe_to_infer(pair)
+      and search.singles_out(@catalog, @rejected, pair)
+      and accounts_for(@catalog, tolerance, pair)
+      and @catalog.shows_its_card(pair)
+  }
+
+  claim every pair: Match {
+    result.has(pair)
+      == (among.clips.has(pair.clip)
+        and not among.taken_files.has(pair.file)
+        and @turns_up(search, tolerance, pair))
+  }
+
   search.matches(@catalog, @rejected, among.clips).filter(
     pair => not among.taken_files.has(pair.file)
       and @may_infer(pair, tolerance)
@@ -260,12 +304,26 @@ pub fn Job.leads_by(self, lesson: Lesson, among: Unconfirmed) -> List<Lead> {
   @matches_by(lesson, among).map(pair => Lead(@catalog, pair))
 }
 
-spec fn Job.teaches(self, confirmation: Match, pair: Match) -> Bool {
+spec fn Job.teaches_by_pattern(self, confirmation: Match, pair: Match) -> Bool {
   opaque
   @is_open(pair)
     and vouches_for(@catalog, confirmation, pair)
     and lesson_of(@catalog, confirmation) returns _
     and @suggests(lesson_of(@catalog, confirmation), pair)
+}
+
+spec fn Job.teaches_by_search(self, confirmation: Match, pair: Match) -> Bool {
+  opaque
+  @is_open(pair)
+    and lesson_of(@catalog, confirmation) returns _
+    and @search_of(confirmation) returns _
+    and @search_of(confirmation) is some(search)
+    and @turns_up(search, lesson_of(@catalog, confirmation).tolerance, pair)
+}
+
+spec fn Job.teaches(self, confirmation: Match, pair: Match) -> Bool {
+  opaque
+  @teaches_by_pattern(confirmation, pair) or @teaches_by_search(confirmation, pair)
 }
 
 // The match is there, and all that's ahead of it comes from these confirmations too.
@@ -287,9 +345,7 @@ pub fn Job.proposals(self) -> List<Link> {
     every pair in @confirmed { link.pair.file != pair.file }
   }
 
-  claim every link in result {
-    leads_to(@catalog, lesson_of(@catalog, link.taught_by), link.pair)
-  }
+  claim every link in result { @follows(lesson_of(@catalog, link.taught_by), link) }
 
   claim every link in result { @catalog.joins_no_new_cards(link.pair, link.taught_by) }
   claim every link in result {
@@ -308,21 +364,14 @@ pub fn Job.proposals(self) -> List<Link> {
   }
 
   unconfirmed = @unconfirmed()
-
-  // `waiting` has each lesson that's been tried, with those of its leads that no yes has released.
-  var proposals = List<Link>(), waiting = Map<Lesson, List<Lead>>()
-  var searched = Set<(Search, Tolerance)>()
+  var proposals = List<Link>(), waiting = Waiting(), searched = Searched()
   for done, taught_by in @confirmed {
     invariant every link in proposals { @confirmed[..done].has(link.taught_by) }
-    invariant every known, leads in waiting {
-      every lead in leads { @is_lead_of(known, lead) and @is_open(lead.pair) }
-    }
-
-    invariant every known, leads in waiting {
-      every pair: Match {
-        if @is_open(pair) and @suggests(known, pair) {
-          (any link in proposals { link.pair == pair }) or any lead in leads { lead.pair == pair }
-        }
+    invariant every link in proposals { @is_well_founded(link) }
+    invariant @has_only_leads(waiting)
+    invariant every pair: Match {
+      if @was_released(waiting, pair) or @was_turned_up(searched, pair) {
+        any link in proposals { link.pair == pair }
       }
     }
 
@@ -334,27 +383,122 @@ pub fn Job.proposals(self) -> List<Link> {
       }
     }
 
-    lesson = lesson_of(@catalog, taught_by)
-    if not waiting.has(lesson) { waiting[lesson] = @leads_by(lesson, unconfirmed) }
-    matches = @release(edit waiting[lesson], taught_by)
-    prove every pair in matches { @catalog.joins_no_new_cards(pair, taught_by) }
-    prove every pair in matches { @is_open(pair) and @teaches(taught_by, pair) }
+    added = @by_pattern(taught_by, unconfirmed, edit waiting)
+      + @by_search(taught_by, unconfirmed, edit searched)
+    prove every link in added { link.taught_by == taught_by and @is_well_founded(link) }
+    proposals.append(added)
     prove every pair: Match {
       if @teaches(taught_by, pair) {
-        matches.has(pair) or any link in proposals { link.pair == pair }
+        any link in proposals { link.pair == pair }
       }
-    }
-
-    proposals.append(matches.map(pair => Link { pair, taught_by }))
-
-    // Many confirmations may carry the same search, which only has to be run once.
-    if @search_of(taught_by) is some(search) and searched.add((search, lesson.tolerance)) {
-      found = @matches_in(search, lesson.tolerance, unconfirmed)
-      proposals.append(found.map(pair => Link { pair, taught_by, is_by_search: true }))
     }
   }
 
   proposals
+}
+
+// What `Job.proposals` claims of each link.
+spec fn Job.is_well_founded(self, link: Link) -> Bool {
+  opaque
+  Link { pair, taught_by, .. } = link
+  @is_safe_to_infer(pair)
+    and @is_open(pair)
+    and @teaches(taught_by, pair)
+    and lesson_of(@catalog, taught_by) returns _
+    and @follows(lesson_of(@catalog, taught_by), link)
+    and @catalog.joins_no_new_cards(pair, taught_by)
+    and (@catalog.shows_its_card(pair) or @catalog.share_a_card(pair.clip, taught_by.clip))
+    and if @catalog.adds_no_frame(taught_by) { @catalog.adds_no_frame(pair) }
+}
+
+spec fn Job.leaves_open(self, among: Unconfirmed) -> Bool {
+  opaque
+  every pair: Match {
+    @is_open(pair) == (among.clips.has(pair.clip) and not among.taken_files.has(pair.file))
+  }
+}
+
+// Each lesson that's been tried, with those of its leads that no yes has released.
+type Waiting = Map<Lesson, List<Lead>>
+
+spec fn Job.has_only_leads(self, waiting: Waiting) -> Bool {
+  opaque
+  every known, leads in waiting {
+    every lead in leads { @is_lead_of(known, lead) and @is_open(lead.pair) }
+  }
+}
+
+spec fn Job.was_released(self, waiting: Waiting, pair: Match) -> Bool {
+  opaque
+  @is_open(pair) and any known, leads in waiting {
+    @suggests(known, pair) and every lead in leads { lead.pair != pair }
+  }
+}
+
+// What a confirmation's pattern adds to the older ones' proposals.
+fn Job.by_pattern(self, taught_by: Match, among: Unconfirmed, edit waiting: Waiting) -> List<Link> {
+  proved require @leaves_open(among) and @has_only_leads(waiting)
+  claim @has_only_leads(waiting)
+  claim every link in result { link.taught_by == taught_by and @is_well_founded(link) }
+  claim every pair: Match {
+    if @teaches_by_pattern(taught_by, pair) or @was_released(waiting, pair) {
+      @was_released(old waiting, pair) or any link in result { link.pair == pair }
+    }
+  }
+
+  lesson = lesson_of(@catalog, taught_by)
+  if not waiting.has(lesson) { waiting[lesson] = @leads_by(lesson, among) }
+  prove @has_only_leads(waiting)
+  prove every pair: Match {
+    if @was_released(waiting, pair) { @was_released(old waiting, pair) }
+  }
+
+  spec tried = waiting
+  matches = @release(edit waiting[lesson], taught_by)
+  prove every pair in matches { leads_to(@catalog, lesson, pair) }
+  prove every pair in matches { @catalog.joins_no_new_cards(pair, taught_by) }
+  prove every pair in matches { @is_open(pair) and @teaches_by_pattern(taught_by, pair) }
+  prove every pair: Match {
+    if @was_released(waiting, pair) { @was_released(tried, pair) or matches.has(pair) }
+  }
+
+  prove every pair: Match {
+    if @teaches_by_pattern(taught_by, pair) { @was_released(tried, pair) or matches.has(pair) }
+  }
+
+  matches.map(pair => Link { pair, taught_by })
+}
+
+// The searches that have been run. Many confirmations may carry the same one.
+type Searched = Set<(Search, Tolerance)>
+
+spec fn Job.was_turned_up(self, searched: Searched, pair: Match) -> Bool {
+  opaque
+  @is_open(pair) and any (search, tolerance) in searched { @turns_up(search, tolerance, pair) }
+}
+
+// What a confirmation's search adds to the older ones' proposals.
+fn Job.by_search(
+  self,
+  taught_by: Match,
+  among: Unconfirmed,
+  edit searched: Searched,
+) -> List<Link> {
+  proved require @leaves_open(among)
+  claim every link in result { link.taught_by == taught_by and @is_well_founded(link) }
+  claim every pair: Match {
+    if @teaches_by_search(taught_by, pair) or @was_turned_up(searched, pair) {
+      @was_turned_up(old searched, pair) or any link in result { link.pair == pair }
+    }
+  }
+
+  search = @search_of(taught_by) else return []
+  tolerance = lesson_of(@catalog, taught_by).tolerance
+  if not searched.add((search, tolerance)) { return [] }
+  matches = @matches_in(search, tolerance, among)
+  prove every pair in matches { @catalog.joins_no_new_cards(pair, taught_by) }
+  prove every pair in matches { @is_open(pair) and @teaches_by_search(taught_by, pair) }
+  matches.map(pair => Link { pair, taught_by, is_by_search: true })
 }
 
 // Takes out the leads that follow from this confirmation, and returns their matches.
@@ -430,8 +574,7 @@ pub fn Job.links(self) -> Map<Size, Link> {
 
   // A link follows from the very confirmation that it names, so it can't outlive it.
   claim every _, link in result {
-    link.pair == link.taught_by
-      or leads_to(@catalog, lesson_of(@catalog, link.taught_by), link.pair)
+    link.pair == link.taught_by or @follows(lesson_of(@catalog, link.taught_by), link)
   }
 
   // A file that seems to be from another card is inferred only if the editor has joined those
@@ -507,4 +650,20 @@ pub fn Job.links(self) -> Map<Size, Link> {
   }
 
   links
+}
+
+// NOTES.md's three rules about searches.
+pub proof fn a_search_keeps_to_its_rules(job: Job, clip: Size) {
+  claim if job.links() returns links {
+    if links.get(clip) is some(link) and link.pair != link.taught_by and link.is_by_search {
+      job.searches.get(link.taught_by) is some(folder)
+        and job.catalog.expected.get(clip) is some(wanted)
+        and job.catalog.found.get(link.pair.file) is some(file)
+        and job.catalog.found.get(link.taught_by.file) is some(confirmed)
+        and Search(folder, confirmed).singles_out(job.catalog, job.rejected, link.pair)
+        and file.path.starts_with(paths.folder_prefix(folder))
+        and names.stands_in(wanted.name.bytes, file.name)
+        and job.catalog.shows_its_card(link.pair)
+    }
+  }
 }

@@ -17,13 +17,44 @@ fn is_in_word(name: Str, at: Int) -> Bool {
   name.bytes.decode_char(name.first_bytes(at).size) is some((char, _)) and is_letter_or_digit(char)
 }
 
+spec fn stands_at(name: [u8], file_name: Str, start: Int) -> Bool {
+  end = start + name.size
+  0 <= start < end <= file_name.size
+    and file_name.bytes[start..end] == name
+    and not is_in_word(file_name, start - 1)
+    and not is_in_word(file_name, end)
+}
+
+// The file's name contains this one, with no letter or digit touching either end.
+pub spec fn stands_in(name: [u8], file_name: Str) -> Bool {
+  opaque
+  any start in 0..file_name.size { stands_at(name, file_name, start) }
+}
+
 // The names that a file's name bears, if they have one of these sizes. Those are the stretches of
 // it that no letter or digit touches.
 pub fn borne_by(file_name: Str, sizes: [Size]) -> List<[u8]> {
+  claim every name in result { stands_in(name, file_name) }
+  claim every name: List<u8> {
+    if sizes.has(name.size) and stands_in(name, file_name) { result.has(name) }
+  }
+
   var borne = List<[u8]>()
   for start in 0..file_name.size {
+    invariant every name: List<u8> {
+      every earlier in 0..start {
+        if sizes.has(name.size) and stands_at(name, file_name, earlier) { borne.has(name) }
+      }
+    }
+
     if is_in_word(file_name, start - 1) { continue }
-    for size in sizes {
+    spec before = borne
+    for done, size in sizes {
+      invariant every name in before { borne.has(name) }
+      invariant every name: List<u8> {
+        if sizes[..done].has(name.size) and stands_at(name, file_name, start) { borne.has(name) }
+      }
+
       end = start + size
       if start < end <= file_name.size and not is_in_word(file_name, end) {
         borne.push(file_name.bytes[start..end])
@@ -35,5 +66,7 @@ pub fn borne_by(file_name: Str, sizes: [Size]) -> List<[u8]> {
 }
 
 pub fn bears(file_name: Str, clip_name: Str) -> Bool {
+  claim result == stands_in(clip_name.bytes, file_name)
+
   borne_by(file_name, [clip_name.size]).has(clip_name.bytes)
 }

@@ -22,6 +22,9 @@ pub fn extension(path: Str) -> Str { path[name_span(path).end..] }
 
 // Takes a folder as it was typed. Returns what the path of every file under it begins with.
 pub fn folder_prefix(folder: Str) -> Text {
+  claim result.ends_with("/")
+  claim result == normalize(folder) or result == normalize(folder) + "/"
+
   prefix = normalize(folder)
   if prefix.ends_with("/") { prefix } else { prefix + "/" }
 }

@@ -8,6 +8,10 @@ import ./paths
 pub type Obstacle = outside_folder | name_not_borne
 
 pub fn obstacle(folder: Str, clip: Source, file: Source) -> Obstacle? {
+  claim (result is none)
+    == (file.path.starts_with(paths.folder_prefix(folder))
+      and names.stands_in(clip.name.bytes, file.name))
+
   if not file.path.starts_with(paths.folder_prefix(folder)) { return :outside_folder }
   if not names.bears(file.name, clip.name) { return :name_not_borne }
   none
@@ -25,14 +29,50 @@ pub fn Search.reaches(self, file: Source) -> Bool {
   file.path.starts_with(@prefix) and paths.extension(file.path) == @extension
 }
 
+spec fn Search.could_give(self, catalog: Catalog, rejected: Set<Match>, pair: Match) -> Bool {
+  opaque
+  clip = catalog.expected.get(pair.clip) else return false
+  file = catalog.found.get(pair.file) else return false
+  file.path.starts_with(@prefix)
+    and names.stands_in(clip.name.bytes, file.name)
+    and paths.extension(file.path) == @extension
+    and catalog.can_link(pair)
+    and not rejected.has(pair)
+}
+
+spec fn is_exact(catalog: Catalog, pair: Match) -> Bool {
+  clip = catalog.expected.get(pair.clip) else return false
+  file = catalog.found.get(pair.file) else return false
+  evidence.same_frames(file, clip)
+}
+
+// The file is the clip's only candidate: if the search could give it another, then this one has the
+// clip's exact frames and that one doesn't.
+pub spec fn Search.singles_out(self, catalog: Catalog, rejected: Set<Match>, pair: Match) -> Bool {
+  opaque
+  @could_give(catalog, rejected, pair) and every other: Match {
+    if other.clip == pair.clip and other != pair and @could_give(catalog, rejected, other) {
+      is_exact(catalog, pair) and not is_exact(catalog, other)
+    }
+  }
+}
+
 // A match for each of these clips that has exactly one candidate. It isn't told which files are
 // linked, since a file counts even while it's another clip's.
 pub fn Search.matches(self, catalog: Catalog, rejected: Set<Match>, clips: [Size]) -> List<Match> {
+  claim every pair in result {
+    clips.has(pair.clip) and @singles_out(catalog, rejected, pair)
+  }
+
+  claim every pair: Match {
+    if clips.has(pair.clip) and @singles_out(catalog, rejected, pair) { result.has(pair) }
+  }
+
   bearers = @bearers_by_name(catalog)
   var matches = List<Match>()
   for clip in clips {
     files = bearers[catalog.expected[clip].name.bytes]
-    if only_candidate(catalog, rejected, clip, files) is some(file) {
+    if @only_candidate(catalog, rejected, clip, files) is some(file) {
       matches.push(Match { clip, file })
     }
   }
@@ -40,18 +80,52 @@ pub fn Search.matches(self, catalog: Catalog, rejected: Set<Match>, clips: [Size
   matches
 }
 
+spec fn Search.is_bearer(self, catalog: Catalog, name: [u8], at: Size) -> Bool {
+  opaque
+  catalog.found.get(at) is some(file) and @reaches(file) and names.stands_in(name, file.name)
+}
+
+spec fn Search.are_bearers(self, catalog: Catalog, name: [u8], files: [Size]) -> Bool {
+  opaque
+  every at: Size { files.has(at) == @is_bearer(catalog, name, at) }
+}
+
 // For each clip's name, the files within reach that bear it. One that bears it twice is there
 // twice.
 fn Search.bearers_by_name(self, catalog: Catalog) -> Map<List<u8>, List<Size>> {
+  claim every clip in catalog.expected {
+    result.get(clip.name.bytes) is some(files) and @are_bearers(catalog, clip.name.bytes, files)
+  }
+
   var bearers = Map<List<u8>, List<Size>>(), sizes = List<Size>()
-  for clip in catalog.expected {
+  for done, clip in catalog.expected {
+    invariant every listed in catalog.expected[..done] { bearers.has(listed.name.bytes) }
+    invariant every name, files in bearers { sizes.has(name.size) and files.is_empty() }
+
     bearers[clip.name.bytes] = []
     sizes.push_unique(clip.name.size)
   }
 
   for at, file in catalog.found {
+    invariant every listed in catalog.expected { bearers.has(listed.name.bytes) }
+    invariant every name, files in bearers {
+      sizes.has(name.size) and every other: Size {
+        files.has(other) == (other < at and @is_bearer(catalog, name, other))
+      }
+    }
+
     if not @reaches(file) { continue }
-    for name in names.borne_by(file.name, sizes) {
+    borne = names.borne_by(file.name, sizes)
+    for done, name in borne {
+      invariant every listed in catalog.expected { bearers.has(listed.name.bytes) }
+      invariant every known, files in bearers {
+        sizes.has(known.size) and every other: Size {
+          files.has(other)
+            == ((other < at and @is_bearer(catalog, known, other))
+              or (other == at and borne[..done].has(known)))
+        }
+      }
+
       if edit bearers.get(name) is some(files) { files.push(at) }
     }
   }
@@ -59,7 +133,20 @@ fn Search.bearers_by_name(self, catalog: Catalog) -> Map<List<u8>, List<Size>> {
   bearers
 }
 
-fn only_candidate(catalog: Catalog, rejected: Set<Match>, clip: Size, bearers: [Size]) -> Size? {
+fn Search.only_candidate(
+  self,
+  catalog: Catalog,
+  rejected: Set<Match>,
+  clip: Size,
+  bearers: [Size],
+) -> Size? {
+  proved require clip < catalog.expected.size
+    and @are_bearers(catalog, catalog.expected[clip].name.bytes, bearers)
+  claim if result is some(file) { @singles_out(catalog, rejected, Match { clip, file }) }
+  claim every pair: Match {
+    if pair.clip == clip and @singles_out(catalog, rejected, pair) { result == pair.file }
+  }
+
   usable = bearers.filter(file => {
     pair = Match { clip, file }
     catalog.is_possible(pair) and not rejected.has(pair)
@@ -67,6 +154,14 @@ fn only_candidate(catalog: Catalog, rejected: Set<Match>, clip: Size, bearers: [
 
   wanted = catalog.expected[clip].media
   exact = usable.filter(file => catalog.found[file].media.has_same_frames(wanted))
+  prove every file: Size {
+    usable.has(file) == @could_give(catalog, rejected, Match { clip, file })
+  }
+
+  prove every file: Size {
+    exact.has(file) == (usable.has(file) and is_exact(catalog, Match { clip, file }))
+  }
+
   candidates = if exact.is_empty() { usable } else { exact }
   first = try candidates.first()
   if candidates.all(file => file == first) { first } else { none }
