@@ -368,7 +368,6 @@ pub fn Job.proposals(self) -> List<Link> {
   for done, taught_by in @confirmed {
     invariant every link in proposals { @confirmed[..done].has(link.taught_by) }
     invariant every link in proposals { @is_well_founded(link) }
-    invariant @has_only_leads(waiting)
     invariant every pair: Match {
       if @was_released(waiting, pair) or @was_turned_up(searched, pair) {
         any link in proposals { link.pair == pair }

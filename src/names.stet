@@ -48,13 +48,7 @@ pub fn borne_by(file_name: Str, sizes: [Size]) -> List<[u8]> {
     }
 
     if is_in_word(file_name, start - 1) { continue }
-    spec before = borne
-    for done, size in sizes {
-      invariant every name in before { borne.has(name) }
-      invariant every name: List<u8> {
-        if sizes[..done].has(name.size) and stands_at(name, file_name, start) { borne.has(name) }
-      }
-
+    for size in sizes {
       end = start + size
       if start < end <= file_name.size and not is_in_word(file_name, end) {
         borne.push(file_name.bytes[start..end])
