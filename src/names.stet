@@ -31,36 +31,70 @@ pub spec fn stands_in(name: [u8], file_name: Str) -> Bool {
   any start in 0..file_name.size { stands_at(name, file_name, start) }
 }
 
-// The names that a file's name bears, if they have one of these sizes. Those are the stretches of
-// it that no letter or digit touches.
-pub fn borne_by(file_name: Str, sizes: [Size]) -> List<[u8]> {
-  claim every name in result { stands_in(name, file_name) }
-  claim every name: List<u8> {
-    if sizes.has(name.size) and stands_in(name, file_name) { result.has(name) }
+// Names to look for. Knowing their sizes by their first bytes, it tries few stretches of a file's
+// name.
+pub type Finder { names: Set<List<u8>>, sizes: Map<u8, List<Size>> }
+  claim every name in @names {
+    if name.size > 0 { @sizes.get(name[0]) is some(sizes) and sizes.has(name.size) }
   }
 
-  var borne = List<[u8]>()
-  for start in 0..file_name.size {
-    invariant every name: List<u8> {
+pub spec fn Finder.looks_for(self, name: [u8]) -> Bool { @names.has(name) }
+
+pub fn Finder.new() -> Finder { Finder { names: Set(), sizes: Map() } }
+
+pub fn Finder.add(edit self, name: Str) {
+  claim @looks_for(name.bytes)
+  claim every other: List<u8> {
+    if (old self).looks_for(other) { @looks_for(other) }
+  }
+
+  _ = @names.add(name.bytes)
+  if name.get(0) is some(first) { @sizes.get_or_insert(first, []).push_unique(name.size) }
+}
+
+// Those of the names that a file's name bears.
+pub fn Finder.borne_by(self, file_name: Str) -> List<List<u8>> {
+  claim every name: List<u8> {
+    result.has(name) == (@looks_for(name) and stands_in(name, file_name))
+  }
+
+  var borne = Set<List<u8>>()
+  for start, first in file_name.bytes {
+    invariant every name in borne { @names.has(name) and stands_in(name, file_name) }
+    invariant every name in @names {
       every earlier in 0..start {
-        if sizes.has(name.size) and stands_at(name, file_name, earlier) { borne.has(name) }
+        if stands_at(name, file_name, earlier) { borne.has(name) }
       }
+    }
+
+    prove every name in @names {
+      if stands_at(name, file_name, start) { name[0] == first }
     }
 
     if is_in_word(file_name, start - 1) { continue }
-    for size in sizes {
-      end = start + size
-      if start < end <= file_name.size and not is_in_word(file_name, end) {
-        borne.push(file_name.bytes[start..end])
+    sizes = @sizes.get(first) else continue
+    spec before = borne
+    for done, size in sizes {
+      invariant every name in borne { @names.has(name) and stands_in(name, file_name) }
+      invariant every name in before { borne.has(name) }
+      invariant every name in @names {
+        if sizes[..done].has(name.size) and stands_at(name, file_name, start) { borne.has(name) }
       }
+
+      end = start + size
+      if not (start < end <= file_name.size) or is_in_word(file_name, end) { continue }
+      stretch = file_name.bytes[start..end]
+      if @names.has(stretch) { _ = borne.add(stretch) }
     }
   }
 
-  borne
+  borne.keys()
 }
 
 pub fn bears(file_name: Str, clip_name: Str) -> Bool {
   claim result == stands_in(clip_name.bytes, file_name)
 
-  borne_by(file_name, [clip_name.size]).has(clip_name.bytes)
+  var finder = Finder()
+  finder.add(clip_name)
+  finder.borne_by(file_name).has(clip_name.bytes)
 }

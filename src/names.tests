@@ -17,3 +17,10 @@ expect not bears("a001-c002", "a001_c002")
 expect not bears("t5_dsc1", "_dsc1")
 expect not bears("c0003", "t5_c0003")
 expect not bears(each("", "a__b"), "")
+
+test "each name that a file bears is found once, even if they overlap or repeat" {
+  var finder = Finder()
+  for name in ["c1", "c1 c2", "c2", "c3", "-"] { finder.add(name) }
+  expect finder.borne_by("c1 c2 c1 {"-".repeat(900)}").map(name => name.utf8_lossy())
+    == ["c1", "c1 c2", "c2", "-"]
+}

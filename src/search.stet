@@ -90,36 +90,35 @@ spec fn Search.are_bearers(self, catalog: Catalog, name: [u8], files: [Size]) ->
   every at: Size { files.has(at) == @is_bearer(catalog, name, at) }
 }
 
-// For each clip's name, the files within reach that bear it. One that bears it twice is there
-// twice.
+// For each clip's name, the files within reach that bear it.
 fn Search.bearers_by_name(self, catalog: Catalog) -> Map<List<u8>, List<Size>> {
   claim every clip in catalog.expected {
     result.get(clip.name.bytes) is some(files) and @are_bearers(catalog, clip.name.bytes, files)
   }
 
-  var bearers = Map<List<u8>, List<Size>>(), sizes = List<Size>()
+  var bearers = Map<List<u8>, List<Size>>(), finder = names.Finder()
   for done, clip in catalog.expected {
     invariant every listed in catalog.expected[..done] { bearers.has(listed.name.bytes) }
-    invariant every name, files in bearers { sizes.has(name.size) and files.is_empty() }
+    invariant every name, files in bearers { finder.looks_for(name) and files.is_empty() }
 
     bearers[clip.name.bytes] = []
-    sizes.push_unique(clip.name.size)
+    finder.add(clip.name)
   }
 
   for at, file in catalog.found {
     invariant every listed in catalog.expected { bearers.has(listed.name.bytes) }
     invariant every name, files in bearers {
-      sizes.has(name.size) and every other: Size {
+      finder.looks_for(name) and every other: Size {
         files.has(other) == (other < at and @is_bearer(catalog, name, other))
       }
     }
 
     if not @reaches(file) { continue }
-    borne = names.borne_by(file.name, sizes)
+    borne = finder.borne_by(file.name)
     for done, name in borne {
       invariant every listed in catalog.expected { bearers.has(listed.name.bytes) }
       invariant every known, files in bearers {
-        sizes.has(known.size) and every other: Size {
+        finder.looks_for(known) and every other: Size {
           files.has(other)
             == ((other < at and @is_bearer(catalog, known, other))
               or (other == at and borne[..done].has(known)))
