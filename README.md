@@ -39,12 +39,33 @@ api $FILM/missing-scenes  # Scene 2.
 api -X DELETE $FILM/answers/$ANSWER  # Both links go.
 ```
 
+## Searching a folder
+No pattern describes footage that was sorted into scene folders, or that gained a scene and take in its
+name. If each file kept its clip's name, a yes can look for the rest in a folder, at any depth:
+
+```sh
+api -X PUT $FILM/files --json '{"files": [
+  {"path": "/cut/Sc1/A001_C0001.mov", "start_frame": 0, "length": 500},
+  {"path": "/cut/Sc1/Close/B001_C0001 good.mov", "start_frame": 0, "length": 500},
+  {"path": "/cut/Sc2/T5_C0002.mov", "start_frame": 0, "length": 900}]}'
+
+api $FILM/question   # A plain yes settles 0, but it offers "search": {"folder": "/cut/", "settles": 2}.
+api $FILM/answers --json \
+  '{"clip": "wide", "file": "/cut/Sc1/A001_C0001.mov", "verdict": "confirm", "search": "/cut"}'
+api $FILM/links.csv  # "close" and "boat" are inferred, with the pattern "search /cut".
+```
+
+A search keeps to the confirmed file's extension, and leaves a clip that has several candidates to you.
+NOTES.md has its rules. To add or change a search, withdraw the answer and give it again. You get 422
+if the confirmed file isn't under the folder (`outside_folder`) or doesn't bear its clip's name
+(`name_not_borne`), and 400 for a blank folder or a search on a rejection.
+
 ## Routes
 | Under /projects/:project | Does |
 |-|-|
 | `PUT`, `GET` /clips and /files | Replaces or shows a list. A clip's `media` and a file may also state their `card` |
-| `GET` /question | The next match to decide, its `pattern`, and how many others it `settles`. It's null when nothing is in doubt. `?skip=ID&skip=ID` passes over clips that you can't judge or know to be lost |
-| `POST`, `GET` /answers | Records a `confirm` or a `reject` of any match, asked about or not, or lists the answers |
+| `GET` /question | The next match to decide, its `pattern`, and how many others it `settles`. Its `search` is the folder that would settle the most, or null if none would settle more. The question is null when nothing is in doubt. `?skip=ID&skip=ID` passes over clips that you can't judge or know to be lost |
+| `POST`, `GET` /answers | Records a `confirm` or a `reject` of any match, asked about or not, or lists the answers. A `confirm` may have a folder to `search` |
 | `DELETE` /answers/:id | Withdraws an answer |
 | `GET` /links or /links.csv | Each clip's `status`, `new_path`, and the `confirmation` and `pattern` behind it. Add `frame_offset` to a position in the old file to get its position in the new one |
 | `GET` /missing-scenes | Each scene that uses an unlinked clip, with the frames that it lacks |
@@ -60,16 +81,18 @@ A project holds up to 2,500 clips, 10,000 files (8 MiB for each list), 10,000 an
 assistants, and a member edits up to 20 projects.
 
 It learns new drives and folders, dropped folders, prefixes, suffixes, extensions, parts that move
-between folder and name, and numbers that are padded differently or shifted. Names that were typed by
-hand, or that each gained their own scene and take, need an answer each. Files that state cards which
+between folder and name, and numbers that are padded differently or shifted. Files that were renamed by
+hand, and no longer bear their clips' names, need an answer each. Files that state cards which
 their clips' paths don't mention may need an answer for each card. Trimmed copies of clips with no
 timecode need an answer each, unless their paths or labels say which card they're from. With a timecode,
-those that don't say need an answer for each card, since the time of day repeats.
+those that don't say need an answer for each card, since the time of day repeats, and a search never
+links them.
 
 **Without stated cards, a namesake that the edit doesn't list can still be linked in a clip's place.**
-That can happen if it has the clip's exact frames. With other frames, it has to meet the rules for
-trimmed copies below: a yes to a clip from the same card leads to it, or its path seems to name the
-clip's card, as Tue/CamA does if the edit lists only one CamA. State cards in both lists to rule that out.
+That can happen, by a pattern or a search, if it has the clip's exact frames. With other frames, it
+has to meet the rules for trimmed copies below: a yes to a clip from the same card leads to it, or its
+path seems to name the clip's card, as Tue/CamA does if the edit lists only one CamA. State cards in
+both lists to rule that out.
 
 ## What's proved
 - **Frames.** Every link, confirmed or inferred, is to a file that has every frame that the edit uses,
@@ -86,13 +109,17 @@ clip's card, as Tue/CamA does if the edit lists only one CamA. State cards in bo
   If a card is known by a folder that's called like another listed card's, naming it also takes a
   folder that sets the two apart. If the confirmation behind a link is of a file that lies within its
   clip's frames, the linked file lies within its own clip's.
+- **Searches.** A file that a search links is under its folder, bears the clip's name, and is the clip's
+  only candidate. It has the clip's exact frames, or names its card. The rules above hold of it too. A
+  search leads to the only candidate of every unconfirmed clip that has one, though inference may still
+  hold it back. A yes is refused for its search only for the four reasons given above.
 - **Withdrawal.** Every link names a confirmation that's in force. Either it's that very match, or the
-  pattern learned from that confirmation alone turns the clip's path into the file's. So a link can't
-  outlast the last confirmation that leads to it.
+  pattern learned from that confirmation alone turns the clip's path into the file's, or that
+  confirmation's own search leads to it. So a link can't outlast the last confirmation that leads to it.
 - **Answers.** Links are worked out from just the project's stored lists and its stored answers that
   are in force, oldest first. A confirmed match is linked, a rejected one never is, and no two clips
   share a file. A confirmation is called impossible only if frames or stated cards rule it out.
-- **Plain copies.** Inference accepts a free file that's where a pattern puts a clip, if it has the
+- **Plain copies.** Inference accepts a free file that a pattern or a search leads to, if it has the
   clip's exact frames, no other clip has that name, nothing points to another card, and the editor
   hasn't rejected it.
 - **Two copies.** If inference accepts a file for just one clip, that clip is linked, by that
@@ -105,8 +132,9 @@ clip's card, as Tue/CamA does if the edit lists only one CamA. State cards in bo
   such project.
 
 ## Where the proofs stop
-- They start from a path's name and folders, less a file's mount point, a card's label once it's
-  normalized, and the folder that's taken for a clip's card. Working those out is only tested.
+- They start from a path's name, extension and folders, less a file's mount point, a card's label and a
+  search's folder once they're normalized, the folder that's taken for a clip's card, and which parts
+  of a name are letters or digits. Working those out is only tested.
 - They don't say that a learned pattern is a good one, or that inference accepts any but a plain copy.
 - They don't rule out every namesake that the edit doesn't list. The limit above says which can get through.
 - They cover the calls that return, and take the store's word for its rows and the order of its ids.
@@ -127,7 +155,11 @@ clip's card, as Tue/CamA does if the edit lists only one CamA. State cards in bo
   a trimmed copy does link its card's other copies.
 - Which matches are doubtful, including that no file with other frames is while a clip has a usable
   copy with its name and exact frames.
-- That a question settles as many as it says, and that no other doubtful match would settle more.
+- That a confirmation's pattern goes ahead of its search, and the `pattern` that a row shows. Links by
+  searches are compared with a plain version in src/linking.tests.
+- That a question and its search settle as many as they say, and that no other doubtful match, or other
+  folder for that match, would settle more.
 - Signing in, and that no reply to an outsider depends on what an editor has done.
 - Keeping data through crashes.
-- The largest shoots: test/run.stet relinks two, each of 2,500 clips among 10,000 files, in four answers.
+- The largest shoots: test/run.stet relinks three, each of 2,500 clips among 10,000 files, in at most
+  four answers. One of them was sorted into scene folders.
