@@ -46,19 +46,22 @@ name. If each file kept its clip's name, a yes can look for the rest in a folder
 ```sh
 api -X PUT $FILM/files --json '{"files": [
   {"path": "/cut/Sc1/A001_C0001.mov", "start_frame": 0, "length": 500},
-  {"path": "/cut/Sc1/Close/B001_C0001 good.mov", "start_frame": 0, "length": 500},
+  {"path": "/cut/Sc1/B001_C0001.mov", "start_frame": 0, "length": 500},
   {"path": "/cut/Sc2/T5_C0002.mov", "start_frame": 0, "length": 900}]}'
 
-api $FILM/question   # A plain yes settles 0, but it offers "search": {"folder": "/cut/", "settles": 2}.
+api $FILM/question   # A plain yes settles 1, but it offers "search": {"folder": "/cut/", "settles": 2}.
 api $FILM/answers --json \
   '{"clip": "wide", "file": "/cut/Sc1/A001_C0001.mov", "verdict": "confirm", "search": "/cut"}'
-api $FILM/links.csv  # "close" and "boat" are inferred, with the pattern "search /cut".
+api $FILM/links.csv  # "close" is inferred by the pattern, and "boat" by "search /cut".
 ```
 
 A search keeps to the confirmed file's extension, and leaves a clip that has several candidates to you.
-NOTES.md has its rules. To add or change a search, withdraw the answer and give it again. You get 422
-if the confirmed file isn't under the folder (`outside_folder`) or doesn't bear its clip's name
-(`name_not_borne`), and 400 for a blank folder or a search on a rejection.
+That includes two cards' namesakes with the same frames, even if their paths name the cards, unless both
+lists state them. NOTES.md has its rules.
+
+To add or change a search, withdraw the answer and give it again. You get 422 if the confirmed file
+isn't under the folder (`outside_folder`) or doesn't bear its clip's name (`name_not_borne`), and 400
+for a blank folder or a search on a rejection.
 
 ## Routes
 | Under /projects/:project | Does |

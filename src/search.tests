@@ -34,6 +34,10 @@ test "two candidates lead to neither, until one is rejected" {
   expect found_among(files, [0]) == 1
 }
 
+test "a card in a candidate's path doesn't rule it out" {
+  expect found_among([file("/cut/A/c1.mov"), file("/cut/B/c1.mov")]) is none
+}
+
 test "an exact copy is the only candidate beside trimmed ones, unless it's rejected" {
   files = [file("/cut/sc7/c1.mov", 5, 90), file("/cut/sc8/c1.mov")]
   expect found_among(files) == 1
