@@ -1,7 +1,9 @@
 # Notes
 
 ## Open questions about the spec
-None.
+- Does rule 8 cover a clip that's in place? It's taken to, since another card may be mounted where the
+  clip's was. So if a clip states a card that its path doesn't name, a file there that has other frames
+  and states no card waits for a yes.
 
 ## Rules that must always hold
 1. A file is never linked unless it covers every frame that my edit uses.
@@ -17,11 +19,20 @@ None.
 10. A search never chooses between two candidates for a clip.
 11. A search never links a file that's outside its folder, or that doesn't bear the clip's name.
 12. A search never links a file with other frames than its clip's, unless it names that clip's card.
+13. A clip is `in_place` only at its own path.
+14. No pattern or search moves a clip that's in place, or gives its file to another clip.
 
 ## Other rules
 - Frame numbers are the camera's own (timecode as a count of frames), at one rate for a clip and its
   file. So a copy whose numbering was reset doesn't cover its clip, and not even the editor can link it.
-- Nothing is linked until the editor has confirmed a match, even a file that hasn't moved.
+- A clip is in place, with no answer, if a file is listed at its path, spelled exactly the same, that the
+  editor could confirm and hasn't rejected. With other frames, the file has to name the clip's card.
+- If several clips have that very path, it's no more than a name. The file is then in place only for
+  one that it tells apart from all the rest, whatever the editor has said of those. A namesake at any
+  other path doesn't matter, and nor does it that the file only seems to be from another card.
+- A confirmation of a clip, or of its own file, keeps it from being in place while that's in force.
+- A clip that's in place teaches nothing, and contests no file. One that isn't, though a file is at its
+  path, is inferred and asked about like any other.
 - No two clips share a file. A subclip is listed as a use of its master clip.
 - A card is known by the optional `card`, or else by the clip's folders. Any folder that only one of
   two namesakes was in may tell them apart, even if it's a drive's name.
