@@ -109,7 +109,7 @@ pub spec fn Job.follows(self, lesson: Lesson, link: Link) -> Bool {
 }
 
 // What's left for inference: these clips, and every file but those.
-pub data Unconfirmed { clips: List<Size>, taken_files: Set<Size> }
+pub data Open { clips: List<Size>, taken_files: Set<Size> }
 
 // Neither the clip nor the file has been confirmed.
 spec fn Job.is_open(self, pair: Match) -> Bool {
@@ -118,7 +118,7 @@ spec fn Job.is_open(self, pair: Match) -> Bool {
     and every taken in @confirmed { taken.clip != pair.clip and taken.file != pair.file }
 }
 
-pub fn Job.unconfirmed(self) -> Unconfirmed {
+pub fn Job.still_open(self) -> Open {
   claim every pair in @confirmed { result.taken_files.has(pair.file) }
   claim every file in result.taken_files {
     any pair in @confirmed { pair.file == file }
@@ -135,7 +135,7 @@ pub fn Job.unconfirmed(self) -> Unconfirmed {
     if not taken_clips.has(clip) { clips.push(clip) }
   }
 
-  Unconfirmed { clips, taken_files: Set.of(@confirmed.map(pair => pair.file)) }
+  Open { clips, taken_files: Set.of(@confirmed.map(pair => pair.file)) }
 }
 
 pub spec fn Job.is_safe_to_infer(self, pair: Match) -> Bool {
@@ -158,7 +158,7 @@ spec fn Job.suggests(self, lesson: Lesson, pair: Match) -> Bool {
 }
 
 // The matches that a lesson leads to, leaving out any that isn't safe on its own.
-fn Job.matches_by(self, lesson: Lesson, among: Unconfirmed) -> List<Match> {
+fn Job.matches_by(self, lesson: Lesson, among: Open) -> List<Match> {
   claim every pair in result {
     @is_safe_to_infer(pair) and not among.taken_files.has(pair.file)
   }
@@ -211,12 +211,7 @@ spec fn Job.turns_up(self, search: Search, tolerance: Tolerance, pair: Match) ->
 
 // The matches that a search leads to, leaving out any that isn't safe on its own. A scene's folder
 // mixes cards, so no yes can vouch for a file whose card is in doubt.
-pub fn Job.matches_in(
-  self,
-  search: Search,
-  tolerance: Tolerance,
-  among: Unconfirmed,
-) -> List<Match> {
+pub fn Job.matches_in(self, search: Search, tolerance: Tolerance, among: Open) -> List<Match> {
   claim every pair in result {
     @is_safe_to_infer(pair)
       and search.singles_out(@catalog, @rejected, pair)
@@ -288,7 +283,7 @@ spec fn Job.is_lead_of(self, lesson: Lesson, lead: Lead) -> Bool {
     and (lead.is_card_in_doubt or @catalog.shows_its_card(lead.pair))
 }
 
-pub fn Job.leads_by(self, lesson: Lesson, among: Unconfirmed) -> List<Lead> {
+pub fn Job.leads_by(self, lesson: Lesson, among: Open) -> List<Lead> {
   claim every lead in result {
     @is_lead_of(lesson, lead)
       and among.clips.has(lead.pair.clip)
@@ -363,7 +358,7 @@ pub fn Job.proposals(self) -> List<Link> {
     }
   }
 
-  unconfirmed = @unconfirmed()
+  open = @still_open()
   var proposals = List<Link>(), waiting = Waiting(), searched = Searched()
   for done, taught_by in @confirmed {
     invariant every link in proposals { @confirmed[..done].has(link.taught_by) }
@@ -382,8 +377,7 @@ pub fn Job.proposals(self) -> List<Link> {
       }
     }
 
-    added = @by_pattern(taught_by, unconfirmed, edit waiting)
-      + @by_search(taught_by, unconfirmed, edit searched)
+    added = @by_pattern(taught_by, open, edit waiting) + @by_search(taught_by, open, edit searched)
     prove every link in added { link.taught_by == taught_by and @is_well_founded(link) }
     proposals.append(added)
     prove every pair: Match {
@@ -410,7 +404,7 @@ spec fn Job.is_well_founded(self, link: Link) -> Bool {
     and if @catalog.adds_no_frame(taught_by) { @catalog.adds_no_frame(pair) }
 }
 
-spec fn Job.leaves_open(self, among: Unconfirmed) -> Bool {
+spec fn Job.leaves_open(self, among: Open) -> Bool {
   opaque
   every pair: Match {
     @is_open(pair) == (among.clips.has(pair.clip) and not among.taken_files.has(pair.file))
@@ -435,7 +429,7 @@ spec fn Job.was_released(self, waiting: Waiting, pair: Match) -> Bool {
 }
 
 // What a confirmation's pattern adds to the older ones' proposals.
-fn Job.by_pattern(self, taught_by: Match, among: Unconfirmed, edit waiting: Waiting) -> List<Link> {
+fn Job.by_pattern(self, taught_by: Match, among: Open, edit waiting: Waiting) -> List<Link> {
   proved require @leaves_open(among) and @has_only_leads(waiting)
   claim @has_only_leads(waiting)
   claim every link in result { link.taught_by == taught_by and @is_well_founded(link) }
@@ -477,12 +471,7 @@ spec fn Job.was_turned_up(self, searched: Searched, pair: Match) -> Bool {
 }
 
 // What a confirmation's search adds to the older ones' proposals.
-fn Job.by_search(
-  self,
-  taught_by: Match,
-  among: Unconfirmed,
-  edit searched: Searched,
-) -> List<Link> {
+fn Job.by_search(self, taught_by: Match, among: Open, edit searched: Searched) -> List<Link> {
   proved require @leaves_open(among)
   claim every link in result { link.taught_by == taught_by and @is_well_founded(link) }
   claim every pair: Match {

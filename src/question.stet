@@ -29,15 +29,15 @@ pub fn next_question(job: Job, links: Map<Size, Link>, skipped: Set<Text> = Set(
     teachers.get_or_insert(linking.lesson_of(job.catalog, doubt.pair), []).push(doubt)
   }
 
-  unconfirmed = job.unconfirmed()
+  open = job.still_open()
   current = Bids(job.proposals().map(link => link.pair))
   (lessons, file_hashes) = (teachers.keys(), sieve.file_hashes(job.catalog))
 
   // Patterns from one shape share a sieve. A tie still goes to the lesson that came first.
   by_shape = List.filled_by(lessons.size, at => at).group_by(at => copy lessons[at].pattern.from)
-  var best: Question? = none, best_at = 0, promising = copy unconfirmed
+  var best: Question? = none, best_at = 0, promising = copy open
   for shape, group in by_shape {
-    shared_sieve = Sieve(job.catalog, shape, unconfirmed.clips)
+    shared_sieve = Sieve(job.catalog, shape, open.clips)
     for at in group {
       lesson = lessons[at]
       promising.clips = shared_sieve.clips_for(lesson.pattern.to, file_hashes)
@@ -63,8 +63,8 @@ pub fn next_question(job: Job, links: Map<Size, Link>, skipped: Set<Text> = Set(
 fn best_offer(job: Job, question: Question, current: Bids, links: Map<Size, Link>) -> Offer? {
   asked = question.doubt.pair
   (clip, file) = (job.catalog.expected[asked.clip], job.catalog.found[asked.file])
-  (lesson, unconfirmed) = (linking.lesson_of(job.catalog, asked), job.unconfirmed())
-  by_pattern = job.leads_by(lesson, unconfirmed)
+  (lesson, open) = (linking.lesson_of(job.catalog, asked), job.still_open())
+  by_pattern = job.leads_by(lesson, open)
 
   var best: Offer? = none, files_reached = 0
   for folder in paths.enclosing_folders(file.media.path) {
@@ -76,7 +76,7 @@ fn best_offer(job: Job, question: Question, current: Bids, links: Map<Size, Link
     if count == files_reached { continue }
     files_reached = count
 
-    by_search = job.matches_in(wider, lesson.tolerance, unconfirmed)
+    by_search = job.matches_in(wider, lesson.tolerance, open)
       .map(pair => Lead { pair, is_card_in_doubt: false })
     added = (by_search + copy by_pattern).group_by(lead => lead.pair.file)
     settles = count_settled(job.catalog, asked, current, added, links)
