@@ -280,13 +280,15 @@ pub proof fn no_two_clips_share_a_file(lists: Lists, answers: [Answer], a: Size,
 }
 
 // Withdrawing an answer leaves it out of `answers`, so a link that only it led to can't remain.
-pub proof fn every_link_follows_from_an_answer(lists: Lists, answers: [Answer]) {
+pub proof fn every_link_is_in_place_or_follows_from_an_answer(lists: Lists, answers: [Answer]) {
   claim if lists.job(answers) returns job {
     if job.links() returns links {
       every _, link in links {
-        lists.says(answers, :confirm, link.taught_by)
-          and (link.pair == link.taught_by
-            or job.follows(linking.lesson_of(job.catalog, link.taught_by), link))
+        match link.taught_by {
+          some(yes) => lists.says(answers, :confirm, yes)
+            and (link.pair == yes or job.follows(linking.lesson_of(job.catalog, yes), link))
+          none => job.is_in_place(link.pair)
+        }
       }
     }
   }

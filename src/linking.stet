@@ -8,6 +8,7 @@ import ./names
 import ./paths
 import ./pattern { Pattern }
 import ./search { Search }
+import ./unmoved
 
 // The lists, and the answers that apply to them. `confirmed` goes from the oldest. `searches` has
 // the folder of each confirmation that carries one, as the editor gave it.
@@ -36,8 +37,13 @@ pub data Tolerance { leeway: Leeway, card_change: CardChange? }
 // What a confirmation teaches. If it has a search, that has the same tolerance as its pattern.
 pub data Lesson { pattern: Pattern, tolerance: Tolerance }
 
-// `taught_by` is the confirmed match that this one follows from, or itself if it's confirmed.
-pub data Link { pair: Match, taught_by: Match, is_by_search: Bool = false }
+// `taught_by` is the confirmed match that this one follows from, itself if it's confirmed, or none
+// if the clip is in place.
+pub data Link { pair: Match, taught_by: Match?, is_by_search: Bool = false }
+
+spec fn Link.is_from(self, confirmations: [Match]) -> Bool {
+  @taught_by is some(yes) and confirmations.has(yes)
+}
 
 pub fn lesson_of(catalog: Catalog, pair: Match) -> Lesson {
   claim result.pattern
@@ -92,8 +98,9 @@ fn Job.search_of(self, confirmation: Match) -> Search? {
 // The link is to the only candidate of its own confirmation's search, and its card isn't in doubt.
 pub spec fn Job.is_searched_for(self, link: Link) -> Bool {
   opaque
-  @search_of(link.taught_by) returns _
-    and @search_of(link.taught_by) is some(search)
+  link.taught_by is some(yes)
+    and @search_of(yes) returns _
+    and @search_of(yes) is some(search)
     and search.singles_out(@catalog, @rejected, link.pair)
     and @catalog.shows_its_card(link.pair)
 }
@@ -108,34 +115,64 @@ pub spec fn Job.follows(self, lesson: Lesson, link: Link) -> Bool {
   }
 }
 
+// Neither the clip nor the file has been confirmed.
+spec fn Job.is_unconfirmed(self, pair: Match) -> Bool {
+  every taken in @confirmed { taken.clip != pair.clip and taken.file != pair.file }
+}
+
+// The clip hasn't moved, and no answer says otherwise.
+pub spec fn Job.is_in_place(self, pair: Match) -> Bool {
+  opaque
+  unmoved.holds_of(@catalog, pair) and not @rejected.has(pair) and @is_unconfirmed(pair)
+}
+
+fn Job.in_place(self) -> List<Match> {
+  claim every pair: Match { result.has(pair) == @is_in_place(pair) }
+
+  clips = Set.of(@confirmed.map(pair => pair.clip))
+  files = Set.of(@confirmed.map(pair => pair.file))
+  unmoved.matches(@catalog)
+    .filter(pair => not (@rejected.has(pair) or clips.has(pair.clip) or files.has(pair.file)))
+}
+
+// The match goes ahead of every pattern and search.
+spec fn Job.is_fixed(self, pair: Match) -> Bool { @confirmed.has(pair) or @is_in_place(pair) }
+
 // What's left for inference: these clips, and every file but those.
 pub data Open { clips: List<Size>, taken_files: Set<Size> }
 
-// Neither the clip nor the file has been confirmed.
+// Neither the clip nor the file is confirmed or in place.
 spec fn Job.is_open(self, pair: Match) -> Bool {
   opaque
-  pair.clip < @catalog.clips.size
-    and every taken in @confirmed { taken.clip != pair.clip and taken.file != pair.file }
+  pair.clip < @catalog.clips.size and every taken: Match {
+    if @is_fixed(taken) { taken.clip != pair.clip and taken.file != pair.file }
+  }
 }
 
 pub fn Job.still_open(self) -> Open {
-  claim every pair in @confirmed { result.taken_files.has(pair.file) }
+  claim every pair: Match {
+    if @is_fixed(pair) { result.taken_files.has(pair.file) }
+  }
+
   claim every file in result.taken_files {
-    any pair in @confirmed { pair.file == file }
+    any pair: Match { @is_fixed(pair) and pair.file == file }
   }
 
   claim every clip: Size {
     result.clips.has(clip)
-      == (clip < @catalog.clips.size and every pair in @confirmed { pair.clip != clip })
+      == (clip < @catalog.clips.size and every pair: Match {
+        if @is_fixed(pair) { pair.clip != clip }
+      })
   }
 
-  taken_clips = Set.of(@confirmed.map(pair => pair.clip))
+  fixed = @in_place() + @confirmed
+  taken_clips = Set.of(fixed.map(pair => pair.clip))
   var clips = List<Size>()
   for clip in 0..@catalog.clips.size {
     if not taken_clips.has(clip) { clips.push(clip) }
   }
 
-  Open { clips, taken_files: Set.of(@confirmed.map(pair => pair.file)) }
+  Open { clips, taken_files: Set.of(fixed.map(pair => pair.file)) }
 }
 
 pub spec fn Job.is_safe_to_infer(self, pair: Match) -> Bool {
@@ -324,34 +361,28 @@ spec fn Job.teaches(self, confirmation: Match, pair: Match) -> Bool {
 // The match is there, and all that's ahead of it comes from these confirmations too.
 spec fn is_proposed_by(proposals: [Link], pair: Match, confirmations: [Match]) -> Bool {
   any at in 0..proposals.size {
-    proposals[at].pair == pair
-      and every ahead in 0..=at { confirmations.has(proposals[ahead].taught_by) }
+    proposals[at].pair == pair and every ahead in 0..=at { proposals[ahead].is_from(confirmations) }
   }
 }
 
 // All that the confirmations suggest for the other clips and files, from the oldest confirmation.
 // Each one's pattern goes ahead of its search.
 pub fn Job.proposals(self) -> List<Link> {
-  claim every link in result {
-    @is_safe_to_infer(link.pair) and @confirmed.has(link.taught_by)
-  }
+  claim every link in result { @is_safe_to_infer(link.pair) and link.is_from(@confirmed) }
 
   claim every link in result {
     every pair in @confirmed { link.pair.file != pair.file }
   }
 
-  claim every link in result { @follows(lesson_of(@catalog, link.taught_by), link) }
-
-  claim every link in result { @catalog.joins_no_new_cards(link.pair, link.taught_by) }
   claim every link in result {
-    @catalog.shows_its_card(link.pair) or @catalog.share_a_card(link.pair.clip, link.taught_by.clip)
+    link.taught_by is some(yes)
+      and @follows(lesson_of(@catalog, yes), link)
+      and @catalog.joins_no_new_cards(link.pair, yes)
+      and (@catalog.shows_its_card(link.pair) or @catalog.share_a_card(link.pair.clip, yes.clip))
+      and (if @catalog.adds_no_frame(yes) { @catalog.adds_no_frame(link.pair) })
+      and @teaches(yes, link.pair)
   }
 
-  claim every link in result {
-    if @catalog.adds_no_frame(link.taught_by) { @catalog.adds_no_frame(link.pair) }
-  }
-
-  claim every link in result { @teaches(link.taught_by, link.pair) }
   claim every age, confirmation in @confirmed {
     every pair: Match {
       if @teaches(confirmation, pair) { is_proposed_by(result, pair, @confirmed[..age + 1]) }
@@ -361,7 +392,7 @@ pub fn Job.proposals(self) -> List<Link> {
   open = @still_open()
   var proposals = List<Link>(), waiting = Waiting(), searched = Searched()
   for done, taught_by in @confirmed {
-    invariant every link in proposals { @confirmed[..done].has(link.taught_by) }
+    invariant every link in proposals { link.is_from(@confirmed[..done]) }
     invariant every link in proposals { @is_well_founded(link) }
     invariant every pair: Match {
       if @was_released(waiting, pair) or @was_turned_up(searched, pair) {
@@ -393,7 +424,8 @@ pub fn Job.proposals(self) -> List<Link> {
 // What `Job.proposals` claims of each link.
 spec fn Job.is_well_founded(self, link: Link) -> Bool {
   opaque
-  Link { pair, taught_by, .. } = link
+  pair = link.pair
+  taught_by = link.taught_by else return false
   @is_safe_to_infer(pair)
     and @is_open(pair)
     and @teaches(taught_by, pair)
@@ -554,33 +586,53 @@ spec fn Job.is_uncontested(self, pair: Match) -> Bool {
 
 // Each linked clip's link. A clip with several copies gets the one that was learned of first.
 pub fn Job.links(self) -> Map<Size, Link> {
-  claim every clip, link in result { link.pair.clip == clip and @confirmed.has(link.taught_by) }
-  claim every _, link in result { @confirmed.has(link.pair) or @is_safe_to_infer(link.pair) }
+  claim every clip, link in result { link.pair.clip == clip }
+  claim every _, link in result {
+    match link.taught_by {
+      some(yes) =>
+        @confirmed.has(yes) and (@confirmed.has(link.pair) or @is_safe_to_infer(link.pair))
+      none => @is_in_place(link.pair)
+    }
+  }
+
   claim every pair in @confirmed {
     result.get(pair.clip) is some(link) and @confirmed.has(link.pair)
   }
 
+  // No pattern or search moves a clip that's in place, or gives its file to another clip.
+  claim every pair: Match {
+    if @is_in_place(pair) {
+      result.get(pair.clip) is some(own)
+        and own.taught_by is none
+        and every clip, link in result { clip == pair.clip or link.pair.file != pair.file }
+    }
+  }
+
   // A link follows from the very confirmation that it names, so it can't outlive it.
   claim every _, link in result {
-    link.pair == link.taught_by or @follows(lesson_of(@catalog, link.taught_by), link)
+    if link.taught_by is some(yes) { link.pair == yes or @follows(lesson_of(@catalog, yes), link) }
   }
 
   // A file that seems to be from another card is inferred only if the editor has joined those
   // cards.
   claim every _, link in result {
-    link.pair == link.taught_by or @catalog.joins_no_new_cards(link.pair, link.taught_by)
+    if link.taught_by is some(yes) {
+      link.pair == yes or @catalog.joins_no_new_cards(link.pair, yes)
+    }
   }
 
   // A file with other frames names its clip's card, or follows from a yes to a clip from that card.
   claim every _, link in result {
     link.pair == link.taught_by
       or @catalog.shows_its_card(link.pair)
-      or @catalog.share_a_card(link.pair.clip, link.taught_by.clip)
+      or (link.taught_by is some(yes) and @catalog.share_a_card(link.pair.clip, yes.clip))
   }
 
   // A yes to a trimmed copy never links a file that has a frame its clip never had.
   claim every _, link in result {
-    if @catalog.adds_no_frame(link.taught_by) { @catalog.adds_no_frame(link.pair) }
+    if link.taught_by is some(yes) and @catalog.adds_no_frame(yes) {
+      @catalog.adds_no_frame(link.pair)
+    }
   }
 
   // Inference never puts two clips on one file, whatever they're called.
@@ -595,22 +647,23 @@ pub fn Job.links(self) -> Map<Size, Link> {
   claim every age, confirmation in @confirmed {
     every pair: Match {
       if @teaches(confirmation, pair) and @is_uncontested(pair) {
-        result.get(pair.clip) is some(link) and @confirmed[..age + 1].has(link.taught_by)
+        result.get(pair.clip) is some(link) and link.is_from(@confirmed[..age + 1])
       }
     }
   }
 
   var links = Map<Size, Link>()
   for pair in @confirmed { links[pair.clip] = Link { pair, taught_by: pair } }
+  for pair in @in_place() { links[pair.clip] = Link { pair, taught_by: none } }
 
   // This keeps the proof quick.
-  prove every clip, link in links { link.pair.clip == clip and @confirmed.has(link.pair) }
+  prove every clip, link in links { link.pair.clip == clip and @is_fixed(link.pair) }
 
   proposals = @proposals()
   contested = contested_files(proposals)
-  spec confirmed_links = links
+  spec fixed_links = links
   prove every link in proposals { @is_open(link.pair) }
-  prove every link in proposals { not confirmed_links.has(link.pair.clip) } by {
+  prove every link in proposals { not fixed_links.has(link.pair.clip) } by {
     unfold @is_open(link.pair)
   }
 
@@ -621,12 +674,11 @@ pub fn Job.links(self) -> Map<Size, Link> {
   for done, link in proposals {
     invariant every clip, made in links {
       made.pair.clip == clip
-        and @confirmed.has(made.taught_by)
-        and (made.pair == made.taught_by
+        and (fixed_links.get(clip) == made
           or (proposals.has(made) and not contested.has(made.pair.file)))
     }
 
-    invariant every clip, made in links { confirmed_links.has(clip) or proposals[..done].has(made) }
+    invariant every clip, made in links { fixed_links.has(clip) or proposals[..done].has(made) }
     invariant every at in 0..done {
       contested.has(proposals[at].pair.file)
         or (links.get(proposals[at].pair.clip) is some(made) and proposals[..at + 1].has(made))
@@ -644,10 +696,11 @@ pub fn Job.links(self) -> Map<Size, Link> {
 pub proof fn a_search_keeps_to_its_rules(job: Job, clip: Size) {
   claim if job.links() returns links {
     if links.get(clip) is some(link) and link.pair != link.taught_by and link.is_by_search {
-      job.searches.get(link.taught_by) is some(folder)
+      link.taught_by is some(yes)
+        and job.searches.get(yes) is some(folder)
         and job.catalog.expected.get(clip) is some(wanted)
         and job.catalog.found.get(link.pair.file) is some(file)
-        and job.catalog.found.get(link.taught_by.file) is some(confirmed)
+        and job.catalog.found.get(yes.file) is some(confirmed)
         and Search(folder, confirmed).singles_out(job.catalog, job.rejected, link.pair)
         and file.path.starts_with(paths.folder_prefix(folder))
         and names.stands_in(wanted.name.bytes, file.name)

@@ -9,7 +9,7 @@ fn linked_paths(job: Job) -> List<Text> {
   found
 }
 
-test "nothing is linked until a match is confirmed, and then the rest follow" {
+test "no moved clip is linked until a match is confirmed, and then the rest follow" {
   (clips, files) = ([file("/old/A.mp4"), file("/old/B.mp4")], [file(`E:\a.mov`), file(`E:\b.mov`)])
   expect linked_paths(job_of(clips, files)) == ["", ""]
   expect linked_paths(job_of(clips, files, [(0, 0)])) == [`E:\a.mov`, `E:\b.mov`]
@@ -282,8 +282,9 @@ test "after each withdrawal, every link follows from one remaining confirmation 
   while not job.confirmed.is_empty() {
     _ = job.confirmed.remove(Sim.below(job.confirmed.size))
     for clip, link in job.links() {
-      expect job.confirmed.has(link.taught_by)
-      pattern = lesson_of(job.catalog, link.taught_by).pattern
+      yes = link.taught_by else panic("every clip was moved")
+      expect job.confirmed.has(yes)
+      pattern = lesson_of(job.catalog, yes).pattern
       expect pattern.apply(job.catalog.expected[clip].path)
         == job.catalog.found[link.pair.file].path
     }
@@ -395,7 +396,8 @@ fn plain_links(job: Job) -> Map<Size, Link> {
   }
 
   proposed.retain(link => {
-    Link { pair, taught_by, is_by_search } = link
+    Link { pair, is_by_search, .. } = link
+    taught_by = link.taught_by else panic("a confirmation proposed it")
     is_vouched_for = not is_by_search and job.catalog.are_from_one_card(pair.clip, taught_by.clip)
     job.confirmed.all(yes => yes.clip != pair.clip and yes.file != pair.file)
       and job.may_infer(pair, lesson_of(job.catalog, taught_by).tolerance)

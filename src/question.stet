@@ -106,8 +106,8 @@ fn Bids.clips_for(self, file: Size) -> [Size] { @clips_by_file.get(file) else re
 fn Bids.files_for(self, clip: Size) -> [Size] { @files_by_clip.get(clip) else return [] }
 
 // Foresees what `Job.links` would add. A yes can only decide a file that it bids for, or
-// one that its clip stops contesting, since it changes no search's candidates. `added` has its
-// leads, by their files.
+// one that its clip stops contesting, since it changes no search's candidates, and no clip's being
+// in place. `added` has its leads, by their files.
 fn count_settled(
   catalog: Catalog,
   confirmed: Match,

@@ -4,10 +4,10 @@ import ./catalog { Catalog, Match }
 import ./footage { Clip }
 import ./linking { Link }
 
-pub type Status = confirmed | inferred | unlinked
+pub type Status = in_place | confirmed | inferred | unlinked
 
 // `frame_offset` turns a position in the old file into the same picture's position in the new one.
-// `confirmation` is the id of the answer that the link follows from.
+// `confirmation` is the id of the answer that the link follows from, unless it's in place.
 pub data Row is Csv {
   clip: Text,
   old_path: Text,
@@ -33,8 +33,11 @@ spec fn explains(row: Row, catalog: Catalog, link: Link?, answer_ids: Map<Match,
   file = catalog.found.get(made.pair.file) else return false
   row.status is not :unlinked
     and (row.status is :confirmed) == (made.pair == made.taught_by)
-    and row.confirmation is some(id)
-    and answer_ids.get(made.taught_by) == id
+    and (row.status is :in_place) == (made.taught_by is none)
+    and match made.taught_by {
+      some(yes) => row.confirmation is some(id) and answer_ids.get(yes) == id
+      none => row.confirmation is none and row.pattern is none
+    }
     and row.frame_offset is some(offset)
     and file.media.start_frame + offset == clip.media.start_frame
 }
@@ -60,14 +63,18 @@ pub fn relinking_table(
     var row = Row { clip: clip.id, old_path: clip.media.path }
     if links.get(at) is some(link) {
       file = catalog.found[link.pair.file].media
-      row.status = if link.taught_by == link.pair { :confirmed } else { :inferred }
       row.new_path = file.path
       row.frame_offset = clip.media.start_frame - file.start_frame
-      row.confirmation = answer_ids[link.taught_by]
-      row.pattern = if link.is_by_search {
-        "search {searches[link.taught_by]}"
+      if link.taught_by is some(yes) {
+        row.status = if yes == link.pair { :confirmed } else { :inferred }
+        row.confirmation = answer_ids[yes]
+        row.pattern = if link.is_by_search {
+          "search {searches[yes]}"
+        } else {
+          linking.lesson_of(catalog, yes).pattern.describe()
+        }
       } else {
-        linking.lesson_of(catalog, link.taught_by).pattern.describe()
+        row.status = :in_place
       }
     }
 
