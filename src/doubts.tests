@@ -1,4 +1,4 @@
-import ./samples { file, Labeled, job_of, on_card }
+import ./samples { as_is_or_respelled, file, Labeled, job_of, on_card }
 
 fn suggested(job: Job) -> List<Text> {
   doubtful_matches(job, job.links())
@@ -95,7 +95,8 @@ test "files with other frames are passed over just while a usable one has the na
   files: [Labeled; 12],
   says_yes: [Bool; 6],
 ) {
-  var job = job_of(clips.map(drawn => drawn.media()), files.map(drawn => drawn.media()))
+  found = as_is_or_respelled(files.map(drawn => drawn.media()))
+  var job = job_of(clips.map(drawn => drawn.media()), found)
   for is_yes in says_yes {
     links = job.links()
     doubts = doubtful_matches(job, links)

@@ -356,6 +356,31 @@ test "a second search of one folder finds more if its yes has another extension 
   expect job.links()[2].taught_by == second
 }
 
+test "a clip that's in place doesn't contest the file that a pattern leads it to" {
+  clips = [file("/a/x1"), file("/b/y2"), file("/a/x3"), file("/b/y3")]
+  files = [file("/new/1"), file("/new/2"), file("/new/3"), clips[2]]
+  expect linked_paths(job_of(clips, files, [(0, 0), (1, 1)]))
+    == ["/new/1", "/new/2", "/a/x3", "/new/3"]
+}
+
+test "a file that's in place is still a search's candidate for another clip, but is never taken" {
+  clips = [file("/o/c0"), file("/o/c1"), file("/n/y/c1 ok")]
+  files = [file("/n/x/c0"), clips[2], file("/n/z/c1")]
+  expect linked_paths(searching(clips, files[..each(2, 3)])) == ["/n/x/c0", "", "/n/y/c1 ok"]
+}
+
+test "an answer about one card's clip doesn't put another's in place at the path that both had" {
+  own = file("/Volumes/Untitled/c1")
+  var job = job_of([on_card("A", own), on_card("B", own)], [own, file("/spare/dawn")])
+  if each(true, false) {
+    job.confirmed.push(Match { clip: 0, file: 1 })
+  } else {
+    _ = job.rejected.add(Match { clip: 0, file: 0 })
+  }
+
+  expect not job.links().has(1)
+}
+
 // A plain version of NOTES.md's rule for candidates, for the paths that `sorted_job` makes.
 fn plain_candidates(job: Job, yes: Match, clip: Size) -> List<Match> {
   folder = (job.searches.get(yes) else return []).lower_ascii()
@@ -376,8 +401,24 @@ fn plain_candidates(job: Job, yes: Match, clip: Size) -> List<Match> {
   if exact.is_empty() { candidates } else { exact }
 }
 
+// The confirmed matches, and those in place. Each clip that `sorted_job` makes has a path of its
+// own, which names its card.
+fn plain_fixed_links(job: Job) -> List<Link> {
+  var links = job.confirmed.map(pair => Link { pair, taught_by: pair })
+  for clip, wanted in job.catalog.clips {
+    at = job.catalog.found.find_where(found => found.media.path == wanted.media.path) else continue
+    pair = Match { clip, file: at }
+    if job.allows(pair) and job.confirmed.all(yes => yes.clip != clip and yes.file != at) {
+      links.push(Link { pair, taught_by: none })
+    }
+  }
+
+  links
+}
+
 // Tries each confirmation on every match, by its pattern and then by its search.
 fn plain_links(job: Job) -> Map<Size, Link> {
+  fixed = plain_fixed_links(job)
   var proposed = List<Link>()
   for yes in job.confirmed {
     lesson = lesson_of(job.catalog, yes)
@@ -399,12 +440,12 @@ fn plain_links(job: Job) -> Map<Size, Link> {
     Link { pair, is_by_search, .. } = link
     taught_by = link.taught_by else panic("a confirmation proposed it")
     is_vouched_for = not is_by_search and job.catalog.are_from_one_card(pair.clip, taught_by.clip)
-    job.confirmed.all(yes => yes.clip != pair.clip and yes.file != pair.file)
+    fixed.all(taken => taken.pair.clip != pair.clip and taken.pair.file != pair.file)
       and job.may_infer(pair, lesson_of(job.catalog, taught_by).tolerance)
       and (is_vouched_for or not job.catalog.leaves_card_in_doubt(pair))
   })
 
-  var links = Map.of(job.confirmed, pair => (pair.clip, Link { pair, taught_by: pair }))
+  var links = Map.of(fixed, link => (link.pair.clip, link))
   for link in proposed {
     if proposed.all(other => other.pair.file != link.pair.file or other.pair == link.pair) {
       _ = links.get_or_insert(link.pair.clip, link)
@@ -417,7 +458,7 @@ fn plain_links(job: Job) -> Map<Size, Link> {
 test "through confirmations, searches and rejections, the links agree with a plain version" (
   sorted: [Sorted; 16],
 ) {
-  var job = sorted_job(sorted)
+  var job = sorted_job(sorted, sorted[..each(0, 4)])
   for at, found in job.catalog.found {
     clip = job.catalog.expected.find_where(listed => found.name.contains(listed.name)) else continue
     pair = Match { clip, file: at }

@@ -718,6 +718,7 @@ type Step =
   | recut(ClipNumber, Cut)
   | recopy(ClipNumber, Drive, Condition)
   | recopy_all(Condition)
+  | bring_all_home(Condition)
   | crash
 
 // An editor's project on the server, and the model that it should agree with.
@@ -744,7 +745,9 @@ fn Session.play(edit self, step: Step) {
       asked = @editor.get("{@project}/question")
       if asked.json_at("question") == "null" { return }
       number = asked.text_at("question.clip.id").to_int() else panic("ids are numbers")
-      drive: Drive = if asked.text_at("question.file.path").contains("one") { :one } else { :two }
+      path = asked.text_at("question.file.path")
+      drive = Drive.all.first_where(drive => place_of(number, drive).path() == path)
+        else panic("{path} can't be clip {number}")
       expect @give(number, drive, verdict) == 201
     }
     :withdraw(choice) => if not @model.answers.is_empty() {
@@ -760,10 +763,14 @@ fn Session.play(edit self, step: Step) {
       @submit()
     }
     :recopy_all(condition) => {
-      for drive in Drive.all {
+      for drive in [Drive.one, Drive.two] {
         for number in @model.listed() { @model.conditions[place_of(number, drive)] = condition }
       }
 
+      @submit()
+    }
+    :bring_all_home(condition) => {
+      for number in @model.listed() { @model.conditions[place_of(number, :home)] = condition }
       @submit()
     }
     :crash => {
@@ -785,7 +792,10 @@ fn Session.compare(self) {
   var missing = List<Text>()
   for at, number in @model.listed() {
     status = links.text_at("clips.{at}.status")
-    if @model.source_of(number) is some(given) {
+    if @model.is_in_place(number) {
+      expect status == "in_place"
+      expect links.text_at("clips.{at}.new_path") == place_of(number, :home).path()
+    } else if @model.source_of(number) is some(given) {
       expect status == if given.clip == number { "confirmed" } else { "inferred" }
       expect links.text_at("clips.{at}.new_path") == place_of(number, given.place.drive).path()
       expect links.text_at("clips.{at}.confirmation") == given.id

@@ -1,6 +1,7 @@
 // A plain version of NOTES.md's rules, for one small shoot. It calls none of the service's code.
 // Clips 0 to 2 are from card A, and clip 3 is a namesake of clip 0 from card B, with equal frames.
-// Clip 4 is from card C, which was read where A was. Each name may have been copied to two drives.
+// Clip 4 is from card C, which was read where A was. Each name may have been copied to two drives,
+// and may be back at home, where A and C were read.
 import ./answer { Verdict }
 import ./footage { Clip, Media, Use }
 
@@ -8,7 +9,7 @@ pub type ClipNumber = Int where 0 <= it < 5
 const cards: List<Text> = ["A", "A", "A", "B", "C"]
 const names = [0, 1, 2, 0, 3]
 
-pub type Drive = one | two
+pub type Drive = one | two | home
 pub data Place { drive: Drive, name: Int }
 
 // A wide cut uses frames that a trimmed copy lacks.
@@ -25,9 +26,14 @@ pub data Model {
 }
 
 pub fn place_of(clip: ClipNumber, drive: Drive) -> Place { Place { drive, name: names[clip] } }
-pub fn Place.path(self) -> Text { "/{@drive}/C{@name}.mov" }
 
-fn Model.condition(self, place: Place) -> Condition { @conditions.get(place) else :whole }
+pub fn Place.path(self) -> Text {
+  if @drive is :home { "/oldA/C{@name}.mp4" } else { "/{@drive}/C{@name}.mov" }
+}
+
+fn Model.condition(self, place: Place) -> Condition {
+  @conditions.get(place) else if place.drive is :home { :lost } else { :whole }
+}
 
 table Condition.length(self) -> Int {
   :trimmed => 95
@@ -99,19 +105,34 @@ pub fn Model.give(edit self, id: Str, clip: ClipNumber, place: Place, verdict: V
   201
 }
 
-// The confirmation that links the clip. The clip's file is on that confirmation's drive.
+// No path names a card, so a file at home needs its clip's exact frames.
+pub fn Model.is_in_place(self, clip: ClipNumber) -> Bool {
+  home = place_of(clip, :home)
+  is_overruled = @answers.any(given => {
+    (same_clip, same_file) = (given.clip == clip, given.place == home)
+    @is_in_force(given)
+      and if given.verdict is :confirm { same_clip or same_file } else { same_clip and same_file }
+  })
+
+  clip != 3 and @condition(home) is :whole and not is_overruled
+}
+
+// The confirmation that links a clip that isn't in place. The clip's file is on that confirmation's
+// drive.
 pub fn Model.source_of(self, clip: ClipNumber) -> Given? {
   in_force = @answers.filter(given => @is_in_force(given))
   confirmations = in_force.filter(given => given.verdict is :confirm)
   if confirmations.first_where(given => given.clip == clip) is some(own) { return own }
 
-  // Only a name could say which of the namesakes a file is.
-  if clip == 3 or (clip == 0 and @cuts[3] is not :unlisted) { return none }
+  // Away from home, only a name could say which of the namesakes a file is.
+  if clip == 3 { return none }
+  has_namesake = clip == 0 and @cuts[3] is not :unlisted
 
   for teacher in confirmations.filter(given => given.clip != 3) {
     place = place_of(clip, teacher.place.drive)
     length = @condition(place).length()
     is_ruled_out = confirmations.any(given => given.place == place)
+      or (has_namesake and place.drive is not :home)
       or in_force.any(given => given.clip == clip and given.place == place)
       or (length != 100 and (teacher.length == 100 or cards[teacher.clip] != cards[clip]))
       or (length > 100 and teacher.length < 100)

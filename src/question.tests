@@ -1,4 +1,4 @@
-import ./samples { Drawn, file, Labeled, job_of, Sorted, sorted_job }
+import ./samples { as_is_or_respelled, Drawn, file, Labeled, job_of, Sorted, sorted_job }
 import ./shoot { Take }
 
 fn ask(job: Job) -> Question {
@@ -116,8 +116,8 @@ test "each question settles what it says, and no other doubt would settle more" 
   files: [Drawn; 9],
   says_yes: [Bool; 6],
 ) {
-  job = job_of(clips.map(drawn => drawn.media()), files.map(drawn => drawn.media()))
-  check_questions(job, says_yes)
+  found = as_is_or_respelled(files.map(drawn => drawn.media()))
+  check_questions(job_of(clips.map(drawn => drawn.media()), found), says_yes)
 }
 
 test "a question also settles the most when cards are stated" (
@@ -125,8 +125,8 @@ test "a question also settles the most when cards are stated" (
   files: [Labeled; 9],
   says_yes: [Bool; 6],
 ) {
-  job = job_of(clips.map(drawn => drawn.media()), files.map(drawn => drawn.media()))
-  check_questions(job, says_yes)
+  found = as_is_or_respelled(files.map(drawn => drawn.media()))
+  check_questions(job_of(clips.map(drawn => drawn.media()), found), says_yes)
 }
 
 test "a question also settles the most when trimmed copies wait for a yes to their own card" (
@@ -141,6 +141,7 @@ test "while searches are in force, a question and its offer settle what they say
   says_yes: [Bool; 6],
   takes_offer: [Bool; 6],
 ) {
-  check_questions(sorted_job(sorted), says_yes, takes_offer)
-  check_questions(sorted_job(sorted), [true; 6], [true; 6])
+  job = sorted_job(sorted, sorted[..each(0, 4)])
+  check_questions(job, says_yes, takes_offer)
+  check_questions(job, [true; 6], [true; 6])
 }

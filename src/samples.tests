@@ -39,6 +39,12 @@ pub fn Labeled.media(self) -> Media {
   on_card(["AA", "bb", "zz"][@card else return @drawn.media()], @drawn.media())
 }
 
+// Drawn files are often at drawn clips' paths. Respelled, they leave every clip to inference.
+pub fn as_is_or_respelled(files: [Media]) -> List<Media> {
+  slash = each("/", `\`)
+  files.map(found => Media { ..found, path: found.path.replace("/", slash) })
+}
+
 // A clip from one of two cards, and what became of a copy that was sorted by hand. Names repeat,
 // one file may bear two of them, and the folders nest.
 pub data Sorted {
@@ -62,7 +68,10 @@ fn Sorted.sorted_copy(self) -> Media {
   file(folder + name.replace("#", "{@number}"), start_frame, length + [0, 0, 0, -2, 2][@frames])
 }
 
-pub fn sorted_job(shoot: [Sorted]) -> Job {
+// Each of `left` also has a file at its own path, with the frames of its copy.
+pub fn sorted_job(shoot: [Sorted], left: [Sorted] = []) -> Job {
   clips = Set.of(shoot.map(item => item.original())).keys()
-  job_of(clips, Map.of(shoot, item => (item.sorted_copy().path, item.sorted_copy())).values())
+  files = shoot.map(item => item.sorted_copy())
+    + left.map(item => Media { ..item.sorted_copy(), path: item.original().path })
+  job_of(clips, Map.of(files, found => (found.path, found)).values())
 }
