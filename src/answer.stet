@@ -6,6 +6,7 @@ import ./footage { Clip, Label, Media, Mismatch }
 import ./linking { Job }
 import ./paths
 import ./search { Obstacle }
+import ./unmoved
 
 pub type Verdict = confirm | reject
 pub Verdict is Json
@@ -292,4 +293,35 @@ pub proof fn every_link_is_in_place_or_follows_from_an_answer(lists: Lists, answ
       }
     }
   }
+}
+
+pub proof fn a_clip_is_in_place_only_at_its_own_path(lists: Lists, answers: [Answer], clip: Size) {
+  claim if lists.job(answers).links() returns links {
+    if links.get(clip) is some(link) and link.taught_by is none {
+      lists.clips.get(clip) is some(wanted)
+        and lists.files.get(link.pair.file) is some(file)
+        and file.path == wanted.media.path
+    }
+  }
+}
+
+// Whatever the editor says of other clips and files, one that's just as it was stays where it is.
+pub proof fn a_healthy_clip_is_left_alone(lists: Lists, answers: [Answer], pair: Match) {
+  require lists.can_link(pair)
+  require is_as_seen(lists.clips[pair.clip].media, lists.files[pair.file])
+  require every other, rival in lists.clips {
+    other == pair.clip or rival.media.path != lists.files[pair.file].path
+  }
+
+  require not lists.says(answers, :reject, pair)
+  require every other: Match {
+    if lists.says(answers, :confirm, other) { other.clip != pair.clip and other.file != pair.file }
+  }
+
+  claim if lists.job(answers).links() returns links {
+    links.get(pair.clip) is some(link) and link.pair == pair and link.taught_by is none
+  }
+
+  prove if lists.job(answers) returns job { unmoved.holds_of(job.catalog, pair) }
+  prove if lists.job(answers) returns job { job.is_in_place(pair) }
 }

@@ -128,7 +128,13 @@ pub spec fn Job.is_in_place(self, pair: Match) -> Bool {
 
 fn Job.in_place(self) -> List<Match> {
   claim every pair: Match { result.has(pair) == @is_in_place(pair) }
+  claim every a in result {
+    every b in result {
+      if a.file == b.file { a == b }
+    }
+  }
 
+  proof unmoved.a_file_has_one_owner(@catalog)
   clips = Set.of(@confirmed.map(pair => pair.clip))
   files = Set.of(@confirmed.map(pair => pair.file))
   unmoved.matches(@catalog)
@@ -591,7 +597,7 @@ pub fn Job.links(self) -> Map<Size, Link> {
     match link.taught_by {
       some(yes) =>
         @confirmed.has(yes) and (@confirmed.has(link.pair) or @is_safe_to_infer(link.pair))
-      none => @is_in_place(link.pair)
+      none => @is_in_place(link.pair) and not link.is_by_search
     }
   }
 
@@ -658,12 +664,29 @@ pub fn Job.links(self) -> Map<Size, Link> {
 
   // This keeps the proof quick.
   prove every clip, link in links { link.pair.clip == clip and @is_fixed(link.pair) }
+  prove every pair: Match {
+    if @is_in_place(pair) { links.get(pair.clip) is some(own) and own.taught_by is none }
+  }
+
+  prove every pair: Match {
+    if @is_in_place(pair) {
+      every clip, link in links { clip == pair.clip or link.pair.file != pair.file }
+    }
+  }
 
   proposals = @proposals()
   contested = contested_files(proposals)
   spec fixed_links = links
   prove every link in proposals { @is_open(link.pair) }
   prove every link in proposals { not fixed_links.has(link.pair.clip) } by {
+    unfold @is_open(link.pair)
+  }
+
+  prove every link in proposals {
+    every taken: Match {
+      if @is_fixed(taken) { taken.file != link.pair.file }
+    }
+  } by {
     unfold @is_open(link.pair)
   }
 
@@ -678,6 +701,7 @@ pub fn Job.links(self) -> Map<Size, Link> {
           or (proposals.has(made) and not contested.has(made.pair.file)))
     }
 
+    invariant every clip, made in fixed_links { links.get(clip) == made }
     invariant every clip, made in links { fixed_links.has(clip) or proposals[..done].has(made) }
     invariant every at in 0..done {
       contested.has(proposals[at].pair.file)

@@ -1,6 +1,6 @@
 // Finds the files that are still at their clips' own paths.
 import ./catalog { Catalog, Match }
-import ./evidence
+import ./evidence { Source }
 
 // The file is listed at the clip's very path, and could be its own. Cards take turns at one mount
 // point, so the path doesn't vouch for other frames, or choose between two clips that had it.
@@ -22,11 +22,13 @@ pub spec fn holds_of(catalog: Catalog, pair: Match) -> Bool {
 pub fn matches(catalog: Catalog) -> List<Match> {
   claim every pair: Match { result.has(pair) == holds_of(catalog, pair) }
 
-  var clips_by_path = Map<Text, List<Size>>()
-  for at, clip in catalog.expected { clips_by_path.get_or_insert(clip.media.path, []).push(at) }
-
+  clips_by_path = index_by_path(catalog.expected)
   var matches = List<Match>()
   for file, found in catalog.found {
+    invariant every pair: Match {
+      matches.has(pair) == (pair.file < file and holds_of(catalog, pair))
+    }
+
     clips = clips_by_path.get(found.media.path) else continue
     if owner_among(catalog, file, clips) is some(clip) { matches.push(Match { clip, file }) }
   }
@@ -34,8 +36,29 @@ pub fn matches(catalog: Catalog) -> List<Match> {
   matches
 }
 
-// Takes all the clips that had the file's path.
+spec fn are_all_at(path: Str, clips: [Source], group: [Size]) -> Bool {
+  every at: Size {
+    group.has(at) == (at < clips.size and clips[at].media.path == path)
+  }
+}
+
+fn index_by_path(clips: [Source]) -> Map<Text, List<Size>> {
+  claim every clip in clips { result.has(clip.media.path) }
+  claim every path, group in result { are_all_at(path, clips, group) }
+
+  var by_path = Map<Text, List<Size>>()
+  for at, clip in clips { by_path.get_or_insert(clip.media.path, []).push(at) }
+  by_path
+}
+
 fn owner_among(catalog: Catalog, file: Size, clips: [Size]) -> Size? {
+  proved require file < catalog.found.size
+    and are_all_at(catalog.found[file].media.path, catalog.expected, clips)
+  claim if result is some(clip) { holds_of(catalog, Match { clip, file }) }
+  claim every pair: Match {
+    if pair.file == file and holds_of(catalog, pair) { result == pair.clip }
+  }
+
   for clip in clips {
     pair = Match { clip, file }
     is_told_apart = clips.all(
@@ -52,4 +75,23 @@ fn owner_among(catalog: Catalog, file: Size, clips: [Size]) -> Size? {
   }
 
   none
+}
+
+pub proof fn a_file_has_one_owner(catalog: Catalog) {
+  claim every a: Match {
+    every b: Match {
+      if holds_of(catalog, a) and holds_of(catalog, b) and a.file == b.file { a == b }
+    }
+  }
+}
+
+// Two cards were read at one mount point. A file there isn't given to either on its path alone.
+pub proof fn a_shared_path_is_not_enough(catalog: Catalog, pair: Match, other: Size) {
+  require holds_of(catalog, pair), other != pair.clip, other < catalog.expected.size
+
+  claim catalog.expected.get(pair.clip) is some(clip)
+    and catalog.found.get(pair.file) is some(file)
+    and if catalog.expected[other].media.path == clip.media.path {
+      evidence.has_grounds(file, clip, catalog.expected[other])
+    }
 }
