@@ -1,4 +1,4 @@
-// Relinks three shoots of the largest size that's allowed, through the built server. It plays an
+// Relinks four shoots of the largest size that's allowed, through the built server. It plays an
 // editor who knows where every clip went, and kills the server partway.
 import exec
 import json { Json }
@@ -105,6 +105,30 @@ fn make_sorted_shoot() -> Shoot {
   shoot
 }
 
+// One card in five went offline, and every take has three backups.
+fn make_partly_lost_shoot() -> Shoot {
+  var shoot = Shoot {}
+  for at in 0..2_500 {
+    take_path = "A{(at / 50 + 1).zero_pad(3)}/C{(at % 50 + 1).zero_pad(4)}.MP4"
+    media = Media { path: "/raid/{take_path}", start_frame: 0, length: 100 + at * 37 % 900 }
+    is_lost = at / 50 % 5 == 0
+    if not is_lost { shoot.files.push(media) }
+    for drive in ["spare", "shuttle", "vault"] {
+      shoot.files.push(Media { ..media, path: "/{drive}/{take_path}" })
+    }
+
+    use = Use { scene: "{at}", start_frame: 20, length: 40 }
+    shoot.truth["{at}"] = if is_lost { "/spare/{take_path}" } else { media.path }
+    shoot.clips.push(Clip { id: "{at}", media, uses: [use] })
+  }
+
+  for at in shoot.files.size..10_000 {
+    shoot.files.push(Media { path: "/raid/Sound/T{at}.wav", start_frame: at * 1000, length: 500 })
+  }
+
+  shoot
+}
+
 // Starts the server, and waits until it says that it's ready.
 fn start() -> exec.Child {
   program = settings.program("PROGRAM") else panic("PROGRAM isn't set")
@@ -181,6 +205,18 @@ fn search_once_for_each_drive(api: web.Client) {
   check_results(api, project, shoot)
 }
 
+fn answer_once_for_the_lost_cards(api: web.Client) {
+  project = api.post_json<Made>("/projects", `{"name":"Partly lost"}`).id
+  shoot = make_partly_lost_shoot()
+  submit(api, project, shoot)
+  if api.get_json<Progress>("/projects/{project}/question").linked != 2_000 {
+    panic("the clips that haven't moved aren't linked")
+  }
+
+  confirm_next(api, project, shoot)
+  check_results(api, project, shoot)
+}
+
 fn main() {
   url = settings.url("URL") else panic("URL isn't set")
   var api = web.Client { site: web.site(url) }, server = start()
@@ -197,6 +233,7 @@ fn main() {
   check_results(api, project, shoot)
   answer_once_for_each_card(api)
   search_once_for_each_drive(api)
+  answer_once_for_the_lost_cards(api)
 
   // On Windows, :term is a kill.
   stopped = exec.stop(server, :term, 10s)
