@@ -1,9 +1,9 @@
 # Relink the Missing Footage
 
 An HTTP service that reconnects a film edit to its moved and renamed clips. Give it the clips that
-the edit expects and the files that you found. It asks about one match at a time, learns a pattern
-from each yes, and links the other clips that follow it. You get a relinking table, and the scenes
-that are still missing pictures.
+the edit expects and the files that you found. It leaves the clips that haven't moved where they are.
+For the rest, it asks about one match at a time, learns a pattern from each yes, and links the other
+clips that follow it. You get a relinking table, and the scenes that are still missing pictures.
 
 ## Running it
 `stet run` serves it at 127.0.0.1:8080 and keeps its data in data/. Set HOST, PORT or DATA to change
@@ -39,6 +39,24 @@ api $FILM/missing-scenes  # Scene 2.
 api -X DELETE $FILM/answers/$ANSWER  # Both links go.
 ```
 
+## Clips that haven't moved
+When a file is listed at a clip's own path, spelled exactly the same, the clip is linked to it at once,
+with the status `in_place`. Its row has a `new_path` and a `frame_offset`, but no `confirmation` or
+`pattern`. It makes no scene missing, you aren't asked about it or its file, and it teaches nothing.
+
+No pattern or search moves it, so a yes to a lost clip's backup leaves it alone. You can still confirm
+it as that file or another, confirm its file for another clip, or reject the match. Your answer wins
+until you withdraw it.
+
+A file at a clip's own path isn't in place if:
+- it lacks a frame that the edit uses, or it and the clip state different cards.
+- another clip has that very path, and neither frames nor a card say whose the file is.
+- it has other frames and doesn't name the clip's card, as when the clip states A001 and the file at
+  /Volumes/Untitled/C0001.MP4 states nothing.
+
+Otherwise the path is trusted. So another card's take that now lies at that path can be linked in the
+clip's place, unless both lists state their cards.
+
 ## Searching a folder
 No pattern describes footage that was sorted into scene folders, or that gained a scene and take in its
 name. If each file kept its clip's name, a yes can look for the rest in a folder, at any depth:
@@ -70,7 +88,7 @@ for a blank folder or a search on a rejection.
 | `GET` /question | The next match to decide, its `pattern`, and how many others it `settles`. Its `search` is the folder that would settle the most, or null if none would settle more. The question is null when nothing is in doubt. `?skip=ID&skip=ID` passes over clips that you can't judge or know to be lost |
 | `POST`, `GET` /answers | Records a `confirm` or a `reject` of any match, asked about or not, or lists the answers. A `confirm` may have a folder to `search` |
 | `DELETE` /answers/:id | Withdraws an answer |
-| `GET` /links or /links.csv | Each clip's `status`, `new_path`, and the `confirmation` and `pattern` behind it. Add `frame_offset` to a position in the old file to get its position in the new one |
+| `GET` /links or /links.csv | Each clip's `status` (`in_place`, `confirmed`, `inferred` or `unlinked`), `new_path`, and the `confirmation` and `pattern` behind it. Add `frame_offset` to a position in the old file to get its position in the new one |
 | `GET` /missing-scenes | Each scene that uses an unlinked clip, with the frames that it lacks |
 | `POST` /assistants, `DELETE` /assistants/:member | Adds `{"member": ID}`, who gets their id from `GET /me`, or removes them |
 
@@ -98,8 +116,13 @@ path seems to name the clip's card, as Tue/CamA does if the edit lists only one 
 both lists to rule that out.
 
 ## What's proved
-- **Frames.** Every link, confirmed or inferred, is to a file that has every frame that the edit uses,
+- **Frames.** Every link, whatever its status, is to a file that has every frame that the edit uses,
   even after a list is replaced. A clip that no scene uses gets a file with all of its frames.
+- **In place.** A clip is in place only at its own path, and with other frames only if the file names
+  its card. If another clip has that path too, the file has frames or a card that are this clip's and
+  not the other's. No pattern or search moves a clip that's in place, or gives its file to another. An
+  exact copy at a path that only its clip had is always in place, unless their stated cards differ, the
+  editor has rejected the match, or either is confirmed.
 - **Cards.** No link joins a clip and a file whose stated cards differ. A file that seems to be from
   another card, as NOTES.md defines that, is inferred only if the editor has confirmed a match between
   the same two cards. A confirmation lapses if its clip or file gains a label that the editor couldn't
@@ -114,11 +137,12 @@ both lists to rule that out.
   clip's frames, the linked file lies within its own clip's.
 - **Searches.** A file that a search links is under its folder, bears the clip's name, and is the clip's
   only candidate. It has the clip's exact frames, or names its card. The rules above hold of it too. A
-  search leads to the only candidate of every unconfirmed clip that has one, though inference may still
-  hold it back. A yes is refused for its search only for the four reasons given above.
-- **Withdrawal.** Every link names a confirmation that's in force. Either it's that very match, or the
-  pattern learned from that confirmation alone turns the clip's path into the file's, or that
-  confirmation's own search leads to it. So a link can't outlast the last confirmation that leads to it.
+  search leads to the only candidate of every clip that has one, and is neither confirmed nor in place,
+  though inference may still hold it back. A yes is refused for its search only for the four reasons given above.
+- **Withdrawal.** Every link that isn't in place names a confirmation that's in force. Either it's that
+  very match, or the pattern learned from that confirmation alone turns the clip's path into the file's,
+  or that confirmation's own search leads to it. So such a link can't outlast the last confirmation that
+  leads to it.
 - **Answers.** Links are worked out from just the project's stored lists and its stored answers that
   are in force, oldest first. A confirmed match is linked, a rejected one never is, and no two clips
   share a file. A confirmation is called impossible only if frames or stated cards rule it out.
@@ -158,11 +182,13 @@ both lists to rule that out.
   a trimmed copy does link its card's other copies.
 - Which matches are doubtful, including that no file with other frames is while a clip has a usable
   copy with its name and exact frames.
+- That a trimmed or longer file at its clip's path is in place if it names the card, and that frames or
+  a card do put one of two clips with the same path in place.
 - That a confirmation's pattern goes ahead of its search, and the `pattern` that a row shows. Links by
   searches are compared with a plain version in src/linking.tests.
 - That a question and its search settle as many as they say, and that no other doubtful match, or other
   folder for that match, would settle more.
 - Signing in, and that no reply to an outsider depends on what an editor has done.
 - Keeping data through crashes.
-- The largest shoots: test/run.stet relinks three, each of 2,500 clips among 10,000 files, in at most
-  four answers. One of them was sorted into scene folders.
+- The largest shoots: test/run.stet relinks four, each of 2,500 clips among 10,000 files, in at most
+  four answers. One of them was sorted into scene folders, and one was mostly in place.
