@@ -478,3 +478,10 @@ test "through confirmations, searches and rejections, the links agree with a pla
     expect job.links() == plain_links(job)
   }
 }
+
+test "a yes to a longer file at its own path links its card's others only if they have timecodes" {
+  clips = List.filled_by(3, at => on_card("A", file("/oldA/C{at}.mp4", at * 1000)))
+  files = clips.map(own => file(own.path, own.start_frame, 105))
+  expect linked_paths(job_of(clips, files)) == ["", "", ""]
+  expect linked_paths(job_of(clips, files, [(1, 1)])) == ["", files[1].path, files[2].path]
+}

@@ -136,6 +136,7 @@ pub fn Model.source_of(self, clip: ClipNumber) -> Given? {
       or in_force.any(given => given.clip == clip and given.place == place)
       or (length != 100 and (teacher.length == 100 or cards[teacher.clip] != cards[clip]))
       or (length > 100 and teacher.length < 100)
+      or (length != 100 and names[clip] == 0)  // It starts at frame 0, so it has no timecode.
     if @permits(clip, place, :confirm) and not is_ruled_out { return teacher }
   }
 
