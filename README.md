@@ -116,54 +116,65 @@ path seems to name the clip's card, as Tue/CamA does if the edit lists only one 
 both lists to rule that out.
 
 ## What's proved
-- **Frames.** Every link, whatever its status, is to a file that has every frame that the edit uses,
-  even after a list is replaced. A clip that no scene uses gets a file with all of its frames.
-- **In place.** A clip is in place only at its own path, and with other frames only if the file names
-  its card. If another clip has that path too, the file has frames or a card that are this clip's and
-  not the other's. No pattern or search moves a clip that's in place, or gives its file to another. An
-  exact copy at a path that only its clip had is always in place, unless their stated cards differ, the
-  editor has rejected the match, or either is confirmed.
-- **Cards.** No link joins a clip and a file whose stated cards differ. A file that seems to be from
-  another card, as NOTES.md defines that, is inferred only if the editor has confirmed a match between
-  the same two cards. A confirmation lapses if its clip or file gains a label that the editor couldn't
-  see, unless both then state it.
+Of every link:
+- **Frames.** Its file has every frame that the edit uses, even after a list is replaced. A clip that no
+  scene uses is linked only to a file with all of its frames.
+- **Stated cards.** It never joins a clip and a file that state different cards.
+- **Answers.** Links come from just the project's stored lists and its answers that are in force. A
+  confirmed match is linked, a rejected one never is, and no two clips share a file. A match is called
+  impossible only if frames or stated cards rule it out. A confirmation lapses if its clip or file
+  gains a card's label that the editor couldn't see, unless both then state it.
+- **Withdrawal.** Unless it's in place, a link is confirmed, or follows from the pattern or the search of
+  one confirmation that's in force. So it can't outlast the last confirmation that leads to it.
+
+Of clips that are in place:
+- A clip is in place only at its own path. If another clip has that path too, the file has frames or a
+  card that are this clip's and not the other's.
+- No pattern or search moves it, or gives its file to another clip.
+- An exact copy at a path that only its clip had is always in place, unless their stated cards differ, the
+  editor has rejected the match, or the clip or the file is confirmed.
+- A file with other frames is in place only if it names the clip's card. If the clip states no card, the
+  path itself usually counts as naming it, so this doesn't keep another card's take out.
+
+Of inferred links. These rules don't protect a clip that's in place:
+- **Another card.** A file that seems to be from another card, as NOTES.md defines that, is inferred only
+  if the editor has confirmed a match between the same two cards.
 - **Namesakes.** If another listed clip has the same name, from another folder or card, a file is
   inferred only if it has frames, a card or a folder that are this clip's and not the other's. It never
   is if its frames, or the other's stated card, point to the other.
 - **Trimmed copies.** A file with other frames than its clip's is inferred only if it names the clip's
-  card, or if the clip has a timecode and the confirmation behind the link is of a clip from that card.
-  If a card is known by a folder that's called like another listed card's, naming it also takes a
-  folder that sets the two apart. If the confirmation behind a link is of a file that lies within its
-  clip's frames, the linked file lies within its own clip's.
+  card, or if the clip has a timecode and the link follows from a yes to a clip from that card. If cards
+  are known by the folders Day1/CamA and Day2/CamA, then CamA alone names neither. A yes to a file that
+  lies within its clip's frames leads only to files that lie within theirs.
 - **Searches.** A file that a search links is under its folder, bears the clip's name, and is the clip's
-  only candidate. It has the clip's exact frames, or names its card. The rules above hold of it too. A
-  search leads to the only candidate of every clip that has one, and is neither confirmed nor in place,
-  though inference may still hold it back. A yes is refused for its search only for the four reasons given above.
-- **Withdrawal.** Every link that isn't in place names a confirmation that's in force. Either it's that
-  very match, or the pattern learned from that confirmation alone turns the clip's path into the file's,
-  or that confirmation's own search leads to it. So such a link can't outlast the last confirmation that
-  leads to it.
-- **Answers.** Links are worked out from just the project's stored lists and its stored answers that
-  are in force, oldest first. A confirmed match is linked, a rejected one never is, and no two clips
-  share a file. A confirmation is called impossible only if frames or stated cards rule it out.
-- **Plain copies.** Inference accepts a free file that a pattern or a search leads to, if it has the
-  clip's exact frames, no other clip has that name, nothing points to another card, and the editor
-  hasn't rejected it.
-- **Two copies.** If inference accepts a file for just one clip, that clip is linked, by that
-  confirmation or an older one.
+  only candidate, as NOTES.md defines that. It has the clip's exact frames, or names its card. A search
+  finds every such only candidate for a clip that's neither confirmed nor in place, though the other rules
+  may keep it from being linked. A search is refused only for the four reasons under "Searching a folder".
+- **Plain copies.** A pattern or a search accepts a file that it leads to if the file has the clip's exact
+  frames, no other clip has that clip's name, and nothing points to another card. The exceptions are a
+  rejected match, and a clip or a file that's confirmed or in place.
+- **Two copies.** If a file is accepted for just one clip, that clip is linked, to that file or to another
+  copy. A later confirmation's copy never wins over it.
+
+Of the service:
 - **What's shown.** The table's rows give exactly the links' files, statuses and frame offsets. A scene
-  is listed as missing exactly when it uses an unlinked clip. A question is about an unlinked clip and
+  is listed as missing exactly when it uses an unlinked clip. Any question is about an unlinked clip and
   a free file that could be its own, and never about a rejected match.
-- **Access.** Only its crew read or change a project's lists, or read its answers, and only its editor
-  changes the answers. The check that admits them refuses an outsider exactly as if there were no
-  such project.
+- **Access.** Only a project's editor and assistants read or change its lists, or read its answers, and only
+  its editor changes the answers. An outsider who tries to read those is refused exactly as if there were
+  no such project. That an outsider's write is refused in the same words is only tested.
 
 ## Where the proofs stop
-- They start from a path's name, extension and folders, less a file's mount point, a card's label and a
-  search's folder once they're normalized, the folder that's taken for a clip's card, and which parts
-  of a name are letters or digits. Working those out is only tested.
-- They don't say that a learned pattern is a good one, or that inference accepts any but a plain copy.
-- They don't rule out every namesake that the edit doesn't list. The limit above says which can get through.
+- They don't say that a linked file is the right footage, and a wrong link keeps its scene off the missing
+  list. A namesake that the edit doesn't list can get through, as the limit above says. Even with stated
+  cards, a search can take Interview 2.mov for Interview.mov. It goes by the confirmed file's extension
+  and not the clip's, so it can also take a proxy or a sound file for a picture.
+- They don't say that a yes keeps the links that you had. If its pattern or search leads a second clip to
+  an inferred file, neither gets it, and `settles` doesn't count that loss.
+- They don't say that a learned pattern is a good one, that any but a plain copy is accepted, or that a
+  question is asked whenever there's one to ask.
+- Reading paths and labels is only tested. That includes ignoring case and slashes, finding a name, its
+  extension and its folders, choosing the folder that stands for a card, and telling letters from punctuation.
 - They cover the calls that return, and take the store's word for its rows and the order of its ids.
 - They end at the table's rows, the scenes' names and the question. Writing replies is only tested.
 
