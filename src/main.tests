@@ -9,7 +9,7 @@ import server/two_worlds
 import ./answer { Verdict }
 import ./footage { Clip, Media, Use }
 import ./model { ClipNumber, Condition, Cut, Drive, Model, place_of }
-import ./samples { clip, file }
+import ./samples { clip, file, on_card }
 
 fn with_server(scenario: fn()) { scenarios.run(main, scenario) }
 
@@ -580,8 +580,7 @@ test "a search works from the current lists, and lapses with its confirmation" w
 // The own files of the first clips, and then a backup of all four.
 fn own_files_and_backups(own_count: Size = 2) -> List<Media> {
   own = four_clips(["A001", "A001", "B001", "B001"]).map(listed => listed.media)
-  own[..own_count]
-    + own.map(media => Media { ..media, path: media.path.replace("/raid", "/spare") })
+  own[..own_count] + own.map(backup_of)
 }
 
 // The table for those, before any answer.
@@ -707,6 +706,53 @@ test "a clip whose own file is rejected, or lacks a used frame, is relinked like
 
     expect ann.delete("{project}/answers/{id}").status() == 204
     expect table_of(ann, project)[..2] == [half_in_place[0], b]
+  })
+}
+
+fn backup_of(media: Media) -> Media {
+  Media { ..media, path: media.path.replace("/raid", "/spare") }
+}
+
+test "when two cards' folders are swapped, neither clip is in place on the other's frames"
+    with scenarios {
+  (a, b) = (file("/raid/A001/C0001.MP4", 0, 500), file("/raid/B001/C0001.MP4", 0, 900))
+  swapped: List<Media> = [file(a.path, 0, 900), file(b.path, 0, 500)]
+  with_lists([used_once("a", a), used_once("b", b)], swapped, (ann, project) => {
+    expect table_of(ann, project) == ["unlinked", "unlinked"]
+    expect missing_scenes(ann, project) == ["a", "b"]
+    expect asked_about(ann.get("{project}/question?skip=b")) == "a {b.path}"
+  })
+}
+
+test "namesakes with the same frames are in place, unless their files state each other's cards"
+    with scenarios {
+  (a, b) = (file("/raid/A001/C0001.MP4", 0, 500), file("/raid/B001/C0001.MP4", 0, 500))
+  with_lists([used_once("a", a), used_once("b", b)], [a, b], (ann, project) => {
+    expect table_of(ann, project) == ["in_place {a.path}", "in_place {b.path}"]
+    swapped = file_list([on_card("B001", a), on_card("A001", b)])
+    expect ann.put("{project}/files", swapped).status() == 204
+    expect table_of(ann, project) == ["unlinked", "unlinked"]
+  })
+}
+
+test "a longer take at a clip's path isn't in place, though the editor may confirm it"
+    with scenarios {
+  a = file("/raid/A001/C0001.MP4", 0, 500)
+  with_lists([used_once("a", a)], [backup_of(a), file(a.path, 0, 1300)], (ann, project) => {
+    expect table_of(ann, project) == ["unlinked"]
+    expect asked_about(ann.get("{project}/question")) == "a /spare/A001/C0001.MP4"
+    expect answer(ann, project, "a", a.path).status() == 201
+    expect table_of(ann, project) == ["confirmed {a.path}"]
+  })
+}
+
+test "a shorter file is in place, and so is a longer one if it and its clip state the same card"
+    with scenarios {
+  a = file("/raid/A001/C0001.MP4", 0, 500)
+  (listed, found) =
+    each((a, file(a.path, 0, 499)), (on_card("A001", a), on_card("A001", file(a.path, 0, 1300))))
+  with_lists([used_once("a", listed)], [backup_of(a), found], (ann, project) => {
+    expect table_of(ann, project) == ["in_place {a.path}"]
   })
 }
 
