@@ -305,6 +305,23 @@ pub proof fn a_clip_is_in_place_only_at_its_own_path(lists: Lists, answers: [Ans
   }
 }
 
+// Unless both state the same card, the file has nothing that the clip couldn't have left there.
+pub proof fn no_clip_is_in_place_on_another_take(lists: Lists, answers: [Answer], at: Size) {
+  claim if lists.job(answers) returns job {
+    if job.links() returns links {
+      if links.get(at) is some(link) and link.taught_by is none {
+        job.catalog.expected.get(at) is some(clip)
+          and job.catalog.found.get(link.pair.file) is some(file)
+          and (footage.state_the_same_card(file.media, clip.media)
+            or (footage.has_frames(clip.media, file.media.start_frame, file.media.length)
+              and every rival in job.catalog.expected {
+                not evidence.is_namesakes_take(file, clip, rival)
+              }))
+      }
+    }
+  }
+}
+
 // Whatever the editor says of other clips and files, one that's just as it was stays where it is.
 pub proof fn a_healthy_clip_is_left_alone(lists: Lists, answers: [Answer], pair: Match) {
   require lists.can_link(pair)

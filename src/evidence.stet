@@ -98,6 +98,21 @@ pub fn are_namesakes(a: Source, b: Source) -> Bool {
   a.name == b.name and not (a.folders == b.folders and a.card == b.card and a.path != b.path)
 }
 
+// `rival` has the clip's name, and the file has its exact frames or states its card, and not the
+// clip's. A picture and the sound beside it aren't two takes.
+pub spec fn is_namesakes_take(file: Source, clip: Source, rival: Source) -> Bool {
+  has_its_frames = same_frames(file, rival) and not same_frames(file, clip)
+  states_its_card =
+    file.card is some(card) and is_known_by(rival, card) and not is_known_by(clip, card)
+  rival.name == clip.name
+    and (rival.card != clip.card or rival.folders != clip.folders or rival.path == clip.path)
+    and (has_its_frames or states_its_card)
+}
+
+spec fn is_known_by(clip: Source, label: Str) -> Bool {
+  clip.card == label or clip.folders.has(label)
+}
+
 // Whether the file's frames, card or folder point to `clip`, and none of them points to `rival`.
 pub fn tells_apart(file: Source, clip: Source, rival: Source) -> Bool {
   claim if result { has_grounds(file, clip, rival) }

@@ -37,6 +37,10 @@ pub spec fn state_different_cards(a: Media, b: Media) -> Bool {
   a.card_key() is some(first) and b.card_key() is some(second) and first != second
 }
 
+pub spec fn state_the_same_card(a: Media, b: Media) -> Bool {
+  a.card_key() is not none and a.card_key() == b.card_key()
+}
+
 // What has to be true of every link, whether it's confirmed or inferred.
 pub spec fn can_stand_for(file: Media, clip: Clip) -> Bool {
   has_every_needed_frame(file, clip) and not state_different_cards(file, clip.media)
