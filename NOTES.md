@@ -1,9 +1,7 @@
 # Notes
 
 ## Open questions about the spec
-- Does rule 8 cover a clip that's in place? It's taken to, since another card may be mounted where the
-  clip's was. So if a clip states a card that its path doesn't name, a file there that has other frames
-  and states no card waits for a yes.
+None.
 
 ## Rules that must always hold
 1. A file is never linked unless it covers every frame that my edit uses.
@@ -13,23 +11,26 @@
 5. I'm asked about the doubtful match whose plain yes would settle the most others.
 6. A scene is listed as missing pictures exactly when it uses a clip that has no link.
 7. Nobody outside my project sees or changes it, and only I answer its questions.
-8. A file with other frames than its clip's is never inferred unless it names that clip's card, or
-   follows from my yes to a clip from that card.
+8. A file with other frames than its clip's is never inferred or in place unless it names that clip's
+   card, or follows from my yes to a clip from that card.
 9. A yes to a trimmed copy never links a file that has a frame its clip never had.
 10. A search never chooses between two candidates for a clip.
 11. A search never links a file that's outside its folder, or that doesn't bear the clip's name.
 12. A search never links a file with other frames than its clip's, unless it names that clip's card.
 13. A clip is `in_place` only at its own path.
 14. No pattern or search moves a clip that's in place, or gives its file to another clip.
+15. A clip is never in place on a file that has a frame it never had, unless both state the same card.
 
 ## Other rules
 - Frame numbers are the camera's own (timecode as a count of frames), at one rate for a clip and its
   file. So a copy whose numbering was reset doesn't cover its clip, and not even the editor can link it.
 - A clip is in place, with no answer, if a file is listed at its path, spelled exactly the same, that the
   editor could confirm and hasn't rejected. With other frames, the file has to name the clip's card.
+- Unless both state the same card, it isn't in place either if the file has a listed namesake's exact
+  frames and not the clip's, or states a label or a folder of a namesake's that the clip lacks. The sound
+  beside a picture is no namesake. That the file seems to be from any other card doesn't matter.
 - If several clips have that very path, it's no more than a name. The file is then in place only for
-  one that it tells apart from all the rest, whatever the editor has said of those. A namesake at any
-  other path doesn't matter, and nor does it that the file only seems to be from another card.
+  one that it tells apart from all the rest, whatever the editor has said of those.
 - A confirmation of a clip, or of its own file, keeps it from being in place while that's in force.
 - A clip that's in place teaches nothing, and contests no file. One that isn't, though a file is at its
   path, is inferred and asked about like any other.

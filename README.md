@@ -53,9 +53,11 @@ A file at a clip's own path isn't in place if:
 - another clip has that very path, and neither frames nor a card say whose the file is.
 - it has other frames and doesn't name the clip's card, as when the clip states A001 and the file at
   /Volumes/Untitled/C0001.MP4 states nothing.
+- it has a frame that the clip never had, or has a listed namesake's exact frames or states its card,
+  and not the clip's. None of that counts if it and the clip state the same card.
 
-Otherwise the path is trusted. So another card's take that now lies at that path can be linked in the
-clip's place, unless both lists state their cards.
+Otherwise the path is trusted. So another card's take that now lies at that path can still be linked in
+the clip's place if it's no longer than the clip, unless both lists state their cards.
 
 ## Searching a folder
 No pattern describes footage that was sorted into scene folders, or that gained a scene and take in its
@@ -132,9 +134,12 @@ Of clips that are in place:
   card that are this clip's and not the other's.
 - No pattern or search moves it, or gives its file to another clip.
 - An exact copy at a path that only its clip had is always in place, unless their stated cards differ, the
-  editor has rejected the match, or the clip or the file is confirmed.
+  editor has rejected the match, the clip or the file is confirmed, or only the file states a card and
+  that's a namesake's.
+- Unless both state the same card, a clip is never in place on a file that has a frame it never had, or that
+  has a listed namesake's exact frames or states its card, and not the clip's.
 - A file with other frames is in place only if it names the clip's card. If the clip states no card, the
-  path itself usually counts as naming it, so this doesn't keep another card's take out.
+  path itself usually counts as naming it, so this doesn't keep out a shorter take from an unlisted card.
 
 Of inferred links. These rules don't protect a clip that's in place:
 - **Another card.** A file that seems to be from another card, as NOTES.md defines that, is inferred only
@@ -193,8 +198,8 @@ Of the service:
   a trimmed copy does link its card's other copies.
 - Which matches are doubtful, including that no file with other frames is while a clip has a usable
   copy with its name and exact frames.
-- That a trimmed or longer file at its clip's path is in place if it names the card, and that frames or
-  a card do put one of two clips with the same path in place.
+- That a trimmed file at its clip's path is in place if it names the card, and a longer one if both state
+  it, and that frames or a card do put one of two clips with the same path in place.
 - That a confirmation's pattern goes ahead of its search, and the `pattern` that a row shows. Links by
   searches are compared with a plain version in src/linking.tests.
 - That a question and its search settle as many as they say, and that no other doubtful match, or other

@@ -322,7 +322,8 @@ pub proof fn no_clip_is_in_place_on_another_take(lists: Lists, answers: [Answer]
   }
 }
 
-// Whatever the editor says of other clips and files, one that's just as it was stays where it is.
+// Whatever the editor says of other clips and files, one that's just as it was stays where it is,
+// unless only its file states a card, and that's a namesake's.
 pub proof fn a_healthy_clip_is_left_alone(lists: Lists, answers: [Answer], pair: Match) {
   require lists.can_link(pair)
   require is_as_seen(lists.clips[pair.clip].media, lists.files[pair.file])
@@ -335,10 +336,18 @@ pub proof fn a_healthy_clip_is_left_alone(lists: Lists, answers: [Answer], pair:
     if lists.says(answers, :confirm, other) { other.clip != pair.clip and other.file != pair.file }
   }
 
+  require if lists.job(answers) returns job {
+    (clip, file) = (job.catalog.expected[pair.clip], job.catalog.found[pair.file])
+    clip.card is not none or every rival in job.catalog.expected {
+      if rival.name == clip.name { not evidence.states_card_of(file, rival, clip) }
+    }
+  }
+
   claim if lists.job(answers).links() returns links {
     links.get(pair.clip) is some(link) and link.pair == pair and link.taught_by is none
   }
 
+  prove if lists.job(answers) returns job { job.catalog.is_the_same_take(pair) }
   prove if lists.job(answers) returns job { unmoved.holds_of(job.catalog, pair) }
   prove if lists.job(answers) returns job { job.is_in_place(pair) }
 }

@@ -260,6 +260,27 @@ pub fn Catalog.leaves_card_in_doubt(self, pair: Match) -> Bool {
   not (file.media.has_same_frames(clip.media) or @names_card_of(file, clip))
 }
 
+// Both state the same card, or else nothing in the file suggests that it's another take.
+pub spec fn Catalog.is_the_same_take(self, pair: Match) -> Bool {
+  opaque
+  clip = @expected.get(pair.clip) else return false
+  file = @found.get(pair.file) else return false
+  footage.state_the_same_card(file.media, clip.media)
+    or (footage.has_frames(clip.media, file.media.start_frame, file.media.length)
+      and every rival in @expected { not evidence.is_namesakes_take(file, clip, rival) })
+}
+
+pub fn Catalog.looks_like_another_take(self, pair: Match) -> Bool {
+  claim result == (not @is_the_same_take(pair))
+
+  (clip, file) = (@expected[pair.clip], @found[pair.file])
+  if file.card is not none and file.card == clip.card { return false }
+  not file.media.lies_within(clip.media) or @clips_by_name[clip.name].any(other => {
+    rival = @expected[other]
+    evidence.takes_after(file, clip, rival) and evidence.are_namesakes(clip, rival)
+  })
+}
+
 pub fn Catalog.are_from_one_card(self, a: Size, b: Size) -> Bool {
   claim result == @share_a_card(a, b)
 

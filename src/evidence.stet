@@ -102,16 +102,29 @@ pub fn are_namesakes(a: Source, b: Source) -> Bool {
 // clip's. A picture and the sound beside it aren't two takes.
 pub spec fn is_namesakes_take(file: Source, clip: Source, rival: Source) -> Bool {
   has_its_frames = same_frames(file, rival) and not same_frames(file, clip)
-  states_its_card =
-    file.card is some(card) and is_known_by(rival, card) and not is_known_by(clip, card)
   rival.name == clip.name
     and (rival.card != clip.card or rival.folders != clip.folders or rival.path == clip.path)
-    and (has_its_frames or states_its_card)
+    and (has_its_frames or states_card_of(file, rival, clip))
+}
+
+pub spec fn states_card_of(file: Source, this: Source, not_that: Source) -> Bool {
+  file.card is some(card) and is_known_by(this, card) and not is_known_by(not_that, card)
 }
 
 spec fn is_known_by(clip: Source, label: Str) -> Bool {
   clip.card == label or clip.folders.has(label)
 }
+
+// Whether the file has the exact frames of `rival`, or states its card, and not those of `clip`.
+pub fn takes_after(file: Source, clip: Source, rival: Source) -> Bool {
+  if file.media.has_same_frames(rival.media) and not file.media.has_same_frames(clip.media) {
+    return true
+  }
+
+  file.card is some(card) and rival.is_under(card) and not clip.is_under(card)
+}
+
+fn Source.is_under(self, label: Str) -> Bool { @card == label or @folders.has(label) }
 
 // Whether the file's frames, card or folder point to `clip`, and none of them points to `rival`.
 pub fn tells_apart(file: Source, clip: Source, rival: Source) -> Bool {

@@ -402,13 +402,21 @@ fn plain_candidates(job: Job, yes: Match, clip: Size) -> List<Match> {
 }
 
 // The confirmed matches, and those in place. Each clip that `sorted_job` makes has a path of its
-// own, which names its card.
+// own, which names its card, and states none.
 fn plain_fixed_links(job: Job) -> List<Link> {
   var links = job.confirmed.map(pair => Link { pair, taught_by: pair })
   for clip, wanted in job.catalog.clips {
     at = job.catalog.found.find_where(found => found.media.path == wanted.media.path) else continue
     pair = Match { clip, file: at }
-    if job.allows(pair) and job.confirmed.all(yes => yes.clip != clip and yes.file != at) {
+    (found, name) = (job.catalog.found[at].media, job.catalog.expected[clip].name)
+    is_another_take = found.length > wanted.media.length
+      or (found.length < wanted.media.length
+        and job.catalog.expected.any(
+          other => other.name == name and other.media.length == found.length
+        ))
+    if job.allows(pair)
+        and not is_another_take
+        and job.confirmed.all(yes => yes.clip != clip and yes.file != at) {
       links.push(Link { pair, taught_by: none })
     }
   }

@@ -3,13 +3,15 @@ import ./catalog { Catalog, Match }
 import ./evidence { Source }
 
 // The file is listed at the clip's very path, and could be its own. Cards take turns at one mount
-// point, so the path doesn't vouch for other frames, or choose between two clips that had it.
+// point, and their folders get swapped. So the path doesn't vouch for other frames or for a
+// namesake's take, or choose between two clips that had it.
 pub spec fn holds_of(catalog: Catalog, pair: Match) -> Bool {
   opaque
   clip = catalog.expected.get(pair.clip) else return false
   file = catalog.found.get(pair.file) else return false
   file.media.path == clip.media.path
     and catalog.can_link(pair)
+    and catalog.is_the_same_take(pair)
     and catalog.leaves_card_in_doubt(pair) returns _
     and not catalog.leaves_card_in_doubt(pair)
     and every other, rival in catalog.expected {
@@ -69,7 +71,10 @@ fn owner_among(catalog: Catalog, file: Size, clips: [Size]) -> Size? {
           catalog.expected[other],
         )
     )
-    if is_told_apart and catalog.is_possible(pair) and not catalog.leaves_card_in_doubt(pair) {
+    if is_told_apart
+        and catalog.is_possible(pair)
+        and not catalog.leaves_card_in_doubt(pair)
+        and not catalog.looks_like_another_take(pair) {
       return clip
     }
   }
