@@ -756,6 +756,57 @@ test "a shorter file is in place, and so is a longer one if it and its clip stat
   })
 }
 
+test "a search for a sound doesn't give a lost picture its sound's backup" with scenarios {
+  (s1, s2) = (file("/raid/A001/C0001.WAV", 1000, 500), file("/raid/A001/C0002.WAV", 5000, 500))
+  p2 = file("/raid/A001/C0002.MP4", 5000, 500)
+  clips: List<Clip> = [used_once("s1", s1), used_once("p2", p2), used_once("s2", s2)]
+  with_lists(clips, [s2, backup_of(s1), backup_of(s2)], (ann, project) => {
+    expect ann.get("{project}/question?skip=p2").json_at("question.search") == "null"
+    expect search_in(ann, project, "/spare", "s1", "/spare/A001/C0001.WAV").status() == 201
+    expect table_of(ann, project)[1..] == ["unlinked", "in_place {s2.path}"]
+    expect missing_scenes(ann, project) == ["p2"]
+  })
+}
+
+test "a search doesn't give Interview the backup of Interview 2" with scenarios {
+  j = file("/raid/A001/Interview 2.mov", 0, 500)
+  clips: List<Clip> = [
+    used_once("h", file("/raid/A001/Harbor.mov", 0, 700)),
+    used_once("i", file("/raid/A001/Interview.mov", 0, 900)),
+    used_once("j", j),
+  ]
+  files: List<Media> = [j, backup_of(j), file("/spare/A001/Harbor.mov", 0, 600)]
+  with_lists(clips, files, (ann, project) => {
+    expect search_in(ann, project, "/spare", "h", "/spare/A001/Harbor.mov").status() == 201
+    expect table_of(ann, project)[1..] == ["unlinked", "in_place {j.path}"]
+    expect missing_scenes(ann, project) == ["i"]
+
+    own = file("/spare/A001/Sc3/Interview.mov", 0, 800)
+    expect ann.put("{project}/files", file_list(files + [own])).status() == 204
+    expect table_of(ann, project)[1] == "inferred {own.path}"
+  })
+}
+
+test "a search doesn't unlink a picture by giving its file to its sound too" with scenarios {
+  moves = [
+    ("p", "A001", "A001", "C0001.MP4", 1000),
+    ("s", "A001", "A001", "C0001.WAV", 1000),
+    ("q", "A001", "A001", "C0002.MP4", 5000),
+    ("x", "B001", "Sc7", "C0003.MP4", 9000),
+    ("y", "B001", "Sc9", "C0004.MP4", 13000),
+  ]
+  clips =
+    moves.map(((id, was, _, name, first)) => used_once(id, file("/raid/{was}/{name}", first, 500)))
+  files = moves.map(((_, _, now, name, first)) => file("/new/{now}/{name}", first, 500))
+  with_lists(clips, files, (ann, project) => {
+    expect answer(ann, project, "q", files[2].path).status() == 201
+    expect search_in(ann, project, "/new", "x", files[3].path).status() == 201
+    for at, status in ["inferred", "inferred", "confirmed", "confirmed", "inferred"] {
+      expect table_of(ann, project)[at] == "{status} {files[at].path}"
+    }
+  })
+}
+
 type Step =
   | confirm(ClipNumber, Drive)
   | reject(ClipNumber, Drive)
