@@ -732,3 +732,17 @@ pub proof fn a_search_keeps_to_its_rules(job: Job, clip: Size) {
     }
   }
 }
+
+// A picture doesn't get its sound's file, and Interview doesn't get Interview 2's.
+pub proof fn a_search_takes_no_other_clips_file(job: Job, clip: Size) {
+  claim if job.links() returns links {
+    if links.get(clip) is some(link) and link.pair != link.taught_by and link.is_by_search {
+      link.taught_by is some(yes)
+        and job.catalog.expected.get(clip) is some(wanted)
+        and job.catalog.expected.get(yes.clip) is some(confirmed)
+        and job.catalog.found.get(link.pair.file) is some(file)
+        and paths.extension(wanted.path) == paths.extension(confirmed.path)
+        and not search.bears_a_longer_name(job.catalog, wanted.name.bytes, file)
+    }
+  }
+}

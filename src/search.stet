@@ -29,6 +29,16 @@ pub fn Search.reaches(self, file: Source) -> Bool {
   file.path.starts_with(@prefix) and paths.extension(file.path) == @extension
 }
 
+// The file bears a listed clip's name that contains this one, and is longer.
+pub spec fn bears_a_longer_name(catalog: Catalog, name: [u8], file: Source) -> Bool {
+  opaque
+  any listed in catalog.expected {
+    listed.name.size > name.size
+      and listed.name.bytes.contains(name)
+      and names.stands_in(listed.name.bytes, file.name)
+  }
+}
+
 spec fn Search.could_give(self, catalog: Catalog, rejected: Set<Match>, pair: Match) -> Bool {
   opaque
   clip = catalog.expected.get(pair.clip) else return false
