@@ -20,6 +20,7 @@ None.
 13. A clip is `in_place` only at its own path.
 14. No pattern or search moves a clip that's in place, or gives its file to another clip.
 15. A clip is never in place on a file that has a frame it never had, unless both state the same card.
+16. A search never links a clip whose extension differs from the confirmed clip's.
 
 ## Other rules
 - Frame numbers are the camera's own (timecode as a count of frames), at one rate for a clip and its
@@ -74,7 +75,8 @@ None.
   accent is part of its letter. No file bears an empty name.
 - A clip's candidates are the files under the folder that bear its name, have the confirmed file's
   extension, and that the editor could confirm and hasn't rejected, even if they're linked to other
-  clips. If any has its exact frames, only those do. The search leads to a clip's only candidate.
+  clips. A file that also bears a longer listed clip's name that contains this clip's is none. If any has
+  its exact frames, only those are. The search leads to a clip's only candidate.
 - What a search leads to is inferred as if the confirmation's pattern had led to it, subject to rule 12.
   A confirmation's pattern goes ahead of its search, and both go ahead of a later confirmation.
 - A search lapses and is withdrawn with its confirmation, and works from the current lists.

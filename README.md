@@ -75,7 +75,9 @@ api $FILM/answers --json \
 api $FILM/links.csv  # "close" is inferred by the pattern, and "boat" by "search /cut".
 ```
 
-A search keeps to the confirmed file's extension, and leaves a clip that has several candidates to you.
+A search serves only the clips with the confirmed clip's extension, and keeps to the confirmed file's,
+ignoring case. It doesn't take Interview 2.mov for Interview.mov if the edit lists both, and it leaves a
+clip that has several candidates to you.
 That includes two cards' namesakes with the same frames, even if their paths name the cards, unless both
 lists state them. NOTES.md has its rules.
 
@@ -152,7 +154,8 @@ Of inferred links. These rules don't protect a clip that's in place:
   are known by the folders Day1/CamA and Day2/CamA, then CamA alone names neither. A yes to a file that
   lies within its clip's frames leads only to files that lie within theirs.
 - **Searches.** A file that a search links is under its folder, bears the clip's name, and is the clip's
-  only candidate, as NOTES.md defines that. It has the clip's exact frames, or names its card. A search
+  only candidate, as NOTES.md defines that. It has the clip's exact frames, or names its card. It bears no
+  longer listed name that contains the clip's, and the clip has the confirmed clip's extension. A search
   finds every such only candidate for a clip that's neither confirmed nor in place, though the other rules
   may keep it from being linked. A search is refused only for the four reasons under "Searching a folder".
 - **Plain copies.** A pattern or a search accepts a file that it leads to if the file has the clip's exact
@@ -172,8 +175,8 @@ Of the service:
 ## Where the proofs stop
 - They don't say that a linked file is the right footage, and a wrong link keeps its scene off the missing
   list. A namesake that the edit doesn't list can get through, as the limit above says. Even with stated
-  cards, a search can take Interview 2.mov for Interview.mov. It goes by the confirmed file's extension
-  and not the clip's, so it can also take a proxy or a sound file for a picture.
+  cards, a search can take Interview 2.mov for Interview.mov if the edit doesn't list Interview 2. It can
+  also take a proxy that has the confirmed file's extension.
 - They don't say that a yes keeps the links that you had. If its pattern or search leads a second clip to
   an inferred file, neither gets it, and `settles` doesn't count that loss.
 - They don't say that a learned pattern is a good one, that any but a plain copy is accepted, or that a

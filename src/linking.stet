@@ -92,7 +92,8 @@ spec fn accounts_for(catalog: Catalog, tolerance: Tolerance, pair: Match) -> Boo
 }
 
 fn Job.search_of(self, confirmation: Match) -> Search? {
-  Search(try @searches.get(confirmation), @catalog.found[confirmation.file])
+  folder = try @searches.get(confirmation)
+  Search(folder, @catalog.expected[confirmation.clip], @catalog.found[confirmation.file])
 }
 
 // The link is to the only candidate of its own confirmation's search, and its card isn't in doubt.
@@ -716,7 +717,7 @@ pub fn Job.links(self) -> Map<Size, Link> {
   links
 }
 
-// NOTES.md's three rules about searches.
+// NOTES.md's rules 10 to 12.
 pub proof fn a_search_keeps_to_its_rules(job: Job, clip: Size) {
   claim if job.links() returns links {
     if links.get(clip) is some(link) and link.pair != link.taught_by and link.is_by_search {
@@ -724,8 +725,9 @@ pub proof fn a_search_keeps_to_its_rules(job: Job, clip: Size) {
         and job.searches.get(yes) is some(folder)
         and job.catalog.expected.get(clip) is some(wanted)
         and job.catalog.found.get(link.pair.file) is some(file)
-        and job.catalog.found.get(yes.file) is some(confirmed)
-        and Search(folder, confirmed).singles_out(job.catalog, job.rejected, link.pair)
+        and job.catalog.expected.get(yes.clip) is some(yes_clip)
+        and job.catalog.found.get(yes.file) is some(yes_file)
+        and Search(folder, yes_clip, yes_file).singles_out(job.catalog, job.rejected, link.pair)
         and file.path.starts_with(paths.folder_prefix(folder))
         and names.stands_in(wanted.name.bytes, file.name)
         and job.catalog.shows_its_card(link.pair)

@@ -331,12 +331,24 @@ test "a search doesn't link a file that seems to be from another card" {
 }
 
 test "a file that a search gives to one clip, and a search or a pattern to another, goes to neither" {
-  rival = each(file("/p/c1"), file("/o/c1 c2"))
-  clips = [file("/o/c0"), rival, file("/p/c2")]
-  var job = searching(clips, [file("/n/x/c0"), file("/n/x/c1 c2")])
-  expect linked_paths(job) == ["/n/x/c0", "", ""]
+  rival = each(file("/p/c1"), file("/q/c1_raw"))
+  clips = [file("/o/c0"), rival, file("/p/ok"), file("/q/c3_raw")]
+  var job = searching(clips, [file("/n/x/c0"), file("/n/x/c1 ok"), file("/n/x/c3 ok", 0, 95)])
+  job.confirmed.push(Match { clip: 3, file: 2 })
+  expect linked_paths(job)[1..3] == ["", ""]
   _ = job.rejected.add(Match { clip: 1, file: 1 })
-  expect linked_paths(job) == ["/n/x/c0", "", "/n/x/c1 c2"]
+  expect linked_paths(job)[1..3] == ["", "/n/x/c1 ok"]
+}
+
+test "a second search of one folder serves the clips of its own yes's extension" {
+  clips = [file("/o/c0.mp4"), file("/o/c1.mxf"), file("/o/c2.mxf")]
+  var job = searching(clips, [file("/n/x/c0.mov"), file("/n/y/c1.mov"), file("/n/z/c2.mov")])
+  expect job.links().size == 1
+
+  second = Match { clip: 1, file: 1 }
+  job.confirmed.push(second)
+  job.searches[second] = "/n"
+  expect job.links()[2].taught_by == second
 }
 
 test "a second search of one folder finds more if its yes has another extension or other frames" {
@@ -364,9 +376,10 @@ test "a clip that's in place doesn't contest the file that a pattern leads it to
 }
 
 test "a file that's in place is still a search's candidate for another clip, but is never taken" {
-  clips = [file("/o/c0"), file("/o/c1"), file("/n/y/c1 ok")]
-  files = [file("/n/x/c0"), clips[2], file("/n/z/c1")]
-  expect linked_paths(searching(clips, files[..each(2, 3)])) == ["/n/x/c0", "", "/n/y/c1 ok"]
+  clips = [file("/o/c0"), file("/o/c1"), file("/n/y/c1")]
+  files = [file("/n/x/c0"), clips[2], file("/n/o/c1")]
+  expect linked_paths(searching(clips, files[..each(2, 3)])) == ["/n/x/c0", "", "/n/y/c1"]
+  expect linked_paths(searching(clips, [files[0], files[2]]))[1] == "/n/o/c1"
 }
 
 test "an answer about one card's clip doesn't put another's in place at the path that both had" {
@@ -386,11 +399,17 @@ fn plain_candidates(job: Job, yes: Match, clip: Size) -> List<Match> {
   folder = (job.searches.get(yes) else return []).lower_ascii()
   extension = job.catalog.found[yes.file].path.last_bytes(4)
   wanted = job.catalog.expected[clip]
+  if not wanted.path.ends_with(job.catalog.expected[yes.clip].path.last_bytes(4)) { return [] }
+  longer = job.catalog.expected.filter(
+    other => other.name != wanted.name and other.name.contains(wanted.name)
+  )
   var candidates = List<Match>(), exact = List<Match>()
   for at, found in job.catalog.found {
     pair = Match { clip, file: at }
+    words = " {found.name.replace("_", " ")} "
     if found.path.starts_with("{folder}/")
-        and found.name.replace("_", " ").words().has(wanted.name)
+        and words.contains(" {wanted.name} ")
+        and not longer.any(other => words.contains(" {other.name} "))
         and found.path.ends_with(extension)
         and job.allows(pair) {
       candidates.push(pair)

@@ -43,9 +43,8 @@ pub spec fn Finder.looks_for(self, name: [u8]) -> Bool { @names.has(name) }
 pub fn Finder.new() -> Finder { Finder { names: Set(), sizes: Map() } }
 
 pub fn Finder.add(edit self, name: Str) {
-  claim @looks_for(name.bytes)
   claim every other: List<u8> {
-    if (old self).looks_for(other) { @looks_for(other) }
+    @looks_for(other) == (other == name.bytes or (old self).looks_for(other))
   }
 
   _ = @names.add(name.bytes)

@@ -69,7 +69,7 @@ fn best_offer(job: Job, question: Question, current: Bids, links: Map<Size, Link
   var best: Offer? = none, files_reached = 0
   for folder in paths.enclosing_folders(file.media.path) {
     if search.obstacle(folder, clip, file) is not none { continue }
-    wider = Search(folder, file)
+    wider = Search(folder, clip, file)
 
     // A folder that adds no file to the last one would settle the same clips.
     count = job.catalog.found.count(other => wider.reaches(other))

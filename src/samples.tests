@@ -46,26 +46,28 @@ pub fn as_is_or_respelled(files: [Media]) -> List<Media> {
 }
 
 // A clip from one of two cards, and what became of a copy that was sorted by hand. Names repeat,
-// one file may bear two of them, and the folders nest.
+// one may contain another, one file may bear two of them, and the folders nest.
 pub data Sorted {
   is_from_b: Bool,
   number: Int where 0 <= it < 6,
+  kind: Int where 0 <= it < 6,
   folder: Int where 0 <= it < 6,
   renaming: Int where 0 <= it < 6,
-  frames: Int where 0 <= it < 5,
+  frames: Int where 0 <= it < 6,
 }
 
 fn Sorted.original(self) -> Media {
   start_frame = if @number < 4 { 0 } else { @number * 1000 }
   length = if @is_from_b and @number % 2 == 0 { 104 } else { 100 }
-  file("/o/{if @is_from_b { "B" } else { "A" }}01/C{@number}.mov", start_frame, length)
+  ending = [".mov", ".mov", ".mov", ".mov", ".WAV", " ok.mov"][@kind]
+  file("/o/{if @is_from_b { "B" } else { "A" }}01/C{@number}{ending}", start_frame, length)
 }
 
 fn Sorted.sorted_copy(self) -> Media {
   folder = ["/n/Cut/x/", `\n\cut\y\`, "/n/Cut/y/A01/", "/n/Cutaways/", "/n/", "/B01/"][@folder]
   name = ["C#.mov", "T_c#.MOV", "c# ok.mov", "C# C0.mov", "C#.wav", "C#1.mov"][@renaming]
   Media { start_frame, length, .. } = @original()
-  file(folder + name.replace("#", "{@number}"), start_frame, length + [0, 0, 0, -2, 2][@frames])
+  file(folder + name.replace("#", "{@number}"), start_frame, length + [0, 0, 0, -2, 2, -4][@frames])
 }
 
 // Each of `left` also has a file at its own path, with the frames of its copy.

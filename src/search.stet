@@ -1,7 +1,7 @@
 // Looks in a folder for the files that bear clips' names, wherever they were sorted to.
 import ./catalog { Catalog, Match }
 import ./evidence { Source }
-import ./names
+import ./names { Finder }
 import ./paths
 
 // Why a confirmation can't search a folder.
@@ -17,16 +17,22 @@ pub fn obstacle(folder: Str, clip: Source, file: Source) -> Obstacle? {
   none
 }
 
-// It looks at the files whose paths have this prefix and extension.
-pub data Search { prefix: Text, extension: Text }
+// It serves the clips that have one extension, and looks at the files that have the other and this
+// prefix.
+pub data Search { prefix: Text, clip_extension: Text, file_extension: Text }
 
-// Keeping to the confirmed file's extension stops a proxy from being taken for an original.
-pub fn Search.new(folder: Str, confirmed: Source) -> Search {
-  Search { prefix: paths.folder_prefix(folder), extension: paths.extension(confirmed.path) }
+// Keeping to the confirmed match's extensions stops a proxy or a sound from being taken for a
+// picture.
+pub fn Search.new(folder: Str, clip: Source, file: Source) -> Search {
+  Search {
+    prefix: paths.folder_prefix(folder),
+    clip_extension: paths.extension(clip.path),
+    file_extension: paths.extension(file.path),
+  }
 }
 
 pub fn Search.reaches(self, file: Source) -> Bool {
-  file.path.starts_with(@prefix) and paths.extension(file.path) == @extension
+  file.path.starts_with(@prefix) and paths.extension(file.path) == @file_extension
 }
 
 // The file bears a listed clip's name that contains this one, and is longer.
@@ -45,7 +51,9 @@ spec fn Search.could_give(self, catalog: Catalog, rejected: Set<Match>, pair: Ma
   file = catalog.found.get(pair.file) else return false
   file.path.starts_with(@prefix)
     and names.stands_in(clip.name.bytes, file.name)
-    and paths.extension(file.path) == @extension
+    and not bears_a_longer_name(catalog, clip.name.bytes, file)
+    and paths.extension(clip.path) == @clip_extension
+    and paths.extension(file.path) == @file_extension
     and catalog.can_link(pair)
     and not rejected.has(pair)
 }
@@ -81,7 +89,9 @@ pub fn Search.matches(self, catalog: Catalog, rejected: Set<Match>, clips: [Size
   bearers = @bearers_by_name(catalog)
   var matches = List<Match>()
   for clip in clips {
-    files = bearers[catalog.expected[clip].name.bytes]
+    wanted = catalog.expected[clip]
+    if paths.extension(wanted.path) != @clip_extension { continue }
+    files = bearers[wanted.name.bytes]
     if @only_candidate(catalog, rejected, clip, files) is some(file) {
       matches.push(Match { clip, file })
     }
@@ -92,7 +102,10 @@ pub fn Search.matches(self, catalog: Catalog, rejected: Set<Match>, clips: [Size
 
 spec fn Search.is_bearer(self, catalog: Catalog, name: [u8], at: Size) -> Bool {
   opaque
-  catalog.found.get(at) is some(file) and @reaches(file) and names.stands_in(name, file.name)
+  catalog.found.get(at) is some(file)
+    and @reaches(file)
+    and names.stands_in(name, file.name)
+    and not bears_a_longer_name(catalog, name, file)
 }
 
 spec fn Search.are_bearers(self, catalog: Catalog, name: [u8], files: [Size]) -> Bool {
@@ -100,19 +113,19 @@ spec fn Search.are_bearers(self, catalog: Catalog, name: [u8], files: [Size]) ->
   every at: Size { files.has(at) == @is_bearer(catalog, name, at) }
 }
 
-// For each clip's name, the files within reach that bear it.
+// For each clip's name, the files within reach that bear it, and no longer one that contains it.
 fn Search.bearers_by_name(self, catalog: Catalog) -> Map<List<u8>, List<Size>> {
   claim every clip in catalog.expected {
     result.get(clip.name.bytes) is some(files) and @are_bearers(catalog, clip.name.bytes, files)
   }
 
-  var bearers = Map<List<u8>, List<Size>>(), finder = names.Finder()
+  finder = finder_of(catalog)
+  var bearers = Map<List<u8>, List<Size>>()
   for done, clip in catalog.expected {
     invariant every listed in catalog.expected[..done] { bearers.has(listed.name.bytes) }
     invariant every name, files in bearers { finder.looks_for(name) and files.is_empty() }
 
     bearers[clip.name.bytes] = []
-    finder.add(clip.name)
   }
 
   for at, file in catalog.found {
@@ -124,7 +137,7 @@ fn Search.bearers_by_name(self, catalog: Catalog) -> Map<List<u8>, List<Size>> {
     }
 
     if not @reaches(file) { continue }
-    borne = finder.borne_by(file.name)
+    borne = longest_names(catalog, finder, file)
     for done, name in borne {
       invariant every listed in catalog.expected { bearers.has(listed.name.bytes) }
       invariant every known, files in bearers {
@@ -142,6 +155,34 @@ fn Search.bearers_by_name(self, catalog: Catalog) -> Map<List<u8>, List<Size>> {
   bearers
 }
 
+spec fn looks_for_listed_names(finder: Finder, catalog: Catalog) -> Bool {
+  every name: List<u8> {
+    finder.looks_for(name) == any listed in catalog.expected { listed.name.bytes == name }
+  }
+}
+
+fn finder_of(catalog: Catalog) -> Finder {
+  claim looks_for_listed_names(result, catalog)
+
+  var finder = Finder()
+  for clip in catalog.expected { finder.add(clip.name) }
+  finder
+}
+
+// The listed names that a file bears, without any that's part of another of them.
+fn longest_names(catalog: Catalog, finder: Finder, file: Source) -> List<List<u8>> {
+  proved require looks_for_listed_names(finder, catalog)
+  claim every name: List<u8> {
+    result.has(name)
+      == (finder.looks_for(name)
+        and names.stands_in(name, file.name)
+        and not bears_a_longer_name(catalog, name, file))
+  }
+
+  borne = finder.borne_by(file.name)
+  borne.filter(name => not borne.any(other => other.size > name.size and other.contains(name)))
+}
+
 fn Search.only_candidate(
   self,
   catalog: Catalog,
@@ -150,6 +191,7 @@ fn Search.only_candidate(
   bearers: [Size],
 ) -> Size? {
   proved require clip < catalog.expected.size
+    and paths.extension(catalog.expected[clip].path) == @clip_extension
     and @are_bearers(catalog, catalog.expected[clip].name.bytes, bearers)
   claim if result is some(file) { @singles_out(catalog, rejected, Match { clip, file }) }
   claim every pair: Match {

@@ -5,7 +5,11 @@ import ./samples { file, job_of, on_card }
 fn found_among(files: [Media], rejected: [Size] = []) -> Size? {
   catalog = job_of([on_card("A", file("/old/C1.mp4"))], files).catalog
   rejections = Set.of(rejected.map(at => Match { clip: 0, file: at }))
-  Search("/cut", Source(file("/cut/c0.MOV"))).matches(catalog, rejections, [0]).first()?.file
+  mp4_to_mov().matches(catalog, rejections, [0]).first()?.file
+}
+
+fn mp4_to_mov() -> Search {
+  Search("/cut", Source(file("/old/c0.MP4")), Source(file("/cut/c0.MOV")))
 }
 
 test "a file is found at any depth, and however its path is spelled" {
@@ -42,4 +46,24 @@ test "an exact copy is the only candidate beside trimmed ones, unless it's rejec
   files = [file("/cut/sc7/c1.mov", 5, 90), file("/cut/sc8/c1.mov")]
   expect found_among(files) == 1
   expect found_among(files, [1]) == 0
+}
+
+test "only the clips with the confirmed clip's extension are served" {
+  clips = [file("/old/c1.wav"), file("/old/c1.Mp4"), file("/old/c1.mov"), file("/old/c1")]
+  catalog = job_of(clips, [file("/cut/c1.mov")]).catalog
+  expect mp4_to_mov().matches(catalog, Set(), [0, 1, 2, 3]) == [Match { clip: 1, file: 0 }]
+}
+
+test "a file is no candidate if it also bears a longer listed name that contains the clip's" {
+  for (other, name, is_found) in [
+    ("c1 2.mp4", "t5_c1 2 ok", false),
+    ("a_c1.wav", "a_c1", false),
+    ("c11.mp4", "c11 c1", false),
+    ("c1 2.mp4", "c1 20", true),
+    ("c1 2.mp4", "c1", true),
+    ("harbor.mp4", "harbor c1", true),
+  ] {
+    catalog = job_of([file("/old/c1.mp4"), file("/b/{other}")], [file("/cut/{name}.mov")]).catalog
+    expect mp4_to_mov().matches(catalog, Set(), [0]).is_empty() != is_found
+  }
 }
