@@ -807,6 +807,33 @@ test "a search doesn't unlink a picture by giving its file to its sound too" wit
   })
 }
 
+// Two cards' folders are called what the camera begins every name with.
+fn dji_clips() -> List<Clip> {
+  [
+    used_once("a", file("/raid/DJI/DJI_0002.MP4", 0, 700)),
+    used_once("b", file("/raid/DJI/DJI_0001.MP4", 0, 900)),
+    used_once("c", file("/raid/DJI 2/DJI_0001.MP4", 0, 500)),
+  ]
+}
+
+test "a trimmed file that could be from DJI or DJI 2 is asked about" with scenarios {
+  files: List<Media> = [file("/new/DJI_0002.MP4", 50, 200), file("/new/DJI_0001.MP4", 50, 200)]
+  with_lists(dji_clips(), files, (ann, project) => {
+    expect answer(ann, project, "a", files[0].path).status() == 201
+    expect table_of(ann, project)[1..] == ["unlinked", "unlinked"]
+    expect ann.get("{project}/question").text_at("question.file.path") == files[1].path
+  })
+}
+
+test "a plain move of DJI and DJI 2 takes one answer" with scenarios {
+  files = dji_clips().map(listed => backup_of(listed.media))
+  with_lists(dji_clips(), files, (ann, project) => {
+    expect ann.get("{project}/question").int_at("question.settles") == 2
+    expect answer(ann, project, "a", files[0].path).status() == 201
+    expect table_of(ann, project)[1..] == files[1..].map(found => "inferred {found.path}")
+  })
+}
+
 type Step =
   | confirm(ClipNumber, Drive)
   | reject(ClipNumber, Drive)
