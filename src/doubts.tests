@@ -1,4 +1,5 @@
 import ./samples { as_is_or_respelled, file, Labeled, job_of, on_card }
+import ./shoot { Flight }
 
 fn suggested(job: Job) -> List<Text> {
   doubtful_matches(job, job.links())
@@ -118,4 +119,19 @@ test "words that share a bit are still told apart" {
   expect first.bits == second.bits
   expect count_shared(first, second) == 0 and count_shared(both, both) == 2
   expect is_part_of(first, both) and not is_part_of(both, first)
+}
+
+fn clues_in(job: Job) -> List<(Match, Int)> {
+  doubtful_matches(job, job.links())
+    .map(doubt => (doubt.pair, doubt.likeness.clues))
+    .sorted_by(item => (item.0.clip, item.0.file))
+}
+
+// With three files, none is left out for being less likely than the rest.
+test "a start that several cards' names share changes no doubt by being one card's name" (
+  flights: [Flight; 3],
+) {
+  are_labeled = each(false, true)
+  expect clues_in(shoot.flown("DJI", are_labeled, flights))
+    == clues_in(shoot.flown("UAV", are_labeled, flights))
 }

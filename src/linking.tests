@@ -1,6 +1,6 @@
 import sim
 import ./samples { Drawn, file, job_of, on_card, Sorted, sorted_job }
-import ./shoot { Layout, Move, Take }
+import ./shoot { Flight, Layout, Move, Take }
 
 // Each clip's file, or "" if it has none.
 fn linked_paths(job: Job) -> List<Text> {
@@ -511,4 +511,29 @@ test "a yes to a longer file at its own path links its card's others only if the
   files = clips.map(own => file(own.path, own.start_frame, 105))
   expect linked_paths(job_of(clips, files)) == ["", "", ""]
   expect linked_paths(job_of(clips, files, [(1, 1)])) == ["", files[1].path, files[2].path]
+}
+
+test "a start that several cards' names share changes no link by being one card's name" (
+  flights: [Flight; 8],
+) {
+  are_labeled = each(false, true)
+  (alike, unlike) =
+    (shoot.flown("DJI", are_labeled, flights), shoot.flown("UAV", are_labeled, flights))
+  expect links_after_each_yes(alike) == links_after_each_yes(unlike)
+}
+
+// Confirms each clip as each file of its name in turn, with a search of /new.
+fn links_after_each_yes(fresh: Job) -> List<Map<Size, Link>> {
+  var outcomes = List<Map<Size, Link>>()
+  for clip, wanted in fresh.catalog.expected {
+    for at, found in fresh.catalog.found {
+      yes = Match { clip, file: at }
+      if found.name != wanted.name or not fresh.allows(yes) { continue }
+      var job = Job { ..fresh, confirmed: [yes] }
+      job.searches[yes] = "/new"
+      outcomes.push(job.links())
+    }
+  }
+
+  outcomes
 }

@@ -3,7 +3,7 @@
 import ./catalog { Match }
 import ./footage { Media }
 import ./linking { Job }
-import ./samples { file, job_of, on_card }
+import ./samples { Choice, file, job_of, on_card }
 
 // How the edit knew the cards apart, and where their files were copied to.
 pub type Layout = by_roll | by_day_and_camera | by_roll_and_subfolder | by_label | by_drive_letter
@@ -105,4 +105,44 @@ pub fn by_time_of_day(takes: [Take; 12]) -> (Job, List<Match>) {
   }
 
   (job_of(clips, files), truth)
+}
+
+// A take from one of three cards, and its copy, which may have been put under any of them.
+pub data Flight {
+  card: Choice,
+  number: Choice,
+  length: Choice,
+  has_timecode: Bool,
+  copied_to: Int where 0 <= it < 4,
+  states: Int where 0 <= it < 6,
+  added_frames: Choice,
+}
+
+// The first card is called DJI, and every name begins with `start`. The edit lists a slate from
+// each card.
+pub fn flown(start: Str, are_labeled: Bool, flights: [Flight]) -> Job {
+  cards = ["DJI", "Mavic", "Air"]
+  var clips = Map<Text, Media>(), files = Map<Text, Media>()
+  for card in cards {
+    slate = file("/raid/{card}/{start}_slate.wav", 90_000)
+    clips[slate.path] = if are_labeled { on_card(card, slate) } else { slate }
+  }
+
+  for flight in flights {
+    (card, name) = (cards[flight.card], "{start}_000{flight.number}.MP4")
+    start_frame = if flight.has_timecode { (flight.number + 1) * 1000 } else { 0 }
+    original = file("/raid/{card}/{name}", start_frame, 100 + flight.length * 4)
+    clips[original.path] = if are_labeled { on_card(card, original) } else { original }
+
+    folder = cards.get(flight.copied_to) else "Cut"
+    copied =
+      file("/new/{folder}/{name}", start_frame, original.length + [0, -5, 5][flight.added_frames])
+    files[copied.path] = if cards.get(flight.states) is some(label) {
+      on_card(label, copied)
+    } else {
+      copied
+    }
+  }
+
+  job_of(clips.values(), files.values())
 }
