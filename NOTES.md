@@ -21,6 +21,7 @@ None.
 14. No pattern or search moves a clip that's in place, or gives its file to another clip.
 15. A clip is never in place on a file that has a frame it never had, unless both state the same card.
 16. A search never links a clip whose extension differs from the confirmed clip's.
+17. A start that two listed cards' names share never says which card a file is from.
 
 ## Other rules
 - Frame numbers are the camera's own (timecode as a count of frames), at one rate for a clip and its
@@ -59,6 +60,9 @@ None.
   Confirming one with a frame outside its clip's leads to longer and shorter files alike.
 - A file names a card by its label, one of its folders or the start of its name. If several listed
   cards' folders have one name, as Day1/CamA and Day2/CamA do, that takes Day1 too.
+- The start of a name ends at a _, -, space or dot. It doesn't name a card if a listed clip from another
+  card has a name that starts that way, or is just that. If two cards' names share it, it doesn't make a
+  clip mention that card either, so a file in DJI seems to be from another card than DJI 2/DJI_0001.
 - Two clips are from the same card if they state the same one, or if neither states one and their
   paths agree as far as the card's folder.
 - A namesake that the edit doesn't list is inferred like any other file, where these rules allow it.

@@ -111,7 +111,8 @@ hand, and no longer bear their clips' names, need an answer each. Files that sta
 their clips' paths don't mention may need an answer for each card. Trimmed copies of clips with no
 timecode need an answer each, unless their paths or labels say which card they're from. With a timecode,
 those that don't say need an answer for each card, since the time of day repeats, and a search never
-links them.
+links them. The start of a name says which card it is, as in A001_C0002, only if no listed clip from
+another card starts that way. So DJI_0001 doesn't choose between the folders DJI and DJI 2.
 
 **Without stated cards, a namesake that the edit doesn't list can still be linked in a clip's place.**
 That can happen, by a pattern or a search, if it has the clip's exact frames. With other frames, it

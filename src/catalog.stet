@@ -1,6 +1,7 @@
 // A project's two lists, prepared for matching.
 import ./evidence { Source }
 import ./footage { Clip, Media }
+import ./name_starts { Starts }
 
 // A clip and a file, by their positions in the lists.
 pub data Match { clip: Size, file: Size }
@@ -10,8 +11,9 @@ pub type Catalog {
   pub readonly expected: List<Source>,  // one for each clip
   pub readonly found: List<Source>,
   pub readonly cards: Set<Text>,  // each clip's origin
-  folders: Set<Text>,             // all that any clip was in
-  card_numbers: List<Size>,       // one for each clip
+  pub readonly starts: Starts,
+  folders: Set<Text>,        // all that any clip was in
+  card_numbers: List<Size>,  // one for each clip
   card_paths: Set<List<Text>>,
   clips_by_name: Map<Text, List<Size>>,
   clips_by_start: Map<Int, Int>,
@@ -66,12 +68,14 @@ pub fn Catalog.new(take clips: List<Clip>, files: [Media]) -> Catalog {
 
   (cards, folders, card_paths) = (cards_of(expected), folders_of(expected), card_paths_of(expected))
   card_numbers = evidence.card_numbers(expected)
+  starts = Starts(expected)
   files_by_path = index_by_path(found)
   Catalog {
     clips,
     expected,
     found,
     cards,
+    starts,
     folders,
     card_numbers,
     card_paths,
@@ -154,7 +158,7 @@ pub fn Catalog.is_possible(self, pair: Match) -> Bool {
 pub spec fn Catalog.is_told_from_namesakes(self, pair: Match) -> Bool {
   pair.clip < @expected.size and pair.file < @found.size and every other, rival in @expected {
     if other != pair.clip and evidence.are_namesakes(@expected[pair.clip], rival) {
-      evidence.tells_apart(@found[pair.file], @expected[pair.clip], rival)
+      evidence.tells_apart(@found[pair.file], @expected[pair.clip], rival, @starts)
     }
   }
 }
@@ -168,7 +172,7 @@ pub spec fn Catalog.has_grounds(self, pair: Match) -> Bool {
     may_be_another_card =
       rival.card != clip.card or rival.folders != clip.folders or rival.path == clip.path
     if other != pair.clip and rival.name == clip.name and may_be_another_card {
-      evidence.has_grounds(file, clip, rival)
+      evidence.has_grounds(file, clip, rival, @starts)
     }
   }
 }
@@ -181,10 +185,12 @@ spec fn Catalog.is_timed(self, clip: Source) -> Bool {
 
 // The file has a folder of the clip's that sets its card apart from any other that's called alike.
 spec fn Catalog.bears_whole_origin(self, file: Source, clip: Source) -> Bool {
-  evidence.bears_origin(file, clip) and every listed in @expected {
+  evidence.bears_origin(file, clip, @starts) and every listed in @expected {
     (own, other) = (clip.card_path(), listed.card_path())
     if clip.card is none and own != other and own.last() == other.last() {
-      any folder in own { not other.has(folder) and evidence.bears(file, folder) }
+      any folder in own {
+        not other.has(folder) and evidence.points_to(file, folder, clip, @starts)
+      }
     }
   }
 }
@@ -241,7 +247,7 @@ pub fn Catalog.has_more_than_a_name(self, pair: Match) -> Bool {
     rival = @expected[other]
     other == pair.clip
       or not evidence.are_namesakes(clip, rival)
-      or evidence.tells_apart(file, clip, rival)
+      or evidence.tells_apart(file, clip, rival, @starts)
   })
 }
 
@@ -298,11 +304,13 @@ pub fn Catalog.has_timecode(self, clip: Source) -> Bool {
 fn Catalog.names_card_of(self, file: Source, clip: Source) -> Bool {
   claim if result { @bears_whole_origin(file, clip) }
 
-  if not evidence.shares_origin(file, clip) { return false }
+  if not evidence.shares_origin(file, clip, @starts) { return false }
   if clip.card is not none { return true }
   own = clip.card_path()
   for other in @card_paths {
-    if own.last() == other.last() and own != other and not file.mentions_own_folder(own, other) {
+    if own.last() == other.last()
+        and own != other
+        and not file.names_own_folder(clip, own, other, @starts) {
       return false
     }
   }
@@ -313,23 +321,25 @@ fn Catalog.names_card_of(self, file: Source, clip: Source) -> Bool {
 // The file says that it's from a card that the edit lists, and the clip doesn't.
 spec fn Catalog.names_a_listed_card(self, file: Source, clip: Source) -> Bool {
   card = file.card else return @lies_under_another_card(file, clip)
-  not evidence.bears(clip, card)
+  not evidence.is_own_label(clip, card, @starts)
     and any listed in @expected { listed.card == card or listed.folders.has(card) }
 }
 
 spec fn Catalog.lies_under_another_card(self, file: Source, clip: Source) -> Bool {
   any listed in @expected {
     listed.origin() is some(card)
-      and evidence.bears_closer(file, card, clip)
-      and not evidence.bears(clip, card)
+      and evidence.bears_closer(file, card, clip, @starts)
+      and not evidence.is_own_label(clip, card, @starts)
   }
 }
 
 // The file states a card that the clip doesn't bear, and neither a folder nor a timecode ties them.
 spec fn Catalog.is_a_stranger(self, file: Source, clip: Source) -> Bool {
   has_timecode = evidence.same_frames(file, clip) and @is_timed(clip)
-  has_folder = evidence.bears_origin(file, clip) and not @lies_under_another_card(file, clip)
-  file.card is some(card) and not (evidence.bears(clip, card) or has_folder or has_timecode)
+  has_folder =
+    evidence.bears_origin(file, clip, @starts) and not @lies_under_another_card(file, clip)
+  file.card is some(card)
+    and not (evidence.is_own_label(clip, card, @starts) or has_folder or has_timecode)
 }
 
 pub spec fn Catalog.seems_from_another_card(self, pair: Match) -> Bool {
@@ -353,8 +363,9 @@ pub spec fn Catalog.is_example_of(self, pair: Match, change: CardChange) -> Bool
 // The file states this card, or it's a listed one that its path mentions, and the clip doesn't.
 spec fn Catalog.is_foreign(self, card: Str, file: Source, clip: Source) -> Bool {
   is_listed = any listed in @expected { listed.origin() == card }
-  (file.card == card or (file.card is none and is_listed and evidence.bears(file, card)))
-    and not evidence.bears(clip, card)
+  (file.card == card
+      or (file.card is none and is_listed and evidence.bears_card(file, card, @starts)))
+    and not evidence.is_own_label(clip, card, @starts)
 }
 
 pub spec fn Catalog.joins_no_new_cards(self, pair: Match, confirmed: Match) -> Bool {
@@ -378,12 +389,16 @@ fn Catalog.foreign_card(self, file: Source, clip: Source) -> Str? {
   claim if result is none { not @is_a_stranger(file, clip) }
   claim if result is some(card) { @is_foreign(card, file, clip) }
 
-  in_path = evidence.foreign_card_in_path(file, clip, @cards)
+  in_path = evidence.foreign_card_in_path(file, clip, @cards, @starts)
   card = file.card else return in_path
-  if clip.card == card or clip.mentions(card) { return none }
+  if clip.card == card or clip.goes_by(card, @starts) { return none }
   if @cards.has(card) or @folders.has(card) { return card }
 
   // The edit has no such card, so the files may just be labeled in another way than the clips.
   has_timecode = file.media.has_same_frames(clip.media) and @has_timecode(clip)
-  if has_timecode or (evidence.shares_origin(file, clip) and in_path is none) { none } else { card }
+  if has_timecode or (evidence.shares_origin(file, clip, @starts) and in_path is none) {
+    none
+  } else {
+    card
+  }
 }

@@ -1,6 +1,6 @@
 // Finds the doubtful matches: for each clip that has no link, the free files that look most like
 // it.
-import ./catalog { Match }
+import ./catalog { Catalog, Match }
 import ./evidence { Source }
 import ./footage { Media }
 import ./linking { Job, Link }
@@ -69,12 +69,28 @@ fn names_match(a: Words, b: Words) -> Bool {
 }
 
 // A file that has no link. `names_a_card` is whether it lies under the card of any listed clip.
-data FreeFile { at: Size, words: Words, names_a_card: Bool }
+data FreeFile { at: Size, words: Words, folders: WordSet, names_a_card: Bool }
 
-// Returns none if nothing suggests that the file is this clip's.
+fn FreeFile.new(catalog: Catalog, at: Size, edit vocabulary: Map<Text, Int>) -> FreeFile {
+  source = catalog.found[at]
+  is_under_one = source.origin() is some(card) and catalog.cards.has(card)
+  starts_with_one = paths.words(source.name).first() is some(card)
+    and catalog.cards.has(card)
+    and catalog.starts.can_name_a_card(card)
+  FreeFile {
+    at,
+    words: words_of(source, edit vocabulary),
+    folders: numbered(source.path[..paths.name_span(source.path).start], edit vocabulary),
+    names_a_card: is_under_one or starts_with_one,
+  }
+}
+
+// Returns none if nothing suggests that the file is this clip's. `name_counts` is whether the
+// clip's card means anything in a name.
 fn likeness_of(
   clip: Media,
   has_timecode: Bool,
+  name_counts: Bool,
   words: Words,
   media: Media,
   file: FreeFile,
@@ -86,8 +102,8 @@ fn likeness_of(
   if not (has_same_frames or looks_trimmed or has_name) { return none }
 
   // Another card's file needs a strong likeness, or a lost clip would lead to endless questions.
-  has_origin =
-    is_part_of(words.origin, file.words.path) or is_part_of(words.origin, file.words.origin)
+  place = if name_counts { file.words.path } else { file.folders }
+  has_origin = is_part_of(words.origin, place) or is_part_of(words.origin, file.words.origin)
   if file.names_a_card
       and not has_origin
       and not (has_same_frames or (looks_trimmed and has_name)) {
@@ -117,14 +133,10 @@ pub fn doubtful_matches(job: Job, links: Map<Size, Link>) -> List<Doubt> {
 
   linked_files = files_of(links)
   var vocabulary = Map<Text, Int>(), free_files = List<FreeFile>()
-  for at, source in job.catalog.found {
+  for at in 0..job.catalog.found.size {
     invariant every file in free_files { not linked_files.has(file.at) }
 
-    if linked_files.has(at) { continue }
-    names_a_card = [source.origin(), paths.words(source.name).first()].any(
-      name => name is some(card) and job.catalog.cards.has(card)
-    )
-    free_files.push(FreeFile { at, words: words_of(source, edit vocabulary), names_a_card })
+    if not linked_files.has(at) { free_files.push(FreeFile(job.catalog, at, edit vocabulary)) }
   }
 
   var doubts = List<Doubt>()
@@ -154,7 +166,9 @@ fn likeliest(job: Job, clip: Size, words: Words, free_files: [FreeFile]) -> List
   }
 
   wanted = job.catalog.clips[clip].media
-  has_timecode = job.catalog.has_timecode(job.catalog.expected[clip])
+  source = job.catalog.expected[clip]
+  has_timecode = job.catalog.has_timecode(source)
+  name_counts = not (source.origin() is some(card) and job.catalog.starts.is_anothers(card, source))
 
   // Another take may promise to settle more than the clip's exact copy, so it mustn't compete.
   has_exact_copy = free_files.any(
@@ -168,7 +182,7 @@ fn likeliest(job: Job, clip: Size, words: Words, free_files: [FreeFile]) -> List
     media = job.catalog.found[file.at].media
     if not media.overlaps(wanted) { continue }
     if has_exact_copy and not media.has_same_frames(wanted) { continue }
-    likeness = likeness_of(wanted, has_timecode, words, media, file) else continue
+    likeness = likeness_of(wanted, has_timecode, name_counts, words, media, file) else continue
     rank = best.count(doubt => doubt.likeness >= likeness)
     pair = Match { clip, file: file.at }
     if rank < files_per_clip and job.allows(pair) {

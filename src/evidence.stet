@@ -1,5 +1,6 @@
 // What a file says, apart from its name, about which of two clips it is.
 import ./footage { Media }
+import ./name_starts { Starts }
 import ./paths
 
 // A clip's or a file's media, with its path normalized and taken apart.
@@ -44,26 +45,47 @@ fn mount_depth(folders: [Text]) -> Size {
 }
 
 // The claims about cards are written with these, so that they share no slip with the code.
-pub spec fn bears(source: Source, label: Str) -> Bool {
+pub spec fn bears(source: Source, label: Str) -> Bool { has_label(source, label, true) }
+
+spec fn has_label(source: Source, label: Str, start_counts: Bool) -> Bool {
   source.card == label
-    or (label.size > 0 and (source.folders.has(label) or begins_name(source, label)))
+    or (label.size > 0
+      and (source.folders.has(label) or (start_counts and begins_name(source, label))))
 }
 
-spec fn begins_name(source: Source, label: Str) -> Bool {
+pub spec fn begins_name(source: Source, label: Str) -> Bool {
   source.name.size > label.size
     and source.name.starts_with(label)
     and source.name[label.size] is '_' | '-' | ' ' | '.'
 }
 
-// The file's path has this label, and doesn't have the clip's card any further in.
-pub spec fn bears_closer(file: Source, label: Str, clip: Source) -> Bool {
-  origin = clip.origin() else return bears(file, label)
+// The file bears this label or folder of the clip's, other than by a start that another card's
+// names have.
+pub spec fn points_to(file: Source, label: Str, clip: Source, starts: Starts) -> Bool {
+  has_label(file, label, not starts.is_anothers(label, clip))
+}
+
+// The same, for whichever listed card has this name.
+pub spec fn bears_card(file: Source, card: Str, starts: Starts) -> Bool {
+  has_label(file, card, starts.can_name_a_card(card))
+}
+
+// The clip bears this label, other than by a start that two cards' names share.
+pub spec fn is_own_label(clip: Source, label: Str, starts: Starts) -> Bool {
+  has_label(clip, label, not starts.is_shared(label))
+}
+
+// The file's path has this card, and doesn't have the clip's any further in.
+pub spec fn bears_closer(file: Source, card: Str, clip: Source, starts: Starts) -> Bool {
+  origin = clip.origin() else return bears_card(file, card, starts)
   is_inner_folder = any at in 0..file.folders.size {
-    file.folders[at] == label
+    file.folders[at] == card
       and every inner in at..file.folders.size { file.folders[inner] != origin }
   }
 
-  label.size > 0 and not begins_name(file, origin) and (begins_name(file, label) or is_inner_folder)
+  card.size > 0
+    and (not begins_name(file, origin) or starts.is_anothers(origin, clip))
+    and ((begins_name(file, card) and starts.can_name_a_card(card)) or is_inner_folder)
 }
 
 pub spec fn same_frames(a: Source, b: Source) -> Bool {
@@ -75,19 +97,20 @@ spec fn share_a_frame(a: Media, b: Media) -> Bool {
 }
 
 // The file has the frames or the stated card of `clip`, and `rival` doesn't.
-spec fn plainly_fits(file: Source, clip: Source, rival: Source) -> Bool {
+spec fn plainly_fits(file: Source, clip: Source, rival: Source, starts: Starts) -> Bool {
   (same_frames(file, clip) and not same_frames(file, rival))
     or (share_a_frame(file.media, clip.media) and not share_a_frame(file.media, rival.media))
-    or (clip.card is some(card) and rival.card != card and bears(file, card))
+    or (clip.card is some(card) and rival.card != card and points_to(file, card, clip, starts))
 }
 
 // Choosing `clip` for this file rests on more than a name, and nothing plain speaks against it.
-pub spec fn has_grounds(file: Source, clip: Source, rival: Source) -> Bool {
+pub spec fn has_grounds(file: Source, clip: Source, rival: Source, starts: Starts) -> Bool {
   has_own_folder = any folder in clip.folders {
-    not rival.folders.has(folder) and bears(file, folder)
+    not rival.folders.has(folder) and points_to(file, folder, clip, starts)
   }
 
-  (plainly_fits(file, clip, rival) or has_own_folder) and not plainly_fits(file, rival, clip)
+  (plainly_fits(file, clip, rival, starts) or has_own_folder)
+    and not plainly_fits(file, rival, clip, starts)
 }
 
 // Whether two clips have the same name, and may be from different cards. They're only known not to
@@ -124,28 +147,27 @@ pub fn takes_after(file: Source, clip: Source, rival: Source) -> Bool {
   file.card is some(card) and rival.is_under(card) and not clip.is_under(card)
 }
 
-fn Source.is_under(self, label: Str) -> Bool { @card == label or @folders.has(label) }
-
 // Whether the file's frames, card or folder point to `clip`, and none of them points to `rival`.
-pub fn tells_apart(file: Source, clip: Source, rival: Source) -> Bool {
-  claim if result { has_grounds(file, clip, rival) }
+pub fn tells_apart(file: Source, clip: Source, rival: Source, starts: Starts) -> Bool {
+  claim if result { has_grounds(file, clip, rival, starts) }
 
   (clip_fit, rival_fit) = (frame_fit(file, clip), frame_fit(file, rival))
   if clip_fit < rival_fit { return false }
-  (clip_fit > rival_fit or names_origin(file, clip, rival)) and not names_origin(file, rival, clip)
+  (clip_fit > rival_fit or names_origin(file, clip, rival, starts))
+    and not names_origin(file, rival, clip, starts)
 }
 
-pub proof fn no_file_points_both_ways(file: Source, a: Source, b: Source) {
-  claim not (tells_apart(file, a, b) and tells_apart(file, b, a))
+pub proof fn no_file_points_both_ways(file: Source, a: Source, b: Source, starts: Starts) {
+  claim not (tells_apart(file, a, b, starts) and tells_apart(file, b, a, starts))
 }
 
 // Two cards were poured into one folder, and their clips have the same frames.
-pub proof fn a_bare_name_tells_nothing(file: Source, clip: Source, rival: Source) {
+pub proof fn a_bare_name_tells_nothing(file: Source, clip: Source, rival: Source, starts: Starts) {
   require clip.media.start_frame == rival.media.start_frame, clip.media.length == rival.media.length
   require if clip.card is some(card) { not file.mentions(card) }
   require every folder in clip.folders { not file.mentions(folder) }
 
-  claim not tells_apart(file, clip, rival)
+  claim not tells_apart(file, clip, rival, starts)
 }
 
 fn frame_fit(file: Source, clip: Source) -> Int {
@@ -158,19 +180,30 @@ fn frame_fit(file: Source, clip: Source) -> Int {
   }
 }
 
-fn names_origin(file: Source, clip: Source, rival: Source) -> Bool {
-  if clip.card != rival.card and clip.card is some(card) and file.mentions(card) { return true }
-  file.mentions_own_folder(clip.folders, rival.folders)
-}
-
-// Of the folders that are only in `mine`, just the innermost counts, since an outer one may hold
-// many cards.
-pub fn Source.mentions_own_folder(self, mine: [Text], theirs: [Text]) -> Bool {
-  claim if result {
-    any folder in mine { not theirs.has(folder) and bears(self, folder) }
+fn names_origin(file: Source, clip: Source, rival: Source, starts: Starts) -> Bool {
+  if clip.card != rival.card and clip.card is some(card) and file.names(card, clip, starts) {
+    return true
   }
 
-  own_folder(mine, theirs) is some(own) and @mentions(mine[own])
+  file.names_own_folder(clip, clip.folders, rival.folders, starts)
+}
+
+// `mine` are folders of the clip's. Of those that aren't in `theirs`, just the innermost counts,
+// since an outer one may hold many cards.
+pub fn Source.names_own_folder(
+  self,
+  clip: Source,
+  mine: [Text],
+  theirs: [Text],
+  starts: Starts,
+) -> Bool {
+  claim if result {
+    any folder in mine {
+      not theirs.has(folder) and points_to(self, folder, clip, starts)
+    }
+  }
+
+  own_folder(mine, theirs) is some(own) and @names(mine[own], clip, starts)
 }
 
 fn own_folder(mine: [Text], theirs: [Text]) -> Size? {
@@ -230,9 +263,16 @@ pub fn card_numbers(clips: [Source]) -> List<Size> {
   numbers
 }
 
-type Card = stated(Text) | in_folder(List<Text>)
+pub type Card = stated(Text) | in_folder(List<Text>)
 
-fn Source.which_card(self) -> Card {
+pub fn Card.is_called(self, name: Str) -> Bool {
+  match self {
+    :stated(label) => label == name
+    :in_folder(path) => path.last() == name
+  }
+}
+
+pub fn Source.which_card(self) -> Card {
   if @card is some(label) { :stated(label) } else { :in_folder(@card_path()) }
 }
 
@@ -245,23 +285,40 @@ pub fn Source.origin(self) -> Str? {
   try @card_path().last()
 }
 
-pub spec fn bears_origin(file: Source, clip: Source) -> Bool {
-  clip.origin() is some(origin) and bears(file, origin)
+pub spec fn bears_origin(file: Source, clip: Source, starts: Starts) -> Bool {
+  clip.origin() is some(origin) and points_to(file, origin, clip, starts)
 }
 
-pub fn shares_origin(file: Source, clip: Source) -> Bool {
-  claim if result { bears_origin(file, clip) }
+pub fn shares_origin(file: Source, clip: Source, starts: Starts) -> Bool {
+  claim if result { bears_origin(file, clip, starts) }
 
-  clip.origin() is some(origin) and file.mentions(origin)
+  clip.origin() is some(origin) and file.names(origin, clip, starts)
 }
 
 // Whether that's its card, one of its folders, or what its name begins with, as in "a001_c0002".
-pub fn Source.mentions(self, origin: Str) -> Bool {
-  claim result == (origin.size > 0 and bears(self, origin))
+pub fn Source.mentions(self, label: Str) -> Bool {
+  claim result == (label.size > 0 and bears(self, label))
 
-  if origin.is_empty() { return false }
-  @card == origin or @folders.has(origin) or @is_named_after(origin)
+  not label.is_empty() and (@is_under(label) or @is_named_after(label))
 }
+
+// Whether a file mentions a label or a folder of the clip's in a way that says it's from that card.
+fn Source.names(self, label: Str, clip: Source, starts: Starts) -> Bool {
+  claim result == (label.size > 0 and points_to(self, label, clip, starts))
+
+  not label.is_empty()
+    and (@is_under(label) or (@is_named_after(label) and not starts.is_anothers(label, clip)))
+}
+
+// Whether a clip mentions a label in a way that says its card may go by it.
+pub fn Source.goes_by(self, label: Str, starts: Starts) -> Bool {
+  claim result == (label.size > 0 and is_own_label(self, label, starts))
+
+  not label.is_empty()
+    and (@is_under(label) or (@is_named_after(label) and not starts.is_shared(label)))
+}
+
+fn Source.is_under(self, label: Str) -> Bool { @card == label or @folders.has(label) }
 
 fn Source.is_named_after(self, label: Str) -> Bool {
   claim result == begins_name(self, label)
@@ -269,32 +326,43 @@ fn Source.is_named_after(self, label: Str) -> Bool {
   @name.starts_with(label) and @name.get(label.size) is some(next) and is_separator(next)
 }
 
-fn is_separator(byte: u8) -> Bool { byte is '_' | '-' | ' ' | '.' }
+pub fn is_separator(byte: u8) -> Bool { byte is '_' | '-' | ' ' | '.' }
 
-// The innermost of `cards` that the file's path mentions, and that the clip doesn't. Whatever
+// The innermost of `cards` that the file's path names, and that the clip doesn't go by. Whatever
 // lies outside the clip's own card doesn't count.
-pub fn foreign_card_in_path(file: Source, clip: Source, cards: Set<Text>) -> Str? {
+pub fn foreign_card_in_path(file: Source, clip: Source, cards: Set<Text>, starts: Starts) -> Str? {
   claim if result is some(card) {
-    cards.has(card) and bears(file, card) and not bears(clip, card)
+    cards.has(card) and bears_card(file, card, starts) and not is_own_label(clip, card, starts)
   }
 
   claim if result is none {
     every card in cards {
-      card.size == 0 or file.card == card or bears(clip, card) or not bears_closer(file, card, clip)
+      card.size == 0
+        or file.card == card
+        or is_own_label(clip, card, starts)
+        or not bears_closer(file, card, clip, starts)
     }
   }
 
   origin = clip.origin()
-  if origin is some(own) and file.is_named_after(own) { return none }
-  for end, byte in file.name.bytes {
-    if is_separator(byte) and is_foreign(file.name[..end], clip, cards) { return file.name[..end] }
+  if origin is some(own) and file.is_named_after(own) and not starts.is_anothers(own, clip) {
+    return none
   }
 
-  innermost =
-    try file.folders.find_last_where(folder => origin == folder or is_foreign(folder, clip, cards))
+  for end, byte in file.name.bytes {
+    if is_separator(byte)
+        and is_foreign(file.name[..end], clip, cards, starts)
+        and starts.can_name_a_card(file.name[..end]) {
+      return file.name[..end]
+    }
+  }
+
+  innermost = try file.folders.find_last_where(
+    folder => origin == folder or is_foreign(folder, clip, cards, starts)
+  )
   if origin == file.folders[innermost] { none } else { file.folders[innermost] }
 }
 
-fn is_foreign(label: Str, clip: Source, cards: Set<Text>) -> Bool {
-  not label.is_empty() and cards.has(label) and not clip.mentions(label)
+fn is_foreign(label: Str, clip: Source, cards: Set<Text>, starts: Starts) -> Bool {
+  not label.is_empty() and cards.has(label) and not clip.goes_by(label, starts)
 }

@@ -1,7 +1,12 @@
 import ./samples { file, on_card }
 
 fn picks(found: Media, clip: Media, rival: Media) -> Bool {
-  tells_apart(Source.of_file(found), Source(clip), Source(rival))
+  tells_apart(
+    Source.of_file(found),
+    Source(clip),
+    Source(rival),
+    Starts([Source(clip), Source(rival)]),
+  )
 }
 
 fn clash(a: Media, b: Media) -> Bool { are_namesakes(Source(a), Source(b)) }
@@ -43,8 +48,8 @@ test "clues that disagree settle nothing" {
 
 test "a card is known by its own folder, and not by those that its camera made" {
   clip = Source(file("/Day01/A001/PRIVATE/M4ROOT/CLIP/C1.mp4"))
-  expect shares_origin(Source.of_file(file("/new/A001/C1.mp4")), clip)
-  expect not shares_origin(Source.of_file(file("/new/Day01/CLIP/C1.mp4")), clip)
+  expect shares_origin(Source.of_file(file("/new/A001/C1.mp4")), clip, Starts([clip]))
+  expect not shares_origin(Source.of_file(file("/new/Day01/CLIP/C1.mp4")), clip, Starts([clip]))
 }
 
 expect Source(file("/A001/DCIM/100GOPRO/GX01.mp4")).origin() == "a001"

@@ -537,3 +537,40 @@ fn links_after_each_yes(fresh: Job) -> List<Map<Size, Link>> {
 
   outcomes
 }
+
+test "a start names a card until a clip from another card has a name that starts that way" {
+  listed = [file("/o/A001/c1"), file("/o/A001/c2")]
+  files = [file("/n/A001_c1", 0, 95), file("/n/A001_c2", 0, 95)]
+  for (other, is_named) in [
+    (file("/o/A001/A001_c3"), true),
+    (file("/o/A001/sound/c3"), true),
+    (file("/o/B001/A0012_c3"), true),
+    (file("/o/B001/c3_A001"), true),
+    (file("/o/B001/A001_c3"), false),
+    (file("/o/B001/a001-c3"), false),
+    (file("/o/B001/A001"), false),
+    (on_card("B001", file("/o/A001/A001_c3")), false),
+  ] {
+    expect job_of(listed + [other], files, [(0, 0)]).links().has(1) == is_named
+  }
+}
+
+test "a folder or a label still names a card whose name is a shared start" {
+  clips = [file("/o/DJI/DJI_2"), file("/o/DJI/DJI_1"), file("/o/DJI 2/DJI_1")]
+  (folder, card) = each(("/n/DJI", " "), ("/n", "DJI"))
+  files = ["DJI_2", "DJI_1"].map(name => on_card(card, file("{folder}/{name}", 0, 95)))
+  expect linked_paths(job_of(clips, files, [(0, 0)])) == [files[0].path, files[1].path, ""]
+}
+
+test "a shared start doesn't hide that a file lies under the other card" {
+  (own, other) = each(("DJI", "DJI 2"), ("DJI 2", "DJI"))
+  clips = [file("/o/{other}/DJI_3"), file("/o/{own}/DJI_1")]
+  files = [file("/n/{other}/DJI_3"), file("/n/{other}/DJI_1")]
+  expect linked_paths(searching(clips, files)) == [files[0].path, ""]
+}
+
+test "a clip's name still shows its card's label, if no other card is called that" {
+  clips = [file("/o/day1/A001_c1"), file("/o/day2/A001_c2")]
+  files = [file("/n/A001_c1"), on_card("A001", file("/n/x/A001_c2"))]
+  expect linked_paths(searching(clips, files)) == [files[0].path, files[1].path]
+}

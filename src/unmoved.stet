@@ -16,7 +16,7 @@ pub spec fn holds_of(catalog: Catalog, pair: Match) -> Bool {
     and not catalog.leaves_card_in_doubt(pair)
     and every other, rival in catalog.expected {
       if other != pair.clip and rival.media.path == clip.media.path {
-        evidence.tells_apart(file, clip, rival)
+        evidence.tells_apart(file, clip, rival, catalog.starts)
       }
     }
 }
@@ -69,6 +69,7 @@ fn owner_among(catalog: Catalog, file: Size, clips: [Size]) -> Size? {
           catalog.found[file],
           catalog.expected[clip],
           catalog.expected[other],
+          catalog.starts,
         )
     )
     if is_told_apart
@@ -97,6 +98,6 @@ pub proof fn a_shared_path_is_not_enough(catalog: Catalog, pair: Match, other: S
   claim catalog.expected.get(pair.clip) is some(clip)
     and catalog.found.get(pair.file) is some(file)
     and if catalog.expected[other].media.path == clip.media.path {
-      evidence.has_grounds(file, clip, catalog.expected[other])
+      evidence.has_grounds(file, clip, catalog.expected[other], catalog.starts)
     }
 }
