@@ -834,6 +834,23 @@ test "a plain move of DJI and DJI 2 takes one answer" with scenarios {
   })
 }
 
+test "a camera's own folder isn't taken for the card" with scenarios {
+  inner = each("CONTENTS/CLIPS001", "CRM/REEL_001", "PRIVATE/PANA_GRP/001YAQAM", "X.RDC")
+  clips: List<Clip> = [
+    used_once("a", file("/raid/A001/{inner}/C0001.MXF", 0, 500)),
+    used_once("b", file("/raid/A001/{inner}/C0002.MXF", 0, 900)),
+  ]
+  first = file("/new/A001/{inner}/C0001.MXF", 50, 200)
+  with_lists(clips, [first, file("/new/B001/{inner}/C0002.MXF", 40, 300)], (ann, project) => {
+    expect search_in(ann, project, "/new", "a", first.path).status() == 201
+    expect table_of(ann, project)[1] == "unlinked"
+
+    own = file("/new/A001/{inner}/C0002.MXF", 40, 300)
+    expect ann.put("{project}/files", file_list([first, own])).status() == 204
+    expect table_of(ann, project)[1] == "inferred {own.path}"
+  })
+}
+
 type Step =
   | confirm(ClipNumber, Drive)
   | reject(ClipNumber, Drive)
