@@ -1,7 +1,8 @@
 # Notes
 
 ## Open questions about the spec
-None.
+- May a camera's own folder still tell two namesakes apart? It's never taken for a card, but it's taken to
+  tell them apart, as it did before, since one card may have a C0001 in both CLIPS001 and CLIPS002.
 
 ## Rules that must always hold
 1. A file is never linked unless it covers every frame that my edit uses.
@@ -38,7 +39,8 @@ None.
   path, is inferred and asked about like any other.
 - No two clips share a file. A subclip is listed as a use of its master clip.
 - A card is known by the optional `card`, or else by the clip's folders. Any folder that only one of
-  two namesakes was in may tell them apart, even if it's a drive's name.
+  two namesakes was in may tell them apart, even if it's a drive's name. CRM, REEL_001 and CLIPS001 are a
+  camera's only in the pairs that README.md lists, and on their own may be cards.
 - Patterns and cards' labels ignore case, the direction of slashes, spaces at either end and how
   accents are encoded. A blank label states no card. Answers and the JSON table use a path exactly as
   it was listed.

@@ -85,6 +85,17 @@ To add or change a search, withdraw the answer and give it again. You get 422 if
 isn't under the folder (`outside_folder`) or doesn't bear its clip's name (`name_not_borne`), and 400
 for a blank folder or a search on a rejection.
 
+## Cards and cameras' folders
+Unless a clip states its `card`, its card is taken to be the innermost folder that the camera didn't make.
+These are known to be cameras' own, in any case of letters:
+- AVCHD, BDMV, BPAV, CLIP, CLPR, CONTENTS, M4ROOT, PRIVATE, STREAM, VIDEO and XDROOT
+- CONTENTS/CLIPS001 and CRM/REEL_001, with any digits
+- DCIM and PANA_GRP, and all that's inside them
+- a folder whose name ends in .RDC, or is the clip's own name
+
+**Other cameras need stated cards,** in both lists. Without them, a folder that every card has is taken
+for the card, and a clip can get another card's take.
+
 ## Routes
 | Under /projects/:project | Does |
 |-|-|

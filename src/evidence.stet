@@ -225,14 +225,35 @@ const camera_folders: List<Text> = [
   "xdroot",
 ]
 
+// Someone may well call a card REEL_001, so that's the camera's only inside CRM.
+fn are_numbered_by_camera(outer: Str, inner: Str) -> Bool {
+  (outer == "contents" and is_numbered(inner, "clips"))
+    or (outer == "crm" and is_numbered(inner, "reel_"))
+}
+
+fn is_numbered(folder: Str, stem: Str) -> Bool {
+  folder.strip_prefix(stem) is some(digits)
+    and not digits.is_empty()
+    and digits.bytes.all(byte => byte.is_digit())
+}
+
+fn is_cameras(folders: [Text], at: Size) -> Bool {
+  folder = folders[at]
+  camera_folders.has(folder)
+    or folder.ends_with(".rdc")
+    or (at > 0 and are_numbered_by_camera(folders[at - 1], folder))
+    or (folders.get(at + 1) is some(inner) and are_numbered_by_camera(folder, inner))
+}
+
 // Its folders, as far as the innermost that someone chose. That one is taken for its card's.
 pub fn Source.card_path(self) -> [Text] {
   claim every folder in result { @folders.has(folder) }
 
-  // All that's inside DCIM is the camera's too.
-  outer = @folders[..@folders.find_where(folder => folder == "dcim") else @folders.size]
-  chosen = outer.find_last_where(folder => folder != @name and not camera_folders.has(folder))
-  outer[..(chosen else return []) + 1]
+  // All that's inside DCIM or PANA_GRP is the camera's too.
+  var end =
+    @folders.find_where(folder => folder == "dcim" or folder == "pana_grp") else @folders.size
+  while end > 0 and (@folders[end - 1] == @name or is_cameras(@folders, end - 1)) { end -= 1 }
+  @folders[..end]
 }
 
 // Both clips state the same card, or neither states one and their paths agree as far as its folder.
