@@ -851,6 +851,33 @@ test "a camera's own folder isn't taken for the card" with scenarios {
   })
 }
 
+// Runs a scene with three takes of scene 1, and trimmed files with these names.
+fn with_three_takes(names: [Str], scenario: fn(TestClient, Str)) {
+  clips = List.filled_by(3, at => {
+    media = file("/raid/A001/Sc1_T{at + 1}.mov", 0, [500, 900, 700][at])
+    used_once(["a", "b", "c"][at], on_card("A001", media))
+  })
+
+  with_lists(clips, names.map(name => on_card("A001", file("/new/{name}.mov", 50, 200))), scenario)
+}
+
+test "a yes to Sc1_T1 as 1-1 doesn't say which number is the take, but one to Sc1_T2 does"
+    with scenarios {
+  with_three_takes(["1-1", "1-2", "1-3", "2-2"], (ann, project) => {
+    expect answer(ann, project, "a", "/new/1-1.mov").status() == 201
+    expect table_of(ann, project)[1..] == ["unlinked", "unlinked"]
+    expect answer(ann, project, "b", "/new/1-2.mov").status() == 201
+    expect table_of(ann, project)[2] == "inferred /new/1-3.mov"
+  })
+}
+
+test "kept words do say which number is the take" with scenarios {
+  with_three_takes(["T1_Sc1", "T2_Sc1", "T3_Sc1"], (ann, project) => {
+    expect answer(ann, project, "a", "/new/T1_Sc1.mov").status() == 201
+    expect table_of(ann, project)[1..] == ["inferred /new/T2_Sc1.mov", "inferred /new/T3_Sc1.mov"]
+  })
+}
+
 type Step =
   | confirm(ClipNumber, Drive)
   | reject(ClipNumber, Drive)
