@@ -80,3 +80,26 @@ test "a name that was typed by hand is only ever given to clips with the example
 }
 
 fn joined(chosen: [Scrap]) -> Text { chosen.map(scrap => scraps[scrap]).join("") }
+
+// Ways to write a scene, $, and a take, #. Each has both, so that no two takes get one name.
+const slates: List<Text> = [
+  "$-#", "#-$", "0$-#", "$-0#", "shot $.#", "sc$-#", "#-sc$", "t#-$", "$-t#", "t#_sc$", "$-#_wide",
+  "#-$_wide", "$_sc$_t#", "sc$_t#_$", "sc$_t#_#", "sc$/#", "t#/$",
+]
+
+fn slated(form: Str, scene: Int, shot: Int) -> Text {
+  form.replace("$", "{scene}").replace("#", "{shot}")
+}
+
+test "whatever a scene and a take are renamed to, a true example never leads to another take" {
+  (was, now) =
+    (each("sc$_t#", "sc0$_t#", "sc$_t0#", "sc$_t#_wide", "sc$_#", "a001_sc$_t#"), each(slates))
+  (scene, shot) = (each(1, 2), each(1, 2))
+  pattern = learn("/old/{slated(was, scene, shot)}.mov", "/new/{slated(now, scene, shot)}.mov")
+  for other_scene in 1..=3 {
+    for other_shot in 1..=3 {
+      found = pattern.apply("/old/{slated(was, other_scene, other_shot)}.mov") else continue
+      expect found == "/new/{slated(now, other_scene, other_shot)}.mov"
+    }
+  }
+}
