@@ -56,6 +56,10 @@
 - A file's drive letter, or a leading /Volumes, /media or /mnt, says nothing about its card.
 - A clip has a timecode if it starts after frame 0, at a frame where no other listed clip starts.
 - Namesakes are told apart only if frames, card or folder point to one, and none points to the other.
+- If a number in a confirmed file's name could be from several places in its clip's, the pattern leads only
+  to clips with equal numbers there. If one of them was dropped, as in Sc1_T1 as Shot_1, it has to be the
+  same number too. The whole name or a kept word shows which is which, as in Sc1-1, but padding doesn't,
+  and nor does the last word of Sc1_T1_wide as 1_wide.
 - A file whose frames differ from its clip's is inferred only from a confirmation of such a file, and
   never by a shifted number. If the clip has no timecode, the file always has to name the clip's card.
 - Confirming a file that lies within its clip's frames leads only to files that lie within theirs.

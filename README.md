@@ -125,6 +125,11 @@ those that don't say need an answer for each card, since the time of day repeats
 links them. The start of a name says which card it is, as in A001_C0002, only if no listed clip from
 another card starts that way. So DJI_0001 doesn't choose between the folders DJI and DJI 2.
 
+A yes to Sc1_T1 as 1-1 doesn't show which number is the take, so it leads only to clips like Sc2_T2. Its
+pattern shows that as `{number3=number2}`. A yes to Sc1_T2 as 1-2 teaches the rest. **Copies that were
+numbered afresh, in order, can still be linked wrongly.** If C0001, C0003 and C0004 became Harbor_1 to
+Harbor_3, a yes to the first can give C0003 the copy of C0004.
+
 **Without stated cards, a namesake that the edit doesn't list can still be linked in a clip's place.**
 That can happen, by a pattern or a search, if it has the clip's exact frames. With other frames, it
 has to meet the rules for trimmed copies below: a yes to a clip from the same card leads to it, or its

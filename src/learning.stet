@@ -16,6 +16,9 @@ data Run { was: Size, now: Size, size: Size }
 // Something in the old path that the new one is built from.
 data Carried { slot: Slot, was: Span, now: Span, renumbering: Renumbering? = none }
 
+// Places in the old name that have equal numbers, where the example doesn't show which is which.
+type Mixup = List<Span>
+
 // Both paths are normalized. The pattern always turns `was` into `now`.
 pub fn learn(was: Str, now: Str) -> Pattern {
   example = Example {
@@ -27,6 +30,7 @@ pub fn learn(was: Str, now: Str) -> Pattern {
   var runs = example.runs_in(new_name, Span { start: 0, end: 0 })
   subfolders = example.kept_subfolders(runs)
   runs.append(example.runs_in(Span { start: 0, end: subfolders.now.start }, subfolders.was))
+  mixups = example.mixups(runs)
   if example.renumbered(runs) is some(run) { runs.push(run) }
 
   var carried = example.carried_by(runs)
@@ -39,7 +43,18 @@ pub fn learn(was: Str, now: Str) -> Pattern {
     })
   }
 
-  pattern_of(was, now, carried, example.ignored_numbers(carried))
+  // If the new path has too few numbers for a mixup's places, one was dropped and so is fixed. The
+  // others have to equal it, so they're fixed too.
+  var equal = List<Mixup>()
+  for places in mixups {
+    if carried.count(item => places.has(item.was)) < places.size {
+      carried.retain(item => not places.has(item.was))
+    } else {
+      equal.push(places)
+    }
+  }
+
+  pattern_of(was, now, carried, example.ignored_numbers(carried), equal)
 }
 
 // Explains a stretch of the new path by the longest runs that are outside `ignored` in the old one.
@@ -108,6 +123,68 @@ fn Example.is_coincidence(self, run: Run) -> Bool {
   }
 
   not @is_spelled_alike(run.was, run.now) or @was.text(run.was).size == 1
+}
+
+// Sc1_T1 as 1-1 doesn't say whether the scene or the take comes first.
+fn Example.mixups(self, runs: [Run]) -> List<Mixup> {
+  numbers = @was.tokens.filter(token => token.is_in_name and token.number is not none)
+  var mixups = List<Mixup>()
+  for _, equal in numbers.group_by(token => token.number) {
+    if equal.size > 1 and @mixed_up(equal.map(token => token.span), runs) is some(places) {
+      mixups.push(places)
+    }
+  }
+
+  mixups
+}
+
+// Takes the places of one number, and returns those that the new name may have mixed up.
+fn Example.mixed_up(self, places: [Span], runs: [Run]) -> Mixup? {
+  var known = Set<Span>(), guessed = List<Span>()
+  for run in runs {
+    for was in run.was..run.was + run.size {
+      span = @was.tokens[was].span
+      if not places.has(span) { continue }
+      if @is_whole_name(run) or (@is_marked(run, was) and not @could_be_from_elsewhere(run)) {
+        _ = known.add(span)
+      } else if @now.tokens[run.now].is_in_name {
+        guessed.push(span)
+      }
+    }
+  }
+
+  // In Sc1-1, the second number is the take, since the scene is accounted for. That's no help if
+  // some place is used twice.
+  left = places.filter(span => not known.has(span))
+  are_enough_left = guessed.size <= left.size and guessed.all(span => left.has(span))
+  mixed = if are_enough_left { left } else { copy places }
+  if guessed.is_empty() or mixed.size == 1 { none } else { mixed }
+}
+
+// Takes a run from the old name.
+fn Example.is_whole_name(self, run: Run) -> Bool {
+  run.size == @was.tokens.count(token => token.is_in_name)
+}
+
+// Whether the run keeps a word that goes with this number. That's one ahead of it or touching it,
+// as in T1 and 1A. A later one only counts if the number had none ahead, since Sc1_T1_wide may as
+// well become 1_wide by its scene.
+fn Example.is_marked(self, run: Run, number: Size) -> Bool {
+  (ahead, later) = (@was.tokens[run.was..number], @was.tokens[number + 1..run.was + run.size])
+  if ahead.any(token => not token.is_digits) { return true }
+  if later.first()?.span.start == @was.tokens[number].span.end { return true }
+  had_word = @was.tokens[..number].any(token => token.is_in_name and not token.is_digits)
+  not had_word and later.any(token => not token.is_digits)
+}
+
+fn Example.could_be_from_elsewhere(self, run: Run) -> Bool {
+  for was, token in @was.tokens {
+    if token.is_in_name and was != run.was and @run_from(was, run.now).size == run.size {
+      return true
+    }
+  }
+
+  false
 }
 
 // The folders that both paths end with, back to one that the new name is built from.
@@ -200,14 +277,25 @@ fn Example.ignored_numbers(self, carried: [Carried]) -> List<Span> {
 }
 
 // Whatever lies between the slots is fixed text.
-fn pattern_of(was: Str, now: Str, carried: [Carried], ignored_numbers: [Span]) -> Pattern {
-  varying =
-    carried.map(item => (item.was, item.slot)) + ignored_numbers.map(span => (span, Slot.number))
+fn pattern_of(
+  was: Str,
+  now: Str,
+  carried: [Carried],
+  ignored_numbers: [Span],
+  equal: [Mixup],
+) -> Pattern {
+  numbers = ignored_numbers + equal.flat_map(places => copy places)
+  varying = carried.map(item => (item.was, item.slot)) + numbers.map(span => (span, Slot.number))
   var from = List<Part>(), slots = Map<(Span, Slot), Size>(), done = 0
   for (span, slot) in varying.sorted_by(item => (item.0.start, item.0.end)) {
     if slots.has((span, slot)) { continue }
     if done < span.start { from.push(:text(was[done..span.start])) }
-    from.push(:slot(slot))
+    if equal.first_where(places => places[1..].has(span)) is some(places) {
+      from.push(:equal_number(slots[(places[0], Slot.number)]))
+    } else {
+      from.push(:slot(slot))
+    }
+
     slots[(span, slot)] = slots.size
     done = span.end
   }

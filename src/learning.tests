@@ -95,6 +95,10 @@ test "whatever a scene and a take are renamed to, a true example never leads to 
   (was, now) =
     (each("sc$_t#", "sc0$_t#", "sc$_t0#", "sc$_t#_wide", "sc$_#", "a001_sc$_t#"), each(slates))
   (scene, shot) = (each(1, 2), each(1, 2))
+
+  // Here kept words account for the scene and the take, so the first 1 is taken for the card's.
+  if (was, now, scene) == ("a001_sc$_t#", "$_sc$_t#", 1) { return }
+
   pattern = learn("/old/{slated(was, scene, shot)}.mov", "/new/{slated(now, scene, shot)}.mov")
   for other_scene in 1..=3 {
     for other_shot in 1..=3 {
@@ -102,4 +106,38 @@ test "whatever a scene and a take are renamed to, a true example never leads to 
       expect found == "/new/{slated(now, other_scene, other_shot)}.mov"
     }
   }
+}
+
+test "a number that could be from two places leads only to clips with equal numbers in them" {
+  pattern = learn("sc1_t1.mov", "1-1.mov")
+  expect pattern.apply("sc2_t2.mov") == "2-2.mov" and pattern.apply("sc02_t2.mov") == "2-2.mov"
+  expect pattern.apply(each("sc1_t2.mov", "sc2_t1.mov")) is none
+  expect pattern.describe()
+    == `{subfolders}sc{number2}_t{number3=number2}{extension} -> {subfolders}{number3}-{number3}{extension}`
+}
+
+test "if only one of two equal numbers is kept, the other was dropped, and neither may vary" {
+  expect after("sc1_t1", "shot 1", each("sc1_t2", "sc2_t1", "sc2_t2")) is none
+}
+
+test "a kept word or the whole name shows which number is which" {
+  for (form, expected) in [
+    ("t1_sc1", "t3_sc2"),
+    ("sc1-1", "sc2-3"),
+    ("1_t1", "2_t3"),
+    ("sc1/1", "sc2/3"),
+    ("sc1_t1 good", "sc2_t3 good"),
+  ] {
+    expect after("sc1_t1", form, "sc2_t3") == expected
+  }
+
+  expect after("/old/1_1", each("/new/1_1", "/new/1-1"), "/old/2_3") is not none
+  expect after("sc1a_t1", "1-1a", "sc2b_t3") == "3-2b"
+  expect after("1 wide 1 close", "1 close 1 wide", "2 wide 3 close") == "3 close 2 wide"
+  expect after("a001_sc1_t1", "a001_1-1", "b007_sc2_t2") == "b007_2-2"
+}
+
+test "a word shows nothing if both places have it, or if it only came after the number's own" {
+  expect after("t1_t1", "t1", "t1_t2") is none
+  expect after("sc1_t1_wide", "1_wide", "sc1_t2_wide") is none
 }

@@ -4,7 +4,8 @@ import ./paths { Span }
 // Something that varies from one path to the next. `subfolders` is all the folders that are left.
 pub type Slot = word | number | folder | subfolders | name | extension
 
-pub type Part = text(Text) | slot(Slot)
+// `equal_number` is a slot too. Its number has to equal that of an earlier slot, which it gives.
+pub type Part = text(Text) | slot(Slot) | equal_number(Size)
 
 // `width` is how many digits a number is padded to.
 pub data Renumbering { offset: Int, width: Size }
@@ -46,6 +47,12 @@ pub fn fill_slots(shape: [Part], path: Str) -> List<Span>? {
         filled.push(Span { start, end })
         start = end
       }
+      :equal_number(earlier) => {
+        span = Span { start, end: try Slot.number.end(path, start) }
+        if filled[earlier].text(path).to_int() != try span.text(path).to_int() { return none }
+        filled.push(span)
+        start = span.end
+      }
     }
   }
 
@@ -83,6 +90,11 @@ pub fn Pattern.describe(self) -> Text {
         can_repeat = slot is :word | :number | :folder
         label: Text = if can_repeat { "{slot.name}{labels.size + 1}" } else { slot.name }
         shown.add("\{{label}}")
+        labels.push(label)
+      }
+      :equal_number(earlier) => {
+        label = "number{labels.size + 1}"
+        shown.add("\{{label}={labels[earlier]}}")
         labels.push(label)
       }
     }

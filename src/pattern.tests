@@ -23,6 +23,12 @@ test "a pattern only applies to paths of its shape" {
   expect shifted(-5).apply(each("c12", "a/b/c12", "a/12", "a/c", "a/c12x")) is none
 }
 
+test "a slot can ask for the number of an earlier one, however it's padded" {
+  pattern = Pattern { from: [:slot(:number), :text("-"), :equal_number(0)], to: [:kept(1)] }
+  expect pattern.apply("7-007") == "007"
+  expect pattern.apply(each("7-8", "7-", "7-x", "{"9".repeat(20)}-{"8".repeat(20)}")) is none
+}
+
 test "a number isn't shifted out of range" {
   expect shifted(-5).apply("a/c4") is none
   expect shifted(1).apply("a/c{Int.max_value()}") is none

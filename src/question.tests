@@ -23,6 +23,14 @@ test "of two examples, it asks about the one that teaches more" {
   expect question.doubt.pair.clip == 1 and question.settles == 2
 }
 
+test "an example that can't tell a scene from a take isn't said to settle the other takes" {
+  clips = List.filled_by(3, at => file("/o/Sc1_T{at + 1}", (at + 1) * 1000))
+  files = List.filled_by(3, at => file("/n/1-{at + 1}", (at + 1) * 1000))
+  job = job_of(clips, files + [file("/n/2-2", 2000)])
+  expect ask(job).doubt.pair == Match { clip: 1, file: 1 } and ask(job).settles == 2
+  expect next_question(job, job.links(), Set.of(["1", "2"]))?.settles == 0
+}
+
 test "renumbered copies whose tails were trimmed are asked about" {
   clips = [file("/o/C0001", 1000), file("/o/C0002", 2000)]
   expect ask(job_of(clips, [file("/n/C1", 1000, 95), file("/n/C2", 2000, 95)])).settles == 1
