@@ -170,6 +170,9 @@ Of inferred links. These rules don't protect a clip that's in place:
   card, or if the clip has a timecode and the link follows from a yes to a clip from that card. If cards
   are known by the folders Day1/CamA and Day2/CamA, then CamA alone names neither. A yes to a file that
   lies within its clip's frames leads only to files that lie within theirs.
+- **Starts of names.** In those three rules, the start of a file's name never counts for a clip's card if a
+  listed clip from another card starts that way, nor for any card if two cards' names share it. So a file that's called
+  just what two cards' namesakes are needs frames, a label or a folder to be inferred.
 - **Searches.** A file that a search links is under its folder, bears the clip's name, and is the clip's
   only candidate, as NOTES.md defines that. It has the clip's exact frames, or names its card. It bears no
   longer listed name that contains the clip's, and the clip has the confirmed clip's extension. A search
@@ -213,11 +216,12 @@ Of the service:
 - That the routes save and withdraw the right answer, refuse one that contradicts another, and name
   the right confirmation in the table. The server is compared with a plain model, src/model.tests,
   through generated answers, withdrawals, new lists and crashes.
-- Learning and applying patterns, and that a shifted number is only trusted with equal frames.
+- Learning and applying patterns, that a shifted number is only trusted with equal frames, and that one
+  that could be from two places leads only to clips with equal numbers in them.
 - That no clip gets another card's take, in the generated shoots of src/shoot.tests, and that a yes to
   a trimmed copy does link its card's other copies.
 - Which matches are doubtful, including that no file with other frames is while a clip has a usable
-  copy with its name and exact frames.
+  copy with its name and exact frames, and that a shared start of a name is no clue.
 - That a trimmed file at its clip's path is in place if it names the card, and a longer one if both state
   it, and that frames or a card do put one of two clips with the same path in place.
 - That a confirmation's pattern goes ahead of its search, and the `pattern` that a row shows. Links by

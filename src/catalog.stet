@@ -34,6 +34,7 @@ pub type Catalog {
   }
   claim every clip in @expected { @card_paths.has(clip.card_path()) }
   claim evidence.are_numbered_by_card(@expected, @card_numbers)
+  claim @starts.are_of(@expected)
   claim every start: Int {
     (@clips_by_start.get(start) else 0) == @expected.count(clip => clip.media.start_frame == start)
   }
@@ -400,5 +401,62 @@ fn Catalog.foreign_card(self, file: Source, clip: Source) -> Str? {
     none
   } else {
     card
+  }
+}
+
+// NOTES.md's rule 17. The claims about a file's card all go through `points_to` or `bears_card`.
+pub proof fn a_shared_start_names_no_card(
+  catalog: Catalog,
+  a: Source,
+  b: Source,
+  label: Str,
+  file: Source,
+  clip: Source,
+) {
+  require catalog.expected.has(a), catalog.expected.has(b), not evidence.from_one_card(a, b)
+  require name_starts.has_start(a, label), name_starts.has_start(b, label)
+  require any listed in catalog.expected { evidence.is_known_by(listed, label) }
+  require not evidence.is_known_by(file, label)
+
+  claim not evidence.points_to(file, label, clip, catalog.starts)
+  claim not evidence.bears_card(file, label, catalog.starts)
+
+  name_starts.a_start_counts_unless_it_is_anothers(catalog.starts, catalog.expected, clip, label)
+}
+
+// Whatever two cards' namesakes are called, a file of that name needs frames, a label or a folder
+// to be inferred for one of them.
+pub proof fn a_shared_name_is_not_enough(
+  catalog: Catalog,
+  pair: Match,
+  clip: Source,
+  rival: Source,
+  file: Source,
+) {
+  require catalog.expected.get(pair.clip) == clip,
+    catalog.found.get(pair.file) == file,
+    catalog.expected.has(rival)
+  require clip.name == rival.name, file.name == clip.name, not evidence.from_one_card(clip, rival)
+  require file.media.overlaps(rival.media),
+    if evidence.same_frames(file, clip) { evidence.same_frames(file, rival) }
+  require if clip.card is some(card) { card == rival.card or not evidence.is_known_by(file, card) }
+  require every folder in clip.folders {
+    rival.folders.has(folder) or not evidence.is_known_by(file, folder)
+  }
+
+  claim not catalog.has_grounds(pair)
+
+  prove every label: Text {
+    if evidence.is_known_by(clip, label)
+        and label.size > 0
+        and not evidence.is_known_by(file, label) {
+      not evidence.points_to(file, label, clip, catalog.starts)
+    }
+  } by {
+    if evidence.is_known_by(clip, label) {
+      name_starts.a_start_counts_unless_it_is_anothers(
+        catalog.starts, catalog.expected, clip, label,
+      )
+    }
   }
 }

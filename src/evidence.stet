@@ -134,7 +134,7 @@ pub spec fn states_card_of(file: Source, this: Source, not_that: Source) -> Bool
   file.card is some(card) and is_known_by(this, card) and not is_known_by(not_that, card)
 }
 
-spec fn is_known_by(clip: Source, label: Str) -> Bool {
+pub spec fn is_known_by(clip: Source, label: Str) -> Bool {
   clip.card == label or clip.folders.has(label)
 }
 

@@ -9,25 +9,90 @@ type Holders = nobody | only(Card) | several
 pub type Starts { holders: Map<Text, Holders> }
 
 pub spec fn has_start(clip: Source, label: Str) -> Bool {
-  clip.name == label or evidence.begins_name(clip, label)
+  opaque
+  label.size > 0 and (clip.name == label or evidence.begins_name(clip, label))
+}
+
+spec fn Holders.are_of(self, label: Str, clips: [Source]) -> Bool {
+  match self {
+    :nobody => every clip in clips { not has_start(clip, label) }
+    :only(card) => (any clip in clips { has_start(clip, label) }) and every clip in clips {
+      if has_start(clip, label) { clip.which_card() == card }
+    }
+    :several => any a in clips {
+      any b in clips {
+        has_start(a, label) and has_start(b, label) and a.which_card() != b.which_card()
+      }
+    }
+  }
+}
+
+pub spec fn Starts.are_of(self, clips: [Source]) -> Bool {
+  opaque
+  (every label, held in @holders { held.are_of(label, clips) }) and every clip in clips {
+    every label: Text {
+      if evidence.is_known_by(clip, label) { @holders.has(label) }
+    }
+  }
 }
 
 pub fn Starts.new(clips: [Source]) -> Starts {
-  var holders = Map<Text, Holders>()
-  for clip in clips {
-    if clip.card is some(label) { holders[label] = :nobody }
-    for folder in clip.folders { holders[folder] = :nobody }
-  }
+  claim result.are_of(clips)
 
-  for clip in clips {
-    card = clip.which_card()
-    for end in 1..clip.name.size + 1 {
-      if end < clip.name.size and not evidence.is_separator(clip.name[end]) { continue }
-      if edit holders.get(clip.name[..end]) is some(held) { held = held.joined_by(card) }
+  var holders = Map<Text, Holders>()
+  labels = labels_of(clips)
+  for label in labels { holders[label] = :nobody }
+  for at, clip in clips {
+    invariant every label: Text { holders.has(label) == labels.has(label) }
+    invariant every label, held in holders { held.are_of(label, clips[..at]) }
+
+    (card, starts) = (clip.which_card(), starts_among(labels, clip))
+    spec before = holders
+    for done, label in starts {
+      invariant every known: Text { holders.has(known) == labels.has(known) }
+      invariant every known, held in before {
+        holders.get(known) == if starts[..done].has(known) { held.joined_by(card) } else { held }
+      }
+
+      holders[label] = holders[label].joined_by(card)
     }
   }
 
   Starts { holders }
+}
+
+fn labels_of(clips: [Source]) -> Set<Text> {
+  claim every clip in clips {
+    every label: Text {
+      if evidence.is_known_by(clip, label) { result.has(label) }
+    }
+  }
+
+  var labels = Set<Text>()
+  for clip in clips {
+    if clip.card is some(label) { _ = labels.add(label) }
+    labels.extend(clip.folders)
+  }
+
+  labels
+}
+
+fn starts_among(labels: Set<Text>, clip: Source) -> List<Text> {
+  claim every label: Text {
+    result.has(label) == (labels.has(label) and has_start(clip, label))
+  }
+
+  var starts = List<Text>()
+  for end in 1..clip.name.size + 1 {
+    invariant every label: Text {
+      starts.has(label) == (labels.has(label) and has_start(clip, label) and label.size < end)
+    }
+
+    is_a_start = end == clip.name.size or evidence.is_separator(clip.name[end])
+    if is_a_start and labels.has(clip.name[..end]) { starts.push(clip.name[..end]) }
+  }
+
+  starts
 }
 
 fn Holders.joined_by(self, card: Card) -> Holders {
@@ -52,5 +117,37 @@ pub fn Starts.can_name_a_card(self, label: Str) -> Bool {
     :nobody => true
     :only(card) => card.is_called(label)
     :several => false
+  }
+}
+
+// A label or a folder's name counts at the start of a name exactly if no other card's names have
+// it.
+pub proof fn a_start_counts_unless_it_is_anothers(
+  starts: Starts,
+  clips: [Source],
+  clip: Source,
+  label: Str,
+) {
+  require starts.are_of(clips), any listed in clips { evidence.is_known_by(listed, label) }
+
+  claim starts.is_anothers(label, clip) == any other in clips {
+    has_start(other, label) and not evidence.from_one_card(other, clip)
+  }
+
+  claim starts.is_shared(label) == any a in clips {
+    any b in clips {
+      has_start(a, label) and has_start(b, label) and not evidence.from_one_card(a, b)
+    }
+  }
+
+  claim if starts.is_shared(label) { not starts.can_name_a_card(label) }
+  claim if clip.origin() == label and not starts.is_anothers(label, clip) {
+    starts.can_name_a_card(label)
+  }
+
+  claim if starts.can_name_a_card(label) {
+    every other in clips {
+      if has_start(other, label) { other.origin() == label }
+    }
   }
 }

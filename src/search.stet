@@ -180,7 +180,21 @@ fn longest_names(catalog: Catalog, finder: Finder, file: Source) -> List<List<u8
   }
 
   borne = finder.borne_by(file.name)
-  borne.filter(name => not borne.any(other => other.size > name.size and other.contains(name)))
+  prove every listed in catalog.expected {
+    borne.has(listed.name.bytes) == names.stands_in(listed.name.bytes, file.name)
+  }
+
+  prove every name in borne {
+    is_part_of_another(name, borne) == bears_a_longer_name(catalog, name, file)
+  }
+
+  borne.filter(name => not is_part_of_another(name, borne))
+}
+
+fn is_part_of_another(name: [u8], others: [List<u8>]) -> Bool {
+  claim result == any other in others { other.size > name.size and other.contains(name) }
+
+  others.any(other => other.size > name.size and other.contains(name))
 }
 
 fn Search.only_candidate(
