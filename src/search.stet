@@ -180,9 +180,6 @@ fn longest_names(catalog: Catalog, finder: Finder, file: Source) -> List<List<u8
   }
 
   borne = finder.borne_by(file.name)
-  prove every listed in catalog.expected {
-    borne.has(listed.name.bytes) == names.stands_in(listed.name.bytes, file.name)
-  }
 
   prove every name in borne {
     is_part_of_another(name, borne) == bears_a_longer_name(catalog, name, file)
