@@ -230,5 +230,6 @@ Of the service:
   folder for that match, would settle more.
 - Signing in, and that no reply to an outsider depends on what an editor has done.
 - Keeping data through crashes.
-- The largest shoots: test/run.stet relinks four, each of 2,500 clips among 10,000 files, in at most
-  four answers. One of them was sorted into scene folders, and one was mostly in place.
+- The largest shoots: test/run.stet relinks five, each of 2,500 clips among 10,000 files, in at most
+  four answers. One of them was sorted into scene folders, one was mostly in place, and one has the cards
+  DJI to DJI 50.

@@ -1,4 +1,4 @@
-// Relinks four shoots of the largest size that's allowed, through the built server. It plays an
+// Relinks five shoots of the largest size that's allowed, through the built server. It plays an
 // editor who knows where every clip went, and kills the server partway.
 import exec
 import json { Json }
@@ -129,6 +129,26 @@ fn make_partly_lost_shoot() -> Shoot {
   shoot
 }
 
+// The cards are called DJI, DJI 2 and so on, and all have the same fifty names, which begin with
+// DJI.
+fn make_drone_shoot() -> Shoot {
+  var shoot = Shoot {}
+  for at in 0..2_500 {
+    card: Text = if at < 50 { "DJI" } else { "DJI {at / 50 + 1}" }
+    take_path = "{card}/DJI_{(at % 50 + 1).zero_pad(4)}.MP4"
+    media = Media { path: "/raid/{take_path}", start_frame: 0, length: 100 + at * 37 % 900 }
+    for drive in ["new", "spare", "shuttle", "vault"] {
+      shoot.files.push(Media { ..media, path: "/{drive}/{take_path}" })
+    }
+
+    use = Use { scene: "{at}", start_frame: 20, length: 40 }
+    shoot.clips.push(Clip { id: "{at}", media, uses: [use] })
+    shoot.truth["{at}"] = "/new/{take_path}"
+  }
+
+  shoot
+}
+
 // Starts the server, and waits until it says that it's ready.
 fn start() -> exec.Child {
   program = settings.program("PROGRAM") else panic("PROGRAM isn't set")
@@ -217,6 +237,14 @@ fn answer_once_for_the_lost_cards(api: web.Client) {
   check_results(api, project, shoot)
 }
 
+fn answer_once_for_a_plain_move(api: web.Client) {
+  project = api.post_json<Made>("/projects", `{"name":"Drones"}`).id
+  shoot = make_drone_shoot()
+  submit(api, project, shoot)
+  confirm_next(api, project, shoot)
+  check_results(api, project, shoot)
+}
+
 fn main() {
   url = settings.url("URL") else panic("URL isn't set")
   var api = web.Client { site: web.site(url) }, server = start()
@@ -234,6 +262,7 @@ fn main() {
   answer_once_for_each_card(api)
   search_once_for_each_drive(api)
   answer_once_for_the_lost_cards(api)
+  answer_once_for_a_plain_move(api)
 
   // On Windows, :term is a kill.
   stopped = exec.stop(server, :term, 10s)
