@@ -3,6 +3,9 @@
 ## Open questions about the spec
 - May a camera's own folder still tell two namesakes apart? It's never taken for a card, but it's taken to
   tell them apart, as it did before, since one card may have a C0001 in both CLIPS001 and CLIPS002.
+- Does rule 17 cover a clip's own name? It's taken to, so that a clip in DJI 2 doesn't get a file from DJI.
+  But if A001_C001 is in the folder A001 and A001_C002 in Selects, a file for the second that's in A001, or
+  states it, then waits for one yes between those two.
 
 ## Rules that must always hold
 1. A file is never linked unless it covers every frame that my edit uses.
@@ -105,7 +108,8 @@
 - An answer that contradicts or repeats one in force gets 409, until that one is withdrawn.
 - An answer lapses while its clip or file isn't listed. A confirmation also lapses while either has
   another path, frames or card, or the file no longer covers the edit. Dropping a card's label doesn't
-  count. Nor does adding one that both then state, or that the editor saw in either's path or label.
+  count. Nor does adding one that both then state, or that the editor saw in either's path or label,
+  even as a start that other cards' names share.
   A lapsed answer links and teaches nothing, and a new answer that clashes with it replaces it.
 - The CSV is for a spreadsheet, so a ' is put before whatever could run as a formula.
 - Anyone may sign up, and there are no quotas beyond README.md's limits.

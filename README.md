@@ -57,7 +57,7 @@ A file at a clip's own path isn't in place if:
   and not the clip's. None of that counts if it and the clip state the same card.
 
 Otherwise the path is trusted. So another card's take that now lies at that path can still be linked in
-the clip's place if it's no longer than the clip, unless both lists state their cards.
+the clip's place if it lies within the clip's frames, unless both lists state their cards.
 
 ## Searching a folder
 No pattern describes footage that was sorted into scene folders, or that gained a scene and take in its
@@ -77,9 +77,8 @@ api $FILM/links.csv  # "close" is inferred by the pattern, and "boat" by "search
 
 A search serves only the clips with the confirmed clip's extension, and keeps to the confirmed file's,
 ignoring case. It doesn't take Interview 2.mov for Interview.mov if the edit lists both, and it leaves a
-clip that has several candidates to you.
-That includes two cards' namesakes with the same frames, even if their paths name the cards, unless both
-lists state them. NOTES.md has its rules.
+clip that has several candidates to you. That includes two cards' namesakes with the same frames, even if
+their paths name the cards, unless both lists state them. NOTES.md has its rules.
 
 To add or change a search, withdraw the answer and give it again. You get 422 if the confirmed file
 isn't under the folder (`outside_folder`) or doesn't bear its clip's name (`name_not_borne`), and 400
@@ -128,7 +127,8 @@ another card starts that way. So DJI_0001 doesn't choose between the folders DJI
 A yes to Sc1_T1 as 1-1 doesn't show which number is the take, so it leads only to clips like Sc2_T2. Its
 pattern shows that as `{number3=number2}`. A yes to Sc1_T2 as 1-2 teaches the rest. **Copies that were
 numbered afresh, in order, can still be linked wrongly.** If C0001, C0003 and C0004 became Harbor_1 to
-Harbor_3, a yes to the first can give C0003 the copy of C0004.
+Harbor_3, a yes to the first can give C0003 the copy of C0004. Nor is a number doubted if it only went
+into a folder's name, as in Sc01_T01_wide as 01/wide.
 
 **Without stated cards, a namesake that the edit doesn't list can still be linked in a clip's place.**
 That can happen, by a pattern or a search, if it has the clip's exact frames. With other frames, it
@@ -171,8 +171,8 @@ Of inferred links. These rules don't protect a clip that's in place:
   are known by the folders Day1/CamA and Day2/CamA, then CamA alone names neither. A yes to a file that
   lies within its clip's frames leads only to files that lie within theirs.
 - **Starts of names.** In those three rules, the start of a file's name never counts for a clip's card if a
-  listed clip from another card starts that way, nor for any card if two cards' names share it. So a file that's called
-  just what two cards' namesakes are needs frames, a label or a folder to be inferred.
+  listed clip from another card starts that way, nor for any card if two cards' names share it. So a file
+  with just the name of two cards' namesakes needs frames, a label or a folder to be inferred for either.
 - **Searches.** A file that a search links is under its folder, bears the clip's name, and is the clip's
   only candidate, as NOTES.md defines that. It has the clip's exact frames, or names its card. It bears no
   longer listed name that contains the clip's, and the clip has the confirmed clip's extension. A search

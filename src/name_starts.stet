@@ -120,8 +120,7 @@ pub fn Starts.can_name_a_card(self, label: Str) -> Bool {
   }
 }
 
-// A label or a folder's name counts at the start of a name exactly if no other card's names have
-// it.
+// What the index says of a listed label or folder is true of the clips themselves.
 pub proof fn a_start_counts_unless_it_is_anothers(
   starts: Starts,
   clips: [Source],
