@@ -404,7 +404,7 @@ fn Catalog.foreign_card(self, file: Source, clip: Source) -> Str? {
   }
 }
 
-// NOTES.md's rule 17. The claims about a file's card all go through `points_to` or `bears_card`.
+// NOTES.md's rule 12. The claims about a file's card all go through `points_to` or `bears_card`.
 pub proof fn a_shared_start_names_no_card(
   catalog: Catalog,
   a: Source,

@@ -717,7 +717,7 @@ pub fn Job.links(self) -> Map<Size, Link> {
   links
 }
 
-// NOTES.md's rules 10 to 12.
+// NOTES.md's rules 8 and 10.
 pub proof fn a_search_keeps_to_its_rules(job: Job, clip: Size) {
   claim if job.links() returns links {
     if links.get(clip) is some(link) and link.pair != link.taught_by and link.is_by_search {
