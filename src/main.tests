@@ -38,16 +38,38 @@ fn hire(editor: TestClient, project: Str, assistant: TestClient) -> Text {
 fn clip_list(clips: List<Clip>) -> Text { json.object().put("clips", clips).finish() }
 fn file_list(files: List<Media>) -> Text { json.object().put("files", files).finish() }
 
-// Four clips were moved and renamed. The third's copy was cut short, and the fourth's is lost.
-fn submit_lists(client: TestClient, project: Str) {
-  clips = List.filled_by(4, at => clip("{at + 1}", file("/{client.name}/C{at + 1}.mp4", at * 1000)))
-  files: List<Media> = [
-    file("/new/C1.mov"),
-    file("/new/C2.mov", 1000),
-    file("/new/C3.mov", 2000, 50),
-  ]
+fn submit(client: TestClient, project: Str, clips: List<Clip>, files: List<Media>) {
   expect client.put("{project}/clips", clip_list(clips)).status() == 204
   expect client.put("{project}/files", file_list(files)).status() == 204
+}
+
+// Runs a scene with an editor, and the path of her project, which has these lists.
+fn with_lists(clips: List<Clip>, files: List<Media>, scenario: fn(TestClient, Str)) {
+  with_server(() => {
+    ann = sign_up("ann")
+    project = new_project(ann)
+    submit(ann, project, clips, files)
+    scenario(ann, project)
+  })
+}
+
+// Clips 1 to 4, which were moved from this folder and renamed.
+fn moved_clips(folder: Str) -> List<Clip> {
+  List.filled_by(4, at => clip("{at + 1}", file("/{folder}/C{at + 1}.mp4", at * 1000)))
+}
+
+// Their copies. The third's was cut short, and the fourth's is lost.
+fn moved_files() -> List<Media> {
+  [file("/new/C1.mov"), file("/new/C2.mov", 1000), file("/new/C3.mov", 2000, 50)]
+}
+
+// The clips' folder is named after the client, so that a reply shows whose list it has.
+fn submit_moved_clips(client: TestClient, project: Str) {
+  submit(client, project, moved_clips(client.name), moved_files())
+}
+
+fn with_moved_clips(scenario: fn(TestClient, Str)) {
+  with_lists(moved_clips("ann"), moved_files(), scenario)
 }
 
 fn answer(
@@ -56,19 +78,11 @@ fn answer(
   clip_id: Str,
   path: Str,
   verdict: Str = "confirm",
+  search: Str? = none,
 ) -> Reply {
-  body = json.object().put("clip", clip_id).put("file", path).put("verdict", verdict).finish()
-  client.post("{project}/answers", body)
-}
-
-// Runs a scene with an editor, and the path of her project, whose lists have been submitted.
-fn with_project(scenario: fn(TestClient, Str)) {
-  with_server(() => {
-    ann = sign_up("ann")
-    project = new_project(ann)
-    submit_lists(ann, project)
-    scenario(ann, project)
-  })
+  var body = json.object().put("clip", clip_id).put("file", path).put("verdict", verdict)
+  if search is some(folder) { body = body.put("search", folder) }
+  client.post("{project}/answers", body.finish())
 }
 
 test "a project needs a name" with scenarios {
@@ -107,7 +121,7 @@ test "an assistant's lists survive a crash" with scenarios {
     project = new_project(ann)
     _ = hire(ann, project, bo)
     expect ann.get("{project}/clips").int_at("clips.size") == 0
-    submit_lists(bo, project)
+    submit_moved_clips(bo, project)
 
     kill()
     start([])
@@ -132,7 +146,7 @@ test "a list that contradicts itself is refused, and the reply says where" with 
 }
 
 test "only the editor answers, or withdraws an answer" with scenarios {
-  with_project((ann, project) => {
+  with_moved_clips((ann, project) => {
     bo = sign_up("bo")
     _ = hire(ann, project, bo)
     expect answer(bo, project, "1", "/new/C1.mov").status() == 403
@@ -144,7 +158,7 @@ test "only the editor answers, or withdraws an answer" with scenarios {
 }
 
 test "an impossible or contradictory answer is refused" with scenarios {
-  with_project((ann, project) => {
+  with_moved_clips((ann, project) => {
     expect answer(ann, project, "3", "/new/C3.mov").text_at("error") == "missing_frames"
     expect answer(ann, project, "4", "/new/C4.mov").text_at("error") == "unknown_file"
     expect answer(ann, project, "1", "/new/C1.mov", "reject").status() == 201
@@ -153,7 +167,7 @@ test "an impossible or contradictory answer is refused" with scenarios {
 }
 
 test "when a file moves again its confirmation lapses, and a new one replaces it" with scenarios {
-  with_project((ann, project) => {
+  with_moved_clips((ann, project) => {
     expect answer(ann, project, "1", "/new/C1.mov").json_at("lapsed") == "false"
     expect ann.put("{project}/files", file_list([file("/newer/C1.mov")])).status() == 204
     expect ann.get("{project}/answers").json_at("answers.0.lapsed") == "true"
@@ -163,7 +177,7 @@ test "when a file moves again its confirmation lapses, and a new one replaces it
 }
 
 test "when one file is confirmed for two clips at once, only one gets it" with scenarios {
-  with_project((ann, project) => {
+  with_moved_clips((ann, project) => {
     twins = clip_list([clip("0", file("/A/C1.mp4")), clip("1", file("/B/C1.mp4"))])
     expect ann.put("{project}/clips", twins).status() == 204
     statuses = simulate(
@@ -176,7 +190,7 @@ test "when one file is confirmed for two clips at once, only one gets it" with s
 
 test "a confirmation fills the table and shortens the missing scenes, until it's withdrawn"
     with scenarios {
-  with_project((ann, project) => {
+  with_moved_clips((ann, project) => {
     (table_before, scenes_before) =
       (ann.get("{project}/links"), ann.get("{project}/missing-scenes"))
     expect table_before.int_at("unlinked") == 4 and scenes_before.int_at("scenes.size") == 4
@@ -199,7 +213,7 @@ test "a confirmation fills the table and shortens the missing scenes, until it's
 }
 
 test "the table downloads as CSV, with how far a trimmed copy has shifted" with scenarios {
-  with_project((ann, project) => {
+  with_moved_clips((ann, project) => {
     expect ann.put("{project}/files", file_list([file("/a,b/C1.mp4", 5, 90)])).status() == 204
     id = answer(ann, project, "1", "/a,b/C1.mp4").text_at("id")
     rows = csv.rows(ann.get("{project}/links.csv").body, ',')
@@ -211,7 +225,7 @@ test "the table downloads as CSV, with how far a trimmed copy has shifted" with 
 }
 
 test "a file that's found later is linked by what was learned, and can be rejected" with scenarios {
-  with_project((ann, project) => {
+  with_moved_clips((ann, project) => {
     expect answer(ann, project, "1", "/new/C1.mov").status() == 201
     expect ann.put("{project}/files", file_list([file("/new/C4.mov", 3000), file("/new/C1.mov")]))
         .status()
@@ -224,7 +238,7 @@ test "a file that's found later is linked by what was learned, and can be reject
 
 test "of two good copies, a clip gets the one that the oldest confirmation leads to"
     with scenarios {
-  with_project((ann, project) => {
+  with_moved_clips((ann, project) => {
     drives = ["one", "two"]
     files =
       drives.flat_map(drive => List.filled_by(3, at => file("/{drive}/C{at + 1}.mov", at * 1000)))
@@ -245,7 +259,7 @@ test "of two good copies, a clip gets the one that the oldest confirmation leads
 }
 
 test "the editor is asked until nothing is left in doubt" with scenarios {
-  with_project((ann, project) => {
+  with_moved_clips((ann, project) => {
     asked = ann.get("{project}/question")
     expect asked.text_at("question.clip.id") == "1" and asked.int_at("question.settles") == 1
     expect ann.get("{project}/question?skip=1").text_at("question.clip.id") == "2"
@@ -256,16 +270,6 @@ test "the editor is asked until nothing is left in doubt" with scenarios {
 
 fn used_once(id: Str, media: Media) -> Clip {
   Clip { id, media, uses: [Use { scene: id, start_frame: media.start_frame + 100, length: 50 }] }
-}
-
-fn with_lists(clips: List<Clip>, files: List<Media>, scenario: fn(TestClient, Str)) {
-  with_server(() => {
-    ann = sign_up("ann")
-    project = new_project(ann)
-    expect ann.put("{project}/clips", clip_list(clips)).status() == 204
-    expect ann.put("{project}/files", file_list(files)).status() == 204
-    scenario(ann, project)
-  })
 }
 
 // Clips a to d, in these folders.
@@ -383,10 +387,12 @@ test "another day's take isn't asked about until the clip's exact copy is reject
   })
 }
 
+const copy_of_a = "/new/Cut/Sc7/C0001.MP4"
+
 // The exact copies of clips a to d, which were sorted by hand.
 fn sorted_files() -> List<Media> {
   [
-    file("/new/Cut/Sc7/C0001.MP4", 1000, 500),
+    file(copy_of_a, 1000, 500),
     file("/new/Cut/Sc9/T5_C0002.MP4", 5000, 500),
     file("/new/Cut/Night/Boat/c0003 good.mp4", 9000, 500),
     file("/new/Cutaways/C0004.MP4", 13000, 500),
@@ -405,22 +411,10 @@ fn with_two_cards(files: List<Media>, scenario: fn(TestClient, Str)) {
   with_lists(four_clips(["A001", "A001", "B001", "B001"]), files, scenario)
 }
 
-fn search_in(
-  client: TestClient,
-  project: Str,
-  folder: Str,
-  clip_id: Str = "a",
-  path: Str = "/new/Cut/Sc7/C0001.MP4",
-  verdict: Str = "confirm",
-) -> Reply {
-  body = json.object().put("clip", clip_id).put("file", path).put("verdict", verdict)
-  client.post("{project}/answers", body.put("search", folder).finish())
-}
-
 test "a search links the clips that were sorted into its folder, until it's withdrawn"
     with scenarios {
   with_two_cards(sorted_files(), (ann, project) => {
-    given = search_in(ann, project, "/new/Cut")
+    given = answer(ann, project, "a", copy_of_a, search: "/new/Cut")
     id = given.text_at("id")
     expect given.text_at("search") == "/new/Cut"
     for _ in 0..2 {
@@ -440,11 +434,11 @@ test "a search links the clips that were sorted into its folder, until it's with
       start([])
     }
 
-    expect search_in(ann, project, "/new").status() == 409
+    expect answer(ann, project, "a", copy_of_a, search: "/new").status() == 409
     expect ann.delete("{project}/answers/{id}").status() == 204
     expect ann.get("{project}/links").int_at("linked") == 0
 
-    expect not answer(ann, project, "a", "/new/Cut/Sc7/C0001.MP4").body.contains("search")
+    expect not answer(ann, project, "a", copy_of_a).body.contains("search")
     expect missing_scenes(ann, project) == ["b", "c", "d"]
   })
 }
@@ -467,18 +461,21 @@ test "a question offers the folder that would settle the most, if a search would
 test "a search needs a yes to a file that's under its folder, and that bears the clip's name"
     with scenarios {
   with_two_cards(sorted_files() + [file("/new/Cut/dawn.MP4", 1000, 500)], (ann, project) => {
-    unnamed = search_in(ann, project, "/new/Cut", path: "/new/Cut/dawn.MP4")
+    unnamed = answer(ann, project, "a", "/new/Cut/dawn.MP4", search: "/new/Cut")
     expect unnamed.status() == 422 and unnamed.text_at("error") == "name_not_borne"
     for folder in ["/new/Cu", "/new/Cutaways", "Cut", "/new/Cut/Sc7/C0001.MP4"] {
-      outside = search_in(ann, project, folder)
+      outside = answer(ann, project, "a", copy_of_a, search: folder)
       expect outside.status() == 422 and outside.text_at("error") == "outside_folder"
     }
 
-    for blank in ["", " \t", "\u{a0}"] { expect search_in(ann, project, blank).status() == 400 }
-    expect search_in(ann, project, "/new/Cut", verdict: "reject").status() == 400
+    for blank in ["", " \t", "\u{a0}"] {
+      expect answer(ann, project, "a", copy_of_a, search: blank).status() == 400
+    }
+
+    expect answer(ann, project, "a", copy_of_a, "reject", search: "/new/Cut").status() == 400
     expect ann.get("{project}/answers").int_at("answers.size") == 0
 
-    expect search_in(ann, project, `\NEW\cut\`).status() == 201
+    expect answer(ann, project, "a", copy_of_a, search: `\NEW\cut\`).status() == 201
     expect table_of(ann, project) == found_in_cut
     expect ann.get("{project}/links").text_at("clips.1.pattern") == `search \NEW\cut\`
   })
@@ -493,7 +490,7 @@ test "a search doesn't choose between two candidates, but a rejection does" with
   ]
   with_two_cards(sorted_files() + others, (ann, project) => {
     without_b = [found_in_cut[0], "unlinked", found_in_cut[2], "unlinked"]
-    expect search_in(ann, project, "/new/Cut").status() == 201
+    expect answer(ann, project, "a", copy_of_a, search: "/new/Cut").status() == 201
     expect table_of(ann, project) == without_b
     expect ann.get("{project}/question?skip=d").text_at("question.clip.id") == "b"
 
@@ -513,7 +510,7 @@ test "the oldest confirmation wins, whether by its pattern or by its search" wit
   with_two_cards(sorted_files() + others, (ann, project) => {
     (a, c) = (found_in_cut[0], found_in_cut[2])
     (b, d) = ("inferred /new/Cut/Sc7/C0002.MP4", "confirmed /spare/C0004.MP4")
-    id = search_in(ann, project, "/new/Cut").text_at("id")
+    id = answer(ann, project, "a", copy_of_a, search: "/new/Cut").text_at("id")
     expect table_of(ann, project) == [a, b, c, "unlinked"]
     expect ann.get("{project}/links").text_at("clips.1.pattern").contains(" -> ")
 
@@ -529,13 +526,13 @@ test "a search finds a trimmed copy only after a trimmed yes, and if it names it
   (start_frame, length, c) =
     each((1050, 200, "inferred /new/Cut/Sc8/B001/C0003.MP4"), (1000, 500, "unlinked"))
   files: List<Media> = [
-    file("/new/Cut/Sc7/C0001.MP4", start_frame, length),
+    file(copy_of_a, start_frame, length),
     file("/new/Cut/Sc9/C0002.MP4", 5050, 200),
     file("/new/Cut/Sc8/B001/C0003.MP4", 9050, 200),
     file("/new/Cut/Sc6/B001/C0004.MP4", 12990, 520),
   ]
   with_two_cards(files, (ann, project) => {
-    expect search_in(ann, project, "/new/Cut").status() == 201
+    expect answer(ann, project, "a", copy_of_a, search: "/new/Cut").status() == 201
     expect table_of(ann, project) == [found_in_cut[0], "unlinked", c, "unlinked"]
   })
 }
@@ -553,7 +550,7 @@ test "a search tells namesakes apart by their frames, or else links neither" wit
     file("/new/Sc9/C0001.MP4", 0, 500),
   ]
   with_lists(clips, files, (ann, project) => {
-    expect search_in(ann, project, "/new", "r", "/new/Sc7/C0002.MP4").status() == 201
+    expect answer(ann, project, "r", "/new/Sc7/C0002.MP4", search: "/new").status() == 201
     expect table_of(ann, project)
       == ["unlinked", "unlinked", "confirmed /new/Sc7/C0002.MP4", "inferred /new/Sc8/C0002.MP4"]
   })
@@ -561,7 +558,7 @@ test "a search tells namesakes apart by their frames, or else links neither" wit
 
 test "a search works from the current lists, and lapses with its confirmation" with scenarios {
   with_two_cards(sorted_files(), (ann, project) => {
-    expect search_in(ann, project, "/new/Cut").status() == 201
+    expect answer(ann, project, "a", copy_of_a, search: "/new/Cut").status() == 201
     var moved = sorted_files()
     moved[3].path = "/new/Cut/Late/C0004.MP4"
     all_four = found_in_cut[..3] + ["inferred /new/Cut/Late/C0004.MP4"]
@@ -625,7 +622,7 @@ test "a yes to a lost clip's backup settles only the lost clips, with a search o
     expect asked.int_at("question.settles") == 1 and asked.json_at("question.search") == "null"
 
     given = if each(false, true) {
-      search_in(ann, project, "/spare", "c", "/spare/B001/C0003.MP4")
+      answer(ann, project, "c", "/spare/B001/C0003.MP4", search: "/spare")
     } else {
       answer(ann, project, "c", "/spare/B001/C0003.MP4")
     }
@@ -762,7 +759,7 @@ test "a search for a sound doesn't give a lost picture its sound's backup" with 
   clips: List<Clip> = [used_once("s1", s1), used_once("p2", p2), used_once("s2", s2)]
   with_lists(clips, [s2, backup_of(s1), backup_of(s2)], (ann, project) => {
     expect ann.get("{project}/question?skip=p2").json_at("question.search") == "null"
-    expect search_in(ann, project, "/spare", "s1", "/spare/A001/C0001.WAV").status() == 201
+    expect answer(ann, project, "s1", "/spare/A001/C0001.WAV", search: "/spare").status() == 201
     expect table_of(ann, project)[1..] == ["unlinked", "in_place {s2.path}"]
     expect missing_scenes(ann, project) == ["p2"]
   })
@@ -777,7 +774,7 @@ test "a search doesn't give Interview the backup of Interview 2" with scenarios 
   ]
   files: List<Media> = [j, backup_of(j), file("/spare/A001/Harbor.mov", 0, 600)]
   with_lists(clips, files, (ann, project) => {
-    expect search_in(ann, project, "/spare", "h", "/spare/A001/Harbor.mov").status() == 201
+    expect answer(ann, project, "h", "/spare/A001/Harbor.mov", search: "/spare").status() == 201
     expect table_of(ann, project)[1..] == ["unlinked", "in_place {j.path}"]
     expect missing_scenes(ann, project) == ["i"]
 
@@ -800,7 +797,7 @@ test "a search doesn't unlink a picture by giving its file to its sound too" wit
   files = moves.map(((_, _, now, name, first)) => file("/new/{now}/{name}", first, 500))
   with_lists(clips, files, (ann, project) => {
     expect answer(ann, project, "q", files[2].path).status() == 201
-    expect search_in(ann, project, "/new", "x", files[3].path).status() == 201
+    expect answer(ann, project, "x", files[3].path, search: "/new").status() == 201
     for at, status in ["inferred", "inferred", "confirmed", "confirmed", "inferred"] {
       expect table_of(ann, project)[at] == "{status} {files[at].path}"
     }
@@ -842,7 +839,7 @@ test "a camera's own folder isn't taken for the card" with scenarios {
   ]
   first = file("/new/A001/{inner}/C0001.MXF", 50, 200)
   with_lists(clips, [first, file("/new/B001/{inner}/C0002.MXF", 40, 300)], (ann, project) => {
-    expect search_in(ann, project, "/new", "a", first.path).status() == 201
+    expect answer(ann, project, "a", first.path, search: "/new").status() == 201
     expect table_of(ann, project)[1] == "unlinked"
 
     own = file("/new/A001/{inner}/C0002.MXF", 40, 300)
@@ -892,10 +889,7 @@ type Step =
 // An editor's project on the server, and the model that it should agree with.
 type Session { editor: TestClient, project: Text, model: Model = Model {} }
 
-fn Session.submit(self) {
-  expect @editor.put("{@project}/clips", clip_list(@model.clips())).status() == 204
-  expect @editor.put("{@project}/files", file_list(@model.files())).status() == 204
-}
+fn Session.submit_lists(self) { submit(@editor, @project, @model.clips(), @model.files()) }
 
 fn Session.give(edit self, number: ClipNumber, drive: Drive, verdict: Verdict) -> Int {
   place = place_of(number, drive)
@@ -924,22 +918,22 @@ fn Session.play(edit self, step: Step) {
     }
     :recut(number, cut) => {
       @model.cuts[number] = cut
-      @submit()
+      @submit_lists()
     }
     :recopy(number, drive, condition) => {
       @model.conditions[place_of(number, drive)] = condition
-      @submit()
+      @submit_lists()
     }
     :recopy_all(condition) => {
       for drive in [Drive.one, Drive.two] {
         for number in @model.listed() { @model.conditions[place_of(number, drive)] = condition }
       }
 
-      @submit()
+      @submit_lists()
     }
     :bring_all_home(condition) => {
       for number in @model.listed() { @model.conditions[place_of(number, :home)] = condition }
-      @submit()
+      @submit_lists()
     }
     :crash => {
       kill()
@@ -984,7 +978,7 @@ test "through answers, withdrawals, new lists and crashes, the server agrees wit
   with_server(() => {
     ann = sign_up("ann")
     var session = Session { editor: ann, project: new_project(ann) }
-    session.submit()
+    session.submit_lists()
     for step in steps {
       session.play(step)
       session.compare()
@@ -999,7 +993,7 @@ fn confirm_once(editor: TestClient, project: Str, number: Int) -> Reply {
 
 test "whatever fails, an acknowledged answer is kept and a retry doesn't save it twice"
     with scenarios {
-  with_project((ann, project) => {
+  with_moved_clips((ann, project) => {
     replies = simulate(() => tasks.map_index(2, at => confirm_once(ann, project, at + 1)))
     saved = ann.get("{project}/answers")
     for reply in replies {
@@ -1026,9 +1020,9 @@ fn set_up_customer(name: Str) -> Customer {
   project = new_project(editor)
   _ = hire(editor, project, assistant)
   seat = hire(editor, project, spare)
-  submit_lists(assistant, project)
+  submit_moved_clips(assistant, project)
   expect answer(editor, project, "1", "/new/C1.mov").status() == 201
-  expect search_in(editor, project, "/new", "2", "/new/C2.mov").status() == 201
+  expect answer(editor, project, "2", "/new/C2.mov", search: "/new").status() == 201
   expect answer(editor, project, "3", "/new/C3.mov", "reject").status() == 201
   Customer {
     people: [editor, assistant],
@@ -1054,12 +1048,12 @@ test "neither a stranger nor a former assistant can tell what an editor has done
   two_worlds.run(with_server, worlds => {
     (ann, bo, cy) = (sign_up("ann"), sign_up("bo"), sign_up("cy"))
     (project, other) = (new_project(ann), new_project(cy))
-    submit_lists(cy, other)
+    submit_moved_clips(cy, other)
     expect ann.delete(hire(ann, project, bo)).status() == 204
-    submit_lists(ann, project)
+    submit_moved_clips(ann, project)
     given = "{project}/answers/{answer(ann, project, "2", "/new/C2.mov").text_at("id")}"
     _ = worlds.secretly(owner: ann, outsiders: [bo, cy, anonymous()], () => {
-      submit_lists(ann, new_project(ann))
+      submit_moved_clips(ann, new_project(ann))
       expect ann.delete(given).status() == 204
       expect ann.put("{project}/files", file_list([file("/secret/C1.mov")])).status() == 204
       answer(ann, project, "1", "/secret/C1.mov")
