@@ -15,6 +15,16 @@ pub fn clip(id: Str, media: Media) -> Clip {
   Clip { id, media, uses: [use] }
 }
 
+// The edit uses 50 frames, from 100 after its start, as in the cases that tickets give.
+pub fn used_once(id: Str, media: Media) -> Clip {
+  Clip { id, media, uses: [Use { scene: id, start_frame: media.start_frame + 100, length: 50 }] }
+}
+
+// An exact copy, with /spare in place of /raid.
+pub fn backup_of(media: Media) -> Media {
+  Media { ..media, path: media.path.replace("/raid", "/spare") }
+}
+
 // The clips' ids are their positions.
 pub fn job_of(clips: [Media], files: [Media], confirmed: [(Size, Size)] = []) -> Job {
   Job {
