@@ -1,5 +1,5 @@
-import ./samples { as_is_or_respelled, file, Labeled, job_of, on_card }
-import ./shoot { Flight }
+import ./samples { file, job_of, on_card }
+import ./shoot { as_is_or_respelled, Flight, Labeled }
 
 fn suggested(job: Job) -> List<Text> {
   doubtful_matches(job, job.links())

@@ -1,6 +1,6 @@
 import sim
-import ./samples { Drawn, file, job_of, on_card, Sorted, sorted_job }
-import ./shoot { Flight, Layout, Move, Take }
+import ./samples { file, job_of, on_card }
+import ./shoot { Drawn, Flight, Layout, Move, Sorted, Take }
 
 // Each clip's file, or "" if it has none.
 fn linked_paths(job: Job) -> List<Text> {
@@ -216,23 +216,8 @@ test "a clip with two copies gets the first that was learned of, unless that's r
   expect linked_paths(job)[2] == "/two/c"
 }
 
-// Each clip was copied to one of two drives, or poured into one folder over any file of its name.
-// Also returns the true matches.
-fn copied(originals: [Drawn]) -> (Job, List<Match>) {
-  clips = Map.of(originals, drawn => (drawn.media().path, drawn.media())).values()
-  var owners = Map<Text, Size>()
-  for at, clip in clips {
-    name = clip.path.cut_last('/').1 else panic("every drawn path has a folder")
-    owners[if name.starts_with("c") { "/poured/{name}" } else { "/drive{at % 2}{clip.path}" }] = at
-  }
-
-  files = owners.map((path, at) => file(path, clips[at].start_frame, clips[at].length))
-  truth = List.filled_by(files.size, at => Match { clip: owners[files[at].path], file: at })
-  (job_of(clips, files), truth)
-}
-
 test "true confirmations never lead to a false link" (originals: [Drawn; 12], chosen: [Bool; 12]) {
-  (fresh, truth) = copied(originals)
+  (fresh, truth) = shoot.scattered(originals)
   var job = copy fresh
   for at, pair in truth {
     if chosen[at] { job.confirmed.push(pair) }
@@ -245,7 +230,7 @@ test "no clip gets another card's take, whichever takes are listed, lost or trim
 ) {
   for layout in Layout.all {
     for move in Move.all {
-      (fresh, truth) = shoot.copied(layout, move, takes)
+      (fresh, truth) = shoot.moved(layout, move, takes)
       for pair in truth {
         links = Job { ..fresh, confirmed: [pair] }.links()
         expect links.all((_, link) => truth.has(link.pair))
@@ -277,7 +262,7 @@ test "though timecodes repeat, a trimmed yes links its card's copies and no othe
 test "after each withdrawal, every link follows from one remaining confirmation on its own" (
   originals: [Drawn; 12],
 ) {
-  (fresh, truth) = copied(originals)
+  (fresh, truth) = shoot.scattered(originals)
   var job = Job { ..fresh, confirmed: truth }
   while not job.confirmed.is_empty() {
     _ = job.confirmed.remove(Sim.below(job.confirmed.size))
@@ -394,7 +379,7 @@ test "an answer about one card's clip doesn't put another's in place at the path
   expect not job.links().has(1)
 }
 
-// A plain version of NOTES.md's rule for candidates, for the paths that `sorted_job` makes.
+// A plain version of NOTES.md's rule for candidates, for the paths that `sorted_by_hand` makes.
 fn plain_candidates(job: Job, yes: Match, clip: Size) -> List<Match> {
   folder = (job.searches.get(yes) else return []).lower_ascii()
   extension = job.catalog.found[yes.file].path.last_bytes(4)
@@ -420,8 +405,8 @@ fn plain_candidates(job: Job, yes: Match, clip: Size) -> List<Match> {
   if exact.is_empty() { candidates } else { exact }
 }
 
-// The confirmed matches, and those in place. Each clip that `sorted_job` makes has a path of its
-// own, which names its card, and states none.
+// The confirmed matches, and those in place. Each clip that `sorted_by_hand` makes has a path of
+// its own, which names its card, and states none.
 fn plain_fixed_links(job: Job) -> List<Link> {
   var links = job.confirmed.map(pair => Link { pair, taught_by: pair })
   for clip, wanted in job.catalog.clips {
@@ -485,7 +470,7 @@ fn plain_links(job: Job) -> Map<Size, Link> {
 test "through confirmations, searches and rejections, the links agree with a plain version" (
   sorted: [Sorted; 16],
 ) {
-  var job = sorted_job(sorted, sorted[..each(0, 4)])
+  var job = shoot.sorted_by_hand(sorted, sorted[..each(0, 4)])
   for at, found in job.catalog.found {
     clip = job.catalog.expected.find_where(listed => found.name.contains(listed.name)) else continue
     pair = Match { clip, file: at }

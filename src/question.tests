@@ -1,5 +1,5 @@
-import ./samples { as_is_or_respelled, Drawn, file, Labeled, job_of, Sorted, sorted_job }
-import ./shoot { Take }
+import ./samples { file, job_of }
+import ./shoot { as_is_or_respelled, Drawn, Labeled, Sorted, Take }
 
 fn ask(job: Job) -> Question {
   next_question(job, job.links()) else panic("there's no question")
@@ -149,7 +149,7 @@ test "while searches are in force, a question and its offer settle what they say
   says_yes: [Bool; 6],
   takes_offer: [Bool; 6],
 ) {
-  job = sorted_job(sorted, sorted[..each(0, 4)])
+  job = shoot.sorted_by_hand(sorted, sorted[..each(0, 4)])
   check_questions(job, says_yes, takes_offer)
   check_questions(job, [true; 6], [true; 6])
 }

@@ -1,9 +1,84 @@
-// Generated shoots whose true matches are known. Two cameras fill a card on each of two days, and
-// every card has the same three names. Camera A has timecode, and B starts each take at frame 0.
+// Generates the shoots for tests. Each kind has its own generator, and a type for a test to draw:
+// - `scattered` takes Drawn clips, whose exact copies went to three places.
+// - `sorted_by_hand` takes Sorted clips, whose copies only a search would find.
+// - `moved` and `by_time_of_day` take the Takes of four cards with the same names.
+// - `flown` takes Flights, whose names all have one start.
 import ./catalog { Match }
 import ./footage { Media }
 import ./linking { Job }
-import ./samples { Choice, file, job_of, on_card }
+import ./samples { file, job_of, on_card }
+
+// There are few choices of each kind, so that names, frames and patterns often collide.
+pub type Choice = Int where 0 <= it < 3
+
+// A clip or a file, drawn on its own.
+pub data Drawn { folder: Choice, prefix: Choice, number: Choice, frames: Choice }
+
+pub fn Drawn.media(self) -> Media {
+  path = "/{["aa", "bb", "cc/aa"][@folder]}/{["c", "c", "aa_c"][@prefix]}{@number}.mov"
+  file(path, [0, 0, 5][@frames], [100, 120, 90][@frames])
+}
+
+// The same, but it may state a card: one that a folder is named after, or one that none is.
+pub data Labeled { drawn: Drawn, card: Choice? }
+
+pub fn Labeled.media(self) -> Media {
+  on_card(["AA", "bb", "zz"][@card else return @drawn.media()], @drawn.media())
+}
+
+// Drawn files are often at drawn clips' paths. Respelled, they leave every clip to inference.
+pub fn as_is_or_respelled(files: [Media]) -> List<Media> {
+  slash = each("/", `\`)
+  files.map(found => Media { ..found, path: found.path.replace("/", slash) })
+}
+
+// Each clip was copied to one of two drives, or poured into one folder over any file of its name.
+// Also returns the true matches.
+pub fn scattered(originals: [Drawn]) -> (Job, List<Match>) {
+  clips = Map.of(originals, drawn => (drawn.media().path, drawn.media())).values()
+  var owners = Map<Text, Size>()
+  for at, clip in clips {
+    name = clip.path.cut_last('/').1 else panic("every drawn path has a folder")
+    owners[if name.starts_with("c") { "/poured/{name}" } else { "/drive{at % 2}{clip.path}" }] = at
+  }
+
+  files = owners.map((path, at) => file(path, clips[at].start_frame, clips[at].length))
+  truth = List.filled_by(files.size, at => Match { clip: owners[files[at].path], file: at })
+  (job_of(clips, files), truth)
+}
+
+// A clip from one of two cards, and what became of a copy that was sorted by hand. Names repeat,
+// one may contain another, one file may bear two of them, and the folders nest.
+pub data Sorted {
+  is_from_b: Bool,
+  number: Int where 0 <= it < 6,
+  kind: Int where 0 <= it < 6,
+  folder: Int where 0 <= it < 6,
+  renaming: Int where 0 <= it < 6,
+  frames: Int where 0 <= it < 6,
+}
+
+fn Sorted.original(self) -> Media {
+  start_frame = if @number < 4 { 0 } else { @number * 1000 }
+  length = if @is_from_b and @number % 2 == 0 { 104 } else { 100 }
+  ending = [".mov", ".mov", ".mov", ".mov", ".WAV", " ok.mov"][@kind]
+  file("/o/{if @is_from_b { "B" } else { "A" }}01/C{@number}{ending}", start_frame, length)
+}
+
+fn Sorted.sorted_copy(self) -> Media {
+  folder = ["/n/Cut/x/", `\n\cut\y\`, "/n/Cut/y/A01/", "/n/Cutaways/", "/n/", "/B01/"][@folder]
+  name = ["C#.mov", "T_c#.MOV", "c# ok.mov", "C# C0.mov", "C#.wav", "C#1.mov"][@renaming]
+  Media { start_frame, length, .. } = @original()
+  file(folder + name.replace("#", "{@number}"), start_frame, length + [0, 0, 0, -2, 2, -4][@frames])
+}
+
+// Each of `left` also has a file at its own path, with the frames of its copy.
+pub fn sorted_by_hand(takes: [Sorted], left: [Sorted] = []) -> Job {
+  clips = Set.of(takes.map(item => item.original())).keys()
+  files = takes.map(item => item.sorted_copy())
+    + left.map(item => Media { ..item.sorted_copy(), path: item.original().path })
+  job_of(clips, Map.of(files, found => (found.path, found)).values())
+}
 
 // How the edit knew the cards apart, and where their files were copied to.
 pub type Layout = by_roll | by_day_and_camera | by_roll_and_subfolder | by_label | by_drive_letter
@@ -16,6 +91,8 @@ pub type Move =
   | to_drive_named_after_a_roll
   | to_reused_drive_letter
 
+// One of twelve. Two cameras fill a card on each of two days, and every card has the same three
+// names.
 pub data Take { is_listed: Bool, is_lost: Bool, is_trimmed: Bool }
 
 data Card { day: Int, camera: Text, drive: Text }
@@ -52,10 +129,10 @@ fn Move.path(self, card: Card, was: Str) -> Text {
   }
 }
 
-// Returns the lists and the true matches. A copy overwrites any earlier one at its path. No two
-// takes have the same length, and the edit lists a slate from every card, since README.md says
-// that namesakes can't be noticed otherwise.
-pub fn copied(layout: Layout, move: Move, takes: [Take; 12]) -> (Job, List<Match>) {
+// Returns the lists and the true matches. Camera A has timecode, and B starts each take at frame 0.
+// A copy overwrites any earlier one at its path. No two takes have the same length, and the edit
+// lists a slate from every card, since README.md says that namesakes can't be noticed otherwise.
+pub fn moved(layout: Layout, move: Move, takes: [Take; 12]) -> (Job, List<Match>) {
   var clips = List.filled_by(4, at => layout.place(Card(at), file("slate.wav", 90_000)))
   var copies = Map<Text, (Media, Size?)>()
   for at, shot in takes {

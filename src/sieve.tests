@@ -1,5 +1,6 @@
 import ./learning
-import ./samples { Drawn, job_of, Sorted, sorted_job }
+import ./samples { job_of }
+import ./shoot { Drawn, Sorted }
 
 test "a number has the hash of its padded digits" {
   (number, width) = (each(0, 7, 10, 1234, Int.max_value()), each(0, 1, 4, 25))
@@ -31,5 +32,5 @@ test "it passes just the clips that a pattern puts where a file is" (
 ) {
   job = job_of(clips.map(drawn => drawn.media()), files.map(drawn => drawn.media()))
   check_every_pattern(job.catalog)
-  check_every_pattern(sorted_job(sorted).catalog)
+  check_every_pattern(shoot.sorted_by_hand(sorted).catalog)
 }
