@@ -158,91 +158,83 @@ fn start() -> exec.Child {
   server
 }
 
-fn submit(api: web.Client, project: Str, shoot: Shoot) {
+// A project on the server, and the shoot whose lists it has.
+data Project { id: Text, shoot: Shoot }
+
+fn submit(api: web.Client, name: Str, take shoot: Shoot) -> Project {
+  id = api.post_json<Made>("/projects", json.object().put("name", name).finish()).id
   clips = json.object().put("clips", shoot.clips).finish()
-  _ = api.request("/projects/{project}/clips", web.Request { method: "PUT", body: :json(clips) })
+  _ = api.request("/projects/{id}/clips", web.Request { method: "PUT", body: :json(clips) })
   files = json.object().put("files", shoot.files).finish()
-  _ = api.request("/projects/{project}/files", web.Request { method: "PUT", body: :json(files) })
+  _ = api.request("/projects/{id}/files", web.Request { method: "PUT", body: :json(files) })
+  Project { id, shoot }
 }
 
-fn confirm_next(api: web.Client, project: Str, shoot: Shoot) {
-  before = api.get_json<Progress>("/projects/{project}/question")
-  Question { clip, file, settles, .. } = before.question else panic("the questions ran out")
-  if shoot.truth.get(clip.id) != file.path {
+fn progress(api: web.Client, project: Project) -> Progress {
+  api.get_json<Progress>("/projects/{project.id}/question")
+}
+
+fn confirm(api: web.Client, project: Project, clip: Str, file: Str, search: Str? = none) {
+  answer = Answer { clip, file, verdict: "confirm", search }
+  _ = api.post_json<Made>("/projects/{project.id}/answers", json.encode(answer))
+}
+
+// Says yes to the next question, which has to be about a true match and settle what it promises.
+fn confirm_next(api: web.Client, project: Project, takes_search: Bool = false) {
+  before = progress(api, project)
+  Question { clip, file, settles, search } = before.question else panic("the questions ran out")
+  if project.shoot.truth.get(clip.id) != file.path {
     panic("{file.path} was suggested for {clip.media.path}, to settle {settles}")
   }
 
-  answer = Answer { clip: clip.id, file: file.path, verdict: "confirm" }
-  _ = api.post_json<Made>("/projects/{project}/answers", json.encode(answer))
-  after = api.get_json<Progress>("/projects/{project}/question")
-  if after.linked != before.linked + 1 + settles {
+  offer: Offer? = if takes_search { search else panic("no search was offered") } else { none }
+  confirm(api, project, clip.id, file.path, offer?.folder)
+  if progress(api, project).linked != before.linked + 1 + (offer?.settles else settles) {
     panic("the answer didn't settle what was promised")
   }
 }
 
-fn check_results(api: web.Client, project: Str, shoot: Shoot) {
+fn check_results(api: web.Client, project: Project) {
+  Project { id, shoot } = project
   rows = shoot.clips.map(clip => Row { clip: clip.id, new_path: shoot.truth.get(clip.id) })
-  if api.get_json<Table>("/projects/{project}/links").clips != rows { panic("the table is wrong") }
+  if api.get_json<Table>("/projects/{id}/links").clips != rows { panic("the table is wrong") }
 
   missing = rows.filter(row => row.new_path is none).map(row => Scene { scene: row.clip })
-  listed = api.get_json<Scenes>("/projects/{project}/missing-scenes").scenes
+  listed = api.get_json<Scenes>("/projects/{id}/missing-scenes").scenes
   if listed != missing { panic("the missing scenes are wrong") }
 }
 
 fn answer_once_for_each_card(api: web.Client) {
-  project = api.post_json<Made>("/projects", `{"name":"Sequel"}`).id
-  shoot = make_shoot_by_time_of_day()
-  submit(api, project, shoot)
-  for done, clip in shoot.clips[..4] {
-    progress = api.get_json<Progress>("/projects/{project}/question")
-    if progress.linked != done * 625 or progress.question?.settles != 624 {
+  project = submit(api, "Sequel", make_shoot_by_time_of_day())
+  for done, clip in project.shoot.clips[..4] {
+    before = progress(api, project)
+    if before.linked != done * 625 or before.question?.settles != 624 {
       panic("a yes doesn't settle just its own card")
     }
 
-    answer = Answer { clip: clip.id, file: shoot.truth[clip.id], verdict: "confirm" }
-    _ = api.post_json<Made>("/projects/{project}/answers", json.encode(answer))
+    confirm(api, project, clip.id, project.shoot.truth[clip.id])
   }
 
-  check_results(api, project, shoot)
+  check_results(api, project)
 }
 
 fn search_once_for_each_drive(api: web.Client) {
-  project = api.post_json<Made>("/projects", `{"name":"Sorted"}`).id
-  shoot = make_sorted_shoot()
-  submit(api, project, shoot)
-  for _ in 0..3 {
-    before = api.get_json<Progress>("/projects/{project}/question")
-    Question { clip, file, search, .. } = before.question else panic("the questions ran out")
-    offer = search else panic("no search was offered")
-    answer = Answer { clip: clip.id, file: file.path, verdict: "confirm", search: offer.folder }
-    _ = api.post_json<Made>("/projects/{project}/answers", json.encode(answer))
-    after = api.get_json<Progress>("/projects/{project}/question")
-    if after.linked != before.linked + 1 + offer.settles {
-      panic("the search didn't settle what was promised")
-    }
-  }
-
-  check_results(api, project, shoot)
+  project = submit(api, "Sorted", make_sorted_shoot())
+  for _ in 0..3 { confirm_next(api, project, takes_search: true) }
+  check_results(api, project)
 }
 
 fn answer_once_for_the_lost_cards(api: web.Client) {
-  project = api.post_json<Made>("/projects", `{"name":"Partly lost"}`).id
-  shoot = make_partly_lost_shoot()
-  submit(api, project, shoot)
-  if api.get_json<Progress>("/projects/{project}/question").linked != 2_000 {
-    panic("the clips that haven't moved aren't linked")
-  }
-
-  confirm_next(api, project, shoot)
-  check_results(api, project, shoot)
+  project = submit(api, "Partly lost", make_partly_lost_shoot())
+  if progress(api, project).linked != 2_000 { panic("the clips that haven't moved aren't linked") }
+  confirm_next(api, project)
+  check_results(api, project)
 }
 
 fn answer_once_for_a_plain_move(api: web.Client) {
-  project = api.post_json<Made>("/projects", `{"name":"Drones"}`).id
-  shoot = make_drone_shoot()
-  submit(api, project, shoot)
-  confirm_next(api, project, shoot)
-  check_results(api, project, shoot)
+  project = submit(api, "Drones", make_drone_shoot())
+  confirm_next(api, project)
+  check_results(api, project)
 }
 
 fn main() {
@@ -251,14 +243,12 @@ fn main() {
   token = api.post_json<Joined>("/join", `{"name":"ann","password":"a long password"}`).token
   api.auth = web.bearer_from_secret(copy token, url)
 
-  project = api.post_json<Made>("/projects", `{"name":"Film"}`).id
-  shoot = make_shoot()
-  submit(api, project, shoot)
-  for _ in 0..4 { confirm_next(api, project, shoot) }
+  project = submit(api, "Film", make_shoot())
+  for _ in 0..4 { confirm_next(api, project) }
 
   _ = exec.stop(server, :kill, 0s)
   server = start()
-  check_results(api, project, shoot)
+  check_results(api, project)
   answer_once_for_each_card(api)
   search_once_for_each_drive(api)
   answer_once_for_the_lost_cards(api)
