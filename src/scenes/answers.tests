@@ -1,9 +1,10 @@
 // Giving answers: which are refused, when they lapse, and that they're kept.
 import tasks
 import server/scenarios { Reply, TestClient }
-import ../samples { clip, file }
+import ../footage { Clip }
+import ../samples { clip, file, on_card, used_once }
 import ./films { with_moved_clips }
-import ./steps { answer, clip_list, file_list }
+import ./steps { answer, clip_list, file_list, table_of, with_lists }
 
 test "an impossible or contradictory answer is refused" with scenarios {
   with_moved_clips((ann, project) => {
@@ -21,6 +22,26 @@ test "when a file moves again its confirmation lapses, and a new one replaces it
     expect ann.get("{project}/answers").json_at("answers.0.lapsed") == "true"
     expect answer(ann, project, "1", "/newer/C1.mov").status() == 201
     expect ann.get("{project}/answers").int_at("answers.size") == 1
+  })
+}
+
+test "a confirmation lapses if its file gains a label that the editor didn't see, even as a start"
+    with scenarios {
+  clips: List<Clip> = [
+    used_once("a", file("/raid/DJI 2/DJI_0001.MP4", 0, 500)),
+    used_once("b", file("/raid/DJI/DJI_0002.MP4", 0, 700)),
+  ]
+  found = file("/new/DJI_0001.MP4", 0, 500)
+  with_lists(clips, [found], (ann, project) => {
+    expect answer(ann, project, "a", found.path).status() == 201
+    for (card, lapsed, a) in [
+      ("DJI", "false", "confirmed /new/DJI_0001.MP4"),
+      ("B001", "true", "unlinked"),
+    ] {
+      expect ann.put("{project}/files", file_list([on_card(card, found)])).status() == 204
+      expect ann.get("{project}/answers").json_at("answers.0.lapsed") == lapsed
+      expect table_of(ann, project)[0] == a
+    }
   })
 }
 

@@ -121,6 +121,22 @@ test "a plain move of DJI and DJI 2 takes one answer" with scenarios {
   })
 }
 
+test "a clip doesn't go by a start that two cards' names share, so its copy there waits for a yes"
+    with scenarios {
+  clips: List<Clip> = [
+    used_once("a", file("/raid/A001/A001_C001.mov", 1000, 500)),
+    used_once("b", file("/raid/Selects/A001_C002.mov", 5000, 500)),
+    used_once("c", file("/raid/Selects/A001_C003.mov", 9000, 500)),
+  ]
+  files = List.filled_by(3, at => file("/new/A001/A001_C00{at + 1}.mov", 1000 + at * 4000, 500))
+  with_lists(clips, files, (ann, project) => {
+    expect answer(ann, project, "a", files[0].path, search: "/new").status() == 201
+    expect table_of(ann, project)[1..] == ["unlinked", "unlinked"]
+    expect answer(ann, project, "b", files[1].path).status() == 201
+    expect table_of(ann, project)[2] == "inferred {files[2].path}"
+  })
+}
+
 test "a camera's own folder isn't taken for the card" with scenarios {
   inner = each("CONTENTS/CLIPS001", "CRM/REEL_001", "PRIVATE/PANA_GRP/001YAQAM", "X.RDC")
   clips: List<Clip> = [
@@ -135,5 +151,14 @@ test "a camera's own folder isn't taken for the card" with scenarios {
     own = file("/new/A001/{inner}/C0002.MXF", 40, 300)
     expect ann.put("{project}/files", file_list([first, own])).status() == 204
     expect table_of(ann, project)[1] == "inferred {own.path}"
+  })
+}
+
+test "a camera's own folders still tell two namesakes apart" with scenarios {
+  own = ["CLIPS001", "CLIPS002"].map(inner => file("/raid/A001/CONTENTS/{inner}/C0001.MXF", 0, 500))
+  files = own.map(media => Media { ..media, path: media.path.replace("/raid", "/new") })
+  with_lists([used_once("a", own[0]), used_once("b", own[1])], files, (ann, project) => {
+    expect answer(ann, project, "a", files[0].path).status() == 201
+    expect table_of(ann, project) == ["confirmed {files[0].path}", "inferred {files[1].path}"]
   })
 }

@@ -2,7 +2,7 @@
 import csv
 import json
 import server/scenarios { kill, start }
-import ../footage { Media }
+import ../footage { Clip, Media }
 import ../samples { backup_of, file, on_card, used_once }
 import ./films { four_clips, with_two_cards }
 import ./steps { answer, asked_about, file_list, missing_scenes, table_of, with_lists }
@@ -146,6 +146,28 @@ test "a shorter file is in place, and so is a longer one if it and its clip stat
     each((a, file(a.path, 0, 499)), (on_card("A001", a), on_card("A001", file(a.path, 0, 1300))))
   with_lists([used_once("a", listed)], [backup_of(a), found], (ann, project) => {
     expect table_of(ann, project) == ["in_place {a.path}"]
+  })
+}
+
+test "a shorter file at a clip's path is asked about if that path can't name the clip's card"
+    with scenarios {
+  (path, lists_pickup, is_in_place) = each(
+    ("/Volumes/Film/C0001.MP4", false, true),
+    (`D:\Video\C0001.MP4`, false, false),
+    ("/Volumes/Film/C0001.MP4", true, false),
+  )
+  var clips: List<Clip> = [used_once("a", file(path, 1000, 500))]
+  if lists_pickup {
+    clips.push(used_once("b", file("/Volumes/Pickups/Film/C0002.MP4", 5000, 500)))
+  }
+
+  with_lists(clips, [file(path, 1000, 499)], (ann, project) => {
+    if is_in_place {
+      expect table_of(ann, project)[0] == "in_place {path}"
+    } else {
+      expect table_of(ann, project)[0] == "unlinked"
+      expect asked_about(ann.get("{project}/question")) == "a {path}"
+    }
   })
 }
 

@@ -1,9 +1,11 @@
 // Submitting the clips and the files.
 import server/scenarios { kill, start }
 import ../footage { Clip }
-import ../samples { clip, file }
+import ../samples { clip, file, used_once }
 import ./films { submit_moved_clips }
-import ./steps { clip_list, file_list, hire, new_project, sign_up, with_server }
+import ./steps {
+  clip_list, file_list, hire, new_project, sign_up, table_of, with_lists, with_server,
+}
 
 test "an assistant's lists survive a crash" with scenarios {
   with_server(() => {
@@ -32,5 +34,23 @@ test "a list that contradicts itself is refused, and the reply says where" with 
     expect ann.put("{project}/files", twice).text_at("field") == "files[1].path"
     empty = `{"files":[{"path":"a","start_frame":0,"length":0}]}`
     expect ann.put("{project}/files", empty).text_at("field") == "files[0].length"
+  })
+}
+
+test "a list that's too long or has an empty card is refused, and the last one stays"
+    with scenarios {
+  own = file("/raid/A001/C0001.MP4", 1000, 500)
+  with_lists([used_once("a", own)], [own], (ann, project) => {
+    empty_card: Text = `{"files":[{"path":"a","card":"","start_frame":0,"length":1}]}`
+    for (list, body, field) in [
+      ("clips", clip_list(List.filled_by(2_501, at => clip("{at}", own))), "clips"),
+      ("files", file_list(List.filled_by(10_001, at => file("{at}"))), "files"),
+      ("files", empty_card, "files[0].card"),
+    ] {
+      refused = ann.put("{project}/{list}", body)
+      expect refused.status() == 400 and refused.text_at("field") == field
+      expect ann.get("{project}/clips").body == clip_list([used_once("a", own)])
+      expect table_of(ann, project) == ["in_place {own.path}"]
+    }
   })
 }

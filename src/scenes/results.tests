@@ -1,9 +1,10 @@
 // The question, the relinking table and the missing scenes.
 import csv
 import server/scenarios
-import ../samples { file }
+import ../footage { Clip, Use }
+import ../samples { file, used_once }
 import ./films { with_moved_clips }
-import ./steps { answer, file_list }
+import ./steps { answer, file_list, missing_scenes, with_lists }
 
 test "the editor is asked until nothing is left in doubt" with scenarios {
   with_moved_clips((ann, project) => {
@@ -39,6 +40,32 @@ test "a confirmation fills the table and shortens the missing scenes, until it's
   })
 }
 
+test "missing scenes and their gaps come in the order of the clips and their uses" with scenarios {
+  clips: List<Clip> = [
+    Clip {
+      id: "a",
+      media: file("/raid/a.mov", 0, 500),
+      uses: [
+        Use { scene: "10", start_frame: 200, length: 50 },
+        Use { scene: "2", start_frame: 100, length: 50 },
+      ],
+    },
+    Clip {
+      id: "b",
+      media: file("/raid/b.mov", 0, 500),
+      uses: [
+        Use { scene: "1", start_frame: 0, length: 20 },
+        Use { scene: "10", start_frame: 30, length: 40 },
+      ],
+    },
+  ]
+  with_lists(clips, [], (ann, project) => {
+    expect missing_scenes(ann, project) == ["10", "2", "1"]
+    expect ann.get("{project}/missing-scenes").json_at("scenes.0.gaps")
+      == `[{"clip":"a","start_frame":200,"length":50},{"clip":"b","start_frame":30,"length":40}]`
+  })
+}
+
 test "the table downloads as CSV, with how far a trimmed copy has shifted" with scenarios {
   with_moved_clips((ann, project) => {
     expect ann.put("{project}/files", file_list([file("/a,b/C1.mp4", 5, 90)])).status() == 204
@@ -48,5 +75,21 @@ test "the table downloads as CSV, with how far a trimmed copy has shifted" with 
     expect rows[0].join(" ") == "clip old_path status new_path frame_offset confirmation pattern"
     expect rows[1] == ["1", "/ann/C1.mp4", "confirmed", "/a,b/C1.mp4", "-5", id, pattern]
     expect rows[2] == ["2", "/ann/C2.mp4", "unlinked", "", "", "", ""]
+  })
+}
+
+test "the CSV marks what could run as a formula, and the JSON table is exact" with scenarios {
+  clips: List<Clip> = [
+    used_once("=1+1", file("-take.mov", 0, 500)),
+    used_once("007", file("/raid/b.mov", 0, 500)),
+  ]
+  with_lists(clips, [], (ann, project) => {
+    rows = csv.rows(ann.get("{project}/links.csv").body, ',')
+    expect rows[1][..2] == ["'=1+1", "'-take.mov"] and rows[2][..2] == ["007", "/raid/b.mov"]
+    links = ann.get("{project}/links")
+    for at, listed in clips {
+      expect links.text_at("clips.{at}.clip") == listed.id
+      expect links.text_at("clips.{at}.old_path") == listed.media.path
+    }
   })
 }

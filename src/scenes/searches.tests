@@ -5,7 +5,7 @@ import server/scenarios { kill, start }
 import ../footage { Clip, Media }
 import ../samples { backup_of, file, used_once }
 import ./films { with_two_cards }
-import ./steps { answer, file_list, missing_scenes, table_of, with_lists }
+import ./steps { answer, asked_about, file_list, missing_scenes, table_of, with_lists }
 
 const copy_of_a = "/new/Cut/Sc7/C0001.MP4"
 
@@ -97,6 +97,27 @@ test "a search needs a yes to a file that's under its folder, and that bears the
     expect answer(ann, project, "a", copy_of_a, search: `\NEW\cut\`).status() == 201
     expect table_of(ann, project) == found_in_cut
     expect ann.get("{project}/links").text_at("clips.1.pattern") == `search \NEW\cut\`
+  })
+}
+
+test "a question and a search each have their own rule for a name inside a file's" with scenarios {
+  (name, is_asked_about, is_borne) =
+    each(("C0001_good", true, true), ("C0001\u{2013}good", false, true), ("C0001S03", false, false))
+  found = file("/new/A001/{name}.MP4", 990, 520)
+  with_lists([used_once("a", file("/raid/A001/C0001.MP4", 1000, 500))], [found], (ann, project) => {
+    asked = ann.get("{project}/question")
+    if is_asked_about {
+      expect asked_about(asked) == "a {found.path}"
+    } else {
+      expect asked.json_at("question") == "null"
+    }
+
+    given = answer(ann, project, "a", found.path, search: "/new")
+    if is_borne {
+      expect given.status() == 201
+    } else {
+      expect given.status() == 422 and given.text_at("error") == "name_not_borne"
+    }
   })
 }
 
