@@ -1,11 +1,13 @@
 // The editor's answers, and which of them still apply once a list has been replaced.
 import json { Json }
 import ./catalog { Catalog, Match }
-import ./evidence { Source }
+import ./evidence
 import ./footage { Clip, Label, Media, Mismatch }
 import ./linking { Job }
 import ./paths
 import ./search { Obstacle }
+import ./source { Source }
+import ./tags
 import ./unmoved
 
 pub type Verdict = confirm | reject
@@ -127,7 +129,7 @@ spec fn Answer.saw_card_of(self, listed: Media) -> Bool {
 }
 
 spec fn showed(seen: Media, card: Str) -> Bool {
-  seen.card_key() == card or (Source(seen) returns _ and evidence.bears(Source(seen), card))
+  seen.card_key() == card or (Source(seen) returns _ and tags.is_visible_spec(Source(seen), card))
 }
 
 // Whether the answer is about this match, and hasn't lapsed.
@@ -184,7 +186,7 @@ fn Answer.missed_card_of(self, listed: Media) -> Bool {
 
   // This is the usual case, and saves taking the paths apart.
   if @clip.card_key() == card or @file.card_key() == card { return false }
-  not Source(@clip).mentions(card) and not Source(@file).mentions(card)
+  not tags.is_visible(Source(@clip), card) and not tags.is_visible(Source(@file), card)
 }
 
 fn is_same_footage(seen: Media, listed: Media) -> Bool {
@@ -338,7 +340,7 @@ pub proof fn a_healthy_clip_is_left_alone(lists: Lists, answers: [Answer], pair:
 
   require if lists.job(answers) returns job {
     (clip, file) = (job.catalog.expected[pair.clip], job.catalog.found[pair.file])
-    clip.card is not none or every rival in job.catalog.expected {
+    clip.label is not none or every rival in job.catalog.expected {
       if rival.name == clip.name { not evidence.states_card_of(file, rival, clip) }
     }
   }

@@ -1,7 +1,10 @@
 // A project's two lists, prepared for matching.
-import ./evidence { Source }
+import ./cards
+import ./evidence
 import ./footage { Clip, Media }
 import ./name_starts { Starts }
+import ./source { Source }
+import ./tags
 
 // A clip and a file, by their positions in the lists.
 pub data Match { clip: Size, file: Size }
@@ -10,7 +13,7 @@ pub type Catalog {
   pub readonly clips: List<Clip>,
   pub readonly expected: List<Source>,  // one for each clip
   pub readonly found: List<Source>,
-  pub readonly cards: Set<Text>,  // each clip's origin
+  pub readonly card_names: Set<Text>,
   pub readonly starts: Starts,
   folders: Set<Text>,        // all that any clip was in
   card_numbers: List<Size>,  // one for each clip
@@ -24,16 +27,16 @@ pub type Catalog {
   claim is_indexed_by_name(@expected, @clips_by_name)
   claim is_indexed_by_path(@found, @files_by_path)
   claim every clip in @expected {
-    if clip.origin() is some(card) { @cards.has(card) }
+    if cards.name_of(clip) is some(card) { @card_names.has(card) }
   }
-  claim every card in @cards {
-    any clip in @expected { clip.origin() == card }
+  claim every card in @card_names {
+    any clip in @expected { cards.name_of(clip) == card }
   }
   claim every clip in @expected {
     every folder in clip.folders { @folders.has(folder) }
   }
-  claim every clip in @expected { @card_paths.has(clip.card_path()) }
-  claim evidence.are_numbered_by_card(@expected, @card_numbers)
+  claim every clip in @expected { @card_paths.has(cards.path_of(clip)) }
+  claim cards.are_numbered_by_card(@expected, @card_numbers)
   claim @starts.are_of(@expected)
   claim every start: Int {
     (@clips_by_start.get(start) else 0) == @expected.count(clip => clip.media.start_frame == start)
@@ -67,15 +70,16 @@ pub fn Catalog.new(take clips: List<Clip>, files: [Media]) -> Catalog {
     clips_by_start.increment(source.media.start_frame)
   }
 
-  (cards, folders, card_paths) = (cards_of(expected), folders_of(expected), card_paths_of(expected))
-  card_numbers = evidence.card_numbers(expected)
+  (card_names, folders, card_paths) =
+    (card_names_of(expected), folders_of(expected), card_paths_of(expected))
+  card_numbers = cards.card_numbers(expected)
   starts = Starts(expected)
   files_by_path = index_by_path(found)
   Catalog {
     clips,
     expected,
     found,
-    cards,
+    card_names,
     starts,
     folders,
     card_numbers,
@@ -94,21 +98,21 @@ fn index_by_path(files: [Source]) -> Map<Text, List<Size>> {
   by_path
 }
 
-fn cards_of(clips: [Source]) -> Set<Text> {
+fn card_names_of(clips: [Source]) -> Set<Text> {
   claim every clip in clips {
-    if clip.origin() is some(card) { result.has(card) }
+    if cards.name_of(clip) is some(name) { result.has(name) }
   }
 
-  claim every card in result {
-    any clip in clips { clip.origin() == card }
+  claim every name in result {
+    any clip in clips { cards.name_of(clip) == name }
   }
 
-  var cards = Set<Text>()
+  var names = Set<Text>()
   for clip in clips {
-    if clip.origin() is some(card) { _ = cards.add(card) }
+    if cards.name_of(clip) is some(name) { _ = names.add(name) }
   }
 
-  cards
+  names
 }
 
 fn folders_of(clips: [Source]) -> Set<Text> {
@@ -122,10 +126,10 @@ fn folders_of(clips: [Source]) -> Set<Text> {
 }
 
 fn card_paths_of(clips: [Source]) -> Set<List<Text>> {
-  claim every clip in clips { result.has(clip.card_path()) }
+  claim every clip in clips { result.has(cards.path_of(clip)) }
 
   var card_paths = Set<List<Text>>()
-  for clip in clips { _ = card_paths.add(clip.card_path()) }
+  for clip in clips { _ = card_paths.add(cards.path_of(clip)) }
   card_paths
 }
 
@@ -153,7 +157,7 @@ pub fn Catalog.is_possible(self, pair: Match) -> Bool {
 
   file = @found[pair.file]
   file.media.covers(@clips[pair.clip])
-    and not footage.cards_differ(file.card, @expected[pair.clip].card)
+    and not footage.cards_differ(file.label, @expected[pair.clip].label)
 }
 
 pub spec fn Catalog.is_told_from_namesakes(self, pair: Match) -> Bool {
@@ -171,7 +175,7 @@ pub spec fn Catalog.has_grounds(self, pair: Match) -> Bool {
   file = @found.get(pair.file) else return false
   every other, rival in @expected {
     may_be_another_card =
-      rival.card != clip.card or rival.folders != clip.folders or rival.path == clip.path
+      rival.label != clip.label or rival.folders != clip.folders or rival.path == clip.path
     if other != pair.clip and rival.name == clip.name and may_be_another_card {
       evidence.has_grounds(file, clip, rival, @starts)
     }
@@ -186,11 +190,11 @@ spec fn Catalog.is_timed(self, clip: Source) -> Bool {
 
 // The file has a folder of the clip's that sets its card apart from any other that's called alike.
 spec fn Catalog.bears_whole_origin(self, file: Source, clip: Source) -> Bool {
-  evidence.bears_origin(file, clip, @starts) and every listed in @expected {
-    (own, other) = (clip.card_path(), listed.card_path())
-    if clip.card is none and own != other and own.last() == other.last() {
+  tags.file_has_card_name_spec(file, clip, @starts) and every listed in @expected {
+    (own, other) = (cards.path_of(clip), cards.path_of(listed))
+    if clip.label is none and own != other and own.last() == other.last() {
       any folder in own {
-        not other.has(folder) and evidence.points_to(file, folder, clip, @starts)
+        not other.has(folder) and tags.file_points_to_clip_spec(file, folder, clip, @starts)
       }
     }
   }
@@ -201,7 +205,7 @@ pub spec fn Catalog.is_tied_to_its_card(self, pair: Match) -> Bool {
   opaque
   clip = @expected.get(pair.clip) else return false
   file = @found.get(pair.file) else return false
-  evidence.same_frames(file, clip) or @is_timed(clip) or @bears_whole_origin(file, clip)
+  source.same_frames(file, clip) or @is_timed(clip) or @bears_whole_origin(file, clip)
 }
 
 // The file has the clip's exact frames, or names its card. An overlapping timecode isn't enough,
@@ -210,12 +214,12 @@ pub spec fn Catalog.shows_its_card(self, pair: Match) -> Bool {
   opaque
   clip = @expected.get(pair.clip) else return false
   file = @found.get(pair.file) else return false
-  evidence.same_frames(file, clip) or @bears_whole_origin(file, clip)
+  source.same_frames(file, clip) or @bears_whole_origin(file, clip)
 }
 
 pub spec fn Catalog.share_a_card(self, a: Size, b: Size) -> Bool {
   opaque
-  a < @expected.size and b < @expected.size and evidence.from_one_card(@expected[a], @expected[b])
+  a < @expected.size and b < @expected.size and cards.from_one_card(@expected[a], @expected[b])
 }
 
 // The clip had every frame that the file has.
@@ -231,7 +235,7 @@ pub spec fn Catalog.is_plain(self, pair: Match) -> Bool {
   opaque
   clip = @expected.get(pair.clip) else return false
   file = @found.get(pair.file) else return false
-  evidence.same_frames(file, clip)
+  source.same_frames(file, clip)
     and (every change: CardChange { not @is_example_of(pair, change) })
     and every other, rival in @expected { other == pair.clip or rival.name != clip.name }
 }
@@ -281,7 +285,7 @@ pub fn Catalog.looks_like_another_take(self, pair: Match) -> Bool {
   claim result == (not @is_the_same_take(pair))
 
   (clip, file) = (@expected[pair.clip], @found[pair.file])
-  if file.card is not none and file.card == clip.card { return false }
+  if file.label is not none and file.label == clip.label { return false }
   not file.media.lies_within(clip.media) or @clips_by_name[clip.name].any(other => {
     rival = @expected[other]
     evidence.takes_after(file, clip, rival) and evidence.are_namesakes(clip, rival)
@@ -305,13 +309,13 @@ pub fn Catalog.has_timecode(self, clip: Source) -> Bool {
 fn Catalog.names_card_of(self, file: Source, clip: Source) -> Bool {
   claim if result { @bears_whole_origin(file, clip) }
 
-  if not evidence.shares_origin(file, clip, @starts) { return false }
-  if clip.card is not none { return true }
-  own = clip.card_path()
+  if not tags.file_has_card_name(file, clip, @starts) { return false }
+  if clip.label is not none { return true }
+  own = cards.path_of(clip)
   for other in @card_paths {
     if own.last() == other.last()
         and own != other
-        and not file.names_own_folder(clip, own, other, @starts) {
+        and not tags.file_has_own_folder(file, clip, own, other, @starts) {
       return false
     }
   }
@@ -321,26 +325,26 @@ fn Catalog.names_card_of(self, file: Source, clip: Source) -> Bool {
 
 // The file says that it's from a card that the edit lists, and the clip doesn't.
 spec fn Catalog.names_a_listed_card(self, file: Source, clip: Source) -> Bool {
-  card = file.card else return @lies_under_another_card(file, clip)
-  not evidence.is_own_label(clip, card, @starts)
-    and any listed in @expected { listed.card == card or listed.folders.has(card) }
+  card = file.label else return @lies_under_another_card(file, clip)
+  not tags.clip_goes_by_spec(clip, card, @starts)
+    and any listed in @expected { listed.label == card or listed.folders.has(card) }
 }
 
 spec fn Catalog.lies_under_another_card(self, file: Source, clip: Source) -> Bool {
   any listed in @expected {
-    listed.origin() is some(card)
+    cards.name_of(listed) is some(card)
       and evidence.bears_closer(file, card, clip, @starts)
-      and not evidence.is_own_label(clip, card, @starts)
+      and not tags.clip_goes_by_spec(clip, card, @starts)
   }
 }
 
 // The file states a card that the clip doesn't bear, and neither a folder nor a timecode ties them.
 spec fn Catalog.is_a_stranger(self, file: Source, clip: Source) -> Bool {
-  has_timecode = evidence.same_frames(file, clip) and @is_timed(clip)
+  has_timecode = source.same_frames(file, clip) and @is_timed(clip)
   has_folder =
-    evidence.bears_origin(file, clip, @starts) and not @lies_under_another_card(file, clip)
-  file.card is some(card)
-    and not (evidence.is_own_label(clip, card, @starts) or has_folder or has_timecode)
+    tags.file_has_card_name_spec(file, clip, @starts) and not @lies_under_another_card(file, clip)
+  file.label is some(card)
+    and not (tags.clip_goes_by_spec(clip, card, @starts) or has_folder or has_timecode)
 }
 
 pub spec fn Catalog.seems_from_another_card(self, pair: Match) -> Bool {
@@ -358,15 +362,15 @@ pub spec fn Catalog.is_example_of(self, pair: Match, change: CardChange) -> Bool
   opaque
   clip = @expected.get(pair.clip) else return false
   file = @found.get(pair.file) else return false
-  clip.origin() == change.from and @is_foreign(change.to, file, clip)
+  cards.name_of(clip) == change.from and @is_foreign(change.to, file, clip)
 }
 
 // The file states this card, or it's a listed one that its path mentions, and the clip doesn't.
 spec fn Catalog.is_foreign(self, card: Str, file: Source, clip: Source) -> Bool {
-  is_listed = any listed in @expected { listed.origin() == card }
-  (file.card == card
-      or (file.card is none and is_listed and evidence.bears_card(file, card, @starts)))
-    and not evidence.is_own_label(clip, card, @starts)
+  is_listed = any listed in @expected { cards.name_of(listed) == card }
+  (file.label == card
+      or (file.label is none and is_listed and tags.file_points_to_card(file, card, @starts)))
+    and not tags.clip_goes_by_spec(clip, card, @starts)
 }
 
 pub spec fn Catalog.joins_no_new_cards(self, pair: Match, confirmed: Match) -> Bool {
@@ -382,7 +386,7 @@ pub fn Catalog.card_change(self, pair: Match) -> CardChange? {
 
   (clip, file) = (@expected[pair.clip], @found[pair.file])
   to = try @foreign_card(file, clip)
-  CardChange { from: clip.origin().map(origin => copy origin), to }
+  CardChange { from: cards.name_of(clip).map(origin => copy origin), to }
 }
 
 fn Catalog.foreign_card(self, file: Source, clip: Source) -> Str? {
@@ -390,21 +394,21 @@ fn Catalog.foreign_card(self, file: Source, clip: Source) -> Str? {
   claim if result is none { not @is_a_stranger(file, clip) }
   claim if result is some(card) { @is_foreign(card, file, clip) }
 
-  in_path = evidence.foreign_card_in_path(file, clip, @cards, @starts)
-  card = file.card else return in_path
-  if clip.card == card or clip.goes_by(card, @starts) { return none }
-  if @cards.has(card) or @folders.has(card) { return card }
+  in_path = evidence.foreign_card_in_path(file, clip, @card_names, @starts)
+  card = file.label else return in_path
+  if clip.label == card or tags.clip_goes_by(clip, card, @starts) { return none }
+  if @card_names.has(card) or @folders.has(card) { return card }
 
   // The edit has no such card, so the files may just be labeled in another way than the clips.
   has_timecode = file.media.has_same_frames(clip.media) and @has_timecode(clip)
-  if has_timecode or (evidence.shares_origin(file, clip, @starts) and in_path is none) {
+  if has_timecode or (tags.file_has_card_name(file, clip, @starts) and in_path is none) {
     none
   } else {
     card
   }
 }
 
-// NOTES.md's rule 12. The claims about a file's card all go through `points_to` or `bears_card`.
+// NOTES.md's rule 12. The claims about a file's card all go through one of these two questions.
 pub proof fn a_shared_start_names_no_card(
   catalog: Catalog,
   a: Source,
@@ -413,13 +417,13 @@ pub proof fn a_shared_start_names_no_card(
   file: Source,
   clip: Source,
 ) {
-  require catalog.expected.has(a), catalog.expected.has(b), not evidence.from_one_card(a, b)
+  require catalog.expected.has(a), catalog.expected.has(b), not cards.from_one_card(a, b)
   require name_starts.has_start(a, label), name_starts.has_start(b, label)
-  require any listed in catalog.expected { evidence.is_known_by(listed, label) }
-  require not evidence.is_known_by(file, label)
+  require any listed in catalog.expected { listed.has_label_or_folder_spec(label) }
+  require not file.has_label_or_folder_spec(label)
 
-  claim not evidence.points_to(file, label, clip, catalog.starts)
-  claim not evidence.bears_card(file, label, catalog.starts)
+  claim not tags.file_points_to_clip_spec(file, label, clip, catalog.starts)
+  claim not tags.file_points_to_card(file, label, catalog.starts)
 
   name_starts.a_start_counts_unless_it_is_anothers(catalog.starts, catalog.expected, clip, label)
 }
@@ -436,24 +440,27 @@ pub proof fn a_shared_name_is_not_enough(
   require catalog.expected.get(pair.clip) == clip,
     catalog.found.get(pair.file) == file,
     catalog.expected.has(rival)
-  require clip.name == rival.name, file.name == clip.name, not evidence.from_one_card(clip, rival)
+  require clip.name == rival.name, file.name == clip.name, not cards.from_one_card(clip, rival)
   require file.media.overlaps(rival.media),
-    if evidence.same_frames(file, clip) { evidence.same_frames(file, rival) }
-  require if clip.card is some(card) { card == rival.card or not evidence.is_known_by(file, card) }
+    if source.same_frames(file, clip) { source.same_frames(file, rival) }
+  require if clip.label is some(card) {
+    card == rival.label or not file.has_label_or_folder_spec(card)
+  }
+
   require every folder in clip.folders {
-    rival.folders.has(folder) or not evidence.is_known_by(file, folder)
+    rival.folders.has(folder) or not file.has_label_or_folder_spec(folder)
   }
 
   claim not catalog.has_grounds(pair)
 
   prove every label: Text {
-    if evidence.is_known_by(clip, label)
+    if clip.has_label_or_folder_spec(label)
         and label.size > 0
-        and not evidence.is_known_by(file, label) {
-      not evidence.points_to(file, label, clip, catalog.starts)
+        and not file.has_label_or_folder_spec(label) {
+      not tags.file_points_to_clip_spec(file, label, clip, catalog.starts)
     }
   } by {
-    if evidence.is_known_by(clip, label) {
+    if clip.has_label_or_folder_spec(label) {
       name_starts.a_start_counts_unless_it_is_anothers(
         catalog.starts, catalog.expected, clip, label,
       )

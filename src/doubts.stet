@@ -1,10 +1,11 @@
 // Finds the doubtful matches: for each clip that has no link, the free files that look most like
 // it.
+import ./cards
 import ./catalog { Catalog, Match }
-import ./evidence { Source }
 import ./footage { Media }
 import ./linking { Job, Link }
 import ./paths
+import ./source { Source }
 
 const files_per_clip = 3
 
@@ -29,7 +30,7 @@ fn words_of(source: Source, edit vocabulary: Map<Text, Int>) -> Words {
   stem = source.path[..paths.name_span(source.path).end]
   Words {
     name: numbered(source.name, edit vocabulary),
-    origin: numbered(source.origin() else "", edit vocabulary),
+    origin: numbered(cards.name_of(source) else "", edit vocabulary),
     path: numbered(stem, edit vocabulary),
   }
 }
@@ -73,9 +74,9 @@ data FreeFile { at: Size, words: Words, folders: WordSet, names_a_card: Bool }
 
 fn FreeFile.new(catalog: Catalog, at: Size, edit vocabulary: Map<Text, Int>) -> FreeFile {
   source = catalog.found[at]
-  is_under_one = source.origin() is some(card) and catalog.cards.has(card)
+  is_under_one = cards.name_of(source) is some(card) and catalog.card_names.has(card)
   starts_with_one = paths.words(source.name).first() is some(card)
-    and catalog.cards.has(card)
+    and catalog.card_names.has(card)
     and catalog.starts.can_name_a_card(card)
   FreeFile {
     at,
@@ -168,7 +169,8 @@ fn likeliest(job: Job, clip: Size, words: Words, free_files: [FreeFile]) -> List
   wanted = job.catalog.clips[clip].media
   source = job.catalog.expected[clip]
   has_timecode = job.catalog.has_timecode(source)
-  name_counts = not (source.origin() is some(card) and job.catalog.starts.is_anothers(card, source))
+  name_counts =
+    not (cards.name_of(source) is some(card) and job.catalog.starts.is_anothers(card, source))
 
   // Another take may promise to settle more than the clip's exact copy, so it mustn't compete.
   has_exact_copy = free_files.any(

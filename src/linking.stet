@@ -1,13 +1,13 @@
 // Works out the links from the lists and the editor's answers. Links are never stored, so none can
 // outlive the confirmation that it came from.
 import ./catalog { CardChange, Catalog, Match }
-import ./evidence
 import ./footage { Media }
 import ./learning
 import ./names
 import ./paths
 import ./pattern { Pattern }
 import ./search { Search }
+import ./source
 import ./unmoved
 
 // The lists, and the answers that apply to them. `confirmed` goes from the oldest. `searches` has
@@ -49,7 +49,7 @@ pub fn lesson_of(catalog: Catalog, pair: Match) -> Lesson {
   claim result.pattern
     == learning.learn(catalog.expected[pair.clip].path, catalog.found[pair.file].path)
   claim if result.tolerance.leeway is not :exact {
-    not evidence.same_frames(catalog.found[pair.file], catalog.expected[pair.clip])
+    not source.same_frames(catalog.found[pair.file], catalog.expected[pair.clip])
   }
 
   claim if result.tolerance.leeway is :beyond_clip { not catalog.adds_no_frame(pair) }
@@ -84,7 +84,7 @@ pub spec fn leads_to(catalog: Catalog, lesson: Lesson, pair: Match) -> Bool {
 spec fn accounts_for(catalog: Catalog, tolerance: Tolerance, pair: Match) -> Bool {
   clip = catalog.expected.get(pair.clip) else return false
   file = catalog.found.get(pair.file) else return false
-  (if tolerance.leeway is :exact { evidence.same_frames(file, clip) })
+  (if tolerance.leeway is :exact { source.same_frames(file, clip) })
     and (tolerance.leeway is :beyond_clip or catalog.adds_no_frame(pair))
     and if catalog.seems_from_another_card(pair) {
       tolerance.card_change is some(change) and catalog.is_example_of(pair, change)

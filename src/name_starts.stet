@@ -1,27 +1,44 @@
 // The start of a name can say which card it's from, as in A001_C0002. But a card may also be called
 // what its camera begins every name with, as in DJI/DJI_0001, so this keeps track of whose names
 // have each start.
-import ./evidence { Card, Source }
+import ./cards { Card }
+import ./source { Source }
 
-type Holders = nobody | only(Card) | several
-
-// It knows of each listed label and folder, since no other start could name a card.
-pub type Starts { holders: Map<Text, Holders> }
-
-pub spec fn has_start(clip: Source, label: Str) -> Bool {
-  opaque
-  label.size > 0 and (clip.name == label or evidence.begins_name(clip, label))
+pub spec fn is_named_after_spec(source: Source, tag: Str) -> Bool {
+  source.name.size > tag.size
+    and source.name.starts_with(tag)
+    and source.name[tag.size] is '_' | '-' | ' ' | '.'
 }
 
-spec fn Holders.are_of(self, label: Str, clips: [Source]) -> Bool {
+// Whether its name begins with the tag, and goes on after a separator.
+pub fn is_named_after(source: Source, tag: Str) -> Bool {
+  claim result == is_named_after_spec(source, tag)
+
+  source.name.starts_with(tag) and source.name.get(tag.size) is some(next) and is_separator(next)
+}
+
+pub fn is_separator(byte: u8) -> Bool { byte is '_' | '-' | ' ' | '.' }
+
+// The cards whose names have one start.
+type Holders = nobody | only(Card) | several
+
+// It knows of each listed tag, since no other start could name a card.
+pub type Starts { holders: Map<Text, Holders> }
+
+pub spec fn has_start(clip: Source, tag: Str) -> Bool {
+  opaque
+  tag.size > 0 and (clip.name == tag or is_named_after_spec(clip, tag))
+}
+
+spec fn Holders.are_of(self, tag: Str, clips: [Source]) -> Bool {
   match self {
-    :nobody => every clip in clips { not has_start(clip, label) }
-    :only(card) => (any clip in clips { has_start(clip, label) }) and every clip in clips {
-      if has_start(clip, label) { clip.which_card() == card }
+    :nobody => every clip in clips { not has_start(clip, tag) }
+    :only(card) => (any clip in clips { has_start(clip, tag) }) and every clip in clips {
+      if has_start(clip, tag) { cards.card_of(clip) == card }
     }
     :several => any a in clips {
       any b in clips {
-        has_start(a, label) and has_start(b, label) and a.which_card() != b.which_card()
+        has_start(a, tag) and has_start(b, tag) and cards.card_of(a) != cards.card_of(b)
       }
     }
   }
@@ -29,9 +46,9 @@ spec fn Holders.are_of(self, label: Str, clips: [Source]) -> Bool {
 
 pub spec fn Starts.are_of(self, clips: [Source]) -> Bool {
   opaque
-  (every label, held in @holders { held.are_of(label, clips) }) and every clip in clips {
-    every label: Text {
-      if evidence.is_known_by(clip, label) { @holders.has(label) }
+  (every tag, held in @holders { held.are_of(tag, clips) }) and every clip in clips {
+    every tag: Text {
+      if clip.has_label_or_folder_spec(tag) { @holders.has(tag) }
     }
   }
 }
@@ -40,56 +57,54 @@ pub fn Starts.new(clips: [Source]) -> Starts {
   claim result.are_of(clips)
 
   var holders = Map<Text, Holders>()
-  labels = labels_of(clips)
-  for label in labels { holders[label] = :nobody }
+  tags = tags_of(clips)
+  for tag in tags { holders[tag] = :nobody }
   for at, clip in clips {
-    invariant every label: Text { holders.has(label) == labels.has(label) }
-    invariant every label, held in holders { held.are_of(label, clips[..at]) }
+    invariant every tag: Text { holders.has(tag) == tags.has(tag) }
+    invariant every tag, held in holders { held.are_of(tag, clips[..at]) }
 
-    (card, starts) = (clip.which_card(), starts_among(labels, clip))
+    (card, starts) = (cards.card_of(clip), starts_among(tags, clip))
     spec before = holders
-    for done, label in starts {
-      invariant every known: Text { holders.has(known) == labels.has(known) }
+    for done, tag in starts {
+      invariant every known: Text { holders.has(known) == tags.has(known) }
       invariant every known, held in before {
         holders.get(known) == if starts[..done].has(known) { held.joined_by(card) } else { held }
       }
 
-      holders[label] = holders[label].joined_by(card)
+      holders[tag] = holders[tag].joined_by(card)
     }
   }
 
   Starts { holders }
 }
 
-fn labels_of(clips: [Source]) -> Set<Text> {
+fn tags_of(clips: [Source]) -> Set<Text> {
   claim every clip in clips {
-    every label: Text {
-      if evidence.is_known_by(clip, label) { result.has(label) }
+    every tag: Text {
+      if clip.has_label_or_folder_spec(tag) { result.has(tag) }
     }
   }
 
-  var labels = Set<Text>()
+  var tags = Set<Text>()
   for clip in clips {
-    if clip.card is some(label) { _ = labels.add(label) }
-    labels.extend(clip.folders)
+    if clip.label is some(label) { _ = tags.add(label) }
+    tags.extend(clip.folders)
   }
 
-  labels
+  tags
 }
 
-fn starts_among(labels: Set<Text>, clip: Source) -> List<Text> {
-  claim every label: Text {
-    result.has(label) == (labels.has(label) and has_start(clip, label))
-  }
+fn starts_among(tags: Set<Text>, clip: Source) -> List<Text> {
+  claim every tag: Text { result.has(tag) == (tags.has(tag) and has_start(clip, tag)) }
 
   var starts = List<Text>()
   for end in 1..clip.name.size + 1 {
-    invariant every label: Text {
-      starts.has(label) == (labels.has(label) and has_start(clip, label) and label.size < end)
+    invariant every tag: Text {
+      starts.has(tag) == (tags.has(tag) and has_start(clip, tag) and tag.size < end)
     }
 
-    is_a_start = end == clip.name.size or evidence.is_separator(clip.name[end])
-    if is_a_start and labels.has(clip.name[..end]) { starts.push(clip.name[..end]) }
+    is_a_start = end == clip.name.size or is_separator(clip.name[end])
+    if is_a_start and tags.has(clip.name[..end]) { starts.push(clip.name[..end]) }
   }
 
   starts
@@ -100,53 +115,53 @@ fn Holders.joined_by(self, card: Card) -> Holders {
 }
 
 // Whether two cards' names have this start.
-pub fn Starts.is_shared(self, label: Str) -> Bool { @holders.get(label) is some(:several) }
+pub fn Starts.is_shared(self, tag: Str) -> Bool { @holders.get(tag) is some(:several) }
 
 // Whether a name from another card than the clip's has this start.
-pub fn Starts.is_anothers(self, label: Str, clip: Source) -> Bool {
-  match @holders.get(label) else return false {
+pub fn Starts.is_anothers(self, tag: Str, clip: Source) -> Bool {
+  match @holders.get(tag) else return false {
     :nobody => false
-    :only(card) => card != clip.which_card()
+    :only(card) => card != cards.card_of(clip)
     :several => true
   }
 }
 
 // Whether no names have this start but those of one card that's called by it.
-pub fn Starts.can_name_a_card(self, label: Str) -> Bool {
-  match @holders.get(label) else return true {
+pub fn Starts.can_name_a_card(self, tag: Str) -> Bool {
+  match @holders.get(tag) else return true {
     :nobody => true
-    :only(card) => card.is_called(label)
+    :only(card) => card.is_called(tag)
     :several => false
   }
 }
 
-// What the index says of a listed label or folder is true of the clips themselves.
+// What the index says of a listed tag is true of the clips themselves.
 pub proof fn a_start_counts_unless_it_is_anothers(
   starts: Starts,
   clips: [Source],
   clip: Source,
-  label: Str,
+  tag: Str,
 ) {
-  require starts.are_of(clips), any listed in clips { evidence.is_known_by(listed, label) }
+  require starts.are_of(clips), any listed in clips { listed.has_label_or_folder_spec(tag) }
 
-  claim starts.is_anothers(label, clip) == any other in clips {
-    has_start(other, label) and not evidence.from_one_card(other, clip)
+  claim starts.is_anothers(tag, clip) == any other in clips {
+    has_start(other, tag) and not cards.from_one_card(other, clip)
   }
 
-  claim starts.is_shared(label) == any a in clips {
+  claim starts.is_shared(tag) == any a in clips {
     any b in clips {
-      has_start(a, label) and has_start(b, label) and not evidence.from_one_card(a, b)
+      has_start(a, tag) and has_start(b, tag) and not cards.from_one_card(a, b)
     }
   }
 
-  claim if starts.is_shared(label) { not starts.can_name_a_card(label) }
-  claim if clip.origin() == label and not starts.is_anothers(label, clip) {
-    starts.can_name_a_card(label)
+  claim if starts.is_shared(tag) { not starts.can_name_a_card(tag) }
+  claim if cards.name_of(clip) == tag and not starts.is_anothers(tag, clip) {
+    starts.can_name_a_card(tag)
   }
 
-  claim if starts.can_name_a_card(label) {
+  claim if starts.can_name_a_card(tag) {
     every other in clips {
-      if has_start(other, label) { other.origin() == label }
+      if has_start(other, tag) { cards.name_of(other) == tag }
     }
   }
 }

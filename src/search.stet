@@ -1,8 +1,8 @@
 // Looks in a folder for the files that bear clips' names, wherever they were sorted to.
 import ./catalog { Catalog, Match }
-import ./evidence { Source }
 import ./names { Finder }
 import ./paths
+import ./source { Source }
 
 // Why a confirmation can't search a folder.
 pub type Obstacle = outside_folder | name_not_borne
@@ -61,7 +61,7 @@ spec fn Search.could_give(self, catalog: Catalog, rejected: Set<Match>, pair: Ma
 spec fn is_exact(catalog: Catalog, pair: Match) -> Bool {
   clip = catalog.expected.get(pair.clip) else return false
   file = catalog.found.get(pair.file) else return false
-  evidence.same_frames(file, clip)
+  source.same_frames(file, clip)
 }
 
 // The file is the clip's only candidate: if the search could give it another, then this one has the

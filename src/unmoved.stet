@@ -1,6 +1,7 @@
 // Finds the files that are still at their clips' own paths.
 import ./catalog { Catalog, Match }
-import ./evidence { Source }
+import ./evidence
+import ./source { Source }
 
 // The file is listed at the clip's very path, and could be its own. Cards take turns at one mount
 // point, and their folders get swapped. So the path doesn't vouch for other frames or for a
