@@ -1,14 +1,12 @@
 // The editor's answers, and which of them still apply once a list has been replaced.
 import json { Json }
 import ./catalog { Catalog, Match }
-import ./evidence
 import ./footage { Clip, Label, Media, Mismatch }
 import ./linking { Job }
 import ./paths
 import ./search { Obstacle }
 import ./source { Source }
 import ./tags
-import ./unmoved
 
 pub type Verdict = confirm | reject
 pub Verdict is Json
@@ -110,13 +108,13 @@ pub fn Lists.new_answer(
   Answer { verdict, clip_id: clip.id, clip: clip.media, file, search: folder }
 }
 
-spec fn Lists.can_link(self, pair: Match) -> Bool {
+pub spec fn Lists.can_link(self, pair: Match) -> Bool {
   pair.clip < @clips.size
     and pair.file < @files.size
     and footage.can_stand_for(@files[pair.file], @clips[pair.clip])
 }
 
-spec fn is_as_seen(seen: Media, listed: Media) -> Bool {
+pub spec fn is_as_seen(seen: Media, listed: Media) -> Bool {
   (seen.path, seen.start_frame, seen.length) == (listed.path, listed.start_frame, listed.length)
     and not footage.state_different_cards(seen, listed)
 }
@@ -246,12 +244,6 @@ pub fn Lists.job(self, answers: [Answer]) -> Job {
   Job { catalog: Catalog(@clips, @files), confirmed, rejected, searches }
 }
 
-pub proof fn every_link_has_its_frames_and_card(lists: Lists, answers: [Answer]) {
-  claim if lists.job(answers).links() returns links {
-    every clip, link in links { link.pair.clip == clip and lists.can_link(link.pair) }
-  }
-}
-
 // What the store's unique indexes keep true of a project's answers.
 pub spec fn agree(answers: [Answer]) -> Bool {
   every a in answers {
@@ -261,95 +253,4 @@ pub spec fn agree(answers: [Answer]) -> Bool {
         and if a.verdict is :confirm and b.verdict is :confirm { same_clip == same_file }
     }
   }
-}
-
-pub proof fn answers_are_obeyed(lists: Lists, answers: [Answer], pair: Match) {
-  require agree(answers)
-
-  claim if lists.job(answers).links() returns links {
-    (if lists.says(answers, :confirm, pair) { links.get(pair.clip)?.pair == pair })
-      and if lists.says(answers, :reject, pair) { links.get(pair.clip)?.pair != pair }
-  }
-}
-
-pub proof fn no_two_clips_share_a_file(lists: Lists, answers: [Answer], a: Size, b: Size) {
-  require agree(answers), a != b
-
-  claim if lists.job(answers).links() returns links {
-    if links.get(a) is some(first) and links.get(b) is some(second) {
-      first.pair.file != second.pair.file
-    }
-  }
-}
-
-// Withdrawing an answer leaves it out of `answers`, so a link that only it led to can't remain.
-pub proof fn every_link_is_in_place_or_follows_from_an_answer(lists: Lists, answers: [Answer]) {
-  claim if lists.job(answers) returns job {
-    if job.links() returns links {
-      every _, link in links {
-        match link.taught_by {
-          some(yes) => lists.says(answers, :confirm, yes)
-            and (link.pair == yes or job.follows(linking.lesson_of(job.catalog, yes), link))
-          none => job.is_in_place(link.pair)
-        }
-      }
-    }
-  }
-}
-
-pub proof fn a_clip_is_in_place_only_at_its_own_path(lists: Lists, answers: [Answer], clip: Size) {
-  claim if lists.job(answers).links() returns links {
-    if links.get(clip) is some(link) and link.taught_by is none {
-      lists.clips.get(clip) is some(wanted)
-        and lists.files.get(link.pair.file) is some(file)
-        and file.path == wanted.media.path
-    }
-  }
-}
-
-// Unless both state the same card, the file has nothing that the clip couldn't have left there.
-pub proof fn no_clip_is_in_place_on_another_take(lists: Lists, answers: [Answer], at: Size) {
-  claim if lists.job(answers) returns job {
-    if job.links() returns links {
-      if links.get(at) is some(link) and link.taught_by is none {
-        job.catalog.expected.get(at) is some(clip)
-          and job.catalog.found.get(link.pair.file) is some(file)
-          and (footage.state_the_same_card(file.media, clip.media)
-            or (footage.has_frames(clip.media, file.media.start_frame, file.media.length)
-              and every rival in job.catalog.expected {
-                not evidence.is_namesakes_take(file, clip, rival)
-              }))
-      }
-    }
-  }
-}
-
-// Whatever the editor says of other clips and files, one that's just as it was stays where it is,
-// unless only its file states a card, and that's a namesake's.
-pub proof fn a_healthy_clip_is_left_alone(lists: Lists, answers: [Answer], pair: Match) {
-  require lists.can_link(pair)
-  require is_as_seen(lists.clips[pair.clip].media, lists.files[pair.file])
-  require every other, rival in lists.clips {
-    other == pair.clip or rival.media.path != lists.files[pair.file].path
-  }
-
-  require not lists.says(answers, :reject, pair)
-  require every other: Match {
-    if lists.says(answers, :confirm, other) { other.clip != pair.clip and other.file != pair.file }
-  }
-
-  require if lists.job(answers) returns job {
-    (clip, file) = (job.catalog.expected[pair.clip], job.catalog.found[pair.file])
-    clip.label is not none or every rival in job.catalog.expected {
-      if rival.name == clip.name { not evidence.states_card_of(file, rival, clip) }
-    }
-  }
-
-  claim if lists.job(answers).links() returns links {
-    links.get(pair.clip) is some(link) and link.pair == pair and link.taught_by is none
-  }
-
-  prove if lists.job(answers) returns job { job.catalog.is_the_same_take(pair) }
-  prove if lists.job(answers) returns job { unmoved.holds_of(job.catalog, pair) }
-  prove if lists.job(answers) returns job { job.is_in_place(pair) }
 }

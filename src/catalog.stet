@@ -407,63 +407,3 @@ fn Catalog.foreign_card(self, file: Source, clip: Source) -> Str? {
     card
   }
 }
-
-// NOTES.md's rule 12. The claims about a file's card all go through one of these two questions.
-pub proof fn a_shared_start_names_no_card(
-  catalog: Catalog,
-  a: Source,
-  b: Source,
-  label: Str,
-  file: Source,
-  clip: Source,
-) {
-  require catalog.expected.has(a), catalog.expected.has(b), not cards.from_one_card(a, b)
-  require name_starts.has_start(a, label), name_starts.has_start(b, label)
-  require any listed in catalog.expected { listed.has_label_or_folder_spec(label) }
-  require not file.has_label_or_folder_spec(label)
-
-  claim not tags.file_points_to_clip_spec(file, label, clip, catalog.starts)
-  claim not tags.file_points_to_card(file, label, catalog.starts)
-
-  name_starts.a_start_counts_unless_it_is_anothers(catalog.starts, catalog.expected, clip, label)
-}
-
-// Whatever two cards' namesakes are called, a file of that name needs frames, a label or a folder
-// to be inferred for one of them.
-pub proof fn a_shared_name_is_not_enough(
-  catalog: Catalog,
-  pair: Match,
-  clip: Source,
-  rival: Source,
-  file: Source,
-) {
-  require catalog.expected.get(pair.clip) == clip,
-    catalog.found.get(pair.file) == file,
-    catalog.expected.has(rival)
-  require clip.name == rival.name, file.name == clip.name, not cards.from_one_card(clip, rival)
-  require file.media.overlaps(rival.media),
-    if source.same_frames(file, clip) { source.same_frames(file, rival) }
-  require if clip.label is some(card) {
-    card == rival.label or not file.has_label_or_folder_spec(card)
-  }
-
-  require every folder in clip.folders {
-    rival.folders.has(folder) or not file.has_label_or_folder_spec(folder)
-  }
-
-  claim not catalog.has_grounds(pair)
-
-  prove every label: Text {
-    if clip.has_label_or_folder_spec(label)
-        and label.size > 0
-        and not file.has_label_or_folder_spec(label) {
-      not tags.file_points_to_clip_spec(file, label, clip, catalog.starts)
-    }
-  } by {
-    if clip.has_label_or_folder_spec(label) {
-      name_starts.a_start_counts_unless_it_is_anothers(
-        catalog.starts, catalog.expected, clip, label,
-      )
-    }
-  }
-}

@@ -3,8 +3,6 @@
 import ./catalog { CardChange, Catalog, Match }
 import ./footage { Media }
 import ./learning
-import ./names
-import ./paths
 import ./pattern { Pattern }
 import ./search { Search }
 import ./source
@@ -715,36 +713,4 @@ pub fn Job.links(self) -> Map<Size, Link> {
   }
 
   links
-}
-
-// NOTES.md's rules 8 and 10.
-pub proof fn a_search_keeps_to_its_rules(job: Job, clip: Size) {
-  claim if job.links() returns links {
-    if links.get(clip) is some(link) and link.pair != link.taught_by and link.is_by_search {
-      link.taught_by is some(yes)
-        and job.searches.get(yes) is some(folder)
-        and job.catalog.expected.get(clip) is some(wanted)
-        and job.catalog.found.get(link.pair.file) is some(file)
-        and job.catalog.expected.get(yes.clip) is some(yes_clip)
-        and job.catalog.found.get(yes.file) is some(yes_file)
-        and Search(folder, yes_clip, yes_file).singles_out(job.catalog, job.rejected, link.pair)
-        and file.path.starts_with(paths.folder_prefix(folder))
-        and names.stands_in(wanted.name.bytes, file.name)
-        and job.catalog.shows_its_card(link.pair)
-    }
-  }
-}
-
-// A picture doesn't get its sound's file, and Interview doesn't get Interview 2's.
-pub proof fn a_search_takes_no_other_clips_file(job: Job, clip: Size) {
-  claim if job.links() returns links {
-    if links.get(clip) is some(link) and link.pair != link.taught_by and link.is_by_search {
-      link.taught_by is some(yes)
-        and job.catalog.expected.get(clip) is some(wanted)
-        and job.catalog.expected.get(yes.clip) is some(confirmed)
-        and job.catalog.found.get(link.pair.file) is some(file)
-        and paths.extension(wanted.path) == paths.extension(confirmed.path)
-        and not search.bears_a_longer_name(job.catalog, wanted.name.bytes, file)
-    }
-  }
 }

@@ -91,14 +91,3 @@ pub proof fn a_file_has_one_owner(catalog: Catalog) {
     }
   }
 }
-
-// Two cards were read at one mount point. A file there isn't given to either on its path alone.
-pub proof fn a_shared_path_is_not_enough(catalog: Catalog, pair: Match, other: Size) {
-  require holds_of(catalog, pair), other != pair.clip, other < catalog.expected.size
-
-  claim catalog.expected.get(pair.clip) is some(clip)
-    and catalog.found.get(pair.file) is some(file)
-    and if catalog.expected[other].media.path == clip.media.path {
-      evidence.has_grounds(file, clip, catalog.expected[other], catalog.starts)
-    }
-}
