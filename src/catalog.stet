@@ -18,14 +18,14 @@ pub type Catalog {
   folders: Set<Text>,        // all that any clip was in
   card_numbers: List<Size>,  // one for each clip
   card_paths: Set<List<Text>>,
-  clips_by_name: Map<Text, List<Size>>,
+  pub readonly clips_by_name: Map<Text, List<Size>>,
   clips_by_start: Map<Int, Int>,
-  files_by_path: Map<Text, List<Size>>,
+  files_by_normalized_path: Map<Text, List<Size>>,
 }
   claim @expected.size == @clips.size
     and every at, clip in @clips { @expected[at].media == clip.media }
   claim is_indexed_by_name(@expected, @clips_by_name)
-  claim is_indexed_by_path(@found, @files_by_path)
+  claim is_indexed_by_normalized_path(@found, @files_by_normalized_path)
   claim every clip in @expected {
     if cards.name_of(clip) is some(card) { @card_names.has(card) }
   }
@@ -49,7 +49,7 @@ spec fn is_indexed_by_name(clips: [Source], by_name: Map<Text, List<Size>>) -> B
     }
 }
 
-spec fn is_indexed_by_path(files: [Source], by_path: Map<Text, List<Size>>) -> Bool {
+spec fn is_indexed_by_normalized_path(files: [Source], by_path: Map<Text, List<Size>>) -> Bool {
   (every at, file in files { by_path.get(file.path) is some(group) and group.has(at) })
     and every path, group in by_path {
       every at in group { at < files.size and files[at].path == path }
@@ -74,7 +74,7 @@ pub fn Catalog.new(take clips: List<Clip>, files: [Media]) -> Catalog {
     (card_names_of(expected), folders_of(expected), card_paths_of(expected))
   card_numbers = cards.card_numbers(expected)
   starts = Starts(expected)
-  files_by_path = index_by_path(found)
+  files_by_normalized_path = index_by_normalized_path(found)
   Catalog {
     clips,
     expected,
@@ -86,12 +86,12 @@ pub fn Catalog.new(take clips: List<Clip>, files: [Media]) -> Catalog {
     card_paths,
     clips_by_name,
     clips_by_start,
-    files_by_path,
+    files_by_normalized_path,
   }
 }
 
-fn index_by_path(files: [Source]) -> Map<Text, List<Size>> {
-  claim is_indexed_by_path(files, result)
+fn index_by_normalized_path(files: [Source]) -> Map<Text, List<Size>> {
+  claim is_indexed_by_normalized_path(files, result)
 
   var by_path = Map<Text, List<Size>>()
   for at, file in files { by_path.get_or_insert(file.path, []).push(at) }
@@ -140,7 +140,7 @@ pub fn Catalog.files_at(self, path: Str) -> [Size] {
     if source.path == path { result.has(file) }
   }
 
-  @files_by_path.get(path) else return []
+  @files_by_normalized_path.get(path) else return []
 }
 
 pub spec fn Catalog.can_link(self, pair: Match) -> Bool {
@@ -269,27 +269,6 @@ pub fn Catalog.leaves_card_in_doubt(self, pair: Match) -> Bool {
 
   (clip, file) = (@expected[pair.clip], @found[pair.file])
   not (file.media.has_same_frames(clip.media) or @names_card_of(file, clip))
-}
-
-// Both state the same card, or else nothing in the file suggests that it's another take.
-pub spec fn Catalog.is_the_same_take(self, pair: Match) -> Bool {
-  opaque
-  clip = @expected.get(pair.clip) else return false
-  file = @found.get(pair.file) else return false
-  footage.state_the_same_card(file.media, clip.media)
-    or (footage.has_frames(clip.media, file.media.start_frame, file.media.length)
-      and every rival in @expected { not evidence.is_namesakes_take(file, clip, rival) })
-}
-
-pub fn Catalog.looks_like_another_take(self, pair: Match) -> Bool {
-  claim result == (not @is_the_same_take(pair))
-
-  (clip, file) = (@expected[pair.clip], @found[pair.file])
-  if file.label is not none and file.label == clip.label { return false }
-  not file.media.lies_within(clip.media) or @clips_by_name[clip.name].any(other => {
-    rival = @expected[other]
-    evidence.takes_after(file, clip, rival) and evidence.are_namesakes(clip, rival)
-  })
 }
 
 pub fn Catalog.are_from_one_card(self, a: Size, b: Size) -> Bool {

@@ -50,32 +50,6 @@ pub fn are_namesakes(a: Source, b: Source) -> Bool {
   a.name == b.name and not (a.folders == b.folders and a.label == b.label and a.path != b.path)
 }
 
-// `rival` has the clip's name, and the file has its exact frames or states its card, and not the
-// clip's. A picture and the sound beside it aren't two takes.
-pub spec fn is_namesakes_take(file: Source, clip: Source, rival: Source) -> Bool {
-  has_its_frames = source.same_frames(file, rival) and not source.same_frames(file, clip)
-  rival.name == clip.name
-    and (rival.label != clip.label or rival.folders != clip.folders or rival.path == clip.path)
-    and (has_its_frames or states_card_of(file, rival, clip))
-}
-
-pub spec fn states_card_of(file: Source, this: Source, not_that: Source) -> Bool {
-  file.label is some(card)
-    and this.has_label_or_folder_spec(card)
-    and not not_that.has_label_or_folder_spec(card)
-}
-
-// Whether the file has the exact frames of `rival`, or states its card, and not those of `clip`.
-pub fn takes_after(file: Source, clip: Source, rival: Source) -> Bool {
-  if file.media.has_same_frames(rival.media) and not file.media.has_same_frames(clip.media) {
-    return true
-  }
-
-  file.label is some(card)
-    and rival.has_label_or_folder(card)
-    and not clip.has_label_or_folder(card)
-}
-
 // Whether the file's frames, card or folder point to `clip`, and none of them points to `rival`.
 pub fn tells_apart(file: Source, clip: Source, rival: Source, starts: Starts) -> Bool {
   claim if result { has_grounds(file, clip, rival, starts) }

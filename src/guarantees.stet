@@ -165,7 +165,7 @@ pub proof fn no_clip_is_in_place_on_another_take(lists: Lists, answers: [Answer]
           and (footage.state_the_same_card(file.media, clip.media)
             or (footage.has_frames(clip.media, file.media.start_frame, file.media.length)
               and every rival in job.catalog.expected {
-                not evidence.is_namesakes_take(file, clip, rival)
+                not unmoved.is_namesakes_take_spec(file, clip, rival)
               }))
       }
     }
@@ -189,7 +189,7 @@ pub proof fn a_healthy_clip_is_left_alone(lists: Lists, answers: [Answer], pair:
   require if lists.job(answers) returns job {
     (clip, file) = (job.catalog.expected[pair.clip], job.catalog.found[pair.file])
     clip.label is not none or every rival in job.catalog.expected {
-      if rival.name == clip.name { not evidence.states_card_of(file, rival, clip) }
+      if rival.name == clip.name { not unmoved.states_card_of(file, rival, clip) }
     }
   }
 
@@ -197,7 +197,7 @@ pub proof fn a_healthy_clip_is_left_alone(lists: Lists, answers: [Answer], pair:
     links.get(pair.clip) is some(link) and link.pair == pair and link.taught_by is none
   }
 
-  prove if lists.job(answers) returns job { job.catalog.is_the_same_take(pair) }
+  prove if lists.job(answers) returns job { unmoved.is_the_same_take_spec(job.catalog, pair) }
   prove if lists.job(answers) returns job { unmoved.holds_of(job.catalog, pair) }
   prove if lists.job(answers) returns job { job.is_in_place(pair) }
 }

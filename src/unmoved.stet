@@ -1,6 +1,7 @@
 // Finds the files that are still at their clips' own paths.
 import ./catalog { Catalog, Match }
 import ./evidence
+import ./footage
 import ./source { Source }
 
 // The file is listed at the clip's very path, and could be its own. Cards take turns at one mount
@@ -12,7 +13,7 @@ pub spec fn holds_of(catalog: Catalog, pair: Match) -> Bool {
   file = catalog.found.get(pair.file) else return false
   file.media.path == clip.media.path
     and catalog.can_link(pair)
-    and catalog.is_the_same_take(pair)
+    and is_the_same_take_spec(catalog, pair)
     and catalog.leaves_card_in_doubt(pair) returns _
     and not catalog.leaves_card_in_doubt(pair)
     and every other, rival in catalog.expected {
@@ -25,7 +26,7 @@ pub spec fn holds_of(catalog: Catalog, pair: Match) -> Bool {
 pub fn matches(catalog: Catalog) -> List<Match> {
   claim every pair: Match { result.has(pair) == holds_of(catalog, pair) }
 
-  clips_by_path = index_by_path(catalog.expected)
+  clips_by_path = index_by_exact_path(catalog.expected)
   var matches = List<Match>()
   for file, found in catalog.found {
     invariant every pair: Match {
@@ -45,7 +46,8 @@ spec fn are_all_at(path: Str, clips: [Source], group: [Size]) -> Bool {
   }
 }
 
-fn index_by_path(clips: [Source]) -> Map<Text, List<Size>> {
+// Unlike the catalog's index of files, this goes by paths as they were listed.
+fn index_by_exact_path(clips: [Source]) -> Map<Text, List<Size>> {
   claim every clip in clips { result.has(clip.media.path) }
   claim every path, group in result { are_all_at(path, clips, group) }
 
@@ -76,12 +78,57 @@ fn owner_among(catalog: Catalog, file: Size, clips: [Size]) -> Size? {
     if is_told_apart
         and catalog.is_possible(pair)
         and not catalog.leaves_card_in_doubt(pair)
-        and not catalog.looks_like_another_take(pair) {
+        and is_the_same_take(catalog, pair) {
       return clip
     }
   }
 
   none
+}
+
+// Both state the same card, or else nothing in the file suggests that it's another take.
+pub spec fn is_the_same_take_spec(catalog: Catalog, pair: Match) -> Bool {
+  opaque
+  clip = catalog.expected.get(pair.clip) else return false
+  file = catalog.found.get(pair.file) else return false
+  footage.state_the_same_card(file.media, clip.media)
+    or (footage.has_frames(clip.media, file.media.start_frame, file.media.length)
+      and every rival in catalog.expected { not is_namesakes_take_spec(file, clip, rival) })
+}
+
+fn is_the_same_take(catalog: Catalog, pair: Match) -> Bool {
+  claim result == is_the_same_take_spec(catalog, pair)
+
+  (clip, file) = (catalog.expected[pair.clip], catalog.found[pair.file])
+  if file.label is not none and file.label == clip.label { return true }
+  file.media.lies_within(clip.media)
+    and catalog.clips_by_name[clip.name].all(
+      other => not is_namesakes_take(file, clip, catalog.expected[other])
+    )
+}
+
+// `rival` has the clip's name, and the file has its exact frames or states its card, and not the
+// clip's. A picture and the sound beside it aren't two takes.
+pub spec fn is_namesakes_take_spec(file: Source, clip: Source, rival: Source) -> Bool {
+  has_its_frames = source.same_frames(file, rival) and not source.same_frames(file, clip)
+  rival.name == clip.name
+    and (rival.label != clip.label or rival.folders != clip.folders or rival.path == clip.path)
+    and (has_its_frames or states_card_of(file, rival, clip))
+}
+
+pub spec fn states_card_of(file: Source, this: Source, not_that: Source) -> Bool {
+  file.label is some(label)
+    and this.has_label_or_folder_spec(label)
+    and not not_that.has_label_or_folder_spec(label)
+}
+
+fn is_namesakes_take(file: Source, clip: Source, rival: Source) -> Bool {
+  takes_after_rival = (file.media.has_same_frames(rival.media)
+      and not file.media.has_same_frames(clip.media))
+    or (file.label is some(label)
+      and rival.has_label_or_folder(label)
+      and not clip.has_label_or_folder(label))
+  takes_after_rival and evidence.are_namesakes(clip, rival)
 }
 
 pub proof fn a_file_has_one_owner(catalog: Catalog) {
