@@ -1,8 +1,8 @@
 // A project's two lists, prepared for matching.
 import ./cards
-import ./evidence
 import ./footage { Clip, Media }
 import ./name_starts { Starts }
+import ./namesakes
 import ./source { Source }
 import ./tags
 
@@ -15,8 +15,8 @@ pub type Catalog {
   pub readonly found: List<Source>,
   pub readonly card_names: Set<Text>,
   pub readonly starts: Starts,
-  folders: Set<Text>,        // all that any clip was in
-  card_numbers: List<Size>,  // one for each clip
+  pub readonly folders: Set<Text>,  // all that any clip was in
+  card_numbers: List<Size>,         // one for each clip
   card_paths: Set<List<Text>>,
   pub readonly clips_by_name: Map<Text, List<Size>>,
   clips_by_start: Map<Int, Int>,
@@ -160,30 +160,8 @@ pub fn Catalog.is_possible(self, pair: Match) -> Bool {
     and not footage.cards_differ(file.label, @expected[pair.clip].label)
 }
 
-pub spec fn Catalog.is_told_from_namesakes(self, pair: Match) -> Bool {
-  pair.clip < @expected.size and pair.file < @found.size and every other, rival in @expected {
-    if other != pair.clip and evidence.are_namesakes(@expected[pair.clip], rival) {
-      evidence.tells_apart(@found[pair.file], @expected[pair.clip], rival, @starts)
-    }
-  }
-}
-
-// No clip's file is one that could as well be its namesake's, from another folder or card.
-pub spec fn Catalog.has_grounds(self, pair: Match) -> Bool {
-  opaque
-  clip = @expected.get(pair.clip) else return false
-  file = @found.get(pair.file) else return false
-  every other, rival in @expected {
-    may_be_another_card =
-      rival.label != clip.label or rival.folders != clip.folders or rival.path == clip.path
-    if other != pair.clip and rival.name == clip.name and may_be_another_card {
-      evidence.has_grounds(file, clip, rival, @starts)
-    }
-  }
-}
-
 // Where the clip starts says something about which take it is.
-spec fn Catalog.is_timed(self, clip: Source) -> Bool {
+pub spec fn Catalog.is_timed(self, clip: Source) -> Bool {
   clip.media.start_frame != 0
     and @expected.count(listed => listed.media.start_frame == clip.media.start_frame) <= 1
 }
@@ -230,42 +208,16 @@ pub spec fn Catalog.adds_no_frame(self, pair: Match) -> Bool {
   footage.has_frames(clip.media, file.media.start_frame, file.media.length)
 }
 
-// The file has the clip's very frames and no sign of another card, and no other clip has the name.
-pub spec fn Catalog.is_plain(self, pair: Match) -> Bool {
-  opaque
-  clip = @expected.get(pair.clip) else return false
-  file = @found.get(pair.file) else return false
-  source.same_frames(file, clip)
-    and (every change: CardChange { not @is_example_of(pair, change) })
-    and every other, rival in @expected { other == pair.clip or rival.name != clip.name }
-}
-
-// Whether something other than a name ties the file to this clip, and not to another card's.
-pub fn Catalog.has_more_than_a_name(self, pair: Match) -> Bool {
-  claim if result { @is_told_from_namesakes(pair) }
-  claim if result { @has_grounds(pair) }
-  claim if result { @is_tied_to_its_card(pair) }
-  claim if @is_plain(pair) { result }
-
-  (clip, file) = (@expected[pair.clip], @found[pair.file])
-  not @may_be_from_unlisted_card(file, clip) and @clips_by_name[clip.name].all(other => {
-    rival = @expected[other]
-    other == pair.clip
-      or not evidence.are_namesakes(clip, rival)
-      or evidence.tells_apart(file, clip, rival, @starts)
-  })
-}
-
 // Some cameras start every clip at the same frame, so all their clips overlap. What looks like a
 // trimmed copy may then as well be a namesake from a card that the edit doesn't use.
-fn Catalog.may_be_from_unlisted_card(self, file: Source, clip: Source) -> Bool {
+pub fn Catalog.may_be_from_unlisted_card(self, file: Source, clip: Source) -> Bool {
   not (file.media.has_same_frames(clip.media) or @has_timecode(clip) or @names_card_of(file, clip))
 }
 
 // Whether the file could as well be another card's take, from the same time of day.
 pub fn Catalog.leaves_card_in_doubt(self, pair: Match) -> Bool {
   claim result or @shows_its_card(pair)
-  claim if @is_plain(pair) { not result }
+  claim if namesakes.is_plain_copy(self, pair) { not result }
 
   (clip, file) = (@expected[pair.clip], @found[pair.file])
   not (file.media.has_same_frames(clip.media) or @names_card_of(file, clip))
@@ -300,89 +252,4 @@ fn Catalog.names_card_of(self, file: Source, clip: Source) -> Bool {
   }
 
   true
-}
-
-// The file says that it's from a card that the edit lists, and the clip doesn't.
-spec fn Catalog.names_a_listed_card(self, file: Source, clip: Source) -> Bool {
-  card = file.label else return @lies_under_another_card(file, clip)
-  not tags.clip_goes_by_spec(clip, card, @starts)
-    and any listed in @expected { listed.label == card or listed.folders.has(card) }
-}
-
-spec fn Catalog.lies_under_another_card(self, file: Source, clip: Source) -> Bool {
-  any listed in @expected {
-    cards.name_of(listed) is some(card)
-      and evidence.bears_closer(file, card, clip, @starts)
-      and not tags.clip_goes_by_spec(clip, card, @starts)
-  }
-}
-
-// The file states a card that the clip doesn't bear, and neither a folder nor a timecode ties them.
-spec fn Catalog.is_a_stranger(self, file: Source, clip: Source) -> Bool {
-  has_timecode = source.same_frames(file, clip) and @is_timed(clip)
-  has_folder =
-    tags.file_has_card_name_spec(file, clip, @starts) and not @lies_under_another_card(file, clip)
-  file.label is some(card)
-    and not (tags.clip_goes_by_spec(clip, card, @starts) or has_folder or has_timecode)
-}
-
-pub spec fn Catalog.seems_from_another_card(self, pair: Match) -> Bool {
-  opaque
-  clip = @expected.get(pair.clip) else return false
-  file = @found.get(pair.file) else return false
-  @names_a_listed_card(file, clip) or @is_a_stranger(file, clip)
-}
-
-// A match between a clip from one card, or folder, and a file that seems to be from another. They
-// may be two names for one card, but only the editor can say so.
-pub data CardChange { from: Text?, to: Text }
-
-pub spec fn Catalog.is_example_of(self, pair: Match, change: CardChange) -> Bool {
-  opaque
-  clip = @expected.get(pair.clip) else return false
-  file = @found.get(pair.file) else return false
-  cards.name_of(clip) == change.from and @is_foreign(change.to, file, clip)
-}
-
-// The file states this card, or it's a listed one that its path mentions, and the clip doesn't.
-spec fn Catalog.is_foreign(self, card: Str, file: Source, clip: Source) -> Bool {
-  is_listed = any listed in @expected { cards.name_of(listed) == card }
-  (file.label == card
-      or (file.label is none and is_listed and tags.file_points_to_card(file, card, @starts)))
-    and not tags.clip_goes_by_spec(clip, card, @starts)
-}
-
-pub spec fn Catalog.joins_no_new_cards(self, pair: Match, confirmed: Match) -> Bool {
-  opaque
-  not @seems_from_another_card(pair) or any change: CardChange {
-    @is_example_of(pair, change) and @is_example_of(confirmed, change)
-  }
-}
-
-pub fn Catalog.card_change(self, pair: Match) -> CardChange? {
-  claim if @seems_from_another_card(pair) { result is not none }
-  claim if result is some(change) { @is_example_of(pair, change) }
-
-  (clip, file) = (@expected[pair.clip], @found[pair.file])
-  to = try @foreign_card(file, clip)
-  CardChange { from: cards.name_of(clip).map(origin => copy origin), to }
-}
-
-fn Catalog.foreign_card(self, file: Source, clip: Source) -> Str? {
-  claim if result is none { not @names_a_listed_card(file, clip) }
-  claim if result is none { not @is_a_stranger(file, clip) }
-  claim if result is some(card) { @is_foreign(card, file, clip) }
-
-  in_path = evidence.foreign_card_in_path(file, clip, @card_names, @starts)
-  card = file.label else return in_path
-  if clip.label == card or tags.clip_goes_by(clip, card, @starts) { return none }
-  if @card_names.has(card) or @folders.has(card) { return card }
-
-  // The edit has no such card, so the files may just be labeled in another way than the clips.
-  has_timecode = file.media.has_same_frames(clip.media) and @has_timecode(clip)
-  if has_timecode or (tags.file_has_card_name(file, clip, @starts) and in_path is none) {
-    none
-  } else {
-    card
-  }
 }

@@ -7,11 +7,11 @@
 import ./answer { Answer, Lists }
 import ./cards
 import ./catalog { Catalog, Match }
-import ./evidence
 import ./footage
 import ./linking { Job }
 import ./name_starts
 import ./names
+import ./namesakes
 import ./paths
 import ./search { Search }
 import ./source { Source }
@@ -48,7 +48,7 @@ pub proof fn a_shared_name_is_not_enough(
     rival.folders.has(folder) or not file.has_label_or_folder_spec(folder)
   }
 
-  claim not catalog.has_grounds(pair)
+  claim not namesakes.has_grounds_against_all(catalog, pair)
 
   prove every tag: Text {
     if clip.has_label_or_folder_spec(tag)
@@ -71,7 +71,7 @@ pub proof fn a_shared_path_is_not_enough(catalog: Catalog, pair: Match, other: S
   claim catalog.expected.get(pair.clip) is some(clip)
     and catalog.found.get(pair.file) is some(file)
     and if catalog.expected[other].media.path == clip.media.path {
-      evidence.has_grounds(file, clip, catalog.expected[other], catalog.starts)
+      namesakes.has_grounds(file, clip, catalog.expected[other], catalog.starts)
     }
 }
 

@@ -1,8 +1,10 @@
 // Works out the links from the lists and the editor's answers. Links are never stored, so none can
 // outlive the confirmation that it came from.
-import ./catalog { CardChange, Catalog, Match }
+import ./catalog { Catalog, Match }
 import ./footage { Media }
 import ./learning
+import ./namesakes
+import ./other_cards { CardChange }
 import ./pattern { Pattern }
 import ./search { Search }
 import ./source
@@ -51,7 +53,9 @@ pub fn lesson_of(catalog: Catalog, pair: Match) -> Lesson {
   }
 
   claim if result.tolerance.leeway is :beyond_clip { not catalog.adds_no_frame(pair) }
-  claim if result.tolerance.card_change is some(change) { catalog.is_example_of(pair, change) }
+  claim if result.tolerance.card_change is some(change) {
+    other_cards.is_example_of(catalog, pair, change)
+  }
 
   (clip, file) = (catalog.expected[pair.clip], catalog.found[pair.file])
   pattern = learning.learn(clip.path, file.path)
@@ -66,7 +70,10 @@ pub fn lesson_of(catalog: Catalog, pair: Match) -> Lesson {
     :beyond_clip
   }
 
-  Lesson { pattern, tolerance: Tolerance { leeway, card_change: catalog.card_change(pair) } }
+  Lesson {
+    pattern,
+    tolerance: Tolerance { leeway, card_change: other_cards.card_change(catalog, pair) },
+  }
 }
 
 // Whether this lesson, with no help from another, leads to this match.
@@ -84,8 +91,8 @@ spec fn accounts_for(catalog: Catalog, tolerance: Tolerance, pair: Match) -> Boo
   file = catalog.found.get(pair.file) else return false
   (if tolerance.leeway is :exact { source.same_frames(file, clip) })
     and (tolerance.leeway is :beyond_clip or catalog.adds_no_frame(pair))
-    and if catalog.seems_from_another_card(pair) {
-      tolerance.card_change is some(change) and catalog.is_example_of(pair, change)
+    and if other_cards.seems_from_another_card(catalog, pair) {
+      tolerance.card_change is some(change) and other_cards.is_example_of(catalog, pair, change)
     }
 }
 
@@ -183,8 +190,8 @@ pub fn Job.still_open(self) -> Open {
 pub spec fn Job.is_safe_to_infer(self, pair: Match) -> Bool {
   opaque
   @catalog.can_link(pair)
-    and @catalog.is_told_from_namesakes(pair)
-    and @catalog.has_grounds(pair)
+    and namesakes.is_told_from_all(@catalog, pair)
+    and namesakes.has_grounds_against_all(@catalog, pair)
     and @catalog.is_tied_to_its_card(pair)
     and not @rejected.has(pair)
 }
@@ -279,14 +286,19 @@ pub fn Job.matches_in(self, search: Search, tolerance: Tolerance, among: Open) -
 fn Job.may_infer(self, pair: Match, tolerance: Tolerance) -> Bool {
   claim if result { @is_safe_to_infer(pair) }
   claim if result { accounts_for(@catalog, tolerance, pair) }
-  claim if @catalog.is_plain(pair) and @catalog.can_link(pair) and not @rejected.has(pair) {
+  claim if namesakes.is_plain_copy(@catalog, pair)
+      and @catalog.can_link(pair)
+      and not @rejected.has(pair) {
     result
   }
 
   (clip, file) = (@catalog.expected[pair.clip], @catalog.found[pair.file])
   if not tolerance.leeway.admits(file.media, clip.media) { return false }
-  if @catalog.card_change(pair) is some(change) and change != tolerance.card_change { return false }
-  @allows(pair) and @catalog.has_more_than_a_name(pair)
+  if other_cards.card_change(@catalog, pair) is some(change) and change != tolerance.card_change {
+    return false
+  }
+
+  @allows(pair) and namesakes.has_more_than_a_name(@catalog, pair)
 }
 
 pub fn Job.allows(self, pair: Match) -> Bool {
@@ -382,7 +394,7 @@ pub fn Job.proposals(self) -> List<Link> {
   claim every link in result {
     link.taught_by is some(yes)
       and @follows(lesson_of(@catalog, yes), link)
-      and @catalog.joins_no_new_cards(link.pair, yes)
+      and other_cards.joins_no_new_cards(@catalog, link.pair, yes)
       and (@catalog.shows_its_card(link.pair) or @catalog.share_a_card(link.pair.clip, yes.clip))
       and (if @catalog.adds_no_frame(yes) { @catalog.adds_no_frame(link.pair) })
       and @teaches(yes, link.pair)
@@ -436,7 +448,7 @@ spec fn Job.is_well_founded(self, link: Link) -> Bool {
     and @teaches(taught_by, pair)
     and lesson_of(@catalog, taught_by) returns _
     and @follows(lesson_of(@catalog, taught_by), link)
-    and @catalog.joins_no_new_cards(pair, taught_by)
+    and other_cards.joins_no_new_cards(@catalog, pair, taught_by)
     and (@catalog.shows_its_card(pair) or @catalog.share_a_card(pair.clip, taught_by.clip))
     and if @catalog.adds_no_frame(taught_by) { @catalog.adds_no_frame(pair) }
 }
@@ -486,7 +498,7 @@ fn Job.by_pattern(self, taught_by: Match, among: Open, edit waiting: Waiting) ->
   spec tried = waiting
   matches = @release(edit waiting[lesson], taught_by)
   prove every pair in matches { leads_to(@catalog, lesson, pair) }
-  prove every pair in matches { @catalog.joins_no_new_cards(pair, taught_by) }
+  prove every pair in matches { other_cards.joins_no_new_cards(@catalog, pair, taught_by) }
   prove every pair in matches { @is_open(pair) and @teaches_by_pattern(taught_by, pair) }
   prove every pair: Match {
     if @was_released(waiting, pair) { @was_released(tried, pair) or matches.has(pair) }
@@ -521,7 +533,7 @@ fn Job.by_search(self, taught_by: Match, among: Open, edit searched: Searched) -
   tolerance = lesson_of(@catalog, taught_by).tolerance
   if not searched.add((search, tolerance)) { return [] }
   matches = @matches_in(search, tolerance, among)
-  prove every pair in matches { @catalog.joins_no_new_cards(pair, taught_by) }
+  prove every pair in matches { other_cards.joins_no_new_cards(@catalog, pair, taught_by) }
   prove every pair in matches { @is_open(pair) and @teaches_by_search(taught_by, pair) }
   matches.map(pair => Link { pair, taught_by, is_by_search: true })
 }
@@ -622,7 +634,7 @@ pub fn Job.links(self) -> Map<Size, Link> {
   // cards.
   claim every _, link in result {
     if link.taught_by is some(yes) {
-      link.pair == yes or @catalog.joins_no_new_cards(link.pair, yes)
+      link.pair == yes or other_cards.joins_no_new_cards(@catalog, link.pair, yes)
     }
   }
 

@@ -1,7 +1,7 @@
 // Finds the files that are still at their clips' own paths.
 import ./catalog { Catalog, Match }
-import ./evidence
 import ./footage
+import ./namesakes
 import ./source { Source }
 
 // The file is listed at the clip's very path, and could be its own. Cards take turns at one mount
@@ -18,7 +18,7 @@ pub spec fn holds_of(catalog: Catalog, pair: Match) -> Bool {
     and not catalog.leaves_card_in_doubt(pair)
     and every other, rival in catalog.expected {
       if other != pair.clip and rival.media.path == clip.media.path {
-        evidence.tells_apart(file, clip, rival, catalog.starts)
+        namesakes.tells_apart(file, clip, rival, catalog.starts)
       }
     }
 }
@@ -68,7 +68,7 @@ fn owner_among(catalog: Catalog, file: Size, clips: [Size]) -> Size? {
     pair = Match { clip, file }
     is_told_apart = clips.all(
       other => other == clip
-        or evidence.tells_apart(
+        or namesakes.tells_apart(
           catalog.found[file],
           catalog.expected[clip],
           catalog.expected[other],
@@ -128,7 +128,7 @@ fn is_namesakes_take(file: Source, clip: Source, rival: Source) -> Bool {
     or (file.label is some(label)
       and rival.has_label_or_folder(label)
       and not clip.has_label_or_folder(label))
-  takes_after_rival and evidence.are_namesakes(clip, rival)
+  takes_after_rival and namesakes.are_namesakes(clip, rival)
 }
 
 pub proof fn a_file_has_one_owner(catalog: Catalog) {
