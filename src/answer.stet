@@ -198,7 +198,7 @@ pub fn Lists.job(self, answers: [Answer]) -> Job {
   claim result.catalog.clips == @clips
   claim result.catalog.found.size == @files.size
     and every at, file in @files { result.catalog.found[at].media == file }
-  claim every pair in result.confirmed { result.catalog.can_link(pair) }
+  claim every pair in result.confirmed { result.catalog.is_possible_spec(pair) }
 
   // Every answer that's in force gets through, nothing else does, and the order is kept.
   claim every pair: Match { result.confirmed.has(pair) == @says(answers, :confirm, pair) }

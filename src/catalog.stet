@@ -1,10 +1,8 @@
-// A project's two lists, prepared for matching.
+// A project's two lists, indexed so that the rules on matching can look things up quickly.
 import ./cards
 import ./footage { Clip, Media }
 import ./name_starts { Starts }
-import ./namesakes
 import ./source { Source }
-import ./tags
 
 // A clip and a file, by their positions in the lists.
 pub data Match { clip: Size, file: Size }
@@ -17,7 +15,7 @@ pub type Catalog {
   pub readonly starts: Starts,
   pub readonly folders: Set<Text>,  // all that any clip was in
   card_numbers: List<Size>,         // one for each clip
-  card_paths: Set<List<Text>>,
+  pub readonly card_paths: Set<List<Text>>,
   pub readonly clips_by_name: Map<Text, List<Size>>,
   clips_by_start: Map<Int, Int>,
   files_by_normalized_path: Map<Text, List<Size>>,
@@ -143,7 +141,7 @@ pub fn Catalog.files_at(self, path: Str) -> [Size] {
   @files_by_normalized_path.get(path) else return []
 }
 
-pub spec fn Catalog.can_link(self, pair: Match) -> Bool {
+pub spec fn Catalog.is_possible_spec(self, pair: Match) -> Bool {
   opaque
   pair.clip < @clips.size
     and pair.file < @found.size
@@ -153,103 +151,33 @@ pub spec fn Catalog.can_link(self, pair: Match) -> Bool {
 // Whether the editor could confirm this match. Every clip may be tried with every file, so this
 // uses the card keys that were worked out beforehand.
 pub fn Catalog.is_possible(self, pair: Match) -> Bool {
-  claim result == @can_link(pair)
+  claim result == @is_possible_spec(pair)
 
   file = @found[pair.file]
   file.media.covers(@clips[pair.clip])
     and not footage.cards_differ(file.label, @expected[pair.clip].label)
 }
 
-// Where the clip starts says something about which take it is.
-pub spec fn Catalog.is_timed(self, clip: Source) -> Bool {
-  clip.media.start_frame != 0
-    and @expected.count(listed => listed.media.start_frame == clip.media.start_frame) <= 1
-}
-
-// The file has a folder of the clip's that sets its card apart from any other that's called alike.
-spec fn Catalog.bears_whole_origin(self, file: Source, clip: Source) -> Bool {
-  tags.file_has_card_name_spec(file, clip, @starts) and every listed in @expected {
-    (own, other) = (cards.path_of(clip), cards.path_of(listed))
-    if clip.label is none and own != other and own.last() == other.last() {
-      any folder in own {
-        not other.has(folder) and tags.file_points_to_clip_spec(file, folder, clip, @starts)
-      }
-    }
-  }
-}
-
-// If its frames say nothing, the file names the clip's card, whether or not a namesake is listed.
-pub spec fn Catalog.is_tied_to_its_card(self, pair: Match) -> Bool {
-  opaque
-  clip = @expected.get(pair.clip) else return false
-  file = @found.get(pair.file) else return false
-  source.same_frames(file, clip) or @is_timed(clip) or @bears_whole_origin(file, clip)
-}
-
-// The file has the clip's exact frames, or names its card. An overlapping timecode isn't enough,
-// since the time of day repeats.
-pub spec fn Catalog.shows_its_card(self, pair: Match) -> Bool {
-  opaque
-  clip = @expected.get(pair.clip) else return false
-  file = @found.get(pair.file) else return false
-  source.same_frames(file, clip) or @bears_whole_origin(file, clip)
-}
-
-pub spec fn Catalog.share_a_card(self, a: Size, b: Size) -> Bool {
+pub spec fn Catalog.are_from_one_card_spec(self, a: Size, b: Size) -> Bool {
   opaque
   a < @expected.size and b < @expected.size and cards.from_one_card(@expected[a], @expected[b])
 }
 
-// The clip had every frame that the file has.
-pub spec fn Catalog.adds_no_frame(self, pair: Match) -> Bool {
-  opaque
-  clip = @expected.get(pair.clip) else return false
-  file = @found.get(pair.file) else return false
-  footage.has_frames(clip.media, file.media.start_frame, file.media.length)
-}
-
-// Some cameras start every clip at the same frame, so all their clips overlap. What looks like a
-// trimmed copy may then as well be a namesake from a card that the edit doesn't use.
-pub fn Catalog.may_be_from_unlisted_card(self, file: Source, clip: Source) -> Bool {
-  not (file.media.has_same_frames(clip.media) or @has_timecode(clip) or @names_card_of(file, clip))
-}
-
-// Whether the file could as well be another card's take, from the same time of day.
-pub fn Catalog.leaves_card_in_doubt(self, pair: Match) -> Bool {
-  claim result or @shows_its_card(pair)
-  claim if namesakes.is_plain_copy(self, pair) { not result }
-
-  (clip, file) = (@expected[pair.clip], @found[pair.file])
-  not (file.media.has_same_frames(clip.media) or @names_card_of(file, clip))
-}
-
 pub fn Catalog.are_from_one_card(self, a: Size, b: Size) -> Bool {
-  claim result == @share_a_card(a, b)
+  claim result == @are_from_one_card_spec(a, b)
 
   @card_numbers[a] == @card_numbers[b]
 }
 
-// A camera without timecode starts its clips at frame 0, or all at some other frame.
-pub fn Catalog.has_timecode(self, clip: Source) -> Bool {
-  claim result == @is_timed(clip)
-
-  clip.media.start_frame > 0 and @clips_by_start[clip.media.start_frame] <= 1
+// Where the clip starts says something about which take it is.
+pub spec fn Catalog.has_timecode_spec(self, clip: Source) -> Bool {
+  clip.media.start_frame != 0
+    and @expected.count(listed => listed.media.start_frame == clip.media.start_frame) <= 1
 }
 
-// CamA alone doesn't name a card if the edit has both Day1/CamA and Day2/CamA.
-fn Catalog.names_card_of(self, file: Source, clip: Source) -> Bool {
-  claim if result { @bears_whole_origin(file, clip) }
+// A camera without timecode starts its clips at frame 0, or all at some other frame.
+pub fn Catalog.has_timecode(self, clip: Source) -> Bool {
+  claim result == @has_timecode_spec(clip)
 
-  if not tags.file_has_card_name(file, clip, @starts) { return false }
-  if clip.label is not none { return true }
-  own = cards.path_of(clip)
-  for other in @card_paths {
-    if own.last() == other.last()
-        and own != other
-        and not tags.file_has_own_folder(file, clip, own, other, @starts) {
-      return false
-    }
-  }
-
-  true
+  clip.media.start_frame > 0 and @clips_by_start[clip.media.start_frame] <= 1
 }

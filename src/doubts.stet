@@ -122,7 +122,7 @@ fn likeness_of(
 // A yes to it would be accepted, and would take no file from another clip.
 pub spec fn is_worth_asking(job: Job, links: Map<Size, Link>, pair: Match) -> Bool {
   opaque
-  job.catalog.can_link(pair)
+  job.catalog.is_possible_spec(pair)
     and not job.rejected.has(pair)
     and not links.has(pair.clip)
     and every _, link in links { link.pair.file != pair.file }
@@ -160,7 +160,7 @@ fn files_of(links: Map<Size, Link>) -> Set<Size> {
 
 fn likeliest(job: Job, clip: Size, words: Words, free_files: [FreeFile]) -> List<Doubt> {
   claim every doubt in result {
-    job.catalog.can_link(doubt.pair)
+    job.catalog.is_possible_spec(doubt.pair)
       and not job.rejected.has(doubt.pair)
       and doubt.pair.clip == clip
       and any file in free_files { file.at == doubt.pair.file }

@@ -12,6 +12,7 @@ import ./linking { Job }
 import ./name_starts
 import ./names
 import ./namesakes
+import ./other_frames
 import ./paths
 import ./search { Search }
 import ./source { Source }
@@ -124,7 +125,7 @@ pub proof fn a_search_keeps_to_its_rules(job: Job, clip: Size) {
         and Search(folder, yes_clip, yes_file).singles_out(job.catalog, job.rejected, link.pair)
         and file.path.starts_with(paths.folder_prefix(folder))
         and names.stands_in(wanted.name.bytes, file.name)
-        and job.catalog.shows_its_card(link.pair)
+        and other_frames.shows_its_card_spec(job.catalog, link.pair)
     }
   }
 }

@@ -5,6 +5,7 @@ import ./footage { Media }
 import ./learning
 import ./namesakes
 import ./other_cards { CardChange }
+import ./other_frames
 import ./pattern { Pattern }
 import ./search { Search }
 import ./source
@@ -52,7 +53,7 @@ pub fn lesson_of(catalog: Catalog, pair: Match) -> Lesson {
     not source.same_frames(catalog.found[pair.file], catalog.expected[pair.clip])
   }
 
-  claim if result.tolerance.leeway is :beyond_clip { not catalog.adds_no_frame(pair) }
+  claim if result.tolerance.leeway is :beyond_clip { not other_frames.adds_no_frame(catalog, pair) }
   claim if result.tolerance.card_change is some(change) {
     other_cards.is_example_of(catalog, pair, change)
   }
@@ -90,7 +91,7 @@ spec fn accounts_for(catalog: Catalog, tolerance: Tolerance, pair: Match) -> Boo
   clip = catalog.expected.get(pair.clip) else return false
   file = catalog.found.get(pair.file) else return false
   (if tolerance.leeway is :exact { source.same_frames(file, clip) })
-    and (tolerance.leeway is :beyond_clip or catalog.adds_no_frame(pair))
+    and (tolerance.leeway is :beyond_clip or other_frames.adds_no_frame(catalog, pair))
     and if other_cards.seems_from_another_card(catalog, pair) {
       tolerance.card_change is some(change) and other_cards.is_example_of(catalog, pair, change)
     }
@@ -108,7 +109,7 @@ pub spec fn Job.is_searched_for(self, link: Link) -> Bool {
     and @search_of(yes) returns _
     and @search_of(yes) is some(search)
     and search.singles_out(@catalog, @rejected, link.pair)
-    and @catalog.shows_its_card(link.pair)
+    and other_frames.shows_its_card_spec(@catalog, link.pair)
 }
 
 // Whether the link's confirmation, which teaches this lesson, leads to it with no help from
@@ -189,10 +190,10 @@ pub fn Job.still_open(self) -> Open {
 
 pub spec fn Job.is_safe_to_infer(self, pair: Match) -> Bool {
   opaque
-  @catalog.can_link(pair)
+  @catalog.is_possible_spec(pair)
     and namesakes.is_told_from_all(@catalog, pair)
     and namesakes.has_grounds_against_all(@catalog, pair)
-    and @catalog.is_tied_to_its_card(pair)
+    and other_frames.is_tied_to_its_card_spec(@catalog, pair)
     and not @rejected.has(pair)
 }
 
@@ -265,7 +266,7 @@ pub fn Job.matches_in(self, search: Search, tolerance: Tolerance, among: Open) -
     @is_safe_to_infer(pair)
       and search.singles_out(@catalog, @rejected, pair)
       and accounts_for(@catalog, tolerance, pair)
-      and @catalog.shows_its_card(pair)
+      and other_frames.shows_its_card_spec(@catalog, pair)
   }
 
   claim every pair: Match {
@@ -278,7 +279,7 @@ pub fn Job.matches_in(self, search: Search, tolerance: Tolerance, among: Open) -
   search.matches(@catalog, @rejected, among.clips).filter(
     pair => not among.taken_files.has(pair.file)
       and @may_infer(pair, tolerance)
-      and not @catalog.leaves_card_in_doubt(pair)
+      and other_frames.shows_its_card(@catalog, pair)
   )
 }
 
@@ -287,7 +288,7 @@ fn Job.may_infer(self, pair: Match, tolerance: Tolerance) -> Bool {
   claim if result { @is_safe_to_infer(pair) }
   claim if result { accounts_for(@catalog, tolerance, pair) }
   claim if namesakes.is_plain_copy(@catalog, pair)
-      and @catalog.can_link(pair)
+      and @catalog.is_possible_spec(pair)
       and not @rejected.has(pair) {
     result
   }
@@ -308,12 +309,13 @@ pub fn Job.allows(self, pair: Match) -> Bool {
 // The confirmation leaves no doubt about this match's card.
 spec fn vouches_for(catalog: Catalog, confirmation: Match, pair: Match) -> Bool {
   opaque
-  catalog.share_a_card(pair.clip, confirmation.clip) or is_beyond_doubt(catalog, pair)
+  catalog.are_from_one_card_spec(pair.clip, confirmation.clip) or is_beyond_doubt(catalog, pair)
 }
 
 spec fn is_beyond_doubt(catalog: Catalog, pair: Match) -> Bool {
   opaque
-  catalog.leaves_card_in_doubt(pair) returns _ and not catalog.leaves_card_in_doubt(pair)
+  other_frames.shows_its_card(catalog, pair) returns _
+    and other_frames.shows_its_card(catalog, pair)
 }
 
 // A match that a lesson leads to. If its card is in doubt, the lesson has to come from a yes to a
@@ -321,7 +323,7 @@ spec fn is_beyond_doubt(catalog: Catalog, pair: Match) -> Bool {
 pub data Lead { pair: Match, is_card_in_doubt: Bool }
 
 fn Lead.new(catalog: Catalog, pair: Match) -> Lead {
-  Lead { pair, is_card_in_doubt: catalog.leaves_card_in_doubt(pair) }
+  Lead { pair, is_card_in_doubt: not other_frames.shows_its_card(catalog, pair) }
 }
 
 // Takes a confirmation that teaches the lead's lesson.
@@ -334,7 +336,7 @@ spec fn Job.is_lead_of(self, lesson: Lesson, lead: Lead) -> Bool {
     and leads_to(@catalog, lesson, lead.pair)
     and @suggests(lesson, lead.pair)
     and lead.is_card_in_doubt != is_beyond_doubt(@catalog, lead.pair)
-    and (lead.is_card_in_doubt or @catalog.shows_its_card(lead.pair))
+    and (lead.is_card_in_doubt or other_frames.shows_its_card_spec(@catalog, lead.pair))
 }
 
 pub fn Job.leads_by(self, lesson: Lesson, among: Open) -> List<Lead> {
@@ -395,8 +397,11 @@ pub fn Job.proposals(self) -> List<Link> {
     link.taught_by is some(yes)
       and @follows(lesson_of(@catalog, yes), link)
       and other_cards.joins_no_new_cards(@catalog, link.pair, yes)
-      and (@catalog.shows_its_card(link.pair) or @catalog.share_a_card(link.pair.clip, yes.clip))
-      and (if @catalog.adds_no_frame(yes) { @catalog.adds_no_frame(link.pair) })
+      and (other_frames.shows_its_card_spec(@catalog, link.pair)
+        or @catalog.are_from_one_card_spec(link.pair.clip, yes.clip))
+      and (if other_frames.adds_no_frame(@catalog, yes) {
+        other_frames.adds_no_frame(@catalog, link.pair)
+      })
       and @teaches(yes, link.pair)
   }
 
@@ -449,8 +454,11 @@ spec fn Job.is_well_founded(self, link: Link) -> Bool {
     and lesson_of(@catalog, taught_by) returns _
     and @follows(lesson_of(@catalog, taught_by), link)
     and other_cards.joins_no_new_cards(@catalog, pair, taught_by)
-    and (@catalog.shows_its_card(pair) or @catalog.share_a_card(pair.clip, taught_by.clip))
-    and if @catalog.adds_no_frame(taught_by) { @catalog.adds_no_frame(pair) }
+    and (other_frames.shows_its_card_spec(@catalog, pair)
+      or @catalog.are_from_one_card_spec(pair.clip, taught_by.clip))
+    and if other_frames.adds_no_frame(@catalog, taught_by) {
+      other_frames.adds_no_frame(@catalog, pair)
+    }
 }
 
 spec fn Job.leaves_open(self, among: Open) -> Bool {
@@ -544,12 +552,14 @@ fn Job.release(self, edit leads: List<Lead>, confirmation: Match) -> List<Match>
   claim every pair in result {
     any lead in old leads {
       lead.pair == pair
-        and (not lead.is_card_in_doubt or @catalog.share_a_card(pair.clip, confirmation.clip))
+        and (not lead.is_card_in_doubt
+          or @catalog.are_from_one_card_spec(pair.clip, confirmation.clip))
     }
   }
 
   claim every lead in old leads {
-    if not lead.is_card_in_doubt or @catalog.share_a_card(lead.pair.clip, confirmation.clip) {
+    if not lead.is_card_in_doubt
+        or @catalog.are_from_one_card_spec(lead.pair.clip, confirmation.clip) {
       result.has(lead.pair)
     } else {
       leads.has(lead)
@@ -641,14 +651,14 @@ pub fn Job.links(self) -> Map<Size, Link> {
   // A file with other frames names its clip's card, or follows from a yes to a clip from that card.
   claim every _, link in result {
     link.pair == link.taught_by
-      or @catalog.shows_its_card(link.pair)
-      or (link.taught_by is some(yes) and @catalog.share_a_card(link.pair.clip, yes.clip))
+      or other_frames.shows_its_card_spec(@catalog, link.pair)
+      or (link.taught_by is some(yes) and @catalog.are_from_one_card_spec(link.pair.clip, yes.clip))
   }
 
   // A yes to a trimmed copy never links a file that has a frame its clip never had.
   claim every _, link in result {
-    if link.taught_by is some(yes) and @catalog.adds_no_frame(yes) {
-      @catalog.adds_no_frame(link.pair)
+    if link.taught_by is some(yes) and other_frames.adds_no_frame(@catalog, yes) {
+      other_frames.adds_no_frame(@catalog, link.pair)
     }
   }
 

@@ -454,7 +454,7 @@ fn plain_links(job: Job) -> Map<Size, Link> {
     is_vouched_for = not is_by_search and job.catalog.are_from_one_card(pair.clip, taught_by.clip)
     fixed.all(taken => taken.pair.clip != pair.clip and taken.pair.file != pair.file)
       and job.may_infer(pair, lesson_of(job.catalog, taught_by).tolerance)
-      and (is_vouched_for or not job.catalog.leaves_card_in_doubt(pair))
+      and (is_vouched_for or other_frames.shows_its_card(job.catalog, pair))
   })
 
   var links = Map.of(fixed, link => (link.pair.clip, link))

@@ -4,6 +4,7 @@ import ./catalog { Catalog, Match }
 import ./footage { Media }
 import ./name_starts { Starts }
 import ./other_cards { CardChange }
+import ./other_frames
 import ./source { Source }
 import ./tags
 
@@ -86,11 +87,11 @@ pub proof fn a_bare_name_tells_nothing(file: Source, clip: Source, rival: Source
 pub fn has_more_than_a_name(catalog: Catalog, pair: Match) -> Bool {
   claim if result { is_told_from_all(catalog, pair) }
   claim if result { has_grounds_against_all(catalog, pair) }
-  claim if result { catalog.is_tied_to_its_card(pair) }
+  claim if result { other_frames.is_tied_to_its_card_spec(catalog, pair) }
   claim if is_plain_copy(catalog, pair) { result }
 
   (clip, file) = (catalog.expected[pair.clip], catalog.found[pair.file])
-  not catalog.may_be_from_unlisted_card(file, clip)
+  other_frames.is_tied_to_its_card(catalog, pair)
     and catalog.clips_by_name[clip.name].all(other => {
       rival = catalog.expected[other]
       other == pair.clip

@@ -119,7 +119,7 @@ spec fn has_card_further_in(file: Source, card: Str, clip: Source, starts: Start
 // The file states a card that the clip doesn't go by, and neither a folder nor a timecode ties
 // them.
 spec fn is_a_stranger(catalog: Catalog, file: Source, clip: Source) -> Bool {
-  has_timecode = source.same_frames(file, clip) and catalog.is_timed(clip)
+  has_timecode = source.same_frames(file, clip) and catalog.has_timecode_spec(clip)
   has_folder = tags.file_has_card_name_spec(file, clip, catalog.starts)
     and not lies_under_another_card(catalog, file, clip)
   file.label is some(card)

@@ -54,7 +54,7 @@ spec fn Search.could_give(self, catalog: Catalog, rejected: Set<Match>, pair: Ma
     and not bears_a_longer_name(catalog, clip.name.bytes, file)
     and paths.extension(clip.path) == @clip_extension
     and paths.extension(file.path) == @file_extension
-    and catalog.can_link(pair)
+    and catalog.is_possible_spec(pair)
     and not rejected.has(pair)
 }
 

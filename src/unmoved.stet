@@ -2,6 +2,7 @@
 import ./catalog { Catalog, Match }
 import ./footage
 import ./namesakes
+import ./other_frames
 import ./source { Source }
 
 // The file is listed at the clip's very path, and could be its own. Cards take turns at one mount
@@ -12,10 +13,10 @@ pub spec fn holds_of(catalog: Catalog, pair: Match) -> Bool {
   clip = catalog.expected.get(pair.clip) else return false
   file = catalog.found.get(pair.file) else return false
   file.media.path == clip.media.path
-    and catalog.can_link(pair)
+    and catalog.is_possible_spec(pair)
     and is_the_same_take_spec(catalog, pair)
-    and catalog.leaves_card_in_doubt(pair) returns _
-    and not catalog.leaves_card_in_doubt(pair)
+    and other_frames.shows_its_card(catalog, pair) returns _
+    and other_frames.shows_its_card(catalog, pair)
     and every other, rival in catalog.expected {
       if other != pair.clip and rival.media.path == clip.media.path {
         namesakes.tells_apart(file, clip, rival, catalog.starts)
@@ -77,7 +78,7 @@ fn owner_among(catalog: Catalog, file: Size, clips: [Size]) -> Size? {
     )
     if is_told_apart
         and catalog.is_possible(pair)
-        and not catalog.leaves_card_in_doubt(pair)
+        and other_frames.shows_its_card(catalog, pair)
         and is_the_same_take(catalog, pair) {
       return clip
     }
