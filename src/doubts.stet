@@ -3,7 +3,8 @@
 import ./cards
 import ./catalog { Catalog, Match }
 import ./footage { Media }
-import ./linking { Job, Link }
+import ./link { Link }
+import ./linking { Job }
 import ./paths
 import ./source { Source }
 

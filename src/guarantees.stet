@@ -82,10 +82,11 @@ pub proof fn every_link_is_in_place_or_follows_from_an_answer(lists: Lists, answ
   claim if lists.job(answers) returns job {
     if job.links() returns links {
       every _, link in links {
-        match link.taught_by {
-          some(yes) => lists.says(answers, :confirm, yes)
-            and (link.pair == yes or job.follows(linking.lesson_of(job.catalog, yes), link))
-          none => job.is_in_place(link.pair)
+        match link.basis {
+          :in_place => job.is_in_place(link.pair)
+          :confirmed => lists.says(answers, :confirm, link.pair)
+          :by_pattern(yes) | :by_search(yes) => lists.says(answers, :confirm, yes)
+            and job.follows(linking.lesson_of(job.catalog, yes), link)
         }
       }
     }
@@ -115,9 +116,8 @@ pub proof fn no_two_clips_share_a_file(lists: Lists, answers: [Answer], a: Size,
 // Rules 8 and 10.
 pub proof fn a_search_keeps_to_its_rules(job: Job, clip: Size) {
   claim if job.links() returns links {
-    if links.get(clip) is some(link) and link.pair != link.taught_by and link.is_by_search {
-      link.taught_by is some(yes)
-        and job.searches.get(yes) is some(folder)
+    if links.get(clip) is some(link) and link.basis is :by_search(yes) {
+      job.searches.get(yes) is some(folder)
         and job.catalog.expected.get(clip) is some(wanted)
         and job.catalog.found.get(link.pair.file) is some(file)
         and job.catalog.expected.get(yes.clip) is some(yes_clip)
@@ -133,9 +133,8 @@ pub proof fn a_search_keeps_to_its_rules(job: Job, clip: Size) {
 // Rule 10. A picture doesn't get its sound's file, and Interview doesn't get Interview 2's.
 pub proof fn a_search_takes_no_other_clips_file(job: Job, clip: Size) {
   claim if job.links() returns links {
-    if links.get(clip) is some(link) and link.pair != link.taught_by and link.is_by_search {
-      link.taught_by is some(yes)
-        and job.catalog.expected.get(clip) is some(wanted)
+    if links.get(clip) is some(link) and link.basis is :by_search(yes) {
+      job.catalog.expected.get(clip) is some(wanted)
         and job.catalog.expected.get(yes.clip) is some(confirmed)
         and job.catalog.found.get(link.pair.file) is some(file)
         and paths.extension(wanted.path) == paths.extension(confirmed.path)
@@ -147,7 +146,7 @@ pub proof fn a_search_takes_no_other_clips_file(job: Job, clip: Size) {
 // Rule 11.
 pub proof fn a_clip_is_in_place_only_at_its_own_path(lists: Lists, answers: [Answer], clip: Size) {
   claim if lists.job(answers).links() returns links {
-    if links.get(clip) is some(link) and link.taught_by is none {
+    if links.get(clip) is some(link) and link.basis is :in_place {
       lists.clips.get(clip) is some(wanted)
         and lists.files.get(link.pair.file) is some(file)
         and file.path == wanted.media.path
@@ -160,7 +159,7 @@ pub proof fn a_clip_is_in_place_only_at_its_own_path(lists: Lists, answers: [Ans
 pub proof fn no_clip_is_in_place_on_another_take(lists: Lists, answers: [Answer], at: Size) {
   claim if lists.job(answers) returns job {
     if job.links() returns links {
-      if links.get(at) is some(link) and link.taught_by is none {
+      if links.get(at) is some(link) and link.basis is :in_place {
         job.catalog.expected.get(at) is some(clip)
           and job.catalog.found.get(link.pair.file) is some(file)
           and (footage.state_the_same_card(file.media, clip.media)
@@ -195,7 +194,7 @@ pub proof fn a_healthy_clip_is_left_alone(lists: Lists, answers: [Answer], pair:
   }
 
   claim if lists.job(answers).links() returns links {
-    links.get(pair.clip) is some(link) and link.pair == pair and link.taught_by is none
+    links.get(pair.clip) is some(link) and link.pair == pair and link.basis is :in_place
   }
 
   prove if lists.job(answers) returns job { unmoved.is_the_same_take_spec(job.catalog, pair) }

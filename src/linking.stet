@@ -3,6 +3,7 @@
 import ./catalog { Catalog, Match }
 import ./footage { Media }
 import ./learning
+import ./link { Link }
 import ./namesakes
 import ./other_cards { CardChange }
 import ./other_frames
@@ -37,14 +38,6 @@ pub data Tolerance { leeway: Leeway, card_change: CardChange? }
 
 // What a confirmation teaches. If it has a search, that has the same tolerance as its pattern.
 pub data Lesson { pattern: Pattern, tolerance: Tolerance }
-
-// `taught_by` is the confirmed match that this one follows from, itself if it's confirmed, or none
-// if the clip is in place.
-pub data Link { pair: Match, taught_by: Match?, is_by_search: Bool = false }
-
-spec fn Link.is_from(self, confirmations: [Match]) -> Bool {
-  @taught_by is some(yes) and confirmations.has(yes)
-}
 
 pub fn lesson_of(catalog: Catalog, pair: Match) -> Lesson {
   claim result.pattern
@@ -102,23 +95,23 @@ fn Job.search_of(self, confirmation: Match) -> Search? {
   Search(folder, @catalog.expected[confirmation.clip], @catalog.found[confirmation.file])
 }
 
-// The link is to the only candidate of its own confirmation's search, and its card isn't in doubt.
-pub spec fn Job.is_searched_for(self, link: Link) -> Bool {
+// Whether this confirmation's search, with no help from another, leads to this match.
+spec fn Job.is_searched_for(self, yes: Match, tolerance: Tolerance, pair: Match) -> Bool {
   opaque
-  link.taught_by is some(yes)
-    and @search_of(yes) returns _
+  @search_of(yes) returns _
     and @search_of(yes) is some(search)
-    and search.singles_out(@catalog, @rejected, link.pair)
-    and other_frames.shows_its_card_spec(@catalog, link.pair)
+    and search.singles_out(@catalog, @rejected, pair)
+    and other_frames.shows_its_card_spec(@catalog, pair)
+    and accounts_for(@catalog, tolerance, pair)
 }
 
 // Whether the link's confirmation, which teaches this lesson, leads to it with no help from
 // another.
 pub spec fn Job.follows(self, lesson: Lesson, link: Link) -> Bool {
-  if link.is_by_search {
-    @is_searched_for(link) and accounts_for(@catalog, lesson.tolerance, link.pair)
-  } else {
-    leads_to(@catalog, lesson, link.pair)
+  match link.basis {
+    :in_place | :confirmed => false
+    :by_pattern(_) => leads_to(@catalog, lesson, link.pair)
+    :by_search(yes) => @is_searched_for(yes, lesson.tolerance, link.pair)
   }
 }
 
@@ -394,7 +387,7 @@ pub fn Job.proposals(self) -> List<Link> {
   }
 
   claim every link in result {
-    link.taught_by is some(yes)
+    link.inferred_from() is some(yes)
       and @follows(lesson_of(@catalog, yes), link)
       and other_cards.joins_no_new_cards(@catalog, link.pair, yes)
       and (other_frames.shows_its_card_spec(@catalog, link.pair)
@@ -413,7 +406,7 @@ pub fn Job.proposals(self) -> List<Link> {
 
   open = @still_open()
   var proposals = List<Link>(), waiting = Waiting(), searched = Searched()
-  for done, taught_by in @confirmed {
+  for done, yes in @confirmed {
     invariant every link in proposals { link.is_from(@confirmed[..done]) }
     invariant every link in proposals { @is_well_founded(link) }
     invariant every pair: Match {
@@ -430,11 +423,11 @@ pub fn Job.proposals(self) -> List<Link> {
       }
     }
 
-    added = @by_pattern(taught_by, open, edit waiting) + @by_search(taught_by, open, edit searched)
-    prove every link in added { link.taught_by == taught_by and @is_well_founded(link) }
+    added = @by_pattern(yes, open, edit waiting) + @by_search(yes, open, edit searched)
+    prove every link in added { link.inferred_from() == yes and @is_well_founded(link) }
     proposals.append(added)
     prove every pair: Match {
-      if @teaches(taught_by, pair) {
+      if @teaches(yes, pair) {
         any link in proposals { link.pair == pair }
       }
     }
@@ -447,18 +440,16 @@ pub fn Job.proposals(self) -> List<Link> {
 spec fn Job.is_well_founded(self, link: Link) -> Bool {
   opaque
   pair = link.pair
-  taught_by = link.taught_by else return false
+  yes = link.inferred_from() else return false
   @is_safe_to_infer(pair)
     and @is_open(pair)
-    and @teaches(taught_by, pair)
-    and lesson_of(@catalog, taught_by) returns _
-    and @follows(lesson_of(@catalog, taught_by), link)
-    and other_cards.joins_no_new_cards(@catalog, pair, taught_by)
+    and @teaches(yes, pair)
+    and lesson_of(@catalog, yes) returns _
+    and @follows(lesson_of(@catalog, yes), link)
+    and other_cards.joins_no_new_cards(@catalog, pair, yes)
     and (other_frames.shows_its_card_spec(@catalog, pair)
-      or @catalog.are_from_one_card_spec(pair.clip, taught_by.clip))
-    and if other_frames.adds_no_frame(@catalog, taught_by) {
-      other_frames.adds_no_frame(@catalog, pair)
-    }
+      or @catalog.are_from_one_card_spec(pair.clip, yes.clip))
+    and if other_frames.adds_no_frame(@catalog, yes) { other_frames.adds_no_frame(@catalog, pair) }
 }
 
 spec fn Job.leaves_open(self, among: Open) -> Bool {
@@ -486,17 +477,17 @@ spec fn Job.was_released(self, waiting: Waiting, pair: Match) -> Bool {
 }
 
 // What a confirmation's pattern adds to the older ones' proposals.
-fn Job.by_pattern(self, taught_by: Match, among: Open, edit waiting: Waiting) -> List<Link> {
+fn Job.by_pattern(self, yes: Match, among: Open, edit waiting: Waiting) -> List<Link> {
   proved require @leaves_open(among) and @has_only_leads(waiting)
   claim @has_only_leads(waiting)
-  claim every link in result { link.taught_by == taught_by and @is_well_founded(link) }
+  claim every link in result { link.inferred_from() == yes and @is_well_founded(link) }
   claim every pair: Match {
-    if @teaches_by_pattern(taught_by, pair) or @was_released(waiting, pair) {
+    if @teaches_by_pattern(yes, pair) or @was_released(waiting, pair) {
       @was_released(old waiting, pair) or any link in result { link.pair == pair }
     }
   }
 
-  lesson = lesson_of(@catalog, taught_by)
+  lesson = lesson_of(@catalog, yes)
   if not waiting.has(lesson) { waiting[lesson] = @leads_by(lesson, among) }
   prove @has_only_leads(waiting)
   prove every pair: Match {
@@ -504,19 +495,19 @@ fn Job.by_pattern(self, taught_by: Match, among: Open, edit waiting: Waiting) ->
   }
 
   spec tried = waiting
-  matches = @release(edit waiting[lesson], taught_by)
+  matches = @release(edit waiting[lesson], yes)
   prove every pair in matches { leads_to(@catalog, lesson, pair) }
-  prove every pair in matches { other_cards.joins_no_new_cards(@catalog, pair, taught_by) }
-  prove every pair in matches { @is_open(pair) and @teaches_by_pattern(taught_by, pair) }
+  prove every pair in matches { other_cards.joins_no_new_cards(@catalog, pair, yes) }
+  prove every pair in matches { @is_open(pair) and @teaches_by_pattern(yes, pair) }
   prove every pair: Match {
     if @was_released(waiting, pair) { @was_released(tried, pair) or matches.has(pair) }
   }
 
   prove every pair: Match {
-    if @teaches_by_pattern(taught_by, pair) { @was_released(tried, pair) or matches.has(pair) }
+    if @teaches_by_pattern(yes, pair) { @was_released(tried, pair) or matches.has(pair) }
   }
 
-  matches.map(pair => Link { pair, taught_by })
+  matches.map(pair => Link { pair, basis: :by_pattern(yes) })
 }
 
 // The searches that have been run. Many confirmations may carry the same one.
@@ -528,22 +519,22 @@ spec fn Job.was_turned_up(self, searched: Searched, pair: Match) -> Bool {
 }
 
 // What a confirmation's search adds to the older ones' proposals.
-fn Job.by_search(self, taught_by: Match, among: Open, edit searched: Searched) -> List<Link> {
+fn Job.by_search(self, yes: Match, among: Open, edit searched: Searched) -> List<Link> {
   proved require @leaves_open(among)
-  claim every link in result { link.taught_by == taught_by and @is_well_founded(link) }
+  claim every link in result { link.inferred_from() == yes and @is_well_founded(link) }
   claim every pair: Match {
-    if @teaches_by_search(taught_by, pair) or @was_turned_up(searched, pair) {
+    if @teaches_by_search(yes, pair) or @was_turned_up(searched, pair) {
       @was_turned_up(old searched, pair) or any link in result { link.pair == pair }
     }
   }
 
-  search = @search_of(taught_by) else return []
-  tolerance = lesson_of(@catalog, taught_by).tolerance
+  search = @search_of(yes) else return []
+  tolerance = lesson_of(@catalog, yes).tolerance
   if not searched.add((search, tolerance)) { return [] }
   matches = @matches_in(search, tolerance, among)
-  prove every pair in matches { other_cards.joins_no_new_cards(@catalog, pair, taught_by) }
-  prove every pair in matches { @is_open(pair) and @teaches_by_search(taught_by, pair) }
-  matches.map(pair => Link { pair, taught_by, is_by_search: true })
+  prove every pair in matches { other_cards.joins_no_new_cards(@catalog, pair, yes) }
+  prove every pair in matches { @is_open(pair) and @teaches_by_search(yes, pair) }
+  matches.map(pair => Link { pair, basis: :by_search(yes) })
 }
 
 // Takes out the leads that follow from this confirmation, and returns their matches.
@@ -615,49 +606,50 @@ spec fn Job.is_uncontested(self, pair: Match) -> Bool {
 pub fn Job.links(self) -> Map<Size, Link> {
   claim every clip, link in result { link.pair.clip == clip }
   claim every _, link in result {
-    match link.taught_by {
-      some(yes) =>
-        @confirmed.has(yes) and (@confirmed.has(link.pair) or @is_safe_to_infer(link.pair))
-      none => @is_in_place(link.pair) and not link.is_by_search
+    match link.basis {
+      :in_place => @is_in_place(link.pair)
+      :confirmed => @confirmed.has(link.pair)
+      :by_pattern(yes) | :by_search(yes) => @confirmed.has(yes) and @is_safe_to_infer(link.pair)
     }
   }
 
   claim every pair in @confirmed {
-    result.get(pair.clip) is some(link) and @confirmed.has(link.pair)
+    result.get(pair.clip) is some(link) and link.basis is :confirmed and @confirmed.has(link.pair)
   }
 
   // No pattern or search moves a clip that's in place, or gives its file to another clip.
   claim every pair: Match {
     if @is_in_place(pair) {
       result.get(pair.clip) is some(own)
-        and own.taught_by is none
+        and own.basis is :in_place
         and every clip, link in result { clip == pair.clip or link.pair.file != pair.file }
     }
   }
 
   // A link follows from the very confirmation that it names, so it can't outlive it.
   claim every _, link in result {
-    if link.taught_by is some(yes) { link.pair == yes or @follows(lesson_of(@catalog, yes), link) }
+    if link.inferred_from() is some(yes) { @follows(lesson_of(@catalog, yes), link) }
   }
 
   // A file that seems to be from another card is inferred only if the editor has joined those
   // cards.
   claim every _, link in result {
-    if link.taught_by is some(yes) {
-      link.pair == yes or other_cards.joins_no_new_cards(@catalog, link.pair, yes)
+    if link.inferred_from() is some(yes) {
+      other_cards.joins_no_new_cards(@catalog, link.pair, yes)
     }
   }
 
   // A file with other frames names its clip's card, or follows from a yes to a clip from that card.
   claim every _, link in result {
-    link.pair == link.taught_by
+    link.basis is :confirmed
       or other_frames.shows_its_card_spec(@catalog, link.pair)
-      or (link.taught_by is some(yes) and @catalog.are_from_one_card_spec(link.pair.clip, yes.clip))
+      or (link.inferred_from() is some(yes)
+        and @catalog.are_from_one_card_spec(link.pair.clip, yes.clip))
   }
 
   // A yes to a trimmed copy never links a file that has a frame its clip never had.
   claim every _, link in result {
-    if link.taught_by is some(yes) and other_frames.adds_no_frame(@catalog, yes) {
+    if link.inferred_from() is some(yes) and other_frames.adds_no_frame(@catalog, yes) {
       other_frames.adds_no_frame(@catalog, link.pair)
     }
   }
@@ -680,13 +672,13 @@ pub fn Job.links(self) -> Map<Size, Link> {
   }
 
   var links = Map<Size, Link>()
-  for pair in @confirmed { links[pair.clip] = Link { pair, taught_by: pair } }
-  for pair in @in_place() { links[pair.clip] = Link { pair, taught_by: none } }
+  for pair in @confirmed { links[pair.clip] = Link { pair, basis: :confirmed } }
+  for pair in @in_place() { links[pair.clip] = Link { pair, basis: :in_place } }
 
   // This keeps the proof quick.
   prove every clip, link in links { link.pair.clip == clip and @is_fixed(link.pair) }
   prove every pair: Match {
-    if @is_in_place(pair) { links.get(pair.clip) is some(own) and own.taught_by is none }
+    if @is_in_place(pair) { links.get(pair.clip) is some(own) and own.basis is :in_place }
   }
 
   prove every pair: Match {

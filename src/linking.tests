@@ -194,7 +194,8 @@ test "when a trimmed yes ends a contest for a longer file, a longer yes is behin
   var job = job_of(clips, files, [(0, 0), (1, 1)])
   expect linked_paths(job) == ["/n/1", "/n/2", "", ""]
   job.confirmed.push(Match { clip: 2, file: 3 })
-  expect job.links()[3] == Link { pair: Match { clip: 3, file: 2 }, taught_by: job.confirmed[1] }
+  expect job.links()[3]
+    == Link { pair: Match { clip: 3, file: 2 }, basis: :by_pattern(job.confirmed[1]) }
 }
 
 test "a link that two confirmations support outlasts either, but not both" {
@@ -202,7 +203,8 @@ test "a link that two confirmations support outlasts either, but not both" {
   files = [file("/new/a"), file("/new/b"), file("/new/c")]
   var job = job_of(clips, files, [(0, 0), (1, 1)])
   _ = job.confirmed.remove(each(0, 1))
-  expect job.links()[2] == Link { pair: Match { clip: 2, file: 2 }, taught_by: job.confirmed[0] }
+  expect job.links()[2]
+    == Link { pair: Match { clip: 2, file: 2 }, basis: :by_pattern(job.confirmed[0]) }
   job.confirmed.clear()
   expect job.links().is_empty()
 }
@@ -267,7 +269,12 @@ test "after each withdrawal, every link follows from one remaining confirmation 
   while not job.confirmed.is_empty() {
     _ = job.confirmed.remove(Sim.below(job.confirmed.size))
     for clip, link in job.links() {
-      yes = link.taught_by else panic("every clip was moved")
+      yes = match link.basis {
+        :confirmed => link.pair
+        :by_pattern(teacher) => teacher
+        :in_place | :by_search(_) => panic("every clip was moved, and no yes has a search")
+      }
+
       expect job.confirmed.has(yes)
       pattern = lesson_of(job.catalog, yes).pattern
       expect pattern.apply(job.catalog.expected[clip].path)
@@ -289,7 +296,7 @@ test "a confirmation's pattern goes ahead of its search, and its search ahead of
   var job = searching(clips, files)
   job.confirmed.push(Match { clip: 3, file: 4 })
   expect linked_paths(job) == ["/n/x/c0", "/n/x/c1", "/n/y/c2", "/spare/c3"]
-  expect job.links()[2].is_by_search and not job.links()[1].is_by_search
+  expect job.links()[2].basis is :by_search(_) and job.links()[1].basis is :by_pattern(_)
   job.confirmed.reverse()
   expect linked_paths(job)[2] == "/spare/c2"
 }
@@ -333,7 +340,7 @@ test "a second search of one folder serves the clips of its own yes's extension"
   second = Match { clip: 1, file: 1 }
   job.confirmed.push(second)
   job.searches[second] = "/n"
-  expect job.links()[2].taught_by == second
+  expect job.links()[2].basis == :by_search(second)
 }
 
 test "a second search of one folder finds more if its yes has another extension or other frames" {
@@ -350,7 +357,7 @@ test "a second search of one folder finds more if its yes has another extension 
   second = Match { clip: 1, file: 1 }
   job.confirmed.push(second)
   job.searches[second] = "/N/"
-  expect job.links()[2].taught_by == second
+  expect job.links()[2].basis == :by_search(second)
 }
 
 test "a clip that's in place doesn't contest the file that a pattern leads it to" {
@@ -408,7 +415,7 @@ fn plain_candidates(job: Job, yes: Match, clip: Size) -> List<Match> {
 // The confirmed matches, and those in place. Each clip that `sorted_by_hand` makes has a path of
 // its own, which names its card, and states none.
 fn plain_fixed_links(job: Job) -> List<Link> {
-  var links = job.confirmed.map(pair => Link { pair, taught_by: pair })
+  var links = job.confirmed.map(pair => Link { pair, basis: :confirmed })
   for clip, wanted in job.catalog.clips {
     at = job.catalog.found.find_where(found => found.media.path == wanted.media.path) else continue
     pair = Match { clip, file: at }
@@ -421,7 +428,7 @@ fn plain_fixed_links(job: Job) -> List<Link> {
     if job.allows(pair)
         and not is_another_take
         and job.confirmed.all(yes => yes.clip != clip and yes.file != at) {
-      links.push(Link { pair, taught_by: none })
+      links.push(Link { pair, basis: :in_place })
     }
   }
 
@@ -438,20 +445,24 @@ fn plain_links(job: Job) -> Map<Size, Link> {
       moved = lesson.pattern.apply(wanted.path)
       for at, found in job.catalog.found {
         if moved == found.path {
-          proposed.push(Link { pair: Match { clip, file: at }, taught_by: yes })
+          proposed.push(Link { pair: Match { clip, file: at }, basis: :by_pattern(yes) })
         }
       }
 
       if plain_candidates(job, yes, clip) is [pair] {
-        proposed.push(Link { pair, taught_by: yes, is_by_search: true })
+        proposed.push(Link { pair, basis: :by_search(yes) })
       }
     }
   }
 
   proposed.retain(link => {
-    Link { pair, is_by_search, .. } = link
-    taught_by = link.taught_by else panic("a confirmation proposed it")
-    is_vouched_for = not is_by_search and job.catalog.are_from_one_card(pair.clip, taught_by.clip)
+    pair = link.pair
+    (taught_by, is_vouched_for) = match link.basis {
+      :by_pattern(yes) => (yes, job.catalog.are_from_one_card(pair.clip, yes.clip))
+      :by_search(yes) => (yes, false)
+      :in_place | :confirmed => panic("a confirmation proposed it")
+    }
+
     fixed.all(taken => taken.pair.clip != pair.clip and taken.pair.file != pair.file)
       and job.may_infer(pair, lesson_of(job.catalog, taught_by).tolerance)
       and (is_vouched_for or other_frames.shows_its_card(job.catalog, pair))

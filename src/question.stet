@@ -1,7 +1,8 @@
 // Chooses the doubtful match whose confirmation would link the most other clips.
 import ./catalog { Catalog, Match }
 import ./doubts { Doubt }
-import ./linking { Job, Lead, Lesson, Link }
+import ./link { Link }
+import ./linking { Job, Lead, Lesson }
 import ./paths
 import ./pattern { Pattern }
 import ./search { Search }

@@ -2,7 +2,8 @@
 import csv { Csv }
 import ./catalog { Catalog, Match }
 import ./footage { Clip }
-import ./linking { Link }
+import ./link { Link }
+import ./linking
 
 pub type Status = in_place | confirmed | inferred | unlinked
 
@@ -31,15 +32,19 @@ spec fn explains(row: Row, catalog: Catalog, link: Link?, answer_ids: Map<Match,
   made = link else return row.status is :unlinked and row.confirmation is none
   clip = catalog.clips.get(made.pair.clip) else return false
   file = catalog.found.get(made.pair.file) else return false
-  row.status is not :unlinked
-    and (row.status is :confirmed) == (made.pair == made.taught_by)
-    and (row.status is :in_place) == (made.taught_by is none)
-    and match made.taught_by {
-      some(yes) => row.confirmation is some(id) and answer_ids.get(yes) == id
-      none => row.confirmation is none and row.pattern is none
-    }
+  has_basis = match made.basis {
+    :in_place => row.status is :in_place and row.confirmation is none and row.pattern is none
+    :confirmed => row.status is :confirmed and cites(row, answer_ids, made.pair)
+    :by_pattern(yes) | :by_search(yes) => row.status is :inferred and cites(row, answer_ids, yes)
+  }
+
+  has_basis
     and row.frame_offset is some(offset)
     and file.media.start_frame + offset == clip.media.start_frame
+}
+
+spec fn cites(row: Row, answer_ids: Map<Match, Text>, yes: Match) -> Bool {
+  row.confirmation is some(id) and answer_ids.get(yes) == id
 }
 
 // A row for each clip, in the order that they were listed. `answer_ids` and `searches` give each
@@ -65,16 +70,23 @@ pub fn relinking_table(
       file = catalog.found[link.pair.file].media
       row.new_path = file.path
       row.frame_offset = clip.media.start_frame - file.start_frame
-      if link.taught_by is some(yes) {
-        row.status = if yes == link.pair { :confirmed } else { :inferred }
-        row.confirmation = answer_ids[yes]
-        row.pattern = if link.is_by_search {
-          "search {searches[yes]}"
-        } else {
-          linking.lesson_of(catalog, yes).pattern.describe()
+      match link.basis {
+        :in_place => row.status = :in_place
+        :confirmed => {
+          row.status = :confirmed
+          row.confirmation = answer_ids[link.pair]
+          row.pattern = linking.lesson_of(catalog, link.pair).pattern.describe()
         }
-      } else {
-        row.status = :in_place
+        :by_pattern(yes) => {
+          row.status = :inferred
+          row.confirmation = answer_ids[yes]
+          row.pattern = linking.lesson_of(catalog, yes).pattern.describe()
+        }
+        :by_search(yes) => {
+          row.status = :inferred
+          row.confirmation = answer_ids[yes]
+          row.pattern = "search {searches[yes]}"
+        }
       }
     }
 
