@@ -7,7 +7,7 @@ import server/saved_state { Tx }
 import ./answer { Answer, Lists, Verdict }
 import ./catalog { Match }
 import ./footage { Clip, Media }
-import ./linking { Job }
+import ./job { Job }
 import ./state { Project, Role, State }
 
 pub type Action = look | submit | leave | answer | manage

@@ -2,7 +2,7 @@
 import json { Json }
 import ./catalog { Catalog, Match }
 import ./footage { Clip, Label, Media, Mismatch }
-import ./linking { Job }
+import ./job { Job }
 import ./paths
 import ./search { Obstacle }
 import ./source { Source }

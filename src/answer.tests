@@ -1,3 +1,4 @@
+import ./linking
 import ./samples { clip, file, on_card }
 
 fn wanted() -> Clip { clip("1", file("/old/c1")) }
@@ -49,7 +50,7 @@ test "a card that's stated after a confirmation isn't taken to be one that the e
   confirmation = Lists(clips, files).new_answer(:confirm, "1", "/n/c1")
   for (card, linked) in [("B001", 0), ("A001", 2)] {
     rescanned = Lists(clips, files.map(found => on_card(card, found)))
-    expect rescanned.job([confirmation]).links().size == linked
+    expect linking.links_of(rescanned.job([confirmation])).size == linked
   }
 }
 

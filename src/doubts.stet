@@ -3,8 +3,8 @@
 import ./cards
 import ./catalog { Catalog, Match }
 import ./footage { Media }
+import ./job { Job }
 import ./link { Link }
-import ./linking { Job }
 import ./paths
 import ./source { Source }
 

@@ -1,8 +1,9 @@
+import ./linking
 import ./samples { file, job_of, on_card }
 import ./shoot { as_is_or_respelled, Flight, Labeled }
 
 fn suggested(job: Job) -> List<Text> {
-  doubtful_matches(job, job.links())
+  doubtful_matches(job, linking.links_of(job))
     .map(doubt => copy job.catalog.found[doubt.pair.file].media.path)
 }
 
@@ -66,7 +67,7 @@ test "a linked clip or file is no longer in doubt" {
 
 // The free files that the editor could confirm for this clip, and hasn't rejected.
 fn usable_files(job: Job, clip: Size) -> List<Source> {
-  taken = job.links().map((_, link) => link.pair.file)
+  taken = linking.links_of(job).map((_, link) => link.pair.file)
   var usable = List<Source>()
   for at, found in job.catalog.found {
     if not taken.has(at) and job.allows(Match { clip, file: at }) { usable.push(found) }
@@ -99,7 +100,7 @@ test "files with other frames are passed over just while a usable one has the na
   found = as_is_or_respelled(files.map(drawn => drawn.media()))
   var job = job_of(clips.map(drawn => drawn.media()), found)
   for is_yes in says_yes {
-    links = job.links()
+    links = linking.links_of(job)
     doubts = doubtful_matches(job, links)
     for clip in 0..clips.size {
       if links.has(clip) { continue }
@@ -122,7 +123,7 @@ test "words that share a bit are still told apart" {
 }
 
 fn clues_in(job: Job) -> List<(Match, Int)> {
-  doubtful_matches(job, job.links())
+  doubtful_matches(job, linking.links_of(job))
     .map(doubt => (doubt.pair, doubt.likeness.clues))
     .sorted_by(item => (item.0.clip, item.0.file))
 }

@@ -1,14 +1,16 @@
 // The proofs of what a user can rely on, in the order of NOTES.md's numbered rules. Nothing here
 // runs. The other rules are claimed by the function that keeps each:
 // - Rule 6 is on `report.gaps_by_scene`, and 7 is in access.stet and `State.rules`.
-// - Rules 8 and 9 are on `Job.links`. So are 11's last sentence, and that every inferred link
-//   has the grounds that rule 2 asks for.
+// - Rules 8 and 9 are on `linking.links_of`. So are 11's last sentence, and that every inferred
+//   link has the grounds that rule 2 asks for.
 // - Rule 5 is only tested, in question.tests.
 import ./answer { Answer, Lists }
 import ./cards
 import ./catalog { Catalog, Match }
 import ./footage
-import ./linking { Job }
+import ./job { Job }
+import ./lessons
+import ./linking
 import ./name_starts
 import ./names
 import ./namesakes
@@ -21,7 +23,7 @@ import ./unmoved
 
 // Rule 1.
 pub proof fn every_link_has_its_frames_and_card(lists: Lists, answers: [Answer]) {
-  claim if lists.job(answers).links() returns links {
+  claim if linking.links_of(lists.job(answers)) returns links {
     every clip, link in links { link.pair.clip == clip and lists.can_link(link.pair) }
   }
 }
@@ -80,13 +82,13 @@ pub proof fn a_shared_path_is_not_enough(catalog: Catalog, pair: Match, other: S
 // remain.
 pub proof fn every_link_is_in_place_or_follows_from_an_answer(lists: Lists, answers: [Answer]) {
   claim if lists.job(answers) returns job {
-    if job.links() returns links {
+    if linking.links_of(job) returns links {
       every _, link in links {
         match link.basis {
           :in_place => job.is_in_place(link.pair)
           :confirmed => lists.says(answers, :confirm, link.pair)
           :by_pattern(yes) | :by_search(yes) => lists.says(answers, :confirm, yes)
-            and job.follows(linking.lesson_of(job.catalog, yes), link)
+            and linking.follows(job, lessons.lesson_of(job.catalog, yes), link)
         }
       }
     }
@@ -97,7 +99,7 @@ pub proof fn every_link_is_in_place_or_follows_from_an_answer(lists: Lists, answ
 pub proof fn answers_are_obeyed(lists: Lists, answers: [Answer], pair: Match) {
   require answer.agree(answers)
 
-  claim if lists.job(answers).links() returns links {
+  claim if linking.links_of(lists.job(answers)) returns links {
     (if lists.says(answers, :confirm, pair) { links.get(pair.clip)?.pair == pair })
       and if lists.says(answers, :reject, pair) { links.get(pair.clip)?.pair != pair }
   }
@@ -106,7 +108,7 @@ pub proof fn answers_are_obeyed(lists: Lists, answers: [Answer], pair: Match) {
 pub proof fn no_two_clips_share_a_file(lists: Lists, answers: [Answer], a: Size, b: Size) {
   require answer.agree(answers), a != b
 
-  claim if lists.job(answers).links() returns links {
+  claim if linking.links_of(lists.job(answers)) returns links {
     if links.get(a) is some(first) and links.get(b) is some(second) {
       first.pair.file != second.pair.file
     }
@@ -115,7 +117,7 @@ pub proof fn no_two_clips_share_a_file(lists: Lists, answers: [Answer], a: Size,
 
 // Rules 8 and 10.
 pub proof fn a_search_keeps_to_its_rules(job: Job, clip: Size) {
-  claim if job.links() returns links {
+  claim if linking.links_of(job) returns links {
     if links.get(clip) is some(link) and link.basis is :by_search(yes) {
       job.searches.get(yes) is some(folder)
         and job.catalog.expected.get(clip) is some(wanted)
@@ -132,7 +134,7 @@ pub proof fn a_search_keeps_to_its_rules(job: Job, clip: Size) {
 
 // Rule 10. A picture doesn't get its sound's file, and Interview doesn't get Interview 2's.
 pub proof fn a_search_takes_no_other_clips_file(job: Job, clip: Size) {
-  claim if job.links() returns links {
+  claim if linking.links_of(job) returns links {
     if links.get(clip) is some(link) and link.basis is :by_search(yes) {
       job.catalog.expected.get(clip) is some(wanted)
         and job.catalog.expected.get(yes.clip) is some(confirmed)
@@ -145,7 +147,7 @@ pub proof fn a_search_takes_no_other_clips_file(job: Job, clip: Size) {
 
 // Rule 11.
 pub proof fn a_clip_is_in_place_only_at_its_own_path(lists: Lists, answers: [Answer], clip: Size) {
-  claim if lists.job(answers).links() returns links {
+  claim if linking.links_of(lists.job(answers)) returns links {
     if links.get(clip) is some(link) and link.basis is :in_place {
       lists.clips.get(clip) is some(wanted)
         and lists.files.get(link.pair.file) is some(file)
@@ -158,7 +160,7 @@ pub proof fn a_clip_is_in_place_only_at_its_own_path(lists: Lists, answers: [Ans
 // there.
 pub proof fn no_clip_is_in_place_on_another_take(lists: Lists, answers: [Answer], at: Size) {
   claim if lists.job(answers) returns job {
-    if job.links() returns links {
+    if linking.links_of(job) returns links {
       if links.get(at) is some(link) and link.basis is :in_place {
         job.catalog.expected.get(at) is some(clip)
           and job.catalog.found.get(link.pair.file) is some(file)
@@ -193,7 +195,7 @@ pub proof fn a_healthy_clip_is_left_alone(lists: Lists, answers: [Answer], pair:
     }
   }
 
-  claim if lists.job(answers).links() returns links {
+  claim if linking.links_of(lists.job(answers)) returns links {
     links.get(pair.clip) is some(link) and link.pair == pair and link.basis is :in_place
   }
 

@@ -1,11 +1,12 @@
 import sim
+import ./footage { Media }
 import ./samples { file, job_of, on_card }
 import ./shoot { Drawn, Flight, Layout, Move, Sorted, Take }
 
 // Each clip's file, or "" if it has none.
 fn linked_paths(job: Job) -> List<Text> {
   var found = List.filled(job.catalog.clips.size, Text())
-  for clip, link in job.links() { found[clip] = job.catalog.found[link.pair.file].media.path }
+  for clip, link in links_of(job) { found[clip] = job.catalog.found[link.pair.file].media.path }
   found
 }
 
@@ -39,7 +40,7 @@ test "what a yes leads to depends on whether its file adds a frame, at either en
   follows = other == (0, 0)
     or max(taught.0, taught.1) > 0
     or (taught != (0, 0) and max(other.0, other.1) <= 0)
-  expect job_of(clips, files, [(0, 0)]).links().has(1) == follows
+  expect links_of(job_of(clips, files, [(0, 0)])).has(1) == follows
 }
 
 test "a renumbering with a gap doesn't put a clip on its neighbor" {
@@ -194,7 +195,7 @@ test "when a trimmed yes ends a contest for a longer file, a longer yes is behin
   var job = job_of(clips, files, [(0, 0), (1, 1)])
   expect linked_paths(job) == ["/n/1", "/n/2", "", ""]
   job.confirmed.push(Match { clip: 2, file: 3 })
-  expect job.links()[3]
+  expect links_of(job)[3]
     == Link { pair: Match { clip: 3, file: 2 }, basis: :by_pattern(job.confirmed[1]) }
 }
 
@@ -203,10 +204,10 @@ test "a link that two confirmations support outlasts either, but not both" {
   files = [file("/new/a"), file("/new/b"), file("/new/c")]
   var job = job_of(clips, files, [(0, 0), (1, 1)])
   _ = job.confirmed.remove(each(0, 1))
-  expect job.links()[2]
+  expect links_of(job)[2]
     == Link { pair: Match { clip: 2, file: 2 }, basis: :by_pattern(job.confirmed[0]) }
   job.confirmed.clear()
-  expect job.links().is_empty()
+  expect links_of(job).is_empty()
 }
 
 test "a clip with two copies gets the first that was learned of, unless that's rejected" {
@@ -223,7 +224,7 @@ test "true confirmations never lead to a false link" (originals: [Drawn; 12], ch
   var job = copy fresh
   for at, pair in truth {
     if chosen[at] { job.confirmed.push(pair) }
-    expect job.links().all((_, link) => truth.has(link.pair))
+    expect links_of(job).all((_, link) => truth.has(link.pair))
   }
 }
 
@@ -234,7 +235,7 @@ test "no clip gets another card's take, whichever takes are listed, lost or trim
     for move in Move.all {
       (fresh, truth) = shoot.moved(layout, move, takes)
       for pair in truth {
-        links = Job { ..fresh, confirmed: [pair] }.links()
+        links = links_of(Job { ..fresh, confirmed: [pair] })
         expect links.all((_, link) => truth.has(link.pair))
       }
     }
@@ -248,7 +249,7 @@ test "though timecodes repeat, a trimmed yes links its card's copies and no othe
   var job = copy fresh
   for yes in truth {
     job.confirmed.push(yes)
-    links = job.links()
+    links = links_of(job)
     expect links.all((_, link) => truth.has(link.pair))
 
     (clip, found) = (job.catalog.expected[yes.clip], job.catalog.found[yes.file])
@@ -268,7 +269,7 @@ test "after each withdrawal, every link follows from one remaining confirmation 
   var job = Job { ..fresh, confirmed: truth }
   while not job.confirmed.is_empty() {
     _ = job.confirmed.remove(Sim.below(job.confirmed.size))
-    for clip, link in job.links() {
+    for clip, link in links_of(job) {
       yes = match link.basis {
         :confirmed => link.pair
         :by_pattern(teacher) => teacher
@@ -276,7 +277,7 @@ test "after each withdrawal, every link follows from one remaining confirmation 
       }
 
       expect job.confirmed.has(yes)
-      pattern = lesson_of(job.catalog, yes).pattern
+      pattern = lessons.lesson_of(job.catalog, yes).pattern
       expect pattern.apply(job.catalog.expected[clip].path)
         == job.catalog.found[link.pair.file].path
     }
@@ -296,7 +297,7 @@ test "a confirmation's pattern goes ahead of its search, and its search ahead of
   var job = searching(clips, files)
   job.confirmed.push(Match { clip: 3, file: 4 })
   expect linked_paths(job) == ["/n/x/c0", "/n/x/c1", "/n/y/c2", "/spare/c3"]
-  expect job.links()[2].basis is :by_search(_) and job.links()[1].basis is :by_pattern(_)
+  expect links_of(job)[2].basis is :by_search(_) and links_of(job)[1].basis is :by_pattern(_)
   job.confirmed.reverse()
   expect linked_paths(job)[2] == "/spare/c2"
 }
@@ -313,7 +314,7 @@ test "a search links other frames only if the yes had them, and the file names i
   (path, names_card) = each(("/n/y/c1", false), ("/n/y/a001/c1", true), ("/n/y/a001_c1", true))
   files = [file("/n/x/c0", 1000, 100 + taught), file(path, 2000, 100 + other)]
   follows = other == 0 or (names_card and taught != 0 and other <= taught)
-  expect searching(clips, files).links().has(1) == follows
+  expect links_of(searching(clips, files)).has(1) == follows
 }
 
 test "a search doesn't link a file that seems to be from another card" {
@@ -335,12 +336,12 @@ test "a file that a search gives to one clip, and a search or a pattern to anoth
 test "a second search of one folder serves the clips of its own yes's extension" {
   clips = [file("/o/c0.mp4"), file("/o/c1.mxf"), file("/o/c2.mxf")]
   var job = searching(clips, [file("/n/x/c0.mov"), file("/n/y/c1.mov"), file("/n/z/c2.mov")])
-  expect job.links().size == 1
+  expect links_of(job).size == 1
 
   second = Match { clip: 1, file: 1 }
   job.confirmed.push(second)
   job.searches[second] = "/n"
-  expect job.links()[2].basis == :by_search(second)
+  expect links_of(job)[2].basis == :by_search(second)
 }
 
 test "a second search of one folder finds more if its yes has another extension or other frames" {
@@ -352,12 +353,12 @@ test "a second search of one folder finds more if its yes has another extension 
     file("/n/z/a001_c2.{extension}", 0, length),
   ]
   var job = searching(clips, files)
-  expect job.links().size == 1
+  expect links_of(job).size == 1
 
   second = Match { clip: 1, file: 1 }
   job.confirmed.push(second)
   job.searches[second] = "/N/"
-  expect job.links()[2].basis == :by_search(second)
+  expect links_of(job)[2].basis == :by_search(second)
 }
 
 test "a clip that's in place doesn't contest the file that a pattern leads it to" {
@@ -383,7 +384,7 @@ test "an answer about one card's clip doesn't put another's in place at the path
     _ = job.rejected.add(Match { clip: 0, file: 0 })
   }
 
-  expect not job.links().has(1)
+  expect not links_of(job).has(1)
 }
 
 // A plain version of NOTES.md's rule for candidates, for the paths that `sorted_by_hand` makes.
@@ -440,7 +441,7 @@ fn plain_links(job: Job) -> Map<Size, Link> {
   fixed = plain_fixed_links(job)
   var proposed = List<Link>()
   for yes in job.confirmed {
-    lesson = lesson_of(job.catalog, yes)
+    lesson = lessons.lesson_of(job.catalog, yes)
     for clip, wanted in job.catalog.expected {
       moved = lesson.pattern.apply(wanted.path)
       for at, found in job.catalog.found {
@@ -464,7 +465,7 @@ fn plain_links(job: Job) -> Map<Size, Link> {
     }
 
     fixed.all(taken => taken.pair.clip != pair.clip and taken.pair.file != pair.file)
-      and job.may_infer(pair, lesson_of(job.catalog, taught_by).tolerance)
+      and lessons.may_infer(job, pair, lessons.lesson_of(job.catalog, taught_by).tolerance)
       and (is_vouched_for or other_frames.shows_its_card(job.catalog, pair))
   })
 
@@ -498,7 +499,7 @@ test "through confirmations, searches and rejections, the links agree with a pla
       else => continue
     }
 
-    expect job.links() == plain_links(job)
+    expect links_of(job) == plain_links(job)
   }
 }
 
@@ -527,7 +528,7 @@ fn links_after_each_yes(fresh: Job) -> List<Map<Size, Link>> {
       if found.name != wanted.name or not fresh.allows(yes) { continue }
       var job = Job { ..fresh, confirmed: [yes] }
       job.searches[yes] = "/new"
-      outcomes.push(job.links())
+      outcomes.push(links_of(job))
     }
   }
 
@@ -547,7 +548,7 @@ test "a start names a card until a clip from another card has a name that starts
     (file("/o/B001/A001"), false),
     (on_card("B001", file("/o/A001/A001_c3")), false),
   ] {
-    expect job_of(listed + [other], files, [(0, 0)]).links().has(1) == is_named
+    expect links_of(job_of(listed + [other], files, [(0, 0)])).has(1) == is_named
   }
 }
 

@@ -1,8 +1,10 @@
 // Chooses the doubtful match whose confirmation would link the most other clips.
 import ./catalog { Catalog, Match }
 import ./doubts { Doubt }
+import ./job { Job }
+import ./lessons { Lesson }
 import ./link { Link }
-import ./linking { Job, Lead, Lesson }
+import ./linking { Lead }
 import ./paths
 import ./pattern { Pattern }
 import ./search { Search }
@@ -27,11 +29,11 @@ pub fn next_question(job: Job, links: Map<Size, Link>, skipped: Set<Text> = Set(
     }
 
     if skipped.has(job.catalog.clips[doubt.pair.clip].id) { continue }
-    teachers.get_or_insert(linking.lesson_of(job.catalog, doubt.pair), []).push(doubt)
+    teachers.get_or_insert(lessons.lesson_of(job.catalog, doubt.pair), []).push(doubt)
   }
 
   open = job.still_open()
-  current = Bids(job.proposals().map(link => link.pair))
+  current = Bids(linking.proposals_of(job).map(link => link.pair))
   (lessons, file_hashes) = (teachers.keys(), sieve.file_hashes(job.catalog))
 
   // Patterns from one shape share a sieve. A tie still goes to the lesson that came first.
@@ -42,7 +44,7 @@ pub fn next_question(job: Job, links: Map<Size, Link>, skipped: Set<Text> = Set(
     for at in group {
       lesson = lessons[at]
       promising.clips = shared_sieve.clips_for(lesson.pattern.to, file_hashes)
-      added = job.leads_by(lesson, promising).group_by(lead => lead.pair.file)
+      added = linking.leads_by(job, lesson, promising).group_by(lead => lead.pair.file)
       for doubt in teachers[lesson] {
         settles = count_settled(job.catalog, doubt.pair, current, added, links)
         if best is some(rival)
@@ -64,8 +66,8 @@ pub fn next_question(job: Job, links: Map<Size, Link>, skipped: Set<Text> = Set(
 fn best_offer(job: Job, question: Question, current: Bids, links: Map<Size, Link>) -> Offer? {
   asked = question.doubt.pair
   (clip, file) = (job.catalog.expected[asked.clip], job.catalog.found[asked.file])
-  (lesson, open) = (linking.lesson_of(job.catalog, asked), job.still_open())
-  by_pattern = job.leads_by(lesson, open)
+  (lesson, open) = (lessons.lesson_of(job.catalog, asked), job.still_open())
+  by_pattern = linking.leads_by(job, lesson, open)
 
   var best: Offer? = none, files_reached = 0
   for folder in paths.enclosing_folders(file.media.path) {
@@ -77,7 +79,7 @@ fn best_offer(job: Job, question: Question, current: Bids, links: Map<Size, Link
     if count == files_reached { continue }
     files_reached = count
 
-    by_search = job.matches_in(wider, lesson.tolerance, open)
+    by_search = linking.matches_in(job, wider, lesson.tolerance, open)
       .map(pair => Lead { pair, is_card_in_doubt: false })
     added = (by_search + copy by_pattern).group_by(lead => lead.pair.file)
     settles = count_settled(job.catalog, asked, current, added, links)
@@ -106,7 +108,7 @@ fn Bids.new(matches: [Match]) -> Bids {
 fn Bids.clips_for(self, file: Size) -> [Size] { @clips_by_file.get(file) else return [] }
 fn Bids.files_for(self, clip: Size) -> [Size] { @files_by_clip.get(clip) else return [] }
 
-// Foresees what `Job.links` would add. A yes can only decide a file that it bids for, or
+// Foresees what `linking.links_of` would add. A yes can only decide a file that it bids for, or
 // one that its clip stops contesting, since it changes no search's candidates, and no clip's being
 // in place. `added` has its leads, by their files.
 fn count_settled(

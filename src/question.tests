@@ -2,7 +2,7 @@ import ./samples { file, job_of }
 import ./shoot { as_is_or_respelled, Drawn, Labeled, Sorted, Take }
 
 fn ask(job: Job) -> Question {
-  next_question(job, job.links()) else panic("there's no question")
+  next_question(job, linking.links_of(job)) else panic("there's no question")
 }
 
 test "the largest group is asked about first, and then the next" {
@@ -14,7 +14,7 @@ test "the largest group is asked about first, and then the next" {
     job.confirmed.push(question.doubt.pair)
   }
 
-  expect next_question(job, job.links()) is none
+  expect next_question(job, linking.links_of(job)) is none
 }
 
 test "of two examples, it asks about the one that teaches more" {
@@ -28,7 +28,7 @@ test "an example that can't tell a scene from a take isn't said to settle the ot
   files = List.filled_by(3, at => file("/n/1-{at + 1}", (at + 1) * 1000))
   job = job_of(clips, files + [file("/n/2-2", 2000)])
   expect ask(job).doubt.pair == Match { clip: 1, file: 1 } and ask(job).settles == 2
-  expect next_question(job, job.links(), Set.of(["1", "2"]))?.settles == 0
+  expect next_question(job, linking.links_of(job), Set.of(["1", "2"]))?.settles == 0
 }
 
 test "renumbered copies whose tails were trimmed are asked about" {
@@ -44,7 +44,7 @@ test "of equally good questions, it asks about the clip that's listed first" {
 
 test "a skipped clip isn't asked about, but can still be settled" {
   job = job_of([file("/a/x"), file("/a/y", 200)], [file("/b/x"), file("/b/y", 200)])
-  question = next_question(job, job.links(), Set.of(["0"]))
+  question = next_question(job, linking.links_of(job), Set.of(["0"]))
   expect question?.doubt.pair.clip == 1 and question?.settles == 1
 }
 
@@ -68,7 +68,7 @@ test "an outer folder isn't offered if its second copies would leave clips in do
 
 test "no search is offered with a file that doesn't bear its clip's name" {
   job = job_of([file("/a/x"), file("/a/y", 200)], [file("/cut/dawn"), file("/cut/sc7/y", 200)])
-  question = next_question(job, job.links(), Set.of(["1"]))
+  question = next_question(job, linking.links_of(job), Set.of(["1"]))
   expect question?.doubt.pair.clip == 0 and question?.search is none
 }
 
@@ -77,8 +77,8 @@ fn settled_by_trying(job: Job, pair: Match, folder: Str? = none) -> Size {
   var tried = copy job
   tried.confirmed.push(pair)
   if folder is some(given) { tried.searches[pair] = given }
-  before = job.links()
-  tried.links().count((clip, _) => clip != pair.clip and not before.has(clip))
+  before = linking.links_of(job)
+  linking.links_of(tried).count((clip, _) => clip != pair.clip and not before.has(clip))
 }
 
 // Searches each folder for real, from the outermost.
@@ -104,10 +104,10 @@ fn offer_by_trying(job: Job, pair: Match) -> Offer? {
 // `takes_offer` says which of the answers carry the search that's offered.
 fn check_questions(take job: Job, says_yes: [Bool; 6], takes_offer: [Bool; 6] = [false; 6]) {
   for turn, is_yes in says_yes {
-    most = doubts.doubtful_matches(job, job.links())
+    most = doubts.doubtful_matches(job, linking.links_of(job))
       .map(doubt => settled_by_trying(job, doubt.pair))
       .max()
-    question = next_question(job, job.links())
+    question = next_question(job, linking.links_of(job))
     expect question?.settles == most
     pair = question?.doubt.pair else return
     expect settled_by_trying(job, pair) == most

@@ -2,8 +2,8 @@
 import csv { Csv }
 import ./catalog { Catalog, Match }
 import ./footage { Clip }
+import ./lessons
 import ./link { Link }
-import ./linking
 
 pub type Status = in_place | confirmed | inferred | unlinked
 
@@ -75,12 +75,12 @@ pub fn relinking_table(
         :confirmed => {
           row.status = :confirmed
           row.confirmation = answer_ids[link.pair]
-          row.pattern = linking.lesson_of(catalog, link.pair).pattern.describe()
+          row.pattern = lessons.lesson_of(catalog, link.pair).pattern.describe()
         }
         :by_pattern(yes) => {
           row.status = :inferred
           row.confirmation = answer_ids[yes]
-          row.pattern = linking.lesson_of(catalog, yes).pattern.describe()
+          row.pattern = lessons.lesson_of(catalog, yes).pattern.describe()
         }
         :by_search(yes) => {
           row.status = :inferred

@@ -7,6 +7,7 @@ import server/verbs { Verbs }
 import ./access
 import ./catalog { Match }
 import ./footage { Clip, Media }
+import ./linking
 import ./question { Offer }
 import ./report { Gap, Row }
 import ./state { database, State }
@@ -30,7 +31,7 @@ Progress is Json { writes_null = true }
 fn ask(caller: SignedIn<Text>, request: Request, project: Str, skipped: Skipped) -> Progress {
   database.read(request, state => {
     job = access.viewer_for(state, caller, project).job(state)
-    links = job.links()
+    links = linking.links_of(job)
     view = question.next_question(job, links, Set.of(skipped.skip)).map(next => QuestionView {
       clip: job.catalog.clips[next.doubt.pair.clip],
       file: job.catalog.found[next.doubt.pair.file].media,
@@ -52,7 +53,7 @@ fn table_rows(state: State, caller: SignedIn<Text>, project: Str) -> List<Row> {
   }
 
   job = viewer.job(state)
-  report.relinking_table(job.catalog, job.links(), answer_ids, job.searches)
+  report.relinking_table(job.catalog, linking.links_of(job), answer_ids, job.searches)
 }
 
 data Table is Json { linked: Int, unlinked: Int, clips: List<Row> }
@@ -84,7 +85,7 @@ data MissingScenes is Json { scenes: List<MissingScene> }
 fn show_missing_scenes(caller: SignedIn<Text>, request: Request, project: Str) -> MissingScenes {
   database.read(request, state => {
     job = access.viewer_for(state, caller, project).job(state)
-    by_scene = report.gaps_by_scene(job.catalog.clips, job.links())
+    by_scene = report.gaps_by_scene(job.catalog.clips, linking.links_of(job))
     MissingScenes { scenes: by_scene.map((scene, gaps) => MissingScene { scene, gaps }) }
   })
 }

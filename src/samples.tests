@@ -1,7 +1,7 @@
 // Short ways to write footage in tests.
 import ./catalog { Catalog, Match }
 import ./footage { Clip, Frame, Length, Media, Use }
-import ./linking { Job }
+import ./job { Job }
 
 pub fn file(path: Str, start_frame: Frame = 0, length: Length = 100) -> Media {
   Media { path, start_frame, length }

@@ -5,7 +5,7 @@
 // - `flown` takes Flights, whose names all have one start.
 import ./catalog { Match }
 import ./footage { Media }
-import ./linking { Job }
+import ./job { Job }
 import ./samples { file, job_of, on_card }
 
 // There are few choices of each kind, so that names, frames and patterns often collide.
