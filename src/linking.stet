@@ -1,6 +1,8 @@
 // Works out the links from the lists and the editor's answers. Links are never stored, so none can
 // outlive the confirmation that it came from.
-import ./catalog { Catalog, Match }
+import ./by_pattern { Lead }
+import ./by_search
+import ./catalog { Match }
 import ./job { Job, Open }
 import ./lessons { Lesson, Tolerance }
 import ./link { Link }
@@ -8,190 +10,20 @@ import ./other_cards
 import ./other_frames
 import ./search { Search }
 
-// Whether this lesson, with no help from another, leads to this match.
-pub spec fn leads_to(catalog: Catalog, lesson: Lesson, pair: Match) -> Bool {
-  opaque
-  clip = catalog.expected.get(pair.clip) else return false
-  file = catalog.found.get(pair.file) else return false
-  lesson.pattern.apply(clip.path) == file.path
-    and lessons.accounts_for(catalog, lesson.tolerance, pair)
-}
-
-fn search_of(job: Job, confirmation: Match) -> Search? {
-  folder = try job.searches.get(confirmation)
-  Search(folder, job.catalog.expected[confirmation.clip], job.catalog.found[confirmation.file])
-}
-
-// Whether this confirmation's search, with no help from another, leads to this match.
-spec fn is_searched_for(job: Job, yes: Match, tolerance: Tolerance, pair: Match) -> Bool {
-  opaque
-  search_of(job, yes) returns _
-    and search_of(job, yes) is some(search)
-    and search.singles_out(job.catalog, job.rejected, pair)
-    and other_frames.shows_its_card_spec(job.catalog, pair)
-    and lessons.accounts_for(job.catalog, tolerance, pair)
-}
-
 // Whether the link's confirmation, which teaches this lesson, leads to it with no help from
 // another.
 pub spec fn follows(job: Job, lesson: Lesson, link: Link) -> Bool {
   match link.basis {
     :in_place | :confirmed => false
-    :by_pattern(_) => leads_to(job.catalog, lesson, link.pair)
-    :by_search(yes) => is_searched_for(job, yes, lesson.tolerance, link.pair)
+    :by_pattern(_) => by_pattern.explains(job.catalog, lesson, link.pair)
+    :by_search(yes) => by_search.explains(job, yes, lesson.tolerance, link.pair)
   }
 }
 
-// The lesson's pattern gives this match, and nothing rules it out.
-spec fn suggests(job: Job, lesson: Lesson, pair: Match) -> Bool {
+// The confirmation puts this match forward, by its pattern or by its search.
+pub spec fn proposes(job: Job, confirmation: Match, pair: Match) -> Bool {
   opaque
-  clip = job.catalog.expected.get(pair.clip) else return false
-  file = job.catalog.found.get(pair.file) else return false
-  lesson.pattern.apply(clip.path) == file.path
-    and lessons.may_infer(job, pair, lesson.tolerance) returns _
-    and lessons.may_infer(job, pair, lesson.tolerance)
-}
-
-// The matches that a lesson leads to, leaving out any that isn't safe on its own.
-fn matches_by(job: Job, lesson: Lesson, among: Open) -> List<Match> {
-  claim every pair in result {
-    lessons.is_safe_to_infer(job, pair) and not among.taken_files.has(pair.file)
-  }
-
-  claim every pair in result { leads_to(job.catalog, lesson, pair) }
-  claim every pair in result { among.clips.has(pair.clip) and suggests(job, lesson, pair) }
-  claim every pair: Match {
-    if among.clips.has(pair.clip) and suggests(job, lesson, pair) {
-      result.has(pair) or among.taken_files.has(pair.file)
-    }
-  }
-
-  var matches = List<Match>()
-  for at, clip in among.clips {
-    invariant every pair: Match {
-      if among.clips[..at].has(pair.clip) and suggests(job, lesson, pair) {
-        matches.has(pair) or among.taken_files.has(pair.file)
-      }
-    }
-
-    path = lesson.pattern.apply(job.catalog.expected[clip].path) else continue
-    files = job.catalog.files_at(path)
-    spec earlier = matches
-    for done, file in files {
-      invariant every pair in earlier { matches.has(pair) }
-      invariant every pair: Match {
-        if pair.clip == clip and files[..done].has(pair.file) and suggests(job, lesson, pair) {
-          matches.has(pair) or among.taken_files.has(pair.file)
-        }
-      }
-
-      pair = Match { clip, file }
-      if not among.taken_files.has(file) and lessons.may_infer(job, pair, lesson.tolerance) {
-        matches.push(pair)
-      }
-    }
-  }
-
-  matches
-}
-
-// The search gives this match, and nothing rules it out.
-spec fn turns_up(job: Job, search: Search, tolerance: Tolerance, pair: Match) -> Bool {
-  opaque
-  search.singles_out(job.catalog, job.rejected, pair)
-    and lessons.may_infer(job, pair, tolerance) returns _
-    and lessons.may_infer(job, pair, tolerance)
-    and lessons.is_beyond_doubt(job.catalog, pair)
-}
-
-// The matches that a search leads to, leaving out any that isn't safe on its own. A scene's folder
-// mixes cards, so no yes can vouch for a file whose card is in doubt.
-pub fn matches_in(job: Job, search: Search, tolerance: Tolerance, among: Open) -> List<Match> {
-  claim every pair in result {
-    lessons.is_safe_to_infer(job, pair)
-      and search.singles_out(job.catalog, job.rejected, pair)
-      and lessons.accounts_for(job.catalog, tolerance, pair)
-      and other_frames.shows_its_card_spec(job.catalog, pair)
-  }
-
-  claim every pair: Match {
-    result.has(pair)
-      == (among.clips.has(pair.clip)
-        and not among.taken_files.has(pair.file)
-        and turns_up(job, search, tolerance, pair))
-  }
-
-  search.matches(job.catalog, job.rejected, among.clips).filter(
-    pair => not among.taken_files.has(pair.file)
-      and lessons.may_infer(job, pair, tolerance)
-      and other_frames.shows_its_card(job.catalog, pair)
-  )
-}
-
-// The confirmation leaves no doubt about this match's card.
-spec fn vouches_for(catalog: Catalog, confirmation: Match, pair: Match) -> Bool {
-  opaque
-  catalog.are_from_one_card_spec(pair.clip, confirmation.clip)
-    or lessons.is_beyond_doubt(catalog, pair)
-}
-
-// A match that a lesson leads to. If its card is in doubt, the lesson has to come from a yes to a
-// clip from that same card. That's no part of a Lesson, so that each is tried once for all cards.
-pub data Lead { pair: Match, is_card_in_doubt: Bool }
-
-fn Lead.new(catalog: Catalog, pair: Match) -> Lead {
-  Lead { pair, is_card_in_doubt: not other_frames.shows_its_card(catalog, pair) }
-}
-
-// Takes a confirmation that teaches the lead's lesson.
-pub fn Lead.follows_from(self, catalog: Catalog, confirmation: Match) -> Bool {
-  not @is_card_in_doubt or catalog.are_from_one_card(@pair.clip, confirmation.clip)
-}
-
-spec fn is_lead_of(job: Job, lesson: Lesson, lead: Lead) -> Bool {
-  lessons.is_safe_to_infer(job, lead.pair)
-    and leads_to(job.catalog, lesson, lead.pair)
-    and suggests(job, lesson, lead.pair)
-    and lead.is_card_in_doubt != lessons.is_beyond_doubt(job.catalog, lead.pair)
-    and (lead.is_card_in_doubt or other_frames.shows_its_card_spec(job.catalog, lead.pair))
-}
-
-pub fn leads_by(job: Job, lesson: Lesson, among: Open) -> List<Lead> {
-  claim every lead in result {
-    is_lead_of(job, lesson, lead)
-      and among.clips.has(lead.pair.clip)
-      and not among.taken_files.has(lead.pair.file)
-  }
-
-  claim every pair: Match {
-    if among.clips.has(pair.clip) and suggests(job, lesson, pair) {
-      among.taken_files.has(pair.file) or any lead in result { lead.pair == pair }
-    }
-  }
-
-  matches_by(job, lesson, among).map(pair => Lead(job.catalog, pair))
-}
-
-spec fn teaches_by_pattern(job: Job, confirmation: Match, pair: Match) -> Bool {
-  opaque
-  job.is_open(pair)
-    and vouches_for(job.catalog, confirmation, pair)
-    and lessons.lesson_of(job.catalog, confirmation) returns _
-    and suggests(job, lessons.lesson_of(job.catalog, confirmation), pair)
-}
-
-spec fn teaches_by_search(job: Job, confirmation: Match, pair: Match) -> Bool {
-  opaque
-  job.is_open(pair)
-    and lessons.lesson_of(job.catalog, confirmation) returns _
-    and search_of(job, confirmation) returns _
-    and search_of(job, confirmation) is some(search)
-    and turns_up(job, search, lessons.lesson_of(job.catalog, confirmation).tolerance, pair)
-}
-
-spec fn teaches(job: Job, confirmation: Match, pair: Match) -> Bool {
-  opaque
-  teaches_by_pattern(job, confirmation, pair) or teaches_by_search(job, confirmation, pair)
+  by_pattern.proposes(job, confirmation, pair) or by_search.proposes(job, confirmation, pair)
 }
 
 // The match is there, and all that's ahead of it comes from these confirmations too.
@@ -221,12 +53,14 @@ pub fn proposals_of(job: Job) -> List<Link> {
       and (if other_frames.adds_no_frame(job.catalog, yes) {
         other_frames.adds_no_frame(job.catalog, link.pair)
       })
-      and teaches(job, yes, link.pair)
+      and proposes(job, yes, link.pair)
   }
 
   claim every age, confirmation in job.confirmed {
     every pair: Match {
-      if teaches(job, confirmation, pair) { is_proposed_by(result, pair, job.confirmed[..age + 1]) }
+      if proposes(job, confirmation, pair) {
+        is_proposed_by(result, pair, job.confirmed[..age + 1])
+      }
     }
   }
 
@@ -243,7 +77,7 @@ pub fn proposals_of(job: Job) -> List<Link> {
 
     invariant every age in 0..done {
       every pair: Match {
-        if teaches(job, job.confirmed[age], pair) {
+        if proposes(job, job.confirmed[age], pair) {
           is_proposed_by(proposals, pair, job.confirmed[..age + 1])
         }
       }
@@ -254,7 +88,7 @@ pub fn proposals_of(job: Job) -> List<Link> {
     prove every link in added { link.inferred_from() == yes and is_well_founded(job, link) }
     proposals.append(added)
     prove every pair: Match {
-      if teaches(job, yes, pair) {
+      if proposes(job, yes, pair) {
         any link in proposals { link.pair == pair }
       }
     }
@@ -270,7 +104,7 @@ spec fn is_well_founded(job: Job, link: Link) -> Bool {
   yes = link.inferred_from() else return false
   lessons.is_safe_to_infer(job, pair)
     and job.is_open(pair)
-    and teaches(job, yes, pair)
+    and proposes(job, yes, pair)
     and lessons.lesson_of(job.catalog, yes) returns _
     and follows(job, lessons.lesson_of(job.catalog, yes), link)
     and other_cards.joins_no_new_cards(job.catalog, pair, yes)
@@ -287,14 +121,16 @@ type Waiting = Map<Lesson, List<Lead>>
 spec fn has_only_leads(job: Job, waiting: Waiting) -> Bool {
   opaque
   every known, leads in waiting {
-    every lead in leads { is_lead_of(job, known, lead) and job.is_open(lead.pair) }
+    every lead in leads {
+      by_pattern.is_lead_of(job, known, lead) and job.is_open(lead.pair)
+    }
   }
 }
 
 spec fn was_released(job: Job, waiting: Waiting, pair: Match) -> Bool {
   opaque
   job.is_open(pair) and any known, leads in waiting {
-    suggests(job, known, pair) and every lead in leads { lead.pair != pair }
+    by_pattern.accepts(job, known, pair) and every lead in leads { lead.pair != pair }
   }
 }
 
@@ -304,13 +140,13 @@ fn added_by_pattern(job: Job, yes: Match, among: Open, edit waiting: Waiting) ->
   claim has_only_leads(job, waiting)
   claim every link in result { link.inferred_from() == yes and is_well_founded(job, link) }
   claim every pair: Match {
-    if teaches_by_pattern(job, yes, pair) or was_released(job, waiting, pair) {
+    if by_pattern.proposes(job, yes, pair) or was_released(job, waiting, pair) {
       was_released(job, old waiting, pair) or any link in result { link.pair == pair }
     }
   }
 
   lesson = lessons.lesson_of(job.catalog, yes)
-  if not waiting.has(lesson) { waiting[lesson] = leads_by(job, lesson, among) }
+  if not waiting.has(lesson) { waiting[lesson] = by_pattern.leads_of(job, lesson, among) }
   prove has_only_leads(job, waiting)
   prove every pair: Match {
     if was_released(job, waiting, pair) { was_released(job, old waiting, pair) }
@@ -318,15 +154,15 @@ fn added_by_pattern(job: Job, yes: Match, among: Open, edit waiting: Waiting) ->
 
   spec tried = waiting
   matches = release(job, edit waiting[lesson], yes)
-  prove every pair in matches { leads_to(job.catalog, lesson, pair) }
+  prove every pair in matches { by_pattern.explains(job.catalog, lesson, pair) }
   prove every pair in matches { other_cards.joins_no_new_cards(job.catalog, pair, yes) }
-  prove every pair in matches { job.is_open(pair) and teaches_by_pattern(job, yes, pair) }
+  prove every pair in matches { job.is_open(pair) and by_pattern.proposes(job, yes, pair) }
   prove every pair: Match {
     if was_released(job, waiting, pair) { was_released(job, tried, pair) or matches.has(pair) }
   }
 
   prove every pair: Match {
-    if teaches_by_pattern(job, yes, pair) { was_released(job, tried, pair) or matches.has(pair) }
+    if by_pattern.proposes(job, yes, pair) { was_released(job, tried, pair) or matches.has(pair) }
   }
 
   matches.map(pair => Link { pair, basis: :by_pattern(yes) })
@@ -338,7 +174,7 @@ type Searched = Set<(Search, Tolerance)>
 spec fn was_turned_up(job: Job, searched: Searched, pair: Match) -> Bool {
   opaque
   job.is_open(pair)
-    and any (search, tolerance) in searched { turns_up(job, search, tolerance, pair) }
+    and any (search, tolerance) in searched { by_search.accepts(job, search, tolerance, pair) }
 }
 
 // What a confirmation's search adds to the older ones' proposals.
@@ -346,17 +182,17 @@ fn added_by_search(job: Job, yes: Match, among: Open, edit searched: Searched) -
   proved require job.leaves_open(among)
   claim every link in result { link.inferred_from() == yes and is_well_founded(job, link) }
   claim every pair: Match {
-    if teaches_by_search(job, yes, pair) or was_turned_up(job, searched, pair) {
+    if by_search.proposes(job, yes, pair) or was_turned_up(job, searched, pair) {
       was_turned_up(job, old searched, pair) or any link in result { link.pair == pair }
     }
   }
 
-  search = search_of(job, yes) else return []
+  search = by_search.search_of(job, yes) else return []
   tolerance = lessons.lesson_of(job.catalog, yes).tolerance
   if not searched.add((search, tolerance)) { return [] }
-  matches = matches_in(job, search, tolerance, among)
+  matches = by_search.accepted_matches(job, search, tolerance, among)
   prove every pair in matches { other_cards.joins_no_new_cards(job.catalog, pair, yes) }
-  prove every pair in matches { job.is_open(pair) and teaches_by_search(job, yes, pair) }
+  prove every pair in matches { job.is_open(pair) and by_search.proposes(job, yes, pair) }
   matches.map(pair => Link { pair, basis: :by_search(yes) })
 }
 
@@ -420,7 +256,7 @@ fn contested_files(proposals: [Link]) -> Set<Size> {
 spec fn is_uncontested(job: Job, pair: Match) -> Bool {
   every confirmation in job.confirmed {
     every other: Match {
-      if other.file == pair.file and teaches(job, confirmation, other) { other == pair }
+      if other.file == pair.file and proposes(job, confirmation, other) { other == pair }
     }
   }
 }
@@ -491,7 +327,7 @@ pub fn links_of(job: Job) -> Map<Size, Link> {
   // old.
   claim every age, confirmation in job.confirmed {
     every pair: Match {
-      if teaches(job, confirmation, pair) and is_uncontested(job, pair) {
+      if proposes(job, confirmation, pair) and is_uncontested(job, pair) {
         result.get(pair.clip) is some(link) and link.is_from(job.confirmed[..age + 1])
       }
     }

@@ -1,10 +1,12 @@
 // Chooses the doubtful match whose confirmation would link the most other clips.
+import ./by_pattern { Lead }
+import ./by_search
 import ./catalog { Catalog, Match }
 import ./doubts { Doubt }
 import ./job { Job }
 import ./lessons { Lesson }
 import ./link { Link }
-import ./linking { Lead }
+import ./linking
 import ./paths
 import ./pattern { Pattern }
 import ./search { Search }
@@ -44,7 +46,7 @@ pub fn next_question(job: Job, links: Map<Size, Link>, skipped: Set<Text> = Set(
     for at in group {
       lesson = lessons[at]
       promising.clips = shared_sieve.clips_for(lesson.pattern.to, file_hashes)
-      added = linking.leads_by(job, lesson, promising).group_by(lead => lead.pair.file)
+      added = by_pattern.leads_of(job, lesson, promising).group_by(lead => lead.pair.file)
       for doubt in teachers[lesson] {
         settles = count_settled(job.catalog, doubt.pair, current, added, links)
         if best is some(rival)
@@ -67,7 +69,7 @@ fn best_offer(job: Job, question: Question, current: Bids, links: Map<Size, Link
   asked = question.doubt.pair
   (clip, file) = (job.catalog.expected[asked.clip], job.catalog.found[asked.file])
   (lesson, open) = (lessons.lesson_of(job.catalog, asked), job.still_open())
-  by_pattern = linking.leads_by(job, lesson, open)
+  pattern_leads = by_pattern.leads_of(job, lesson, open)
 
   var best: Offer? = none, files_reached = 0
   for folder in paths.enclosing_folders(file.media.path) {
@@ -79,9 +81,9 @@ fn best_offer(job: Job, question: Question, current: Bids, links: Map<Size, Link
     if count == files_reached { continue }
     files_reached = count
 
-    by_search = linking.matches_in(job, wider, lesson.tolerance, open)
+    search_leads = by_search.accepted_matches(job, wider, lesson.tolerance, open)
       .map(pair => Lead { pair, is_card_in_doubt: false })
-    added = (by_search + copy by_pattern).group_by(lead => lead.pair.file)
+    added = (search_leads + copy pattern_leads).group_by(lead => lead.pair.file)
     settles = count_settled(job.catalog, asked, current, added, links)
     if settles > (best?.settles else question.settles) { best = Offer { folder, settles } }
   }
