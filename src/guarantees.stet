@@ -16,6 +16,7 @@ import ./names
 import ./namesakes
 import ./other_frames
 import ./paths
+import ./proposing
 import ./search { Search }
 import ./source { Source }
 import ./tags
@@ -88,7 +89,7 @@ pub proof fn every_link_is_in_place_or_follows_from_an_answer(lists: Lists, answ
           :in_place => job.is_in_place(link.pair)
           :confirmed => lists.says(answers, :confirm, link.pair)
           :by_pattern(yes) | :by_search(yes) => lists.says(answers, :confirm, yes)
-            and linking.follows(job, lessons.lesson_of(job.catalog, yes), link)
+            and proposing.follows(job, lessons.lesson_of(job.catalog, yes), link)
         }
       }
     }

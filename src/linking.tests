@@ -1,6 +1,7 @@
 import sim
 import ./footage { Media }
 import ./samples { file, job_of, on_card }
+import ./search
 import ./shoot { Drawn, Flight, Layout, Move, Sorted, Take }
 
 // Each clip's file, or "" if it has none.

@@ -6,9 +6,9 @@ import ./doubts { Doubt }
 import ./job { Job }
 import ./lessons { Lesson }
 import ./link { Link }
-import ./linking
 import ./paths
 import ./pattern { Pattern }
+import ./proposing
 import ./search { Search }
 import ./sieve { Sieve }
 
@@ -35,7 +35,7 @@ pub fn next_question(job: Job, links: Map<Size, Link>, skipped: Set<Text> = Set(
   }
 
   open = job.still_open()
-  current = Bids(linking.proposals_of(job).map(link => link.pair))
+  current = Bids(proposing.proposals_of(job).map(link => link.pair))
   (lessons, file_hashes) = (teachers.keys(), sieve.file_hashes(job.catalog))
 
   // Patterns from one shape share a sieve. A tie still goes to the lesson that came first.

@@ -1,3 +1,4 @@
+import ./linking
 import ./samples { file, job_of }
 import ./shoot { as_is_or_respelled, Drawn, Labeled, Sorted, Take }
 
