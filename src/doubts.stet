@@ -13,9 +13,8 @@ const files_per_clip = 3
 // Every clip is compared with every file, so only this many words at the end of a path count.
 const words_compared = 16
 
-// `clues` counts one each for the same frames, a name that's part of the other, and the clip's card
-// in the file's path.
-pub data Likeness { clues: Int, has_origin: Bool, shared_words: Int, has_same_frames: Bool }
+// `clues` counts one each for the same frames, a like name, and the clip's card.
+pub data Likeness { clues: Int, has_card: Bool, shared_words: Int, has_same_frames: Bool }
 pub Likeness is Ordered
 
 pub data Doubt { pair: Match, likeness: Likeness }
@@ -24,15 +23,16 @@ pub data Doubt { pair: Match, likeness: Likeness }
 // is usually enough to show that another set lacks it.
 data WordSet { numbers: List<Int>, bits: u64 }
 
-// The words of a name, of its card and of its whole path.
-data Words { name: WordSet, origin: WordSet, path: WordSet }
+// `path` has the words of both its folders and its name.
+data Words { name: WordSet, folders: WordSet, path: WordSet, card_name: WordSet }
 
-fn words_of(source: Source, edit vocabulary: Map<Text, Int>) -> Words {
-  stem = source.path[..paths.name_span(source.path).end]
+fn Words.new(source: Source, edit vocabulary: Map<Text, Int>) -> Words {
+  name = paths.name_span(source.path)
   Words {
     name: numbered(source.name, edit vocabulary),
-    origin: numbered(cards.name_of(source) else "", edit vocabulary),
-    path: numbered(stem, edit vocabulary),
+    folders: numbered(source.path[..name.start], edit vocabulary),
+    path: numbered(source.path[..name.end], edit vocabulary),
+    card_name: numbered(cards.name_of(source) else "", edit vocabulary),
   }
 }
 
@@ -66,12 +66,38 @@ fn is_part_of(part: WordSet, whole: WordSet) -> Bool {
     and count_shared(part, whole) == part.numbers.size
 }
 
-fn names_match(a: Words, b: Words) -> Bool {
+// Whether all the words of either name are among the other's, in any order. This isn't
+// `names.bears`, which decides what a search links and so wants the clip's name whole. Here a name
+// only prompts a question, and sets of words are quick enough to try every clip with every file.
+// They also end words differently: to `paths.words` an en dash is a letter, so C0001–good bears the
+// name C0001, but isn't like it.
+fn have_like_names(a: Words, b: Words) -> Bool {
   is_part_of(a.name, b.name) or is_part_of(b.name, a.name)
 }
 
+// The part of a file's path in which a card's name is a clue.
+type Scope = whole_path | folders
+
+// A clip that has no link.
+data LostClip { at: Size, media: read Media, words: Words, has_timecode: Bool, card_scope: Scope }
+
+fn LostClip.new(catalog: Catalog, at: Size, edit vocabulary: Map<Text, Int>) -> LostClip {
+  source = catalog.expected[at]
+
+  // A file called DJI_0001 needn't be from the card DJI, if another card's names start that way.
+  is_anothers_start =
+    cards.name_of(source) is some(card) and catalog.starts.is_anothers(card, source)
+  LostClip {
+    at,
+    media: source.media,
+    words: Words(source, edit vocabulary),
+    has_timecode: catalog.has_timecode(source),
+    card_scope: if is_anothers_start { :folders } else { :whole_path },
+  }
+}
+
 // A file that has no link. `names_a_card` is whether it lies under the card of any listed clip.
-data FreeFile { at: Size, words: Words, folders: WordSet, names_a_card: Bool }
+data FreeFile { at: Size, media: read Media, words: Words, names_a_card: Bool }
 
 fn FreeFile.new(catalog: Catalog, at: Size, edit vocabulary: Map<Text, Int>) -> FreeFile {
   source = catalog.found[at]
@@ -81,41 +107,39 @@ fn FreeFile.new(catalog: Catalog, at: Size, edit vocabulary: Map<Text, Int>) -> 
     and catalog.starts.can_name_a_card(card)
   FreeFile {
     at,
-    words: words_of(source, edit vocabulary),
-    folders: numbered(source.path[..paths.name_span(source.path).start], edit vocabulary),
+    media: source.media,
+    words: Words(source, edit vocabulary),
     names_a_card: is_under_one or starts_with_one,
   }
 }
 
-// Returns none if nothing suggests that the file is this clip's. `name_counts` is whether the
-// clip's card means anything in a name.
-fn likeness_of(
-  clip: Media,
-  has_timecode: Bool,
-  name_counts: Bool,
-  words: Words,
-  media: Media,
-  file: FreeFile,
-) -> Likeness? {
-  has_same_frames = media.has_same_frames(clip)
-  looks_trimmed =
-    media.is_cut_from(clip) or (has_timecode and media.start_frame == clip.start_frame)
-  has_name = names_match(words, file.words)
+fn FreeFile.has_card_of(self, clip: LostClip) -> Bool {
+  in_scope = match clip.card_scope {
+    :whole_path => @words.path
+    :folders => @words.folders
+  }
+
+  is_part_of(clip.words.card_name, in_scope) or is_part_of(clip.words.card_name, @words.card_name)
+}
+
+// Returns none if nothing suggests that the file is this clip's.
+fn likeness_of(clip: LostClip, file: FreeFile) -> Likeness? {
+  has_same_frames = file.media.has_same_frames(clip.media)
+  looks_trimmed = file.media.is_cut_from(clip.media)
+    or (clip.has_timecode and file.media.start_frame == clip.media.start_frame)
+  has_name = have_like_names(clip.words, file.words)
   if not (has_same_frames or looks_trimmed or has_name) { return none }
 
   // Another card's file needs a strong likeness, or a lost clip would lead to endless questions.
-  place = if name_counts { file.words.path } else { file.folders }
-  has_origin = is_part_of(words.origin, place) or is_part_of(words.origin, file.words.origin)
-  if file.names_a_card
-      and not has_origin
-      and not (has_same_frames or (looks_trimmed and has_name)) {
+  has_card = file.has_card_of(clip)
+  if file.names_a_card and not has_card and not (has_same_frames or (looks_trimmed and has_name)) {
     return none
   }
 
   Likeness {
-    clues: [has_same_frames, has_name, has_origin].count(is_there => is_there),
-    has_origin,
-    shared_words: count_shared(words.path, file.words.path),
+    clues: [has_same_frames, has_name, has_card].count(is_there => is_there),
+    has_card,
+    shared_words: count_shared(clip.words.path, file.words.path),
     has_same_frames,
   }
 }
@@ -142,9 +166,9 @@ pub fn doubtful_matches(job: Job, links: Map<Size, Link>) -> List<Doubt> {
   }
 
   var doubts = List<Doubt>()
-  for clip, source in job.catalog.expected {
+  for clip in 0..job.catalog.expected.size {
     if not links.has(clip) {
-      doubts.append(likeliest(job, clip, words_of(source, edit vocabulary), free_files))
+      doubts.append(likeliest(job, LostClip(job.catalog, clip, edit vocabulary), free_files))
     }
   }
 
@@ -159,35 +183,28 @@ fn files_of(links: Map<Size, Link>) -> Set<Size> {
   files
 }
 
-fn likeliest(job: Job, clip: Size, words: Words, free_files: [FreeFile]) -> List<Doubt> {
+fn likeliest(job: Job, clip: LostClip, free_files: [FreeFile]) -> List<Doubt> {
   claim every doubt in result {
     job.catalog.is_possible_spec(doubt.pair)
       and not job.rejected.has(doubt.pair)
-      and doubt.pair.clip == clip
+      and doubt.pair.clip == clip.at
       and any file in free_files { file.at == doubt.pair.file }
   }
 
-  wanted = job.catalog.clips[clip].media
-  source = job.catalog.expected[clip]
-  has_timecode = job.catalog.has_timecode(source)
-  name_counts =
-    not (cards.name_of(source) is some(card) and job.catalog.starts.is_anothers(card, source))
-
   // Another take may promise to settle more than the clip's exact copy, so it mustn't compete.
   has_exact_copy = free_files.any(
-    file => job.catalog.found[file.at].media.has_same_frames(wanted)
-      and names_match(words, file.words)
-      and job.allows(Match { clip, file: file.at })
+    file => file.media.has_same_frames(clip.media)
+      and have_like_names(clip.words, file.words)
+      and job.allows(Match { clip: clip.at, file: file.at })
   )
 
   var best = List<Doubt>()
   for file in free_files {
-    media = job.catalog.found[file.at].media
-    if not media.overlaps(wanted) { continue }
-    if has_exact_copy and not media.has_same_frames(wanted) { continue }
-    likeness = likeness_of(wanted, has_timecode, name_counts, words, media, file) else continue
+    if not file.media.overlaps(clip.media) { continue }
+    if has_exact_copy and not file.media.has_same_frames(clip.media) { continue }
+    likeness = likeness_of(clip, file) else continue
     rank = best.count(doubt => doubt.likeness >= likeness)
-    pair = Match { clip, file: file.at }
+    pair = Match { clip: clip.at, file: file.at }
     if rank < files_per_clip and job.allows(pair) {
       best.insert(rank, Doubt { pair, likeness })
       best.truncate(files_per_clip)

@@ -1,5 +1,5 @@
 // Finds a clip's name inside a file's, as c0002 is inside sc9_t5_c0002. Names are normalized, and
-// have no extension.
+// have no extension. This is a search's rule. Questions go by `doubts.have_like_names`.
 import unicode
 
 // An accent is part of its letter, but the mark that follows an emoji isn't.
