@@ -16,8 +16,13 @@ data Run { was: Size, now: Size, size: Size }
 // Something in the old path that the new one is built from.
 data Carried { slot: Slot, was: Span, now: Span, renumbering: Renumbering? = none }
 
-// Places in the old name that have equal numbers, where the example doesn't show which is which.
-type Mixup = List<Span>
+// Something in the old path that varies from clip to clip. A number may have to equal an earlier
+// one.
+data Varying { span: Span, slot: Slot, equal_to: Span? = none }
+
+// A pattern, as spans of the example's paths. All that's carried varies. So do `numbers`, whether
+// or not they're carried.
+type Draft { carried: List<Carried>, numbers: List<Varying> }
 
 // Both paths are normalized. The pattern always turns `was` into `now`.
 pub fn learn(was: Str, now: Str) -> Pattern {
@@ -26,35 +31,13 @@ pub fn learn(was: Str, now: Str) -> Pattern {
     now: Side { path: now, tokens: paths.tokens(now) },
   }
 
-  (old_name, new_name) = (paths.name_span(was), paths.name_span(now))
-  var runs = example.runs_in(new_name, Span { start: 0, end: 0 })
+  var runs = example.runs_in(paths.name_span(now), Span { start: 0, end: 0 })
   subfolders = example.kept_subfolders(runs)
   runs.append(example.runs_in(Span { start: 0, end: subfolders.now.start }, subfolders.was))
-  mixups = example.mixups(runs)
-  if example.renumbered(runs) is some(run) { runs.push(run) }
 
-  var carried = example.carried_by(runs)
-  carried.push(subfolders)
-  if was[old_name.end..] == now[new_name.end..] {
-    carried.push(Carried {
-      slot: :extension,
-      was: Span { start: old_name.end, end: was.size },
-      now: Span { start: new_name.end, end: now.size },
-    })
-  }
-
-  // If the new path has too few numbers for a mixup's places, one was dropped and so is fixed. The
-  // others have to equal it, so they're fixed too.
-  var equal = List<Mixup>()
-  for places in mixups {
-    if carried.count(item => places.has(item.was)) < places.size {
-      carried.retain(item => not places.has(item.was))
-    } else {
-      equal.push(places)
-    }
-  }
-
-  pattern_of(was, now, carried, example.ignored_numbers(carried), equal)
+  var draft = example.draft(runs, subfolders)
+  for places in example.ambiguous_numbers(runs) { draft.keep_equal(places) }
+  draft.pattern(was, now)
 }
 
 // Explains a stretch of the new path by the longest runs that are outside `ignored` in the old one.
@@ -125,68 +108,6 @@ fn Example.is_coincidence(self, run: Run) -> Bool {
   not @is_spelled_alike(run.was, run.now) or @was.text(run.was).size == 1
 }
 
-// Sc1_T1 as 1-1 doesn't say whether the scene or the take comes first.
-fn Example.mixups(self, runs: [Run]) -> List<Mixup> {
-  numbers = @was.tokens.filter(token => token.is_in_name and token.number is not none)
-  var mixups = List<Mixup>()
-  for _, equal in numbers.group_by(token => token.number) {
-    if equal.size > 1 and @mixed_up(equal.map(token => token.span), runs) is some(places) {
-      mixups.push(places)
-    }
-  }
-
-  mixups
-}
-
-// Takes the places of one number, and returns those that the new name may have mixed up.
-fn Example.mixed_up(self, places: [Span], runs: [Run]) -> Mixup? {
-  var known = Set<Span>(), guessed = List<Span>()
-  for run in runs {
-    for was in run.was..run.was + run.size {
-      span = @was.tokens[was].span
-      if not places.has(span) { continue }
-      if @is_whole_name(run) or (@is_marked(run, was) and not @could_be_from_elsewhere(run)) {
-        _ = known.add(span)
-      } else if @now.tokens[run.now].is_in_name {
-        guessed.push(span)
-      }
-    }
-  }
-
-  // In Sc1-1, the second number is the take, since the scene is accounted for. That's no help if
-  // some place is used twice.
-  left = places.filter(span => not known.has(span))
-  are_enough_left = guessed.size <= left.size and guessed.all(span => left.has(span))
-  mixed = if are_enough_left { left } else { copy places }
-  if guessed.is_empty() or mixed.size == 1 { none } else { mixed }
-}
-
-// Takes a run from the old name.
-fn Example.is_whole_name(self, run: Run) -> Bool {
-  run.size == @was.tokens.count(token => token.is_in_name)
-}
-
-// Whether the run keeps a word that goes with this number. That's one ahead of it or touching it,
-// as in T1 and 1A. A later one only counts if the number had none ahead, since Sc1_T1_wide may as
-// well become 1_wide by its scene.
-fn Example.is_marked(self, run: Run, number: Size) -> Bool {
-  (ahead, later) = (@was.tokens[run.was..number], @was.tokens[number + 1..run.was + run.size])
-  if ahead.any(token => not token.is_digits) { return true }
-  if later.first()?.span.start == @was.tokens[number].span.end { return true }
-  had_word = @was.tokens[..number].any(token => token.is_in_name and not token.is_digits)
-  not had_word and later.any(token => not token.is_digits)
-}
-
-fn Example.could_be_from_elsewhere(self, run: Run) -> Bool {
-  for was, token in @was.tokens {
-    if token.is_in_name and was != run.was and @run_from(was, run.now).size == run.size {
-      return true
-    }
-  }
-
-  false
-}
-
 // The folders that both paths end with, back to one that the new name is built from.
 fn Example.kept_subfolders(self, name_runs: [Run]) -> Carried {
   (old_end, new_end) = (paths.name_span(@was.path).start, paths.name_span(@now.path).start)
@@ -201,6 +122,22 @@ fn Example.kept_subfolders(self, name_runs: [Run]) -> Carried {
   }
 
   Carried { slot: :subfolders, was, now }
+}
+
+fn Example.draft(self, take runs: List<Run>, subfolders: Carried) -> Draft {
+  if @renumbered(runs) is some(run) { runs.push(run) }
+  var carried = @carried_by(runs)
+  carried.push(subfolders)
+  if @kept_extension() is some(extension) { carried.push(extension) }
+  numbers = @ignored_numbers(carried).map(span => Varying { span, slot: :number })
+  Draft { carried, numbers }
+}
+
+fn Example.kept_extension(self) -> Carried? {
+  was = Span { start: paths.name_span(@was.path).end, end: @was.path.size }
+  now = Span { start: paths.name_span(@now.path).end, end: @now.path.size }
+  if was.text(@was.path) != now.text(@now.path) { return none }
+  Carried { slot: :extension, was, now }
 }
 
 // If each name has a number that's unexplained, the clips were probably renumbered in order.
@@ -276,26 +213,105 @@ fn Example.ignored_numbers(self, carried: [Carried]) -> List<Span> {
   outer.map(token => token.span).filter(span => not in_folders.any(kept => kept.has(span.start)))
 }
 
+// Sc1_T1 as 1-1 doesn't say whether the scene or the take comes first. Returns each such group of
+// places in the old name.
+fn Example.ambiguous_numbers(self, runs: [Run]) -> List<List<Span>> {
+  numbers = @was.tokens.filter(token => token.is_in_name and token.number is not none)
+  var groups = List<List<Span>>()
+  for _, equal in numbers.group_by(token => token.number) {
+    if equal.size == 1 { continue }
+    places = @possible_sources(equal.map(token => token.span), runs)
+    if places.size > 1 { groups.push(places) }
+  }
+
+  groups
+}
+
+// Takes the places of one number in the old name. A use of it in the new name is bare if nothing
+// shows which of them it's from. Returns the places that the bare uses could be from.
+fn Example.possible_sources(self, places: [Span], runs: [Run]) -> List<Span> {
+  // A bare use is listed by the place that its run happened to match.
+  var identified = Set<Span>(), bare_uses = List<Span>()
+  for run in runs {
+    for was in run.was..run.was + run.size {
+      place = @was.tokens[was].span
+      if not places.has(place) { continue }
+      if @identifies(run, was) {
+        _ = identified.add(place)
+      } else if @now.tokens[run.now].is_in_name {
+        bare_uses.push(place)
+      }
+    }
+  }
+
+  if bare_uses.is_empty() { return [] }
+
+  // In Sc1-1, the bare number is the take, since the scene is identified. That's no help if some
+  // place is used twice.
+  unidentified = places.filter(place => not identified.has(place))
+  reuses_a_place =
+    bare_uses.size > unidentified.size or bare_uses.any(place => identified.has(place))
+  if reuses_a_place { copy places } else { unidentified }
+}
+
+// Whether the run shows that a number in it is this one of the old name's, and not an equal one.
+fn Example.identifies(self, run: Run, number: Size) -> Bool {
+  @is_whole_name(run) or (@is_marked(run, number) and not @could_be_from_elsewhere(run))
+}
+
+// Takes a run from the old name.
+fn Example.is_whole_name(self, run: Run) -> Bool {
+  run.size == @was.tokens.count(token => token.is_in_name)
+}
+
+// Whether the run keeps a word that goes with this number. That's one ahead of it or touching it,
+// as in T1 and 1A. A later one only counts if the number had none ahead, since Sc1_T1_wide may as
+// well become 1_wide by its scene.
+fn Example.is_marked(self, run: Run, number: Size) -> Bool {
+  (ahead, later) = (@was.tokens[run.was..number], @was.tokens[number + 1..run.was + run.size])
+  if ahead.any(token => not token.is_digits) { return true }
+  if later.first()?.span.start == @was.tokens[number].span.end { return true }
+  had_word = @was.tokens[..number].any(token => token.is_in_name and not token.is_digits)
+  not had_word and later.any(token => not token.is_digits)
+}
+
+fn Example.could_be_from_elsewhere(self, run: Run) -> Bool {
+  for was, token in @was.tokens {
+    if token.is_in_name and was != run.was and @run_from(was, run.now).size == run.size {
+      return true
+    }
+  }
+
+  false
+}
+
+// Limits the pattern to clips that have equal numbers in these places.
+fn Draft.keep_equal(edit self, places: [Span]) {
+  // A number that was dropped is fixed. The others have to equal it, so they're fixed too.
+  if @carried.count(item => places.has(item.was)) < places.size {
+    @carried.retain(item => not places.has(item.was))
+    return
+  }
+
+  @numbers.push(Varying { span: places[0], slot: :number })
+  for span in places[1..] {
+    @numbers.push(Varying { span, slot: :number, equal_to: places[0] })
+  }
+}
+
 // Whatever lies between the slots is fixed text.
-fn pattern_of(
-  was: Str,
-  now: Str,
-  carried: [Carried],
-  ignored_numbers: [Span],
-  equal: [Mixup],
-) -> Pattern {
-  numbers = ignored_numbers + equal.flat_map(places => copy places)
-  varying = carried.map(item => (item.was, item.slot)) + numbers.map(span => (span, Slot.number))
+fn Draft.pattern(self, was: Str, now: Str) -> Pattern {
+  // Only the first mention of a slot counts, so those that may have an `equal_to` go ahead.
+  varying = @numbers + @carried.map(item => Varying { span: item.was, slot: item.slot })
   var from = List<Part>(), slots = Map<(Span, Slot), Size>(), done = 0
-  for (span, slot) in varying.sorted_by(item => (item.0.start, item.0.end)) {
+  for Varying { span, slot, equal_to } in varying.sorted_by(
+    item => (item.span.start, item.span.end)
+  ) {
     if slots.has((span, slot)) { continue }
     if done < span.start { from.push(:text(was[done..span.start])) }
-    if equal.first_where(places => places[1..].has(span)) is some(places) {
-      from.push(:equal_number(slots[(places[0], Slot.number)]))
-    } else {
-      from.push(:slot(slot))
-    }
-
+    from.push(
+      if equal_to is some(earlier) { :equal_number(slots[(earlier, slot)]) } else { :slot(slot) }
+    )
     slots[(span, slot)] = slots.size
     done = span.end
   }
@@ -304,7 +320,7 @@ fn pattern_of(
 
   var to = List<Piece>()
   done = 0
-  for item in carried.sorted_by(item => (item.now.start, item.now.end)) {
+  for item in @carried.sorted_by(item => (item.now.start, item.now.end)) {
     if done < item.now.start { to.push(:text(now[done..item.now.start])) }
     slot = slots[(item.was, item.slot)]
     to.push(if item.renumbering is some(change) { :renumbered(slot, change) } else { :kept(slot) })
