@@ -1,6 +1,6 @@
 // The matches that a confirmation's pattern leads to. by_search.stet has the same terms for its
 // search:
-// - `explains` is what every link of this kind has to rest on. It doesn't use the code's checks.
+// - `explains` is what every link of this kind has to rest on. It doesn't call `may_infer`.
 // - `accepts` is exactly what the code takes, and `accepted_matches` finds those.
 // - `proposes` is what one confirmation puts forward, among the clips and files that are open.
 import ./catalog { Catalog, Match }

@@ -83,6 +83,10 @@ pub fn Job.still_open(self) -> Open {
   taken_clips = Set.of(fixed.map(pair => pair.clip))
   var clips = List<Size>()
   for clip in 0..@catalog.clips.size {
+    invariant every other: Size {
+      clips.has(other) == (other < clip and not taken_clips.has(other))
+    }
+
     if not taken_clips.has(clip) { clips.push(clip) }
   }
 

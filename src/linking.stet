@@ -123,8 +123,26 @@ pub fn links_of(job: Job) -> Map<Size, Link> {
   }
 
   var links = Map<Size, Link>()
-  for pair in job.confirmed { links[pair.clip] = Link { pair, basis: :confirmed } }
-  for pair in job.in_place() { links[pair.clip] = Link { pair, basis: :in_place } }
+  for done, pair in job.confirmed {
+    invariant every earlier in job.confirmed[..done] { links.has(earlier.clip) }
+    invariant every clip, link in links {
+      link.pair.clip == clip and link.basis is :confirmed and job.confirmed.has(link.pair)
+    }
+
+    links[pair.clip] = Link { pair, basis: :confirmed }
+  }
+
+  in_place = job.in_place()
+  spec confirmed_links = links
+  prove every pair in in_place { not confirmed_links.has(pair.clip) }
+  for done, pair in in_place {
+    invariant every clip, link in confirmed_links { links.get(clip) == link }
+    invariant every earlier in in_place[..done] {
+      links.get(earlier.clip) is some(own) and own.basis is :in_place
+    }
+
+    links[pair.clip] = Link { pair, basis: :in_place }
+  }
 
   // This keeps the proof quick.
   prove every clip, link in links { link.pair.clip == clip and job.is_fixed(link.pair) }
