@@ -12,6 +12,7 @@ import server/saved_state
 import ./access
 import ./accounts
 import ./answering
+import ./guarantees  // so that its proofs are part of the program
 import ./lists
 import ./projects
 import ./results
