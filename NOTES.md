@@ -21,8 +21,8 @@ There are no open questions about the spec.
 ## Other rules
 
 ### Lists and reports
-- Frame numbers are the camera's own (timecode as a count of frames), at one rate for a clip and its
-  file. So a copy whose numbering was reset doesn't cover its clip, and not even the editor can link it.
+- A frame number is timecode as a count of frames, at one rate for a clip and its file. A subclip is
+  listed as a use of its master clip.
 - A clip has a timecode if it starts after frame 0, at a frame where no other listed clip starts.
 - A list is refused whole, and the last one stays, if it's too long, repeats a clip's id or a file's path,
   has a use outside its clip, or has an empty `card`. A label of only white space is accepted, and states
@@ -33,7 +33,8 @@ There are no open questions about the spec.
 
 ### Cards
 - Two clips are from the same card if they state the same one, or if neither states one and their
-  paths agree as far as the card's folder. CRM, REEL_001 and CLIPS001 may be cards on their own.
+  paths agree as far as the card's folder. CRM, REEL_001 and CLIPS001 may be cards, except in the pairs
+  that README.md lists as cameras' own.
 - A file and a clip whose stated cards differ can't be linked, even by the editor. But a folder is only
   a guess at a card, so the editor may link a clip in A001's folder to a file that states B001.
 - A file names a card by its label, by one of its folders or by the start of its name.
@@ -82,8 +83,8 @@ There are no open questions about the spec.
     the clip's exact frames, only those are.
 - A clip with two good copies gets the one that the oldest confirmation leads to, by its pattern ahead of
   its search. A confirmation takes a file from any clip that it was inferred for.
-- A file that's inferred for two clips goes to neither. If the editor confirms one of them elsewhere, the
-  other gets it by the earlier yes that led to it. Rules 8 and 9 go by that yes, which the table names.
+- If two clips contest an inferred file, and the editor confirms one of them elsewhere, the other gets
+  it by the earlier yes that led to it. Rules 8 and 9 go by that yes, which the table names.
 - A match that rule 8 or 9 holds back may still be asked about and confirmed. It doesn't keep another
   clip from being inferred for that file.
 - A link that another confirmation also leads to survives a withdrawal, unless the clip that's freed
@@ -108,5 +109,4 @@ There are no open questions about the spec.
   count. Nor does adding one that both then state, or that the editor saw in either's path or label,
   even as a start that other cards' names share.
   A lapsed answer links and teaches nothing, and a new answer that clashes with it replaces it.
-- The editor is whoever made the project. A subclip is listed as a use of its master clip.
-- An assistant may leave. Deleting an account deletes the projects that it edits.
+- The editor is whoever made the project, and deleting their account deletes it. An assistant may leave.

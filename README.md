@@ -1,16 +1,16 @@
 # Relink the Missing Footage
 
-An HTTP service that reconnects a film edit to its moved and renamed clips. Give it the clips that
-the edit expects and the files that you found. It leaves the clips that haven't moved where they are.
-For the rest, it asks about one match at a time, learns a pattern from each yes, and links the other
-clips that follow it. You get a relinking table, and the scenes that are still missing pictures.
+After footage is copied between drives, a film's edit can lose track of its clips. This HTTP service
+finds them again. You give it the clips that the edit expects and the files that you found. It asks about
+one match at a time, learns a pattern from each yes, and links the other clips that follow that pattern.
+You get a relinking table, and a list of the scenes that are still missing pictures.
 
-## Running it
-`stet run` serves it at 127.0.0.1:8080 and keeps its data in data/. Set HOST, PORT or DATA to change
-those. The service is for a trusted network: anyone who can reach it may sign up, there are no quotas,
-and one account's large lists or costly questions can slow everyone else.
+## Relinking a film
+`stet run` starts the service at 127.0.0.1:8080, and keeps its data in data/. Set HOST, PORT or DATA to
+change those.
 
-Then, in another shell:
+Then run this in another shell, with curl and python3. It signs up, submits the two lists, and answers one
+question. Frames are numbered as the camera numbered them, and a clip's `uses` are the parts that scenes show.
 
 ```sh
 field() { python3 -c "import json, sys; print(json.load(sys.stdin)['$1'])"; }
@@ -39,29 +39,18 @@ api $FILM/missing-scenes  # Scene 2.
 api -X DELETE $FILM/answers/$ANSWER  # Both links go.
 ```
 
-## Clips that haven't moved
-When a file is listed at a clip's own path, spelled exactly the same, the clip is linked to it at once,
-with the status `in_place`. Its row has a `new_path` and a `frame_offset`, but no `confirmation` or
-`pattern`. It makes no scene missing, you aren't asked about it or its file, and it teaches nothing.
+In the table, each clip has one of four statuses:
+- It's `in_place` if its file is still at its own path, spelled exactly the same. That takes no answer,
+  and only an answer about that clip or file overrules it.
+- It's `confirmed` if you said yes to its file.
+- It's `inferred` if a yes to another clip led to its file. A pattern can have new drives and folders,
+  dropped folders, prefixes, suffixes, extensions, parts that move between folder and name, and numbers
+  that are padded differently or shifted.
+- Otherwise it's `unlinked`, and its scenes are listed as missing.
 
-No pattern or search moves it, so a yes to a lost clip's backup leaves it alone. You can still confirm
-it as that file or another, confirm its file for another clip, or reject the match. Your answer wins
-until you withdraw it.
-
-A file at a clip's own path isn't in place if:
-- it lacks a frame that the edit uses, or it and the clip state different cards.
-- another clip has that very path, and neither frames nor a card say whose the file is.
-- it has other frames and doesn't name the clip's card, as when the clip states A001 and the file at
-  /Volumes/Untitled/C0001.MP4 states nothing.
-- it has a frame that the clip never had, or has a listed namesake's exact frames or states its card,
-  and not the clip's. None of that counts if it and the clip state the same card.
-
-Otherwise the path is trusted. So another card's take that now lies at that path can still be linked in
-the clip's place if it lies within the clip's frames, unless both lists state their cards.
-
-## Searching a folder
-No pattern describes footage that was sorted into scene folders, or that gained a scene and take in its
-name. If each file kept its clip's name, a yes can look for the rest in a folder, at any depth:
+### Searching a folder
+No pattern describes footage that was sorted by hand. If each file's name still has its clip's name in it,
+a yes can search a folder for the rest, at any depth. Go on in the same shell:
 
 ```sh
 api -X PUT $FILM/files --json '{"files": [
@@ -75,161 +64,130 @@ api $FILM/answers --json \
 api $FILM/links.csv  # "close" is inferred by the pattern, and "boat" by "search /cut".
 ```
 
-A search serves only the clips with the confirmed clip's extension, and keeps to the confirmed file's,
-ignoring case. It doesn't take Interview 2.mov for Interview.mov if the edit lists both, and it leaves a
-clip that has several candidates to you. That includes two cards' namesakes with the same frames, even if
-their paths name the cards, unless both lists state them. NOTES.md has its rules.
+To add or change a search, withdraw the answer and give it again.
 
-To add or change a search, withdraw the answer and give it again. You get 422 if the confirmed file
-isn't under the folder (`outside_folder`) or doesn't bear its clip's name (`name_not_borne`), and 400
-for a blank folder or a search on a rejection.
-
-## Cards and cameras' folders
-Unless a clip states its `card`, its card is taken to be the innermost folder that the camera didn't make.
-These are known to be cameras' own, in any case of letters:
+### Camera cards
+Cameras reuse names, so two cards may each have a C0001. Such clips are namesakes. The surest way to keep
+them apart is to state a label, such as `"card": "A001"`, in each clip's `media` and in each file. Otherwise
+a clip's card is taken to be the innermost folder that its camera didn't make. These folders are known to
+be cameras' own, in any case of letters:
 - AVCHD, BDMV, BPAV, CLIP, CLPR, CONTENTS, M4ROOT, PRIVATE, STREAM, VIDEO and XDROOT
 - CONTENTS/CLIPS001 and CRM/REEL_001, with any digits
 - DCIM and PANA_GRP, and all that's inside them
 - a folder whose name ends in .RDC, or is the clip's own name
 
-**Other cameras need stated cards,** in both lists. Without them, a folder that every card has is taken
-for the card, and a clip can get another card's take.
-
 ## Routes
-| Under /projects/:project | Does |
+| Under /projects/:project | What it does |
 |-|-|
-| `PUT`, `GET` /clips and /files | Replaces or shows a list. A clip's `media` and a file may also state their `card` |
-| `GET` /question | The next match to decide, its `pattern`, and how many others it `settles`. Its `search` is the folder that would settle the most, or null if none would settle more. The question is null when nothing is in doubt. `?skip=ID&skip=ID` passes over clips that you can't judge or know to be lost |
-| `POST`, `GET` /answers | Records a `confirm` or a `reject` of any match, asked about or not, or lists the answers. A `confirm` may have a folder to `search` |
-| `DELETE` /answers/:id | Withdraws an answer |
-| `GET` /links or /links.csv | Each clip's `status` (`in_place`, `confirmed`, `inferred` or `unlinked`), `new_path`, and the `confirmation` and `pattern` behind it. Add `frame_offset` to a position in the old file to get its position in the new one |
-| `GET` /missing-scenes | Each scene that uses an unlinked clip, with the frames that it lacks |
-| `POST` /assistants, `DELETE` /assistants/:member | Adds `{"member": ID}`, who gets their id from `GET /me`, or removes them |
-
-The CSV is for a spreadsheet, and puts a ' before whatever could run as a formula, as in the path
--take.mov. A program should read the JSON from /links, which is exact.
+| `PUT`, `GET` /clips and /files | Replaces or shows a list. |
+| `GET` /question | Gives the next match to decide, or null, with its `pattern` and how many others it `settles`. Its `search` is the folder that would settle the most, or null if none beats a plain yes. `?skip=ID&skip=ID` passes over clips. |
+| `POST`, `GET` /answers | Records a `confirm` or a `reject` of any match, asked about or not, or lists the answers. A `search` gets 422 if the file is outside the folder (`outside_folder`) or lacks its clip's name (`name_not_borne`), and 400 if it's blank or on a rejection. |
+| `DELETE` /answers/:id | Withdraws an answer. |
+| `GET` /links or /links.csv | Gives each clip's `status` and `new_path`, and any `confirmation` and `pattern` behind it. Add `frame_offset` to a position in the old file to get its position in the new one. |
+| `GET` /missing-scenes | Lists each scene that uses an unlinked clip, with the frames that it lacks. |
+| `POST` /assistants, `DELETE` /assistants/:member | Adds `{"member": ID}`, who gets their id from `GET /me`, or removes them. Assistants submit lists and read, but don't answer. |
 
 There are also `POST` and `GET /projects`, `DELETE /projects/:project`, `POST /join`, `/login` and
 `/logout`, and `DELETE /me`. A write that repeats an `idempotency-key` header is done once.
 
-A project holds up to 2,500 clips, 10,000 files (8 MiB for each list), 10,000 answers and 50
-assistants, and a member edits up to 20 projects.
+## Limits
 
-It learns new drives and folders, dropped folders, prefixes, suffixes, extensions, parts that move
-between folder and name, and numbers that are padded differently or shifted. Files that were renamed by
-hand, and no longer bear their clips' names, need an answer each. Files that state cards which
-their clips' paths don't mention may need an answer for each card. Trimmed copies of clips with no
-timecode need an answer each, unless their paths or labels say which card they're from. With a timecode,
-those that don't say need an answer for each card, since the time of day repeats, and a search never
-links them. The start of a name says which card it is, as in A001_C0002, only if no listed clip from
-another card starts that way. So DJI_0001 doesn't choose between the folders DJI and DJI 2.
+### These can make a wrong link
+The service never sees the pictures, and a wrong link keeps its scene off the missing list.
+- Unless both lists state cards, a clip can get a namesake that the edit doesn't list, even if its own copy
+  is listed too. That can be a take with the clip's exact frames, a shorter one at the clip's own path, or
+  one that passes for a trimmed or longer copy, as Tue/CamA's may if the edit lists only one CamA.
+- A camera whose folders aren't listed above needs stated cards. Otherwise a folder that every card has is
+  taken for the card.
+- A drive's name or a scene's number can choose between namesakes, if only one had a folder of that name.
+- Copies that were numbered afresh can mislead. If C0001, C0003 and C0004 became Harbor_1 to Harbor_3, a yes
+  to the first can give C0003 the copy of C0004.
+- So can a number that goes into a folder. A yes to Sc01_T01_wide as 01/T01_wide can give Sc01_T02_wide the
+  file 02/T02_wide.
+- Even with stated cards, a search can take Interview 2.mov for Interview.mov, if the edit doesn't list
+  Interview 2. It can also take a proxy that has the confirmed file's extension.
 
-A yes to Sc1_T1 as 1-1 doesn't show which number is the take, so it leads only to clips like Sc2_T2. Its
-pattern shows that as `{number3=number2}`. A yes to Sc1_T2 as 1-2 teaches the rest. **Copies that were
-numbered afresh, in order, can still be linked wrongly.** If C0001, C0003 and C0004 became Harbor_1 to
-Harbor_3, a yes to the first can give C0003 the copy of C0004. Nor is a number doubted if it only went
-into a folder's name, as in Sc01_T01_wide as 01/wide.
+### These can leave a clip unlinked
+- Cutting a confirmed clip from the list unlinks all that followed only from it.
+- If a yes leads a second clip to an inferred file, neither gets it, and `settles` doesn't count that loss.
+- A rejection goes by id and path, even once those are other footage's.
+- A file that was imported twice links only one clip.
+- A copy whose frame numbering was reset can't be linked, nor can a clip whose uses were split among files.
+- A copy of C0001 may not be asked about if it's called C0001–good, with an en dash, or C0001S03, though
+  C0001_good is. You can confirm any of them, but a search doesn't see the name in C0001S03.
 
-**Without stated cards, a namesake that the edit doesn't list can still be linked in a clip's place.**
-That can happen, by a pattern or a search, if it has the clip's exact frames. With other frames, it
-has to meet the rules for trimmed copies below: a yes to a clip from the same card leads to it, or its
-path seems to name the clip's card, as Tue/CamA does if the edit lists only one CamA. State cards in
-both lists to rule that out.
+### These can cost more answers
+- Files that were renamed by hand, and no longer have their clips' names, need an answer each.
+- Trimmed copies whose paths and labels don't name their cards need an answer for each card, or for each
+  clip that has no timecode. A search never links them.
+- Trimmed copies that each lost a folder of their own, as RED's may, can need an answer each.
+- Files that state cards which their clips' paths don't mention may need an answer for each card.
+- A trimmed file at its clip's own path is asked about, and isn't in place, if that path can't name the card.
+  That happens in D:\Video, and in /Volumes/Film if another clip is in /Volumes/Pickups/Film.
+- A search keeps to the extensions of the confirmed clip and file. It leaves a clip with several candidates
+  to you. That includes namesakes with equal frames, unless both lists state their cards.
+- A yes to Sc1_T1 as 1-1 doesn't show which number is the take, so it leads only to clips like Sc2_T2. Its
+  pattern shows that as `{number3=number2}`. A yes to Sc1_T2 as 1-2 teaches the rest.
+- A sound file may be asked about ahead of a trimmed picture.
+
+### Sizes, spreadsheets and networks
+- A project holds up to 2,500 clips, 10,000 files (8 MiB for each list), 10,000 answers and 50 assistants,
+  and a member edits up to 20 projects.
+- Skipped ids have to fit in the address, so 800 skipped UUIDs get 414.
+- The CSV puts a ' before whatever could run as a formula, such as =1+1 or -take.mov. It leaves 007 alone,
+  which a spreadsheet may turn into 7. A program should read the JSON from /links, which is exact.
+- The service is for a trusted network. Anyone who can reach it may sign up, there are no other quotas, and
+  one account's large lists or costly questions can slow everyone else.
 
 ## What's proved
-Of every link:
-- **Frames.** Its file has every frame that the edit uses, even after a list is replaced. A clip that no
-  scene uses is linked only to a file with all of its frames.
-- **Stated cards.** It never joins a clip and a file that state different cards.
-- **Answers.** Links come from just the project's stored lists and its answers that are in force. A
-  confirmed match is linked, a rejected one never is, and no two clips share a file. A match is called
-  impossible only if frames or stated cards rule it out. A confirmation lapses if its clip or file
-  gains a card's label that the editor couldn't see, unless both then state it.
-- **Withdrawal.** Unless it's in place, a link is confirmed, or follows from the pattern or the search of
-  one confirmation that's in force. So it can't outlast the last confirmation that leads to it.
-
-Of clips that are in place:
-- A clip is in place only at its own path. If another clip has that path too, the file has frames or a
-  card that are this clip's and not the other's.
-- No pattern or search moves it, or gives its file to another clip.
-- An exact copy at a path that only its clip had is always in place, unless their stated cards differ, the
-  editor has rejected the match, the clip or the file is confirmed, or only the file states a card and
-  that's a namesake's.
-- Unless both state the same card, a clip is never in place on a file that has a frame it never had, or that
-  has a listed namesake's exact frames or states its card, and not the clip's.
-- A file with other frames is in place only if it names the clip's card. If the clip states no card, the
-  path itself usually counts as naming it, so this doesn't keep out a shorter take from an unlisted card.
-
-Of inferred links. These rules don't protect a clip that's in place:
-- **Another card.** A file that seems to be from another card, as NOTES.md defines that, is inferred only
-  if the editor has confirmed a match between the same two cards.
-- **Namesakes.** If another listed clip has the same name, from another folder or card, a file is
-  inferred only if it has frames, a card or a folder that are this clip's and not the other's. It never
-  is if its frames, or the other's stated card, point to the other.
-- **Trimmed copies.** A file with other frames than its clip's is inferred only if it names the clip's
-  card, or if the clip has a timecode and the link follows from a yes to a clip from that card. If cards
-  are known by the folders Day1/CamA and Day2/CamA, then CamA alone names neither. A yes to a file that
-  lies within its clip's frames leads only to files that lie within theirs.
-- **Starts of names.** In those three rules, the start of a file's name never counts for a clip's card if a
-  listed clip from another card starts that way, nor for any card if two cards' names share it. So a file
-  with just the name of two cards' namesakes needs frames, a label or a folder to be inferred for either.
-- **Searches.** A file that a search links is under its folder, bears the clip's name, and is the clip's
-  only candidate, as NOTES.md defines that. It has the clip's exact frames, or names its card. It bears no
-  longer listed name that contains the clip's, and the clip has the confirmed clip's extension. A search
-  finds every such only candidate for a clip that's neither confirmed nor in place, though the other rules
-  may keep it from being linked. A search is refused only for the four reasons under "Searching a folder".
-- **Plain copies.** A pattern or a search accepts a file that it leads to if the file has the clip's exact
-  frames, no other clip has that clip's name, and nothing points to another card. The exceptions are a
-  rejected match, and a clip or a file that's confirmed or in place.
-- **Two copies.** If a file is accepted for just one clip, that clip is linked, to that file or to another
-  copy. A later confirmation's copy never wins over it.
-
-Of the service:
-- **What's shown.** The table's rows give exactly the links' files, statuses and frame offsets. A scene
-  is listed as missing exactly when it uses an unlinked clip. Any question is about an unlinked clip and
-  a free file that could be its own, and never about a rejected match.
+NOTES.md defines the terms that these rules use, such as naming a card.
+- **Frames and cards.** A linked file has every frame that the edit uses, or all of a clip that no scene
+  uses. It and its clip never state different cards, and nothing else makes a match impossible.
+- **Answers.** Links come from just the stored lists and the answers that haven't lapsed. A confirmed match
+  is linked, a rejected one never is, and no two clips share a file. A confirmation lapses if its clip or
+  file gains a label that the editor couldn't see, unless both then state it.
+- **Withdrawal.** An inferred link follows from the pattern or the search of one confirmation that's in
+  force, so it can't outlast the last one that leads to it.
+- **Clips in place.** A clip is in place only at its own path, and no pattern or search moves it or takes its
+  file. If two clips had that path, the file tells them apart. Unless both state the same card, the file has
+  no frame that the clip never had, and doesn't have a listed namesake's exact frames or state its card in
+  place of the clip's. An exact copy at a path that only its clip had is always in place, unless a stated
+  card or an answer says otherwise.
+- **Namesakes.** A file is inferred for one of two listed namesakes only if it has frames, a card or a folder
+  that are just that one's, and never if its frames or the other's stated card point to the other. A start
+  that two cards' names share, as in DJI_0001, never counts as a card.
+- **Other cards.** A file that seems to be from another card is inferred only from a yes between the same
+  two cards.
+- **Trimmed copies.** A file with other frames is in place or inferred only if it names its clip's card, or
+  if the clip has a timecode and a yes to a clip from that card led to it. A yes to a file that lies within
+  its clip's frames leads only to files that lie within theirs.
+- **Searches.** A search links only a clip with the confirmed clip's extension, to its only candidate. That
+  file is under the folder, bears the clip's name and no longer listed name that contains it, and has its
+  exact frames or names its card. A search finds every such candidate, though other rules may hold it back,
+  and is refused only as "Routes" says.
+- **Plain copies.** If a pattern or a search leads to an exact copy, no other clip has that clip's name, and
+  nothing points to another card, the clip is linked. The exceptions are a rejected match, and a file that's
+  taken or that a second clip is led to. A later confirmation's copy never wins over it.
+- **What's shown.** The table's rows give exactly the links' files, statuses and frame offsets. A scene is
+  missing exactly when it uses an unlinked clip. A question is about an unlinked clip and a free file that
+  could be its own, and never about a rejected match.
 - **Access.** Only a project's editor and assistants read or change its lists, or read its answers, and only
-  its editor changes the answers. An outsider who tries to read those is refused exactly as if there were
-  no such project. That an outsider's write is refused in the same words is only tested.
+  its editor changes the answers. An outsider's read is refused as if there were no such project.
 
-## Where the proofs stop
-- They don't say that a linked file is the right footage, and a wrong link keeps its scene off the missing
-  list. A namesake that the edit doesn't list can get through, as the limit above says. Even with stated
-  cards, a search can take Interview 2.mov for Interview.mov if the edit doesn't list Interview 2. It can
-  also take a proxy that has the confirmed file's extension.
-- They don't say that a yes keeps the links that you had. If its pattern or search leads a second clip to
-  an inferred file, neither gets it, and `settles` doesn't count that loss.
-- They don't say that a learned pattern is a good one, that any but a plain copy is accepted, or that a
-  question is asked whenever there's one to ask.
-- Reading paths and labels is only tested. That includes ignoring case and slashes, finding a name, its
-  extension and its folders, choosing the folder that stands for a card, and telling letters from punctuation.
-- They cover the calls that return, and take the store's word for its rows and the order of its ids.
-- They end at the table's rows, the scenes' names and the question. Writing replies is only tested.
-
-## What's checked as it runs
-- Every write is refused if it would confirm a clip or a file twice, or save two answers about one
-  match. The proofs that answers are obeyed, and that no file is shared, rely on that.
-- So is one that would pass the limit on answers or on projects.
-- A list that repeats a clip's id or a file's path is refused, and that's checked again before linking.
+The proofs cover the calls that return, and trust the store. They also rely on rules that are checked on
+every write: no clip or file is confirmed twice, no match has two answers, and no list repeats a clip's id
+or a file's path.
 
 ## What's only tested
-- That the routes save and withdraw the right answer, refuse one that contradicts another, and name
-  the right confirmation in the table. The server is compared with a plain model, src/model.tests,
-  through generated answers, withdrawals, new lists and crashes.
-- Learning and applying patterns, that a shifted number is only trusted with equal frames, and that one
-  that could be from two places leads only to clips with equal numbers in them.
-- That no clip gets another card's take, in the generated shoots of src/shoot.tests, and that a yes to
-  a trimmed copy does link its card's other copies.
-- Which matches are doubtful, including that no file with other frames is while a clip has a usable
-  copy with its name and exact frames, and that a shared start of a name is no clue.
-- That a trimmed file at its clip's path is in place if it names the card, and a longer one if both state
-  it, and that frames or a card do put one of two clips with the same path in place.
-- That a confirmation's pattern goes ahead of its search, and the `pattern` that a row shows. Links by
-  searches are compared with a plain version in src/linking.tests.
-- That a question and its search settle as many as they say, and that no other doubtful match, or other
-  folder for that match, would settle more.
-- Signing in, and that no reply to an outsider depends on what an editor has done.
-- Keeping data through crashes.
-- The largest shoots: test/run.stet relinks five, each of 2,500 clips among 10,000 files, in at most
-  four answers. One of them was sorted into scene folders, one was mostly in place, and one has the cards
-  DJI to DJI 50.
+- Reading paths and labels is only tested, and the proofs rest on it. That includes ignoring case and
+  slashes, finding names and extensions, choosing a card's folder, and telling letters from punctuation.
+- Learning and applying patterns is only tested. So is that any but a plain copy does get linked or stay in
+  place, and that a confirmation's pattern goes ahead of its search.
+- Tests check which matches are doubtful, that a question and its search settle as many as they say, and
+  that no other would settle more.
+- Generated shoots check that no clip gets another card's take.
+- The routes and their replies are compared with a plain model, through generated answers, withdrawals, new
+  lists and crashes. Other tests cover signing in, the limits on clips, files, answers and projects, and
+  that no reply to an outsider depends on what an editor has done.
+- test/run.stet relinks five shoots through the built server, each of 2,500 clips among 10,000 files, in at
+  most four answers.
