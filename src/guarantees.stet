@@ -1,8 +1,8 @@
 // The proofs of what a user can rely on, in the order of NOTES.md's numbered rules. Nothing here
 // runs. The other rules are claimed by the function that keeps each:
 // - Rule 6 is on `report.gaps_by_scene`, and 7 is in access.stet and `State.rules`.
-// - Rules 8 and 9 are on `linking.links_of`. So are 11's last sentence, and that every inferred
-//   link has the grounds that rule 2 asks for.
+// - Rules 8 and 9 are on `linking.links_of`. So are the last sentence of rule 11, and that every
+//   inferred link has the grounds that rule 2 asks for.
 // - Rule 5 is only tested, in question.tests.
 import ./answer { Answer, Lists }
 import ./cards
